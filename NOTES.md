@@ -1,0 +1,13 @@
+# Notes
+
+## Open questions
+- **May a single press be delayed?** One press may trigger only one move, so a jab can't come out and then turn into a throw. A move therefore waits while a chord that outranks it could still use its press. A long chord allowance thus delays the plain moves on that chord's buttons.
+- **Should a move use up its motion as well as its presses?** It doesn't: a second press in time repeats the move, and a charge survives if the stick returns within its slip allowance. Otherwise a looser allowance could use a motion up early, and stop a later match.
+
+## What must always hold
+1. If I make a gesture within its allowances, it matches, and if I don't, it doesn't.
+2. More time never costs me a gesture: it still matches on the same frame, and never loses to a move of lower priority.
+3. One press of a button gives me at most one move.
+4. Restoring a saved state and repeating my inputs gives the same moves on the same frames.
+5. When my gestures compete, the one with the highest priority wins.
+6. A near miss tells me the truth: with the extra frames that it names, my gesture would have matched.
