@@ -1,0 +1,63 @@
+// The bit-parallel state machine. A bank runs 64 lanes at once, each with a bit and a counter.
+//
+// A gesture has a row of neighboring lanes: its steps, lowest first, and then its buttons. An input
+// *hits* a lane when it does what that lane asks. That restarts the lane's counter at its
+// allowance, and the lane is *live* until the counter runs out. A live lane lets the one above it
+// be hit.
+//
+// A bank never hears which move was chosen, so a match depends only on the inputs and the gesture's
+// own timing. That's why more time can't take a match away.
+import ./counters { Counters, Lanes }
+import ./input { Buttons, Direction, button_count, direction_count }
+
+// What the lanes are for. It never changes during play.
+pub data Layout {
+  // The lanes that ask for each direction, and for any of each set of buttons.
+  by_direction: [Lanes; direction_count] = [0; direction_count],
+  by_buttons: [Lanes; 1 << button_count] = [0; 1 << button_count],
+  // The two ends of each gesture's row.
+  first: Lanes = 0,
+  last: Lanes = 0,
+  // The button lanes, and the lowest of them in each row.
+  buttons: Lanes = 0,
+  first_button: Lanes = 0,
+  starts: Counters = Counters {},
+}
+
+// How a frame's input differs from the one before.
+pub data Change { stick: Direction, has_moved: Bool, pressed: Buttons }
+
+pub data Bank {
+  counters: Counters = Counters {},
+  live: Lanes = 0,
+  // The last lane of each gesture that matched on the latest frame.
+  matched: Lanes = 0,
+}
+
+pub inline fn Bank.advance(edit self, layout: Layout, change: Change) {
+  pointed = layout.by_direction[Int(change.stick)]
+  entered = if change.has_moved { pointed } else { 0 }
+
+  // A gesture's first direction can be held for any time. The others count when the stick arrives.
+  steps = (pointed & layout.first) | (entered & (@live <<% 1))
+
+  ready = (((steps | @live) <<% 1) | layout.first) & layout.first_button
+  presses = layout.by_buttons[change.pressed] & layout.buttons_from(ready)
+  @matched = layout.with_all_buttons(presses) | (steps & entered & layout.last)
+
+  @live = @counters.advance(layout.starts, restart: steps, clear: 0, tick: @live)
+}
+
+// The helpers below work on all rows at once, by sending a carry up through each row's buttons.
+// Leaving out the last button gives the carry a place to stop, short of the next row.
+inline fn Layout.carriers(self) -> Lanes { @buttons & ~@last }
+
+// Widens some rows' first buttons to all of their buttons.
+inline fn Layout.buttons_from(self, first_buttons: Lanes) -> Lanes {
+  (@carriers() +% first_buttons) ^ @carriers()
+}
+
+// The last lane of each row whose buttons are all among these button lanes.
+inline fn Layout.with_all_buttons(self, lanes: Lanes) -> Lanes {
+  ((lanes & @carriers()) +% @first_button) & lanes & @last
+}
