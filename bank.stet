@@ -5,6 +5,9 @@
 // allowance, and the lane is *live* until the counter runs out. A live lane lets the one above it
 // be hit.
 //
+// A charge takes three lanes. Its *hold* is live until the stick has been away for too long, its
+// *fill* counts the frames that are still to be held, and the third is hit once it's full.
+//
 // A bank never hears which move was chosen, so a match depends only on the inputs and the gesture's
 // own timing. That's why more time can't take a match away.
 import ./counters { Counters, Lanes }
@@ -18,6 +21,8 @@ pub data Layout {
   // The two ends of each gesture's row.
   first: Lanes = 0,
   last: Lanes = 0,
+  // The first lane of each charge.
+  holds: Lanes = 0,
   // The button lanes, and the lowest of them in each row.
   buttons: Lanes = 0,
   first_button: Lanes = 0,
@@ -39,13 +44,20 @@ pub inline fn Bank.advance(edit self, layout: Layout, change: Change) {
   entered = if change.has_moved { pointed } else { 0 }
 
   // A gesture's first direction can be held for any time. The others count when the stick arrives.
-  steps = (pointed & layout.first) | (entered & (@live <<% 1))
+  reached = (pointed & layout.first) | (entered & (@live <<% 1))
+  still_held = pointed & layout.holds & @live
+  fill_begun = (reached & layout.holds & ~@live) <<% 1
+  filling = still_held <<% 1
+  charged = (filling & ~@live) <<% 1
+  steps = reached | still_held | charged
 
   ready = (((steps | @live) <<% 1) | layout.first) & layout.first_button
   presses = layout.by_buttons[change.pressed] & layout.buttons_from(ready)
   @matched = layout.with_all_buttons(presses) | (steps & entered & layout.last)
 
-  @live = @counters.advance(layout.starts, restart: steps, clear: 0, tick: @live)
+  paused = (layout.holds <<% 1) & ~filling
+  restart = steps | fill_begun
+  @live = @counters.advance(layout.starts, restart, clear: 0, tick: @live & ~paused)
 }
 
 // The helpers below work on all rows at once, by sending a carry up through each row's buttons.

@@ -15,7 +15,7 @@ pub data Machine<banks> {
   ranks: List<Rank>,
 }
 
-type Role = tap(List<Direction>) | button(Buttons)
+type Role = tap(List<Direction>) | hold(List<Direction>) | fill | charged | button(Buttons)
 
 // What a lane is for, and the value that its counter restarts at.
 type Part { role: Role, start: u8 }
@@ -53,7 +53,16 @@ fn row_for(gesture: Gesture) -> List<Part> {
   var row = List<Part>()
   for index, step in gesture.steps {
     allowance = u8(if index + 1 < gesture.steps.size { timing.step } else { timing.press })
-    row.push(Part { role: :tap(step.directions), start: allowance })
+    if step.charge is some(frames) {
+      // After the longest slip, the stick is back one frame later.
+      row.push(Part { role: :hold(step.directions), start: u8(timing.slip + 1) })
+
+      // The frame that starts the fill and the one that finds it done are held frames too.
+      row.push(Part { role: :fill, start: u8(frames - 2) })
+      row.push(Part { role: :charged, start: allowance })
+    } else {
+      row.push(Part { role: :tap(step.directions), start: allowance })
+    }
   }
 
   for index in 0..button_count {
@@ -79,9 +88,11 @@ fn add_part(edit layout: Layout, part: Part, lane: Lane) {
   bit = u64(1) << lane
   layout.starts.set(lane, part.start)
   match part.role {
-    :tap(directions) => {
+    :tap(directions) | :hold(directions) => {
       for direction in directions { layout.by_direction[Int(direction)] |= bit }
+      if part.role is :hold(_) { layout.holds |= bit }
     }
+    :fill | :charged => {}  // The bank finds these from their hold.
     :button(button) => {
       layout.buttons |= bit
       for buttons in 0..layout.by_buttons.size {

@@ -14,6 +14,8 @@ pub data Timing {
   step: StepFrames = 8,
   // From the motion's last step to each of the presses.
   press: Frames = 8,
+  // How long the stick may leave a charge at a time. Those frames don't add to the charge.
+  slip: Frames = 0,
 }
 
 pub data Move {
@@ -56,7 +58,8 @@ pub fn check(move: Move) -> Gesture fails CompileError {
     fail :unreadable_motion(move.name, mistake.at)
   }
 
-  if move.buttons == 0 and steps.is_empty() { fail :no_trigger(move.name) }
+  ends_with_tap = steps.last() is some(last) and last.charge is none
+  if move.buttons == 0 and not ends_with_tap { fail :no_trigger(move.name) }
   timing = move.timing
   Gesture { name: move.name, steps, buttons: move.buttons, priority: move.priority, timing }
 }

@@ -33,3 +33,4 @@ pub fn play(moves: [Move], script: Text) -> Text {
 pub const jab = Move { name: "jab", buttons: punch }
 pub const fireball = Move { name: "fireball", motion: "236", buttons: punch, priority: 2 }
 pub const dash = Move { name: "dash", motion: "656" }
+pub const boom = Move { name: "boom", motion: "1/4/7(40) 6", buttons: punch, priority: 2 }
