@@ -52,12 +52,22 @@ pub inline fn Bank.advance(edit self, layout: Layout, change: Change) {
   steps = reached | still_held | charged
 
   ready = (((steps | @live) <<% 1) | layout.first) & layout.first_button
-  presses = layout.by_buttons[change.pressed] & layout.buttons_from(ready)
-  @matched = layout.with_all_buttons(presses) | (steps & entered & layout.last)
+  pressed = layout.by_buttons[change.pressed]
+  presses = pressed & layout.buttons_from(ready)
+
+  // Only a button's latest press counts, so a new one clears its lanes even where it doesn't hit.
+  gathered = presses | (@live & layout.buttons & ~pressed)
+  chords = layout.with_all_buttons(gathered) & layout.with_any_button(presses)
+  @matched = chords | (steps & entered & layout.last)
 
   paused = (layout.holds <<% 1) & ~filling
-  restart = steps | fill_begun
-  @live = @counters.advance(layout.starts, restart, clear: 0, tick: @live & ~paused)
+  restart = steps | fill_begun | presses
+  @live = @counters.advance(layout.starts, restart, clear: pressed, tick: @live & ~paused)
+}
+
+// The last lane of each chord that could still use one of these presses on the next frame.
+pub inline fn Bank.open_chords(self, layout: Layout, presses: Buttons) -> Lanes {
+  layout.with_any_button(@live & layout.by_buttons[presses])
 }
 
 // The helpers below work on all rows at once, by sending a carry up through each row's buttons.
@@ -72,4 +82,9 @@ inline fn Layout.buttons_from(self, first_buttons: Lanes) -> Lanes {
 // The last lane of each row whose buttons are all among these button lanes.
 inline fn Layout.with_all_buttons(self, lanes: Lanes) -> Lanes {
   ((lanes & @carriers()) +% @first_button) & lanes & @last
+}
+
+// The last lane of each row that has one of these button lanes.
+inline fn Layout.with_any_button(self, lanes: Lanes) -> Lanes {
+  (((lanes & @carriers()) +% @carriers()) | lanes) & @last
 }

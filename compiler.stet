@@ -65,9 +65,11 @@ fn row_for(gesture: Gesture) -> List<Part> {
     }
   }
 
+  // A lone button has no partner to wait for, so its lane is never live.
+  wait = u8(if gesture.buttons.count_ones() > 1 { timing.chord } else { 0 })
   for index in 0..button_count {
     button = u8(1) << index
-    if gesture.buttons & button != 0 { row.push(Part { role: :button(button), start: 0 }) }
+    if gesture.buttons & button != 0 { row.push(Part { role: :button(button), start: wait }) }
   }
 
   row

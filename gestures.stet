@@ -5,9 +5,11 @@
 
 pub module
 
+import masks
+import ./arbiter { Arbiter, Match }
 import ./bank { Bank, Change }
 import ./compiler { Machine, Rank }
-import ./counters { lane_count }
+import ./counters { Lanes, lane_count }
 import ./input
 import ./moves { Gesture }
 
@@ -26,7 +28,11 @@ pub type CompileError = moves.CompileError
 pub type Reader<banks> { gestures: List<Gesture>, machine: Machine<banks> }
 
 // One player's progress through every move.
-pub type State<banks> { progress: [Bank; banks], previous: Input = Input {} }
+pub type State<banks> {
+  progress: [Bank; banks],
+  arbiter: Arbiter = Arbiter.new(),
+  previous: Input = Input {},
+}
 
 State is Equal
 
@@ -47,11 +53,17 @@ pub fn Reader.advance<banks>(self, edit state: State<banks>, now: Input) -> Move
   }
 
   state.previous = now
+  state.arbiter.add_presses(change.pressed)
+
+  // A leader that's already free to go comes out first, and doesn't compete with what follows it.
+  earlier = @release_leader(edit state)
   for index in 0..banks {
     state.progress[index].advance(@machine.layouts[index], change)
+    @offer_matches(edit state.arbiter, index, state.progress[index].matched)
   }
 
-  @machine.owners[try best_match(state)]
+  rank = earlier else @release_leader(edit state)
+  @machine.owners[try rank]
 }
 
 // Whether the latest frame completed a move's gesture, even if another move outranked it.
@@ -64,11 +76,27 @@ pub fn Reader.has_matched<banks>(self, state: State<banks>, move: MoveId) -> Boo
 
 pub fn Reader.move_count<banks>(self) -> Size { @gestures.size }
 
-fn best_match<banks>(state: State<banks>) -> Rank? {
+inline fn Reader.offer_matches<banks>(self, edit judge: Arbiter, bank_index: Size, matched: Lanes) {
+  var left = matched
+  while left != 0 {
+    rank = Rank(bank_index * lane_count + masks.first_set_bit(left))
+    judge.offer(Match { rank, presses: @gestures[@machine.owners[rank]].buttons })
+    left = masks.clear_first_set_bit(left)
+  }
+}
+
+inline fn Reader.release_leader<banks>(self, edit state: State<banks>) -> Rank? {
+  state.arbiter.release(leader => @is_contested(state.progress, leader))
+}
+
+// Whether a chord that outranks the leader could still use one of its presses.
+fn Reader.is_contested<banks>(self, progress: [Bank; banks], leader: Match) -> Bool {
   for index in 0..banks {
-    matched = state.progress[index].matched
-    if matched != 0 { return Rank(index * lane_count + matched.trailing_zeros()) }
+    open = progress[index].open_chords(@machine.layouts[index], leader.presses)
+    if open != 0 {
+      return index * lane_count + masks.first_set_bit(open) < leader.rank
+    }
   }
 
-  none
+  false
 }

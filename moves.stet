@@ -14,6 +14,8 @@ pub data Timing {
   step: StepFrames = 8,
   // From the motion's last step to each of the presses.
   press: Frames = 8,
+  // From the first press of a chord to its last.
+  chord: Frames = 2,
   // How long the stick may leave a charge at a time. Those frames don't add to the charge.
   slip: Frames = 0,
 }

@@ -34,3 +34,4 @@ pub const jab = Move { name: "jab", buttons: punch }
 pub const fireball = Move { name: "fireball", motion: "236", buttons: punch, priority: 2 }
 pub const dash = Move { name: "dash", motion: "656" }
 pub const boom = Move { name: "boom", motion: "1/4/7(40) 6", buttons: punch, priority: 2 }
+pub const throw = Move { name: "throw", buttons: punch | kick, priority: 1 }
