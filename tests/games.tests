@@ -1,0 +1,99 @@
+// Makes up move lists, and a sloppy player who attempts them. Uniform noise would seldom match.
+import gestures { Direction, Input, Move, Reader, State, Timing }
+import random { Rng }
+import ./model { PlainMove, PlainStep }
+
+pub const banks = 4
+
+pub data Game { moves: List<PlainMove>, inputs: List<Input> }
+
+// `pace` is the usual length of an allowance or a hold, in frames.
+pub fn invent(edit rng: Rng, move_count: Int, pace: Int, length: Int) -> Game {
+  moves = List.filled_by(move_count, _ => invent_move(edit rng, pace))
+  var inputs = List<Input>()
+  while inputs.size < length {
+    attempt(edit rng, moves[rng.below(move_count)], pace, edit inputs)
+  }
+
+  // Whatever is waiting at the end gets time to come out.
+  inputs.grow_by(2 * pace + 2, Input {})
+  Game { moves, inputs }
+}
+
+pub fn describe(move: PlainMove) -> Move {
+  steps = move.steps.map(step => {
+    digits = step.directions.map(direction => "{Int(direction) + 1}").join("/")
+    if step.charge > 0 { "{digits}({step.charge})" } else { digits }
+  })
+
+  buttons = u8(move.buttons.sum(button => Int(button)))
+  Move { name: "", motion: steps.join(" "), buttons, priority: move.priority, timing: move.timing }
+}
+
+pub fn reader_for(moves: [PlainMove]) -> Reader<banks> { Reader<banks>.new(moves.map(describe)) }
+
+// What the package makes of a game: each move's matches, and each frame's chosen move.
+pub data Outcome { matched: List<List<Bool>>, chosen: List<Int?> }
+
+pub fn Game.play(self) -> Outcome {
+  reader = reader_for(@moves)
+  var state = State<banks>.new(), chosen = List<Int?>()
+  var matched = List.filled(@moves.size, List<Bool>())
+  for input in @inputs {
+    chosen.push(reader.advance(edit state, input))
+    for move in 0..@moves.size { matched[move].push(reader.has_matched(state, move)) }
+  }
+
+  Outcome { matched, chosen }
+}
+
+// With few buttons, moves often compete.
+const all_buttons: List<u8> = [1, 2, 16, 128]
+
+fn invent_move(edit rng: Rng, pace: Int) -> PlainMove {
+  var steps = List.filled_by(rng.below(4), _ => invent_step(edit rng, pace)), buttons = List<u8>()
+  for button in all_buttons {
+    if rng.below(5) < 2 { buttons.push(button) }
+  }
+
+  if buttons.is_empty() {
+    steps.push(PlainStep { ..invent_step(edit rng, pace), charge: 0 })
+  }
+
+  timing = Timing {
+    step: 1 + rng.below(pace),
+    press: rng.below(pace + 1),
+    chord: rng.below(pace + 1),
+    slip: rng.below(pace + 1),
+  }
+
+  PlainMove { steps, buttons, priority: steps.size + rng.below(4), timing }
+}
+
+fn invent_step(edit rng: Rng, pace: Int) -> PlainStep {
+  directions = List.filled_by(1 + rng.below(3), _ => any_direction(edit rng))
+  PlainStep { directions, charge: if rng.below(4) == 0 { 2 + rng.below(pace) } else { 0 } }
+}
+
+fn any_direction(edit rng: Rng) -> Direction { Direction.all[rng.below(9)] }
+
+fn attempt(edit rng: Rng, move: PlainMove, pace: Int, edit inputs: List<Input>) {
+  var input = Input {}
+  for step in move.steps {
+    for _ in 0..if step.charge > 0 { 3 } else { 1 } {
+      input.stick = step.directions[rng.below(step.directions.size)]
+      if rng.below(6) == 0 { input.stick = any_direction(edit rng) }
+      inputs.grow_by(1 + rng.below(pace * 2 / 3), input)
+    }
+  }
+
+  var order = copy move.buttons
+  if rng.below(3) == 0 { order.push(all_buttons[rng.below(all_buttons.size)]) }
+  rng.shuffle(edit order)
+  for button in order {
+    input.buttons = if rng.below(4) == 0 { button } else { input.buttons | button }
+    inputs.grow_by(rng.below(pace / 2), input)
+  }
+
+  inputs.push(input)
+}

@@ -1,0 +1,125 @@
+// A slow, plain reading of the rules in README.md. It sees a whole recording at once, has no lanes
+// or counters, and calls none of the package's code.
+import gestures { Direction, Input, Timing }
+
+// A tap has a charge of 0.
+pub data PlainStep { directions: List<Direction>, charge: Int }
+pub data PlainMove { steps: List<PlainStep>, buttons: List<u8>, priority: Int, timing: Timing }
+pub data Press { button: u8, frame: Int }
+
+// Whether the move's gesture matches, for each frame.
+pub fn matches(move: PlainMove, inputs: [Input]) -> List<Bool> {
+  done = motion_done(move, inputs)
+  List.filled_by(inputs.size, frame => {
+    if move.buttons.is_empty() { return done[frame] and has_moved(inputs, frame) }
+    presses = latest_presses(move, inputs, frame)
+    presses.size == move.buttons.size
+      and presses.any(press => press.frame == frame)
+      and presses.all(press => frame - press.frame <= move.timing.chord)
+      and presses.all(press => follows_motion(move, done, press))
+  })
+}
+
+// The move that comes out, for each frame.
+pub fn chosen(moves: [PlainMove], inputs: [Input]) -> List<Int?> {
+  matched = moves.map(move => matches(move, inputs))
+  game = Game { moves, inputs, done: moves.map(move => motion_done(move, inputs)) }
+  var results = List<Int?>(), spent = List<Press>(), leader: Waiting? = none
+  for frame in 0..inputs.size {
+    earlier = game.release(edit leader, edit spent, frame, until: frame)
+    for id, move in moves {
+      if not matched[id][frame] { continue }
+      presses = latest_presses(move, inputs, frame)
+      if presses.any(press => spent.has(press)) { continue }
+      if leader is some(other) and not outranks(moves, id, other.id) { continue }
+      leader = Waiting { id, presses }
+    }
+
+    results.push(earlier else game.release(edit leader, edit spent, frame, until: frame + 1))
+  }
+
+  results
+}
+
+pub fn outranks(moves: [PlainMove], a: Int, b: Int) -> Bool {
+  moves[a].priority > moves[b].priority or (moves[a].priority == moves[b].priority and a < b)
+}
+
+// The latest press of each of the move's buttons, up to this frame.
+pub fn latest_presses(move: PlainMove, inputs: [Input], now: Int) -> List<Press> {
+  move.buttons.filter_map(button => {
+    for frame in reverse 0..now + 1 {
+      was_down = frame > 0 and inputs[frame - 1].buttons & button != 0
+      if inputs[frame].buttons & button != 0 and not was_down {
+        return some(Press { button, frame })
+      }
+    }
+
+    none
+  })
+}
+
+type Game { moves: [PlainMove], inputs: [Input], done: List<List<Bool>> }
+type Waiting { id: Int, presses: List<Press> }
+
+// The leader comes out, unless a better chord could use one of its presses on the frame `until`.
+fn Game.release(
+  self,
+  edit leader: Waiting?,
+  edit spent: List<Press>,
+  now: Int,
+  until: Int,
+) -> Int? {
+  waiting = try leader
+  for id, move in @moves {
+    if move.buttons.size < 2 or not outranks(@moves, id, waiting.id) { continue }
+    for press in latest_presses(move, @inputs, now) {
+      is_usable =
+        follows_motion(move, @done[id], press) and until - press.frame <= move.timing.chord
+      if is_usable and waiting.presses.has(press) { return none }
+    }
+  }
+
+  spent.extend(waiting.presses)
+  leader = none
+  waiting.id
+}
+
+fn follows_motion(move: PlainMove, done: [Bool], press: Press) -> Bool {
+  done[..press.frame + 1].last_items(move.timing.press + 1).has(true)
+}
+
+// Whether the motion's last step is made, for each frame.
+fn motion_done(move: PlainMove, inputs: [Input]) -> List<Bool> {
+  var done = List.filled(inputs.size, true)
+  for index, step in move.steps {
+    held = inputs.map(input => step.directions.has(input.stick))
+    begins = List.filled_by(inputs.size, frame => {
+      follows = has_moved(inputs, frame) and done[..frame].last_items(move.timing.step).has(true)
+      held[frame] and (index == 0 or follows)
+    })
+
+    done = List.filled_by(inputs.size, frame => {
+      if step.charge == 0 { return begins[frame] }
+      held[frame] and is_charged(held[..frame + 1], begins, step.charge, move.timing.slip)
+    })
+  }
+
+  done
+}
+
+fn is_charged(held: [Bool], begins: [Bool], needed: Int, slip: Int) -> Bool {
+  var total = 0, away = 0
+  for frame, is_held in reverse held {
+    away = if is_held { 0 } else { away + 1 }
+    if away > slip { return false }
+    if is_held { total += 1 }
+    if total >= needed and begins[frame] { return true }
+  }
+
+  false
+}
+
+fn has_moved(inputs: [Input], frame: Int) -> Bool {
+  inputs[frame].stick != if frame == 0 { Direction.neutral } else { inputs[frame - 1].stick }
+}

@@ -1,0 +1,77 @@
+// The rules in NOTES.md, tried on made-up games.
+import bytes
+import gestures { State }
+import random
+import ./games { Game, banks }
+import ./model { Press }
+
+fn busy_game(seed: u32) -> Game {
+  var rng = random.new(seed)
+  move_count = 1 + rng.below(20)
+  games.invent(edit rng, move_count, pace: 6, length: 200)
+}
+
+fn expect_agreement(game: Game) {
+  outcome = game.play()
+  expect outcome.matched == game.moves.map(move => model.matches(move, game.inputs))
+  expect outcome.chosen == model.chosen(game.moves, game.inputs)
+}
+
+test "the reader agrees with the plain model" (seed: u32) { expect_agreement(busy_game(seed)) }
+
+test "it still agrees when the counters are used in full" (seed: u32) {
+  var rng = random.new(seed)
+  expect_agreement(games.invent(edit rng, move_count: 3, pace: 254, length: 1500))
+}
+
+test "a button never gives more moves than it had presses" (seed: u32) {
+  game = busy_game(seed)
+  var presses = Set<Press>(), uses = List<u8>()
+  for frame, chosen in game.play().chosen {
+    for move in game.moves {
+      presses.extend(model.latest_presses(move, game.inputs, frame))
+    }
+
+    move = chosen else continue
+    for button in game.moves[move].buttons {
+      uses.push(button)
+      expect uses.count(used => used == button) <= presses.count(press => press.button == button)
+    }
+  }
+}
+
+test "a match only loses to a move that's at least as good" (seed: u32) {
+  game = busy_game(seed)
+  outcome = game.play()
+  for id, move in game.moves {
+    for frame, has_matched in outcome.matched[id] {
+      if not has_matched { continue }
+
+      // Such a move used one of its presses already, or else it's this frame's move or the next.
+      began =
+        model.latest_presses(move, game.inputs, frame).map(press => press.frame).min() else frame
+      var winners = outcome.chosen[began..frame + 1].filter_map(chosen => chosen)
+      winners.extend(outcome.chosen[frame + 1..].filter_map(chosen => chosen).first_items(1))
+      expect winners.any(winner => not model.outranks(game.moves, id, winner))
+    }
+  }
+}
+
+test "rolling back after a wrong guess gives the same moves on the same frames" (seed: u32) {
+  game = busy_game(seed)
+  guesses = busy_game(seed ^ 1).inputs
+  expected = game.play().chosen
+  reader = games.reader_for(game.moves)
+  var state = State<banks>.new()
+  for frame, input in game.inputs {
+    saved = state
+    for guess in guesses[frame % 100..][..8] { _ = reader.advance(edit state, guess) }
+    state = copy saved
+    expect reader.advance(edit state, input) == expected[frame]
+  }
+}
+
+test "a state is small" {
+  expect bytes.memory_size(State<1>.new()) is some(size) and size <= 200
+  expect bytes.memory_size(State<2>.new()) is some(larger) and larger <= 280
+}
