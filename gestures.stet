@@ -22,6 +22,7 @@ pub type Move = moves.Move
 pub type MoveId = moves.MoveId
 pub type Frames = moves.Frames
 pub type Timing = moves.Timing
+pub type ExtraTime = moves.ExtraTime
 pub type CompileError = moves.CompileError
 
 // Each bank has room for about 20 moves. If there are too few, `new` says how many it needs.
@@ -36,8 +37,11 @@ pub type State<banks> {
 
 State is Equal
 
-pub fn Reader.new<banks>(move_list: [Move]) -> Reader<banks> fails CompileError {
-  gestures = move_list.map(move => moves.check(move))
+// Compiles the moves for one player. Readers whose moves differ only in their timing can take over
+// each other's states, so a setting can change in the middle of a match.
+pub fn Reader.new<banks>(move_list: [Move], extra: ExtraTime = ExtraTime {}) -> Reader<banks>
+    fails CompileError {
+  gestures = move_list.map(move => moves.check(move, extra))
   Reader { machine: compiler.compile<banks>(gestures), gestures }
 }
 

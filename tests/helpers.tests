@@ -1,4 +1,4 @@
-import gestures { Buttons, Direction, Input, Move, Reader, State }
+import gestures { Buttons, Direction, ExtraTime, Input, Move, Reader, State }
 
 pub const punch: Buttons = 1
 pub const kick: Buttons = 2
@@ -20,8 +20,8 @@ pub fn frames(script: Text) -> List<Input> {
 }
 
 // Lists the moves that come out and their frames, as in "jab@0 fireball@9".
-pub fn play(moves: [Move], script: Text) -> Text {
-  reader = Reader<2>.new(moves)
+pub fn play(moves: [Move], script: Text, extra: ExtraTime = ExtraTime {}) -> Text {
+  reader = Reader<2>.new(moves, extra)
   var state = State<2>.new(), chosen = List<Text>()
   for frame, input in frames(script) {
     if reader.advance(edit state, input) is some(move) { chosen.push("{moves[move].name}@{frame}") }

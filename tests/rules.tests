@@ -24,6 +24,25 @@ test "it still agrees when the counters are used in full" (seed: u32) {
   expect_agreement(games.invent(edit rng, move_count: 3, pace: 254, length: 1500))
 }
 
+test "loosening allowances keeps every match, on the same frame" (seed: u32) {
+  strict = busy_game(seed)
+  var rng = random.new(seed ^ 1), loose = copy strict
+  for edit move in loose.moves {
+    more = 1 + rng.below(if rng.below(4) == 0 { 248 } else { 6 })
+    if rng.below(2) == 0 { move.timing.step += more }
+    if rng.below(2) == 0 { move.timing.press += more }
+    if rng.below(2) == 0 { move.timing.chord += more }
+    if rng.below(2) == 0 { move.timing.slip += more }
+  }
+
+  still_matched = loose.play().matched
+  for id, frames in strict.play().matched {
+    for frame, has_matched in frames {
+      if has_matched { expect still_matched[id][frame] }
+    }
+  }
+}
+
 test "a button never gives more moves than it had presses" (seed: u32) {
   game = busy_game(seed)
   var presses = Set<Press>(), uses = List<u8>()
