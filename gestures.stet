@@ -10,8 +10,10 @@ import ./arbiter { Arbiter, Match }
 import ./bank { Bank, Change }
 import ./compiler { Machine, Rank }
 import ./counters { Lanes, lane_count }
+import ./faults
 import ./input
 import ./moves { Gesture }
+import ./trail { Trail }
 
 pub type StepFrames = moves.StepFrames
 
@@ -24,6 +26,10 @@ pub type Frames = moves.Frames
 pub type Timing = moves.Timing
 pub type ExtraTime = moves.ExtraTime
 pub type CompileError = moves.CompileError
+pub type Cause = faults.Cause
+pub type Fault = faults.Fault
+
+pub data NearMiss { move: MoveId, faults: List<Fault> }
 
 // Each bank has room for about 20 moves. If there are too few, `new` says how many it needs.
 pub type Reader<banks> { gestures: List<Gesture>, machine: Machine<banks> }
@@ -32,6 +38,7 @@ pub type Reader<banks> { gestures: List<Gesture>, machine: Machine<banks> }
 pub type State<banks> {
   progress: [Bank; banks],
   arbiter: Arbiter = Arbiter.new(),
+  recent: Trail = Trail.new(),
   previous: Input = Input {},
 }
 
@@ -57,6 +64,7 @@ pub fn Reader.advance<banks>(self, edit state: State<banks>, now: Input) -> Move
   }
 
   state.previous = now
+  state.recent.record(change)
   state.arbiter.add_presses(change.pressed)
 
   // A leader that's already free to go comes out first, and doesn't compete with what follows it.
@@ -76,6 +84,19 @@ pub fn Reader.has_matched<banks>(self, state: State<banks>, move: MoveId) -> Boo
 
   rank = @machine.ranks[move]
   (state.progress[rank / lane_count].matched >> (rank % lane_count)) & 1 == 1
+}
+
+// The moves that the player nearly made on the latest frame, highest priority first. No fault is
+// more than `margin` frames. This searches and allocates, so leave it out of a rollback's replay.
+pub fn Reader.near_misses<banks>(self, state: State<banks>, margin: Frames = 15) -> List<NearMiss> {
+  var misses = List<NearMiss>()
+  for move, gesture in @gestures {
+    if @has_matched(state, move) { continue }
+    found = faults.diagnose(gesture, state.recent, margin) else continue
+    if not found.is_empty() { misses.push(NearMiss { move, faults: found }) }
+  }
+
+  misses.sorted_by(miss => @machine.ranks[miss.move])
 }
 
 pub fn Reader.move_count<banks>(self) -> Size { @gestures.size }

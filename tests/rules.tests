@@ -1,9 +1,9 @@
 // The rules in NOTES.md, tried on made-up games.
 import bytes
-import gestures { State }
+import gestures { Fault, State }
 import random
 import ./games { Game, banks }
-import ./model { Press }
+import ./model { PlainMove, Press }
 
 fn busy_game(seed: u32) -> Game {
   var rng = random.new(seed)
@@ -90,7 +90,67 @@ test "rolling back after a wrong guess gives the same moves on the same frames" 
   }
 }
 
+// The move, as it would be if it forgave these faults.
+fn forgiving(move: PlainMove, faults: [Fault]) -> PlainMove {
+  var eased = copy move
+  edit timing = eased.timing
+  for fault in faults {
+    match fault.cause {
+      :late_step(_) => timing.step = max(timing.step, move.timing.step + fault.frames)
+      :long_slip(_) => timing.slip = max(timing.slip, move.timing.slip + fault.frames)
+      :late_press => timing.press += fault.frames
+      :slow_chord => timing.chord += fault.frames
+      :short_charge(step) => eased.steps[step].charge -= fault.frames
+    }
+  }
+
+  eased
+}
+
+// If several steps share an allowance, less of it may do, by spreading the same frames among them.
+fn shares_its_allowance(move: PlainMove, fault: Fault) -> Bool {
+  (fault.cause is :late_step(_) and move.steps.size > 2)
+    or (fault.cause is :long_slip(_) and move.steps.count(step => step.charge > 0) > 1)
+}
+
+test "a near miss would have matched with the frames that it names" (seed: u32) {
+  var rng = random.new(seed), state = State<banks>.new()
+  game = games.invent(edit rng, move_count: 3, pace: 6, length: 150)
+  reader = games.reader_for(game.moves)
+  for frame, input in game.inputs {
+    _ = reader.advance(edit state, input)
+    so_far = game.inputs[..frame + 1]
+    for miss in reader.near_misses(state, margin: 5) {
+      move = game.moves[miss.move]
+      expect not miss.faults.is_empty() and miss.faults.all(fault => 1 <= fault.frames <= 5)
+      expect model.matches(forgiving(move, miss.faults), so_far)[frame]
+      if miss.faults is [only] and not shares_its_allowance(move, only) {
+        one_less = Fault { ..only, frames: only.frames - 1 }
+        expect not model.matches(forgiving(move, [one_less]), so_far)[frame]
+      }
+    }
+  }
+}
+
+test "an attempt that the margin would have saved is always explained" (seed: u32) {
+  var rng = random.new(seed), state = State<banks>.new()
+  game = games.invent(edit rng, move_count: 3, pace: 6, length: 150)
+  reader = games.reader_for(game.moves)
+  causes = [gestures.Cause.late_step(1), :long_slip(0), :late_press, :slow_chord]
+  faults = causes.map(cause => Fault { cause, frames: 3 })
+  saved = game.moves.map(move => model.matches(forgiving(move, faults), game.inputs))
+  for frame, input in game.inputs {
+    _ = reader.advance(edit state, input)
+    explained = reader.near_misses(state, margin: 3).map(miss => miss.move)
+    for move in 0..game.moves.size {
+      if saved[move][frame] and not reader.has_matched(state, move) { expect explained.has(move) }
+    }
+  }
+}
+
+// One state's size would be rounded up like an allocation's, so this measures many.
 test "a state is small" {
-  expect bytes.memory_size(State<1>.new()) is some(size) and size <= 200
-  expect bytes.memory_size(State<2>.new()) is some(larger) and larger <= 280
+  count = 10_000
+  expect bytes.memory_size(List.filled(count, State<1>.new())) is some(one) and one / count <= 200
+  expect bytes.memory_size(List.filled(count, State<2>.new())) is some(two) and two / count <= 280
 }

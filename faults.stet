@@ -1,0 +1,123 @@
+// Works out why a gesture didn't match. Of all the ways to read the player's recent inputs as that
+// gesture, it finds the one that's off by the fewest frames.
+import ./moves { Frames, Gesture, max_allowance }
+import ./trail { Run, Trail, run_count }
+
+// Each Size is a step's position in the motion, from 0.
+pub type Cause = late_step(Size) | short_charge(Size) | long_slip(Size) | late_press | slow_chord
+
+// What went wrong, and by how many frames if it was the timing.
+pub data Fault { cause: Cause, frames: Int = 0 }
+
+// Returns none unless the latest frame ended an attempt whose faults are all within the margin.
+pub fn diagnose(gesture: Gesture, recent: Trail, margin: Frames) -> List<Fault>? {
+  runs = recent.recent_runs()
+  search = Search { gesture, margin, has_forgotten: runs.size == run_count }
+  if gesture.buttons == 0 { return search.best_reading(runs, 0)?.faults }
+
+  presses = recent.press_frames(gesture.buttons).sorted()
+  if presses.last() != 0 { return none }
+  var found = try search.timed(Reading {}, :slow_chord, -presses[0], gesture.timing.chord)
+  if gesture.steps.is_empty() { return found.faults }
+
+  for press in presses {
+    reading = try search.best_reading(runs_until(runs, press), press)
+    for fault in reading.faults { keep_worst(edit found.faults, fault) }
+  }
+
+  found.faults
+}
+
+type Search { gesture: read Gesture, margin: Frames, has_forgotten: Bool }
+
+// One way to read the inputs as a motion's first few steps, which span these frames.
+type Reading { began: Int = 0, ended: Int = 0, faults: List<Fault> = [] }
+
+// Reads the whole motion, as leading up to a press on this frame.
+fn Search.best_reading(self, runs: [Run], frame: Int) -> Reading? {
+  var readings = List<Reading>()
+  for index in 0..@gesture.steps.size { readings = @add_step(readings, index, runs) }
+  best = try @closest(readings.filter_map(reading => @finish(reading, frame)))
+
+  // A charge that reaches back to the forgotten inputs may have been long enough after all.
+  is_cut_off = @has_forgotten and best.began - runs[0].first <= @gesture.timing.slip
+  if is_cut_off and best.faults.any(fault => fault.cause == :short_charge(0)) { return none }
+  best
+}
+
+// Returns the closest reading that ends in each run, since later steps can't tell those apart.
+fn Search.add_step(self, readings: [Reading], index: Size, runs: [Run]) -> List<Reading> {
+  step = @gesture.steps[index]
+  visits = runs.filter(run => step.directions.has(run.stick))
+  arrivals = visits.map(visit => @arrive(readings, index, visit))
+  needed = step.charge else return arrivals.filter_map(arrival => arrival)
+
+  var charged = List<Reading>()
+  for last in 0..visits.size {
+    ways = List.filled_by(last + 1, first => {
+      @charge(try arrivals[first], index, needed, visits[first..last + 1])
+    })
+
+    if @closest(ways.filter_map(way => way)) is some(best) { charged.push(best) }
+  }
+
+  charged
+}
+
+fn Search.arrive(self, readings: [Reading], index: Size, visit: Run) -> Reading? {
+  if index == 0 { return Reading { began: visit.first, ended: visit.last } }
+  earlier = readings.filter(reading => reading.ended < visit.first)
+  best = try @closest(earlier.filter_map(reading => {
+    @timed(reading, :late_step(index), visit.first - reading.ended, @gesture.timing.step)
+  }))
+
+  Reading { ..best, ended: visit.first }
+}
+
+// Reads all of these visits as one charge.
+fn Search.charge(self, arrival: Reading, index: Size, needed: Int, visits: [Run]) -> Reading? {
+  var held = 0, longest_slip = 0, ended = visits[0].first
+  for visit in visits {
+    held += visit.last - visit.first + 1
+    longest_slip = max(longest_slip, visit.first - ended - 1)
+    ended = visit.last
+  }
+
+  if needed - held > @margin { return none }
+  var reading = try @timed(arrival, :long_slip(index), longest_slip, @gesture.timing.slip)
+  if held < needed {
+    reading.faults.push(Fault { cause: :short_charge(index), frames: needed - held })
+  }
+
+  Reading { ..reading, ended }
+}
+
+fn Search.finish(self, reading: Reading, frame: Int) -> Reading? {
+  if @gesture.buttons == 0 and reading.ended != frame { return none }
+  @timed(reading, :late_press, frame - reading.ended, @gesture.timing.press)
+}
+
+// Adds a fault if something took more frames than its allowance. Returns none if it's beyond the
+// margin, or beyond what any setting could allow.
+fn Search.timed(self, reading: Reading, cause: Cause, taken: Int, allowance: Frames) -> Reading? {
+  if taken <= allowance { return reading }
+  if taken > min(allowance + @margin, max_allowance) { return none }
+  Reading { ..reading, faults: reading.faults + [Fault { cause, frames: taken - allowance }] }
+}
+
+fn Search.closest(self, readings: [Reading]) -> Reading? {
+  readings.min_by(reading => reading.faults.sum(fault => fault.frames))
+}
+
+// The runs as they stood on an earlier frame.
+fn runs_until(runs: [Run], frame: Int) -> List<Run> {
+  runs.filter(run => run.first <= frame).map(run => Run { ..run, last: min(run.last, frame) })
+}
+
+fn keep_worst(edit found: List<Fault>, fault: Fault) {
+  if edit found.first_where(other => other.cause == fault.cause) is some(same) {
+    same.frames = max(same.frames, fault.frames)
+  } else {
+    found.push(fault)
+  }
+}

@@ -1,0 +1,50 @@
+import gestures { Cause, Frames, Move, Reader, State }
+import ./helpers { boom, dash, fireball, frames, kick, punch, throw }
+
+// The faults of the first move in the list, on the script's last frame.
+fn faults(moves: [Move], script: Text, margin: Frames = 15) -> List<(Cause, Int)> {
+  reader = Reader<1>.new(moves)
+  var state = State<1>.new()
+  for input in frames(script) { _ = reader.advance(edit state, input) }
+  misses = reader.near_misses(state, margin)
+  miss = misses.first_where(each => each.move == 0) else return []
+  expect not miss.faults.is_empty()
+  miss.faults.map(fault => (fault.cause, fault.frames))
+}
+
+test "each kind of bad timing is measured" {
+  expect faults([fireball], "2 3*11 6P") == [(:late_step(2), 3)]
+  expect faults([fireball], "2 3 6*10 6P") == [(:late_press, 2)]
+  expect faults([throw], "5P*6 5PK") == [(:slow_chord, 4)]
+  expect faults([boom], "4*35 6P") == [(:short_charge(0), 5)]
+  expect faults([boom], "4*20 5*2 4*30 6P") == [(:long_slip(0), 2)]
+  expect faults([dash], "6 5*9 6") == [(:late_step(2), 1)]
+}
+
+test "an attempt's faults are all listed, once each" {
+  big = Move { ..fireball, buttons: punch | kick }
+  expect faults([big], "2 3*9 6*9 6P*4 6PK")
+    == [(:slow_chord, 2), (:late_step(2), 1), (:late_press, 5)]
+}
+
+test "a miss is only reported on the frame that ends the attempt" {
+  expect faults([fireball], each("2 3*11 6", "2 3*11 6P*2", "")) == []
+  expect faults([dash], each("6 5*9 6*2", "")) == []
+  expect faults([Move { name: "jump", motion: "8" }], "8*2") == []
+  expect faults([throw], "5P", margin: 254) == []
+}
+
+test "a match is no miss, and nor is an attempt beyond the margin" {
+  expect faults([fireball], "2 3 6P") == []
+  expect faults([fireball], "2 3*23 6P") == [(:late_step(2), 15)]
+  expect faults([fireball], "2 3*24 6P") == []
+  expect faults([fireball], "2 3*24 6P", margin: 60) == [(:late_step(2), 16)]
+}
+
+test "a wobble isn't blamed for a step that was made in time" {
+  expect faults([fireball], "2 5*5 3 5*3 3 6*10 6P") == [(:late_press, 2)]
+}
+
+test "a full charge isn't called short because its start is forgotten" {
+  expect faults([boom], "4 1 ".repeat(20) + "6*10 6P") == []
+}
