@@ -4,39 +4,76 @@ import ./moves { Frames, Gesture, max_allowance }
 import ./trail { Run, Trail, run_count }
 
 // Each Size is a step's position in the motion, from 0.
-pub type Cause = late_step(Size) | short_charge(Size) | long_slip(Size) | late_press | slow_chord
+pub type Cause =
+  | late_step(Size)
+  | missed_step(Size)
+  | short_charge(Size)
+  | long_slip(Size)
+  | late_press
+  | slow_chord
 
 // What went wrong, and by how many frames if it was the timing.
 pub data Fault { cause: Cause, frames: Int = 0 }
 
 // Returns none unless the latest frame ended an attempt whose faults are all within the margin.
 pub fn diagnose(gesture: Gesture, recent: Trail, margin: Frames) -> List<Fault>? {
-  runs = recent.recent_runs()
-  search = Search { gesture, margin, has_forgotten: runs.size == run_count }
-  if gesture.buttons == 0 { return search.best_reading(runs, 0)?.faults }
-
   presses = recent.press_frames(gesture.buttons).sorted()
-  if presses.last() != 0 { return none }
-  var found = try search.timed(Reading {}, :slow_chord, -presses[0], gesture.timing.chord)
-  if gesture.steps.is_empty() { return found.faults }
+  if presses.last() is some(latest) and latest != 0 { return none }
 
-  for press in presses {
-    reading = try search.best_reading(runs_until(runs, press), press)
-    for fault in reading.faults { keep_worst(edit found.faults, fault) }
+  runs = recent.recent_runs()
+  var search = Search { gesture, margin, has_forgotten: runs.size == run_count }
+  var attempts: List<Reading?> = [search.read_attempt(runs, presses)]
+  for index in 0..gesture.steps.size {
+    if not is_recognizable_without(gesture, index) { continue }
+    search.skipped = index
+    attempts.push(search.read_attempt(runs, presses))
   }
 
-  found.faults
+  search.closest(attempts.filter_map(attempt => attempt))?.faults
 }
 
-type Search { gesture: read Gesture, margin: Frames, has_forgotten: Bool }
+// What's left has to look like an attempt, or every crouching jab would be a missed fireball.
+fn is_recognizable_without(gesture: Gesture, index: Size) -> Bool {
+  steps = gesture.steps
+  is_trigger = gesture.buttons == 0 and index + 1 == steps.size
+  if index == 0 or is_trigger or steps[index].charge is not none { return false }
+  steps.size > 2 or steps[0].charge is not none
+}
+
+type Search { gesture: read Gesture, margin: Frames, has_forgotten: Bool, skipped: Size? = none }
 
 // One way to read the inputs as a motion's first few steps, which span these frames.
 type Reading { began: Int = 0, ended: Int = 0, faults: List<Fault> = [] }
 
+fn Reading.plus(self, fault: Fault) -> Reading { Reading { ..self, faults: @faults + [fault] } }
+
+// Each press has to follow the motion, so an attempt has the faults of them all.
+fn Search.read_attempt(self, runs: [Run], presses: [Int]) -> Reading? {
+  earliest = presses.first() else return @best_reading(runs, 0)
+  var attempt = try @timed(Reading {}, :slow_chord, -earliest, @gesture.timing.chord)
+  if @gesture.steps.is_empty() { return attempt }
+
+  for press in presses {
+    reading = try @best_reading(runs_until(runs, press), press)
+    for fault in reading.faults { keep_worst(edit attempt.faults, fault) }
+  }
+
+  attempt
+}
+
 // Reads the whole motion, as leading up to a press on this frame.
 fn Search.best_reading(self, runs: [Run], frame: Int) -> Reading? {
   var readings = List<Reading>()
-  for index in 0..@gesture.steps.size { readings = @add_step(readings, index, runs) }
+  for index in 0..@gesture.steps.size {
+    readings = if @skipped == index {
+      readings.map(reading => reading.plus(Fault { cause: :missed_step(index) }))
+    } else {
+      @add_step(readings, index, runs)
+    }
+
+    if readings.is_empty() { return none }
+  }
+
   best = try @closest(readings.filter_map(reading => @finish(reading, frame)))
 
   // A charge that reaches back to the forgotten inputs may have been long enough after all.
@@ -102,11 +139,16 @@ fn Search.finish(self, reading: Reading, frame: Int) -> Reading? {
 fn Search.timed(self, reading: Reading, cause: Cause, taken: Int, allowance: Frames) -> Reading? {
   if taken <= allowance { return reading }
   if taken > min(allowance + @margin, max_allowance) { return none }
-  Reading { ..reading, faults: reading.faults + [Fault { cause, frames: taken - allowance }] }
+  reading.plus(Fault { cause, frames: taken - allowance })
 }
 
+// A missed step counts as worse than any one mistimed input.
 fn Search.closest(self, readings: [Reading]) -> Reading? {
-  readings.min_by(reading => reading.faults.sum(fault => fault.frames))
+  readings.min_by(reading => reading.faults.sum(fault => if fault.cause is :missed_step(_) {
+    @margin + 1
+  } else {
+    fault.frames
+  }))
 }
 
 // The runs as they stood on an earlier frame.

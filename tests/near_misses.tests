@@ -48,3 +48,21 @@ test "a wobble isn't blamed for a step that was made in time" {
 test "a full charge isn't called short because its start is forgotten" {
   expect faults([boom], "4 1 ".repeat(20) + "6*10 6P") == []
 }
+
+test "a skipped direction is named, and so is one that hadn't come by the press" {
+  expect faults([fireball], "2 6P") == [(:missed_step(1), 0)]
+  expect faults([fireball], "2 3P") == [(:missed_step(2), 0)]
+  expect faults([boom], "4*40 4P") == [(:missed_step(1), 0)]
+}
+
+test "a fragment of a motion isn't taken for an attempt" {
+  expect faults([fireball], each("2P", "6P", "3 6P")) == []
+  expect faults([boom], "6P") == []
+  expect faults([dash], "6 5") == []
+}
+
+test "a chord's presses agree on whether a direction was skipped" {
+  big = Move { ..boom, motion: "4(2) 6", buttons: punch | kick }
+  expect faults([big], "4*2 6*9 6P 4P 4PK", margin: 3) == [(:late_press, 3)]
+  expect faults([big], "4*2 4P 6PK") == [(:missed_step(1), 0)]
+}

@@ -101,9 +101,11 @@ fn forgiving(move: PlainMove, faults: [Fault]) -> PlainMove {
       :late_press => timing.press += fault.frames
       :slow_chord => timing.chord += fault.frames
       :short_charge(step) => eased.steps[step].charge -= fault.frames
+      :missed_step(step) => eased.steps[step].directions.clear()
     }
   }
 
+  eased.steps.retain(step => not step.directions.is_empty())
   eased
 }
 
@@ -122,9 +124,10 @@ test "a near miss would have matched with the frames that it names" (seed: u32) 
     so_far = game.inputs[..frame + 1]
     for miss in reader.near_misses(state, margin: 5) {
       move = game.moves[miss.move]
-      expect not miss.faults.is_empty() and miss.faults.all(fault => 1 <= fault.frames <= 5)
+      expect not miss.faults.is_empty()
+      expect miss.faults.all(fault => fault.cause is :missed_step(_) or 1 <= fault.frames <= 5)
       expect model.matches(forgiving(move, miss.faults), so_far)[frame]
-      if miss.faults is [only] and not shares_its_allowance(move, only) {
+      if miss.faults is [only] and only.frames > 0 and not shares_its_allowance(move, only) {
         one_less = Fault { ..only, frames: only.frames - 1 }
         expect not model.matches(forgiving(move, [one_less]), so_far)[frame]
       }
