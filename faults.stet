@@ -1,6 +1,7 @@
 // Works out why a gesture didn't match. Of all the ways to read the player's recent inputs as that
 // gesture, it finds the one that's off by the fewest frames.
-import ./moves { Frames, Gesture, max_allowance }
+import ./motion { Step }
+import ./moves { Frames, Gesture, MoveId, max_allowance }
 import ./trail { Run, Trail, run_count }
 
 // Each Size is a step's position in the motion, from 0.
@@ -11,9 +12,32 @@ pub type Cause =
   | long_slip(Size)
   | late_press
   | slow_chord
+  // With these two, the gesture did match.
+  | outranked_by(MoveId)
+  | press_already_used
 
 // What went wrong, and by how many frames if it was the timing.
 pub data Fault { cause: Cause, frames: Int = 0 }
+
+// Puts a fault of one of the gestures into words.
+pub fn describe(fault: Fault, move: MoveId, gestures: [Gesture]) -> Text {
+  steps = gestures[move].steps
+  frames = fault.frames.with_noun("frame", "frames")
+  match fault.cause {
+    :late_step(index) => "{step_label(steps, index)} came {frames} late"
+    :missed_step(index) => "{step_label(steps, index)} was missed"
+    :short_charge(index) => "{step_label(steps, index)} needed holding for {frames} more"
+    :long_slip(index) => "the stick slipped off {step_label(steps, index)} for {frames} too long"
+    :late_press => "the press came {frames} late"
+    :slow_chord => "the presses were {frames} too far apart"
+    :outranked_by(winner) => "{gestures[winner].name} took priority"
+    :press_already_used => "one of its presses had already made a move"
+  }
+}
+
+fn step_label(steps: [Step], index: Size) -> Text {
+  "step {index + 1} ({steps[index].directions.map(direction => direction.label).join(" or ")})"
+}
 
 // Returns none unless the latest frame ended an attempt whose faults are all within the margin.
 pub fn diagnose(gesture: Gesture, recent: Trail, margin: Frames) -> List<Fault>? {

@@ -65,7 +65,7 @@ pub fn Reader.advance<banks>(self, edit state: State<banks>, now: Input) -> Move
 
   state.previous = now
   state.recent.record(change)
-  state.arbiter.add_presses(change.pressed)
+  state.arbiter.begin_frame(change.pressed)
 
   // A leader that's already free to go comes out first, and doesn't compete with what follows it.
   earlier = @release_leader(edit state)
@@ -90,16 +90,36 @@ pub fn Reader.has_matched<banks>(self, state: State<banks>, move: MoveId) -> Boo
 // more than `margin` frames. This searches and allocates, so leave it out of a rollback's replay.
 pub fn Reader.near_misses<banks>(self, state: State<banks>, margin: Frames = 15) -> List<NearMiss> {
   var misses = List<NearMiss>()
-  for move, gesture in @gestures {
-    if @has_matched(state, move) { continue }
-    found = faults.diagnose(gesture, state.recent, margin) else continue
+  for move in 0..@gestures.size {
+    found = @faults_of(move, state, margin)
     if not found.is_empty() { misses.push(NearMiss { move, faults: found }) }
   }
 
   misses.sorted_by(miss => @machine.ranks[miss.move])
 }
 
+// Puts one of this reader's near misses into words, as in "fireball: the press came 2 frames late".
+pub fn Reader.explain<banks>(self, miss: NearMiss) -> Text {
+  require miss.move < @move_count()
+
+  reasons = miss.faults.map(fault => faults.describe(fault, miss.move, @gestures))
+  "{@gestures[miss.move].name}: {reasons.join(", and ")}"
+}
+
 pub fn Reader.move_count<banks>(self) -> Size { @gestures.size }
+
+fn Reader.faults_of<banks>(self, move: MoveId, state: State<banks>, margin: Frames) -> List<Fault> {
+  rank = @machine.ranks[move]
+  if not @has_matched(state, move) and state.arbiter.overtaken != rank {
+    return faults.diagnose(@gestures[move], state.recent, margin) else []
+  }
+
+  match state.arbiter.verdict(rank) {
+    :accepted => []
+    :outranked_by(winner) => [Fault { cause: :outranked_by(@machine.owners[winner]) }]
+    :press_already_used => [Fault { cause: :press_already_used }]
+  }
+}
 
 inline fn Reader.offer_matches<banks>(self, edit judge: Arbiter, bank_index: Size, matched: Lanes) {
   var left = matched

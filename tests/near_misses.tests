@@ -1,5 +1,5 @@
 import gestures { Cause, Frames, Move, Reader, State }
-import ./helpers { boom, dash, fireball, frames, kick, punch, throw }
+import ./helpers { boom, dash, fireball, frames, jab, kick, punch, throw }
 
 // The faults of the first move in the list, on the script's last frame.
 fn faults(moves: [Move], script: Text, margin: Frames = 15) -> List<(Cause, Int)> {
@@ -65,4 +65,30 @@ test "a chord's presses agree on whether a direction was skipped" {
   big = Move { ..boom, motion: "4(2) 6", buttons: punch | kick }
   expect faults([big], "4*2 6*9 6P 4P 4PK", margin: 3) == [(:late_press, 3)]
   expect faults([big], "4*2 4P 6PK") == [(:missed_step(1), 0)]
+}
+
+test "a gesture that matched and lost is told why" {
+  expect faults([jab, fireball], "2 3 6P") == [(:outranked_by(1), 0)]
+  expect faults([jab, throw], "5P 5PK") == [(:outranked_by(1), 0)]
+  expect faults([throw, fireball], "2 3 6P 6PK") == [(:press_already_used, 0)]
+}
+
+test "a move that's waiting or coming out hasn't lost" {
+  expect faults([jab, throw], each("5P", "5P*2", "5P*3", "5P 5 5P", "5P 5PK*2")) == []
+}
+
+fn explanations(script: Text) -> List<Text> {
+  reader = Reader<1>.new([throw, fireball, Move { ..boom, motion: "4/7(40) 6" }])
+  var state = State<1>.new()
+  for input in frames(script) { _ = reader.advance(edit state, input) }
+  reader.near_misses(state).map(miss => reader.explain(miss))
+}
+
+test explanations {
+  "2 3*9 6*10 6P"  => ["fireball: step 3 (forward) came 1 frame late, and the press came 2 frames late"]
+  "2K*5 6PK"       => ["fireball: step 2 (down-forward) was missed", "throw: the presses were 3 frames too far apart"]
+  "4*38 6P"        => ["boom: step 1 (back or up-back) needed holding for 2 frames more"]
+  "4*20 5 4*20 6P" => ["boom: the stick slipped off step 1 (back or up-back) for 1 frame too long"]
+  "2 3 6PK"        => ["throw: fireball took priority"]
+  "2 3 6P 6PK"     => ["throw: one of its presses had already made a move"]
 }

@@ -102,6 +102,7 @@ fn forgiving(move: PlainMove, faults: [Fault]) -> PlainMove {
       :slow_chord => timing.chord += fault.frames
       :short_charge(step) => eased.steps[step].charge -= fault.frames
       :missed_step(step) => eased.steps[step].directions.clear()
+      :outranked_by(_) | :press_already_used => panic("a gesture that matched has no other faults")
     }
   }
 
@@ -124,6 +125,16 @@ test "a near miss would have matched with the frames that it names" (seed: u32) 
     so_far = game.inputs[..frame + 1]
     for miss in reader.near_misses(state, margin: 5) {
       move = game.moves[miss.move]
+      if miss.faults is [Fault { cause: :outranked_by(winner), .. }] {
+        expect model.outranks(game.moves, winner, miss.move)
+        continue
+      }
+
+      if miss.faults == [Fault { cause: :press_already_used }] {
+        expect model.matches(move, so_far)[frame] and move.buttons.size > 1
+        continue
+      }
+
       expect not miss.faults.is_empty()
       expect miss.faults.all(fault => fault.cause is :missed_step(_) or 1 <= fault.frames <= 5)
       expect model.matches(forgiving(move, miss.faults), so_far)[frame]
