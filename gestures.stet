@@ -32,7 +32,7 @@ pub type Fault = faults.Fault
 pub data NearMiss { move: MoveId, faults: List<Fault> }
 
 // Each bank has room for about 20 moves. If there are too few, `new` says how many it needs.
-pub type Reader<banks> { gestures: List<Gesture>, machine: Machine<banks> }
+pub type Reader<banks> { gestures: List<Gesture>, machine: Machine<banks> } where banks > 0
 
 // One player's progress through every move.
 pub type State<banks> {
@@ -48,6 +48,8 @@ State is Equal
 // each other's states, so a setting can change in the middle of a match.
 pub fn Reader.new<banks>(move_list: [Move], extra: ExtraTime = ExtraTime {}) -> Reader<banks>
     fails CompileError {
+  require banks > 0
+
   gestures = move_list.map(move => moves.check(move, extra))
   Reader { machine: compiler.compile<banks>(gestures), gestures }
 }
