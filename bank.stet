@@ -62,7 +62,7 @@ pub inline fn Bank.advance(edit self, layout: Layout, change: Change) {
 
   paused = (layout.holds <<% 1) & ~filling
   restart = steps | fill_begun | presses
-  @live = @counters.advance(layout.starts, restart, clear: pressed, tick: @live & ~paused)
+  @live = @counters.advance(layout.starts, restart, clear: pressed, tick: ~paused)
 }
 
 // The last lane of each chord that could still use one of these presses on the next frame.

@@ -88,7 +88,7 @@ fn add_row(edit layout: Layout, row: [Part], last: Lane) {
 
 fn add_part(edit layout: Layout, part: Part, lane: Lane) {
   bit = u64(1) << lane
-  layout.starts.set(lane, part.start)
+  layout.starts.values[lane] = part.start
   match part.role {
     :tap(directions) | :hold(directions) => {
       for direction in directions { layout.by_direction[Int(direction)] |= bit }

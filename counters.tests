@@ -1,9 +1,9 @@
 test "every value counts down by one" {
   for value in 1..=255 {
     var counters = Counters {}
-    counters.set(63, u8(value))
+    counters.values[63] = u8(value)
     running = counters.advance(Counters {}, restart: 0, clear: 0, tick: 1 << 63)
-    expect counters.get(63) == value - 1
+    expect counters.values[63] == value - 1
     expect running == if value > 1 { 1 << 63 } else { 0 }
   }
 }
@@ -15,20 +15,14 @@ test "each lane acts like a counter of its own" (
   clear: Lanes,
   tick: Lanes,
 ) {
-  var counters = Counters {}, starts = Counters {}, nonzero: Lanes = 0
-  for lane in 0..lane_count {
-    counters.set(lane, values[lane])
-    starts.set(lane, start_values[lane])
-    if values[lane] > 0 { nonzero |= u64(1) << lane }
-  }
-
-  running = counters.advance(starts, restart, clear, tick & nonzero)
+  var counters = Counters { values }
+  running = counters.advance(Counters { values: start_values }, restart, clear, tick)
   for lane, value in values {
     var expected = value
     if has(tick, lane) and value > 0 { expected = value - 1 }
     if has(clear, lane) { expected = 0 }
     if has(restart, lane) { expected = start_values[lane] }
-    expect counters.get(lane) == expected
+    expect counters.values[lane] == expected
     expect has(running, lane) == (expected > 0)
   }
 }

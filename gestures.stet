@@ -58,7 +58,7 @@ pub fn Reader.new<banks>(move_list: [Move], extra: ExtraTime = ExtraTime {}) -> 
 pub fn State.new<banks>() -> State<banks> { State { progress: [Bank {}; banks] } }
 
 // Reads one frame, and returns the move that comes out on it, if any.
-pub fn Reader.advance<banks>(self, edit state: State<banks>, now: Input) -> MoveId? {
+pub simd fn Reader.advance<banks>(self, edit state: State<banks>, now: Input) -> MoveId? {
   change = Change {
     stick: now.stick,
     has_moved: now.stick != state.previous.stick,
@@ -85,7 +85,7 @@ pub fn Reader.has_matched<banks>(self, state: State<banks>, move: MoveId) -> Boo
   require move < @move_count()
 
   rank = @machine.ranks[move]
-  (state.progress[rank / lane_count].matched >> (rank % lane_count)) & 1 == 1
+  counters.includes(state.progress[rank / lane_count].matched, rank % lane_count)
 }
 
 // The moves that the player nearly made on the latest frame, highest priority first. No fault is
