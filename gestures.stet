@@ -58,7 +58,18 @@ pub fn Reader.new<banks>(move_list: [Move], extra: ExtraTime = ExtraTime {}) -> 
 pub fn State.new<banks>() -> State<banks> { State { progress: [Bank {}; banks] } }
 
 // Reads one frame, and returns the move that comes out on it, if any.
-pub simd fn Reader.advance<banks>(self, edit state: State<banks>, now: Input) -> MoveId? {
+pub simd fn Reader.advance<banks>(self, edit state: State<banks>, now: Input) -> MoveId?
+    uses nothing {
+  claim never allocates
+  claim state.buttons_down() == now.buttons
+
+  // Each move is paid for with a press of each of its buttons.
+  claim every button in 0..8 {
+    @presses_in_hand(state.arbiter, button) + Int(@uses_button(result, button))
+      <= @presses_in_hand(old state.arbiter, button)
+        + Int(has_bit(now.buttons, button) and not has_bit((old state).buttons_down(), button))
+  }
+
   change = Change {
     stick: now.stick,
     has_moved: now.stick != state.previous.stick,
@@ -71,7 +82,10 @@ pub simd fn Reader.advance<banks>(self, edit state: State<banks>, now: Input) ->
 
   // A leader that's already free to go comes out first, and doesn't compete with what follows it.
   earlier = @release_leader(edit state)
+  spec before = state.arbiter
   for index in 0..banks {
+    invariant @gains_no_press(before, state.arbiter)
+
     state.progress[index].advance(@machine.layouts[index], change)
     @offer_matches(edit state.arbiter, index, state.progress[index].matched)
   }
@@ -124,8 +138,12 @@ fn Reader.faults_of<banks>(self, move: MoveId, state: State<banks>, margin: Fram
 }
 
 inline fn Reader.offer_matches<banks>(self, edit judge: Arbiter, bank_index: Size, matched: Lanes) {
+  claim @gains_no_press(old judge, judge)
+
   var left = matched
   while left != 0 {
+    invariant @gains_no_press(old judge, judge)
+
     rank = Rank(bank_index * lane_count + masks.first_set_bit(left))
     judge.offer(Match { rank, presses: @gestures[@machine.owners[rank]].buttons })
     left = masks.clear_first_set_bit(left)
@@ -146,4 +164,33 @@ fn Reader.is_contested<banks>(self, progress: [Bank; banks], leader: Match) -> B
   }
 
   false
+}
+
+// The claims are written in terms of these definitions, which are never compiled.
+
+pub spec fn State.buttons_down<banks>(self) -> Buttons { @previous.buttons }
+
+pub spec fn Reader.uses_button<banks>(self, move: MoveId?, button: Int) -> Bool {
+  move is some(id) and @gestures.get(id) is some(gesture) and has_bit(gesture.buttons, button)
+}
+
+// How many moves could still come out on the presses that a button has had.
+pub spec fn Reader.unused_presses<banks>(self, state: State<banks>, button: Int) -> Int {
+  @presses_in_hand(state.arbiter, button)
+}
+
+// The leader may hold one press, and there may be a free one besides.
+spec fn Reader.presses_in_hand<banks>(self, judge: Arbiter, button: Int) -> Int {
+  is_unspent = has_bit(judge.unspent, button)
+  if judge.leader is some(leader) and @uses_button(@machine.owners.get(leader.rank), button) {
+    1 + Int(is_unspent and not has_bit(leader.presses, button))
+  } else {
+    Int(is_unspent)
+  }
+}
+
+spec fn Reader.gains_no_press<banks>(self, before: Arbiter, after: Arbiter) -> Bool {
+  every button in 0..8 {
+    @presses_in_hand(after, button) <= @presses_in_hand(before, button)
+  }
 }
