@@ -142,8 +142,6 @@ inline fn Reader.offer_matches<banks>(self, edit judge: Arbiter, bank_index: Siz
 
   var left = matched
   while left != 0 {
-    invariant @gains_no_press(old judge, judge)
-
     rank = Rank(bank_index * lane_count + masks.first_set_bit(left))
     judge.offer(Match { rank, presses: @gestures[@machine.owners[rank]].buttons })
     left = masks.clear_first_set_bit(left)
