@@ -11,3 +11,12 @@
 4. Restoring a saved state and repeating my inputs gives the same moves on the same frames.
 5. When my gestures compete, the one with the highest priority wins.
 6. A near miss tells me the truth: with the extra frames that it names, my gesture would have matched.
+
+## Other rules
+- At most one move comes out on a frame. If a waiting move is let go on the frame that another matches, the newer one follows on the next.
+- A new state has the stick at neutral and no button down, so a button that's down on the first frame is a press.
+- Only a button's latest press counts toward a chord, and a press before the motion's last step doesn't count for that move.
+- Moving between two of a step's directions counts as arriving at it again.
+- If the timing changes during play, allowances that are already running keep their old length.
+- A near miss has at most one skipped direction, which is never the first or a charge. What's left has to be two steps or a charge.
+- Where an attempt can be read in several ways, the near miss is the one that's off by the fewest frames in all.
