@@ -1,0 +1,29 @@
+// The checks that a move has to pass.
+import gestures { Buttons, CompileError, ExtraTime, Frames, Move, StepFrames, Timing }
+import ./motion { Step, Unreadable }
+
+pub const max_allowance = 254
+
+// Returns none if an allowance would be too long to time.
+fn plus(timing: Timing, extra: ExtraTime) -> Timing? {
+  Timing {
+    step: try StepFrames.of(timing.step + extra.step),
+    press: try Frames.of(timing.press + extra.press),
+    chord: try Frames.of(timing.chord + extra.chord),
+    slip: try Frames.of(timing.slip + extra.slip),
+  }
+}
+
+// A move whose description has been read and checked.
+pub data Gesture { name: Text, steps: List<Step>, buttons: Buttons, priority: Int, timing: Timing }
+
+pub fn check(move: Move, extra: ExtraTime) -> Gesture fails CompileError {
+  steps = motion.parse(move.motion) catch Unreadable(mistake) {
+    fail :unreadable_motion(move.name, mistake.at)
+  }
+
+  ends_with_tap = steps.last() is some(last) and last.charge is none
+  if move.buttons == 0 and not ends_with_tap { fail :no_trigger(move.name) }
+  timing = plus(move.timing, extra) else fail :allowance_too_long(move.name)
+  Gesture { name: move.name, steps, buttons: move.buttons, priority: move.priority, timing }
+}

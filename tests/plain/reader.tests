@@ -1,0 +1,128 @@
+// The reader as it was before it was tuned. The package has to give the same answers, to the letter
+// (tests/same_answers.tests). The two share only their public types.
+import gestures { CompileError, ExtraTime, Fault, Frames, Input, Move, MoveId, NearMiss }
+import masks
+import ./arbiter { Arbiter, Match }
+import ./bank { Bank, Change }
+import ./compiler { Machine, Rank }
+import ./counters { Lanes, lane_count }
+import ./faults
+import ./moves { Gesture }
+import ./trail { Trail }
+
+// Each bank has room for about 20 moves. If there are too few, `new` says how many it needs.
+pub type Reader<banks> { gestures: List<Gesture>, machine: Machine<banks> } where banks > 0
+
+// One player's progress through every move.
+pub type State<banks> {
+  progress: [Bank; banks],
+  arbiter: Arbiter = Arbiter.new(),
+  recent: Trail = Trail.new(),
+  previous: Input = Input {},
+}
+
+State is Equal
+
+// Compiles the moves for one player. Readers whose moves differ only in their timing can take over
+// each other's states, so a setting can change in the middle of a match.
+pub fn Reader.new<banks>(move_list: [Move], extra: ExtraTime = ExtraTime {}) -> Reader<banks>
+    fails CompileError {
+  require banks > 0
+
+  gestures = move_list.map(move => moves.check(move, extra))
+  Reader { machine: compiler.compile<banks>(gestures), gestures }
+}
+
+// A player whose stick is at rest, with no button down.
+pub fn State.new<banks>() -> State<banks> { State { progress: [Bank {}; banks] } }
+
+// Reads one frame, and returns the move that comes out on it, if any.
+pub fn Reader.advance<banks>(self, edit state: State<banks>, now: Input) -> MoveId? {
+  change = Change {
+    stick: now.stick,
+    has_moved: now.stick != state.previous.stick,
+    pressed: now.buttons & ~state.previous.buttons,
+  }
+
+  state.previous = now
+  state.recent.record(change)
+  state.arbiter.begin_frame(change.pressed)
+
+  // A leader that's already free to go comes out first, and doesn't compete with what follows it.
+  earlier = @release_leader(edit state)
+  for index in 0..banks {
+    state.progress[index].advance(@machine.layouts[index], change)
+    @offer_matches(edit state.arbiter, index, state.progress[index].matched)
+  }
+
+  rank = earlier else @release_leader(edit state)
+  @machine.owners[try rank]
+}
+
+// Whether the latest frame completed a move's gesture, even if another move outranked it.
+pub fn Reader.has_matched<banks>(self, state: State<banks>, move: MoveId) -> Bool {
+  require move < @move_count()
+
+  rank = @machine.ranks[move]
+  counters.includes(state.progress[rank / lane_count].matched, rank % lane_count)
+}
+
+// The moves that the player nearly made on the latest frame, highest priority first. No fault is
+// more than `margin` frames. This searches and allocates, so leave it out of a rollback's replay.
+pub fn Reader.near_misses<banks>(self, state: State<banks>, margin: Frames = 15) -> List<NearMiss> {
+  var misses = List<NearMiss>()
+  for move in 0..@gestures.size {
+    found = @faults_of(move, state, margin)
+    if not found.is_empty() { misses.push(NearMiss { move, faults: found }) }
+  }
+
+  misses.sorted_by(miss => @machine.ranks[miss.move])
+}
+
+// Puts one of this reader's near misses into words, as in "fireball: the press came 2 frames late".
+pub fn Reader.explain<banks>(self, miss: NearMiss) -> Text {
+  require miss.move < @move_count()
+
+  reasons = miss.faults.map(fault => faults.describe(fault, miss.move, @gestures))
+  "{@gestures[miss.move].name}: {reasons.join(", and ")}"
+}
+
+pub fn Reader.move_count<banks>(self) -> Size { @gestures.size }
+
+fn Reader.faults_of<banks>(self, move: MoveId, state: State<banks>, margin: Frames) -> List<Fault> {
+  rank = @machine.ranks[move]
+  if not @has_matched(state, move) and state.arbiter.overtaken != rank {
+    return faults.diagnose(@gestures[move], state.recent, margin) else []
+  }
+
+  match state.arbiter.verdict(rank) {
+    :accepted => []
+    :outranked_by(winner) => [Fault { cause: :outranked_by(@machine.owners[winner]) }]
+    :press_already_used => [Fault { cause: :press_already_used }]
+  }
+}
+
+inline fn Reader.offer_matches<banks>(self, edit judge: Arbiter, bank_index: Size, matched: Lanes) {
+  var left = matched
+  while left != 0 {
+    rank = Rank(bank_index * lane_count + masks.first_set_bit(left))
+    judge.offer(Match { rank, presses: @gestures[@machine.owners[rank]].buttons })
+    left = masks.clear_first_set_bit(left)
+  }
+}
+
+inline fn Reader.release_leader<banks>(self, edit state: State<banks>) -> Rank? {
+  state.arbiter.release(leader => @is_contested(state.progress, leader))
+}
+
+// Whether a chord that outranks the leader could still use one of its presses.
+fn Reader.is_contested<banks>(self, progress: [Bank; banks], leader: Match) -> Bool {
+  for index in 0..banks {
+    open = progress[index].open_chords(@machine.layouts[index], leader.presses)
+    if open != 0 {
+      return index * lane_count + masks.first_set_bit(open) < leader.rank
+    }
+  }
+
+  false
+}

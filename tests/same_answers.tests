@@ -1,0 +1,136 @@
+// The package against its plain version, on every answer that a caller can get.
+import gestures { Direction, ExtraTime, Frames, Input, Move, Reader, State, Timing }
+import random { Rng }
+import /bench/load
+import ./games { banks }
+import ./plain/reader as plain
+
+// Plays the inputs on both. On a few frames it changes to the next of the settings, which differ
+// only in their timing.
+fn expect_same(
+  settings: [List<Move>],
+  inputs: [Input],
+  margin: Frames,
+  extra: ExtraTime = ExtraTime {},
+) {
+  readers = settings.map(moves => Reader<banks>.new(moves, extra))
+  plain_readers = settings.map(moves => plain.Reader<banks>.new(moves, extra))
+  var state = State<banks>.new(), plain_state = plain.State<banks>.new()
+  var rng = random.new(inputs.size), setting = 0
+  for input in inputs {
+    if rng.below(5) == 0 { setting = (setting + 1) % settings.size }
+    reader = readers[setting]
+    plain_reader = plain_readers[setting]
+    expect reader.advance(edit state, input) == plain_reader.advance(edit plain_state, input)
+    for move in 0..reader.move_count() {
+      expect reader.has_matched(state, move) == plain_reader.has_matched(plain_state, move)
+    }
+
+    misses = reader.near_misses(state, margin)
+    expect misses == plain_reader.near_misses(plain_state, margin)
+    for miss in misses { expect reader.explain(miss) == plain_reader.explain(miss) }
+  }
+}
+
+test "the benchmark's fighters" (seed: u32) {
+  var rng = random.new(seed), inputs = List<Input>()
+  moves = if rng.below(2) == 0 { load.striker() } else { load.guard() }
+  load.record(edit rng, moves, edit inputs, length: 200)
+  expect_same(
+    [moves],
+    inputs,
+    margin: 15,
+    extra: if rng.below(2) == 0 { load.extra_time } else { ExtraTime {} },
+  )
+}
+
+test "made-up games" (seed: u32) {
+  var rng = random.new(seed)
+  move_count = 1 + rng.below(20)
+  game = games.invent(edit rng, move_count, pace: 6, length: 100)
+  expect_same([described(game)], game.inputs, any_margin(edit rng))
+}
+
+test "made-up games whose allowances and holds are very long" (seed: u32) {
+  var rng = random.new(seed)
+  game = games.invent(edit rng, move_count: 3, pace: 254, length: 1500)
+  expect_same([described(game)], game.inputs, any_margin(edit rng))
+}
+
+test "the timing keeps changing during play" (seed: u32) {
+  var rng = random.new(seed)
+  move_count = 1 + rng.below(12)
+  game = games.invent(edit rng, move_count, pace: 8, length: 100)
+  settings = List.filled_by(3, _ => described(game)
+    .map(move => { Move { ..move, timing: any_timing(edit rng, longest: 8) } }))
+
+  expect_same(settings, game.inputs, any_margin(edit rng))
+}
+
+// With few directions, an attempt can be read in many ways, and these often tie.
+test "long motions on a stick that keeps returning" (seed: u32) {
+  var rng = random.new(seed), inputs = List<Input>(), input = Input {}
+  pace = [2, 3, 8][rng.below(3)]
+  moves = List.filled_by(4, _ => any_move(edit rng, most_steps: 9, longest: pace * 2))
+  while inputs.size < 40 * pace {
+    input.stick = Direction.all[2 + rng.below(4)]
+    if rng.below(3) == 0 { input.buttons = u8(rng.below(8)) }
+    inputs.grow_by(1 + rng.below(pace), input)
+  }
+
+  expect_same([moves], inputs, any_margin(edit rng))
+}
+
+test "holds around the longest time that a counter or the trail can tell" (seed: u32) {
+  var rng = random.new(seed), inputs = List<Input>(), input = Input {}
+  moves = List.filled_by(4, _ => any_move(edit rng, most_steps: 3, longest: 254))
+  for _ in 0..12 {
+    if rng.below(2) == 0 { input.stick = Direction.all[2 + rng.below(4)] }
+    input.buttons = u8(rng.below(8))
+    inputs.grow_by(if rng.below(3) == 0 { 250 + rng.below(10) } else { 1 + rng.below(3) }, input)
+  }
+
+  expect_same([moves], inputs, margin: 254)
+}
+
+fn described(game: games.Game) -> List<Move> {
+  List.filled_by(game.moves.size, id => Move {
+    ..games.describe(game.moves[id]),
+    name: "move {id}",
+  })
+}
+
+fn any_margin(edit rng: Rng) -> Frames { [0, 1, 3, 5, 15, 40, 254][rng.below(7)] }
+
+// It has the directions from 3 to 6, and the first three buttons.
+fn any_move(edit rng: Rng, most_steps: Int, longest: Frames) -> Move {
+  var steps = List.filled_by(rng.below(most_steps + 1), _ => {
+    digits = List.filled_by(1 + rng.below(2), _ => "{3 + rng.below(4)}").join("/")
+    if rng.below(4) == 0 { "{digits}({max(2, any_length(edit rng, longest + 1))})" } else { digits }
+  })
+
+  buttons = u8(rng.below(8))
+  if buttons == 0 { steps.push("{3 + rng.below(4)}") }
+  motion = steps.join(" ")
+  Move {
+    name: motion,
+    motion,
+    buttons,
+    priority: rng.below(3),
+    timing: any_timing(edit rng, longest),
+  }
+}
+
+fn any_timing(edit rng: Rng, longest: Frames) -> Timing {
+  Timing {
+    step: max(1, any_length(edit rng, longest)),
+    press: any_length(edit rng, longest),
+    chord: any_length(edit rng, longest),
+    slip: any_length(edit rng, longest),
+  }
+}
+
+// It favors the two ends.
+fn any_length(edit rng: Rng, longest: Int) -> Int {
+  [0, 1, longest - 1, longest, rng.below(longest), rng.below(longest)][rng.below(6)]
+}
