@@ -70,6 +70,12 @@ pub inline fn Bank.open_chords(self, layout: Layout, presses: Buttons) -> Lanes 
   layout.with_any_button(@live & layout.by_buttons[presses])
 }
 
+// The last lane of each gesture that these presses, or the stick's arrival, could have completed.
+pub inline fn Layout.triggered_by(self, change: Change) -> Lanes {
+  entered = if change.has_moved { @by_direction[Int(change.stick)] } else { 0 }
+  @with_any_button(@by_buttons[change.pressed]) | (entered & @last)
+}
+
 // The helpers below work on all rows at once, by sending a carry up through each row's buttons.
 // Leaving out the last button gives the carry a place to stop, short of the next row.
 inline fn Layout.carriers(self) -> Lanes { @buttons & ~@last }

@@ -1,8 +1,6 @@
-// Works out why a gesture didn't match. Of all the ways to read the player's recent inputs as that
-// gesture, it finds the one that's off by the fewest frames.
+// What can go wrong with an attempt at a move, as data and in words.
 import ./motion { Step }
-import ./moves { Frames, Gesture, MoveId, max_allowance }
-import ./trail { Run, Trail, run_count }
+import ./moves { Gesture, MoveId }
 
 // Each Size is a step's position in the motion, from 0.
 pub type Cause =
@@ -37,153 +35,4 @@ pub fn describe(fault: Fault, move: MoveId, gestures: [Gesture]) -> Text {
 
 fn step_label(steps: [Step], index: Size) -> Text {
   "step {index + 1} ({steps[index].directions.map(direction => direction.label).join(" or ")})"
-}
-
-// Returns none unless the latest frame ended an attempt whose faults are all within the margin.
-pub fn diagnose(gesture: Gesture, recent: Trail, margin: Frames) -> List<Fault>? {
-  presses = recent.press_frames(gesture.buttons).sorted()
-  if presses.last() is some(latest) and latest != 0 { return none }
-
-  runs = recent.recent_runs()
-  var search = Search { gesture, margin, has_forgotten: runs.size == run_count }
-  var attempts: List<Reading?> = [search.read_attempt(runs, presses)]
-  for index in 0..gesture.steps.size {
-    if not is_recognizable_without(gesture, index) { continue }
-    search.skipped = index
-    attempts.push(search.read_attempt(runs, presses))
-  }
-
-  search.closest(attempts.filter_map(attempt => attempt))?.faults
-}
-
-// What's left has to look like an attempt, or every crouching jab would be a missed fireball.
-fn is_recognizable_without(gesture: Gesture, index: Size) -> Bool {
-  steps = gesture.steps
-  is_trigger = gesture.buttons == 0 and index + 1 == steps.size
-  if index == 0 or is_trigger or steps[index].charge is not none { return false }
-  steps.size > 2 or steps[0].charge is not none
-}
-
-type Search { gesture: read Gesture, margin: Frames, has_forgotten: Bool, skipped: Size? = none }
-
-// One way to read the inputs as a motion's first few steps, which span these frames.
-type Reading { began: Int = 0, ended: Int = 0, faults: List<Fault> = [] }
-
-fn Reading.plus(self, fault: Fault) -> Reading { Reading { ..self, faults: @faults + [fault] } }
-
-// Each press has to follow the motion, so an attempt has the faults of them all.
-fn Search.read_attempt(self, runs: [Run], presses: [Int]) -> Reading? {
-  earliest = presses.first() else return @best_reading(runs, 0)
-  var attempt = try @timed(Reading {}, :slow_chord, -earliest, @gesture.timing.chord)
-  if @gesture.steps.is_empty() { return attempt }
-
-  for press in presses {
-    reading = try @best_reading(runs_until(runs, press), press)
-    for fault in reading.faults { keep_worst(edit attempt.faults, fault) }
-  }
-
-  attempt
-}
-
-// Reads the whole motion, as leading up to a press on this frame.
-fn Search.best_reading(self, runs: [Run], frame: Int) -> Reading? {
-  var readings = List<Reading>()
-  for index in 0..@gesture.steps.size {
-    readings = if @skipped == index {
-      readings.map(reading => reading.plus(Fault { cause: :missed_step(index) }))
-    } else {
-      @add_step(readings, index, runs)
-    }
-
-    if readings.is_empty() { return none }
-  }
-
-  best = try @closest(readings.filter_map(reading => @finish(reading, frame)))
-
-  // A charge that reaches back to the forgotten inputs may have been long enough after all.
-  is_cut_off = @has_forgotten and best.began - runs[0].first <= @gesture.timing.slip
-  if is_cut_off and best.faults.any(fault => fault.cause == :short_charge(0)) { return none }
-  best
-}
-
-// Returns the closest reading that ends in each run, since later steps can't tell those apart.
-fn Search.add_step(self, readings: [Reading], index: Size, runs: [Run]) -> List<Reading> {
-  step = @gesture.steps[index]
-  visits = runs.filter(run => step.directions.has(run.stick))
-  arrivals = visits.map(visit => @arrive(readings, index, visit))
-  needed = step.charge else return arrivals.filter_map(arrival => arrival)
-
-  var charged = List<Reading>()
-  for last in 0..visits.size {
-    ways = List.filled_by(last + 1, first => {
-      @charge(try arrivals[first], index, needed, visits[first..last + 1])
-    })
-
-    if @closest(ways.filter_map(way => way)) is some(best) { charged.push(best) }
-  }
-
-  charged
-}
-
-fn Search.arrive(self, readings: [Reading], index: Size, visit: Run) -> Reading? {
-  if index == 0 { return Reading { began: visit.first, ended: visit.last } }
-  earlier = readings.filter(reading => reading.ended < visit.first)
-  best = try @closest(earlier.filter_map(reading => {
-    @timed(reading, :late_step(index), visit.first - reading.ended, @gesture.timing.step)
-  }))
-
-  Reading { ..best, ended: visit.first }
-}
-
-// Reads all of these visits as one charge.
-fn Search.charge(self, arrival: Reading, index: Size, needed: Int, visits: [Run]) -> Reading? {
-  var held = 0, longest_slip = 0, ended = visits[0].first
-  for visit in visits {
-    held += visit.last - visit.first + 1
-    longest_slip = max(longest_slip, visit.first - ended - 1)
-    ended = visit.last
-  }
-
-  if needed - held > @margin { return none }
-  var reading = try @timed(arrival, :long_slip(index), longest_slip, @gesture.timing.slip)
-  if held < needed {
-    reading.faults.push(Fault { cause: :short_charge(index), frames: needed - held })
-  }
-
-  Reading { ..reading, ended }
-}
-
-fn Search.finish(self, reading: Reading, frame: Int) -> Reading? {
-  if @gesture.buttons == 0 and reading.ended != frame { return none }
-  @timed(reading, :late_press, frame - reading.ended, @gesture.timing.press)
-}
-
-// Adds a fault if something took more frames than its allowance. Returns none if it's beyond the
-// margin, or beyond what any setting could allow.
-fn Search.timed(self, reading: Reading, cause: Cause, taken: Int, allowance: Frames) -> Reading? {
-  if taken <= allowance { return reading }
-  if taken > min(allowance + @margin, max_allowance) { return none }
-  reading.plus(Fault { cause, frames: taken - allowance })
-}
-
-// A missed step counts as worse than any one mistimed input.
-fn Search.closest(self, readings: [Reading]) -> Reading? {
-  readings.min_by(reading => reading.faults.sum(fault => if fault.cause is :missed_step(_) {
-    @margin + 1
-  } else {
-    fault.frames
-  }))
-}
-
-// The runs as they stood on an earlier frame.
-fn runs_until(runs: [Run], frame: Int) -> List<Run> {
-  runs.filter(run => run.first <= frame).map(run => Run { ..run, last: min(run.last, frame) })
-}
-
-fn keep_worst(edit found: List<Fault>, fault: Fault) {
-  if edit found.first_where(other => other.cause == fault.cause) is some(same) {
-    same.frames = max(same.frames, fault.frames)
-  } else {
-    found.push(fault)
-  }
 }

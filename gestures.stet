@@ -13,6 +13,7 @@ import ./counters { Lanes, lane_count }
 import ./faults
 import ./input
 import ./moves { Gesture }
+import ./search { Search }
 import ./trail { Trail }
 
 pub type StepFrames = moves.StepFrames
@@ -105,13 +106,15 @@ pub fn Reader.has_matched<banks>(self, state: State<banks>, move: MoveId) -> Boo
 // The moves that the player nearly made on the latest frame, highest priority first. No fault is
 // more than `margin` frames. This searches and allocates, so leave it out of a rollback's replay.
 pub fn Reader.near_misses<banks>(self, state: State<banks>, margin: Frames = 15) -> List<NearMiss> {
-  var misses = List<NearMiss>()
-  for move in 0..@gestures.size {
-    found = @faults_of(move, state, margin)
-    if not found.is_empty() { misses.push(NearMiss { move, faults: found }) }
+  change = Change {
+    stick: state.previous.stick,
+    has_moved: state.recent.has_arrived(),
+    pressed: state.recent.pressed(),
   }
 
-  misses.sorted_by(miss => @machine.ranks[miss.move])
+  // An attempt ends with a press or with the stick's arrival, so most frames end none.
+  if not change.has_moved and change.pressed == 0 { return [] }
+  @find_near_misses(state, change, margin)
 }
 
 // Puts one of this reader's near misses into words, as in "fireball: the press came 2 frames late".
@@ -124,13 +127,49 @@ pub fn Reader.explain<banks>(self, miss: NearMiss) -> Text {
 
 pub fn Reader.move_count<banks>(self) -> Size { @gestures.size }
 
-fn Reader.faults_of<banks>(self, move: MoveId, state: State<banks>, margin: Frames) -> List<Fault> {
-  rank = @machine.ranks[move]
-  if not @has_matched(state, move) and state.arbiter.overtaken != rank {
-    return faults.diagnose(@gestures[move], state.recent, margin) else []
+simd fn Reader.find_near_misses<banks>(
+  self,
+  state: State<banks>,
+  change: Change,
+  margin: Frames,
+) -> List<NearMiss> {
+  var triggered = [Lanes(0); banks], any: Lanes = 0
+  for index in 0..banks {
+    triggered[index] = @machine.layouts[index].triggered_by(change)
+    any |= triggered[index]
   }
 
-  match state.arbiter.verdict(rank) {
+  if any == 0 { return [] }
+  if state.arbiter.overtaken is some(rank) {
+    triggered[rank / lane_count] |= u64(1) << (rank % lane_count)
+  }
+
+  var misses = List<NearMiss>(), search = Search.new(state.recent.past(), margin)
+  for index in 0..banks {
+    var left = triggered[index]
+    while left != 0 {
+      lane = masks.first_set_bit(left)
+      left = masks.clear_first_set_bit(left)
+      rank = Rank(index * lane_count + lane)
+      move = @machine.owners[rank]
+      has_competed =
+        counters.includes(state.progress[index].matched, lane) or state.arbiter.overtaken == rank
+      found = if has_competed {
+        @loss(state.arbiter, rank)
+      } else {
+        search.diagnose(@gestures[move])
+      }
+
+      if not found.is_empty() { misses.push(NearMiss { move, faults: found }) }
+    }
+  }
+
+  misses
+}
+
+// Why a gesture that matched didn't come out, unless it did or still may.
+inline fn Reader.loss<banks>(self, judge: Arbiter, rank: Rank) -> List<Fault> {
+  match judge.verdict(rank) {
     :accepted => []
     :outranked_by(winner) => [Fault { cause: :outranked_by(@machine.owners[winner]) }]
     :press_already_used => [Fault { cause: :press_already_used }]

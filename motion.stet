@@ -5,7 +5,14 @@ import ./input { Direction }
 pub type ChargeFrames = Int where 2 <= it <= 255
 
 // The stick has to reach one of the directions, and for a charge, stay among them.
-pub data Step { directions: List<Direction>, charge: ChargeFrames? = none }
+// `set` has a bit for each of the directions.
+pub data Step { directions: List<Direction>, set: u16, charge: ChargeFrames? = none }
+
+pub fn Step.new(take directions: List<Direction>, charge: ChargeFrames? = none) -> Step {
+  var set: u16 = 0
+  for direction in directions { set |= u16(1) << Int(direction) }
+  Step { directions, set, charge }
+}
 
 // Where a motion stops making sense, in bytes from its start.
 pub data Unreadable { at: Int }
@@ -26,9 +33,9 @@ fn read_step(motion: [u8], edit at: Size) -> Step {
     directions.push(read_direction(motion, edit at))
   }
 
-  if motion.get(at) != '(' { return Step { directions } }
+  if motion.get(at) != '(' { return Step(directions) }
   at += 1
-  Step { directions, charge: read_charge(motion, edit at) }
+  Step(directions, read_charge(motion, edit at))
 }
 
 fn read_direction(motion: [u8], edit at: Size) -> Direction {

@@ -1,16 +1,9 @@
 test "each digit is a step, with or without spaces" {
-  expect parse(each("236", " 2 3  6 ")) == [
-    Step { directions: [:down] },
-    Step { directions: [:down_forward] },
-    Step { directions: [:forward] },
-  ]
+  expect parse(each("236", " 2 3  6 ")) == [Step([:down]), Step([:down_forward]), Step([:forward])]
 }
 
 test "a step can offer several directions, and be a charge" {
-  expect parse("1/4/7(45) 6") == [
-    Step { directions: [:down_back, :back, :up_back], charge: 45 },
-    Step { directions: [:forward] },
-  ]
+  expect parse("1/4/7(45) 6") == [Step([:down_back, :back, :up_back], charge: 45), Step([:forward])]
 }
 
 expect parse("") == []

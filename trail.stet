@@ -1,14 +1,16 @@
 // A short memory of the player's inputs. It only serves to explain near misses, and has no say in
 // which moves come out.
+import arrays
+import masks
 import ./bank { Change }
 import ./input { Buttons, Direction, button_count }
 
 pub const run_count = 32
 
-// A run is packed as its length times 16, plus its direction. The length stops at 4,095 frames,
-// which is far more than any allowance or charge.
+// A run is packed as its length times 16, plus its direction. The length stops at 511 frames. The
+// part of such a run that's before any usable press is still longer than any allowance or charge.
 const one_frame: u16 = 16
-const longest_run: u16 = 4095 * one_frame
+const longest_run: u16 = 511 * one_frame
 
 // An age stops here, which is beyond any chord allowance.
 const long_ago: u8 = 255
@@ -21,9 +23,24 @@ pub type Trail {
 
 Trail is Equal
 
-// The stick stayed in one place from the first of these frames to the last. Frames are counted from
-// the latest, which is 0, so the earlier ones are negative.
-pub data Run { stick: Direction, first: Int, last: Int }
+// Frames are counted from the latest, which is 0, so the earlier ones are negative.
+pub type Frame = i16
+
+// A run is a time for which the stick stayed in one place. They're numbered from the oldest, so the
+// stick is now in the last one. A set of them has a bit for each.
+pub type Run = Int where 0 <= it < run_count
+pub type Runs = u32
+
+// A trail, laid out to be searched. A run that hasn't happened has no direction and no frames.
+pub data Past {
+  // Each has the bit of its run's direction.
+  sticks: [u16; run_count],
+  firsts: [Frame; run_count],
+  lasts: [Frame; run_count],
+  // The frame of each button's latest press, or -255 for one that's older or never came.
+  presses: [Frame; button_count],
+  has_forgotten: Bool,
+}
 
 pub fn Trail.new() -> Trail { Trail {} }
 
@@ -37,26 +54,58 @@ pub inline fn Trail.record(edit self, change: Change) {
   }
 }
 
-// The runs that are remembered, oldest first.
-pub fn Trail.recent_runs(self) -> List<Run> {
-  var found = List<Run>(), last = 0
-  for back in 0..run_count {
-    packed = @runs[(@newest + run_count - back) % run_count]
-    length = Int(packed / one_frame)
-    if length == 0 { break }
-    found.push(Run { stick: Direction.all[packed % one_frame], first: last - length + 1, last })
-    last -= length
-  }
-
-  found.reversed()
+// The buttons that were pressed on the latest frame.
+pub inline fn Trail.pressed(self) -> Buttons {
+  var buttons: Buttons = 0
+  for button in 0..button_count { buttons |= u8(Int(@press_ages[button] == 0)) << button }
+  buttons
 }
 
-// The frame of each of these buttons' latest press, or -255 for one that's older or never came.
-pub fn Trail.press_frames(self, buttons: Buttons) -> List<Int> {
-  var frames = List<Int>()
-  for button, age in @press_ages {
-    if (buttons >> button) & 1 == 1 { frames.push(-Int(age)) }
+// Whether the stick's run is on its first frame.
+pub inline fn Trail.has_arrived(self) -> Bool { @runs[@newest] / one_frame == 1 }
+
+pub inline fn Trail.past(self) -> Past {
+  var sticks = [u16(0); run_count], firsts = [Frame(0); run_count], lasts = [Frame(0); run_count]
+  var last = 0
+  for run in reverse 0..run_count {
+    packed = @runs[(@newest + 1 + run) % run_count]
+    length = Int(packed / one_frame)
+    sticks[run] = if length == 0 { 0 } else { u16(1) << (packed % one_frame) }
+    lasts[run] = Frame(last)
+    last -= length
+    firsts[run] = Frame(last + 1)
   }
 
-  frames
+  presses = arrays.map(@press_ages, age => -Frame(age))
+  Past { sticks, firsts, lasts, presses, has_forgotten: sticks[0] != 0 }
+}
+
+// The runs that are in one of a set of directions.
+pub inline fn Past.visits(self, directions: u16) -> Runs {
+  masks.bitmask_x32(run => @sticks[run] & directions != 0)
+}
+
+pub inline fn Past.begun_by(self, frame: Int) -> Runs {
+  limit = Frame(frame)
+  masks.bitmask_x32(run => @firsts[run] <= limit)
+}
+
+pub inline fn Past.lasting_to(self, frame: Int) -> Runs {
+  limit = Frame(frame)
+  masks.bitmask_x32(run => @lasts[run] >= limit)
+}
+
+// The earliest of these buttons' latest presses, or 0 if there are no buttons.
+pub inline fn Past.earliest_press(self, buttons: Buttons) -> Int { @press_after(buttons, -256) }
+
+// The earliest of these buttons' latest presses that came after a frame, or else 0.
+pub inline fn Past.press_after(self, buttons: Buttons, frame: Int) -> Int {
+  var earliest = 0, left = buttons
+  while left != 0 {
+    press = Int(@presses[left.trailing_zeros()])
+    earliest = min(earliest, if press > frame { press } else { 0 })
+    left &= left - 1
+  }
+
+  earliest
 }

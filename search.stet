@@ -1,0 +1,307 @@
+// Works out why a gesture didn't match. Of all the ways to read the player's recent inputs as that
+// gesture, it finds the one that's off by the fewest frames.
+//
+// Most gestures weren't attempted at all. So a search first goes back from the press with a bit for
+// each run, to see where each step could have ended. Only if every step has a place does it go
+// forward through those places, and count frames.
+import masks
+import ./counters { lane_count }
+import ./faults { Cause, Fault }
+import ./motion { Step }
+import ./moves { Frames, Gesture, max_allowance }
+import ./trail { Frame, Past, Run, Runs, run_count }
+
+// A step's position in its motion. Each step has a lane, and a move has to fit in a bank.
+type StepIndex = Int where 0 <= it < lane_count
+
+// The first step is never skipped, so it stands for no skip.
+const no_skip: StepIndex = 0
+
+// One way to read the inputs as a motion's first few steps. It holds the faults of the last of
+// those in frames, and `previous` is the position of the reading of the ones before.
+type Reading {
+  cost: i32 = 0,
+  began: Frame,
+  ended: Frame,
+  previous: u16 = 0,
+  late: u8 = 0,
+  slip: u8 = 0,
+  short: u8 = 0,
+}
+
+// The inputs to explain, and scratch space that's shared by all the gestures.
+pub type Search {
+  past: Past,
+  margin: Frames,
+  // The runs that each step could end in.
+  places: [Runs; lane_count] = [0; lane_count],
+  // The closest reading that ends in each place, step by step and oldest first.
+  readings: List<Reading> = [],
+  // Each step's reading, on the way to the closest of all.
+  path: [u16; lane_count] = [0; lane_count],
+}
+
+pub inline fn Search.new(past: Past, margin: Frames) -> Search { Search { past, margin } }
+
+// The gesture's trigger has to have come on the latest frame. Returns no faults unless that ended
+// an attempt whose faults are all within the margin.
+pub inline fn Search.diagnose(edit self, gesture: Gesture) -> List<Fault> {
+  spread = -@past.earliest_press(gesture.buttons)
+  if spread > @limit(gesture.timing.chord) { return [] }
+
+  slow_chord = max(spread - gesture.timing.chord, 0)
+  if gesture.steps.is_empty() {
+    return if slow_chord > 0 { [Fault { cause: :slow_chord, frames: slow_chord }] } else { [] }
+  }
+
+  var best = List<Fault>(), least = Int.max_value(), skipped: StepIndex = no_skip
+  var left = skippable_steps(gesture)
+  loop {
+    match @read_attempt(gesture, skipped, -spread, slow_chord) {
+      :read(found) => {
+        cost = found.sum(fault => if fault.cause is :missed_step(_) {
+          @skip_cost()
+        } else {
+          fault.frames
+        })
+
+        if cost < least { (best, least) = (found, cost) }
+      }
+      // Skipping a step doesn't make room for those that come after it.
+      :no_place(index) => if skipped == no_skip { left &= ~u64(0) <<% index }
+      :unreadable => {}
+    }
+
+    // A tie goes to the earlier attempt.
+    if left == 0 or least <= slow_chord + @skip_cost() { return best }
+    skipped = masks.first_set_bit(left)
+    left = masks.clear_first_set_bit(left)
+  }
+}
+
+// What's left has to look like an attempt, or every crouching jab would be a missed fireball.
+inline fn skippable_steps(gesture: Gesture) -> u64 {
+  steps = gesture.steps
+  if steps.size <= 2 and steps[0].charge is none { return 0 }
+  var skippable: u64 = 0
+  for index in 1..steps.size - Int(gesture.buttons == 0) {
+    skippable |= u64(Int(steps[index].charge is none)) << index
+  }
+
+  skippable
+}
+
+// A missed step counts as worse than any one mistimed input.
+inline fn Search.skip_cost(self) -> Int { @margin + 1 }
+
+// Anything slower is beyond the margin, or beyond what any setting could allow.
+inline fn Search.limit(self, allowance: Frames) -> Frames {
+  min(allowance + @margin, max_allowance)
+}
+
+type Attempt = read(List<Fault>) | no_place(StepIndex) | unreadable
+
+// Each press has to follow the motion, so an attempt has the faults of them all.
+inline fn Search.read_attempt(
+  edit self,
+  gesture: Gesture,
+  skipped: StepIndex,
+  earliest: Int,
+  slow_chord: Int,
+) -> Attempt {
+  var found = List<Fault>(), press = earliest
+  loop {
+    if @find_places(gesture, skipped, press) is some(index) { return :no_place(index) }
+    best = @best_reading(gesture, skipped, press) else return :unreadable
+    keep_worst(edit found, :slow_chord, slow_chord)
+    @add_faults(edit found, gesture, skipped, best, press)
+    if press == 0 { return :read(found) }
+    press = @past.press_after(gesture.buttons, press)
+  }
+}
+
+// Fills in `places` for a press on this frame, or else returns the last step that has none. It may
+// keep a place that turns out to be of no use, but never drops one that is.
+inline fn Search.find_places(
+  edit self,
+  gesture: Gesture,
+  skipped: StepIndex,
+  press: Int,
+) -> StepIndex? {
+  step_limit = @limit(gesture.timing.step)
+  var open = @past.begun_by(press)
+  var horizon = if gesture.buttons == 0 { press } else { press - @limit(gesture.timing.press) }
+  for index in reverse 1..gesture.steps.size {
+    if index == skipped { continue }
+    step = gesture.steps[index]
+    visits = @past.visits(step.set) & open
+    is_tap = step.charge is none
+    places = visits & if is_tap { ~@past.begun_by(horizon - 1) } else { @past.lasting_to(horizon) }
+    if places == 0 { return index }
+    @places[index] = places
+    open = (u32(1) << latest(places)) - 1
+    horizon = Int(@past.firsts[earliest(if is_tap { places } else { visits })]) - step_limit
+  }
+
+  @places[0] = @past.visits(gesture.steps[0].set) & open & @past.lasting_to(horizon)
+  if @places[0] == 0 { 0 } else { none }
+}
+
+// Reads the whole motion, as leading up to a press on this frame. Returns the position of the
+// closest reading. Here and below, a tie goes to the oldest.
+inline fn Search.best_reading(
+  edit self,
+  gesture: Gesture,
+  skipped: StepIndex,
+  press: Int,
+) -> Size? {
+  @readings.clear()
+  @readings.reserve(run_count)
+  var from: Size = 0
+  for index, step in gesture.steps {
+    if index == skipped and skipped != no_skip { continue }
+    to = @readings.size
+    var left = @places[index]
+    while left != 0 {
+      run = earliest(left)
+      left &= left - 1
+      reading = if step.charge is some(needed) {
+        @charge(gesture, step, needed, from, to, run, press)
+      } else {
+        @arrive(gesture, from, to, run, press)
+      }
+
+      if reading is some(it) { @readings.push(it) }
+    }
+
+    if @readings.size == to { return none }
+    from = to
+  }
+
+  // Each of the last step's places is near enough to the press.
+  var best: Size = 0, least = Int.max_value()
+  for at in from..@readings.size {
+    cost = Int(@readings[at].cost) + max(press - @readings[at].ended - gesture.timing.press, 0)
+    if cost < least { (best, least) = (at, cost) }
+  }
+
+  var at = best
+  for index in reverse 0..gesture.steps.size {
+    if index == skipped and skipped != no_skip { continue }
+    @path[index] = u16(at)
+    at = @readings[at].previous
+  }
+
+  // A charge that reaches back to the forgotten inputs may have been long enough after all.
+  start = @readings[@path[0]]
+  is_cut_off = @past.has_forgotten and start.began - @past.firsts[0] <= gesture.timing.slip
+  if start.short > 0 and is_cut_off { return none }
+  best
+}
+
+// The closest reading in which the stick arrives at this run, after one of `readings[from..to]`.
+inline fn Search.arrive(
+  self,
+  gesture: Gesture,
+  from: Size,
+  to: Size,
+  run: Run,
+  press: Int,
+) -> Reading? {
+  first = @past.firsts[run]
+  if to == 0 {
+    return Reading { began: first, ended: Frame(min(Int(@past.lasts[run]), press)) }
+  }
+
+  limit = @limit(gesture.timing.step)
+  var best: Size = 0, least = Int.max_value()
+  for at in from..to {
+    taken = Int(first) - @readings[at].ended
+    cost = Int(@readings[at].cost) + max(taken - gesture.timing.step, 0)
+    if (taken > 0) & (taken <= limit) & (cost < least) { (best, least) = (at, cost) }
+  }
+
+  if least == Int.max_value() { return none }
+  late = u8(least - @readings[best].cost)
+  Reading { cost: i32(least), began: first, ended: first, previous: u16(best), late }
+}
+
+// The closest reading of a charge that ends in this run. It may begin in any earlier visit.
+inline fn Search.charge(
+  self,
+  gesture: Gesture,
+  step: Step,
+  needed: Int,
+  from: Size,
+  to: Size,
+  last: Run,
+  press: Int,
+) -> Reading? {
+  ended = min(Int(@past.lasts[last]), press)
+  var best: Reading? = none, run = last, held = ended - @past.firsts[last] + 1, longest_slip = 0
+  var earlier = @past.visits(step.set) & ((u32(1) << last) - 1)
+  loop {
+    if needed - held <= @margin and @arrive(gesture, from, to, run, press) is some(arrival) {
+      slip = max(longest_slip - gesture.timing.slip, 0)
+      short = max(needed - held, 0)
+      cost = i32(Int(arrival.cost) + slip + short)
+      if cost <= (best?.cost else cost) {
+        best = Reading { ..arrival, cost, ended: Frame(ended), slip: u8(slip), short: u8(short) }
+      }
+    }
+
+    if earlier == 0 { return best }
+    before = latest(earlier)
+    longest_slip = max(longest_slip, Int(@past.firsts[run]) - @past.lasts[before] - 1)
+    if longest_slip > @limit(gesture.timing.slip) { return best }
+    held += Int(@past.lasts[before]) - @past.firsts[before] + 1
+    earlier ^= u32(1) << before
+    run = before
+  }
+}
+
+// Adds the faults along `path`, which leads to this reading.
+inline fn Search.add_faults(
+  self,
+  edit found: List<Fault>,
+  gesture: Gesture,
+  skipped: StepIndex,
+  best: Size,
+  press: Int,
+) {
+  for index in 0..gesture.steps.size {
+    if index == skipped and skipped != no_skip {
+      found.push_unique(Fault { cause: :missed_step(index) })
+      continue
+    }
+
+    reading = @readings[@path[index]]
+    keep_worst(edit found, :late_step(index), reading.late)
+    keep_worst(edit found, :long_slip(index), reading.slip)
+    keep_worst(edit found, :short_charge(index), reading.short)
+  }
+
+  keep_worst(edit found, :late_press, press - @readings[best].ended - gesture.timing.press)
+}
+
+// What was in time is no fault.
+inline fn keep_worst(edit found: List<Fault>, cause: Cause, frames: Int) {
+  if frames <= 0 { return }
+  if edit found.first_where(other => other.cause == cause) is some(same) {
+    same.frames = max(same.frames, frames)
+  } else {
+    found.push(Fault { cause, frames })
+  }
+}
+
+inline fn earliest(runs: Runs) -> Run {
+  require runs != 0
+
+  runs.trailing_zeros()
+}
+
+inline fn latest(runs: Runs) -> Run {
+  require runs != 0
+
+  run_count - 1 - runs.leading_zeros()
+}
