@@ -3,7 +3,7 @@
 // A match can't always come out at once, since its press may be the start of a better chord. So the
 // best match so far is kept as the *leader*, until no such chord is still possible.
 import ./compiler { Rank }
-import ./input { Buttons }
+import ./input { Buttons, Rest }
 
 // `presses` has those of the move's buttons that haven't been pressed again since it matched.
 pub data Match { rank: Rank, presses: Buttons }
@@ -12,7 +12,10 @@ pub type Arbiter {
   // The buttons whose latest press hasn't triggered a move.
   pub readonly unspent: Buttons = 0,
   pub readonly leader: Match? = none,
-  // The leaders that came out and that were overtaken on the latest frame, to explain losses by.
+  // For how many frames a better chord could still use one of the leader's presses. Frames of rest
+  // aren't taken off until they're over.
+  wait: u8 = 0,
+  // The leaders that came out and that were overtaken since `begin_frame`, to explain losses by.
   released: Rank? = none,
   pub readonly overtaken: Rank? = none,
 }
@@ -21,17 +24,29 @@ Arbiter is Equal
 
 pub fn Arbiter.new() -> Arbiter { Arbiter {} }
 
-pub fn Arbiter.begin_frame(edit self, pressed: Buttons) {
+// Begins a frame that follows some frames of rest. `wait_for` says how long a match has to wait.
+pub inline fn Arbiter.begin_frame(
+  edit self,
+  rested: Rest,
+  pressed: Buttons,
+  wait_for: pure fn(Match) -> u8,
+) {
   @released = none
   @overtaken = none
   @unspent |= pressed
-  if edit @leader is some(leader) { leader.presses &= ~pressed }
+  @wait = @wait.saturating_sub(rested)
+  if edit @leader is some(leader) and leader.presses & pressed != 0 {
+    leader.presses &= ~pressed
+    @wait = wait_for(leader)
+  }
 }
+
+pub inline fn Arbiter.tick(edit self) { @wait = @wait.saturating_sub(1) }
 
 fn Arbiter.can_spend(self, presses: Buttons) -> Bool { presses & ~@unspent == 0 }
 
 // The match takes the lead if its presses are unspent, and it outranks the leader.
-pub fn Arbiter.offer(edit self, rival: Match) {
+pub inline fn Arbiter.offer(edit self, rival: Match, wait_for: pure fn(Match) -> u8) {
   if not @can_spend(rival.presses) { return }
   if @leader is some(leader) {
     if leader.rank <= rival.rank { return }
@@ -39,12 +54,24 @@ pub fn Arbiter.offer(edit self, rival: Match) {
   }
 
   @leader = rival
+  @wait = wait_for(rival)
 }
 
-// Lets the leader come out and spends its presses, unless it has to keep waiting.
-pub fn Arbiter.release(edit self, must_wait: pure fn(Match) -> Bool) -> Rank? {
+// Whether there's a leader with nothing to wait for. The sum saves a branch that's hard to predict.
+pub inline fn Arbiter.is_due(self) -> Bool { Int(@wait) + Int(@leader is none) == 0 }
+
+// Lets the leader come out, unless it has to keep waiting.
+pub inline fn Arbiter.release(edit self) -> Rank? {
+  if @is_due() { @spend() } else { none }
+}
+
+// Lets the leader come out if its wait ends with this frame of a rest.
+pub inline fn Arbiter.release_during(edit self, rested: Rest) -> Rank? {
+  if @wait == rested { @spend() } else { none }
+}
+
+inline fn Arbiter.spend(edit self) -> Rank? {
   leader = try @leader
-  if must_wait(leader) { return none }
   @unspent &= ~leader.presses
   @leader = none
   @released = leader.rank

@@ -1,96 +1,220 @@
 // The bit-parallel state machine. A bank runs 64 lanes at once, each with a bit and a counter.
 //
 // A gesture has a row of neighboring lanes: its steps, lowest first, and then its buttons. An input
-// *hits* a lane when it does what that lane asks. That restarts the lane's counter at its
-// allowance, and the lane is *live* until the counter runs out. A live lane lets the one above it
-// be hit.
+// *hits* a lane when it does what that lane asks. That restarts the lane's counter at one more than
+// its allowance. Each frame begins by counting down, and a lane is *live* if that leaves it above
+// zero. A live lane lets the one above it be hit.
 //
 // A charge takes three lanes. Its *hold* is live until the stick has been away for too long, its
 // *fill* counts the frames that are still to be held, and the third is hit once it's full.
 //
 // A bank never hears which move was chosen, so a match depends only on the inputs and the gesture's
 // own timing. That's why more time can't take a match away.
-import ./counters { Counters, Lanes }
-import ./input { Buttons, Direction, button_count, direction_count }
+import ./counters { Counters, Lanes, lane_count }
+import ./input { Buttons, Direction, direction_count }
 
-// What the lanes are for. It never changes during play.
-pub data Layout {
-  // The lanes that ask for each direction, and for any of each set of buttons.
-  by_direction: [Lanes; direction_count] = [0; direction_count],
-  by_buttons: [Lanes; 1 << button_count] = [0; 1 << button_count],
+// What the lanes are for. It never changes during play. Each field has all the banks side by side,
+// so that a loop over them becomes vector instructions.
+pub data Layout<banks> {
+  starts: [Counters; banks] = [Counters {}; banks],
+  by_direction: [Pointed<banks>; direction_count] = [Pointed<banks> {}; direction_count],
+  // The lanes that ask for any of a set of buttons, by the low and the high half of the set.
+  by_low_buttons: [[Lanes; banks]; 16] = [[0; banks]; 16],
+  by_high_buttons: [[Lanes; banks]; 16] = [[0; banks]; 16],
   // The two ends of each gesture's row.
-  first: Lanes = 0,
-  last: Lanes = 0,
-  // The first lane of each charge.
-  holds: Lanes = 0,
+  first: [Lanes; banks] = [0; banks],
+  last: [Lanes; banks] = [0; banks],
   // The button lanes, and the lowest of them in each row.
-  buttons: Lanes = 0,
-  first_button: Lanes = 0,
-  starts: Counters = Counters {},
+  buttons: [Lanes; banks] = [0; banks],
+  first_button: [Lanes; banks] = [0; banks],
+}
+
+// What the lanes do while the stick points in one direction.
+pub data Pointed<banks> {
+  // How far each counts down. A hold stands still while the stick is on it, and a fill while it
+  // isn't.
+  ticks: [Counters; banks] = [Counters { values: [1; lane_count] }; banks],
+  // While the stick rests here, a lane is hit if the counter below it is under this threshold.
+  thresholds: [Counters; banks] = [Counters {}; banks],
+  // The lanes that ask for the direction, and those of them that begin a charge.
+  lanes: [Lanes; banks] = [0; banks],
+  holds: [Lanes; banks] = [0; banks],
+  // Only a hold that begins its row is always hit, and a threshold can't tell about the others.
+  can_rest: Bool = true,
 }
 
 // How a frame's input differs from the one before.
 pub data Change { stick: Direction, has_moved: Bool, pressed: Buttons }
 
-pub data Bank {
-  counters: Counters = Counters {},
-  live: Lanes = 0,
-  // The last lane of each gesture that matched on the latest frame.
-  matched: Lanes = 0,
+pub data Banks<banks> { counters: [Counters; banks] = [Counters {}; banks] }
+
+// Reads any frame. Returns the last lane of each gesture that matched, with presses of none but the
+// `usable` buttons.
+pub inline fn Banks.advance<banks>(
+  edit self,
+  layout: Layout<banks>,
+  change: Change,
+  usable: Buttons,
+) -> [Lanes; banks] {
+  pointed = layout.by_direction[Int(change.stick)]
+  live = @live(pointed)
+  var restart = [Lanes(0); banks], kept = [Lanes(0); banks], matched = [Lanes(0); banks]
+  for bank in 0..banks {
+    rows = layout.rows(bank)
+    hits = pointed.hits(bank, rows, live[bank], change.has_moved)
+    pressed = layout.by_buttons(bank, change.pressed)
+    ready = (((hits.steps | live[bank]) <<% 1) | rows.first) & rows.first_button
+    presses = pressed & rows.buttons_from(ready)
+    restart[bank] = hits.steps | hits.fills | presses
+
+    // Only a button's latest press counts, so a new one clears its lanes even where it doesn't hit.
+    kept[bank] = ~pressed
+    gathered = (presses | (live[bank] & ~pressed)) & layout.by_buttons(bank, usable)
+    matched[bank] = hits.matched | (rows.with_all_buttons(gathered) & rows.with_any_button(presses))
+  }
+
+  for bank in 0..banks {
+    ticked = @counters[bank].minus(pointed.ticks[bank]).only(kept[bank])
+    @counters[bank] = ticked.restarted(restart[bank], layout.starts[bank])
+  }
+
+  matched
 }
 
-pub inline fn Bank.advance(edit self, layout: Layout, change: Change) {
-  pointed = layout.by_direction[Int(change.stick)]
-  entered = if change.has_moved { pointed } else { 0 }
+// Does what `advance` would when the stick has moved and there's no press.
+pub inline fn Banks.steer<banks>(
+  edit self,
+  layout: Layout<banks>,
+  stick: Direction,
+) -> [Lanes; banks] {
+  pointed = layout.by_direction[Int(stick)]
+  live = @live(pointed)
+  var restart = [Lanes(0); banks], matched = [Lanes(0); banks]
+  for bank in 0..banks {
+    hits = pointed.hits(bank, layout.rows(bank), live[bank], has_moved: true)
+    restart[bank] = hits.steps | hits.fills
+    matched[bank] = hits.matched
+  }
+
+  for bank in 0..banks {
+    ticked = @counters[bank].minus(pointed.ticks[bank])
+    @counters[bank] = ticked.restarted(restart[bank], layout.starts[bank])
+  }
+
+  matched
+}
+
+// Does what `advance` would with no press, and with the stick where it was on the frame before.
+// Nothing can match then. The direction has to be one where the stick can rest.
+pub inline fn Banks.rest<banks>(edit self, layout: Layout<banks>, stick: Direction) {
+  pointed = layout.by_direction[Int(stick)]
+  for bank in 0..banks {
+    ticked = @counters[bank].minus(pointed.ticks[bank])
+    @counters[bank] = ticked.restarted_under(pointed.thresholds[bank], layout.starts[bank])
+  }
+}
+
+// The last lane of each gesture that matched on the latest frame, which had this change. A counter
+// is still above zero if its lane was live or was hit on that frame.
+pub inline fn Banks.matched<banks>(
+  self,
+  layout: Layout<banks>,
+  bank: Size,
+  change: Change,
+) -> Lanes {
+  rows = layout.rows(bank)
+  counted = @counters[bank].running()
+  completed = rows.with_all_buttons(counted & rows.buttons) | (counted & ~rows.buttons)
+  completed & layout.triggered(bank, change)
+}
+
+// For how many more frames a chord among the lowest `lane_limit` lanes of all the banks could use
+// one of these presses.
+pub inline fn Banks.chord_frames_left<banks>(
+  self,
+  layout: Layout<banks>,
+  presses: Buttons,
+  lane_limit: Int,
+) -> u8 {
+  var open = [Lanes(0); banks]
+  for bank in 0..banks {
+    count = lane_limit - bank * lane_count
+    beyond = if count >= lane_count { 0 } else { ~u64(0) <<% (max(count, 0) & 63) }
+    open[bank] = layout.by_buttons(bank, presses) & ~beyond
+  }
+
+  var longest = Counters {}
+  for bank in 0..banks { longest = longest.max(@counters[bank].only(open[bank])) }
+  longest.largest().saturating_sub(1)
+}
+
+// The last lane of each gesture that a change could complete.
+pub inline fn Layout.triggered<banks>(self, bank: Size, change: Change) -> Lanes {
+  entered = @by_direction[Int(change.stick)].entered(bank, change.has_moved)
+  @rows(bank).with_any_button(@by_buttons(bank, change.pressed)) | (entered & @last[bank])
+}
+
+inline fn Banks.live<banks>(self, pointed: Pointed<banks>) -> [Lanes; banks] {
+  var live = [Lanes(0); banks]
+  for bank in 0..banks {
+    live[bank] = @counters[bank].minus(pointed.ticks[bank]).running()
+  }
+
+  live
+}
+
+// What the stick hits: steps, fills that begin, and the last lanes of gestures with no buttons.
+type Hits { steps: Lanes, fills: Lanes, matched: Lanes }
+
+inline fn Pointed.hits<banks>(self, bank: Size, rows: Rows, live: Lanes, has_moved: Bool) -> Hits {
+  entered = @entered(bank, has_moved)
 
   // A gesture's first direction can be held for any time. The others count when the stick arrives.
-  reached = (pointed & layout.first) | (entered & (@live <<% 1))
-  still_held = pointed & layout.holds & @live
-  fill_begun = (reached & layout.holds & ~@live) <<% 1
-  filling = still_held <<% 1
-  charged = (filling & ~@live) <<% 1
-  steps = reached | still_held | charged
-
-  ready = (((steps | @live) <<% 1) | layout.first) & layout.first_button
-  pressed = layout.by_buttons[change.pressed]
-  presses = pressed & layout.buttons_from(ready)
-
-  // Only a button's latest press counts, so a new one clears its lanes even where it doesn't hit.
-  gathered = presses | (@live & layout.buttons & ~pressed)
-  chords = layout.with_all_buttons(gathered) & layout.with_any_button(presses)
-  @matched = chords | (steps & entered & layout.last)
-
-  paused = (layout.holds <<% 1) & ~filling
-  restart = steps | fill_begun | presses
-  @live = @counters.advance(layout.starts, restart, clear: pressed, tick: ~paused)
+  reached = (@lanes[bank] & rows.first) | (entered & (live <<% 1))
+  still_held = @holds[bank] & live
+  charged = ((still_held <<% 1) & ~live) <<% 1
+  Hits {
+    steps: reached | still_held | charged,
+    fills: (reached & @holds[bank] & ~live) <<% 1,
+    matched: reached & entered & rows.last,
+  }
 }
 
-// The last lane of each chord that could still use one of these presses on the next frame.
-pub inline fn Bank.open_chords(self, layout: Layout, presses: Buttons) -> Lanes {
-  layout.with_any_button(@live & layout.by_buttons[presses])
+inline fn Pointed.entered<banks>(self, bank: Size, has_moved: Bool) -> Lanes {
+  @lanes[bank] & (u64(0) -% u64(Int(has_moved)))
 }
 
-// The last lane of each gesture that these presses, or the stick's arrival, could have completed.
-pub inline fn Layout.triggered_by(self, change: Change) -> Lanes {
-  entered = if change.has_moved { @by_direction[Int(change.stick)] } else { 0 }
-  @with_any_button(@by_buttons[change.pressed]) | (entered & @last)
+inline fn Layout.by_buttons<banks>(self, bank: Size, buttons: Buttons) -> Lanes {
+  @by_low_buttons[buttons & 15][bank] | @by_high_buttons[buttons >> 4][bank]
+}
+
+// One bank's part of a layout.
+type Rows { first: Lanes, last: Lanes, buttons: Lanes, first_button: Lanes }
+
+inline fn Layout.rows<banks>(self, bank: Size) -> Rows {
+  Rows {
+    first: @first[bank],
+    last: @last[bank],
+    buttons: @buttons[bank],
+    first_button: @first_button[bank],
+  }
 }
 
 // The helpers below work on all rows at once, by sending a carry up through each row's buttons.
 // Leaving out the last button gives the carry a place to stop, short of the next row.
-inline fn Layout.carriers(self) -> Lanes { @buttons & ~@last }
+inline fn Rows.carriers(self) -> Lanes { @buttons & ~@last }
 
 // Widens some rows' first buttons to all of their buttons.
-inline fn Layout.buttons_from(self, first_buttons: Lanes) -> Lanes {
+inline fn Rows.buttons_from(self, first_buttons: Lanes) -> Lanes {
   (@carriers() +% first_buttons) ^ @carriers()
 }
 
 // The last lane of each row whose buttons are all among these button lanes.
-inline fn Layout.with_all_buttons(self, lanes: Lanes) -> Lanes {
+inline fn Rows.with_all_buttons(self, lanes: Lanes) -> Lanes {
   ((lanes & @carriers()) +% @first_button) & lanes & @last
 }
 
 // The last lane of each row that has one of these button lanes.
-inline fn Layout.with_any_button(self, lanes: Lanes) -> Lanes {
+inline fn Rows.with_any_button(self, lanes: Lanes) -> Lanes {
   (((lanes & @carriers()) +% @carriers()) | lanes) & @last
 }

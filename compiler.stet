@@ -1,7 +1,7 @@
 // Packs gestures into banks of lanes.
 import ./bank { Layout }
 import ./counters { Lane, lane_count }
-import ./input { Buttons, Direction, button_count }
+import ./input { Buttons, Direction, button_count, direction_count }
 import ./moves { CompileError, Gesture, MoveId }
 
 // A gesture's last lane, counted across all the banks. Gestures are packed in order of priority, so
@@ -9,13 +9,18 @@ import ./moves { CompileError, Gesture, MoveId }
 pub type Rank = u32
 
 pub data Machine<banks> {
-  layouts: [Layout; banks],
+  layout: Layout<banks>,
   // The move that has each rank, and the rank of each move.
   owners: [MoveId; banks * lane_count],
   ranks: List<Rank>,
 }
 
-type Role = tap(List<Direction>) | hold(List<Direction>) | fill | charged | button(Buttons)
+type Role =
+  | tap(List<Direction>)
+  | hold(List<Direction>)
+  | fill(List<Direction>)
+  | charged
+  | button(Buttons)
 
 // What a lane is for, and the value that its counter restarts at.
 type Part { role: Role, start: u8 }
@@ -39,26 +44,36 @@ pub fn compile<banks>(gestures: [Gesture]) -> Machine<banks> fails CompileError 
 
   if used > banks * lane_count { fail :needs_banks(used.ceil_div(lane_count)) }
 
-  var layouts = [Layout {}; banks], owners = [MoveId(0); banks * lane_count]
+  var layout = Layout<banks> {}, owners = [MoveId(0); banks * lane_count]
   for move, rank in ranks {
     owners[rank] = move
-    add_row(edit layouts[rank / lane_count], rows[move], last: rank % lane_count)
+    add_row(edit layout, rows[move], rank / lane_count, last: rank % lane_count)
   }
 
-  Machine { layouts, owners, ranks }
+  Machine { layout, owners, ranks }
 }
 
+// A counter starts at one more than its allowance. A row's last lane has none unless it's part of a
+// chord, so its counter only shows that it was hit.
 fn row_for(gesture: Gesture) -> List<Part> {
   timing = gesture.timing
   var row = List<Part>()
   for index, step in gesture.steps {
-    allowance = u8(if index + 1 < gesture.steps.size { timing.step } else { timing.press })
+    is_last = index + 1 == gesture.steps.size
+    allowance = u8(
+      if not is_last {
+        timing.step + 1
+      } else if gesture.buttons != 0 {
+        timing.press + 1
+      } else {
+        1
+      }
+    )
     if step.charge is some(frames) {
-      // After the longest slip, the stick is back one frame later.
       row.push(Part { role: :hold(step.directions), start: u8(timing.slip + 1) })
 
-      // The frame that starts the fill and the one that finds it done are held frames too.
-      row.push(Part { role: :fill, start: u8(frames - 2) })
+      // The frame that starts the fill is a held frame too.
+      row.push(Part { role: :fill(step.directions), start: u8(frames - 1) })
       row.push(Part { role: :charged, start: allowance })
     } else {
       row.push(Part { role: :tap(step.directions), start: allowance })
@@ -66,7 +81,7 @@ fn row_for(gesture: Gesture) -> List<Part> {
   }
 
   // A lone button has no partner to wait for, so its lane is never live.
-  wait = u8(if gesture.buttons.count_ones() > 1 { timing.chord } else { 0 })
+  wait = u8(if gesture.buttons.count_ones() > 1 { timing.chord + 1 } else { 1 })
   for index in 0..button_count {
     button = u8(1) << index
     if gesture.buttons & button != 0 { row.push(Part { role: :button(button), start: wait }) }
@@ -75,30 +90,50 @@ fn row_for(gesture: Gesture) -> List<Part> {
   row
 }
 
-fn add_row(edit layout: Layout, row: [Part], last: Lane) {
+fn add_row<banks>(edit layout: Layout<banks>, row: [Part], bank: Size, last: Lane) {
   first = last + 1 - row.size
-  layout.first |= u64(1) << first
-  layout.last |= u64(1) << last
+  layout.first[bank] |= u64(1) << first
+  layout.last[bank] |= u64(1) << last
   if row.find_where(part => part.role is :button(_)) is some(offset) {
-    layout.first_button |= u64(1) << (first + offset)
+    layout.first_button[bank] |= u64(1) << (first + offset)
   }
 
-  for offset, part in row { add_part(edit layout, part, first + offset) }
+  for offset, part in row {
+    add_part(edit layout, part, bank, first + offset, is_first: offset == 0)
+  }
 }
 
-fn add_part(edit layout: Layout, part: Part, lane: Lane) {
+fn add_part<banks>(edit layout: Layout<banks>, part: Part, bank: Size, lane: Lane, is_first: Bool) {
   bit = u64(1) << lane
-  layout.starts.values[lane] = part.start
+  layout.starts[bank].values[lane] = part.start
   match part.role {
     :tap(directions) | :hold(directions) => {
-      for direction in directions { layout.by_direction[Int(direction)] |= bit }
-      if part.role is :hold(_) { layout.holds |= bit }
+      for direction in directions {
+        edit pointed = layout.by_direction[Int(direction)]
+        pointed.lanes[bank] |= bit
+
+        // Below a first lane is a last one or an unused one, which is under 255 once it has ticked.
+        if is_first { pointed.thresholds[bank].values[lane] = 255 }
+        if part.role is :hold(_) {
+          pointed.holds[bank] |= bit
+          pointed.ticks[bank].values[lane] = 0
+          pointed.thresholds[bank].values[lane + 2] = 1  // The fill has run out.
+          if not is_first { pointed.can_rest = false }
+        }
+      }
     }
-    :fill | :charged => {}  // The bank finds these from their hold.
+    :fill(directions) => {
+      for direction in Direction.all {
+        layout.by_direction[Int(direction)].ticks[bank].values[lane] =
+          u8(Int(directions.has(direction)))
+      }
+    }
+    :charged => {}  // The bank finds it from its hold.
     :button(button) => {
-      layout.buttons |= bit
-      for buttons in 0..layout.by_buttons.size {
-        if u8(buttons) & button != 0 { layout.by_buttons[buttons] |= bit }
+      layout.buttons[bank] |= bit
+      for half in 0..16 {
+        if u8(half) & button != 0 { layout.by_low_buttons[half][bank] |= bit }
+        if u8(half << 4) & button != 0 { layout.by_high_buttons[half][bank] |= bit }
       }
     }
   }

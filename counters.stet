@@ -10,24 +10,58 @@ pub type Lanes = u64
 
 pub data Counters { values: [u8; lane_count] = [0; lane_count] }
 
-// Sets the lanes in `restart` to their starting values, and zeroes the others in `clear`. Of the
-// rest, those in `tick` count down by one, until they reach zero. Returns the nonzero lanes.
-pub inline fn Counters.advance(
-  edit self,
-  starts: Counters,
-  restart: Lanes,
-  clear: Lanes,
-  tick: Lanes,
-) -> Lanes {
-  var next = @values
+// Counts each lane down by its own amount, until it reaches zero.
+pub inline fn Counters.minus(self, ticks: Counters) -> Counters {
+  var values = @values
   for lane in 0..lane_count {
-    next[lane] = if includes(tick, lane) { next[lane].saturating_sub(1) } else { next[lane] }
-    next[lane] = if includes(clear, lane) { 0 } else { next[lane] }
-    next[lane] = if includes(restart, lane) { starts.values[lane] } else { next[lane] }
+    values[lane] = values[lane].saturating_sub(ticks.values[lane])
   }
 
-  @values = next
-  masks.bitmask_x64(lane => next[lane] != 0)
+  Counters { values }
+}
+
+pub inline fn Counters.running(self) -> Lanes { masks.bitmask_x64(lane => @values[lane] != 0) }
+
+// Sets these lanes to their starting values.
+pub inline fn Counters.restarted(self, lanes: Lanes, starts: Counters) -> Counters {
+  var values = @values
+  for lane in 0..lane_count {
+    values[lane] = if includes(lanes, lane) { starts.values[lane] } else { values[lane] }
+  }
+
+  Counters { values }
+}
+
+// Sets each lane to its starting value if the one below it is under the lane's threshold. The top
+// lane counts as being below the bottom one.
+pub inline fn Counters.restarted_under(self, thresholds: Counters, starts: Counters) -> Counters {
+  var below = @values, values = @values
+  for lane in 0..lane_count { below[lane] = @values[(lane + lane_count - 1) % lane_count] }
+  for lane in 0..lane_count {
+    values[lane] = if below[lane] < thresholds.values[lane] {
+      starts.values[lane]
+    } else {
+      values[lane]
+    }
+  }
+
+  Counters { values }
+}
+
+// Zeroes all the other lanes.
+pub inline fn Counters.only(self, lanes: Lanes) -> Counters { Counters {}.restarted(lanes, self) }
+
+// The larger value in each lane.
+pub inline fn Counters.max(self, other: Counters) -> Counters {
+  var values = @values
+  for lane in 0..lane_count { values[lane] = max(values[lane], other.values[lane]) }
+  Counters { values }
+}
+
+pub inline fn Counters.largest(self) -> u8 {
+  var largest: u8 = 0
+  for lane in 0..lane_count { largest = max(largest, @values[lane]) }
+  largest
 }
 
 pub inline fn includes(lanes: Lanes, lane: Lane) -> Bool { (lanes >> lane) & 1 != 0 }

@@ -2,28 +2,33 @@ test "every value counts down by one" {
   for value in 1..=255 {
     var counters = Counters {}
     counters.values[63] = u8(value)
-    running = counters.advance(Counters {}, restart: 0, clear: 0, tick: 1 << 63)
-    expect counters.values[63] == value - 1
-    expect running == if value > 1 { 1 << 63 } else { 0 }
+    ticked = counters.minus(Counters { values: [1; 64] })
+    expect ticked.values[63] == value - 1
+    expect ticked.running() == if value > 1 { 1 << 63 } else { 0 }
   }
 }
 
-test "each lane acts like a counter of its own" (
-  values: [u8; 64],
-  start_values: [u8; 64],
-  restart: Lanes,
-  clear: Lanes,
-  tick: Lanes,
+test "each lane acts like a counter of its own" (a: Counters, b: Counters, lanes: Lanes) {
+  expect a.largest() == a.values.max()
+  for lane, value in a.values {
+    other = b.values[lane]
+    expect a.minus(b).values[lane] == max(Int(value) - other, 0)
+    expect has(a.running(), lane) == (value > 0)
+    expect a.restarted(lanes, b).values[lane] == if has(lanes, lane) { other } else { value }
+    expect a.only(lanes).values[lane] == if has(lanes, lane) { value } else { 0 }
+    expect a.max(b).values[lane] == max(value, other)
+  }
+}
+
+test "a threshold looks at the lane below" (
+  counters: Counters,
+  thresholds: Counters,
+  starts: Counters,
 ) {
-  var counters = Counters { values }
-  running = counters.advance(Counters { values: start_values }, restart, clear, tick)
-  for lane, value in values {
-    var expected = value
-    if has(tick, lane) and value > 0 { expected = value - 1 }
-    if has(clear, lane) { expected = 0 }
-    if has(restart, lane) { expected = start_values[lane] }
-    expect counters.values[lane] == expected
-    expect has(running, lane) == (expected > 0)
+  for lane, value in counters.restarted_under(thresholds, starts).values {
+    below = counters.values[if lane == 0 { 63 } else { lane - 1 }]
+    source = if below < thresholds.values[lane] { starts } else { counters }
+    expect value == source.values[lane]
   }
 }
 

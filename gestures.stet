@@ -7,11 +7,11 @@ pub module
 
 import masks
 import ./arbiter { Arbiter, Match }
-import ./bank { Bank, Change }
+import ./bank { Banks, Change }
 import ./compiler { Machine, Rank }
-import ./counters { Lanes, lane_count }
+import ./counters { Counters, Lanes, lane_count }
 import ./faults
-import ./input
+import ./input { Rest, longest_rest }
 import ./moves { Gesture }
 import ./search { Search }
 import ./trail { Trail }
@@ -37,10 +37,15 @@ pub type Reader<banks> { gestures: List<Gesture>, machine: Machine<banks> } wher
 
 // One player's progress through every move.
 pub type State<banks> {
-  progress: [Bank; banks],
+  progress: Banks<banks>,
   arbiter: Arbiter = Arbiter.new(),
   recent: Trail = Trail.new(),
   previous: Input = Input {},
+  // Most frames change nothing, and only the banks advance on those. The arbiter and the trail
+  // catch up afterward. A frame that would pass the limit is read in full, as the first one has to
+  // be.
+  rested: Rest = 0,
+  rest_limit: Rest = 0,
 }
 
 State is Equal
@@ -56,43 +61,120 @@ pub fn Reader.new<banks>(move_list: [Move], extra: ExtraTime = ExtraTime {}) -> 
 }
 
 // A player whose stick is at rest, with no button down.
-pub fn State.new<banks>() -> State<banks> { State { progress: [Bank {}; banks] } }
+pub fn State.new<banks>() -> State<banks> { State { progress: Banks<banks> {} } }
 
 // Reads one frame, and returns the move that comes out on it, if any.
-pub simd fn Reader.advance<banks>(self, edit state: State<banks>, now: Input) -> MoveId?
+pub inline fn Reader.advance<banks>(self, edit state: State<banks>, now: Input) -> MoveId?
     uses nothing {
   claim never allocates
-  claim state.buttons_down() == now.buttons
+  tested claim state.buttons_down() == now.buttons
 
   // Each move is paid for with a press of each of its buttons.
-  claim every button in 0..8 {
+  tested claim every button in 0..8 {
     @presses_in_hand(state.arbiter, button) + Int(@uses_button(result, button))
       <= @presses_in_hand(old state.arbiter, button)
         + Int(has_bit(now.buttons, button) and not has_bit((old state).buttons_down(), button))
   }
 
-  change = Change {
-    stick: now.stick,
-    has_moved: now.stick != state.previous.stick,
-    pressed: now.buttons & ~state.previous.buttons,
+  pressed = now.buttons & ~state.previous.buttons
+  state.previous.buttons = now.buttons
+  if pressed != 0 { return @read_any(edit state, now.stick, pressed) }
+  if now.stick != state.previous.stick { return @read_stick(edit state, now.stick) }
+  if state.rested >= state.rest_limit { return @read_any(edit state, now.stick, pressed) }
+  state.rested += 1
+  @rest(edit state.progress, now.stick)
+  @machine.owners[try state.arbiter.release_during(state.rested)]
+}
+
+simd fn Reader.rest<banks>(self, edit progress: Banks<banks>, stick: Direction) {
+  progress.rest(@machine.layout, stick)
+}
+
+// Reads a frame in full.
+simd fn Reader.read_any<banks>(
+  self,
+  edit state: State<banks>,
+  stick: Direction,
+  pressed: Buttons,
+) -> MoveId? {
+  change = Change { stick, has_moved: stick != state.previous.stick, pressed }
+  earlier = @begin_frame(edit state, change)
+  matched = state.progress.advance(@machine.layout, change, usable: state.arbiter.unspent)
+  @end_frame(edit state, stick, matched, earlier)
+}
+
+// Reads a frame on which the stick moved, and nothing was pressed.
+simd fn Reader.read_stick<banks>(self, edit state: State<banks>, stick: Direction) -> MoveId? {
+  earlier = @begin_frame(edit state, Change { stick, has_moved: true, pressed: 0 })
+  matched = state.progress.steer(@machine.layout, stick)
+  @end_frame(edit state, stick, matched, earlier)
+}
+
+// A leader that's already free to go comes out first, and doesn't compete with what follows it.
+inline fn Reader.begin_frame<banks>(self, edit state: State<banks>, change: Change) -> Rank? {
+  state.previous.stick = change.stick
+  state.recent.record(state.rested, change)
+  state.arbiter.begin_frame(
+    state.rested,
+    change.pressed,
+    leader => @wait_for(state.progress, leader),
+  )
+  state.rested = 0
+  state.arbiter.release()
+}
+
+// Only the best match is offered, since no other could take the lead from it.
+inline fn Reader.end_frame<banks>(
+  self,
+  edit state: State<banks>,
+  stick: Direction,
+  matched: [Lanes; banks],
+  earlier: Rank?,
+) -> MoveId? {
+  state.arbiter.tick()
+  if first_rank(matched) is some(rank) {
+    state.arbiter.offer(
+      Match { rank, presses: @buttons_of(rank) },
+      leader => @wait_for(state.progress, leader),
+    )
   }
 
-  state.previous = now
-  state.recent.record(change)
-  state.arbiter.begin_frame(change.pressed)
-
-  // A leader that's already free to go comes out first, and doesn't compete with what follows it.
-  earlier = @release_leader(edit state)
-  spec before = state.arbiter
-  for index in 0..banks {
-    invariant @gains_no_press(before, state.arbiter)
-
-    state.progress[index].advance(@machine.layouts[index], change)
-    @offer_matches(edit state.arbiter, index, state.progress[index].matched)
-  }
-
-  rank = earlier else @release_leader(edit state)
+  rank = earlier else state.arbiter.release()
+  can_rest = @machine.layout.by_direction[Int(stick)].can_rest & (not state.arbiter.is_due())
+  state.rest_limit = if can_rest { longest_rest } else { 0 }
   @machine.owners[try rank]
+}
+
+inline fn Reader.buttons_of<banks>(self, rank: Rank) -> Buttons {
+  @gestures[@machine.owners[rank]].buttons
+}
+
+// The best of the gestures that end in these lanes.
+inline fn first_rank<banks>(lanes: [Lanes; banks]) -> Rank? {
+  var any: Lanes = 0
+  for index in 0..banks { any |= lanes[index] }
+  if any == 0 { return none }
+  var first = 0
+  for index in reverse 0..banks {
+    first = if lanes[index] != 0 {
+      index * lane_count + masks.first_set_bit(lanes[index])
+    } else {
+      first
+    }
+  }
+
+  Rank(first)
+}
+
+// For how many more frames a chord that outranks the leader could use one of its presses.
+inline fn Reader.wait_for<banks>(self, progress: Banks<banks>, leader: Match) -> u8 {
+  better_lanes = Int(leader.rank) + 1 - @buttons_of(leader.rank).count_ones()
+  progress.chord_frames_left(@machine.layout, leader.presses, better_lanes)
+}
+
+// What changed on the latest frame that was read in full.
+inline fn State.latest_change<banks>(self) -> Change {
+  Change { stick: @previous.stick, has_moved: @recent.has_moved(), pressed: @recent.pressed() }
 }
 
 // Whether the latest frame completed a move's gesture, even if another move outranked it.
@@ -100,21 +182,20 @@ pub fn Reader.has_matched<banks>(self, state: State<banks>, move: MoveId) -> Boo
   require move < @move_count()
 
   rank = @machine.ranks[move]
-  counters.includes(state.progress[rank / lane_count].matched, rank % lane_count)
+  index = rank / lane_count
+  state.rested == 0
+    and counters.includes(
+      state.progress.matched(@machine.layout, index, state.latest_change()),
+      rank % lane_count,
+    )
 }
 
 // The moves that the player nearly made on the latest frame, highest priority first. No fault is
 // more than `margin` frames. This searches and allocates, so leave it out of a rollback's replay.
 pub fn Reader.near_misses<banks>(self, state: State<banks>, margin: Frames = 15) -> List<NearMiss> {
-  change = Change {
-    stick: state.previous.stick,
-    has_moved: state.recent.has_arrived(),
-    pressed: state.recent.pressed(),
-  }
-
   // An attempt ends with a press or with the stick's arrival, so most frames end none.
-  if not change.has_moved and change.pressed == 0 { return [] }
-  @find_near_misses(state, change, margin)
+  if state.rested > 0 { return [] }
+  @find_near_misses(state, state.latest_change(), margin)
 }
 
 // Puts one of this reader's near misses into words, as in "fireball: the press came 2 frames late".
@@ -135,7 +216,7 @@ simd fn Reader.find_near_misses<banks>(
 ) -> List<NearMiss> {
   var triggered = [Lanes(0); banks], any: Lanes = 0
   for index in 0..banks {
-    triggered[index] = @machine.layouts[index].triggered_by(change)
+    triggered[index] = @machine.layout.triggered(index, change)
     any |= triggered[index]
   }
 
@@ -146,14 +227,14 @@ simd fn Reader.find_near_misses<banks>(
 
   var misses = List<NearMiss>(), search = Search.new(state.recent.past(), margin)
   for index in 0..banks {
+    matched = state.progress.matched(@machine.layout, index, change)
     var left = triggered[index]
     while left != 0 {
       lane = masks.first_set_bit(left)
       left = masks.clear_first_set_bit(left)
       rank = Rank(index * lane_count + lane)
       move = @machine.owners[rank]
-      has_competed =
-        counters.includes(state.progress[index].matched, lane) or state.arbiter.overtaken == rank
+      has_competed = counters.includes(matched, lane) or state.arbiter.overtaken == rank
       found = if has_competed {
         @loss(state.arbiter, rank)
       } else {
@@ -176,33 +257,6 @@ inline fn Reader.loss<banks>(self, judge: Arbiter, rank: Rank) -> List<Fault> {
   }
 }
 
-inline fn Reader.offer_matches<banks>(self, edit judge: Arbiter, bank_index: Size, matched: Lanes) {
-  claim @gains_no_press(old judge, judge)
-
-  var left = matched
-  while left != 0 {
-    rank = Rank(bank_index * lane_count + masks.first_set_bit(left))
-    judge.offer(Match { rank, presses: @gestures[@machine.owners[rank]].buttons })
-    left = masks.clear_first_set_bit(left)
-  }
-}
-
-inline fn Reader.release_leader<banks>(self, edit state: State<banks>) -> Rank? {
-  state.arbiter.release(leader => @is_contested(state.progress, leader))
-}
-
-// Whether a chord that outranks the leader could still use one of its presses.
-fn Reader.is_contested<banks>(self, progress: [Bank; banks], leader: Match) -> Bool {
-  for index in 0..banks {
-    open = progress[index].open_chords(@machine.layouts[index], leader.presses)
-    if open != 0 {
-      return index * lane_count + masks.first_set_bit(open) < leader.rank
-    }
-  }
-
-  false
-}
-
 // The claims are written in terms of these definitions, which are never compiled.
 
 pub spec fn State.buttons_down<banks>(self) -> Buttons { @previous.buttons }
@@ -223,11 +277,5 @@ spec fn Reader.presses_in_hand<banks>(self, judge: Arbiter, button: Int) -> Int 
     1 + Int(is_unspent and not has_bit(leader.presses, button))
   } else {
     Int(is_unspent)
-  }
-}
-
-spec fn Reader.gains_no_press<banks>(self, before: Arbiter, after: Arbiter) -> Bool {
-  every button in 0..8 {
-    @presses_in_hand(after, button) <= @presses_in_hand(before, button)
   }
 }

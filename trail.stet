@@ -3,7 +3,7 @@
 import arrays
 import masks
 import ./bank { Change }
-import ./input { Buttons, Direction, button_count }
+import ./input { Buttons, Direction, Rest, button_count }
 
 pub const run_count = 32
 
@@ -44,14 +44,29 @@ pub data Past {
 
 pub fn Trail.new() -> Trail { Trail {} }
 
-pub inline fn Trail.record(edit self, change: Change) {
-  run = if change.has_moved { u16(Int(change.stick)) } else { @runs[@newest] }
+// Records a frame that follows some frames of rest.
+pub inline fn Trail.record(edit self, rested: Rest, change: Change) {
+  before = lengthened(@runs[@newest], rested)
+  @runs[@newest] = before
   @newest = u8((@newest + Int(change.has_moved)) % run_count)
-  @runs[@newest] = if run < longest_run { run + one_frame } else { run }
-  for button in 0..button_count {
-    is_pressed = (change.pressed >> button) & 1 == 1
-    @press_ages[button] = if is_pressed { 0 } else { @press_ages[button].saturating_add(1) }
+  @runs[@newest] = if change.has_moved {
+    u16(Int(change.stick)) + one_frame
+  } else {
+    lengthened(before, 1)
   }
+
+  passed = [rested + 1; button_count]
+  var ages = @press_ages
+  for button in 0..button_count { ages[button] = ages[button].saturating_add(passed[button]) }
+  for button in 0..button_count {
+    ages[button] = if change.pressed & (u8(1) << button) != 0 { 0 } else { ages[button] }
+  }
+
+  @press_ages = ages
+}
+
+inline fn lengthened(run: u16, frames: u8) -> u16 {
+  u16(min(Int(run) + Int(frames) * one_frame, longest_run + Int(run % one_frame)))
 }
 
 // The buttons that were pressed on the latest frame.
@@ -61,8 +76,12 @@ pub inline fn Trail.pressed(self) -> Buttons {
   buttons
 }
 
-// Whether the stick's run is on its first frame.
-pub inline fn Trail.has_arrived(self) -> Bool { @runs[@newest] / one_frame == 1 }
+// Whether the stick moved on the latest frame. Before the first, it was at neutral.
+pub inline fn Trail.has_moved(self) -> Bool {
+  run = @runs[@newest]
+  run / one_frame == 1
+    and run % one_frame != @runs[(@newest + run_count - 1) % run_count] % one_frame
+}
 
 pub inline fn Trail.past(self) -> Past {
   var sticks = [u16(0); run_count], firsts = [Frame(0); run_count], lasts = [Frame(0); run_count]

@@ -1,6 +1,6 @@
 fn Trail.hold(edit self, stick: Direction, length: Int, pressed: Buttons = 0) {
-  @record(Change { stick, has_moved: true, pressed })
-  for _ in 1..length { @record(Change { stick, has_moved: false, pressed: 0 }) }
+  @record(0, Change { stick, has_moved: true, pressed })
+  for _ in 1..length { @record(0, Change { stick, has_moved: false, pressed: 0 }) }
 }
 
 // Each run that has happened, oldest first, with its first and last frames.
