@@ -1,8 +1,9 @@
 // Packs gestures into banks of lanes.
 import ./bank { Layout }
 import ./counters { Lane, lane_count }
-import ./input { Buttons, Direction, button_count, direction_count }
-import ./moves { CompileError, Gesture, MoveId }
+import ./input { Buttons, Directions, button_count, direction_count }
+import ./motion { Step }
+import ./moves { Catalog, CompileError, Gesture, Move }
 
 // A gesture's last lane, counted across all the banks. Gestures are packed in order of priority, so
 // the lower rank wins.
@@ -11,30 +12,19 @@ pub type Rank = u32
 pub data Machine<banks> {
   layout: Layout<banks>,
   // The move that has each rank, and the rank of each move.
-  owners: [MoveId; banks * lane_count],
+  owners: [u32; banks * lane_count],
   ranks: List<Rank>,
 }
 
-type Role =
-  | tap(List<Direction>)
-  | hold(List<Direction>)
-  | fill(List<Direction>)
-  | charged
-  | button(Buttons)
-
-// What a lane is for, and the value that its counter restarts at.
-type Part { role: Role, start: u8 }
-
 // The lanes that a gesture gets don't depend on any timing, so more time never needs more room.
-pub fn compile<banks>(gestures: [Gesture]) -> Machine<banks> fails CompileError {
-  rows = gestures.map(gesture => row_for(gesture))
-  var by_priority = List.filled_by(gestures.size, move => MoveId(move))
-  by_priority.sort_with((a, b) => gestures[a].priority > gestures[b].priority)
+pub fn compile<banks>(moves: [Move], catalog: Catalog) -> Machine<banks> fails CompileError {
+  var by_priority = List.filled_by(moves.size, move => u32(move))
+  by_priority.sort_with((a, b) => moves[a].priority > moves[b].priority)
 
-  var ranks = List.filled(gestures.size, Rank(0)), used: Size = 0
+  var ranks = List.filled(moves.size, Rank(0)), used: Size = 0
   for move in by_priority {
-    width = rows[move].size
-    if width > lane_count { fail :too_many_steps(gestures[move].name) }
+    width = row_width(catalog.gestures[move], catalog.steps(move))
+    if width > lane_count { fail :too_many_steps(moves[move].name) }
 
     // Shifts and carries stop at the end of a bank, so a row can't cross it.
     if used % lane_count + width > lane_count { used = used.round_up(lane_count) }
@@ -44,97 +34,92 @@ pub fn compile<banks>(gestures: [Gesture]) -> Machine<banks> fails CompileError 
 
   if used > banks * lane_count { fail :needs_banks(used.ceil_div(lane_count)) }
 
-  var layout = Layout<banks> {}, owners = [MoveId(0); banks * lane_count]
+  var layout = Layout<banks> {}, owners = [u32(0); banks * lane_count]
   for move, rank in ranks {
-    owners[rank] = move
-    add_row(edit layout, rows[move], rank / lane_count, last: rank % lane_count)
+    owners[rank] = u32(move)
+    add_row(edit layout, catalog.gestures[move], catalog.steps(move), rank)
   }
 
+  for bank in 0..banks { combine_buttons(edit layout, bank) }
   Machine { layout, owners, ranks }
 }
 
-// A counter starts at one more than its allowance. A row's last lane has none unless it's part of a
-// chord, so its counter only shows that it was hit.
-fn row_for(gesture: Gesture) -> List<Part> {
+fn row_width(gesture: Gesture, steps: [Step]) -> Int {
+  steps.sum(step => if step.is_tap() { 1 } else { 3 }) + gesture.buttons.count_ones()
+}
+
+// A counter starts at one more than its allowance. A row's last lane has no allowance unless it's
+// part of a chord, so its counter only shows that it was hit.
+fn add_row<banks>(edit layout: Layout<banks>, gesture: Gesture, steps: [Step], rank: Rank) {
   timing = gesture.timing
-  var row = List<Part>()
-  for index, step in gesture.steps {
-    is_last = index + 1 == gesture.steps.size
-    allowance = u8(
-      if not is_last {
-        timing.step + 1
-      } else if gesture.buttons != 0 {
-        timing.press + 1
-      } else {
-        1
-      }
-    )
-    if step.charge is some(frames) {
-      row.push(Part { role: :hold(step.directions), start: u8(timing.slip + 1) })
+  bank = rank / lane_count
+  var lane = Int(rank % lane_count) + 1 - row_width(gesture, steps)
+  layout.first[bank] |= bit(lane)
+  layout.last[bank] |= bit(rank % lane_count)
+  for index, step in steps {
+    add_step(edit layout, step, bank, lane, is_first: index == 0)
+    if not step.is_tap() {
+      layout.starts[bank].values[lane] = timing.slip + 1
 
       // The frame that starts the fill is a held frame too.
-      row.push(Part { role: :fill(step.directions), start: u8(frames - 1) })
-      row.push(Part { role: :charged, start: allowance })
-    } else {
-      row.push(Part { role: :tap(step.directions), start: allowance })
+      layout.starts[bank].values[lane + 1] = step.charge - 1
+      lane += 2
     }
+
+    after_motion = if gesture.buttons == 0 { 0 } else { timing.press }
+    layout.starts[bank].values[lane] = 1
+      + if index + 1 < steps.size { timing.step } else { after_motion }
+    lane += 1
   }
 
-  // A lone button has no partner to wait for, so its lane is never live.
-  wait = u8(if gesture.buttons.count_ones() > 1 { timing.chord + 1 } else { 1 })
+  if gesture.buttons != 0 { layout.first_button[bank] |= bit(lane) }
+  wait = if gesture.buttons.count_ones() > 1 { timing.chord } else { 0 }
   for index in 0..button_count {
-    button = u8(1) << index
-    if gesture.buttons & button != 0 { row.push(Part { role: :button(button), start: wait }) }
-  }
+    button = Buttons(1) << index
+    if gesture.buttons & button == 0 { continue }
+    layout.starts[bank].values[lane] = wait + 1
+    layout.buttons[bank] |= bit(lane)
+    if index < 4 {
+      layout.by_low_buttons[button][bank] |= bit(lane)
+    } else {
+      layout.by_high_buttons[button >> 4][bank] |= bit(lane)
+    }
 
-  row
-}
-
-fn add_row<banks>(edit layout: Layout<banks>, row: [Part], bank: Size, last: Lane) {
-  first = last + 1 - row.size
-  layout.first[bank] |= u64(1) << first
-  layout.last[bank] |= u64(1) << last
-  if row.find_where(part => part.role is :button(_)) is some(offset) {
-    layout.first_button[bank] |= u64(1) << (first + offset)
-  }
-
-  for offset, part in row {
-    add_part(edit layout, part, bank, first + offset, is_first: offset == 0)
+    lane += 1
   }
 }
 
-fn add_part<banks>(edit layout: Layout<banks>, part: Part, bank: Size, lane: Lane, is_first: Bool) {
-  bit = u64(1) << lane
-  layout.starts[bank].values[lane] = part.start
-  match part.role {
-    :tap(directions) | :hold(directions) => {
-      for direction in directions {
-        edit pointed = layout.by_direction[Int(direction)]
-        pointed.lanes[bank] |= bit
+// For a charge, `lane` is its hold.
+fn add_step<banks>(edit layout: Layout<banks>, step: Step, bank: Size, lane: Lane, is_first: Bool) {
+  for direction in 0..direction_count {
+    edit pointed = layout.by_direction[direction]
+    if step.directions & (Directions(1) << direction) == 0 {
+      if not step.is_tap() { pointed.ticks[bank].values[lane + 1] = 0 }
+      continue
+    }
 
-        // Below a first lane is a last one or an unused one, which is under 255 once it has ticked.
-        if is_first { pointed.thresholds[bank].values[lane] = 255 }
-        if part.role is :hold(_) {
-          pointed.holds[bank] |= bit
-          pointed.ticks[bank].values[lane] = 0
-          pointed.thresholds[bank].values[lane + 2] = 1  // The fill has run out.
-          if not is_first { pointed.can_rest = false }
-        }
-      }
-    }
-    :fill(directions) => {
-      for direction in Direction.all {
-        layout.by_direction[Int(direction)].ticks[bank].values[lane] =
-          u8(Int(directions.has(direction)))
-      }
-    }
-    :charged => {}  // The bank finds it from its hold.
-    :button(button) => {
-      layout.buttons[bank] |= bit
-      for half in 0..16 {
-        if u8(half) & button != 0 { layout.by_low_buttons[half][bank] |= bit }
-        if u8(half << 4) & button != 0 { layout.by_high_buttons[half][bank] |= bit }
-      }
-    }
+    pointed.lanes[bank] |= bit(lane)
+
+    // Below a first lane is a last one or an unused one, which is under 255 once it has ticked.
+    if is_first { pointed.thresholds[bank].values[lane] = 255 }
+    if step.is_tap() { continue }
+    pointed.holds[bank] |= bit(lane)
+    pointed.ticks[bank].values[lane] = 0
+    pointed.thresholds[bank].values[lane + 2] = 1  // The fill has run out.
+    if not is_first { pointed.can_rest = false }
   }
 }
+
+// Fills in the lanes for each set of buttons, from those for single buttons.
+fn combine_buttons<banks>(edit layout: Layout<banks>, bank: Size) {
+  for buttons in 1..16 {
+    others = buttons & (buttons - 1)
+    lowest = buttons - others
+    layout.by_low_buttons[buttons][bank] =
+      layout.by_low_buttons[others][bank] | layout.by_low_buttons[lowest][bank]
+    layout.by_high_buttons[buttons][bank] =
+      layout.by_high_buttons[others][bank] | layout.by_high_buttons[lowest][bank]
+  }
+}
+
+fn bit(lane: Lane) -> u64 { u64(1) << lane }

@@ -1,6 +1,5 @@
 // What can go wrong with an attempt at a move, as data and in words.
-import ./motion { Step }
-import ./moves { Gesture, MoveId }
+import ./moves { Catalog, MoveId }
 
 // Each Size is a step's position in the motion, from 0.
 pub type Cause =
@@ -17,22 +16,71 @@ pub type Cause =
 // What went wrong, and by how many frames if it was the timing.
 pub data Fault { cause: Cause, frames: Int = 0 }
 
-// Puts a fault of one of the gestures into words.
-pub fn describe(fault: Fault, move: MoveId, gestures: [Gesture]) -> Text {
-  steps = gestures[move].steps
-  frames = fault.frames.with_noun("frame", "frames")
+// Puts a move's faults into words.
+pub fn explain(catalog: Catalog, move: MoveId, faults: [Fault]) -> Text {
+  // That's room for most, so the text seldom has to grow.
+  var words = ""
+  words.reserve(32 + 64 * faults.size)
+  words.add("{catalog.name(move)}: ")
+  for index, fault in faults {
+    if index > 0 { words.add(", and ") }
+    describe(catalog, move, fault, edit words)
+  }
+
+  words
+}
+
+inline fn describe(catalog: Catalog, move: MoveId, fault: Fault, edit words: Text) {
   match fault.cause {
-    :late_step(index) => "{step_label(steps, index)} came {frames} late"
-    :missed_step(index) => "{step_label(steps, index)} was missed"
-    :short_charge(index) => "{step_label(steps, index)} needed holding for {frames} more"
-    :long_slip(index) => "the stick slipped off {step_label(steps, index)} for {frames} too long"
-    :late_press => "the press came {frames} late"
-    :slow_chord => "the presses were {frames} too far apart"
-    :outranked_by(winner) => "{gestures[winner].name} took priority"
-    :press_already_used => "one of its presses had already made a move"
+    :late_step(index) => {
+      add_step(catalog, move, index, edit words)
+      words.add(" came ")
+      add_frames(fault.frames, edit words)
+      words.add(" late")
+    }
+    :missed_step(index) => {
+      add_step(catalog, move, index, edit words)
+      words.add(" was missed")
+    }
+    :short_charge(index) => {
+      add_step(catalog, move, index, edit words)
+      words.add(" needed holding for ")
+      add_frames(fault.frames, edit words)
+      words.add(" more")
+    }
+    :long_slip(index) => {
+      words.add("the stick slipped off ")
+      add_step(catalog, move, index, edit words)
+      words.add(" for ")
+      add_frames(fault.frames, edit words)
+      words.add(" too long")
+    }
+    :late_press => {
+      words.add("the press came ")
+      add_frames(fault.frames, edit words)
+      words.add(" late")
+    }
+    :slow_chord => {
+      words.add("the presses were ")
+      add_frames(fault.frames, edit words)
+      words.add(" too far apart")
+    }
+    :outranked_by(winner) => words.add("{catalog.name(winner)} took priority")
+    :press_already_used => words.add("one of its presses had already made a move")
   }
 }
 
-fn step_label(steps: [Step], index: Size) -> Text {
-  "step {index + 1} ({steps[index].directions.map(direction => direction.label).join(" or ")})"
+fn add_step(catalog: Catalog, move: MoveId, index: Size, edit words: Text) {
+  words.add("step {index + 1} (")
+  catalog.steps(move)[index].add_label(catalog.motion(move), edit words)
+  words.push(')')
+}
+
+// The search never gives a number that needs a comma, but a caller can make up a fault.
+fn add_frames(frames: Int, edit words: Text) {
+  if 2 <= frames < 1000 {
+    words.add("{frames} frames")
+  } else {
+    words.add(frames.with_noun("frame", "frames"))
+  }
 }

@@ -12,7 +12,7 @@ import ./compiler { Machine, Rank }
 import ./counters { Counters, Lanes, lane_count }
 import ./faults
 import ./input { Rest, longest_rest }
-import ./moves { Gesture }
+import ./moves { Catalog }
 import ./search { Search }
 import ./trail { Trail }
 
@@ -33,7 +33,7 @@ pub type Fault = faults.Fault
 pub data NearMiss { move: MoveId, faults: List<Fault> }
 
 // Each bank has room for about 20 moves. If there are too few, `new` says how many it needs.
-pub type Reader<banks> { gestures: List<Gesture>, machine: Machine<banks> } where banks > 0
+pub type Reader<banks> { catalog: Catalog, machine: Machine<banks> } where banks > 0
 
 // One player's progress through every move.
 pub type State<banks> {
@@ -56,8 +56,8 @@ pub fn Reader.new<banks>(move_list: [Move], extra: ExtraTime = ExtraTime {}) -> 
     fails CompileError {
   require banks > 0
 
-  gestures = move_list.map(move => moves.check(move, extra))
-  Reader { machine: compiler.compile<banks>(gestures), gestures }
+  catalog = Catalog.new(move_list, extra)
+  Reader { machine: compiler.compile<banks>(move_list, catalog), catalog }
 }
 
 // A player whose stick is at rest, with no button down.
@@ -146,7 +146,7 @@ inline fn Reader.end_frame<banks>(
 }
 
 inline fn Reader.buttons_of<banks>(self, rank: Rank) -> Buttons {
-  @gestures[@machine.owners[rank]].buttons
+  @catalog.gestures[@machine.owners[rank]].buttons
 }
 
 // The best of the gestures that end in these lanes.
@@ -202,11 +202,10 @@ pub fn Reader.near_misses<banks>(self, state: State<banks>, margin: Frames = 15)
 pub fn Reader.explain<banks>(self, miss: NearMiss) -> Text {
   require miss.move < @move_count()
 
-  reasons = miss.faults.map(fault => faults.describe(fault, miss.move, @gestures))
-  "{@gestures[miss.move].name}: {reasons.join(", and ")}"
+  faults.explain(@catalog, miss.move, miss.faults)
 }
 
-pub fn Reader.move_count<banks>(self) -> Size { @gestures.size }
+pub fn Reader.move_count<banks>(self) -> Size { @catalog.gestures.size }
 
 simd fn Reader.find_near_misses<banks>(
   self,
@@ -238,7 +237,7 @@ simd fn Reader.find_near_misses<banks>(
       found = if has_competed {
         @loss(state.arbiter, rank)
       } else {
-        search.diagnose(@gestures[move])
+        search.diagnose(@catalog.gestures[move], @catalog.steps(move))
       }
 
       if not found.is_empty() { misses.push(NearMiss { move, faults: found }) }
@@ -262,7 +261,9 @@ inline fn Reader.loss<banks>(self, judge: Arbiter, rank: Rank) -> List<Fault> {
 pub spec fn State.buttons_down<banks>(self) -> Buttons { @previous.buttons }
 
 pub spec fn Reader.uses_button<banks>(self, move: MoveId?, button: Int) -> Bool {
-  move is some(id) and @gestures.get(id) is some(gesture) and has_bit(gesture.buttons, button)
+  move is some(id)
+    and @catalog.gestures.get(id) is some(gesture)
+    and has_bit(gesture.buttons, button)
 }
 
 // How many moves could still come out on the presses that a button has had.

@@ -16,6 +16,9 @@ pub table Direction | digit: u8 | label: Str {
 pub const direction_count = 9
 pub const button_count = 8
 
+// A set of directions, with a bit for each in the table's order.
+pub type Directions = u16
+
 // A set of buttons, with one bit for each. The game chooses what the bits mean.
 pub type Buttons = u8
 

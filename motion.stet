@@ -1,48 +1,59 @@
 // Reads a motion in keypad notation, such as "236" or "1/4/7(45) 6".
-import ./input { Direction }
+import ./input { Direction, Directions }
 
 // A charge is longer than a tap, and has to fit in a counter.
 pub type ChargeFrames = Int where 2 <= it <= 255
 
 // The stick has to reach one of the directions, and for a charge, stay among them.
-// `set` has a bit for each of the directions.
-pub data Step { directions: List<Direction>, set: u16, charge: ChargeFrames? = none }
-
-pub fn Step.new(take directions: List<Direction>, charge: ChargeFrames? = none) -> Step {
-  var set: u16 = 0
-  for direction in directions { set |= u16(1) << Int(direction) }
-  Step { directions, set, charge }
+pub data Step {
+  directions: Directions,
+  // The frames of a charge, or 0 for a tap.
+  charge: u8 = 0,
+  // Where the step is written in its motion, in bytes.
+  at: Size,
 }
+
+pub inline fn Step.is_tap(self) -> Bool { @charge == 0 }
 
 // Where a motion stops making sense, in bytes from its start.
 pub data Unreadable { at: Int }
 
-pub fn parse(motion: [u8]) -> List<Step> fails Unreadable {
-  var steps = List<Step>(), at: Size = 0
+// Adds the motion's steps to the end of `steps`.
+pub fn parse(motion: [u8], edit steps: List<Step>) fails Unreadable {
+  var at: Size = 0
   while at < motion.size {
     if motion[at] == ' ' { at += 1 } else { steps.push(read_step(motion, edit at)) }
   }
+}
 
-  steps
+// Adds a step's directions as they were written, as in "back or up-back".
+pub fn Step.add_label(self, motion: [u8], edit words: Text) {
+  var at = @at
+  words.add(Direction.all[motion[at] - '1'].label)
+  while motion.get(at + 1) == '/' {
+    at += 2
+    words.add(" or {Direction.all[motion[at] - '1'].label}")
+  }
 }
 
 fn read_step(motion: [u8], edit at: Size) -> Step {
-  var directions: List<Direction> = [read_direction(motion, edit at)]
+  var step = Step { at, directions: 0 }
+  step.directions = read_direction(motion, edit at)
   while motion.get(at) == '/' {
     at += 1
-    directions.push(read_direction(motion, edit at))
+    step.directions |= read_direction(motion, edit at)
   }
 
-  if motion.get(at) != '(' { return Step(directions) }
+  if motion.get(at) != '(' { return step }
   at += 1
-  Step(directions, read_charge(motion, edit at))
+  Step { ..step, charge: u8(read_charge(motion, edit at)) }
 }
 
-fn read_direction(motion: [u8], edit at: Size) -> Direction {
+fn read_direction(motion: [u8], edit at: Size) -> Directions {
   digit = motion.get(at) else fail Unreadable { at }
-  direction = Direction.all.first_where(each => each.digit == digit) else fail Unreadable { at }
+  if digit is not '1'..='9' { fail Unreadable { at } }
   at += 1
-  direction
+  Directions(1) << (digit - '1')
 }
 
 // Reads the frames and the closing parenthesis.

@@ -24,12 +24,12 @@ pub data Timing {
 pub data ExtraTime { step: Frames = 0, press: Frames = 0, chord: Frames = 0, slip: Frames = 0 }
 
 // Returns none if an allowance would be too long to time.
-fn Timing.plus(self, extra: ExtraTime) -> Timing? {
-  Timing {
-    step: try StepFrames.of(@step + extra.step),
-    press: try Frames.of(@press + extra.press),
-    chord: try Frames.of(@chord + extra.chord),
-    slip: try Frames.of(@slip + extra.slip),
+fn Timing.plus(self, extra: ExtraTime) -> Allowances? {
+  Allowances {
+    step: u8(try Frames.of(@step + extra.step)),
+    press: u8(try Frames.of(@press + extra.press)),
+    chord: u8(try Frames.of(@chord + extra.chord)),
+    slip: u8(try Frames.of(@slip + extra.slip)),
   }
 }
 
@@ -67,16 +67,66 @@ CompileError is Shown {
   }
 }
 
-// A move whose description has been read and checked.
-pub data Gesture { name: Text, steps: List<Step>, buttons: Buttons, priority: Int, timing: Timing }
+// A Timing, in a byte for each allowance.
+pub data Allowances { step: u8, press: u8, chord: u8, slip: u8 }
 
-pub fn check(move: Move, extra: ExtraTime) -> Gesture fails CompileError {
-  steps = motion.parse(move.motion) catch Unreadable(mistake) {
+// A move whose description has been read and checked. Its steps and its text are in a Catalog.
+pub data Gesture {
+  buttons: Buttons,
+  timing: Allowances,
+  steps_start: Size,
+  steps_end: Size,
+  // The name is followed by the motion.
+  name_start: Size,
+  motion_start: Size,
+  motion_end: Size,
+}
+
+// All of a reader's moves, in three blocks of memory.
+pub data Catalog { gestures: List<Gesture> = [], all_steps: List<Step> = [], text: Text = "" }
+
+pub fn Catalog.new(moves: [Move], extra: ExtraTime) -> Catalog fails CompileError {
+  var catalog = Catalog {}
+  catalog.gestures.reserve_exact(moves.size)
+  catalog.text.reserve(moves.sum(move => move.name.size + move.motion.size))
+  for move in moves { catalog.add(move, extra) }
+  catalog.all_steps.shrink_to_fit()
+  catalog
+}
+
+fn Catalog.add(edit self, move: Move, extra: ExtraTime) fails CompileError {
+  steps_start = @all_steps.size
+  motion.parse(move.motion, edit @all_steps) catch Unreadable(mistake) {
     fail :unreadable_motion(move.name, mistake.at)
   }
 
-  ends_with_tap = steps.last() is some(last) and last.charge is none
+  ends_with_tap = @all_steps[steps_start..].last() is some(last) and last.is_tap()
   if move.buttons == 0 and not ends_with_tap { fail :no_trigger(move.name) }
   timing = move.timing.plus(extra) else fail :allowance_too_long(move.name)
-  Gesture { name: move.name, steps, buttons: move.buttons, priority: move.priority, timing }
+
+  name_start = @text.size
+  @text.add(move.name)
+  motion_start = @text.size
+  @text.add(move.motion)
+  @gestures.push(Gesture {
+    buttons: move.buttons,
+    timing,
+    steps_start,
+    steps_end: @all_steps.size,
+    name_start,
+    motion_start,
+    motion_end: @text.size,
+  })
+}
+
+pub inline fn Catalog.steps(self, move: MoveId) -> [Step] {
+  @all_steps[@gestures[move].steps_start..@gestures[move].steps_end]
+}
+
+pub inline fn Catalog.name(self, move: MoveId) -> Str {
+  @text[@gestures[move].name_start..@gestures[move].motion_start]
+}
+
+pub inline fn Catalog.motion(self, move: MoveId) -> [u8] {
+  @text.bytes[@gestures[move].motion_start..@gestures[move].motion_end]
 }

@@ -4,6 +4,7 @@
 // Most gestures weren't attempted at all. So a search first goes back from the press with a bit for
 // each run, to see where each step could have ended. Only if every step has a place does it go
 // forward through those places, and count frames.
+import hint
 import masks
 import ./counters { lane_count }
 import ./faults { Cause, Fault }
@@ -45,19 +46,20 @@ pub inline fn Search.new(past: Past, margin: Frames) -> Search { Search { past, 
 
 // The gesture's trigger has to have come on the latest frame. Returns no faults unless that ended
 // an attempt whose faults are all within the margin.
-pub inline fn Search.diagnose(edit self, gesture: Gesture) -> List<Fault> {
+pub simd fn Search.diagnose(edit self, gesture: Gesture, steps: [Step]) -> List<Fault> {
+  hint.no_inline()
   spread = -@past.earliest_press(gesture.buttons)
   if spread > @limit(gesture.timing.chord) { return [] }
 
   slow_chord = max(spread - gesture.timing.chord, 0)
-  if gesture.steps.is_empty() {
+  if steps.is_empty() {
     return if slow_chord > 0 { [Fault { cause: :slow_chord, frames: slow_chord }] } else { [] }
   }
 
   var best = List<Fault>(), least = Int.max_value(), skipped: StepIndex = no_skip
-  var left = skippable_steps(gesture)
+  var left = skippable_steps(gesture, steps)
   loop {
-    match @read_attempt(gesture, skipped, -spread, slow_chord) {
+    match @read_attempt(gesture, steps, skipped, -spread, slow_chord) {
       :read(found) => {
         cost = found.sum(fault => if fault.cause is :missed_step(_) {
           @skip_cost()
@@ -80,12 +82,11 @@ pub inline fn Search.diagnose(edit self, gesture: Gesture) -> List<Fault> {
 }
 
 // What's left has to look like an attempt, or every crouching jab would be a missed fireball.
-inline fn skippable_steps(gesture: Gesture) -> u64 {
-  steps = gesture.steps
-  if steps.size <= 2 and steps[0].charge is none { return 0 }
+inline fn skippable_steps(gesture: Gesture, steps: [Step]) -> u64 {
+  if steps.size <= 2 and steps[0].is_tap() { return 0 }
   var skippable: u64 = 0
   for index in 1..steps.size - Int(gesture.buttons == 0) {
-    skippable |= u64(Int(steps[index].charge is none)) << index
+    skippable |= u64(Int(steps[index].is_tap())) << index
   }
 
   skippable
@@ -105,16 +106,17 @@ type Attempt = read(List<Fault>) | no_place(StepIndex) | unreadable
 inline fn Search.read_attempt(
   edit self,
   gesture: Gesture,
+  steps: [Step],
   skipped: StepIndex,
   earliest: Int,
   slow_chord: Int,
 ) -> Attempt {
   var found = List<Fault>(), press = earliest
   loop {
-    if @find_places(gesture, skipped, press) is some(index) { return :no_place(index) }
-    best = @best_reading(gesture, skipped, press) else return :unreadable
+    if @find_places(gesture, steps, skipped, press) is some(index) { return :no_place(index) }
+    best = @best_reading(gesture, steps, skipped, press) else return :unreadable
     keep_worst(edit found, :slow_chord, slow_chord)
-    @add_faults(edit found, gesture, skipped, best, press)
+    @add_faults(edit found, gesture, steps, skipped, best, press)
     if press == 0 { return :read(found) }
     press = @past.press_after(gesture.buttons, press)
   }
@@ -125,17 +127,18 @@ inline fn Search.read_attempt(
 inline fn Search.find_places(
   edit self,
   gesture: Gesture,
+  steps: [Step],
   skipped: StepIndex,
   press: Int,
 ) -> StepIndex? {
   step_limit = @limit(gesture.timing.step)
   var open = @past.begun_by(press)
   var horizon = if gesture.buttons == 0 { press } else { press - @limit(gesture.timing.press) }
-  for index in reverse 1..gesture.steps.size {
+  for index in reverse 1..steps.size {
     if index == skipped { continue }
-    step = gesture.steps[index]
-    visits = @past.visits(step.set) & open
-    is_tap = step.charge is none
+    step = steps[index]
+    visits = @past.visits(step.directions) & open
+    is_tap = step.is_tap()
     places = visits & if is_tap { ~@past.begun_by(horizon - 1) } else { @past.lasting_to(horizon) }
     if places == 0 { return index }
     @places[index] = places
@@ -143,7 +146,7 @@ inline fn Search.find_places(
     horizon = Int(@past.firsts[earliest(if is_tap { places } else { visits })]) - step_limit
   }
 
-  @places[0] = @past.visits(gesture.steps[0].set) & open & @past.lasting_to(horizon)
+  @places[0] = @past.visits(steps[0].directions) & open & @past.lasting_to(horizon)
   if @places[0] == 0 { 0 } else { none }
 }
 
@@ -152,21 +155,22 @@ inline fn Search.find_places(
 inline fn Search.best_reading(
   edit self,
   gesture: Gesture,
+  steps: [Step],
   skipped: StepIndex,
   press: Int,
 ) -> Size? {
   @readings.clear()
   @readings.reserve(run_count)
   var from: Size = 0
-  for index, step in gesture.steps {
+  for index, step in steps {
     if index == skipped and skipped != no_skip { continue }
     to = @readings.size
     var left = @places[index]
     while left != 0 {
       run = earliest(left)
       left &= left - 1
-      reading = if step.charge is some(needed) {
-        @charge(gesture, step, needed, from, to, run, press)
+      reading = if not step.is_tap() {
+        @charge(gesture, step, from, to, run, press)
       } else {
         @arrive(gesture, from, to, run, press)
       }
@@ -186,7 +190,7 @@ inline fn Search.best_reading(
   }
 
   var at = best
-  for index in reverse 0..gesture.steps.size {
+  for index in reverse 0..steps.size {
     if index == skipped and skipped != no_skip { continue }
     @path[index] = u16(at)
     at = @readings[at].previous
@@ -231,7 +235,6 @@ inline fn Search.charge(
   self,
   gesture: Gesture,
   step: Step,
-  needed: Int,
   from: Size,
   to: Size,
   last: Run,
@@ -239,11 +242,11 @@ inline fn Search.charge(
 ) -> Reading? {
   ended = min(Int(@past.lasts[last]), press)
   var best: Reading? = none, run = last, held = ended - @past.firsts[last] + 1, longest_slip = 0
-  var earlier = @past.visits(step.set) & ((u32(1) << last) - 1)
+  var earlier = @past.visits(step.directions) & ((u32(1) << last) - 1)
   loop {
-    if needed - held <= @margin and @arrive(gesture, from, to, run, press) is some(arrival) {
+    if step.charge - held <= @margin and @arrive(gesture, from, to, run, press) is some(arrival) {
       slip = max(longest_slip - gesture.timing.slip, 0)
-      short = max(needed - held, 0)
+      short = max(step.charge - held, 0)
       cost = i32(Int(arrival.cost) + slip + short)
       if cost <= (best?.cost else cost) {
         best = Reading { ..arrival, cost, ended: Frame(ended), slip: u8(slip), short: u8(short) }
@@ -265,11 +268,12 @@ inline fn Search.add_faults(
   self,
   edit found: List<Fault>,
   gesture: Gesture,
+  steps: [Step],
   skipped: StepIndex,
   best: Size,
   press: Int,
 ) {
-  for index in 0..gesture.steps.size {
+  for index in 0..steps.size {
     if index == skipped and skipped != no_skip {
       found.push_unique(Fault { cause: :missed_step(index) })
       continue

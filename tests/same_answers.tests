@@ -134,3 +134,44 @@ fn any_timing(edit rng: Rng, longest: Frames) -> Timing {
 fn any_length(edit rng: Rng, longest: Int) -> Int {
   [0, 1, longest - 1, longest, rng.below(longest), rng.below(longest)][rng.below(6)]
 }
+
+test "a near miss that a caller makes up is put into the same words" {
+  moves = [Move { name: "tête", motion: " 2 7/1/7(9)6", buttons: 1 }, Move { name: "", buttons: 2 }]
+  cause = each(gestures.Cause.late_step(2), :short_charge(1), :long_slip(1), :outranked_by(1))
+  frames = each(Int.min_value(), -1, 0, 1, 2, 999, 1000, Int.max_value())
+  miss = gestures.NearMiss {
+    move: 0,
+    faults: List.filled(each(0, 1, 3), gestures.Fault { cause, frames }),
+  }
+
+  expect Reader<1>.new(moves).explain(miss) == plain.Reader<1>.new(moves).explain(miss)
+}
+
+// A reader's size in banks and its refusals are answers too.
+test "the same lists are refused, for the same reasons" (seed: u32) {
+  var rng = random.new(seed)
+  move_count = rng.below(12)
+  var moves = List.filled_by(move_count, _ => any_move(edit rng, most_steps: 9, longest: 250))
+  for edit move in moves {
+    if rng.below(20) == 0 { move.motion = move.motion.repeat(8) }
+    if rng.below(20) == 0 { move.motion.push("0/(): 4"[rng.below(7)]) }
+    if rng.below(20) == 0 { move.buttons = 0 }
+  }
+
+  extra = ExtraTime { step: rng.below(6), slip: rng.below(6) }
+  refusal = {
+    _ = Reader<1>.new(moves, extra)
+    ""
+  } catch error {
+    "{error}"
+  }
+
+  plain_refusal = {
+    _ = plain.Reader<1>.new(moves, extra)
+    ""
+  } catch error {
+    "{error}"
+  }
+
+  expect refusal == plain_refusal
+}
