@@ -151,7 +151,12 @@ pub inline fn Banks.chord_frames_left<banks>(
 // The last lane of each gesture that a change could complete.
 pub inline fn Layout.triggered<banks>(self, bank: Size, change: Change) -> Lanes {
   entered = @by_direction[Int(change.stick)].entered(bank, change.has_moved)
-  @rows(bank).with_any_button(@by_buttons(bank, change.pressed)) | (entered & @last[bank])
+  @needing(bank, change.pressed) | (entered & @last[bank])
+}
+
+// The last lane of each gesture that needs any of these buttons.
+pub inline fn Layout.needing<banks>(self, bank: Size, buttons: Buttons) -> Lanes {
+  @rows(bank).with_any_button(@by_buttons(bank, buttons))
 }
 
 inline fn Banks.live<banks>(self, pointed: Pointed<banks>) -> [Lanes; banks] {

@@ -174,7 +174,11 @@ inline fn Reader.wait_for<banks>(self, progress: Banks<banks>, leader: Match) ->
 
 // What changed on the latest frame that was read in full.
 inline fn State.latest_change<banks>(self) -> Change {
-  Change { stick: @previous.stick, has_moved: @recent.has_moved(), pressed: @recent.pressed() }
+  Change {
+    stick: @previous.stick,
+    has_moved: @recent.has_moved(),
+    pressed: @recent.pressed_within(0),
+  }
 }
 
 // Whether the latest frame completed a move's gesture, even if another move outranked it.
@@ -195,7 +199,7 @@ pub fn Reader.has_matched<banks>(self, state: State<banks>, move: MoveId) -> Boo
 pub fn Reader.near_misses<banks>(self, state: State<banks>, margin: Frames = 15) -> List<NearMiss> {
   // An attempt ends with a press or with the stick's arrival, so most frames end none.
   if state.rested > 0 { return [] }
-  @find_near_misses(state, state.latest_change(), margin)
+  @find_near_misses(state, margin)
 }
 
 // Puts one of this reader's near misses into words, as in "fireball: the press came 2 frames late".
@@ -210,37 +214,46 @@ pub fn Reader.move_count<banks>(self) -> Size { @catalog.gestures.size }
 simd fn Reader.find_near_misses<banks>(
   self,
   state: State<banks>,
-  change: Change,
   margin: Frames,
 ) -> List<NearMiss> {
+  change = state.latest_change()
   var triggered = [Lanes(0); banks], any: Lanes = 0
-  for index in 0..banks {
-    triggered[index] = @machine.layout.triggered(index, change)
-    any |= triggered[index]
+  for bank in 0..banks {
+    triggered[bank] = @machine.layout.triggered(bank, change)
+    any |= triggered[bank]
   }
 
   if any == 0 { return [] }
-  if state.arbiter.overtaken is some(rank) {
-    triggered[rank / lane_count] |= u64(1) << (rank % lane_count)
+
+  // The gestures that matched or were overtaken have competed. The others may be failed attempts,
+  // unless they need a button that's too long unpressed for any chord.
+  stale = ~state.recent.pressed_within(u8(search.limit(@catalog.longest_chord, margin)))
+  var competed = [Lanes(0); banks]
+  for bank in 0..banks {
+    competed[bank] = state.progress.matched(@machine.layout, bank, change)
   }
 
-  var misses = List<NearMiss>(), search = Search.new(state.recent.past(), margin)
-  for index in 0..banks {
-    matched = state.progress.matched(@machine.layout, index, change)
-    var left = triggered[index]
+  if state.arbiter.overtaken is some(rank) {
+    competed[rank / lane_count] |= u64(1) << (rank % lane_count)
+  }
+
+  var misses = List<NearMiss>(), attempts = Search.new(state.recent.past(), margin)
+  for bank in 0..banks {
+    var left = competed[bank] | (triggered[bank] & ~@machine.layout.needing(bank, stale))
     while left != 0 {
       lane = masks.first_set_bit(left)
       left = masks.clear_first_set_bit(left)
-      rank = Rank(index * lane_count + lane)
+      rank = Rank(bank * lane_count + lane)
       move = @machine.owners[rank]
-      has_competed = counters.includes(matched, lane) or state.arbiter.overtaken == rank
-      found = if has_competed {
+      found = if counters.includes(competed[bank], lane) {
         @loss(state.arbiter, rank)
       } else {
-        search.diagnose(@catalog.gestures[move], @catalog.steps(move))
+        attempts.diagnose(@catalog.gestures[move], @catalog.steps(move))
       }
 
-      if not found.is_empty() { misses.push(NearMiss { move, faults: found }) }
+      if found.is_empty() { continue }
+      if misses.is_empty() { misses.reserve(8) }
+      misses.push(NearMiss { move, faults: found })
     }
   }
 

@@ -83,7 +83,12 @@ pub data Gesture {
 }
 
 // All of a reader's moves, in three blocks of memory.
-pub data Catalog { gestures: List<Gesture> = [], all_steps: List<Step> = [], text: Text = "" }
+pub data Catalog {
+  gestures: List<Gesture> = [],
+  all_steps: List<Step> = [],
+  text: Text = "",
+  longest_chord: u8 = 0,
+}
 
 pub fn Catalog.new(moves: [Move], extra: ExtraTime) -> Catalog fails CompileError {
   var catalog = Catalog {}
@@ -104,6 +109,7 @@ fn Catalog.add(edit self, move: Move, extra: ExtraTime) fails CompileError {
   if move.buttons == 0 and not ends_with_tap { fail :no_trigger(move.name) }
   timing = move.timing.plus(extra) else fail :allowance_too_long(move.name)
 
+  if move.buttons.count_ones() > 1 { @longest_chord = max(@longest_chord, timing.chord) }
   name_start = @text.size
   @text.add(move.name)
   motion_start = @text.size

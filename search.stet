@@ -56,6 +56,14 @@ pub simd fn Search.diagnose(edit self, gesture: Gesture, steps: [Step]) -> List<
     return if slow_chord > 0 { [Fault { cause: :slow_chord, frames: slow_chord }] } else { [] }
   }
 
+  // A press with a direction is the commonest move, and only its latest visit matters.
+  if spread == 0 and steps is [step] and step.is_tap() {
+    visits = @past.visits(step.directions) & @past.lasting_to(-@limit(gesture.timing.press))
+    if visits == 0 or gesture.buttons == 0 { return [] }
+    late = -Int(@past.lasts[latest(visits)]) - gesture.timing.press
+    return if late > 0 { [Fault { cause: :late_press, frames: late }] } else { [] }
+  }
+
   var best = List<Fault>(), least = Int.max_value(), skipped: StepIndex = no_skip
   var left = skippable_steps(gesture, steps)
   loop {
@@ -95,10 +103,13 @@ inline fn skippable_steps(gesture: Gesture, steps: [Step]) -> u64 {
 // A missed step counts as worse than any one mistimed input.
 inline fn Search.skip_cost(self) -> Int { @margin + 1 }
 
-// Anything slower is beyond the margin, or beyond what any setting could allow.
-inline fn Search.limit(self, allowance: Frames) -> Frames {
-  min(allowance + @margin, max_allowance)
+// The most frames that an attempt may take where it has this allowance. Anything slower is beyond
+// the margin, or beyond what any setting could allow.
+pub inline fn limit(allowance: u8, margin: Frames) -> Frames {
+  min(Int(allowance) + margin, max_allowance)
 }
+
+inline fn Search.limit(self, allowance: u8) -> Frames { limit(allowance, @margin) }
 
 type Attempt = read(List<Fault>) | no_place(StepIndex) | unreadable
 
@@ -217,12 +228,12 @@ inline fn Search.arrive(
     return Reading { began: first, ended: Frame(min(Int(@past.lasts[run]), press)) }
   }
 
-  limit = @limit(gesture.timing.step)
+  step_limit = @limit(gesture.timing.step)
   var best: Size = 0, least = Int.max_value()
   for at in from..to {
     taken = Int(first) - @readings[at].ended
     cost = Int(@readings[at].cost) + max(taken - gesture.timing.step, 0)
-    if (taken > 0) & (taken <= limit) & (cost < least) { (best, least) = (at, cost) }
+    if (taken > 0) & (taken <= step_limit) & (cost < least) { (best, least) = (at, cost) }
   }
 
   if least == Int.max_value() { return none }

@@ -69,11 +69,11 @@ inline fn lengthened(run: u16, frames: u8) -> u16 {
   u16(min(Int(run) + Int(frames) * one_frame, longest_run + Int(run % one_frame)))
 }
 
-// The buttons that were pressed on the latest frame.
-pub inline fn Trail.pressed(self) -> Buttons {
-  var buttons: Buttons = 0
-  for button in 0..button_count { buttons |= u8(Int(@press_ages[button] == 0)) << button }
-  buttons
+// The buttons whose latest press was at most this many frames ago.
+pub inline fn Trail.pressed_within(self, frames: u8) -> Buttons {
+  var ages = [long_ago; 16]
+  for button in 0..button_count { ages[button] = @press_ages[button] }
+  Buttons.wrap(masks.bitmask_x16(button => ages[button] <= frames))
 }
 
 // Whether the stick moved on the latest frame. Before the first, it was at neutral.
@@ -84,19 +84,37 @@ pub inline fn Trail.has_moved(self) -> Bool {
 }
 
 pub inline fn Trail.past(self) -> Past {
-  var sticks = [u16(0); run_count], firsts = [Frame(0); run_count], lasts = [Frame(0); run_count]
-  var last = 0
-  for run in reverse 0..run_count {
-    packed = @runs[(@newest + 1 + run) % run_count]
-    length = Int(packed / one_frame)
-    sticks[run] = if length == 0 { 0 } else { u16(1) << (packed % one_frame) }
-    lasts[run] = Frame(last)
-    last -= length
-    firsts[run] = Frame(last + 1)
+  var twice = [u16(0); 2 * run_count]
+  for run in 0..run_count { twice[run] = @runs[run] }
+  for run in 0..run_count { twice[run_count + run] = @runs[run] }
+
+  var sticks = [u16(0); run_count], lengths = [Frame(0); run_count]
+  for run in 0..run_count {
+    packed = twice[@newest + 1 + run]
+    lengths[run] = Frame(packed / one_frame)
+    sticks[run] = if packed < one_frame { 0 } else { u16(1) << (packed % one_frame) }
+  }
+
+  // Each run's length, with those of all the later ones.
+  totals = plus_later(plus_later(plus_later(plus_later(plus_later(lengths, 1), 2), 4), 8), 16)
+  var firsts = [Frame(0); run_count], lasts = [Frame(0); run_count]
+  for run in 0..run_count {
+    firsts[run] = 1 - totals[run]
+    lasts[run] = lengths[run] - totals[run]
   }
 
   presses = arrays.map(@press_ages, age => -Frame(age))
   Past { sticks, firsts, lasts, presses, has_forgotten: sticks[0] != 0 }
+}
+
+inline fn plus_later(frames: [Frame; run_count], distance: Run) -> [Frame; run_count] {
+  var later = [Frame(0); run_count], sums = frames
+  for run in 0..run_count {
+    later[run] = if run + distance < run_count { frames[(run + distance) % run_count] } else { 0 }
+  }
+
+  for run in 0..run_count { sums[run] += later[run] }
+  sums
 }
 
 // The runs that are in one of a set of directions.
