@@ -27,6 +27,9 @@ pub data Layout<banks> {
   // The button lanes, and the lowest of them in each row.
   buttons: [Lanes; banks] = [0; banks],
   first_button: [Lanes; banks] = [0; banks],
+  // Whether the thresholds cover each direction. They can't tell if a hold is live, so they only
+  // serve a charge that begins its row, whose hold is hit whenever the stick is on it.
+  can_rest: [Bool; direction_count] = [true; direction_count],
 }
 
 // What the lanes do while the stick points in one direction.
@@ -39,8 +42,6 @@ pub data Pointed<banks> {
   // The lanes that ask for the direction, and those of them that begin a charge.
   lanes: [Lanes; banks] = [0; banks],
   holds: [Lanes; banks] = [0; banks],
-  // Only a hold that begins its row is always hit, and a threshold can't tell about the others.
-  can_rest: Bool = true,
 }
 
 // How a frame's input differs from the one before.
@@ -75,7 +76,7 @@ pub inline fn Banks.advance<banks>(
 
   for bank in 0..banks {
     ticked = @counters[bank].minus(pointed.ticks[bank]).only(kept[bank])
-    @counters[bank] = ticked.restarted(restart[bank], layout.starts[bank])
+    @counters[bank].set(ticked.restarted(restart[bank], layout.starts[bank]))
   }
 
   matched
@@ -98,7 +99,7 @@ pub inline fn Banks.steer<banks>(
 
   for bank in 0..banks {
     ticked = @counters[bank].minus(pointed.ticks[bank])
-    @counters[bank] = ticked.restarted(restart[bank], layout.starts[bank])
+    @counters[bank].set(ticked.restarted(restart[bank], layout.starts[bank]))
   }
 
   matched
@@ -110,7 +111,7 @@ pub inline fn Banks.rest<banks>(edit self, layout: Layout<banks>, stick: Directi
   pointed = layout.by_direction[Int(stick)]
   for bank in 0..banks {
     ticked = @counters[bank].minus(pointed.ticks[bank])
-    @counters[bank] = ticked.restarted_under(pointed.thresholds[bank], layout.starts[bank])
+    @counters[bank].set(ticked.restarted_under(pointed.thresholds[bank], layout.starts[bank]))
   }
 }
 

@@ -106,7 +106,7 @@ fn add_step<banks>(edit layout: Layout<banks>, step: Step, bank: Size, lane: Lan
     pointed.holds[bank] |= bit(lane)
     pointed.ticks[bank].values[lane] = 0
     pointed.thresholds[bank].values[lane + 2] = 1  // The fill has run out.
-    if not is_first { pointed.can_rest = false }
+    if not is_first { layout.can_rest[direction] = false }
   }
 }
 

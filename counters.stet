@@ -10,6 +10,9 @@ pub type Lanes = u64
 
 pub data Counters { values: [u8; lane_count] = [0; lane_count] }
 
+// An assignment would do the same, but with AVX2 it stores the counters twice.
+pub inline fn Counters.set(edit self, other: Counters) { @values = other.values }
+
 // Counts each lane down by its own amount, until it reaches zero.
 pub inline fn Counters.minus(self, ticks: Counters) -> Counters {
   var values = @values

@@ -140,7 +140,7 @@ inline fn Reader.end_frame<banks>(
   }
 
   rank = earlier else state.arbiter.release()
-  can_rest = @machine.layout.by_direction[Int(stick)].can_rest & (not state.arbiter.is_due())
+  can_rest = @machine.layout.can_rest[Int(stick)] & (not state.arbiter.is_due())
   state.rest_limit = if can_rest { longest_rest } else { 0 }
   @machine.owners[try rank]
 }

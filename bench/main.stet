@@ -95,6 +95,18 @@ fn measure<banks>(title: Str, reader: Reader<banks>, hour: [Input]) {
   })
 }
 
+fn measure_compiling(moves: [Move]) {
+  count = 2000
+  start = Clock.monotonic()
+  var total = 0
+  for round in 0..count {
+    total += Reader<2>.new(moves, ExtraTime { step: round % 8 }).move_count()
+  }
+
+  microseconds = (Clock.monotonic() - start).float_seconds() * 1e6 / F64(count)
+  Console.print("Compiling 30 moves takes {microseconds.to_fixed(1)} us  ({total})")
+}
+
 fn main() {
   moves = fighter()
   extra = ExtraTime { step: 8, press: 8, chord: 6, slip: 4 }
@@ -105,4 +117,15 @@ fn main() {
     recording(1),
   )
   measure("300 moves, busy play", Reader<19>.new(List.filled(10, moves).join([])), recording(6))
+  measure("1 move, busy play", Reader<1>.new(moves[..1]), recording(6))
+
+  // The stick can't rest in a charge that's in the middle of a motion, so every frame is read in
+  // full.
+  winding = Move { name: "winding", motion: "2 1/2/3/4/5/6/7/8/9(20) 6", buttons: 1 }
+  measure(
+    "31 moves, with a charge in the middle of one",
+    Reader<3>.new(moves + [winding]),
+    recording(6),
+  )
+  measure_compiling(moves)
 }

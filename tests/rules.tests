@@ -165,6 +165,6 @@ test "an attempt that the margin would have saved is always explained" (seed: u3
 // One state's size would be rounded up like an allocation's, so this measures many.
 test "a state is small" {
   count = 10_000
-  expect bytes.memory_size(List.filled(count, State<1>.new())) is some(one) and one / count <= 200
-  expect bytes.memory_size(List.filled(count, State<2>.new())) is some(two) and two / count <= 280
+  expect bytes.memory_size(List.filled(count, State<1>.new())) is some(one) and one / count <= 192
+  expect bytes.memory_size(List.filled(count, State<2>.new())) is some(two) and two / count <= 256
 }
