@@ -123,6 +123,8 @@ pub inline fn Banks.matched<banks>(
   bank: Size,
   change: Change,
 ) -> Lanes {
+  require bank < banks
+
   rows = layout.rows(bank)
   counted = @counters[bank].running()
   completed = rows.with_all_buttons(counted & rows.buttons) | (counted & ~rows.buttons)
@@ -151,12 +153,16 @@ pub inline fn Banks.chord_frames_left<banks>(
 
 // The last lane of each gesture that a change could complete.
 pub inline fn Layout.triggered<banks>(self, bank: Size, change: Change) -> Lanes {
+  require bank < banks
+
   entered = @by_direction[Int(change.stick)].entered(bank, change.has_moved)
   @needing(bank, change.pressed) | (entered & @last[bank])
 }
 
 // The last lane of each gesture that needs any of these buttons.
 pub inline fn Layout.needing<banks>(self, bank: Size, buttons: Buttons) -> Lanes {
+  require bank < banks
+
   @rows(bank).with_any_button(@by_buttons(bank, buttons))
 }
 
@@ -173,6 +179,8 @@ inline fn Banks.live<banks>(self, pointed: Pointed<banks>) -> [Lanes; banks] {
 type Hits { steps: Lanes, fills: Lanes, matched: Lanes }
 
 inline fn Pointed.hits<banks>(self, bank: Size, rows: Rows, live: Lanes, has_moved: Bool) -> Hits {
+  require bank < banks
+
   entered = @entered(bank, has_moved)
 
   // A gesture's first direction can be held for any time. The others count when the stick arrives.
@@ -187,10 +195,14 @@ inline fn Pointed.hits<banks>(self, bank: Size, rows: Rows, live: Lanes, has_mov
 }
 
 inline fn Pointed.entered<banks>(self, bank: Size, has_moved: Bool) -> Lanes {
+  require bank < banks
+
   @lanes[bank] & (u64(0) -% u64(Int(has_moved)))
 }
 
 inline fn Layout.by_buttons<banks>(self, bank: Size, buttons: Buttons) -> Lanes {
+  require bank < banks
+
   @by_low_buttons[buttons & 15][bank] | @by_high_buttons[buttons >> 4][bank]
 }
 
@@ -198,6 +210,8 @@ inline fn Layout.by_buttons<banks>(self, bank: Size, buttons: Buttons) -> Lanes 
 type Rows { first: Lanes, last: Lanes, buttons: Lanes, first_button: Lanes }
 
 inline fn Layout.rows<banks>(self, bank: Size) -> Rows {
+  require bank < banks
+
   Rows {
     first: @first[bank],
     last: @last[bank],

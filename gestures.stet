@@ -9,7 +9,7 @@ import masks
 import ./arbiter { Arbiter, Match }
 import ./bank { Banks, Change }
 import ./compiler { Machine, Rank }
-import ./counters { Counters, Lanes, lane_count }
+import ./counters { Lanes, lane_count }
 import ./faults
 import ./input { Rest, longest_rest }
 import ./moves { Catalog }
@@ -41,9 +41,8 @@ pub type State<banks> {
   arbiter: Arbiter = Arbiter.new(),
   recent: Trail = Trail.new(),
   previous: Input = Input {},
-  // Most frames change nothing, and only the banks advance on those. The arbiter and the trail
-  // catch up afterward. A frame that would pass the limit is read in full, as the first one has to
-  // be.
+  // Most frames are a rest, on which only the banks advance. The arbiter and the trail catch up
+  // afterward. A frame that would pass the limit is read in full, as a game's first has to be.
   rested: Rest = 0,
   rest_limit: Rest = 0,
 }
@@ -67,10 +66,10 @@ pub fn State.new<banks>() -> State<banks> { State { progress: Banks<banks> {} } 
 pub inline fn Reader.advance<banks>(self, edit state: State<banks>, now: Input) -> MoveId?
     uses nothing {
   claim never allocates
-  tested claim state.buttons_down() == now.buttons
+  claim state.buttons_down() == now.buttons
 
   // Each move is paid for with a press of each of its buttons.
-  tested claim every button in 0..8 {
+  claim every button in 0..8 {
     @presses_in_hand(state.arbiter, button) + Int(@uses_button(result, button))
       <= @presses_in_hand(old state.arbiter, button)
         + Int(has_bit(now.buttons, button) and not has_bit((old state).buttons_down(), button))
@@ -185,13 +184,10 @@ inline fn State.latest_change<banks>(self) -> Change {
 pub fn Reader.has_matched<banks>(self, state: State<banks>, move: MoveId) -> Bool {
   require move < @move_count()
 
+  if state.rested > 0 { return false }
   rank = @machine.ranks[move]
-  index = rank / lane_count
-  state.rested == 0
-    and counters.includes(
-      state.progress.matched(@machine.layout, index, state.latest_change()),
-      rank % lane_count,
-    )
+  matched = state.progress.matched(@machine.layout, rank / lane_count, state.latest_change())
+  counters.includes(matched, rank % lane_count)
 }
 
 // The moves that the player nearly made on the latest frame, highest priority first. No fault is

@@ -47,7 +47,7 @@ pub inline fn Search.new(past: Past, margin: Frames) -> Search { Search { past, 
 // The gesture's trigger has to have come on the latest frame. Returns no faults unless that ended
 // an attempt whose faults are all within the margin.
 pub simd fn Search.diagnose(edit self, gesture: Gesture, steps: [Step]) -> List<Fault> {
-  hint.no_inline()
+  hint.no_inline()  // Its caller would get a copy for each bank.
   spread = -@past.earliest_press(gesture.buttons)
   if spread > @limit(gesture.timing.chord) { return [] }
 
@@ -269,7 +269,7 @@ inline fn Search.charge(
     longest_slip = max(longest_slip, Int(@past.firsts[run]) - @past.lasts[before] - 1)
     if longest_slip > @limit(gesture.timing.slip) { return best }
     held += Int(@past.lasts[before]) - @past.firsts[before] + 1
-    earlier ^= u32(1) << before
+    earlier -= u32(1) << before
     run = before
   }
 }

@@ -3,7 +3,7 @@
 import arrays
 import masks
 import ./bank { Change }
-import ./input { Buttons, Direction, Rest, button_count }
+import ./input { Buttons, Direction, Directions, Rest, button_count }
 
 pub const run_count = 32
 
@@ -34,7 +34,7 @@ pub type Runs = u32
 // A trail, laid out to be searched. A run that hasn't happened has no direction and no frames.
 pub data Past {
   // Each has the bit of its run's direction.
-  sticks: [u16; run_count],
+  sticks: [Directions; run_count],
   firsts: [Frame; run_count],
   lasts: [Frame; run_count],
   // The frame of each button's latest press, or -255 for one that's older or never came.
@@ -84,6 +84,7 @@ pub inline fn Trail.has_moved(self) -> Bool {
 }
 
 pub inline fn Trail.past(self) -> Past {
+  // In two copies of the ring, the runs can be read in order by one vector.
   var twice = [u16(0); 2 * run_count]
   for run in 0..run_count { twice[run] = @runs[run] }
   for run in 0..run_count { twice[run_count + run] = @runs[run] }
@@ -118,7 +119,7 @@ inline fn plus_later(frames: [Frame; run_count], distance: Run) -> [Frame; run_c
 }
 
 // The runs that are in one of a set of directions.
-pub inline fn Past.visits(self, directions: u16) -> Runs {
+pub inline fn Past.visits(self, directions: Directions) -> Runs {
   masks.bitmask_x32(run => @sticks[run] & directions != 0)
 }
 
