@@ -81,12 +81,14 @@ test "rolling back after a wrong guess gives the same moves on the same frames" 
   guesses = busy_game(seed ^ 1).inputs
   expected = game.play().chosen
   reader = games.reader_for(game.moves)
-  var state = State<banks>.new()
+  var state = State<banks>.new(), undisturbed = State<banks>.new()
   for frame, input in game.inputs {
     saved = state
     for guess in guesses[frame % 100..][..8] { _ = reader.advance(edit state, guess) }
     state = copy saved
     expect reader.advance(edit state, input) == expected[frame]
+    _ = reader.advance(edit undisturbed, input)
+    expect state == undisturbed
   }
 }
 

@@ -175,3 +175,22 @@ test "the same lists are refused, for the same reasons" (seed: u32) {
 
   expect refusal == plain_refusal
 }
+
+// Rows then end at the top of a bank, and a motion can have more steps than the trail has runs.
+test "moves that fill a bank" (seed: u32) {
+  var rng = random.new(seed), inputs = List<Input>()
+  moves = List.filled_by(banks, _ => {
+    charges = rng.below(22)
+    taps = 63 - 3 * charges
+    motion =
+      "3/4(2)5/6(3)".repeat(charges / 2) + "4/5(2)".repeat(charges % 2) + "3/4/5/6".repeat(taps)
+    Move { name: "long", motion, buttons: 1, timing: any_timing(edit rng, longest: 4) }
+  })
+
+  for count in 0..70 {
+    input = Input { stick: Direction.all[2 + count % 4], buttons: u8(Int(count % 23 == 0)) }
+    inputs.grow_by(2 + rng.below(2), input)
+  }
+
+  expect_same([moves], inputs, margin: rng.below(3))
+}

@@ -1,5 +1,5 @@
-import gestures { Move, Reader }
-import ./helpers { dash, fireball, jab, kick, play, punch }
+import gestures { Move, Reader, Timing }
+import ./helpers { dash, fireball, jab, kick, play, punch, throw }
 
 test "a motion and a press make a move" {
   expect play([jab, fireball], "2 3 6P") == "fireball@2"
@@ -50,3 +50,9 @@ test "a bad description is refused by name" {
 }
 
 test "an empty list gives no moves" { expect play([], "2 3 6PK") == "" }
+
+test "a held direction counts beside a chord whose counter is full" {
+  slowest = Move { ..throw, timing: Timing { chord: 254 } }
+  flick = Move { name: "flick", motion: "23", timing: Timing { step: 1 } }
+  expect play([slowest, flick], "2K 2 3") == "flick@2"
+}

@@ -1,0 +1,17 @@
+#!/bin/sh
+# Runs the whole benchmark through optimized builds, with and without AVX-512, since other tests run
+# vector code a lane at a time. The totals are the ones that the plain version gives.
+set -eu
+
+expected='12614700 frames read, move numbers adding up to 13711210
+109589 near misses, in 5470609 letters'
+
+mkdir -p tmp
+for flags in '' --no-avx512; do
+  stet build bench/replay.stet $flags -o tmp/test-replay
+  totals=$(tmp/test-replay 500)
+  if [ "$totals" != "$expected" ]; then
+    echo "built with '$flags', it printed: $totals" >&2
+    exit 1
+  fi
+done
