@@ -15,6 +15,7 @@
 ## Other rules
 - At most one move comes out on a frame. If a waiting move is let go on the frame that another matches, the newer one follows on the next.
 - A new state has the stick at neutral and no button down, so a button that's down on the first frame is a press.
+- Two states that have had the same inputs and timing are equal. After different inputs, they may be unequal even where they'd give the same moves.
 - Only a button's latest press counts toward a chord, and a press before the motion's last step doesn't count for that move.
 - Moving between two of a step's directions counts as arriving at it again.
 - If the timing changes during play, allowances that are already running keep their old length.

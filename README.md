@@ -74,12 +74,18 @@ It also reports short or broken charges, and matches that lost. An input is near
 ## Size and speed
 Moves are compiled into *banks* of 64 *lanes*. Each lane has a bit and a one-byte counter, and a bank's lanes all advance together (bank.stet). A step or a button takes one lane, a charge takes three, and a move has to fit in one bank. You choose the number of banks, as in `Reader<2>`, and `new` tells you if it needs more. The counters limit an allowance to 254 frames, and a charge to 255.
 
-These times are from bench/main.stet, on a Xeon with AVX2. With AVX-512, a frame takes about a third less.
+A state takes 64 bytes for each bank, and 128 more. A reader of 60 moves takes about 14 KB, and a few microseconds to make.
+
+A frame is cheapest when the stick stays put and nothing is pressed. That shortcut is off while the stick is on a charge that isn't its motion's first step, which makes those frames about three times slower. `near_misses` only searches on a frame with a press, or one where the stick ends a move that has no buttons.
+
+These times are from bench/main.stet, on a shared Xeon with AVX2. With AVX-512, a frame takes about a quarter less.
 
 | Moves | Banks | State | A frame | A rollback of 8 frames | A frame with near misses |
 |-|-|-|-|-|-|
-| 30 | 2 | 272 bytes | 20 ns | 0.2 µs | 4 µs |
-| 300 | 19 | 1,632 bytes | 140 ns | 1.3 µs | 32 µs |
+| 30 | 2 | 256 bytes | 13 ns | 0.13 µs | 50 ns |
+| 300 | 19 | 1,344 bytes | 70 ns | 0.75 µs | 400 ns |
+
+bench/replay.stet plays whole rounds as an online game would, with two players of 60 moves each, saves, rollbacks and some training. A round of 99 seconds takes about 0.75 ms with AVX2 and 0.6 ms with AVX-512, where over a third of that is the game's own saving and restoring.
 
 ## What's proved
 These are in proved.stet. They hold for any moves and inputs, and are checked for 1, 3 and 16 banks.
@@ -93,5 +99,7 @@ These are tested on examples and on made-up games, against a plain model that ha
 - A gesture matches exactly when it's made within its allowances, and each move spends the presses that made it.
 - Loosening an allowance keeps every match, on the same frame. A match only loses to a move that outranks it, or to an earlier match of the same move that has one of its presses.
 - A near miss would have matched with the frames that it names, and without the direction that it says was missed.
+
+tests/plain/ keeps the package as it was before it was tuned. The two are compared on moves, matches, near misses, their words and refusals, also while the timing changes (tests/same_answers.tests). That they always agree isn't proved.
 
 Some indexes and sums are checked at run time, and aren't proved. Use a state only with readers of the same moves, whose timing may differ. Nothing checks that.

@@ -53,7 +53,7 @@ fn plan_rollbacks(edit rng: Rng, edit rollbacks: [u8]) {
 }
 
 fn main() {
-  rounds = Env.args().first()?.to_int() else 500
+  rounds = Env.args().first()?.to_int() else 5000
   var one = Player { moves: load.striker(), reader: Reader<banks>.new(load.striker()) }
   var two = Player { moves: load.guard(), reader: Reader<banks>.new(load.guard(), load.extra_time) }
   var rng = random.new(1), rollbacks = List.filled(round_frames, u8(0)), totals = Totals {}
