@@ -72,7 +72,10 @@ inline fn describe(catalog: Catalog, move: MoveId, fault: Fault, edit words: Tex
 
 fn add_step(catalog: Catalog, move: MoveId, index: Size, edit words: Text) {
   words.add("step {index + 1} (")
-  catalog.steps(move)[index].add_label(catalog.motion(move), edit words)
+  catalog.steps(move)[index].add_label(catalog.motion(move), edit words) catch _ {
+    panic("a catalog's motions have all been read once")
+  }
+
   words.push(')')
 }
 

@@ -26,22 +26,22 @@ pub fn parse(motion: [u8], edit steps: List<Step>) fails Unreadable {
   }
 }
 
-// Adds a step's directions as they were written, as in "back or up-back".
-pub fn Step.add_label(self, motion: [u8], edit words: Text) {
+// Reads a step's directions again, and adds them as they were written, as in "back or up-back".
+pub fn Step.add_label(self, motion: [u8], edit words: Text) fails Unreadable {
   var at = @at
-  words.add(Direction.all[motion[at] - '1'].label)
-  while motion.get(at + 1) == '/' {
-    at += 2
-    words.add(" or {Direction.all[motion[at] - '1'].label}")
+  words.add(read_direction(motion, edit at).label)
+  while motion.get(at) == '/' {
+    at += 1
+    words.add(" or {read_direction(motion, edit at).label}")
   }
 }
 
 fn read_step(motion: [u8], edit at: Size) -> Step {
   var step = Step { at, directions: 0 }
-  step.directions = read_direction(motion, edit at)
-  while motion.get(at) == '/' {
+  loop {
+    step.directions |= Directions(1) << Int(read_direction(motion, edit at))
+    if motion.get(at) != '/' { break }
     at += 1
-    step.directions |= read_direction(motion, edit at)
   }
 
   if motion.get(at) != '(' { return step }
@@ -49,11 +49,11 @@ fn read_step(motion: [u8], edit at: Size) -> Step {
   Step { ..step, charge: u8(read_charge(motion, edit at)) }
 }
 
-fn read_direction(motion: [u8], edit at: Size) -> Directions {
+inline fn read_direction(motion: [u8], edit at: Size) -> Direction {
   digit = motion.get(at) else fail Unreadable { at }
   if digit is not '1'..='9' { fail Unreadable { at } }
   at += 1
-  Directions(1) << (digit - '1')
+  Direction.all[digit - '1']
 }
 
 // Reads the frames and the closing parenthesis.

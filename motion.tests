@@ -25,6 +25,7 @@ test "a label has the directions as they were written" {
   var words = ""
   steps(motion)[1].add_label(motion, edit words)
   expect words == "up-back or down-back or up-back"
+  expect steps(motion)[1].add_label(each("", "2 7/"), edit words) fails Unreadable { .. }
 }
 
 test "a direction is read from its digit" {
