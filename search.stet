@@ -4,7 +4,6 @@
 // Most gestures weren't attempted at all. So a search first goes back from the press with a bit for
 // each run, to see where each step could have ended. Only if every step has a place does it go
 // forward through those places, and count frames.
-import hint
 import masks
 import ./counters { lane_count }
 import ./faults { Cause, Fault }
@@ -47,7 +46,6 @@ pub inline fn Search.new(past: Past, margin: Frames) -> Search { Search { past, 
 // The gesture's trigger has to have come on the latest frame. Returns no faults unless that ended
 // an attempt whose faults are all within the margin.
 pub simd fn Search.diagnose(edit self, gesture: Gesture, steps: [Step]) -> List<Fault> {
-  hint.no_inline()  // Its caller would get a copy for each bank.
   spread = -@past.earliest_press(gesture.buttons)
   if spread > @limit(gesture.timing.chord) { return [] }
 

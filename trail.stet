@@ -1,6 +1,5 @@
 // A short memory of the player's inputs. It only serves to explain near misses, and has no say in
 // which moves come out.
-import arrays
 import masks
 import ./bank { Change }
 import ./input { Buttons, Direction, Directions, Rest, button_count }
@@ -104,7 +103,8 @@ pub inline fn Trail.past(self) -> Past {
     lasts[run] = lengths[run] - totals[run]
   }
 
-  presses = arrays.map(@press_ages, age => -Frame(age))
+  var presses = [Frame(0); button_count]
+  for button in 0..button_count { presses[button] = -Frame(@press_ages[button]) }
   Past { sticks, firsts, lasts, presses, has_forgotten: sticks[0] != 0 }
 }
 
