@@ -3,6 +3,7 @@
 ## Open questions
 - **May a single press be delayed?** One press may trigger only one move, so a jab can't come out and then turn into a throw. A move therefore waits while a chord that outranks it could still use its press. A long chord allowance thus delays the plain moves on that chord's buttons.
 - **Should a move use up its motion as well as its presses?** It doesn't: a second press in time repeats the move, and a charge survives if the stick returns within its slip allowance. Otherwise a looser allowance could use a motion up early, and stop a later match.
+- **What should a reader do with a state from other moves?** It starts the state over, since a panic would end a game in mid-round. A game that wants to treat that as an error can ask `can_continue`.
 
 ## What must always hold
 1. If I make a gesture within its allowances, it matches, and if I don't, it doesn't.
@@ -11,11 +12,13 @@
 4. Restoring a saved state and repeating my inputs gives the same moves on the same frames.
 5. When my gestures compete, the one with the highest priority wins.
 6. A near miss tells me the truth: with the extra frames that it names, my gesture would have matched.
+7. A state that was made with other moves never gives me a move that I didn't make.
 
 ## Other rules
 - At most one move comes out on a frame. If a waiting move is let go on the frame that another matches, the newer one follows on the next.
 - A new state has the stick at neutral and no button down, so a button that's down on the first frame is a press.
 - Two states that have had the same inputs and timing are equal. After different inputs, they may be unequal even where they'd give the same moves.
+- Moves are the same if their order, priorities, buttons and motions are, with each motion written the same way. A charge's length is part of its motion.
 - Only a button's latest press counts toward a chord, and a press before the motion's last step doesn't count for that move.
 - Moving between two of a step's directions counts as arriving at it again.
 - If the timing changes during play, allowances that are already running keep their old length.

@@ -33,7 +33,8 @@ pub type Fault = faults.Fault
 pub data NearMiss { move: MoveId, faults: List<Fault> }
 
 // Each bank has room for about 20 moves. If there are too few, `new` says how many it needs.
-pub type Reader<banks> { catalog: Catalog, machine: Machine<banks> } where banks > 0
+pub type Reader<banks> { catalog: Catalog, machine: Machine<banks>, fingerprint: u64 }
+  where banks > 0
 
 // One player's progress through every move.
 pub type State<banks> {
@@ -45,24 +46,33 @@ pub type State<banks> {
   // afterward. A frame that would pass the limit is read in full, as a game's first has to be.
   rested: Rest = 0,
   rest_limit: Rest = 0,
+  // That of the reader that read the latest frame. With other moves, the lanes mean other things.
+  fingerprint: u64 = 0,
 }
 
 State is Equal
 
-// Compiles the moves for one player. Readers whose moves differ only in their timing can take over
-// each other's states, so a setting can change in the middle of a match.
+// Compiles the moves for one player. Readers whose moves differ only in their names and timing can
+// take over each other's states, so a setting can change in the middle of a match.
 pub fn Reader.new<banks>(move_list: [Move], extra: ExtraTime = ExtraTime {}) -> Reader<banks>
     fails CompileError {
   require banks > 0
 
   catalog = Catalog.new(move_list, extra)
-  Reader { machine: compiler.compile<banks>(move_list, catalog), catalog }
+  machine = compiler.compile<banks>(move_list, catalog)
+  Reader { catalog, machine, fingerprint: moves.fingerprint(move_list) }
 }
 
 // A player whose stick is at rest, with no button down.
 pub fn State.new<banks>() -> State<banks> { State { progress: Banks<banks> {} } }
 
-// Reads one frame, and returns the move that comes out on it, if any.
+// Whether the state is new, or was last advanced by a reader of the same moves.
+pub fn Reader.can_continue<banks>(self, state: State<banks>) -> Bool {
+  state.fingerprint == @fingerprint or state == State<banks>.new()
+}
+
+// Reads one frame, and returns the move that comes out on it, if any. A state that this reader
+// can't continue starts over.
 pub inline fn Reader.advance<banks>(self, edit state: State<banks>, now: Input) -> MoveId?
     uses nothing {
   claim never allocates
@@ -75,6 +85,7 @@ pub inline fn Reader.advance<banks>(self, edit state: State<banks>, now: Input) 
         + Int(has_bit(now.buttons, button) and not has_bit((old state).buttons_down(), button))
   }
 
+  if state.fingerprint != @fingerprint { state.start_over(@fingerprint) }
   pressed = now.buttons & ~state.previous.buttons
   state.previous.buttons = now.buttons
   if pressed != 0 { return @read_any(edit state, now.stick, pressed) }
@@ -83,6 +94,15 @@ pub inline fn Reader.advance<banks>(self, edit state: State<banks>, now: Input) 
   state.rested += 1
   @rest(edit state.progress, now.stick)
   @machine.owners[try state.arbiter.release_during(state.rested)]
+}
+
+// Forgets all but which buttons are down, since those mustn't count as presses again.
+fn State.start_over<banks>(edit self, fingerprint: u64) {
+  self = State {
+    progress: Banks<banks> {},
+    previous: Input { buttons: @previous.buttons },
+    fingerprint,
+  }
 }
 
 simd fn Reader.rest<banks>(self, edit progress: Banks<banks>, stick: Direction) {
@@ -184,7 +204,7 @@ inline fn State.latest_change<banks>(self) -> Change {
 pub fn Reader.has_matched<banks>(self, state: State<banks>, move: MoveId) -> Bool {
   require move < @move_count()
 
-  if state.rested > 0 { return false }
+  if state.rested > 0 or state.fingerprint != @fingerprint { return false }
   rank = @machine.ranks[move]
   matched = state.progress.matched(@machine.layout, rank / lane_count, state.latest_change())
   counters.includes(matched, rank % lane_count)
@@ -194,7 +214,7 @@ pub fn Reader.has_matched<banks>(self, state: State<banks>, move: MoveId) -> Boo
 // more than `margin` frames. This searches and allocates, so leave it out of a rollback's replay.
 pub fn Reader.near_misses<banks>(self, state: State<banks>, margin: Frames = 15) -> List<NearMiss> {
   // An attempt ends with a press or with the stick's arrival, so most frames end none.
-  if state.rested > 0 { return [] }
+  if state.rested > 0 or state.fingerprint != @fingerprint { return [] }
   @find_near_misses(state, margin)
 }
 

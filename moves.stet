@@ -1,4 +1,6 @@
 // Moves as a designer describes them, and the checks that they have to pass.
+import fnv
+import splitmix
 import ./counters { lane_count }
 import ./input { Buttons }
 import ./motion { Step, Unreadable }
@@ -46,6 +48,17 @@ pub data Move {
 
 // A move's position in the designer's list.
 pub type MoveId = Size
+
+// A hash of all that a state's meaning depends on, which leaves out the moves' names and timing.
+pub fn fingerprint(moves: [Move]) -> u64 {
+  var hash: u64 = 0
+  for move in moves {
+    hash = splitmix.mix(hash ^ u64.wrap(move.priority)) ^ move.buttons
+    hash = fnv.hash_64(move.motion, earlier: splitmix.mix(hash +% splitmix.increment))
+  }
+
+  hash
+}
 
 // Each Text is the name of the move that's at fault.
 pub type CompileError =

@@ -1,0 +1,62 @@
+// A state that's given to a reader of other moves.
+import gestures { ExtraTime, Input, Move, Reader, State, Timing }
+import random
+import ./games { banks }
+import ./helpers { fireball, frames, jab, kick, throw }
+
+fn state_after(reader: Reader<1>, script: Text) -> State<1> {
+  var state = State<1>.new()
+  for input in frames(script) { _ = reader.advance(edit state, input) }
+  state
+}
+
+test "a move that was waiting doesn't come out as another" {
+  var state = state_after(Reader<1>.new([jab, throw]), "5P")
+  other = Reader<1>.new(each([Move { name: "kick", buttons: kick }], [jab], List<Move>()))
+  for input in frames("5P*3 5*9") { expect other.advance(edit state, input) is none }
+}
+
+test "another reader finds no matches or near misses in it" {
+  state = state_after(Reader<1>.new([jab, fireball]), "2 3 6P")
+  other = Reader<1>.new([fireball, Move { ..jab, name: "slap", priority: 5 }])
+  expect not other.has_matched(state, each(0, 1))
+  expect other.near_misses(state) == []
+}
+
+test "names and timing may differ, and nothing else" {
+  state = state_after(Reader<1>.new([fireball, jab]), "2 3 6")
+  renamed = Move { ..fireball, name: "boule de feu", timing: Timing { step: 1, slip: 9 } }
+  expect Reader<1>.new([renamed, jab], ExtraTime { press: 4 }).can_continue(state)
+
+  others: List<Move> = each(
+    [jab, fireball],
+    [fireball],
+    [fireball, jab, jab],
+    [Move { ..fireball, motion: "214" }, jab],
+    [Move { ..fireball, motion: "23" }, Move { ..jab, motion: "6" }],
+    [Move { ..fireball, buttons: kick }, jab],
+    [Move { ..fireball, priority: -1 }, jab],
+  )
+  expect not Reader<1>.new(others).can_continue(state)
+}
+
+test "any reader can continue a new state" {
+  expect Reader<1>.new([jab]).can_continue(State<1>.new())
+}
+
+test "it goes on as a new state would, but a held button isn't a press" (seed: u32) {
+  var rng = random.new(seed), state = State<banks>.new(), fresh = State<banks>.new()
+  before = games.invent(edit rng, move_count: 12, pace: 6, length: 60)
+  after = games.invent(edit rng, move_count: 6, pace: 6, length: 60)
+  (first, second) = (games.reader_for(before.moves), games.reader_for(after.moves))
+  played = before.inputs[..1 + rng.below(60)]
+  for input in played { _ = first.advance(edit state, input) }
+
+  var held = played[played.size - 1].buttons
+  for input in after.inputs {
+    held &= input.buttons
+    without_held = Input { ..input, buttons: input.buttons & ~held }
+    expect second.advance(edit state, input) == second.advance(edit fresh, without_held)
+    expect second.near_misses(state) == second.near_misses(fresh)
+  }
+}
