@@ -32,3 +32,20 @@ test "a setting can change in the middle of a gesture" {
   for input in frames("4*20 6*28") { expect relaxed.advance(edit state, input) is none }
   expect relaxed.advance(edit state, frames("6P")[0]) == 0
 }
+
+// Plays the first script with plenty of extra time, and the second with none.
+fn move_after_tightening(relaxed_script: Text, strict_script: Text) -> Int? {
+  relaxed = Reader<1>.new([fireball], ExtraTime { step: 12 })
+  strict = Reader<1>.new([fireball])
+  var state = State<1>.new(), chosen: Int? = none
+  for input in frames(relaxed_script) { _ = relaxed.advance(edit state, input) }
+  for input in frames(strict_script) { chosen = strict.advance(edit state, input) }
+  chosen
+}
+
+test "a running allowance keeps its length, until its step is made again" {
+  expect move_after_tightening("2 3", "3*19 6P") == 0
+  expect move_after_tightening("2 3", "3*20 6P") is none
+  expect move_after_tightening("2 3", "5 3*8 6P") == 0
+  expect move_after_tightening("2 3", "5 3*9 6P") is none
+}

@@ -1,5 +1,5 @@
 // Makes up move lists, and a sloppy player who attempts them. Uniform noise would seldom match.
-import gestures { Direction, Input, Move, Reader, State, Timing }
+import gestures { Direction, ExtraTime, Input, Move, Reader, State, Timing }
 import random { Rng }
 import ./model { PlainMove, PlainStep }
 
@@ -30,16 +30,38 @@ pub fn describe(move: PlainMove) -> Move {
   Move { name: "", motion: steps.join(" "), buttons, priority: move.priority, timing: move.timing }
 }
 
-pub fn reader_for(moves: [PlainMove]) -> Reader<banks> { Reader<banks>.new(moves.map(describe)) }
+pub fn reader_for(moves: [PlainMove], extra: ExtraTime = ExtraTime {}) -> Reader<banks> {
+  Reader<banks>.new(moves.map(describe), extra)
+}
+
+// Gives the player a setting, which changes once in `calm` frames on average. It may go up or down.
+pub fn Game.vary_extra_time(edit self, edit rng: Rng, calm: Int, most: Int) {
+  var extra = ExtraTime {}
+  settings = List.filled_by(@inputs.size, frame => {
+    if frame == 0 or rng.below(calm) == 0 {
+      any = List.filled_by(4, _ => rng.below(2) * rng.below(most + 1))
+      extra = ExtraTime { step: any[0], press: any[1], chord: any[2], slip: any[3] }
+    }
+
+    extra
+  })
+
+  for edit move in @moves { move.extra = settings }
+
+  // Whatever is waiting at the end may now need longer.
+  @inputs.grow_by(most, Input {})
+}
 
 // What the package makes of a game: each move's matches, and each frame's chosen move.
 pub data Outcome { matched: List<List<Bool>>, chosen: List<Int?> }
 
 pub fn Game.play(self) -> Outcome {
-  reader = reader_for(@moves)
+  var extra = ExtraTime {}, reader = reader_for(@moves)
   var state = State<banks>.new(), chosen = List<Int?>()
   var matched = List.filled(@moves.size, List<Bool>())
-  for input in @inputs {
+  for frame, input in @inputs {
+    setting = @moves[0].extra.get(frame) else ExtraTime {}
+    if setting != extra { (extra, reader) = (setting, reader_for(@moves, setting)) }
     chosen.push(reader.advance(edit state, input))
     for move in 0..@moves.size { matched[move].push(reader.has_matched(state, move)) }
   }

@@ -1,11 +1,30 @@
 // A slow, plain reading of the rules in README.md. It sees a whole recording at once, has no lanes
 // or counters, and calls none of the package's code.
-import gestures { Direction, Input, Timing }
+import gestures { Direction, ExtraTime, Input, Timing }
 
 // A tap has a charge of 0.
 pub data PlainStep { directions: List<Direction>, charge: Int }
-pub data PlainMove { steps: List<PlainStep>, buttons: List<u8>, priority: Int, timing: Timing }
 pub data Press { button: u8, frame: Int }
+
+pub data PlainMove {
+  steps: List<PlainStep>,
+  buttons: List<u8>,
+  priority: Int,
+  timing: Timing,
+  // The player's setting on each frame. There's none on the frames that it doesn't reach.
+  extra: List<ExtraTime> = [],
+}
+
+// The length of an allowance that begins on this frame.
+fn PlainMove.timing_on(self, frame: Int) -> Timing {
+  extra = @extra.get(frame) else return @timing
+  Timing {
+    step: @timing.step + extra.step,
+    press: @timing.press + extra.press,
+    chord: @timing.chord + extra.chord,
+    slip: @timing.slip + extra.slip,
+  }
+}
 
 // Whether the move's gesture matches, for each frame.
 pub fn matches(move: PlainMove, inputs: [Input]) -> List<Bool> {
@@ -15,7 +34,7 @@ pub fn matches(move: PlainMove, inputs: [Input]) -> List<Bool> {
     presses = latest_presses(move, inputs, frame)
     presses.size == move.buttons.size
       and presses.any(press => press.frame == frame)
-      and presses.all(press => frame - press.frame <= move.timing.chord)
+      and presses.all(press => frame - press.frame <= move.timing_on(press.frame).chord)
       and presses.all(press => follows_motion(move, done, press))
   })
 }
@@ -74,8 +93,8 @@ fn Game.release(
   for id, move in @moves {
     if move.buttons.size < 2 or not outranks(@moves, id, waiting.id) { continue }
     for press in latest_presses(move, @inputs, now) {
-      is_usable =
-        follows_motion(move, @done[id], press) and until - press.frame <= move.timing.chord
+      is_usable = follows_motion(move, @done[id], press)
+        and until - press.frame <= move.timing_on(press.frame).chord
       if is_usable and waiting.presses.has(press) { return none }
     }
   }
@@ -86,7 +105,8 @@ fn Game.release(
 }
 
 fn follows_motion(move: PlainMove, done: [Bool], press: Press) -> Bool {
-  done[..press.frame + 1].last_items(move.timing.press + 1).has(true)
+  made = done[..press.frame + 1].find_last_where(is_done => is_done) else return false
+  press.frame - made <= move.timing_on(made).press
 }
 
 // Whether the motion's last step is made, for each frame.
@@ -95,25 +115,30 @@ fn motion_done(move: PlainMove, inputs: [Input]) -> List<Bool> {
   for index, step in move.steps {
     held = inputs.map(input => step.directions.has(input.stick))
     begins = List.filled_by(inputs.size, frame => {
-      follows = has_moved(inputs, frame) and done[..frame].last_items(move.timing.step).has(true)
-      held[frame] and (index == 0 or follows)
+      if index == 0 or not held[frame] { return held[frame] }
+      made = done[..frame].find_last_where(is_done => is_done) else return false
+      has_moved(inputs, frame) and frame - made <= move.timing_on(made).step
     })
 
     done = List.filled_by(inputs.size, frame => {
       if step.charge == 0 { return begins[frame] }
-      held[frame] and is_charged(held[..frame + 1], begins, step.charge, move.timing.slip)
+      held[frame] and is_charged(move, held[..frame + 1], begins, step.charge)
     })
   }
 
   done
 }
 
-fn is_charged(held: [Bool], begins: [Bool], needed: Int, slip: Int) -> Bool {
+fn is_charged(move: PlainMove, held: [Bool], begins: [Bool], needed: Int) -> Bool {
   var total = 0, away = 0
   for frame, is_held in reverse held {
-    away = if is_held { 0 } else { away + 1 }
-    if away > slip { return false }
-    if is_held { total += 1 }
+    if not is_held {
+      away += 1
+      continue
+    }
+
+    if away > move.timing_on(frame).slip { return false }
+    (total, away) = (total + 1, 0)
     if total >= needed and begins[frame] { return true }
   }
 

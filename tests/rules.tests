@@ -11,17 +11,51 @@ fn busy_game(seed: u32) -> Game {
   games.invent(edit rng, move_count, pace: 6, length: 200)
 }
 
+// The player's extra time stays as it is, or else keeps changing.
+fn with_extra_time(take game: Game, seed: u32, most: Int) -> Game {
+  var rng = random.new(seed ^ 2)
+  calm = [2, 10, 1_000_000][rng.below(3)]
+  game.vary_extra_time(edit rng, calm, most)
+  game
+}
+
+// A game for the rules that hold whatever the player's settings are.
+fn any_game(seed: u32, has_extra_time: Bool) -> Game {
+  if has_extra_time { with_extra_time(busy_game(seed), seed, most: 8) } else { busy_game(seed) }
+}
+
 fn expect_agreement(game: Game) {
   outcome = game.play()
   expect outcome.matched == game.moves.map(move => model.matches(move, game.inputs))
   expect outcome.chosen == model.chosen(game.moves, game.inputs)
 }
 
-test "the reader agrees with the plain model" (seed: u32) { expect_agreement(busy_game(seed)) }
+test "the reader agrees with the plain model" (seed: u32) {
+  expect_agreement(any_game(seed, has_extra_time: each(false, true)))
+}
 
 test "it still agrees when the counters are used in full" (seed: u32) {
   var rng = random.new(seed)
   expect_agreement(games.invent(edit rng, move_count: 3, pace: 254, length: 1500))
+}
+
+test "it still agrees when long extra time changes during play" (seed: u32) {
+  var rng = random.new(seed)
+  game = games.invent(edit rng, move_count: 3, pace: 127, length: 800)
+  expect_agreement(with_extra_time(game, seed, most: 127))
+}
+
+fn expect_matches_kept(strict: Game, loose: Game) {
+  still_matched = loose.play().matched
+  for id, frames in strict.play().matched {
+    for frame, has_matched in frames {
+      if has_matched { expect still_matched[id][frame] }
+    }
+  }
+}
+
+test "extra time keeps every match, even if it changes during play" (seed: u32) {
+  expect_matches_kept(busy_game(seed), with_extra_time(busy_game(seed), seed, most: each(4, 248)))
 }
 
 test "loosening allowances keeps every match, on the same frame" (seed: u32) {
@@ -35,16 +69,11 @@ test "loosening allowances keeps every match, on the same frame" (seed: u32) {
     if rng.below(2) == 0 { move.timing.slip += more }
   }
 
-  still_matched = loose.play().matched
-  for id, frames in strict.play().matched {
-    for frame, has_matched in frames {
-      if has_matched { expect still_matched[id][frame] }
-    }
-  }
+  expect_matches_kept(strict, loose)
 }
 
 test "a button never gives more moves than it had presses" (seed: u32) {
-  game = busy_game(seed)
+  game = any_game(seed, has_extra_time: each(false, true))
   var presses = Set<Press>(), uses = List<u8>()
   for frame, chosen in game.play().chosen {
     for move in game.moves {
@@ -60,7 +89,7 @@ test "a button never gives more moves than it had presses" (seed: u32) {
 }
 
 test "a match only loses to a move that's at least as good" (seed: u32) {
-  game = busy_game(seed)
+  game = any_game(seed, has_extra_time: each(false, true))
   outcome = game.play()
   for id, move in game.moves {
     for frame, has_matched in outcome.matched[id] {
