@@ -7,13 +7,14 @@ import ./moves { Catalog, CompileError, Gesture, Move }
 
 // A gesture's last lane, counted across all the banks. Gestures are packed in order of priority, so
 // the lower rank wins.
-pub type Rank = u32
+pub type Rank<banks> = u32 where it < banks * lane_count
 
 pub data Machine<banks> {
   layout: Layout<banks>,
-  // The move that has each rank, and the rank of each move.
+  // The move that has each rank with its buttons, and the rank of each move.
   owners: [u32; banks * lane_count],
-  ranks: List<Rank>,
+  buttons: [Buttons; banks * lane_count],
+  ranks: List<Rank<banks>>,
 }
 
 // The lanes that a gesture gets don't depend on any timing, so more time never needs more room.
@@ -21,7 +22,7 @@ pub fn compile<banks>(moves: [Move], catalog: Catalog) -> Machine<banks> fails C
   var by_priority = List.filled_by(moves.size, move => u32(move))
   by_priority.sort_with((a, b) => moves[a].priority > moves[b].priority)
 
-  var ranks = List.filled(moves.size, Rank(0)), used: Size = 0
+  var ranks = List.filled(moves.size, Rank<banks>(0)), used: Size = 0
   for move in by_priority {
     width = row_width(catalog.gestures[move], catalog.steps(move))
     if width > lane_count { fail :too_many_steps(moves[move].name) }
@@ -29,19 +30,21 @@ pub fn compile<banks>(moves: [Move], catalog: Catalog) -> Machine<banks> fails C
     // Shifts and carries stop at the end of a bank, so a row can't cross it.
     if used % lane_count + width > lane_count { used = used.round_up(lane_count) }
     used += width
-    ranks[move] = Rank(used - 1)
+    if used <= banks * lane_count { ranks[move] = Rank<banks>(used - 1) }
   }
 
   if used > banks * lane_count { fail :needs_banks(used.ceil_div(lane_count)) }
 
   var layout = Layout<banks> {}, owners = [u32(0); banks * lane_count]
+  var buttons = [Buttons(0); banks * lane_count]
   for move, rank in ranks {
+    buttons[rank] = catalog.gestures[move].buttons
     owners[rank] = u32(move)
     add_row(edit layout, catalog.gestures[move], catalog.steps(move), rank)
   }
 
   for bank in 0..banks { combine_buttons(edit layout, bank) }
-  Machine { layout, owners, ranks }
+  Machine { layout, owners, buttons, ranks }
 }
 
 fn row_width(gesture: Gesture, steps: [Step]) -> Int {
@@ -50,7 +53,7 @@ fn row_width(gesture: Gesture, steps: [Step]) -> Int {
 
 // A counter starts at one more than its allowance. A row's last lane has no allowance unless it's
 // part of a chord, so its counter only shows that it was hit.
-fn add_row<banks>(edit layout: Layout<banks>, gesture: Gesture, steps: [Step], rank: Rank) {
+fn add_row<banks>(edit layout: Layout<banks>, gesture: Gesture, steps: [Step], rank: Rank<banks>) {
   timing = gesture.timing
   bank = rank / lane_count
   var lane = Int(rank % lane_count) + 1 - row_width(gesture, steps)

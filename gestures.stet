@@ -39,7 +39,7 @@ pub type Reader<banks> { catalog: Catalog, machine: Machine<banks>, fingerprint:
 // One player's progress through every move.
 pub type State<banks> {
   progress: Banks<banks>,
-  arbiter: Arbiter = Arbiter.new(),
+  arbiter: Arbiter<banks> = Arbiter<banks>.new(),
   recent: Trail = Trail.new(),
   previous: Input = Input {},
   // Most frames are a rest, on which only the banks advance. The arbiter and the trail catch up
@@ -76,6 +76,7 @@ pub fn Reader.can_continue<banks>(self, state: State<banks>) -> Bool {
 pub inline fn Reader.advance<banks>(self, edit state: State<banks>, now: Input) -> MoveId?
     uses nothing {
   claim never allocates
+  claim never panics
   claim state.buttons_down() == now.buttons
 
   // Each move is paid for with a press of each of its buttons.
@@ -130,7 +131,11 @@ simd fn Reader.read_stick<banks>(self, edit state: State<banks>, stick: Directio
 }
 
 // A leader that's already free to go comes out first, and doesn't compete with what follows it.
-inline fn Reader.begin_frame<banks>(self, edit state: State<banks>, change: Change) -> Rank? {
+inline fn Reader.begin_frame<banks>(
+  self,
+  edit state: State<banks>,
+  change: Change,
+) -> Rank<banks>? {
   state.previous.stick = change.stick
   state.recent.record(state.rested, change)
   state.arbiter.begin_frame(
@@ -148,12 +153,12 @@ inline fn Reader.end_frame<banks>(
   edit state: State<banks>,
   stick: Direction,
   matched: [Lanes; banks],
-  earlier: Rank?,
+  earlier: Rank<banks>?,
 ) -> MoveId? {
   state.arbiter.tick()
   if first_rank(matched) is some(rank) {
     state.arbiter.offer(
-      Match { rank, presses: @buttons_of(rank) },
+      Match<banks> { rank, presses: @machine.buttons[rank] },
       leader => @wait_for(state.progress, leader),
     )
   }
@@ -164,12 +169,8 @@ inline fn Reader.end_frame<banks>(
   @machine.owners[try rank]
 }
 
-inline fn Reader.buttons_of<banks>(self, rank: Rank) -> Buttons {
-  @catalog.gestures[@machine.owners[rank]].buttons
-}
-
 // The best of the gestures that end in these lanes.
-inline fn first_rank<banks>(lanes: [Lanes; banks]) -> Rank? {
+inline fn first_rank<banks>(lanes: [Lanes; banks]) -> Rank<banks>? {
   var any: Lanes = 0
   for index in 0..banks { any |= lanes[index] }
   if any == 0 { return none }
@@ -182,12 +183,12 @@ inline fn first_rank<banks>(lanes: [Lanes; banks]) -> Rank? {
     }
   }
 
-  Rank(first)
+  Rank<banks>(first)
 }
 
 // For how many more frames a chord that outranks the leader could use one of its presses.
-inline fn Reader.wait_for<banks>(self, progress: Banks<banks>, leader: Match) -> u8 {
-  better_lanes = Int(leader.rank) + 1 - @buttons_of(leader.rank).count_ones()
+inline fn Reader.wait_for<banks>(self, progress: Banks<banks>, leader: Match<banks>) -> u8 {
+  better_lanes = Int(leader.rank) + 1 - @machine.buttons[leader.rank].count_ones()
   progress.chord_frames_left(@machine.layout, leader.presses, better_lanes)
 }
 
@@ -259,7 +260,7 @@ simd fn Reader.find_near_misses<banks>(
     while left != 0 {
       lane = masks.first_set_bit(left)
       left = masks.clear_first_set_bit(left)
-      rank = Rank(bank * lane_count + lane)
+      rank = Rank<banks>(bank * lane_count + lane)
       move = @machine.owners[rank]
       found = if counters.includes(competed[bank], lane) {
         @loss(state.arbiter, rank)
@@ -277,7 +278,7 @@ simd fn Reader.find_near_misses<banks>(
 }
 
 // Why a gesture that matched didn't come out, unless it did or still may.
-inline fn Reader.loss<banks>(self, judge: Arbiter, rank: Rank) -> List<Fault> {
+inline fn Reader.loss<banks>(self, judge: Arbiter<banks>, rank: Rank<banks>) -> List<Fault> {
   match judge.verdict(rank) {
     :accepted => []
     :outranked_by(winner) => [Fault { cause: :outranked_by(@machine.owners[winner]) }]
@@ -301,7 +302,7 @@ pub spec fn Reader.unused_presses<banks>(self, state: State<banks>, button: Int)
 }
 
 // The leader may hold one press, and there may be a free one besides.
-spec fn Reader.presses_in_hand<banks>(self, judge: Arbiter, button: Int) -> Int {
+spec fn Reader.presses_in_hand<banks>(self, judge: Arbiter<banks>, button: Int) -> Int {
   is_unspent = has_bit(judge.unspent, button)
   if judge.leader is some(leader) and @uses_button(@machine.owners.get(leader.rank), button) {
     1 + Int(is_unspent and not has_bit(leader.presses, button))
