@@ -16,8 +16,22 @@ pub type Cause =
 // What went wrong, and by how many frames if it was the timing.
 pub data Fault { cause: Cause, frames: Int = 0 }
 
+// Whether a fault names only steps that this move has, and moves that are in the catalog.
+pub fn fits(catalog: Catalog, move: MoveId, fault: Fault) -> Bool {
+  require move < catalog.gestures.size
+
+  match fault.cause {
+    :late_step(index) | :missed_step(index) | :short_charge(index) | :long_slip(index) =>
+      index < catalog.gestures[move].step_count()
+    :outranked_by(winner) => winner < catalog.gestures.size
+    :late_press | :slow_chord | :press_already_used => true
+  }
+}
+
 // Puts a move's faults into words.
 pub fn explain(catalog: Catalog, move: MoveId, faults: [Fault]) -> Text {
+  require move < catalog.gestures.size, faults.all(fault => fits(catalog, move, fault))
+
   // That's room for most, so the text seldom has to grow.
   var words = ""
   words.reserve(32 + 64 * faults.size)
@@ -71,11 +85,10 @@ inline fn describe(catalog: Catalog, move: MoveId, fault: Fault, edit words: Tex
 }
 
 fn add_step(catalog: Catalog, move: MoveId, index: Size, edit words: Text) {
-  words.add("step {index + 1} (")
-  catalog.steps(move)[index].add_label(catalog.motion(move), edit words) catch _ {
-    panic("a catalog's motions have all been read once")
-  }
+  require move < catalog.gestures.size, index < catalog.gestures[move].step_count()
 
+  words.add("step {index + 1} (")
+  catalog.add_label(move, index, edit words)
   words.push(')')
 }
 

@@ -221,9 +221,14 @@ pub fn Reader.near_misses<banks>(self, state: State<banks>, margin: Frames = 15)
 
 // Puts one of this reader's near misses into words, as in "fireball: the press came 2 frames late".
 pub fn Reader.explain<banks>(self, miss: NearMiss) -> Text {
-  require miss.move < @move_count()
+  require @can_explain(miss)
 
   faults.explain(@catalog, miss.move, miss.faults)
+}
+
+// Whether a near miss names only moves and steps that this reader has, as all of its own do.
+pub fn Reader.can_explain<banks>(self, miss: NearMiss) -> Bool {
+  miss.move < @move_count() and miss.faults.all(fault => faults.fits(@catalog, miss.move, fault))
 }
 
 pub fn Reader.move_count<banks>(self) -> Size { @catalog.gestures.size }

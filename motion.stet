@@ -9,9 +9,10 @@ pub data Step {
   directions: Directions,
   // The frames of a charge, or 0 for a tap.
   charge: u8 = 0,
-  // Where the step is written in its motion, in bytes.
-  at: Size,
-}
+  // Where its directions are written in its motion, in bytes.
+  start: Size,
+  end: Size,
+} where start <= end and charge != 1
 
 pub inline fn Step.is_tap(self) -> Bool { @charge == 0 }
 
@@ -20,30 +21,37 @@ pub data Unreadable { at: Int }
 
 // Adds the motion's steps to the end of `steps`.
 pub fn parse(motion: [u8], edit steps: List<Step>) fails Unreadable {
+  claim steps.size >= old steps.size
+  claim (old steps).is_prefix_of(steps)
+  claim every index in old steps.size..steps.size { steps[index].end <= motion.size }
+
   var at: Size = 0
   while at < motion.size {
     if motion[at] == ' ' { at += 1 } else { steps.push(read_step(motion, edit at)) }
   }
 }
 
-// Reads a step's directions again, and adds them as they were written, as in "back or up-back".
-pub fn Step.add_label(self, motion: [u8], edit words: Text) fails Unreadable {
-  var at = @at
-  words.add(read_direction(motion, edit at).label)
-  while motion.get(at) == '/' {
-    at += 1
-    words.add(" or {read_direction(motion, edit at).label}")
+// Adds a step's directions in the order that they were written, as in "back or up-back".
+pub fn Step.add_label(self, motion: [u8], edit words: Text) {
+  require @end <= motion.size
+
+  for byte in motion[@start..@end] {
+    words.add(if byte is '1'..='9' { Direction.all[byte - '1'].label } else { " or " })
   }
 }
 
 fn read_step(motion: [u8], edit at: Size) -> Step {
-  var step = Step { at, directions: 0 }
+  claim if succeeds { old at < at and result.end <= motion.size }
+
+  start = at
+  var directions: Directions = 0
   loop {
-    step.directions |= Directions(1) << Int(read_direction(motion, edit at))
+    directions |= Directions(1) << Int(read_direction(motion, edit at))
     if motion.get(at) != '/' { break }
     at += 1
   }
 
+  step = Step { directions, start, end: at }
   if motion.get(at) != '(' { return step }
   at += 1
   Step { ..step, charge: u8(read_charge(motion, edit at)) }
@@ -57,7 +65,9 @@ inline fn read_direction(motion: [u8], edit at: Size) -> Direction {
 }
 
 // Reads the frames and the closing parenthesis.
-fn read_charge(motion: [u8], edit at: Size) -> ChargeFrames {
+inline fn read_charge(motion: [u8], edit at: Size) -> ChargeFrames {
+  require at <= motion.size
+
   length = motion[at..].find(')') else fail Unreadable { at }
   number = motion[at..at + length].to_int() else fail Unreadable { at }
   frames = ChargeFrames.of(number) else fail Unreadable { at }

@@ -15,8 +15,8 @@ test "each digit is a step, with or without spaces" {
 
 test "a step can offer several directions, and be a charge" {
   expect steps("1/4/7(45) 6") == [
-    Step { directions: set_of([:down_back, :back, :up_back]), charge: 45, at: 0 },
-    Step { directions: set_of([:forward]), at: 10 },
+    Step { directions: set_of([:down_back, :back, :up_back]), charge: 45, start: 0, end: 5 },
+    Step { directions: set_of([:forward]), start: 10, end: 11 },
   ]
 }
 
@@ -25,12 +25,12 @@ test "a label has the directions as they were written" {
   var words = ""
   steps(motion)[1].add_label(motion, edit words)
   expect words == "up-back or down-back or up-back"
-  expect steps(motion)[1].add_label(each("", "2 7/"), edit words) fails Unreadable { .. }
 }
 
 test "a direction is read from its digit" {
   direction = each(Direction.all)
-  expect steps("{Char(direction.digit)}") == [Step { directions: set_of([direction]), at: 0 }]
+  expect steps("{Char(direction.digit)}")
+    == [Step { directions: set_of([direction]), start: 0, end: 1 }]
 }
 
 expect steps("") == []

@@ -81,7 +81,8 @@ CompileError is Shown {
 }
 
 // A Timing, in a byte for each allowance.
-pub data Allowances { step: u8, press: u8, chord: u8, slip: u8 }
+pub type Allowance = u8 where it <= max_allowance
+pub data Allowances { step: Allowance, press: Allowance, chord: Allowance, slip: Allowance }
 
 // A move whose description has been read and checked. Its steps and its text are in a Catalog.
 pub data Gesture {
@@ -93,26 +94,47 @@ pub data Gesture {
   name_start: Size,
   motion_start: Size,
   motion_end: Size,
-}
+} where steps_start <= steps_end and name_start <= motion_start <= motion_end
+
+pub inline fn Gesture.step_count(self) -> Size { @steps_end - @steps_start }
 
 // All of a reader's moves, in three blocks of memory.
-pub data Catalog {
-  gestures: List<Gesture> = [],
+pub type Catalog {
+  pub readonly gestures: List<Gesture> = [],
   all_steps: List<Step> = [],
   text: Text = "",
-  longest_chord: u8 = 0,
+  pub readonly longest_chord: u8 = 0,
 }
+  where gestures.all(
+    gesture => gesture.steps_end <= all_steps.size and gesture.motion_end <= text.size
+  )
+  claim every gesture in @gestures {
+    @text.is_boundary(gesture.name_start) and @text.is_boundary(gesture.motion_start)
+  }
+  claim every gesture in @gestures {
+    every index in gesture.steps_start..gesture.steps_end {
+      gesture.motion_start + @all_steps[index].end <= gesture.motion_end
+    }
+  }
+
+// In bytes, for a move's name and motion.
+const usual_text_size = 16
 
 pub fn Catalog.new(moves: [Move], extra: ExtraTime) -> Catalog fails CompileError {
+  claim if succeeds { result.gestures.size == moves.size }
+
   var catalog = Catalog {}
   catalog.gestures.reserve_exact(moves.size)
-  catalog.text.reserve(moves.sum(move => move.name.size + move.motion.size))
+  catalog.text.reserve(moves.size * usual_text_size)
   for move in moves { catalog.add(move, extra) }
   catalog.all_steps.shrink_to_fit()
+  catalog.text.shrink_to_fit()
   catalog
 }
 
 fn Catalog.add(edit self, move: Move, extra: ExtraTime) fails CompileError {
+  claim if succeeds { @gestures.size == old @gestures.size + 1 }
+
   steps_start = @all_steps.size
   motion.parse(move.motion, edit @all_steps) catch Unreadable(mistake) {
     fail :unreadable_motion(move.name, mistake.at)
@@ -139,13 +161,24 @@ fn Catalog.add(edit self, move: Move, extra: ExtraTime) fails CompileError {
 }
 
 pub inline fn Catalog.steps(self, move: MoveId) -> [Step] {
-  @all_steps[@gestures[move].steps_start..@gestures[move].steps_end]
+  require move < @gestures.size
+
+  gesture = @gestures[move]
+  @all_steps[gesture.steps_start..gesture.steps_end]
 }
 
 pub inline fn Catalog.name(self, move: MoveId) -> Str {
-  @text[@gestures[move].name_start..@gestures[move].motion_start]
+  require move < @gestures.size
+
+  gesture = @gestures[move]
+  @text[gesture.name_start..gesture.motion_start]
 }
 
-pub inline fn Catalog.motion(self, move: MoveId) -> [u8] {
-  @text.bytes[@gestures[move].motion_start..@gestures[move].motion_end]
+// Adds a step's directions in words.
+pub fn Catalog.add_label(self, move: MoveId, index: Size, edit words: Text) {
+  require move < @gestures.size, index < @gestures[move].step_count()
+
+  gesture = @gestures[move]
+  written = @text.bytes[gesture.motion_start..gesture.motion_end]
+  @all_steps[gesture.steps_start + index].add_label(written, edit words)
 }

@@ -1,4 +1,4 @@
-import gestures { Cause, Frames, Move, Reader, State }
+import gestures { Cause, Fault, Frames, Move, NearMiss, Reader, State }
 import ./helpers { boom, dash, fireball, frames, jab, kick, punch, throw }
 
 // The faults of the first move in the list, on the script's last frame.
@@ -92,3 +92,12 @@ test explanations {
   "2 3 6PK"        => ["throw: fireball took priority"]
   "2 3 6P 6PK"     => ["throw: one of its presses had already made a move"]
 }
+
+test "a near miss that names a step or a move that isn't there can't be explained" {
+  reader = Reader<1>.new([fireball, jab])
+  expect reader.can_explain(miss_of(0, each(Cause.late_step(2), :outranked_by(1), :late_press)))
+  expect not reader.can_explain(miss_of(0, each(Cause.missed_step(3), :outranked_by(2))))
+  expect not reader.can_explain(each(miss_of(1, :short_charge(0)), miss_of(2, :late_press)))
+}
+
+fn miss_of(move: Size, cause: Cause) -> NearMiss { NearMiss { move, faults: [Fault { cause }] } }
