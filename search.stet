@@ -9,10 +9,14 @@ import ./counters { lane_count }
 import ./faults { Cause, Fault }
 import ./motion { Step }
 import ./moves { Frames, Gesture, max_allowance }
-import ./trail { Frame, Past, Run, Runs, run_count }
+import ./trail { Frame, Past, Press, Run, Runs, run_count }
 
 // A step's position in its motion. Each step has a lane, and a move has to fit in a bank.
 type StepIndex = Int where 0 <= it < lane_count
+
+// A step can be late, slip and be short.
+const worst_step = 3 * 255
+type Cost = i32 where 0 <= it <= lane_count * worst_step
 
 // The first step is never skipped, so it stands for no skip.
 const no_skip: StepIndex = 0
@@ -20,7 +24,7 @@ const no_skip: StepIndex = 0
 // One way to read the inputs as a motion's first few steps. It holds the faults of the last of
 // those in frames, and `previous` is the position of the reading of the ones before.
 type Reading {
-  cost: i32 = 0,
+  cost: Cost = 0,
   began: Frame,
   ended: Frame,
   previous: u16 = 0,
@@ -46,6 +50,9 @@ pub inline fn Search.new(past: Past, margin: Frames) -> Search { Search { past, 
 // The gesture's trigger has to have come on the latest frame. Returns no faults unless that ended
 // an attempt whose faults are all within the margin.
 pub simd fn Search.diagnose(edit self, gesture: Gesture, steps: [Step]) -> List<Fault> {
+  require steps.size <= lane_count
+  claim never panics
+
   spread = -@past.earliest_press(gesture.buttons)
   if spread > @limit(gesture.timing.chord) { return [] }
 
@@ -62,16 +69,12 @@ pub simd fn Search.diagnose(edit self, gesture: Gesture, steps: [Step]) -> List<
     return if late > 0 { [Fault { cause: :late_press, frames: late }] } else { [] }
   }
 
-  var best = List<Fault>(), least = Int.max_value(), skipped: StepIndex = no_skip
+  var best = List<Fault>(), least = i128(Int.max_value()), skipped: StepIndex = no_skip
   var left = skippable_steps(gesture, steps)
   loop {
     match @read_attempt(gesture, steps, skipped, -spread, slow_chord) {
       :read(found) => {
-        cost = found.sum(fault => if fault.cause is :missed_step(_) {
-          @skip_cost()
-        } else {
-          fault.frames
-        })
+        cost = found.sum(fault => i128(@cost_of(fault)))
 
         if cost < least { (best, least) = (found, cost) }
       }
@@ -101,6 +104,10 @@ inline fn skippable_steps(gesture: Gesture, steps: [Step]) -> u64 {
 // A missed step counts as worse than any one mistimed input.
 inline fn Search.skip_cost(self) -> Int { @margin + 1 }
 
+inline fn Search.cost_of(self, fault: Fault) -> Int {
+  if fault.cause is :missed_step(_) { @skip_cost() } else { fault.frames }
+}
+
 // The most frames that an attempt may take where it has this allowance. Anything slower is beyond
 // the margin, or beyond what any setting could allow.
 pub inline fn limit(allowance: u8, margin: Frames) -> Frames {
@@ -117,10 +124,10 @@ inline fn Search.read_attempt(
   gesture: Gesture,
   steps: [Step],
   skipped: StepIndex,
-  earliest: Int,
-  slow_chord: Int,
+  earliest: Press,
+  slow_chord: Frames,
 ) -> Attempt {
-  var found = List<Fault>(), press = earliest
+  var found = List<Fault>(), press: Press = earliest
   loop {
     if @find_places(gesture, steps, skipped, press) is some(index) { return :no_place(index) }
     best = @best_reading(gesture, steps, skipped, press) else return :unreadable
@@ -138,7 +145,7 @@ inline fn Search.find_places(
   gesture: Gesture,
   steps: [Step],
   skipped: StepIndex,
-  press: Int,
+  press: Press,
 ) -> StepIndex? {
   step_limit = @limit(gesture.timing.step)
   var open = @past.begun_by(press)
@@ -166,16 +173,27 @@ inline fn Search.best_reading(
   gesture: Gesture,
   steps: [Step],
   skipped: StepIndex,
-  press: Int,
+  press: Press,
 ) -> Size? {
+  require 0 < steps.size <= lane_count
+
   @readings.clear()
   @readings.reserve(run_count)
   var from: Size = 0
   for index, step in steps {
+    invariant @readings.size <= index * run_count and (index == 0 or from < @readings.size)
+    invariant @readings.all(reading => reading.cost <= index * worst_step)
+    invariant @readings.all(reading => reading.previous < @readings.size)
+
     if index == skipped and skipped != no_skip { continue }
     to = @readings.size
     var left = @places[index]
     while left != 0 {
+      invariant to <= @readings.size and @readings.size + left.count_ones() <= to + run_count
+      invariant every at in 0..to { @readings[at].cost <= index * worst_step }
+      invariant @readings.all(reading => reading.cost <= (index + 1) * worst_step)
+      invariant @readings.all(reading => reading.previous < @readings.size)
+
       run = earliest(left)
       left &= left - 1
       reading = if not step.is_tap() {
@@ -194,14 +212,19 @@ inline fn Search.best_reading(
   // Each of the last step's places is near enough to the press.
   var best: Size = 0, least = Int.max_value()
   for at in from..@readings.size {
+    invariant best < @readings.size
+
     cost = Int(@readings[at].cost) + max(press - @readings[at].ended - gesture.timing.press, 0)
     if cost < least { (best, least) = (at, cost) }
   }
 
-  var at = best
+  var at: Size = best
   for index in reverse 0..steps.size {
-    if index == skipped and skipped != no_skip { continue }
+    invariant at < @readings.size
+    invariant every later in index..steps.size { @path[later] < @readings.size }
+
     @path[index] = u16(at)
+    if index == skipped and skipped != no_skip { continue }
     at = @readings[at].previous
   }
 
@@ -219,8 +242,10 @@ inline fn Search.arrive(
   from: Size,
   to: Size,
   run: Run,
-  press: Int,
+  press: Press,
 ) -> Reading? {
+  require to <= @readings.size <= lane_count * run_count
+
   first = @past.firsts[run]
   if to == 0 {
     return Reading { began: first, ended: Frame(min(Int(@past.lasts[run]), press)) }
@@ -229,6 +254,10 @@ inline fn Search.arrive(
   step_limit = @limit(gesture.timing.step)
   var best: Size = 0, least = Int.max_value()
   for at in from..to {
+    invariant best < to
+    invariant least == Int.max_value()
+      or @readings[best].cost <= least <= @readings[best].cost + 255
+
     taken = Int(first) - @readings[at].ended
     cost = Int(@readings[at].cost) + max(taken - gesture.timing.step, 0)
     if (taken > 0) & (taken <= step_limit) & (cost < least) { (best, least) = (at, cost) }
@@ -247,7 +276,7 @@ inline fn Search.charge(
   from: Size,
   to: Size,
   last: Run,
-  press: Int,
+  press: Press,
 ) -> Reading? {
   ended = min(Int(@past.lasts[last]), press)
   var best: Reading? = none, run = last, held = ended - @past.firsts[last] + 1, longest_slip = 0
@@ -280,7 +309,7 @@ inline fn Search.add_faults(
   steps: [Step],
   skipped: StepIndex,
   best: Size,
-  press: Int,
+  press: Press,
 ) {
   for index in 0..steps.size {
     if index == skipped and skipped != no_skip {

@@ -9,13 +9,15 @@ pub const run_count = 32
 // A run is packed as its length times 16, plus its direction. The length stops at 511 frames. The
 // part of such a run that's before any usable press is still longer than any allowance or charge.
 const one_frame: u16 = 16
-const longest_run: u16 = 511 * one_frame
+const longest_length = 511
+const longest_run: u16 = longest_length * one_frame
+type PackedRun = u16 where it < longest_run + one_frame
 
 // An age stops here, which is beyond any chord allowance.
 const long_ago: u8 = 255
 
 pub type Trail {
-  runs: [u16; run_count] = [u16(Int(Direction.neutral)); run_count],
+  runs: [PackedRun; run_count] = [u16(Int(Direction.neutral)); run_count],
   newest: u8 = 0,
   press_ages: [u8; button_count] = [long_ago; button_count],
 } where newest < run_count
@@ -23,7 +25,16 @@ pub type Trail {
 Trail is Equal
 
 // Frames are counted from the latest, which is 0, so the earlier ones are negative.
-pub type Frame = i16
+pub type Frame = i16 where -run_count * longest_length <= it <= 1
+
+type PressFrame = i16 where -255 <= it <= 0
+pub type Press = Int where -255 <= it <= 0
+
+// The frames that a search may ask about, which reach back past all of those by an allowance.
+pub type Horizon = Int where -32_768 <= it <= 1
+
+// The length of at most this many runs.
+type Length<runs> = i16 where 0 <= it <= runs * longest_length
 
 // A run is a time for which the stick stayed in one place. They're numbered from the oldest, so the
 // stick is now in the last one. A set of them has a bit for each.
@@ -37,7 +48,7 @@ pub data Past {
   firsts: [Frame; run_count],
   lasts: [Frame; run_count],
   // The frame of each button's latest press, or -255 for one that's older or never came.
-  presses: [Frame; button_count],
+  presses: [PressFrame; button_count],
   has_forgotten: Bool,
 }
 
@@ -64,7 +75,7 @@ pub inline fn Trail.record(edit self, rested: Rest, change: Change) {
   @press_ages = ages
 }
 
-inline fn lengthened(run: u16, frames: u8) -> u16 {
+inline fn lengthened(run: PackedRun, frames: u8) -> PackedRun {
   u16(min(Int(run) + Int(frames) * one_frame, longest_run + Int(run % one_frame)))
 }
 
@@ -84,37 +95,37 @@ pub inline fn Trail.has_moved(self) -> Bool {
 
 pub inline fn Trail.past(self) -> Past {
   // In two copies of the ring, the runs can be read in order by one vector.
-  var twice = [u16(0); 2 * run_count]
+  var twice = [PackedRun(0); 2 * run_count]
   for run in 0..run_count { twice[run] = @runs[run] }
   for run in 0..run_count { twice[run_count + run] = @runs[run] }
 
-  var sticks = [u16(0); run_count], lengths = [Frame(0); run_count]
+  var sticks = [u16(0); run_count], lengths = [Length<1>(0); run_count]
   for run in 0..run_count {
     packed = twice[@newest + 1 + run]
-    lengths[run] = Frame(packed / one_frame)
+    lengths[run] = Length<1>(packed / one_frame)
     sticks[run] = if packed < one_frame { 0 } else { u16(1) << (packed % one_frame) }
   }
 
   // Each run's length, with those of all the later ones.
-  totals = plus_later(plus_later(plus_later(plus_later(plus_later(lengths, 1), 2), 4), 8), 16)
+  totals = plus_later<16>(plus_later<8>(plus_later<4>(plus_later<2>(plus_later<1>(lengths)))))
   var firsts = [Frame(0); run_count], lasts = [Frame(0); run_count]
   for run in 0..run_count {
     firsts[run] = 1 - totals[run]
     lasts[run] = lengths[run] - totals[run]
   }
 
-  var presses = [Frame(0); button_count]
-  for button in 0..button_count { presses[button] = -Frame(@press_ages[button]) }
+  var presses = [PressFrame(0); button_count]
+  for button in 0..button_count { presses[button] = -i16(@press_ages[button]) }
   Past { sticks, firsts, lasts, presses, has_forgotten: sticks[0] != 0 }
 }
 
-inline fn plus_later(frames: [Frame; run_count], distance: Run) -> [Frame; run_count] {
-  var later = [Frame(0); run_count], sums = frames
+inline fn plus_later<runs>(frames: [Length<runs>; run_count]) -> [Length<2 * runs>; run_count] {
+  var later = [Length<runs>(0); run_count], sums = [Length<2 * runs>(0); run_count]
   for run in 0..run_count {
-    later[run] = if run + distance < run_count { frames[(run + distance) % run_count] } else { 0 }
+    later[run] = if run + runs < run_count { frames[(run + runs) % run_count] } else { 0 }
   }
 
-  for run in 0..run_count { sums[run] += later[run] }
+  for run in 0..run_count { sums[run] = frames[run] + later[run] }
   sums
 }
 
@@ -123,22 +134,24 @@ pub inline fn Past.visits(self, directions: Directions) -> Runs {
   masks.bitmask_x32(run => @sticks[run] & directions != 0)
 }
 
-pub inline fn Past.begun_by(self, frame: Int) -> Runs {
-  limit = Frame(frame)
+pub inline fn Past.begun_by(self, frame: Horizon) -> Runs {
+  limit = i16(frame)
   masks.bitmask_x32(run => @firsts[run] <= limit)
 }
 
-pub inline fn Past.lasting_to(self, frame: Int) -> Runs {
-  limit = Frame(frame)
+pub inline fn Past.lasting_to(self, frame: Horizon) -> Runs {
+  limit = i16(frame)
   masks.bitmask_x32(run => @lasts[run] >= limit)
 }
 
 // The earliest of these buttons' latest presses, or 0 if there are no buttons.
-pub inline fn Past.earliest_press(self, buttons: Buttons) -> Int { @press_after(buttons, -256) }
+pub inline fn Past.earliest_press(self, buttons: Buttons) -> Press { @press_after(buttons, -256) }
 
 // The earliest of these buttons' latest presses that came after a frame, or else 0.
-pub inline fn Past.press_after(self, buttons: Buttons, frame: Int) -> Int {
-  var earliest = 0, left = buttons
+pub inline fn Past.press_after(self, buttons: Buttons, frame: Int) -> Press {
+  claim result == 0 or result > frame
+
+  var earliest: Press = 0, left = buttons
   while left != 0 {
     press = Int(@presses[left.trailing_zeros()])
     earliest = min(earliest, if press > frame { press } else { 0 })
