@@ -1,7 +1,7 @@
 // The bit-parallel state machine. A bank runs 64 lanes at once, each with a bit and a counter.
 //
 // A gesture has a row of neighboring lanes: its steps, lowest first, and then its buttons. An input
-// *hits* a lane when it does what that lane asks. That restarts the lane's counter at one more than
+// *hits* a lane when it does what that lane asks. That raises the lane's counter to one more than
 // its allowance. Each frame begins by counting down, and a lane is *live* if that leaves it above
 // zero. A live lane lets the one above it be hit.
 //

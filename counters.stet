@@ -25,34 +25,33 @@ pub inline fn Counters.minus(self, ticks: Counters) -> Counters {
 
 pub inline fn Counters.running(self) -> Lanes { masks.bitmask_x64(lane => @values[lane] != 0) }
 
-// Sets these lanes to their starting values.
+// Raises these lanes to their starting values. One that's higher was started before the timing
+// changed, and keeps its time.
 pub inline fn Counters.restarted(self, lanes: Lanes, starts: Counters) -> Counters {
-  var values = @values
-  for lane in 0..lane_count {
-    values[lane] = if includes(lanes, lane) { starts.values[lane] } else { values[lane] }
-  }
-
-  Counters { values }
+  @max(starts.only(lanes))
 }
 
-// Sets each lane to its starting value if the one below it is under the lane's threshold. The top
-// lane counts as being below the bottom one.
+// Restarts each lane if the one below it is under the lane's threshold. The top lane counts as
+// being below the bottom one.
 pub inline fn Counters.restarted_under(self, thresholds: Counters, starts: Counters) -> Counters {
   var below = @values, values = @values
   for lane in 0..lane_count { below[lane] = @values[(lane + lane_count - 1) % lane_count] }
   for lane in 0..lane_count {
-    values[lane] = if below[lane] < thresholds.values[lane] {
-      starts.values[lane]
-    } else {
-      values[lane]
-    }
+    values[lane] = if below[lane] < thresholds.values[lane] { starts.values[lane] } else { 0 }
+  }
+
+  @max(Counters { values })
+}
+
+// Zeroes all the other lanes.
+pub inline fn Counters.only(self, lanes: Lanes) -> Counters {
+  var values = @values
+  for lane in 0..lane_count {
+    values[lane] = if includes(lanes, lane) { values[lane] } else { 0 }
   }
 
   Counters { values }
 }
-
-// Zeroes all the other lanes.
-pub inline fn Counters.only(self, lanes: Lanes) -> Counters { Counters {}.restarted(lanes, self) }
 
 // The larger value in each lane.
 pub inline fn Counters.max(self, other: Counters) -> Counters {

@@ -14,7 +14,8 @@ test "each lane acts like a counter of its own" (a: Counters, b: Counters, lanes
     other = b.values[lane]
     expect a.minus(b).values[lane] == max(Int(value) - other, 0)
     expect has(a.running(), lane) == (value > 0)
-    expect a.restarted(lanes, b).values[lane] == if has(lanes, lane) { other } else { value }
+    expect a.restarted(lanes, b).values[lane]
+      == if has(lanes, lane) { max(value, other) } else { value }
     expect a.only(lanes).values[lane] == if has(lanes, lane) { value } else { 0 }
     expect a.max(b).values[lane] == max(value, other)
   }
@@ -27,8 +28,8 @@ test "a threshold looks at the lane below" (
 ) {
   for lane, value in counters.restarted_under(thresholds, starts).values {
     below = counters.values[if lane == 0 { 63 } else { lane - 1 }]
-    source = if below < thresholds.values[lane] { starts } else { counters }
-    expect value == source.values[lane]
+    start = if below < thresholds.values[lane] { starts.values[lane] } else { 0 }
+    expect value == max(counters.values[lane], start)
   }
 }
 

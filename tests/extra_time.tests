@@ -43,9 +43,24 @@ fn move_after_tightening(relaxed_script: Text, strict_script: Text) -> Int? {
   chosen
 }
 
-test "a running allowance keeps its length, until its step is made again" {
+test "a running allowance keeps its length, even if its step is made again" {
   expect move_after_tightening("2 3", "3*19 6P") == 0
   expect move_after_tightening("2 3", "3*20 6P") is none
-  expect move_after_tightening("2 3", "5 3*8 6P") == 0
-  expect move_after_tightening("2 3", "5 3*9 6P") is none
+  expect move_after_tightening("2 3", "5 3*18 6P") == 0
+  expect move_after_tightening("2 3", "5 3*19 6P") is none
+  expect move_after_tightening("2", "2*3 5*16 3 6P") == 0
+  expect move_after_tightening("2", "2*3 5*17 3 6P") is none
+}
+
+// With one more frame on both settings, the wobble back to down-forward is in time to count.
+test "more time doesn't cost a gesture whose setting is then turned down" {
+  more = each(0, 1)
+  settings = [(0, "2"), (12, "5*6 3"), (0, "5 3 5*15 6P")]
+  var state = State<1>.new(), chosen: Int? = none
+  for (step, script) in settings {
+    reader = Reader<1>.new([fireball], ExtraTime { step: step + more })
+    for input in frames(script) { chosen = reader.advance(edit state, input) }
+  }
+
+  expect chosen == 0
 }

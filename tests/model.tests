@@ -105,8 +105,16 @@ fn Game.release(
 }
 
 fn follows_motion(move: PlainMove, done: [Bool], press: Press) -> Bool {
-  made = done[..press.frame + 1].find_last_where(is_done => is_done) else return false
-  press.frame - made <= move.timing_on(made).press
+  was_done_within(done[..press.frame + 1], press.frame, made => move.timing_on(made).press)
+}
+
+// Whether something was done on a frame whose allowance reaches this one.
+fn was_done_within(done: [Bool], frame: Int, allowance: fn(Int) -> Int) -> Bool {
+  for made, is_done in reverse done {
+    if is_done and frame - made <= allowance(made) { return true }
+  }
+
+  false
 }
 
 // Whether the motion's last step is made, for each frame.
@@ -116,20 +124,32 @@ fn motion_done(move: PlainMove, inputs: [Input]) -> List<Bool> {
     held = inputs.map(input => step.directions.has(input.stick))
     begins = List.filled_by(inputs.size, frame => {
       if index == 0 or not held[frame] { return held[frame] }
-      made = done[..frame].find_last_where(is_done => is_done) else return false
-      has_moved(inputs, frame) and frame - made <= move.timing_on(made).step
+      has_moved(inputs, frame)
+        and was_done_within(done[..frame], frame, made => move.timing_on(made).step)
     })
 
+    slips = slips_left(move, held, begins)
     done = List.filled_by(inputs.size, frame => {
       if step.charge == 0 { return begins[frame] }
-      held[frame] and is_charged(move, held[..frame + 1], begins, step.charge)
+      held[frame] and is_charged(held[..frame + 1], begins, step.charge, slips)
     })
   }
 
   done
 }
 
-fn is_charged(move: PlainMove, held: [Bool], begins: [Bool], needed: Int) -> Bool {
+// For how long the stick may leave a charge after each frame. That's the slip allowance on any
+// frame that it's held, unless more is left from before the timing changed.
+fn slips_left(move: PlainMove, held: [Bool], begins: [Bool]) -> List<Int> {
+  var left = -1
+  List.filled_by(held.size, frame => {
+    if not held[frame] { left -= 1 }
+    if begins[frame] or (held[frame] and left >= 0) { left = max(left, move.timing_on(frame).slip) }
+    left
+  })
+}
+
+fn is_charged(held: [Bool], begins: [Bool], needed: Int, slips: [Int]) -> Bool {
   var total = 0, away = 0
   for frame, is_held in reverse held {
     if not is_held {
@@ -137,7 +157,7 @@ fn is_charged(move: PlainMove, held: [Bool], begins: [Bool], needed: Int) -> Boo
       continue
     }
 
-    if away > move.timing_on(frame).slip { return false }
+    if away > slips[frame] { return false }
     (total, away) = (total + 1, 0)
     if total >= needed and begins[frame] { return true }
   }

@@ -1,6 +1,6 @@
 // The rules in NOTES.md, tried on made-up games.
 import bytes
-import gestures { Fault, State }
+import gestures { ExtraTime, Fault, State }
 import random
 import ./games { Game, banks }
 import ./model { PlainMove, Press }
@@ -56,6 +56,23 @@ fn expect_matches_kept(strict: Game, loose: Game) {
 
 test "extra time keeps every match, even if it changes during play" (seed: u32) {
   expect_matches_kept(busy_game(seed), with_extra_time(busy_game(seed), seed, most: each(4, 248)))
+}
+
+test "more time on every frame keeps every match, though the setting goes up and down" (seed: u32) {
+  strict = with_extra_time(busy_game(seed), seed, most: 20)
+  var loose = copy strict
+  for edit move in loose.moves {
+    for edit extra in move.extra {
+      extra = ExtraTime {
+        step: extra.step + 2,
+        press: extra.press + 2,
+        chord: extra.chord + 2,
+        slip: extra.slip + 2,
+      }
+    }
+  }
+
+  expect_matches_kept(strict, loose)
 }
 
 test "loosening allowances keeps every match, on the same frame" (seed: u32) {

@@ -63,7 +63,8 @@ pub inline fn Bank.advance(edit self, layout: Layout, change: Change) {
   chords = layout.with_all_buttons(gathered) & layout.with_any_button(presses)
   @matched = chords | (steps & entered & layout.last)
 
-  paused = (layout.holds <<% 1) & ~filling
+  // A slip allowance only runs while the stick is away, and a fill only while it's there.
+  paused = still_held | ((layout.holds <<% 1) & ~filling)
   restart = steps | fill_begun | presses
   @live = @counters.advance(layout.starts, restart, clear: pressed, tick: ~paused)
 }

@@ -10,8 +10,8 @@ pub type Lanes = u64
 
 pub data Counters { values: [u8; lane_count] = [0; lane_count] }
 
-// Sets the lanes in `restart` to their starting values, and zeroes the others in `clear`. Of the
-// rest, those in `tick` count down by one, until they reach zero. Returns the nonzero lanes.
+// Counts the lanes in `tick` down by one until they reach zero, zeroes those in `clear`, and then
+// raises those in `restart` to their starting values. Returns the nonzero lanes.
 pub inline fn Counters.advance(
   edit self,
   starts: Counters,
@@ -23,7 +23,11 @@ pub inline fn Counters.advance(
   for lane in 0..lane_count {
     next[lane] = if includes(tick, lane) { next[lane].saturating_sub(1) } else { next[lane] }
     next[lane] = if includes(clear, lane) { 0 } else { next[lane] }
-    next[lane] = if includes(restart, lane) { starts.values[lane] } else { next[lane] }
+    next[lane] = if includes(restart, lane) {
+      max(next[lane], starts.values[lane])
+    } else {
+      next[lane]
+    }
   }
 
   @values = next
