@@ -1,26 +1,27 @@
 // The bit-parallel state machine. A bank runs 64 lanes at once, each with a bit and a counter.
 //
-// A gesture has a row of neighboring lanes: its steps, lowest first, and then its buttons. An input
-// *hits* a lane when it does what that lane asks. That raises the lane's counter to one more than
-// its allowance. Each frame begins by counting down, and a lane is *live* if that leaves it above
-// zero. A live lane lets the one above it be hit.
-//
-// A charge takes three lanes. Its *hold* is live until the stick has been away for too long, its
-// *fill* counts the frames that are still to be held, and the third is hit once it's full.
+// An input *hits* a lane when it does what that lane's job asks. That raises the lane's counter to
+// one more than its allowance. Each frame begins by counting down, and a lane is *live* if that
+// leaves it above zero. A live lane lets the one above it be hit.
 //
 // A bank never hears which move was chosen, so a match depends only on the inputs and the gesture's
 // own timing. That's why more time can't take a match away.
-import ./counters { Counters, Lanes, lane_count }
-import ./input { Buttons, Direction, direction_count }
+import ./counters { Counters, Lane, Lanes, lane_count }
+import ./input { Buttons, Direction, Directions, direction_count }
+import ./jobs { Job }
+
+part proofs/layout
 
 // What the lanes are for. It never changes during play. Each field has all the banks side by side,
 // so that a loop over them becomes vector instructions.
-pub data Layout<banks> {
+pub type Layout<banks> {
+  // Each lane's job, counted across all the banks. The other fields say the same in bits.
+  pub readonly jobs: ProofOnly<List<Job>>,
   starts: [Counters; banks] = [Counters {}; banks],
   by_direction: [Pointed<banks>; direction_count] = [Pointed<banks> {}; direction_count],
   // The lanes that ask for any of a set of buttons, by the low and the high half of the set.
-  by_low_buttons: [[Lanes; banks]; 16] = [[0; banks]; 16],
-  by_high_buttons: [[Lanes; banks]; 16] = [[0; banks]; 16],
+  by_low_buttons: ByButtons<banks> = [[0; banks]; 16],
+  by_high_buttons: ByButtons<banks> = [[0; banks]; 16],
   // The two ends of each gesture's row.
   first: [Lanes; banks] = [0; banks],
   last: [Lanes; banks] = [0; banks],
@@ -29,19 +30,129 @@ pub data Layout<banks> {
   first_button: [Lanes; banks] = [0; banks],
   // Whether the thresholds cover each direction. They can't tell if a hold is live, so they only
   // serve a charge that begins its row, whose hold is hit whenever the stick is on it.
-  can_rest: [Bool; direction_count] = [true; direction_count],
+  pub readonly can_rest: [Bool; direction_count] = [true; direction_count],
 }
+  claim @jobs.size == banks * lane_count
+  claim every bank in 0..banks {
+    every lane in 0..lane_count {
+      job = @jobs[bank * lane_count + lane]
+      @starts[bank].values[lane] == job.start
+        and has_bit(@first[bank], lane) == job.is_first
+        and has_bit(@last[bank], lane) == job.is_last
+        and has_bit(@buttons[bank], lane) == (job.kind is :button)
+        and has_bit(@first_button[bank], lane) == job.is_first_button
+    }
+  }
+  claim every direction in 0..direction_count { @by_direction[direction].serves(@jobs, direction) }
+  claim serves_buttons(@by_low_buttons, @jobs, 0) and serves_buttons(@by_high_buttons, @jobs, 4)
+  claim every direction in 0..direction_count {
+    if @can_rest[direction] {
+      every job in @jobs {
+        not (job.kind is :hold and has_bit(job.directions, direction)) or job.is_first
+      }
+    }
+  }
+
+type ByButtons<banks> = [[Lanes; banks]; 16]
 
 // What the lanes do while the stick points in one direction.
-pub data Pointed<banks> {
-  // How far each counts down. A hold stands still while the stick is on it, and a fill while it
-  // isn't.
+type Pointed<banks> {
+  // How far each counts down.
   ticks: [Counters; banks] = [Counters { values: [1; lane_count] }; banks],
   // While the stick rests here, a lane is hit if the counter below it is under this threshold.
   thresholds: [Counters; banks] = [Counters {}; banks],
   // The lanes that ask for the direction, and those of them that begin a charge.
   lanes: [Lanes; banks] = [0; banks],
   holds: [Lanes; banks] = [0; banks],
+}
+
+pub fn Layout.new<banks>() -> Layout<banks> {
+  claim every job in result.jobs { job == Job {} }
+
+  proof zero_has_no_bits()
+  Layout { jobs: proof_only(range_list(0, banks * lane_count).map(_ => Job {})) }
+}
+
+// Gives a job to a lane that has none.
+pub inline fn Layout.add<banks>(edit self, bank: Size, lane: Lane, job: Job) {
+  require bank < banks
+  proved require @jobs[bank * lane_count + lane] == Job {}
+  claim @jobs == (old @jobs).with_item_at(bank * lane_count + lane, job)
+
+  @starts[bank].values[lane] = job.start
+  @first[bank] = with_lane(@first[bank], lane, job.is_first)
+  @last[bank] = with_lane(@last[bank], lane, job.is_last)
+  @buttons[bank] = with_lane(@buttons[bank], lane, job.kind is :button)
+  @first_button[bank] = with_lane(@first_button[bank], lane, job.is_first_button)
+
+  spec before = @jobs
+  spec after = @jobs.with_item_at(bank * lane_count + lane, job)
+  if job.kind is :button {
+    if job.index < 4 {
+      add_button(edit @by_low_buttons, bank, lane, job.index)
+    } else {
+      add_button(edit @by_high_buttons, bank, lane, job.index - 4)
+    }
+  } else {
+    for direction in 0..direction_count {
+      invariant every other in 0..direction { @by_direction[other].serves(after, other) }
+      invariant every other in direction..direction_count {
+        @by_direction[other].serves(before, other)
+      }
+
+      is_on = job.directions & (Directions(1) << direction) != 0
+      @by_direction[direction].add(bank, lane, job, is_on)
+      if is_on and job.kind is :hold and not job.is_first { @can_rest[direction] = false }
+    }
+  }
+
+  @jobs = proof_only(after)
+}
+
+inline fn Pointed.add<banks>(edit self, bank: Size, lane: Lane, job: Job, is_on: Bool) {
+  require bank < banks
+
+  @ticks[bank].values[lane] = job.tick(is_on)
+  if not is_on { return }
+  @thresholds[bank].values[lane] = job.threshold()
+  @lanes[bank] = with_lane(@lanes[bank], lane, job.kind is :tap | :hold)
+  @holds[bank] = with_lane(@holds[bank], lane, job.kind is :hold)
+}
+
+inline fn add_button<banks>(edit sets: ByButtons<banks>, bank: Size, lane: Lane, button: Size) {
+  require bank < banks, button < 4
+  claim every set in 0..16 {
+    every other in 0..banks {
+      every at in 0..lane_count {
+        has_bit(sets[set][other], at)
+          == (has_bit(old sets[set][other], at)
+            or (other == bank and at == lane and has_bit(u64(set), button)))
+      }
+    }
+  }
+
+  for set in 0..16 {
+    invariant every later in set..16 { sets[later] == old sets[later] }
+    invariant every done in 0..set {
+      every other in 0..banks {
+        every at in 0..lane_count {
+          has_bit(sets[done][other], at)
+            == (has_bit(old sets[done][other], at)
+              or (other == bank and at == lane and has_bit(u64(done), button)))
+        }
+      }
+    }
+
+    sets[set][bank] = with_lane(sets[set][bank], lane, (set >> button) & 1 != 0)
+  }
+}
+
+inline fn with_lane(lanes: Lanes, lane: Lane, is_added: Bool) -> Lanes {
+  claim every at in 0..lane_count {
+    has_bit(result, at) == (has_bit(lanes, at) or (is_added and at == lane))
+  }
+
+  lanes | (u64(Int(is_added)) << lane)
 }
 
 // How a frame's input differs from the one before.
