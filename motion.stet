@@ -1,5 +1,6 @@
 // Reads a motion in keypad notation, such as "236" or "1/4/7(45) 6".
-import ./input { Direction, Directions }
+import ./input { Direction, Directions, direction_count }
+import ./notation { WrittenStep, digits_end, steps_from, steps_of }
 
 // A charge is longer than a tap, and has to fit in a counter.
 pub type ChargeFrames = Int where 2 <= it <= 255
@@ -24,10 +25,23 @@ pub fn parse(motion: [u8], edit steps: List<Step>) fails Unreadable {
   claim steps.size >= old steps.size
   claim (old steps).is_prefix_of(steps)
   claim every index in old steps.size..steps.size { steps[index].end <= motion.size }
+  claim if succeeds { are_as_written(steps[old steps.size..], steps_of(motion)) }
 
   var at: Size = 0
+  spec var done = steps_of(motion)[..0]
   while at < motion.size {
-    if motion[at] == ' ' { at += 1 } else { steps.push(read_step(motion, edit at)) }
+    invariant (old steps).is_prefix_of(steps)
+    invariant done + steps_from(motion, at) == steps_of(motion)
+    invariant are_as_written(steps[old steps.size..], done)
+
+    if motion[at] == ' ' {
+      at += 1
+      continue
+    }
+
+    spec rest = steps_from(motion, at)
+    steps.push(read_step(motion, edit at))
+    spec done += [rest[0]]
   }
 }
 
@@ -41,11 +55,19 @@ pub fn Step.add_label(self, motion: [u8], edit words: Text) {
 }
 
 fn read_step(motion: [u8], edit at: Size) -> Step {
+  require at < motion.size and motion[at] != ' '
   claim if succeeds { old at < at and result.end <= motion.size }
+  claim if succeeds {
+    written = steps_from(motion, old at)
+    written.size > 0 and result.is_as_written(written[0]) and written[1..] == steps_from(motion, at)
+  }
 
   start = at
   var directions: Directions = 0
   loop {
+    invariant start <= at <= motion.size and digits_end(motion, at) == digits_end(motion, start)
+    invariant is_set_of(directions, motion[start..at])
+
     directions |= Directions(1) << Int(read_direction(motion, edit at))
     if motion.get(at) != '/' { break }
     at += 1
@@ -73,4 +95,16 @@ inline fn read_charge(motion: [u8], edit at: Size) -> ChargeFrames {
   frames = ChargeFrames.of(number) else fail Unreadable { at }
   at += length + 1
   frames
+}
+
+pub spec fn is_set_of(directions: Directions, digits: [u8]) -> Bool {
+  every index in 0..direction_count { has_bit(directions, index) == digits.has(u8('1' + index)) }
+}
+
+spec fn Step.is_as_written(self, written: WrittenStep) -> Bool {
+  is_set_of(@directions, written.digits) and @charge == written.charge
+}
+
+pub spec fn are_as_written(steps: [Step], written: [WrittenStep]) -> Bool {
+  steps.size == written.size and every index, step in steps { step.is_as_written(written[index]) }
 }
