@@ -1,0 +1,124 @@
+// The rules in README.md, as definitions for proofs. They see a whole game at once, and have no
+// lanes or counters. Frames are counted from 0.
+import ./input { Input, button_count }
+import ./moves { ExtraTime, Move }
+import ./notation { WrittenStep, steps_of }
+
+// What the designer wrote, and the player's input and extra time on each frame.
+pub spec data Game { moves: [Move], inputs: [Input], extra: [ExtraTime] }
+
+// Before the game, the stick is at neutral and no button is down.
+pub spec fn Game.input(self, frame: Int) -> Input { @inputs.get(frame) else Input {} }
+
+pub spec fn Game.has_moved(self, frame: Int) -> Bool {
+  @input(frame).stick != @input(frame - 1).stick
+}
+
+pub spec fn Game.is_pressed(self, button: Int, frame: Int) -> Bool {
+  has_bit(@input(frame).buttons, button) and not has_bit(@input(frame - 1).buttons, button)
+}
+
+// The frame of a button's latest press, or -1 if it has had none.
+pub spec fn Game.latest_press(self, button: Int, frame: Int) -> Int {
+  claim result == -1 or (0 <= result <= frame and @is_pressed(button, result))
+
+  if frame < 0 { return -1 }
+  if @is_pressed(button, frame) { frame } else { @latest_press(button, frame - 1) }
+}
+
+pub spec data Allowed { step: Int, press: Int, chord: Int, slip: Int }
+
+pub spec fn allowed_by(move: Move, extra: ExtraTime) -> Allowed {
+  Allowed {
+    step: move.timing.step + extra.step,
+    press: move.timing.press + extra.press,
+    chord: move.timing.chord + extra.chord,
+    slip: move.timing.slip + extra.slip,
+  }
+}
+
+// The lengths of the allowances that begin on this frame.
+pub spec fn Game.allowed(self, move: Move, frame: Int) -> Allowed {
+  allowed_by(move, @extra.get(frame) else ExtraTime {})
+}
+
+pub spec fn Game.is_on(self, step: WrittenStep, frame: Int) -> Bool {
+  step.digits.has(@input(frame).stick.digit)
+}
+
+// The first step can be held for any time. The others count when the stick arrives in time.
+pub spec fn Game.begins(self, move: Move, index: Int, frame: Int) -> Bool {
+  opaque
+
+  decreases (max(frame + 1, 0), 0)
+
+  step = steps_of(move.motion).get(index) else return false
+  if frame < 0 or not @is_on(step, frame) { return false }
+  if index == 0 { return true }
+  @has_moved(frame) and any made in 0..frame {
+    @makes(move, index - 1, made) and frame - made <= @allowed(move, made).step
+  }
+}
+
+// For how many frames a charge has been held, and for how many the stick may now be away.
+pub spec data Charge { frames: Int, slip: Int }
+
+// The charge that's in progress after this frame.
+pub spec fn Game.charge(self, move: Move, index: Int, frame: Int) -> Charge? {
+  opaque
+
+  decreases (max(frame + 1, 0), 1)
+  claim if result is some(charge) { charge.frames > 0 and charge.slip >= 0 }
+
+  step = steps_of(move.motion).get(index) else return none
+  if frame < 0 { return none }
+  slip = @allowed(move, frame).slip
+  before = @charge(move, index, frame - 1) else {
+    return if @begins(move, index, frame) { Charge { frames: 1, slip } } else { none }
+  }
+
+  if @is_on(step, frame) {
+    return Charge { frames: before.frames + 1, slip: max(before.slip, slip) }
+  }
+
+  if before.slip > 0 { Charge { ..before, slip: before.slip - 1 } } else { none }
+}
+
+// A tap is made as it begins, and a charge on any frame that it's held once it's long enough.
+pub spec fn Game.makes(self, move: Move, index: Int, frame: Int) -> Bool {
+  opaque
+
+  decreases (max(frame + 1, 0), 2)
+
+  step = steps_of(move.motion).get(index) else return false
+  if step.charge == 0 { return @begins(move, index, frame) }
+  @is_on(step, frame)
+    and @charge(move, index, frame) is some(charge)
+    and charge.frames >= step.charge
+}
+
+pub spec fn Game.follows_motion(self, move: Move, press: Int) -> Bool {
+  last = steps_of(move.motion).size - 1
+  last < 0 or any made in 0..press + 1 {
+    @makes(move, last, made) and press - made <= @allowed(move, made).press
+  }
+}
+
+// The last frame on which the move could use a button's latest press, or -1 if it never could.
+pub spec fn Game.deadline(self, move: Move, button: Int, frame: Int) -> Int {
+  press = @latest_press(button, frame)
+  if press < 0 or not @follows_motion(move, press) { return -1 }
+  if move.buttons.count_ones() > 1 { press + @allowed(move, press).chord } else { press }
+}
+
+// Whether this frame completes the move's gesture.
+pub spec fn Game.matches(self, move: Move, frame: Int) -> Bool {
+  if move.buttons == 0 {
+    return @has_moved(frame) and @makes(move, steps_of(move.motion).size - 1, frame)
+  }
+
+  (any button in 0..button_count { has_bit(move.buttons, button) and @is_pressed(button, frame) })
+    and every button in 0..button_count {
+      if has_bit(move.buttons, button) { frame <= @deadline(move, button, frame) }
+    }
+}
