@@ -122,3 +122,94 @@ pub spec fn Game.matches(self, move: Move, frame: Int) -> Bool {
       if has_bit(move.buttons, button) { frame <= @deadline(move, button, frame) }
     }
 }
+
+// Below, a move is its position in the designer's list.
+pub spec fn Game.move(self, id: Int) -> Move { @moves.get(id) else Move { name: "" } }
+
+pub spec fn outranks(moves: [Move], id: Int, other: Int) -> Bool {
+  0 <= id < moves.size
+    and 0 <= other < moves.size
+    and (moves[id].priority > moves[other].priority
+      or (moves[id].priority == moves[other].priority and id < other))
+}
+
+// A move's gesture, as completed on some frame. It's made of its buttons' latest presses by then.
+pub spec data Completed { move: Int, frame: Int }
+
+// Whether a gesture has the press that's this button's latest on this frame.
+pub spec fn Game.has_press(self, gesture: Completed, button: Int, frame: Int) -> Bool {
+  has_bit(@move(gesture.move).buttons, button)
+    and @latest_press(button, gesture.frame) == @latest_press(button, frame)
+}
+
+pub spec fn Game.share_a_press(self, one: Completed, other: Completed) -> Bool {
+  any button in 0..button_count {
+    has_bit(@move(other.move).buttons, button) and @has_press(one, button, other.frame)
+  }
+}
+
+// Whether a move that outranks the leader could use one of its presses on the frame `until`.
+pub spec fn Game.must_wait(self, leader: Completed, now: Int, until: Int) -> Bool {
+  any id in 0..@moves.size {
+    outranks(@moves, id, leader.move) and any button in 0..button_count {
+      has_bit(@move(id).buttons, button)
+        and @has_press(leader, button, now)
+        and until <= @deadline(@move(id), button, now)
+    }
+  }
+}
+
+// The gestures that have come out, the one that did on the latest frame, and the one that's
+// waiting.
+pub spec data Contest { given: [Completed], latest: Completed?, leader: Completed? }
+
+// Whether a gesture is completed on this frame, with no press that has already made a move.
+pub spec fn Game.can_compete(self, given: [Completed], id: Int, frame: Int) -> Bool {
+  opaque
+  @matches(@move(id), frame)
+    and every earlier in given { not @share_a_press(earlier, Completed { move: id, frame }) }
+}
+
+// The best of the first `count` moves that can compete.
+pub spec fn Game.best(self, given: [Completed], frame: Int, count: Int) -> Int? {
+  opaque
+
+  claim if result is some(id) { 0 <= id < count and @can_compete(given, id, frame) }
+  claim every id in 0..count {
+    if count <= @moves.size and @can_compete(given, id, frame) {
+      result is some(best) and not outranks(@moves, id, best)
+    }
+  }
+
+  if count <= 0 { return none }
+  id = count - 1
+  others = @best(given, frame, id)
+  if not @can_compete(given, id, frame) { return others }
+  if others is some(other) and outranks(@moves, other, id) { other } else { id }
+}
+
+// The leader comes out, unless it has to wait or a move has already come out on this frame.
+pub spec fn Game.release(self, contest: Contest, now: Int, until: Int) -> Contest {
+  leader = contest.leader else return contest
+  if contest.latest is not none or @must_wait(leader, now, until) { return contest }
+  Contest { given: contest.given + [leader], latest: leader, leader: none }
+}
+
+// The frame's best gesture takes the lead, unless the leader is at least as good.
+pub spec fn Game.offer(self, contest: Contest, frame: Int) -> Contest {
+  best = @best(contest.given, frame, @moves.size) else return contest
+  if contest.leader is some(leader) and not outranks(@moves, best, leader.move) { return contest }
+  Contest { ..contest, leader: Completed { move: best, frame } }
+}
+
+// How things stand after this frame. A leader that's already free to go comes out first.
+pub spec fn Game.contest(self, frame: Int) -> Contest {
+  opaque
+
+  if frame < 0 { return Contest { given: [], latest: none, leader: none } }
+  opening = @release(Contest { ..@contest(frame - 1), latest: none }, frame, until: frame)
+  @release(@offer(opening, frame), frame, until: frame + 1)
+}
+
+// The gesture whose move comes out on this frame.
+pub spec fn Game.comes_out(self, frame: Int) -> Completed? { @contest(frame).latest }
