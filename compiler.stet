@@ -2,8 +2,16 @@
 import ./bank { Layout }
 import ./counters { Lane, lane_count }
 import ./input { Buttons, Directions, button_count, direction_count }
-import ./jobs { Job }
-import ./moves { Catalog, CompileError, Gesture, Move, MoveId }
+import ./jobs { Job, Kind }
+import ./motion { Step }
+import ./moves { Catalog, CompileError, ExtraTime, Gesture, Move, MoveId }
+import ./notation { WrittenStep, steps_of }
+import ./rules { outranks }
+import ./wiring {
+  are_ranks, buttons_from, has_rows, is_in_row, is_placed, is_wired, job_at, lanes_of, width_of,
+}
+
+part proofs/rows
 
 // A gesture's last lane, counted across all the banks. Gestures are packed in order of priority, so
 // the lower rank wins.
@@ -18,16 +26,43 @@ pub data Machine<banks> {
 }
 
 // The lanes that a gesture gets don't depend on any timing, so more time never needs more room.
-pub fn compile<banks>(moves: [Move], catalog: Catalog) -> Machine<banks> fails CompileError {
+pub fn compile<banks>(
+  moves: [Move],
+  extra: ProofOnly<ExtraTime>,
+  catalog: Catalog,
+) -> Machine<banks> fails CompileError {
   require catalog.gestures.size == moves.size
+  proved require catalog.describes(moves, extra)
+  claim if succeeds {
+    result.ranks.size == moves.size and result.is_for(moves, extra)
+  }
 
-  ranks = place<banks>(moves, List.filled_by(moves.size, move => row_width(catalog, move)))
+  widths = List.filled_by(moves.size, move => row_width(catalog, move))
+  prove every id, move in moves { widths[id] == width_of(move) } by {
+    width_is_as_written(catalog, id, move, extra)
+  }
+
+  ranks = place<banks>(moves, widths)
   var layout = Layout<banks>.new()
   var owners = [u32(0); banks * lane_count], buttons = [Buttons(0); banks * lane_count]
   for move, rank in ranks {
+    invariant has_rows(layout.jobs, ranks, moves, extra, move)
+    invariant every id in 0..move {
+      owners[ranks[id]] == id and buttons[ranks[id]] == moves[id].buttons
+    }
+
+    invariant every lane in 0..banks * lane_count { owners[lane] == 0 or owners[lane] < move }
+
+    prove every id in 0..move { outranks(moves, id, move) or outranks(moves, move, id) }
     owners[rank] = u32(move)
     buttons[rank] = catalog.gestures[move].buttons
-    add_row(edit layout, catalog, move, rank)
+    add_row(
+      edit layout,
+      catalog,
+      move,
+      rank,
+      proof_only(Row { id: move, move: moves[move], extra, rank }),
+    )
   }
 
   Machine { layout, owners, buttons, ranks }
@@ -36,12 +71,34 @@ pub fn compile<banks>(moves: [Move], catalog: Catalog) -> Machine<banks> fails C
 // Finds each move's rank, from the widths of their rows.
 fn place<banks>(moves: [Move], widths: [Size]) -> List<Rank<banks>> fails CompileError {
   require widths.size == moves.size
+  proved require every id, move in moves { 0 < widths[id] == width_of(move) }
+  claim if succeeds {
+    result.size == moves.size and are_ranks(result, moves, banks * lane_count)
+  }
 
   var by_priority = List.filled_by(moves.size, move => Size(move))
   by_priority.sort_with((a, b) => moves[a].priority > moves[b].priority)
 
   var ranks = List.filled(moves.size, Rank<banks>(0)), used = 0
-  for move in by_priority {
+  prove every at in 0..moves.size { by_priority[at] < moves.size }
+  prove every id in 0..moves.size { by_priority.has(id) }
+  prove every later in 0..moves.size {
+    every at in 0..later { outranks(moves, by_priority[at], by_priority[later]) }
+  }
+
+  for position, move in by_priority {
+    invariant 0 <= used <= position * 2 * lane_count and ranks.size == moves.size
+    invariant used > banks * lane_count or every at in 0..position {
+      id = by_priority[at]
+      ranks[id] < used and widths[id] <= ranks[id] % lane_count + 1
+    }
+
+    invariant used > banks * lane_count or every later in 0..position {
+      every at in 0..later {
+        ranks[by_priority[at]] + widths[by_priority[later]] <= ranks[by_priority[later]]
+      }
+    }
+
     width = widths[move]
     if width > lane_count { fail :too_many_steps(moves[move].name) }
 
@@ -64,57 +121,147 @@ fn row_width(catalog: Catalog, move: MoveId) -> Size {
     + catalog.gestures[move].buttons.count_ones()
 }
 
-// A counter starts at one more than its allowance. A row's last lane has no allowance unless it's
-// part of a chord, so its counter only shows that it was hit.
-fn add_row<banks>(edit layout: Layout<banks>, catalog: Catalog, move: MoveId, rank: Rank<banks>) {
+fn add_row<banks>(
+  edit layout: Layout<banks>,
+  catalog: Catalog,
+  move: MoveId,
+  rank: Rank<banks>,
+  row: ProofOnly<Row>,
+) {
   require move < catalog.gestures.size
+  proved require row.id == move and row.rank == rank and row.is_from(catalog)
+  proved require row.is_built(layout.jobs, layout.jobs, row.first())
+  claim row.is_built(layout.jobs, old layout.jobs, rank + 1)
 
-  Gesture { buttons, timing, .. } = catalog.gestures[move]
-  steps = catalog.steps(move)
+  gesture = catalog.gestures[move]
   bank = rank / lane_count
   var lane = Int(rank % lane_count) + 1 - row_width(catalog, move)
-  for index, step in steps {
-    job = Job { move, index, directions: step.directions }
-    is_first = index == 0
-    ends_motion = index == steps.size - 1
-    start = 1 + if not ends_motion { timing.step } else if buttons != 0 { timing.press } else { 0 }
-    if step.is_tap() {
-      layout.add(bank, lane, Job {
-        ..job,
-        kind: :tap,
-        start,
-        is_first,
-        is_last: ends_motion and buttons == 0,
-      })
+  spec base = bank * lane_count
+  proof width_is_as_written(catalog, move, row.move, row.extra)
+  for index, step in catalog.steps(move) {
+    invariant base + lane == row.first() + lanes_of(steps_of(row.move.motion), index)
+    invariant row.is_built(layout.jobs, old layout.jobs, base + lane)
+    invariant ends_steps(job_at(layout.jobs, base + lane - 1), index)
 
+    proof steps_are_placed(catalog, row, index, job_at(layout.jobs, base + lane - 1))
+    if step.is_tap() {
+      add_job(
+        edit layout,
+        bank,
+        lane,
+        step_job(gesture, move, index, step, :tap),
+        row,
+        proof_only(old layout.jobs),
+      )
       lane += 1
     } else {
-      layout.add(bank, lane, Job { ..job, kind: :hold, start: timing.slip + 1, is_first })
-
-      // The frame that starts the fill is a held frame too.
-      layout.add(bank, lane + 1, Job { ..job, kind: :fill, start: step.charge - 1 })
-      layout.add(bank, lane + 2, Job { ..job, kind: :full, start })
+      add_job(
+        edit layout,
+        bank,
+        lane,
+        step_job(gesture, move, index, step, :hold),
+        row,
+        proof_only(old layout.jobs),
+      )
+      add_job(
+        edit layout,
+        bank,
+        lane + 1,
+        step_job(gesture, move, index, step, :fill),
+        row,
+        proof_only(old layout.jobs),
+      )
+      add_job(
+        edit layout,
+        bank,
+        lane + 2,
+        step_job(gesture, move, index, step, :full),
+        row,
+        proof_only(old layout.jobs),
+      )
       lane += 3
     }
   }
 
-  start = 1 + if buttons.count_ones() > 1 { timing.chord } else { 0 }
   for index in 0..button_count {
-    button = Buttons(1) << index
-    if buttons & button == 0 { continue }
-    is_first_button = buttons & (button - 1) == 0
-    is_first = is_first_button and steps.is_empty()
-    is_last = buttons >> index == 1
-    layout.add(bank, lane, Job {
-      kind: :button,
-      move,
-      index,
-      start,
-      is_first,
-      is_last,
-      is_first_button,
-    })
+    invariant base + lane == rank + 1 - buttons_from(gesture.buttons, index)
+    invariant row.is_built(layout.jobs, old layout.jobs, base + lane)
+    invariant ends_buttons(job_at(layout.jobs, base + lane - 1), row.move, index)
 
+    proof button_is_placed(catalog, row, index, job_at(layout.jobs, base + lane - 1))
+    if (gesture.buttons >> index) & 1 == 0 { continue }
+    add_job(
+      edit layout,
+      bank,
+      lane,
+      button_job(gesture, move, index),
+      row,
+      proof_only(old layout.jobs),
+    )
     lane += 1
   }
+}
+
+// Adds the next job of a row. The lanes were as in `before` when the row was begun.
+inline fn add_job<banks>(
+  edit layout: Layout<banks>,
+  bank: Size,
+  lane: Lane,
+  job: Job,
+  row: ProofOnly<Row>,
+  before: ProofOnly<List<Job>>,
+) {
+  spec at = bank * lane_count + lane
+  require bank < banks
+  proved require row.is_built(layout.jobs, before, at) and row.first() <= at <= row.rank
+  proved require row.has(job, job_at(layout.jobs, at - 1), at)
+  claim row.is_built(layout.jobs, before, at + 1) and layout.jobs[at] == job
+
+  layout.add(bank, lane, job)
+}
+
+// A counter starts at one more than its allowance. A row's last lane has no allowance unless it's
+// part of a chord, so its counter only shows that it was hit.
+inline fn step_job(gesture: Gesture, move: MoveId, index: Size, step: Step, kind: Kind) -> Job {
+  require kind is not :button, kind is :tap or not step.is_tap()
+
+  ends_motion = index == gesture.step_count() - 1
+  after_motion = if gesture.buttons == 0 { 0 } else { gesture.timing.press }
+  start = match kind {
+    :hold => gesture.timing.slip + 1
+    :fill => step.charge - 1  // The frame that starts the fill is a held frame too.
+    else => 1 + if ends_motion { after_motion } else { gesture.timing.step }
+  }
+
+  Job {
+    kind,
+    move,
+    index,
+    directions: step.directions,
+    start,
+    is_first: index == 0 and kind is :tap | :hold,
+    is_last: ends_motion and gesture.buttons == 0,
+  }
+}
+
+inline fn button_job(gesture: Gesture, move: MoveId, index: Size) -> Job {
+  require index < button_count
+
+  is_first_button = gesture.buttons & ((Buttons(1) << index) - 1) == 0
+  Job {
+    kind: :button,
+    move,
+    index,
+    start: 1 + if gesture.buttons.count_ones() > 1 { gesture.timing.chord } else { 0 },
+    is_first: is_first_button and gesture.step_count() == 0,
+    is_last: gesture.buttons >> index == 1,
+    is_first_button,
+  }
+}
+
+pub spec fn Machine.is_for<banks>(self, moves: [Move], extra: ExtraTime) -> Bool {
+  is_wired(@layout.jobs, @ranks, moves, extra)
+    and @ranks.size == moves.size
+    and (every id, rank in @ranks { @owners[rank] == id and @buttons[rank] == moves[id].buttons })
+    and every owner in @owners { owner == 0 or owner < moves.size }
 }

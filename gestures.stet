@@ -59,7 +59,7 @@ pub fn Reader.new<banks>(move_list: [Move], extra: ExtraTime = ExtraTime {}) -> 
   require banks > 0
 
   catalog = Catalog.new(move_list, extra)
-  machine = compiler.compile<banks>(move_list, catalog)
+  machine = compiler.compile<banks>(move_list, proof_only(extra), catalog)
   Reader { catalog, machine, fingerprint: moves.fingerprint(move_list) }
 }
 

@@ -3,7 +3,8 @@ import fnv
 import splitmix
 import ./counters { lane_count }
 import ./input { Buttons }
-import ./motion { Step, Unreadable }
+import ./motion { Step, Unreadable, are_as_written }
+import ./notation { steps_of }
 
 // The longest allowance that a counter can time, which is over four seconds at 60 frames a second.
 pub const max_allowance = 254
@@ -121,12 +122,19 @@ pub type Catalog {
 const usual_text_size = 16
 
 pub fn Catalog.new(moves: [Move], extra: ExtraTime) -> Catalog fails CompileError {
-  claim if succeeds { result.gestures.size == moves.size }
+  claim if succeeds {
+    result.gestures.size == moves.size and result.describes(moves, extra)
+  }
 
   var catalog = Catalog {}
   catalog.gestures.reserve_exact(moves.size)
   catalog.text.reserve(moves.size * usual_text_size)
-  for move in moves { catalog.add(move, extra) }
+  for id, move in moves {
+    invariant catalog.describes(moves[..id], extra)
+
+    catalog.add(move, extra)
+  }
+
   catalog.all_steps.shrink_to_fit()
   catalog.text.shrink_to_fit()
   catalog
@@ -134,6 +142,11 @@ pub fn Catalog.new(moves: [Move], extra: ExtraTime) -> Catalog fails CompileErro
 
 fn Catalog.add(edit self, move: Move, extra: ExtraTime) fails CompileError {
   claim if succeeds { @gestures.size == old @gestures.size + 1 }
+  claim if succeeds {
+    (old @gestures).is_prefix_of(@gestures)
+      and (old @all_steps).is_prefix_of(@all_steps)
+      and @has_move(old @gestures.size, move, extra)
+  }
 
   steps_start = @all_steps.size
   motion.parse(move.motion, edit @all_steps) catch Unreadable(mistake) {
@@ -181,4 +194,21 @@ pub fn Catalog.add_label(self, move: MoveId, index: Size, edit words: Text) {
   gesture = @gestures[move]
   written = @text.bytes[gesture.motion_start..gesture.motion_end]
   @all_steps[gesture.steps_start + index].add_label(written, edit words)
+}
+
+// Whether a gesture is just what the designer wrote, with the player's extra time.
+pub spec fn Catalog.has_move(self, id: Int, move: Move, extra: ExtraTime) -> Bool {
+  gesture = @gestures.get(id) else return false
+  written = steps_of(move.motion)
+  gesture.buttons == move.buttons
+    and gesture.timing.step == move.timing.step + extra.step
+    and gesture.timing.press == move.timing.press + extra.press
+    and gesture.timing.chord == move.timing.chord + extra.chord
+    and gesture.timing.slip == move.timing.slip + extra.slip
+    and are_as_written(@all_steps[gesture.steps_start..gesture.steps_end], written)
+    and (move.buttons != 0 or (written.size > 0 and written[written.size - 1].charge == 0))
+}
+
+pub spec fn Catalog.describes(self, moves: [Move], extra: ExtraTime) -> Bool {
+  @gestures.size == moves.size and every id, move in moves { @has_move(id, move, extra) }
 }
