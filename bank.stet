@@ -6,11 +6,12 @@
 //
 // A bank never hears which move was chosen, so a match depends only on the inputs and the gesture's
 // own timing. That's why more time can't take a match away.
+import ./board { Board, asks_for, is_chained, lowest_button }
 import ./counters { Counters, Lane, Lanes, lane_count }
 import ./input { Buttons, Direction, Directions, direction_count }
 import ./jobs { Job }
 
-part proofs/layout
+part proofs/carries, proofs/layout
 
 // What the lanes are for. It never changes during play. Each field has all the banks side by side,
 // so that a loop over them becomes vector instructions.

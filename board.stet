@@ -1,0 +1,160 @@
+// The plain version of bank.stet, for proofs: one lane at a time, with one way to read a frame.
+import ./bank { Change }
+import ./counters { lane_count }
+import ./input { Buttons, Direction, direction_count }
+import ./jobs { Job }
+import ./wiring { job_at }
+
+// Each lane's job and counter, across all the banks.
+pub spec data Board { jobs: [Job], counts: [Int] }
+
+pub spec fn Board.job(self, lane: Int) -> Job { job_at(@jobs, lane) }
+
+pub spec fn Board.count(self, lane: Int) -> Int { @counts.get(lane) else 0 }
+
+pub spec fn Board.is_on(self, stick: Direction, lane: Int) -> Bool {
+  has_bit(@job(lane).directions, Int(stick))
+}
+
+pub spec fn Board.ticked(self, stick: Direction, lane: Int) -> Int {
+  max(@count(lane) - @job(lane).tick(@is_on(stick, lane)), 0)
+}
+
+pub spec fn Board.is_live(self, stick: Direction, lane: Int) -> Bool { @ticked(stick, lane) > 0 }
+
+// Whether the stick begins the step that has this lane.
+pub spec fn Board.is_reached(self, change: Change, lane: Int) -> Bool {
+  @job(lane).kind is :tap | :hold
+    and @is_on(change.stick, lane)
+    and (@job(lane).is_first or (change.has_moved and @is_live(change.stick, lane - 1)))
+}
+
+pub spec fn Board.is_hit_by_stick(self, change: Change, lane: Int) -> Bool {
+  stick = change.stick
+  match @job(lane).kind {
+    :tap => @is_reached(change, lane)
+    :hold => @is_reached(change, lane) or (@is_on(stick, lane) and @is_live(stick, lane))
+    :fill => @is_reached(change, lane - 1) and not @is_live(stick, lane - 1)
+    :full => @is_on(stick, lane - 2) and @is_live(stick, lane - 2) and not @is_live(stick, lane - 1)
+    :unused | :button => false
+  }
+}
+
+pub spec fn asks_for(job: Job, buttons: Buttons) -> Bool {
+  job.kind is :button and has_bit(buttons, job.index)
+}
+
+// The first button of the row that has this button lane.
+pub spec fn lowest_button(jobs: [Job], lane: Int) -> Int {
+  claim result <= lane
+
+  if lane <= 0 or job_at(jobs, lane).is_first_button { lane } else { lowest_button(jobs, lane - 1) }
+}
+
+// Whether a row's motion lets it take a press, given its first button.
+pub spec fn Board.is_ready(self, change: Change, lane: Int) -> Bool {
+  @job(lane).is_first or @is_hit_by_stick(change, lane - 1) or @is_live(change.stick, lane - 1)
+}
+
+pub spec fn Board.is_hit(self, change: Change, lane: Int) -> Bool {
+  @is_hit_by_stick(change, lane)
+    or (asks_for(@job(lane), change.pressed) and @is_ready(change, lowest_button(@jobs, lane)))
+}
+
+pub spec fn Board.next_count(self, change: Change, lane: Int) -> Int {
+  kept = if asks_for(@job(lane), change.pressed) { 0 } else { @ticked(change.stick, lane) }
+  if @is_hit(change, lane) { max(kept, Int(@job(lane).start)) } else { kept }
+}
+
+pub spec fn Board.after(self, change: Change) -> Board {
+  opaque
+
+  claim result.jobs == @jobs and result.counts.size == @jobs.size
+  claim every lane in 0..@jobs.size { result.counts[lane] == @next_count(change, lane) }
+
+  Board { jobs: @jobs, counts: range_list(0, @jobs.size).map(lane => @next_count(change, lane)) }
+}
+
+// Whether a row's buttons are all counting and usable, and one has just been pressed.
+pub spec fn Board.has_chord(self, pressed: Buttons, usable: Buttons, last: Int) -> Bool {
+  lowest = lowest_button(@jobs, last)
+  (every lane in lowest..last + 1 { @count(lane) > 0 and asks_for(@job(lane), usable) })
+    and any lane in lowest..last + 1 { asks_for(@job(lane), pressed) }
+}
+
+// Whether a change completes the gesture that ends in this lane, with only the `usable` buttons.
+pub spec fn Board.completes(self, change: Change, usable: Buttons, lane: Int) -> Bool {
+  @job(lane).is_last
+    and if @job(lane).kind is :button {
+      @after(change).has_chord(change.pressed, usable, lane)
+    } else {
+      change.has_moved and @is_reached(change, lane)
+    }
+}
+
+// The same for the change that led to this board, with any buttons.
+pub spec fn Board.has_completed(self, change: Change, lane: Int) -> Bool {
+  @job(lane).is_last
+    and if @job(lane).kind is :button {
+      @has_chord(change.pressed, 255, lane)
+    } else {
+      change.has_moved and @is_on(change.stick, lane) and @count(lane) > 0
+    }
+}
+
+// Every charge that the stick is on is in progress, and begins its row.
+pub spec fn Board.is_settled(self, stick: Direction) -> Bool {
+  every lane in 0..@jobs.size {
+    if @job(lane).kind is :hold and @is_on(stick, lane) { @job(lane).is_first and @count(lane) > 0 }
+  }
+}
+
+// The highest counter among the lanes below `limit` that ask for one of these presses.
+pub spec fn Board.longest(self, presses: Buttons, limit: Int) -> Int {
+  opaque
+
+  claim every lane in 0..limit {
+    if asks_for(@job(lane), presses) { @count(lane) <= result }
+  }
+
+  claim result == 0
+    or any lane in 0..limit { asks_for(@job(lane), presses) and @count(lane) == result }
+  claim result >= 0
+
+  if limit <= 0 { return 0 }
+  max(
+    @longest(presses, limit - 1),
+    if asks_for(@job(limit - 1), presses) { @count(limit - 1) } else { 0 },
+  )
+}
+
+// Whether the jobs make whole rows, none of which crosses the end of a bank.
+pub spec fn is_chained(jobs: [Job]) -> Bool {
+  opaque
+
+  every lane in 0..jobs.size + 1 {
+    may_follow(job_at(jobs, lane), job_at(jobs, lane - 1))
+      and (lane % lane_count != 0 or not has_one_below(job_at(jobs, lane)))
+  }
+}
+
+pub spec fn has_one_below(job: Job) -> Bool { job.kind is not :unused and not job.is_first }
+
+pub spec fn may_follow(job: Job, below: Job) -> Bool {
+  is_whole(job)
+    and has_one_below(job) == (below.kind is not :unused and not below.is_last)
+    and (job.kind is :fill) == (below.kind is :hold)
+    and (job.kind is :full) == (below.kind is :fill)
+    and (job.kind is :button and not job.is_first_button)
+      == (below.kind is :button and not below.is_last)
+    and (job.kind is not :fill | :full or every direction in 0..direction_count {
+      has_bit(job.directions, direction) == has_bit(below.directions, direction)
+    })
+}
+
+pub spec fn is_whole(job: Job) -> Bool {
+  (if job.kind is :unused { job == Job {} } else { job.start > 0 })
+    and (not job.is_first or job.kind is :tap | :hold or job.is_first_button)
+    and (not job.is_last or job.kind is :tap | :button)
+    and (not job.is_first_button or job.kind is :button)
+}
