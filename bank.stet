@@ -6,12 +6,13 @@
 //
 // A bank never hears which move was chosen, so a match depends only on the inputs and the gesture's
 // own timing. That's why more time can't take a match away.
-import ./board { Board, asks_for, is_chained, lowest_button }
+import ./board { Board, asks_for, is_chained, lowest_button, may_follow }
 import ./counters { Counters, Lane, Lanes, lane_count }
 import ./input { Buttons, Direction, Directions, direction_count }
 import ./jobs { Job }
+import ./wiring { job_at }
 
-part proofs/carries, proofs/layout
+part proofs/carries, proofs/layout, proofs/paths
 
 // What the lanes are for. It never changes during play. Each field has all the banks side by side,
 // so that a loop over them becomes vector instructions.
@@ -169,28 +170,45 @@ pub inline fn Banks.advance<banks>(
   change: Change,
   usable: Buttons,
 ) -> [Lanes; banks] {
+  spec before = (old self).board(layout)
+  proved require is_chained(layout.jobs)
+  claim @board(layout) == before.after(change)
+  claim are_completed(result, before, change, usable)
+
   pointed = layout.by_direction[Int(change.stick)]
   live = @live(pointed)
   var restart = [Lanes(0); banks], kept = [Lanes(0); banks], matched = [Lanes(0); banks]
   for bank in 0..banks {
-    rows = layout.rows(bank)
-    hits = pointed.hits(bank, rows, live[bank], change.has_moved)
-    pressed = layout.by_buttons(bank, change.pressed)
-    ready = (((hits.steps | live[bank]) <<% 1) | rows.first) & rows.first_button
-    presses = pressed & rows.buttons_from(ready)
-    restart[bank] = hits.steps | hits.fills | presses
+    invariant every done in 0..bank {
+      is_read(before, change, usable, done * lane_count, Effects {
+        restart: restart[done],
+        kept: kept[done],
+        matched: matched[done],
+      })
+    }
 
-    // Only a button's latest press counts, so a new one clears its lanes even where it doesn't hit.
-    kept[bank] = ~pressed
-    gathered = (presses | (live[bank] & ~pressed)) & layout.by_buttons(bank, usable)
-    matched[bank] = hits.matched | (rows.with_all_buttons(gathered) & rows.with_any_button(presses))
+    view = layout.view(pointed, bank, live[bank])
+    pressed = layout.by_buttons(bank, change.pressed)
+    free = layout.by_buttons(bank, usable)
+    proof {
+      view_shows(self, layout, change.stick, bank, live[bank])
+      reads_a_bank(before, change, usable, bank * lane_count, view, pressed, free)
+    }
+
+    effects = view.read(change.has_moved, pressed, free)
+    (restart[bank], kept[bank], matched[bank]) = (effects.restart, effects.kept, effects.matched)
   }
 
   for bank in 0..banks {
+    invariant every done in 0..bank { leads_to(before, change, done * lane_count, @counters[done]) }
+    invariant every left in bank..banks { @counters[left] == (old self).counters[left] }
+
+    proof counters_show(old self, layout, change.stick, bank)
     ticked = @counters[bank].minus(pointed.ticks[bank]).only(kept[bank])
     @counters[bank].set(ticked.restarted(restart[bank], layout.starts[bank]))
   }
 
+  proof is_the_next_board(self, layout, before, change)
   matched
 }
 
@@ -200,31 +218,79 @@ pub inline fn Banks.steer<banks>(
   layout: Layout<banks>,
   stick: Direction,
 ) -> [Lanes; banks] {
+  spec before = (old self).board(layout)
+  spec change = Change { stick, has_moved: true, pressed: 0 }
+  proved require is_chained(layout.jobs)
+  claim @board(layout) == before.after(change)
+  claim every usable: Buttons { are_completed(result, before, change, usable) }
+
   pointed = layout.by_direction[Int(stick)]
   live = @live(pointed)
   var restart = [Lanes(0); banks], matched = [Lanes(0); banks]
   for bank in 0..banks {
-    hits = pointed.hits(bank, layout.rows(bank), live[bank], has_moved: true)
+    invariant every done in 0..bank {
+      is_steered(before, change, done * lane_count, restart[done], matched[done])
+    }
+
+    view = layout.view(pointed, bank, live[bank])
+    proof {
+      view_shows(self, layout, stick, bank, live[bank])
+      finds_the_hits(before, change, bank * lane_count, view)
+    }
+
+    hits = view.hits(has_moved: true)
     restart[bank] = hits.steps | hits.fills
     matched[bank] = hits.matched
   }
 
   for bank in 0..banks {
+    invariant every done in 0..bank { leads_to(before, change, done * lane_count, @counters[done]) }
+    invariant every left in bank..banks { @counters[left] == (old self).counters[left] }
+
+    proof counters_show(old self, layout, stick, bank)
     ticked = @counters[bank].minus(pointed.ticks[bank])
     @counters[bank].set(ticked.restarted(restart[bank], layout.starts[bank]))
   }
 
+  proof is_the_next_board(self, layout, before, change)
   matched
 }
 
 // Does what `advance` would with no press, and with the stick where it was on the frame before.
 // Nothing can match then. The direction has to be one where the stick can rest.
 pub inline fn Banks.rest<banks>(edit self, layout: Layout<banks>, stick: Direction) {
+  spec before = (old self).board(layout)
+  spec change = Change { stick, has_moved: false, pressed: 0 }
+  claim if is_chained(layout.jobs) and before.is_settled(stick) {
+    @board(layout) == before.after(change)
+  }
+
   pointed = layout.by_direction[Int(stick)]
+  spec can_rest = is_chained(layout.jobs) and before.is_settled(stick)
   for bank in 0..banks {
+    invariant every done in 0..bank {
+      not can_rest or leads_to(before, change, done * lane_count, @counters[done])
+    }
+
+    invariant every left in bank..banks { @counters[left] == (old self).counters[left] }
+
     ticked = @counters[bank].minus(pointed.ticks[bank])
+    proof if can_rest {
+      counters_show(old self, layout, stick, bank)
+      rests_a_bank(
+        before,
+        stick,
+        bank * lane_count,
+        ticked,
+        pointed.thresholds[bank],
+        layout.starts[bank],
+      )
+    }
+
     @counters[bank].set(ticked.restarted_under(pointed.thresholds[bank], layout.starts[bank]))
   }
+
+  proof if can_rest { is_the_next_board(self, layout, before, change) }
 }
 
 // The last lane of each gesture that matched on the latest frame, which had this change. A counter
@@ -267,8 +333,8 @@ pub inline fn Banks.chord_frames_left<banks>(
 pub inline fn Layout.triggered<banks>(self, bank: Size, change: Change) -> Lanes {
   require bank < banks
 
-  entered = @by_direction[Int(change.stick)].entered(bank, change.has_moved)
-  @needing(bank, change.pressed) | (entered & @last[bank])
+  pointed = @by_direction[Int(change.stick)].lanes[bank]
+  @needing(bank, change.pressed) | (entered(pointed, change.has_moved) & @last[bank])
 }
 
 // The last lane of each gesture that needs any of these buttons.
@@ -279,6 +345,10 @@ pub inline fn Layout.needing<banks>(self, bank: Size, buttons: Buttons) -> Lanes
 }
 
 inline fn Banks.live<banks>(self, pointed: Pointed<banks>) -> [Lanes; banks] {
+  claim every bank in 0..banks {
+    result[bank] == @counters[bank].minus(pointed.ticks[bank]).running()
+  }
+
   var live = [Lanes(0); banks]
   for bank in 0..banks {
     live[bank] = @counters[bank].minus(pointed.ticks[bank]).running()
@@ -287,33 +357,60 @@ inline fn Banks.live<banks>(self, pointed: Pointed<banks>) -> [Lanes; banks] {
   live
 }
 
+// One bank as a frame begins: the lanes and holds that the stick is on, and the lanes that are
+// live.
+type View { rows: Rows, pointed: Lanes, holds: Lanes, live: Lanes }
+
+inline fn Layout.view<banks>(self, pointed: Pointed<banks>, bank: Size, live: Lanes) -> View {
+  require bank < banks
+
+  View { rows: @rows(bank), pointed: pointed.lanes[bank], holds: pointed.holds[bank], live }
+}
+
 // What the stick hits: steps, fills that begin, and the last lanes of gestures with no buttons.
 type Hits { steps: Lanes, fills: Lanes, matched: Lanes }
 
-inline fn Pointed.hits<banks>(self, bank: Size, rows: Rows, live: Lanes, has_moved: Bool) -> Hits {
-  require bank < banks
-
-  entered = @entered(bank, has_moved)
+inline fn View.hits(self, has_moved: Bool) -> Hits {
+  arrived = entered(@pointed, has_moved)
 
   // A gesture's first direction can be held for any time. The others count when the stick arrives.
-  reached = (@lanes[bank] & rows.first) | (entered & (live <<% 1))
-  still_held = @holds[bank] & live
-  charged = ((still_held <<% 1) & ~live) <<% 1
+  reached = (@pointed & @rows.first) | (arrived & (@live <<% 1))
+  still_held = @holds & @live
+  charged = ((still_held <<% 1) & ~@live) <<% 1
   Hits {
     steps: reached | still_held | charged,
-    fills: (reached & @holds[bank] & ~live) <<% 1,
-    matched: reached & entered & rows.last,
+    fills: (reached & @holds & ~@live) <<% 1,
+    matched: reached & arrived & @rows.last,
   }
 }
 
-inline fn Pointed.entered<banks>(self, bank: Size, has_moved: Bool) -> Lanes {
-  require bank < banks
+// The counters that a frame restarts and that it doesn't clear, and the gestures that it completes.
+type Effects { restart: Lanes, kept: Lanes, matched: Lanes }
 
-  @lanes[bank] & (u64(0) -% u64(Int(has_moved)))
+inline fn View.read(self, has_moved: Bool, pressed: Lanes, usable: Lanes) -> Effects {
+  hits = @hits(has_moved)
+  presses = pressed & @rows.buttons_from(@ready(hits))
+  gathered = (presses | (@live & ~pressed)) & usable
+  Effects {
+    restart: hits.steps | hits.fills | presses,
+    // Only a button's latest press counts, so a new one clears its lanes even where it doesn't hit.
+    kept: ~pressed,
+    matched: hits.matched | (@rows.with_all_buttons(gathered) & @rows.with_any_button(presses)),
+  }
+}
+
+// The first button of each row that could take a press.
+inline fn View.ready(self, hits: Hits) -> Lanes {
+  (((hits.steps | @live) <<% 1) | @rows.first) & @rows.first_button
+}
+
+inline fn entered(pointed: Lanes, has_moved: Bool) -> Lanes {
+  pointed & (u64(0) -% u64(Int(has_moved)))
 }
 
 inline fn Layout.by_buttons<banks>(self, bank: Size, buttons: Buttons) -> Lanes {
   require bank < banks
+  claim marks_buttons(result, @jobs, bank * lane_count, buttons)
 
   @by_low_buttons[buttons & 15][bank] | @by_high_buttons[buttons >> 4][bank]
 }
@@ -349,4 +446,27 @@ inline fn Rows.with_all_buttons(self, lanes: Lanes) -> Lanes {
 // The last lane of each row that has one of these button lanes.
 inline fn Rows.with_any_button(self, lanes: Lanes) -> Lanes {
   (((lanes & @carriers()) +% @carriers()) | lanes) & @last
+}
+
+// The jobs and counters, as the plain version has them.
+pub spec fn Banks.board<banks>(self, layout: Layout<banks>) -> Board {
+  opaque
+
+  claim result.jobs == layout.jobs and result.counts.size == banks * lane_count
+  claim every lane in 0..banks * lane_count {
+    result.counts[lane] == @counters[lane / lane_count].values[lane % lane_count]
+  }
+
+  counts = range_list(0, banks * lane_count)
+    .map(lane => Int(@counters[lane / lane_count].values[lane % lane_count]))
+  Board { jobs: layout.jobs, counts }
+}
+
+// Whether these are just the lanes whose gestures a change completes.
+pub spec fn are_completed(matched: [Lanes], board: Board, change: Change, usable: Buttons) -> Bool {
+  every bank, lanes in matched {
+    every lane in 0..lane_count {
+      has_bit(lanes, lane) == board.completes(change, usable, bank * lane_count + lane)
+    }
+  }
 }

@@ -1,11 +1,13 @@
 // Packs gestures into banks of lanes.
 import ./bank { Layout }
+import ./board { is_chained }
 import ./counters { Lane, lane_count }
 import ./input { Buttons, Directions, button_count, direction_count }
 import ./jobs { Job, Kind }
 import ./motion { Step }
 import ./moves { Catalog, CompileError, ExtraTime, Gesture, Move, MoveId }
 import ./notation { WrittenStep, steps_of }
+import ./proofs/chains { wired_is_chained }
 import ./rules { outranks }
 import ./wiring {
   are_ranks, buttons_from, has_rows, is_in_row, is_placed, is_wired, job_at, lanes_of, width_of,
@@ -17,13 +19,14 @@ part proofs/rows
 // the lower rank wins.
 pub type Rank<banks> = u32 where it < banks * lane_count
 
-pub data Machine<banks> {
-  layout: Layout<banks>,
+pub type Machine<banks> {
+  pub readonly layout: Layout<banks>,
   // The move that has each rank with its buttons, and the rank of each move.
-  owners: [u32; banks * lane_count],
-  buttons: [Buttons; banks * lane_count],
-  ranks: List<Rank<banks>>,
+  pub readonly owners: [u32; banks * lane_count],
+  pub readonly buttons: [Buttons; banks * lane_count],
+  pub readonly ranks: List<Rank<banks>>,
 }
+  claim is_chained(@layout.jobs)
 
 // The lanes that a gesture gets don't depend on any timing, so more time never needs more room.
 pub fn compile<banks>(
@@ -65,6 +68,7 @@ pub fn compile<banks>(
     )
   }
 
+  proof wired_is_chained(layout.jobs, ranks, moves, extra)
   Machine { layout, owners, buttons, ranks }
 }
 

@@ -15,6 +15,10 @@ pub inline fn Counters.set(edit self, other: Counters) { @values = other.values 
 
 // Counts each lane down by its own amount, until it reaches zero.
 pub inline fn Counters.minus(self, ticks: Counters) -> Counters {
+  claim every lane in 0..lane_count {
+    result.values[lane] == max(@values[lane] - ticks.values[lane], 0)
+  }
+
   var values = @values
   for lane in 0..lane_count {
     values[lane] = values[lane].saturating_sub(ticks.values[lane])
@@ -23,7 +27,11 @@ pub inline fn Counters.minus(self, ticks: Counters) -> Counters {
   Counters { values }
 }
 
-pub inline fn Counters.running(self) -> Lanes { masks.bitmask_x64(lane => @values[lane] != 0) }
+pub inline fn Counters.running(self) -> Lanes {
+  claim every lane in 0..lane_count { has_bit(result, lane) == (@values[lane] > 0) }
+
+  masks.bitmask_x64(lane => @values[lane] != 0)
+}
 
 // Raises these lanes to their starting values. One that's higher was started before the timing
 // changed, and keeps its time.
@@ -34,6 +42,12 @@ pub inline fn Counters.restarted(self, lanes: Lanes, starts: Counters) -> Counte
 // Restarts each lane if the one below it is under the lane's threshold. The top lane counts as
 // being below the bottom one.
 pub inline fn Counters.restarted_under(self, thresholds: Counters, starts: Counters) -> Counters {
+  claim every lane in 0..lane_count {
+    is_under = @values[if lane == 0 { lane_count - 1 } else { lane - 1 }] < thresholds.values[lane]
+    result.values[lane]
+      == if is_under { max(@values[lane], starts.values[lane]) } else { @values[lane] }
+  }
+
   var below = @values, values = @values
   for lane in 0..lane_count { below[lane] = @values[(lane + lane_count - 1) % lane_count] }
   for lane in 0..lane_count {
@@ -45,6 +59,10 @@ pub inline fn Counters.restarted_under(self, thresholds: Counters, starts: Count
 
 // Zeroes all the other lanes.
 pub inline fn Counters.only(self, lanes: Lanes) -> Counters {
+  claim every lane in 0..lane_count {
+    result.values[lane] == if has_bit(lanes, lane) { @values[lane] } else { 0 }
+  }
+
   var values = @values
   for lane in 0..lane_count {
     values[lane] = if includes(lanes, lane) { values[lane] } else { 0 }
@@ -55,6 +73,10 @@ pub inline fn Counters.only(self, lanes: Lanes) -> Counters {
 
 // The larger value in each lane.
 pub inline fn Counters.max(self, other: Counters) -> Counters {
+  claim every lane in 0..lane_count {
+    result.values[lane] == max(@values[lane], other.values[lane])
+  }
+
   var values = @values
   for lane in 0..lane_count { values[lane] = max(values[lane], other.values[lane]) }
   Counters { values }

@@ -39,6 +39,7 @@ pub spec fn is_part_of(job: Job, move: Move) -> Bool {
   step = steps.get(job.index) else return false
   job.kind is not :unused
     and (job.kind is :tap) == (step.charge == 0)
+    and (step.charge == 0 or step.charge > 1)
     and is_set_of(job.directions, step.digits)
     and job.is_first == (job.index == 0 and job.kind is :tap | :hold)
     and job.is_last == (job.index == steps.size - 1 and move.buttons == 0 and job.kind is :tap)

@@ -52,7 +52,7 @@ spec fn Rows.have_carriers(self, jobs: [Job], base: Int) -> Bool {
   }
 }
 
-pub proof fn rows_have_carriers(rows: Rows, jobs: [Job], base: Int) {
+proof fn rows_have_carriers(rows: Rows, jobs: [Job], base: Int) {
   require is_chained(jobs), rows.serve(jobs, base)
   claim rows.have_carriers(jobs, base)
 
@@ -72,7 +72,7 @@ pub proof fn rows_have_carriers(rows: Rows, jobs: [Job], base: Int) {
   }
 }
 
-pub proof fn widens_to_all_buttons(rows: Rows, jobs: [Job], base: Int, firsts: Lanes) {
+proof fn widens_to_all_buttons(rows: Rows, jobs: [Job], base: Int, firsts: Lanes) {
   require rows.have_carriers(jobs, base)
   require every lane in 0..lane_count {
     not has_bit(firsts, lane) or has_bit(rows.first_button, lane)
@@ -91,7 +91,7 @@ pub proof fn widens_to_all_buttons(rows: Rows, jobs: [Job], base: Int, firsts: L
   }
 }
 
-pub proof fn finds_all_buttons(rows: Rows, jobs: [Job], base: Int, lanes: Lanes) {
+proof fn finds_all_buttons(rows: Rows, jobs: [Job], base: Int, lanes: Lanes) {
   require rows.have_carriers(jobs, base)
   claim every lane in 0..lane_count {
     has_bit(rows.with_all_buttons(lanes), lane)
@@ -110,7 +110,7 @@ pub proof fn finds_all_buttons(rows: Rows, jobs: [Job], base: Int, lanes: Lanes)
   }
 }
 
-pub proof fn finds_any_button(rows: Rows, jobs: [Job], base: Int, lanes: Lanes) {
+proof fn finds_any_button(rows: Rows, jobs: [Job], base: Int, lanes: Lanes) {
   require rows.have_carriers(jobs, base)
   require every lane in 0..lane_count { not has_bit(lanes, lane) or has_bit(rows.buttons, lane) }
   claim every lane in 0..lane_count {

@@ -1,0 +1,267 @@
+// Why each of the three paths through a frame does to a bank what the plain version does to its
+// lanes. A bank's lowest lane is `base`.
+part of bank
+
+spec fn marks_buttons(lanes: Lanes, jobs: [Job], base: Int, buttons: Buttons) -> Bool {
+  every lane in 0..lane_count {
+    has_bit(lanes, lane) == asks_for(job_at(jobs, base + lane), buttons)
+  }
+}
+
+spec fn View.shows(self, board: Board, stick: Direction, base: Int) -> Bool {
+  @rows.serve(board.jobs, base) and every lane in 0..lane_count {
+    (kind, is_on) = (board.job(base + lane).kind, board.is_on(stick, base + lane))
+    has_bit(@pointed, lane) == (is_on and kind is :tap | :hold)
+      and has_bit(@holds, lane) == (is_on and kind is :hold)
+      and has_bit(@live, lane) == board.is_live(stick, base + lane)
+  }
+}
+
+proof fn counters_show<banks>(
+  progress: Banks<banks>,
+  layout: Layout<banks>,
+  stick: Direction,
+  bank: Size,
+) {
+  spec board = progress.board(layout)
+  spec pointed = layout.by_direction[Int(stick)]
+
+  require bank < banks
+
+  claim every lane in 0..lane_count {
+    at = bank * lane_count + lane
+    progress.counters[bank].minus(pointed.ticks[bank]).values[lane] == board.ticked(stick, at)
+      and layout.starts[bank].values[lane] == board.job(at).start
+      and pointed.thresholds[bank].values[lane]
+        == if board.is_on(stick, at) { board.job(at).threshold() } else { 0 }
+  }
+}
+
+proof fn view_shows<banks>(
+  progress: Banks<banks>,
+  layout: Layout<banks>,
+  stick: Direction,
+  bank: Size,
+  live: Lanes,
+) {
+  spec pointed = layout.by_direction[Int(stick)]
+
+  require bank < banks, live == progress.counters[bank].minus(pointed.ticks[bank]).running()
+
+  claim layout.view(pointed, bank, live).shows(progress.board(layout), stick, bank * lane_count)
+
+  counters_show(progress, layout, stick, bank)
+}
+
+// Whether these are the lanes that the stick restarts, and the gestures that it completes.
+spec fn is_steered(
+  board: Board,
+  change: Change,
+  base: Int,
+  restart: Lanes,
+  matched: Lanes,
+) -> Bool {
+  every lane in 0..lane_count {
+    at = base + lane
+    has_bit(restart, lane) == board.is_hit_by_stick(change, at)
+      and has_bit(matched, lane)
+        == (board.job(at).is_last and change.has_moved and board.is_reached(change, at))
+  }
+}
+
+proof fn finds_the_hits(board: Board, change: Change, base: Int, view: View) {
+  spec hits = view.hits(change.has_moved)
+
+  require is_chained(board.jobs), view.shows(board, change.stick, base)
+
+  claim is_steered(board, change, base, hits.steps | hits.fills, hits.matched)
+  claim every lane in 0..lane_count {
+    not has_bit(hits.fills, lane) or board.job(base + lane).kind is :fill
+  }
+
+  unfold is_chained(board.jobs)
+  reached =
+    (view.pointed & view.rows.first) | (entered(view.pointed, change.has_moved) & (view.live <<% 1))
+  prove every lane in 0..lane_count {
+    has_bit(entered(view.pointed, change.has_moved), lane)
+      == (change.has_moved and has_bit(view.pointed, lane))
+  }
+
+  prove every lane in 0..lane_count {
+    has_bit(reached, lane) == board.is_reached(change, base + lane)
+  }
+
+  prove every lane in 0..lane_count {
+    has_bit(hits.fills, lane)
+      == (board.job(base + lane).kind is :fill and board.is_hit_by_stick(change, base + lane))
+  }
+
+  prove every lane in 0..lane_count {
+    has_bit((((view.holds & view.live) <<% 1) & ~view.live) <<% 1, lane)
+      == (board.job(base + lane).kind is :full and board.is_hit_by_stick(change, base + lane))
+  }
+}
+
+spec fn is_read(
+  board: Board,
+  change: Change,
+  usable: Buttons,
+  base: Int,
+  effects: Effects,
+) -> Bool {
+  every lane in 0..lane_count {
+    has_bit(effects.restart, lane) == board.is_hit(change, base + lane)
+      and has_bit(effects.kept, lane) != asks_for(board.job(base + lane), change.pressed)
+      and has_bit(effects.matched, lane) == board.completes(change, usable, base + lane)
+  }
+}
+
+proof fn reads_a_bank(
+  board: Board,
+  change: Change,
+  usable: Buttons,
+  base: Int,
+  view: View,
+  pressed: Lanes,
+  free: Lanes,
+) {
+  require is_chained(board.jobs), view.shows(board, change.stick, base)
+  require marks_buttons(pressed, board.jobs, base, change.pressed),
+    marks_buttons(free, board.jobs, base, usable)
+  claim is_read(board, change, usable, base, view.read(change.has_moved, pressed, free))
+
+  hits = view.hits(change.has_moved)
+  finds_the_hits(board, change, base, view)
+  rows_have_carriers(view.rows, board.jobs, base)
+  prove every lane in 0..lane_count {
+    has_bit(view.ready(hits), lane)
+      == (board.job(base + lane).is_first_button and board.is_ready(change, base + lane))
+  } by {
+    unfold is_chained(board.jobs)
+  }
+
+  widens_to_all_buttons(view.rows, board.jobs, base, view.ready(hits))
+  presses = pressed & view.rows.buttons_from(view.ready(hits))
+  prove every lane in 0..lane_count {
+    has_bit(presses, lane)
+      == (board.job(base + lane).kind is :button and board.is_hit(change, base + lane))
+  }
+
+  gathered = (presses | (view.live & ~pressed)) & free
+  after = board.after(change)
+  prove every lane in 0..lane_count {
+    has_bit(gathered, lane)
+      == (after.count(base + lane) > 0 and asks_for(board.job(base + lane), usable))
+  } by {
+    unfold is_chained(board.jobs)
+  }
+
+  prove every lane in 0..lane_count {
+    not has_bit(gathered, lane) or has_bit(presses, lane) == has_bit(pressed, lane)
+  }
+
+  finds_chords(view.rows, after, base, change.pressed, usable, gathered, presses)
+}
+
+proof fn finds_chords(
+  rows: Rows,
+  board: Board,
+  base: Int,
+  pressed: Buttons,
+  usable: Buttons,
+  gathered: Lanes,
+  presses: Lanes,
+) {
+  require rows.serve(board.jobs, base), rows.have_carriers(board.jobs, base)
+  require every lane in 0..lane_count {
+    job = board.job(base + lane)
+    has_bit(gathered, lane) == (board.count(base + lane) > 0 and asks_for(job, usable))
+      and (not has_bit(presses, lane) or job.kind is :button)
+      and (not has_bit(gathered, lane) or has_bit(presses, lane) == asks_for(job, pressed))
+  }
+
+  claim every lane in 0..lane_count {
+    job = board.job(base + lane)
+    has_bit(rows.with_all_buttons(gathered) & rows.with_any_button(presses), lane)
+      == (job.is_last and job.kind is :button and board.has_chord(pressed, usable, base + lane))
+  }
+
+  finds_all_buttons(rows, board.jobs, base, gathered)
+  finds_any_button(rows, board.jobs, base, presses)
+  prove every lane in base..base + lane_count {
+    has_bit(gathered, lane - base) == (board.count(lane) > 0 and asks_for(board.job(lane), usable))
+      and (not has_bit(gathered, lane - base)
+        or has_bit(presses, lane - base) == asks_for(board.job(lane), pressed))
+  }
+}
+
+// Whether these are a bank's counters after the change.
+spec fn leads_to(board: Board, change: Change, base: Int, counters: Counters) -> Bool {
+  every lane in 0..lane_count {
+    counters.values[lane] == board.next_count(change, base + lane)
+  }
+}
+
+proof fn rests_a_bank(
+  board: Board,
+  stick: Direction,
+  base: Int,
+  ticked: Counters,
+  thresholds: Counters,
+  starts: Counters,
+) {
+  spec change = Change { stick, has_moved: false, pressed: 0 }
+
+  require is_chained(board.jobs), board.is_settled(stick)
+  require 0 <= base, base + lane_count <= board.jobs.size, base % lane_count == 0
+  require every count in board.counts { 0 <= count <= 255 }
+  require every lane in 0..lane_count {
+    at = base + lane
+    ticked.values[lane] == board.ticked(stick, at)
+      and starts.values[lane] == board.job(at).start
+      and thresholds.values[lane]
+        == if board.is_on(stick, at) { board.job(at).threshold() } else { 0 }
+  }
+
+  claim leads_to(board, change, base, ticked.restarted_under(thresholds, starts))
+
+  unfold is_chained(board.jobs)
+  prove may_follow(board.job(base + lane_count), board.job(base + lane_count - 1))
+  prove ticked.values[lane_count - 1] < 255
+  prove every lane in 0..lane_count {
+    below = ticked.values[if lane == 0 { lane_count - 1 } else { lane - 1 }]
+    (below < thresholds.values[lane]) == board.is_hit(change, base + lane)
+  } by {
+    prove may_follow(board.job(base + lane), board.job(base + lane - 1))
+    if lane > 0 {
+      prove may_follow(board.job(base + lane - 1), board.job(base + lane - 2))
+    }
+
+    cases board.job(base + lane).kind
+  }
+}
+
+proof fn is_the_next_board<banks>(
+  progress: Banks<banks>,
+  layout: Layout<banks>,
+  before: Board,
+  change: Change,
+) {
+  require before.jobs == layout.jobs
+  require every bank in 0..banks {
+    leads_to(before, change, bank * lane_count, progress.counters[bank])
+  }
+
+  claim progress.board(layout) == before.after(change)
+
+  prove every lane in 0..banks * lane_count {
+    progress.board(layout).counts[lane] == before.next_count(change, lane)
+  } by {
+    prove leads_to(
+      before,
+      change,
+      lane / lane_count * lane_count,
+      progress.counters[lane / lane_count],
+    )
+  }
+}
