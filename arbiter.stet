@@ -14,7 +14,7 @@ pub type Arbiter<banks> {
   pub readonly leader: Match<banks>? = none,
   // For how many frames a better chord could still use one of the leader's presses. Frames of rest
   // aren't taken off until they're over.
-  wait: u8 = 0,
+  pub readonly wait: u8 = 0,
   // The leaders that came out and that were overtaken since `begin_frame`, to explain losses by.
   released: Rank<banks>? = none,
   pub readonly overtaken: Rank<banks>? = none,

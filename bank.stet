@@ -190,10 +190,8 @@ pub inline fn Banks.advance<banks>(
     view = layout.view(pointed, bank, live[bank])
     pressed = layout.by_buttons(bank, change.pressed)
     free = layout.by_buttons(bank, usable)
-    proof {
-      view_shows(self, layout, change.stick, bank, live[bank])
-      reads_a_bank(before, change, usable, bank * lane_count, view, pressed, free)
-    }
+    prove view.shows(before, change.stick, bank * lane_count)
+    proof reads_a_bank(before, change, usable, bank * lane_count, view, pressed, free)
 
     effects = view.read(change.has_moved, pressed, free)
     (restart[bank], kept[bank], matched[bank]) = (effects.restart, effects.kept, effects.matched)
@@ -203,12 +201,19 @@ pub inline fn Banks.advance<banks>(
     invariant every done in 0..bank { leads_to(before, change, done * lane_count, @counters[done]) }
     invariant every left in bank..banks { @counters[left] == (old self).counters[left] }
 
-    proof counters_show(old self, layout, change.stick, bank)
+    prove are_ticked(
+      before,
+      change.stick,
+      bank * lane_count,
+      @counters[bank].minus(pointed.ticks[bank]),
+      pointed.thresholds[bank],
+      layout.starts[bank],
+    )
     ticked = @counters[bank].minus(pointed.ticks[bank]).only(kept[bank])
     @counters[bank].set(ticked.restarted(restart[bank], layout.starts[bank]))
   }
 
-  proof is_the_next_board(self, layout, before, change)
+  proof is_the_next_board(@board(layout), @counters, before, change)
   matched
 }
 
@@ -233,10 +238,8 @@ pub inline fn Banks.steer<banks>(
     }
 
     view = layout.view(pointed, bank, live[bank])
-    proof {
-      view_shows(self, layout, stick, bank, live[bank])
-      finds_the_hits(before, change, bank * lane_count, view)
-    }
+    prove view.shows(before, stick, bank * lane_count)
+    proof finds_the_hits(before, change, bank * lane_count, view)
 
     hits = view.hits(has_moved: true)
     restart[bank] = hits.steps | hits.fills
@@ -247,12 +250,19 @@ pub inline fn Banks.steer<banks>(
     invariant every done in 0..bank { leads_to(before, change, done * lane_count, @counters[done]) }
     invariant every left in bank..banks { @counters[left] == (old self).counters[left] }
 
-    proof counters_show(old self, layout, stick, bank)
+    prove are_ticked(
+      before,
+      stick,
+      bank * lane_count,
+      @counters[bank].minus(pointed.ticks[bank]),
+      pointed.thresholds[bank],
+      layout.starts[bank],
+    )
     ticked = @counters[bank].minus(pointed.ticks[bank])
     @counters[bank].set(ticked.restarted(restart[bank], layout.starts[bank]))
   }
 
-  proof is_the_next_board(self, layout, before, change)
+  proof is_the_next_board(@board(layout), @counters, before, change)
   matched
 }
 
@@ -276,7 +286,6 @@ pub inline fn Banks.rest<banks>(edit self, layout: Layout<banks>, stick: Directi
 
     ticked = @counters[bank].minus(pointed.ticks[bank])
     proof if can_rest {
-      counters_show(old self, layout, stick, bank)
       rests_a_bank(
         before,
         stick,
@@ -290,7 +299,7 @@ pub inline fn Banks.rest<banks>(edit self, layout: Layout<banks>, stick: Directi
     @counters[bank].set(ticked.restarted_under(pointed.thresholds[bank], layout.starts[bank]))
   }
 
-  proof if can_rest { is_the_next_board(self, layout, before, change) }
+  proof if can_rest { is_the_next_board(@board(layout), @counters, before, change) }
 }
 
 // The last lane of each gesture that matched on the latest frame, which had this change. A counter
@@ -302,9 +311,22 @@ pub inline fn Banks.matched<banks>(
   change: Change,
 ) -> Lanes {
   require bank < banks
+  proved require is_chained(layout.jobs)
+  claim every lane in 0..lane_count {
+    has_bit(result, lane) == @board(layout).has_completed(change, bank * lane_count + lane)
+  }
 
   rows = layout.rows(bank)
   counted = @counters[bank].running()
+  proof finds_the_matches(
+    @board(layout),
+    change,
+    bank * lane_count,
+    rows,
+    counted,
+    layout.by_direction[Int(change.stick)].lanes[bank],
+    layout.by_buttons(bank, change.pressed),
+  )
   completed = rows.with_all_buttons(counted & rows.buttons) | (counted & ~rows.buttons)
   completed & layout.triggered(bank, change)
 }
@@ -317,16 +339,50 @@ pub inline fn Banks.chord_frames_left<banks>(
   presses: Buttons,
   lane_limit: Int,
 ) -> u8 {
+  spec board = @board(layout)
+  claim result == max(board.longest(presses, lane_limit) - 1, 0)
+
   var open = [Lanes(0); banks]
   for bank in 0..banks {
-    count = lane_limit - bank * lane_count
-    beyond = if count >= lane_count { 0 } else { ~u64(0) <<% (max(count, 0) & 63) }
-    open[bank] = layout.by_buttons(bank, presses) & ~beyond
+    invariant every done in 0..bank {
+      every lane in 0..lane_count {
+        at = done * lane_count + lane
+        has_bit(open[done], lane) == (at < lane_limit and asks_for(board.job(at), presses))
+      }
+    }
+
+    open[bank] = layout.by_buttons(bank, presses) & ~lanes_from(lane_limit - bank * lane_count)
   }
 
   var longest = Counters {}
-  for bank in 0..banks { longest = longest.max(@counters[bank].only(open[bank])) }
+  for bank in 0..banks {
+    invariant every lane in 0..lane_count {
+      longest.values[lane] <= board.longest(presses, lane_limit)
+    }
+
+    invariant every at in 0..min(bank * lane_count, lane_limit) {
+      not asks_for(board.job(at), presses) or board.count(at) <= longest.values[at % lane_count]
+    }
+
+    prove every lane in 0..lane_count {
+      @counters[bank].values[lane] == board.count(bank * lane_count + lane)
+    }
+
+    prove every at in bank * lane_count..min((bank + 1) * lane_count, lane_limit) {
+      has_bit(open[bank], at % lane_count) == asks_for(board.job(at), presses)
+    }
+
+    longest = longest.max(@counters[bank].only(open[bank]))
+  }
+
   longest.largest().saturating_sub(1)
+}
+
+// The lanes from this one up, which may be in another bank.
+inline fn lanes_from(lowest: Int) -> Lanes {
+  claim every lane in 0..lane_count { has_bit(result, lane) == (lane >= lowest) }
+
+  if lowest >= lane_count { 0 } else { ~u64(0) <<% (max(lowest, 0) & 63) }
 }
 
 // The last lane of each gesture that a change could complete.
@@ -452,10 +508,7 @@ inline fn Rows.with_any_button(self, lanes: Lanes) -> Lanes {
 pub spec fn Banks.board<banks>(self, layout: Layout<banks>) -> Board {
   opaque
 
-  claim result.jobs == layout.jobs and result.counts.size == banks * lane_count
-  claim every lane in 0..banks * lane_count {
-    result.counts[lane] == @counters[lane / lane_count].values[lane % lane_count]
-  }
+  claim result.jobs == layout.jobs and are_counts(result.counts, @counters)
 
   counts = range_list(0, banks * lane_count)
     .map(lane => Int(@counters[lane / lane_count].values[lane % lane_count]))
@@ -468,5 +521,11 @@ pub spec fn are_completed(matched: [Lanes], board: Board, change: Change, usable
     every lane in 0..lane_count {
       has_bit(lanes, lane) == board.completes(change, usable, bank * lane_count + lane)
     }
+  }
+}
+
+pub spec fn are_counts(counts: [Int], counters: [Counters]) -> Bool {
+  counts.size == counters.size * lane_count and every lane, count in counts {
+    count == counters[lane / lane_count].values[lane % lane_count]
   }
 }

@@ -83,6 +83,9 @@ pub inline fn Counters.max(self, other: Counters) -> Counters {
 }
 
 pub inline fn Counters.largest(self) -> u8 {
+  claim every value in @values { value <= result }
+  claim result == 0 or @values.has(result)
+
   var largest: u8 = 0
   for lane in 0..lane_count { largest = max(largest, @values[lane]) }
   largest

@@ -7,14 +7,18 @@ pub module
 
 import masks
 import ./arbiter { Arbiter, Match }
-import ./bank { Banks, Change }
+import ./bank { Banks, Change, are_completed }
+import ./board { Board, is_chained }
 import ./compiler { Machine, Rank }
 import ./counters { Lanes, lane_count }
 import ./faults
 import ./input { Rest, longest_rest }
 import ./moves { Catalog }
 import ./search { Search }
+import ./snapshot { Leader, Snapshot, Turn, blank, first_completed }
 import ./trail { Trail }
+
+part proofs/frames
 
 pub type StepFrames = moves.StepFrames
 
@@ -34,7 +38,7 @@ pub data NearMiss { move: MoveId, faults: List<Fault> }
 
 // Each bank has room for about 20 moves. If there are too few, `new` says how many it needs.
 pub type Reader<banks> { catalog: Catalog, machine: Machine<banks>, fingerprint: u64 }
-  where banks > 0
+  where banks > 0 and machine.ranks.size == catalog.gestures.size
 
 // One player's progress through every move.
 pub type State<banks> {
@@ -79,21 +83,31 @@ pub inline fn Reader.advance<banks>(self, edit state: State<banks>, now: Input) 
   claim never panics
   claim state.buttons_down() == now.buttons
 
-  // Each move is paid for with a press of each of its buttons.
-  claim every button in 0..8 {
-    @presses_in_hand(state.arbiter, button) + Int(@uses_button(result, button))
-      <= @presses_in_hand(old state.arbiter, button)
-        + Int(has_bit(now.buttons, button) and not has_bit((old state).buttons_down(), button))
+  // Whichever path it takes, a frame does what the plain version does.
+  claim if @can_trust(old state) {
+    turn = @resume(old state).advance(@machine.buttons, now)
+    state.fingerprint == @fingerprint and @has_played(turn, state, result)
   }
 
   if state.fingerprint != @fingerprint { state.start_over(@fingerprint) }
+  prove if @can_trust(old state) { @is_sound(state) and @snapshot(state) == @resume(old state) }
   pressed = now.buttons & ~state.previous.buttons
   state.previous.buttons = now.buttons
   if pressed != 0 { return @read_any(edit state, now.stick, pressed) }
   if now.stick != state.previous.stick { return @read_stick(edit state, now.stick) }
   if state.rested >= state.rest_limit { return @read_any(edit state, now.stick, pressed) }
+  @read_rest(edit state)
+}
+
+// Reads a frame on which nothing changed.
+inline fn Reader.read_rest<banks>(self, edit state: State<banks>) -> MoveId? {
+  spec change = Change { stick: (old state).previous.stick, has_moved: false, pressed: 0 }
+  require state.rested < state.rest_limit
+  claim @has_read(old state, change, state, result)
+
+  proof if @is_sound(state) { rest_is_quiet(@snapshot(state), @machine.buttons) }
   state.rested += 1
-  @rest(edit state.progress, now.stick)
+  @rest(edit state.progress, state.previous.stick)
   @machine.owners[try state.arbiter.release_during(state.rested)]
 }
 
@@ -107,6 +121,11 @@ fn State.start_over<banks>(edit self, fingerprint: u64) {
 }
 
 simd fn Reader.rest<banks>(self, edit progress: Banks<banks>, stick: Direction) {
+  spec before = (old progress).board(@machine.layout)
+  claim if before.is_settled(stick) {
+    progress.board(@machine.layout) == before.after(Change { stick, has_moved: false, pressed: 0 })
+  }
+
   progress.rest(@machine.layout, stick)
 }
 
@@ -117,16 +136,46 @@ simd fn Reader.read_any<banks>(
   stick: Direction,
   pressed: Buttons,
 ) -> MoveId? {
+  claim @has_read(
+    old state,
+    Change { stick, has_moved: stick != (old state).previous.stick, pressed },
+    state,
+    result,
+  )
+
   change = Change { stick, has_moved: stick != state.previous.stick, pressed }
+  proof unfold @snapshot(state).read(@machine.buttons, change)
+  proof settles(@snapshot(state).board, change)
   earlier = @begin_frame(edit state, change)
   matched = state.progress.advance(@machine.layout, change, usable: state.arbiter.unspent)
+  proof finds_the_first(
+    as_int(first_rank(matched)),
+    matched,
+    @snapshot(old state).board,
+    change,
+    state.arbiter.unspent,
+  )
   @end_frame(edit state, stick, matched, earlier)
 }
 
 // Reads a frame on which the stick moved, and nothing was pressed.
 simd fn Reader.read_stick<banks>(self, edit state: State<banks>, stick: Direction) -> MoveId? {
-  earlier = @begin_frame(edit state, Change { stick, has_moved: true, pressed: 0 })
+  claim if stick != (old state).previous.stick {
+    @has_read(old state, Change { stick, has_moved: true, pressed: 0 }, state, result)
+  }
+
+  change = Change { stick, has_moved: true, pressed: 0 }
+  proof unfold @snapshot(state).read(@machine.buttons, change)
+  proof settles(@snapshot(state).board, change)
+  earlier = @begin_frame(edit state, change)
   matched = state.progress.steer(@machine.layout, stick)
+  proof finds_the_first(
+    as_int(first_rank(matched)),
+    matched,
+    @snapshot(old state).board,
+    change,
+    state.arbiter.unspent,
+  )
   @end_frame(edit state, stick, matched, earlier)
 }
 
@@ -136,6 +185,15 @@ inline fn Reader.begin_frame<banks>(
   edit state: State<banks>,
   change: Change,
 ) -> Rank<banks>? {
+  claim state.rested == 0 and state.progress == (old state).progress
+  claim state.fingerprint == (old state).fingerprint
+    and state.buttons_down() == (old state).buttons_down()
+  claim if (old state).has_its_trail()
+      and change.has_moved == (change.stick != (old state).previous.stick) {
+    state.has_its_trail()
+      and @turn(state, result) == @snapshot(old state).begin(@machine.buttons, change)
+  }
+
   state.previous.stick = change.stick
   state.recent.record(state.rested, change)
   state.arbiter.begin_frame(
@@ -155,6 +213,17 @@ inline fn Reader.end_frame<banks>(
   matched: [Lanes; banks],
   earlier: Rank<banks>?,
 ) -> MoveId? {
+  spec turn = @turn(old state, earlier).end(@machine.buttons, as_int(first_rank(matched)))
+  claim state.fingerprint == (old state).fingerprint
+    and state.buttons_down() == (old state).buttons_down()
+  claim if (old state).rested == 0
+      and (old state).has_its_trail()
+      and stick == state.previous.stick {
+    if not @machine.layout.can_rest[Int(stick)] or @snapshot(old state).board.is_settled(stick) {
+      @has_played(turn, state, result)
+    }
+  }
+
   state.arbiter.tick()
   if first_rank(matched) is some(rank) {
     state.arbiter.offer(
@@ -171,11 +240,27 @@ inline fn Reader.end_frame<banks>(
 
 // The best of the gestures that end in these lanes.
 inline fn first_rank<banks>(lanes: [Lanes; banks]) -> Rank<banks>? {
+  claim is_lowest(as_int(result), lanes)
+
   var any: Lanes = 0
-  for index in 0..banks { any |= lanes[index] }
+  for index in 0..banks {
+    invariant (any == 0) == every done in 0..index { lanes[done] == 0 }
+
+    any |= lanes[index]
+  }
+
   if any == 0 { return none }
   var first = 0
   for index in reverse 0..banks {
+    invariant 0 <= first < banks * lane_count
+    invariant (every done in index..banks { lanes[done] == 0 }) or {
+      bank = first / lane_count
+      bank >= index
+        and lanes[bank] != 0
+        and first % lane_count == masks.first_set_bit(lanes[bank])
+        and every done in index..bank { lanes[done] == 0 }
+    }
+
     first = if lanes[index] != 0 {
       index * lane_count + masks.first_set_bit(lanes[index])
     } else {
@@ -204,6 +289,10 @@ inline fn State.latest_change<banks>(self) -> Change {
 // Whether the latest frame completed a move's gesture, even if another move outranked it.
 pub fn Reader.has_matched<banks>(self, state: State<banks>, move: MoveId) -> Bool {
   require move < @move_count()
+  claim never panics
+  claim result
+    == (state.fingerprint == @fingerprint
+      and @snapshot(state).board.has_completed(@snapshot(state).change, @machine.ranks[move]))
 
   if state.rested > 0 or state.fingerprint != @fingerprint { return false }
   rank = @machine.ranks[move]
@@ -288,30 +377,5 @@ inline fn Reader.loss<banks>(self, judge: Arbiter<banks>, rank: Rank<banks>) -> 
     :accepted => []
     :outranked_by(winner) => [Fault { cause: :outranked_by(@machine.owners[winner]) }]
     :press_already_used => [Fault { cause: :press_already_used }]
-  }
-}
-
-// The claims are written in terms of these definitions, which are never compiled.
-
-pub spec fn State.buttons_down<banks>(self) -> Buttons { @previous.buttons }
-
-pub spec fn Reader.uses_button<banks>(self, move: MoveId?, button: Int) -> Bool {
-  move is some(id)
-    and @catalog.gestures.get(id) is some(gesture)
-    and has_bit(gesture.buttons, button)
-}
-
-// How many moves could still come out on the presses that a button has had.
-pub spec fn Reader.unused_presses<banks>(self, state: State<banks>, button: Int) -> Int {
-  @presses_in_hand(state.arbiter, button)
-}
-
-// The leader may hold one press, and there may be a free one besides.
-spec fn Reader.presses_in_hand<banks>(self, judge: Arbiter<banks>, button: Int) -> Int {
-  is_unspent = has_bit(judge.unspent, button)
-  if judge.leader is some(leader) and @uses_button(@machine.owners.get(leader.rank), button) {
-    1 + Int(is_unspent and not has_bit(leader.presses, button))
-  } else {
-    Int(is_unspent)
   }
 }

@@ -52,10 +52,21 @@ pub data Past {
   has_forgotten: Bool,
 }
 
-pub fn Trail.new() -> Trail { Trail {} }
+pub fn Trail.new() -> Trail {
+  claim result.is_at(:neutral) and not result.has_moved() and result.pressed_within(0) == 0
+
+  Trail {}
+}
 
 // Records a frame that follows some frames of rest.
 pub inline fn Trail.record(edit self, rested: Rest, change: Change) {
+  claim @pressed_within(0) == change.pressed
+  claim every stick: Direction {
+    if (old self).is_at(stick) and change.has_moved == (change.stick != stick) {
+      @is_at(change.stick) and @has_moved() == change.has_moved
+    }
+  }
+
   before = lengthened(@runs[@newest], rested)
   @runs[@newest] = before
   @newest = u8((@newest + Int(change.has_moved)) % run_count)
@@ -81,6 +92,10 @@ inline fn lengthened(run: PackedRun, frames: u8) -> PackedRun {
 
 // The buttons whose latest press was at most this many frames ago.
 pub inline fn Trail.pressed_within(self, frames: u8) -> Buttons {
+  claim every button in 0..button_count {
+    has_bit(result, button) == (@press_ages[button] <= frames)
+  }
+
   var ages = [long_ago; 16]
   for button in 0..button_count { ages[button] = @press_ages[button] }
   Buttons.wrap(masks.bitmask_x16(button => ages[button] <= frames))
@@ -159,4 +174,11 @@ pub inline fn Past.press_after(self, buttons: Buttons, frame: Int) -> Press {
   }
 
   earliest
+}
+
+// Whether the stick was last seen here. Only a new trail's run has no frames.
+pub spec fn Trail.is_at(self, stick: Direction) -> Bool {
+  @runs[@newest] % one_frame == Int(stick)
+    and (@runs[@newest] >= one_frame
+      or @runs[(@newest + run_count - 1) % run_count] % one_frame == Int(stick))
 }

@@ -17,40 +17,22 @@ spec fn View.shows(self, board: Board, stick: Direction, base: Int) -> Bool {
   }
 }
 
-proof fn counters_show<banks>(
-  progress: Banks<banks>,
-  layout: Layout<banks>,
+// Whether these are a bank's counters once they have ticked, with its starts and thresholds.
+spec fn are_ticked(
+  board: Board,
   stick: Direction,
-  bank: Size,
-) {
-  spec board = progress.board(layout)
-  spec pointed = layout.by_direction[Int(stick)]
-
-  require bank < banks
-
-  claim every lane in 0..lane_count {
-    at = bank * lane_count + lane
-    progress.counters[bank].minus(pointed.ticks[bank]).values[lane] == board.ticked(stick, at)
-      and layout.starts[bank].values[lane] == board.job(at).start
-      and pointed.thresholds[bank].values[lane]
+  base: Int,
+  ticked: Counters,
+  thresholds: Counters,
+  starts: Counters,
+) -> Bool {
+  every lane in 0..lane_count {
+    at = base + lane
+    ticked.values[lane] == board.ticked(stick, at)
+      and starts.values[lane] == board.job(at).start
+      and thresholds.values[lane]
         == if board.is_on(stick, at) { board.job(at).threshold() } else { 0 }
   }
-}
-
-proof fn view_shows<banks>(
-  progress: Banks<banks>,
-  layout: Layout<banks>,
-  stick: Direction,
-  bank: Size,
-  live: Lanes,
-) {
-  spec pointed = layout.by_direction[Int(stick)]
-
-  require bank < banks, live == progress.counters[bank].minus(pointed.ticks[bank]).running()
-
-  claim layout.view(pointed, bank, live).shows(progress.board(layout), stick, bank * lane_count)
-
-  counters_show(progress, layout, stick, bank)
 }
 
 // Whether these are the lanes that the stick restarts, and the gestures that it completes.
@@ -215,13 +197,7 @@ proof fn rests_a_bank(
   require is_chained(board.jobs), board.is_settled(stick)
   require 0 <= base, base + lane_count <= board.jobs.size, base % lane_count == 0
   require every count in board.counts { 0 <= count <= 255 }
-  require every lane in 0..lane_count {
-    at = base + lane
-    ticked.values[lane] == board.ticked(stick, at)
-      and starts.values[lane] == board.job(at).start
-      and thresholds.values[lane]
-        == if board.is_on(stick, at) { board.job(at).threshold() } else { 0 }
-  }
+  require are_ticked(board, stick, base, ticked, thresholds, starts)
 
   claim leads_to(board, change, base, ticked.restarted_under(thresholds, starts))
 
@@ -241,27 +217,57 @@ proof fn rests_a_bank(
   }
 }
 
-proof fn is_the_next_board<banks>(
-  progress: Banks<banks>,
-  layout: Layout<banks>,
-  before: Board,
-  change: Change,
-) {
-  require before.jobs == layout.jobs
-  require every bank in 0..banks {
-    leads_to(before, change, bank * lane_count, progress.counters[bank])
+proof fn is_the_next_board(after: Board, counters: [Counters], before: Board, change: Change) {
+  require after.jobs == before.jobs,
+    after.counts.size == after.jobs.size,
+    are_counts(after.counts, counters)
+  require every bank in 0..counters.size {
+    leads_to(before, change, bank * lane_count, counters[bank])
   }
 
-  claim progress.board(layout) == before.after(change)
+  claim after == before.after(change)
 
-  prove every lane in 0..banks * lane_count {
-    progress.board(layout).counts[lane] == before.next_count(change, lane)
+  prove every lane in 0..after.jobs.size {
+    after.counts[lane] == before.next_count(change, lane)
   } by {
-    prove leads_to(
-      before,
-      change,
-      lane / lane_count * lane_count,
-      progress.counters[lane / lane_count],
-    )
+    prove leads_to(before, change, lane / lane_count * lane_count, counters[lane / lane_count])
   }
+}
+
+proof fn finds_the_matches(
+  board: Board,
+  change: Change,
+  base: Int,
+  rows: Rows,
+  counted: Lanes,
+  pointed: Lanes,
+  pressed: Lanes,
+) {
+  spec completed = rows.with_all_buttons(counted & rows.buttons) | (counted & ~rows.buttons)
+  spec triggered = rows.with_any_button(pressed) | (entered(pointed, change.has_moved) & rows.last)
+
+  require is_chained(board.jobs), rows.serve(board.jobs, base)
+  require marks_buttons(pressed, board.jobs, base, change.pressed)
+  require every lane in 0..lane_count {
+    at = base + lane
+    has_bit(counted, lane) == (board.count(at) > 0)
+      and has_bit(pointed, lane)
+        == (board.is_on(change.stick, at) and board.job(at).kind is :tap | :hold)
+  }
+
+  claim every lane in 0..lane_count {
+    has_bit(completed & triggered, lane) == board.has_completed(change, base + lane)
+  }
+
+  rows_have_carriers(rows, board.jobs, base)
+  prove every button in 0..8 { has_bit(255, button) }
+  finds_chords(rows, board, base, change.pressed, 255, counted & rows.buttons, pressed)
+  finds_all_buttons(rows, board.jobs, base, counted & rows.buttons)
+  finds_any_button(rows, board.jobs, base, pressed)
+  prove every lane in 0..lane_count {
+    has_bit(entered(pointed, change.has_moved), lane)
+      == (change.has_moved and has_bit(pointed, lane))
+  }
+
+  unfold is_chained(board.jobs)
 }

@@ -1,0 +1,133 @@
+// What a reader's state means in the plain version, and why its shortcuts are safe.
+part of gestures
+
+pub spec fn State.buttons_down<banks>(self) -> Buttons { @previous.buttons }
+
+// The arbiter and the trail are behind by the frames of a rest.
+spec fn Reader.snapshot<banks>(self, state: State<banks>) -> Snapshot {
+  at_rest = Change { stick: state.previous.stick, has_moved: false, pressed: 0 }
+  wait = max(state.arbiter.wait - state.rested, 0)
+  Snapshot {
+    board: state.progress.board(@machine.layout),
+    buttons_down: state.previous.buttons,
+    change: if state.rested > 0 { at_rest } else { state.latest_change() },
+    unspent: state.arbiter.unspent,
+    leader: if state.arbiter.leader is some(leader) {
+      Leader { rank: leader.rank, presses: leader.presses, wait }
+    } else {
+      none
+    },
+  }
+}
+
+spec fn Reader.resume<banks>(self, state: State<banks>) -> Snapshot {
+  if state.fingerprint == @fingerprint {
+    @snapshot(state)
+  } else {
+    blank(@machine.layout.jobs, state.previous.buttons)
+  }
+}
+
+spec fn as_int(rank: u32?) -> Int? {
+  if rank is some(found) { Int(found) } else { none }
+}
+
+spec fn Reader.turn<banks>(self, state: State<banks>, chosen: Rank<banks>?) -> Turn {
+  Turn { state: @snapshot(state), chosen: as_int(chosen) }
+}
+
+spec fn State.has_its_trail<banks>(self) -> Bool { @recent.is_at(@previous.stick) }
+
+// A state may only rest if its charges have settled, and its leader has to wait.
+spec fn Reader.is_sound<banks>(self, state: State<banks>) -> Bool {
+  state.has_its_trail()
+    and (state.rest_limit == 0
+      or (state.progress.board(@machine.layout).is_settled(state.previous.stick)
+        and (state.arbiter.leader is none or state.rested < state.arbiter.wait)))
+}
+
+spec fn Reader.can_trust<banks>(self, state: State<banks>) -> Bool {
+  state.fingerprint != @fingerprint or @is_sound(state)
+}
+
+// Whether a frame ended as this one of the plain version did.
+spec fn Reader.has_played<banks>(self, turn: Turn, state: State<banks>, move: MoveId?) -> Bool {
+  @is_sound(state)
+    and @snapshot(state) == turn.state
+    and if turn.chosen is some(rank) {
+      0 <= rank < banks * lane_count and move == Int(@machine.owners[rank])
+    } else {
+      move is none
+    }
+}
+
+spec fn Reader.has_read<banks>(
+  self,
+  before: State<banks>,
+  change: Change,
+  state: State<banks>,
+  move: MoveId?,
+) -> Bool {
+  state.fingerprint == before.fingerprint
+    and state.previous.buttons == before.previous.buttons
+    and (not @is_sound(before)
+      or @has_played(@snapshot(before).read(@machine.buttons, change), state, move))
+}
+
+// After any frame, a charge that the stick is on is in progress if it begins its row.
+proof fn settles(board: Board, change: Change) {
+  spec after = board.after(change)
+
+  require is_chained(board.jobs)
+
+  claim every lane in 0..board.jobs.size {
+    job = board.job(lane)
+    not (job.kind is :hold and job.is_first and board.is_on(change.stick, lane))
+      or after.count(lane) > 0
+  }
+
+  unfold is_chained(board.jobs)
+}
+
+proof fn rest_is_quiet(state: Snapshot, buttons: [Buttons]) {
+  spec change = Change { stick: state.change.stick, has_moved: false, pressed: 0 }
+  spec rested = Snapshot { ..state, change, board: state.board.after(change) }
+
+  require is_chained(state.board.jobs), state.board.is_settled(change.stick)
+  require state.leader is not some(_) or (state.leader?.wait else 0) > 0
+
+  claim state.read(buttons, change) == Turn { state: rested, chosen: none }.end(buttons, none)
+  claim rested.board.is_settled(change.stick)
+
+  settles(state.board, change)
+  unfold state.read(buttons, change)
+  prove first_completed(state.board, change, state.unspent, state.board.jobs.size) is none
+}
+
+// Whether this is the lowest of the lanes, or none if there are none.
+spec fn is_lowest(first: Int?, lanes: [Lanes]) -> Bool {
+  (if first is some(lane) {
+    0 <= lane < lanes.size * lane_count and has_bit(lanes[lane / lane_count], lane % lane_count)
+  })
+    and every lane in 0..(first else (lanes.size * lane_count)) {
+      not has_bit(lanes[lane / lane_count], lane % lane_count)
+    }
+}
+
+proof fn finds_the_first(
+  first: Int?,
+  matched: [Lanes],
+  board: Board,
+  change: Change,
+  usable: Buttons,
+) {
+  spec count = matched.size * lane_count
+
+  require is_lowest(first, matched), are_completed(matched, board, change, usable)
+
+  claim first == first_completed(board, change, usable, count)
+
+  prove every lane in 0..count {
+    has_bit(matched[lane / lane_count], lane % lane_count) == board.completes(change, usable, lane)
+  }
+}

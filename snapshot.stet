@@ -1,0 +1,103 @@
+// The plain version of a reader's frame, for proofs. It has no shortcut for a rest or a stick move.
+import ./bank { Change }
+import ./board { Board }
+import ./input { Buttons, Input }
+import ./jobs { Job }
+
+// The best match so far, its presses that are still their buttons' latest, and its frames to wait.
+pub spec data Leader { rank: Int, presses: Buttons, wait: Int }
+
+pub spec data Snapshot {
+  board: Board,
+  buttons_down: Buttons,
+  change: Change,
+  unspent: Buttons,
+  leader: Leader?,
+}
+
+pub spec fn blank(jobs: [Job], buttons_down: Buttons) -> Snapshot {
+  Snapshot {
+    board: Board { jobs, counts: jobs.map(_ => 0) },
+    buttons_down,
+    change: Change { stick: :neutral, has_moved: false, pressed: 0 },
+    unspent: 0,
+    leader: none,
+  }
+}
+
+// A frame as it's being read, and the rank that has come out on it.
+pub spec data Turn { state: Snapshot, chosen: Int? }
+
+// Here and below, `buttons` has those of the move with each rank.
+pub spec fn leader_for(board: Board, buttons: [Buttons], rank: Int, presses: Buttons) -> Leader {
+  better_lanes = rank + 1 - (buttons.get(rank) else 0).count_ones()
+  Leader { rank, presses, wait: max(board.longest(presses, better_lanes) - 1, 0) }
+}
+
+pub spec fn Turn.release(self) -> Turn {
+  leader = @state.leader else return self
+  if @chosen is not none or leader.wait > 0 { return self }
+  state = Snapshot { ..@state, unspent: @state.unspent & ~leader.presses, leader: none }
+  Turn { state, chosen: leader.rank }
+}
+
+// Takes in the new presses. The leader loses its hold on a button that's pressed again.
+pub spec fn Snapshot.begin(self, buttons: [Buttons], change: Change) -> Turn {
+  var state = Snapshot { ..self, change, unspent: @unspent | change.pressed }
+  if @leader is some(leader) and leader.presses & change.pressed != 0 {
+    state.leader = leader_for(@board, buttons, leader.rank, leader.presses & ~change.pressed)
+  }
+
+  Turn { state, chosen: none }.release()
+}
+
+// The lowest lane below `limit` in which a change completes a gesture.
+pub spec fn first_completed(board: Board, change: Change, usable: Buttons, limit: Int) -> Int? {
+  opaque
+
+  claim if result is some(lane) { 0 <= lane < limit and board.completes(change, usable, lane) }
+  claim every lane in 0..(result else limit) { not board.completes(change, usable, lane) }
+
+  if limit <= 0 { return none }
+  if first_completed(board, change, usable, limit - 1) is some(lane) { return lane }
+  if board.completes(change, usable, limit - 1) { limit - 1 } else { none }
+}
+
+// Takes a frame off the leader's wait, and offers the best match. The board is already advanced.
+pub spec fn Turn.end(self, buttons: [Buttons], best: Int?) -> Turn {
+  var state = @state
+  if state.leader is some(leader) {
+    state.leader = Leader { ..leader, wait: max(leader.wait - 1, 0) }
+  }
+
+  if best is some(rank) and (state.leader is not some(_) or rank < (state.leader?.rank else 0)) {
+    presses = buttons.get(rank) else 0
+    if presses & ~state.unspent == 0 {
+      state.leader = leader_for(state.board, buttons, rank, presses)
+    }
+  }
+
+  Turn { state, chosen: @chosen }.release()
+}
+
+pub spec fn Snapshot.change_to(self, now: Input) -> Change {
+  Change {
+    stick: now.stick,
+    has_moved: now.stick != @change.stick,
+    pressed: now.buttons & ~@buttons_down,
+  }
+}
+
+pub spec fn Snapshot.read(self, buttons: [Buttons], change: Change) -> Turn {
+  opaque
+
+  begun = @begin(buttons, change)
+  best = first_completed(@board, change, begun.state.unspent, @board.jobs.size)
+  Turn { ..begun, state: Snapshot { ..begun.state, board: @board.after(change) } }.end(
+    buttons, best,
+  )
+}
+
+pub spec fn Snapshot.advance(self, buttons: [Buttons], now: Input) -> Turn {
+  Snapshot { ..self, buttons_down: now.buttons }.read(buttons, @change_to(now))
+}
