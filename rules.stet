@@ -1,14 +1,17 @@
 // The rules in README.md, as definitions for proofs. They see a whole game at once, and have no
 // lanes or counters. Frames are counted from 0.
-import ./input { Input, button_count }
+import ./input { Buttons, Input, button_count }
 import ./moves { ExtraTime, Move }
 import ./notation { WrittenStep, steps_of }
 
-// What the designer wrote, and the player's input and extra time on each frame.
-pub spec data Game { moves: [Move], inputs: [Input], extra: [ExtraTime] }
+// What the designer wrote, the buttons that were already down, and the player's input and extra
+// time on each frame.
+pub spec data Game { moves: [Move], held: Buttons, inputs: [Input], extra: [ExtraTime] }
 
-// Before the game, the stick is at neutral and no button is down.
-pub spec fn Game.input(self, frame: Int) -> Input { @inputs.get(frame) else Input {} }
+// Before the game, the stick is at neutral.
+pub spec fn Game.input(self, frame: Int) -> Input {
+  @inputs.get(frame) else Input { buttons: @held }
+}
 
 pub spec fn Game.has_moved(self, frame: Int) -> Bool {
   @input(frame).stick != @input(frame - 1).stick
@@ -37,9 +40,11 @@ pub spec fn allowed_by(move: Move, extra: ExtraTime) -> Allowed {
   }
 }
 
+pub spec fn Game.extra_on(self, frame: Int) -> ExtraTime { @extra.get(frame) else ExtraTime {} }
+
 // The lengths of the allowances that begin on this frame.
 pub spec fn Game.allowed(self, move: Move, frame: Int) -> Allowed {
-  allowed_by(move, @extra.get(frame) else ExtraTime {})
+  allowed_by(move, @extra_on(frame))
 }
 
 pub spec fn Game.is_on(self, step: WrittenStep, frame: Int) -> Bool {

@@ -6,7 +6,8 @@ import ../rules { Game }
 
 // The inputs and the gesture are the same, and no allowance is shorter on any frame.
 pub spec fn is_looser(loose: Game, eased: Move, strict: Game, move: Move) -> Bool {
-  loose.inputs == strict.inputs
+  loose.held == strict.held
+    and loose.inputs == strict.inputs
     and eased.motion == move.motion
     and eased.buttons == move.buttons
     and every frame in 0..strict.inputs.size {
@@ -69,7 +70,7 @@ proof fn makes_as_often(
 }
 
 proof fn same_presses(loose: Game, strict: Game, button: Int, frame: Int) {
-  require loose.inputs == strict.inputs
+  require loose.held == strict.held, loose.inputs == strict.inputs
   claim loose.latest_press(button, frame) == strict.latest_press(button, frame)
 
   if frame >= 0 { same_presses(loose, strict, button, frame - 1) }
