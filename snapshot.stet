@@ -41,14 +41,18 @@ pub spec fn Turn.release(self) -> Turn {
   Turn { state, chosen: leader.rank }
 }
 
-// Takes in the new presses. The leader loses its hold on a button that's pressed again.
-pub spec fn Snapshot.begin(self, buttons: [Buttons], change: Change) -> Turn {
+// The leader loses its hold on a button that's pressed again.
+pub spec fn Snapshot.take_presses(self, buttons: [Buttons], change: Change) -> Snapshot {
   var state = Snapshot { ..self, change, unspent: @unspent | change.pressed }
   if @leader is some(leader) and leader.presses & change.pressed != 0 {
     state.leader = leader_for(@board, buttons, leader.rank, leader.presses & ~change.pressed)
   }
 
-  Turn { state, chosen: none }.release()
+  state
+}
+
+pub spec fn Snapshot.begin(self, buttons: [Buttons], change: Change) -> Turn {
+  Turn { state: @take_presses(buttons, change), chosen: none }.release()
 }
 
 // The lowest lane below `limit` in which a change completes a gesture.
@@ -63,21 +67,21 @@ pub spec fn first_completed(board: Board, change: Change, usable: Buttons, limit
   if board.completes(change, usable, limit - 1) { limit - 1 } else { none }
 }
 
-// Takes a frame off the leader's wait, and offers the best match. The board is already advanced.
+pub spec fn Snapshot.tick(self) -> Snapshot {
+  leader = @leader else return self
+  Snapshot { ..self, leader: Leader { ..leader, wait: max(leader.wait - 1, 0) } }
+}
+
+pub spec fn Snapshot.offer(self, buttons: [Buttons], best: Int?) -> Snapshot {
+  rank = best else return self
+  presses = buttons.get(rank) else 0
+  if presses & ~@unspent != 0 or (@leader is some(leader) and leader.rank <= rank) { return self }
+  Snapshot { ..self, leader: leader_for(@board, buttons, rank, presses) }
+}
+
+// The board has already been advanced.
 pub spec fn Turn.end(self, buttons: [Buttons], best: Int?) -> Turn {
-  var state = @state
-  if state.leader is some(leader) {
-    state.leader = Leader { ..leader, wait: max(leader.wait - 1, 0) }
-  }
-
-  if best is some(rank) and (state.leader is not some(_) or rank < (state.leader?.rank else 0)) {
-    presses = buttons.get(rank) else 0
-    if presses & ~state.unspent == 0 {
-      state.leader = leader_for(state.board, buttons, rank, presses)
-    }
-  }
-
-  Turn { state, chosen: @chosen }.release()
+  Turn { ..self, state: @state.tick().offer(buttons, best) }.release()
 }
 
 pub spec fn Snapshot.change_to(self, now: Input) -> Change {

@@ -1,0 +1,387 @@
+// Why the plain frame chooses the move that the rules do.
+import ../board { Board, asks_for }
+import ../input { Buttons, button_count }
+import ../rules { Completed, Contest, Game, outranks }
+import ../snapshot { Leader, Snapshot, Turn, blank, first_completed, leader_for }
+import ../wiring { are_ranks, is_placed, is_wired, job_at, width_of }
+import ../moves { ExtraTime }
+import ./chains { lane_is_placed }
+import ./counting { all_agree, board_keeps_count, change_on, is_before, time_left }
+import ./matching { about_row, are_among, button_lane, completes_as_it_matches }
+import ./presses { contest_is_fair, is_fair, presses_only_get_later }
+
+// Each move's rank, and the buttons of the move with each rank.
+pub spec data Tables { ranks: [u32], buttons: [Buttons] }
+
+pub spec fn Tables.are_for(self, game: Game) -> Bool {
+  are_ranks(@ranks, game.moves, @buttons.size)
+    and every id, move in game.moves { @buttons[@ranks[id]] == move.buttons }
+}
+
+proof fn ranks_go_by_priority(game: Game, tables: Tables, id: Int, other: Int) {
+  require tables.are_for(game), 0 <= id < game.moves.size, 0 <= other < game.moves.size
+  claim outranks(game.moves, id, other) == (tables.ranks[id] < tables.ranks[other])
+  claim id == other or tables.ranks[id] != tables.ranks[other]
+
+  prove id == other or outranks(game.moves, id, other) or outranks(game.moves, other, id)
+}
+
+spec fn are_held(game: Game, presses: Buttons, gesture: Completed, now: Int) -> Bool {
+  every button in 0..button_count {
+    has_bit(presses, button) == game.has_press(gesture, button, now)
+  }
+}
+
+// Whether a gesture has to wait for just this many frames after the frame `counted`.
+spec fn is_wait(game: Game, gesture: Completed, now: Int, counted: Int, wait: Int) -> Bool {
+  wait >= 0
+    and not game.must_wait(gesture, now, counted + wait + 1)
+    and (wait == 0 or game.must_wait(gesture, now, counted + wait))
+}
+
+// The board has counted up to the frame `counted`, and none of the presses has come since.
+proof fn counters_give_the_wait(
+  game: Game,
+  tables: Tables,
+  board: Board,
+  extra: ExtraTime,
+  gesture: Completed,
+  presses: Buttons,
+  now: Int,
+  counted: Int,
+) {
+  spec rank = Int(tables.ranks[gesture.move])
+
+  require tables.are_for(game), is_wired(board.jobs, tables.ranks, game.moves, extra)
+  require all_agree(game, board, counted), counted >= 0, 0 <= gesture.move < game.moves.size
+  require are_held(game, presses, gesture, now)
+  require every button in 0..button_count {
+    not has_bit(presses, button)
+      or game.latest_press(button, now) == game.latest_press(button, counted)
+  }
+
+  claim is_wait(game, gesture, now, counted, leader_for(board, tables.buttons, rank, presses).wait)
+
+  limit = rank + 1 - game.moves[gesture.move].buttons.count_ones()
+  longest = board.longest(presses, limit)
+  unfold all_agree(game, board, counted)
+  prove every id in 0..game.moves.size {
+    every button in 0..button_count {
+      if outranks(game.moves, id, gesture.move)
+          and has_bit(game.moves[id].buttons, button)
+          and has_bit(presses, button) {
+        game.deadline(game.moves[id], button, now) < counted + max(longest, 1)
+      }
+    }
+  } by {
+    about_row(board.jobs, tables.ranks, game.moves, extra, id)
+    lane = button_lane(tables.ranks[id], game.moves[id].buttons, button)
+    prove lane < limit and asks_for(board.job(lane), presses) and board.job(lane).move == id
+    prove board.count(lane) <= longest
+  }
+
+  prove every lane in 0..limit {
+    if asks_for(board.job(lane), presses) and board.count(lane) > 1 {
+      game.must_wait(gesture, now, counted + board.count(lane) - 1)
+    }
+  } by {
+    job = board.job(lane)
+    lane_is_placed(board.jobs, tables.ranks, game.moves, extra, lane)
+    prove job.move != gesture.move and not outranks(game.moves, gesture.move, job.move)
+    prove outranks(game.moves, job.move, gesture.move)
+      and has_bit(game.move(job.move).buttons, job.index)
+    prove game.deadline(game.move(job.move), job.index, now) == counted + board.count(lane) - 1
+  }
+}
+
+spec fn are_unspent(game: Game, unspent: Buttons, given: [Completed], now: Int) -> Bool {
+  every button in 0..button_count {
+    has_bit(unspent, button)
+      == (game.latest_press(button, now) >= 0
+        and every gesture in given { not game.has_press(gesture, button, now) })
+  }
+}
+
+spec fn is_leader(
+  game: Game,
+  tables: Tables,
+  leader: Leader?,
+  gesture: Completed?,
+  now: Int,
+  counted: Int,
+) -> Bool {
+  found = gesture else return leader is none
+  leader is some(waiting)
+    and tables.ranks.get(found.move) is some(rank)
+    and waiting.rank == rank
+    and are_held(game, waiting.presses, found, now)
+    and is_wait(game, found, now, counted, waiting.wait)
+}
+
+pub spec fn is_chosen(tables: Tables, chosen: Int?, gesture: Completed?) -> Bool {
+  found = gesture else return chosen is none
+  tables.ranks.get(found.move) is some(rank) and chosen == Int(rank)
+}
+
+// Whether a turn stands as a contest does.
+spec fn stands_as(
+  game: Game,
+  tables: Tables,
+  turn: Turn,
+  contest: Contest,
+  now: Int,
+  counted: Int,
+) -> Bool {
+  are_unspent(game, turn.state.unspent, contest.given, now)
+    and is_leader(game, tables, turn.state.leader, contest.leader, now, counted)
+    and is_chosen(tables, turn.chosen, contest.latest)
+}
+
+proof fn releases_alike(
+  game: Game,
+  tables: Tables,
+  turn: Turn,
+  contest: Contest,
+  now: Int,
+  counted: Int,
+) {
+  require stands_as(game, tables, turn, contest, now, counted)
+  claim stands_as(
+    game,
+    tables,
+    turn.release(),
+    game.release(contest, now, counted + 1),
+    now,
+    counted,
+  )
+
+  if contest.leader is some(gesture) and turn.state.leader is some(leader) {
+    prove game.must_wait(gesture, now, counted + 1) == (leader.wait > 0)
+    prove are_unspent(game, turn.state.unspent & ~leader.presses, contest.given + [gesture], now)
+  }
+}
+
+// Whether a state is right for the game, up to and including this frame.
+pub spec fn follows(game: Game, tables: Tables, state: Snapshot, frame: Int) -> Bool {
+  all_agree(game, state.board, frame)
+    and state.buttons_down == game.input(frame).buttons
+    and state.change == change_on(game, frame)
+    and has_contest(game, tables, state.unspent, state.leader, frame)
+}
+
+pub spec fn has_contest(
+  game: Game,
+  tables: Tables,
+  unspent: Buttons,
+  leader: Leader?,
+  frame: Int,
+) -> Bool {
+  opaque
+
+  are_unspent(game, unspent, game.contest(frame).given, frame)
+    and is_leader(game, tables, leader, game.contest(frame).leader, frame, frame)
+}
+
+// A new press isn't part of any earlier gesture.
+proof fn press_is_new(game: Game, gesture: Completed, frame: Int) {
+  require gesture.frame < frame, frame >= 0
+  claim every button in 0..button_count {
+    game.has_press(gesture, button, frame)
+      == (game.has_press(gesture, button, frame - 1) and not game.is_pressed(button, frame))
+  }
+}
+
+proof fn begins_alike(game: Game, tables: Tables, state: Snapshot, frame: Int) {
+  spec before = Contest { ..game.contest(frame - 1), latest: none }
+  spec change = change_on(game, frame)
+
+  require tables.are_for(game), is_before(game, state.board, tables.ranks, frame)
+  require has_contest(game, tables, state.unspent, state.leader, frame - 1)
+
+  claim stands_as(
+    game,
+    tables,
+    state.begin(tables.buttons, change),
+    game.release(before, frame, frame),
+    frame,
+    frame - 1,
+  )
+
+  unfold has_contest(game, tables, state.unspent, state.leader, frame - 1)
+  contest_is_fair(game, frame - 1)
+  prove every button in 0..button_count {
+    has_bit(change.pressed, button) == game.is_pressed(button, frame)
+      and game.latest_press(button, frame)
+        == if game.is_pressed(button, frame) { frame } else { game.latest_press(button, frame - 1) }
+  }
+
+  prove are_unspent(game, state.unspent | change.pressed, before.given, frame)
+  taken = state.take_presses(tables.buttons, change)
+  if before.leader is some(gesture) and state.leader is some(leader) {
+    press_is_new(game, gesture, frame)
+    prove are_held(game, leader.presses & ~change.pressed, gesture, frame)
+    if leader.presses & change.pressed != 0 {
+      counters_give_the_wait(
+        game,
+        tables,
+        state.board,
+        game.extra_on(frame),
+        gesture,
+        leader.presses & ~change.pressed,
+        frame,
+        frame - 1,
+      )
+    } else {
+      prove leader.presses & ~change.pressed == leader.presses
+      prove is_wait(game, gesture, frame, frame - 1, leader.wait)
+    }
+  }
+
+  releases_alike(game, tables, Turn { state: taken, chosen: none }, before, frame, frame - 1)
+}
+
+proof fn competes_as_it_completes(
+  game: Game,
+  tables: Tables,
+  board: Board,
+  unspent: Buttons,
+  given: [Completed],
+  frame: Int,
+  id: Int,
+) {
+  require is_before(game, board, tables.ranks, frame),
+    are_unspent(game, unspent, given, frame),
+    0 <= id < game.moves.size,
+    tables.are_for(game)
+  claim board.completes(change_on(game, frame), unspent, tables.ranks[id])
+    == game.can_compete(given, id, frame)
+  claim not game.can_compete(given, id, frame) or game.moves[id].buttons & ~unspent == 0
+
+  completes_as_it_matches(game, board, tables.ranks, frame, id, unspent)
+  unfold game.can_compete(given, id, frame)
+  among_is_a_mask(game.moves[id].buttons, unspent)
+}
+
+proof fn among_is_a_mask(buttons: Buttons, usable: Buttons) {
+  claim are_among(buttons, usable) == (buttons & ~usable == 0) by bits
+}
+
+proof fn finds_the_best(
+  game: Game,
+  tables: Tables,
+  board: Board,
+  unspent: Buttons,
+  given: [Completed],
+  frame: Int,
+) {
+  spec first = first_completed(board, change_on(game, frame), unspent, board.jobs.size)
+
+  require tables.are_for(game),
+    is_before(game, board, tables.ranks, frame),
+    are_unspent(game, unspent, given, frame)
+
+  claim if game.best(given, frame, game.moves.size) is some(id) {
+    first == Int(tables.ranks[id]) and game.moves[id].buttons & ~unspent == 0
+  } else {
+    first is none
+  }
+
+  best = game.best(given, frame, game.moves.size)
+  if best is some(id) {
+    competes_as_it_completes(game, tables, board, unspent, given, frame, id)
+    prove first is some(lane) and lane <= tables.ranks[id]
+  }
+
+  if first is some(lane) {
+    lane_is_placed(board.jobs, tables.ranks, game.moves, game.extra_on(frame), lane)
+    found = board.job(lane).move
+    competes_as_it_completes(game, tables, board, unspent, given, frame, found)
+    if best is some(id) { ranks_go_by_priority(game, tables, found, id) }
+  }
+}
+
+proof fn ends_alike(
+  game: Game,
+  tables: Tables,
+  turn: Turn,
+  opening: Contest,
+  best: Int?,
+  frame: Int,
+) {
+  require tables.are_for(game), frame >= 0, stands_as(game, tables, turn, opening, frame, frame - 1)
+  require is_wired(turn.state.board.jobs, tables.ranks, game.moves, game.extra_on(frame)),
+    all_agree(game, turn.state.board, frame)
+  require if game.best(opening.given, frame, game.moves.size) is some(id) {
+    best == Int(tables.ranks[id]) and game.moves[id].buttons & ~turn.state.unspent == 0
+  } else {
+    best is none
+  }
+
+  claim stands_as(
+    game,
+    tables,
+    turn.end(tables.buttons, best),
+    game.release(game.offer(opening, frame), frame, frame + 1),
+    frame,
+    frame,
+  )
+
+  prove is_leader(game, tables, turn.state.tick().leader, opening.leader, frame, frame)
+
+  if game.best(opening.given, frame, game.moves.size) is some(id) {
+    counters_give_the_wait(
+      game,
+      tables,
+      turn.state.board,
+      game.extra_on(frame),
+      Completed { move: id, frame },
+      game.moves[id].buttons,
+      frame,
+      frame,
+    )
+    if opening.leader is some(gesture) { ranks_go_by_priority(game, tables, id, gesture.move) }
+  }
+
+  offered = Turn { ..turn, state: turn.state.tick().offer(tables.buttons, best) }
+  releases_alike(game, tables, offered, game.offer(opening, frame), frame, frame)
+}
+
+pub proof fn frame_follows(game: Game, tables: Tables, state: Snapshot, frame: Int) {
+  spec turn = state.advance(tables.buttons, game.input(frame))
+
+  require tables.are_for(game), frame >= 0, follows(game, tables, state, frame - 1)
+  require is_wired(state.board.jobs, tables.ranks, game.moves, game.extra_on(frame))
+
+  claim follows(game, tables, turn.state, frame)
+    and is_chosen(tables, turn.chosen, game.comes_out(frame))
+  claim every id, move in game.moves {
+    turn.state.board.has_completed(turn.state.change, tables.ranks[id]) == game.matches(move, frame)
+  }
+
+  change = change_on(game, frame)
+  start = Snapshot { ..state, buttons_down: game.input(frame).buttons }
+  prove state.change_to(game.input(frame)) == change
+  unfold start.read(tables.buttons, change)
+  unfold game.contest(frame)
+  opening = game.release(Contest { ..game.contest(frame - 1), latest: none }, frame, frame)
+  begun = start.begin(tables.buttons, change)
+  begins_alike(game, tables, start, frame)
+  finds_the_best(game, tables, state.board, begun.state.unspent, opening.given, frame)
+  board_keeps_count(game, state.board, tables.ranks, frame)
+  advanced = Turn { ..begun, state: Snapshot { ..begun.state, board: state.board.after(change) } }
+  ends_alike(
+    game,
+    tables,
+    advanced,
+    opening,
+    first_completed(state.board, change, begun.state.unspent, state.board.jobs.size),
+    frame,
+  )
+  unfold has_contest(game, tables, turn.state.unspent, turn.state.leader, frame)
+  prove turn.state.board == state.board.after(change) and turn.state.change == change
+  prove every id, move in game.moves {
+    state.board.after(change).has_completed(change, tables.ranks[id]) == game.matches(move, frame)
+  } by {
+    completes_as_it_matches(game, state.board, tables.ranks, frame, id, 0)
+  }
+}
