@@ -46,6 +46,7 @@ pub fn compile<banks>(
   }
 
   ranks = place<banks>(moves, widths)
+  prove is_placement(ranks, moves)
   var layout = Layout<banks>.new()
   var owners = [u32(0); banks * lane_count], buttons = [Buttons(0); banks * lane_count]
   for move, rank in ranks {
@@ -265,7 +266,19 @@ inline fn button_job(gesture: Gesture, move: MoveId, index: Size) -> Job {
 
 pub spec fn Machine.is_for<banks>(self, moves: [Move], extra: ExtraTime) -> Bool {
   is_wired(@layout.jobs, @ranks, moves, extra)
+    and are_ranks(@ranks, moves, banks * lane_count)
+    and is_placement(@ranks, moves)
     and @ranks.size == moves.size
     and (every id, rank in @ranks { @owners[rank] == id and @buttons[rank] == moves[id].buttons })
     and every owner in @owners { owner == 0 or owner < moves.size }
+}
+
+// Whether these are the ranks that `place` gives, which shows that extra time doesn't change them.
+spec fn is_placement<banks>(ranks: [Rank<banks>], moves: [Move]) -> Bool {
+  any widths: List<Size> {
+    widths.size == moves.size
+      and (every id, move in moves { 0 < widths[id] == width_of(move) })
+      and place<banks>(moves, widths) returns placed
+      and placed == ranks
+  }
 }

@@ -14,6 +14,7 @@ import ./counters { Lanes, lane_count }
 import ./faults
 import ./input { Rest, longest_rest }
 import ./moves { Catalog }
+import ./proofs/choosing { Tables }
 import ./search { Search }
 import ./snapshot { Leader, Snapshot, Turn, blank, first_completed }
 import ./trail { Trail }
@@ -61,6 +62,7 @@ State is Equal
 pub fn Reader.new<banks>(move_list: [Move], extra: ExtraTime = ExtraTime {}) -> Reader<banks>
     fails CompileError {
   require banks > 0
+  claim if succeeds { result.is_for(move_list, extra) }
 
   catalog = Catalog.new(move_list, extra)
   machine = compiler.compile<banks>(move_list, proof_only(extra), catalog)

@@ -3,8 +3,21 @@ part of gestures
 
 pub spec fn State.buttons_down<banks>(self) -> Buttons { @previous.buttons }
 
+internal spec fn Reader.is_for<banks>(self, move_list: [Move], extra: ExtraTime) -> Bool {
+  @fingerprint == moves.fingerprint(move_list) and @machine.is_for(move_list, extra)
+}
+
+// Whether a state is new, or else was last advanced with moves that hash differently.
+internal spec fn State.is_new_to<banks>(self, move_list: [Move]) -> Bool {
+  self == State<banks>.new() or @fingerprint != moves.fingerprint(move_list)
+}
+
+internal spec fn Reader.tables<banks>(self) -> Tables {
+  Tables { ranks: @machine.ranks, buttons: @machine.buttons }
+}
+
 // The arbiter and the trail are behind by the frames of a rest.
-spec fn Reader.snapshot<banks>(self, state: State<banks>) -> Snapshot {
+internal spec fn Reader.snapshot<banks>(self, state: State<banks>) -> Snapshot {
   at_rest = Change { stick: state.previous.stick, has_moved: false, pressed: 0 }
   wait = max(state.arbiter.wait - state.rested, 0)
   Snapshot {
@@ -20,7 +33,7 @@ spec fn Reader.snapshot<banks>(self, state: State<banks>) -> Snapshot {
   }
 }
 
-spec fn Reader.resume<banks>(self, state: State<banks>) -> Snapshot {
+internal spec fn Reader.resume<banks>(self, state: State<banks>) -> Snapshot {
   if state.fingerprint == @fingerprint {
     @snapshot(state)
   } else {
@@ -46,7 +59,7 @@ spec fn Reader.is_sound<banks>(self, state: State<banks>) -> Bool {
         and (state.arbiter.leader is none or state.rested < state.arbiter.wait)))
 }
 
-spec fn Reader.can_trust<banks>(self, state: State<banks>) -> Bool {
+internal spec fn Reader.can_trust<banks>(self, state: State<banks>) -> Bool {
   state.fingerprint != @fingerprint or @is_sound(state)
 }
 
