@@ -1,6 +1,13 @@
 // Rules about whole runs of frames. This file is only here for its proofs.
 import ./gestures { CompileError, ExtraTime, Input, Move, MoveId, Reader, State }
+import ./input { button_count }
 import ./proofs/choosing { follows, frame_follows }
+import ./proofs/loosening { is_looser, matches_as_often }
+import ./proofs/presses { contest_is_fair, stays_given }
+import ./proofs/priority {
+  better_count, chords_are_within, has_lost_a_press, is_next, leads, match_is_answered,
+  waits_briefly,
+}
 import ./proofs/settings { blank_follows, can_take_over }
 import ./rules { Game }
 
@@ -60,6 +67,81 @@ pub fn play<banks>(
   }
 
   answers
+}
+
+// With allowances that are as long or longer on each frame, every gesture still matches, on the
+// same frame. The time may come from the moves or from the player, and priorities may differ too.
+pub fn more_time_keeps_every_match<banks>(
+  moves: [Move],
+  extra: [ExtraTime],
+  eased: [Move],
+  more: [ExtraTime],
+  inputs: [Input],
+  id: MoveId,
+) -> ProofOnly<Bool> fails CompileError {
+  spec strict_game = Game { moves, held: 0, inputs, extra }
+  spec loose_game = Game { moves: eased, held: 0, inputs, extra: more }
+  require banks > 0, extra.size == inputs.size, more.size == inputs.size
+  require id < moves.size, id < eased.size
+  proved require is_looser(loose_game, eased[id], strict_game, moves[id])
+  claim if succeeds { result }
+
+  var one = State<banks>.new(), other = State<banks>.new()
+  strict = play(moves, edit one, inputs, extra)
+  loose = play(eased, edit other, inputs, more)
+  prove every frame in 0..inputs.size {
+    not strict[frame].matched[id] or loose[frame].matched[id]
+  } by {
+    matches_as_often(loose_game, eased[id], strict_game, moves[id], frame)
+  }
+
+  proof_only(
+    every frame in 0..inputs.size { not strict[frame].matched[id] or loose[frame].matched[id] }
+  )
+}
+
+// A move only comes out for a gesture that has just been made, with a fresh press of each button
+// that the designer gave it. No chord allowance is over `longest`.
+pub proof fn every_move_was_made(game: Game, frame: Int, longest: Int) {
+  require chords_are_within(game, longest)
+  claim if game.comes_out(frame) is some(gesture) {
+    move = game.move(gesture.move)
+    0 <= gesture.move < game.moves.size
+      and frame - max(longest, 1) <= gesture.frame <= frame
+      and game.matches(move, gesture.frame)
+      and every button in 0..button_count {
+        press = game.latest_press(button, gesture.frame)
+        not has_bit(move.buttons, button)
+          or (game.is_pressed(button, press) and max(gesture.frame - longest, 0) <= press)
+      }
+  }
+
+  contest_is_fair(game, frame)
+  waits_briefly(game, frame, longest)
+}
+
+// No press is part of two moves that come out.
+pub proof fn a_press_gives_at_most_one_move(game: Game, early: Int, late: Int, button: Int) {
+  require early < late, 0 <= button < button_count
+  claim if game.comes_out(early) is some(one) and game.comes_out(late) is some(other) {
+    not has_bit(game.move(one.move).buttons & game.move(other.move).buttons, button)
+      or game.latest_press(button, one.frame) != game.latest_press(button, other.frame)
+  }
+
+  stays_given(game, early, late - 1)
+  contest_is_fair(game, late)
+}
+
+// When a gesture matches, the move that comes out then or next is at least as good, unless such a
+// move has already used one of its presses. Each better move can delay that by a chord allowance.
+pub proof fn the_highest_priority_wins(game: Game, id: Int, frame: Int, longest: Int) {
+  require 0 <= id < game.moves.size, frame >= 0, game.matches(game.moves[id], frame)
+  require chords_are_within(game, longest)
+  claim has_lost_a_press(game, id, frame)
+    or leads(game, game.comes_out(frame), id)
+    or is_next(game, id, frame, frame + 1 + better_count(game, id) * longest)
+
+  match_is_answered(game, id, frame, longest)
 }
 
 // Whatever was guessed after a state was saved, restoring it gives each frame its original move.

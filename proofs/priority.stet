@@ -182,3 +182,15 @@ proof fn waits_within_its_time(game: Game, frame: Int, longest: Int) {
     prove better_count(game, leader.move) >= 1
   }
 }
+
+pub proof fn waits_briefly(game: Game, frame: Int, longest: Int) {
+  require chords_are_within(game, longest)
+  claim if game.comes_out(frame) is some(gesture) { frame <= gesture.frame + max(longest, 1) }
+
+  unfold game.contest(frame)
+  unfold game.contest(frame - 1)
+  if game.contest(frame - 1).leader is some(leader) and leader.frame != frame - 1 {
+    prove game.must_wait(leader, frame - 1, frame - 1)
+    prove game.must_wait(leader, frame - 1, frame) or game.contest(frame - 1).latest is not none
+  }
+}
