@@ -40,7 +40,7 @@ pub fn compile<banks>(
     result.ranks.size == moves.size and result.is_for(moves, extra)
   }
 
-  widths = List.filled_by(moves.size, move => row_width(catalog, move))
+  widths = List.filled_by(catalog.gestures.size, move => row_width(catalog, move))
   prove every id, move in moves { widths[id] == width_of(move) } by {
     width_is_as_written(catalog, id, move, extra)
   }
@@ -77,6 +77,7 @@ pub fn compile<banks>(
 fn place<banks>(moves: [Move], widths: [Size]) -> List<Rank<banks>> fails CompileError {
   require widths.size == moves.size
   proved require every id, move in moves { 0 < widths[id] == width_of(move) }
+  claim if succeeds { moves.size <= banks * lane_count }
   claim if succeeds {
     result.size == moves.size and are_ranks(result, moves, banks * lane_count)
   }
@@ -92,7 +93,7 @@ fn place<banks>(moves: [Move], widths: [Size]) -> List<Rank<banks>> fails Compil
   }
 
   for position, move in by_priority {
-    invariant 0 <= used <= position * 2 * lane_count and ranks.size == moves.size
+    invariant position <= used <= position * 2 * lane_count and ranks.size == moves.size
     invariant used > banks * lane_count or every at in 0..position {
       id = by_priority[at]
       ranks[id] < used and widths[id] <= ranks[id] % lane_count + 1
@@ -211,7 +212,7 @@ fn add_row<banks>(
 inline fn add_job<banks>(
   edit layout: Layout<banks>,
   bank: Size,
-  lane: Lane,
+  lane: Int,
   job: Job,
   row: ProofOnly<Row>,
   before: ProofOnly<List<Job>>,

@@ -16,21 +16,10 @@ pub type Cause =
 // What went wrong, and by how many frames if it was the timing.
 pub data Fault { cause: Cause, frames: Int = 0 }
 
-// Whether a fault names only steps that this move has, and moves that are in the catalog.
-pub fn fits(catalog: Catalog, move: MoveId, fault: Fault) -> Bool {
-  require move < catalog.gestures.size
-
-  match fault.cause {
-    :late_step(index) | :missed_step(index) | :short_charge(index) | :long_slip(index) =>
-      index < catalog.gestures[move].step_count()
-    :outranked_by(winner) => winner < catalog.gestures.size
-    :late_press | :slow_chord | :press_already_used => true
-  }
-}
-
-// Puts a move's faults into words.
+// Puts a move's faults into words. A caller may make them up, or keep them from another reader, so
+// they can name a step or a winner that isn't here.
 pub fn explain(catalog: Catalog, move: MoveId, faults: [Fault]) -> Text {
-  require move < catalog.gestures.size, faults.all(fault => fits(catalog, move, fault))
+  require move < catalog.gestures.size
 
   // That's room for most, so the text seldom has to grow.
   var words = ""
@@ -79,15 +68,20 @@ inline fn describe(catalog: Catalog, move: MoveId, fault: Fault, edit words: Tex
       add_frames(fault.frames, edit words)
       words.add(" too far apart")
     }
-    :outranked_by(winner) => words.add("{catalog.name(winner)} took priority")
+    :outranked_by(winner) => {
+      words.add(if winner < catalog.gestures.size { catalog.name(winner) } else { "another move" })
+      words.add(" took priority")
+    }
     :press_already_used => words.add("one of its presses had already made a move")
   }
 }
 
 fn add_step(catalog: Catalog, move: MoveId, index: Size, edit words: Text) {
-  require move < catalog.gestures.size, index < catalog.gestures[move].step_count()
+  require move < catalog.gestures.size
 
-  words.add("step {index + 1} (")
+  words.add("step {index + 1}")
+  if index >= catalog.gestures[move].step_count() { return }
+  words.add(" (")
   catalog.add_label(move, index, edit words)
   words.push(')')
 }

@@ -40,6 +40,8 @@ pub data NearMiss { move: MoveId, faults: List<Fault> }
 // Each bank has room for about 20 moves. If there are too few, `new` says how many it needs.
 pub type Reader<banks> { catalog: Catalog, machine: Machine<banks>, fingerprint: u64 }
   where banks > 0 and machine.ranks.size == catalog.gestures.size
+  claim every owner in @machine.owners { owner == 0 or owner < @catalog.gestures.size }
+  claim every gesture in @catalog.gestures { gesture.step_count() <= lane_count }
 
 // One player's progress through every move.
 pub type State<banks> {
@@ -62,6 +64,8 @@ State is Equal
 pub fn Reader.new<banks>(move_list: [Move], extra: ExtraTime = ExtraTime {}) -> Reader<banks>
     fails CompileError {
   require banks > 0
+  claim never panics
+  claim terminates
   claim if succeeds { result.is_for(move_list, extra) }
 
   catalog = Catalog.new(move_list, extra)
@@ -83,6 +87,7 @@ pub inline fn Reader.advance<banks>(self, edit state: State<banks>, now: Input) 
     uses nothing {
   claim never allocates
   claim never panics
+  claim terminates
   claim state.buttons_down() == now.buttons
 
   // Whichever path it takes, a frame does what the plain version does.
@@ -305,6 +310,9 @@ pub fn Reader.has_matched<banks>(self, state: State<banks>, move: MoveId) -> Boo
 // The moves that the player nearly made on the latest frame, highest priority first. No fault is
 // more than `margin` frames. This searches and allocates, so leave it out of a rollback's replay.
 pub fn Reader.near_misses<banks>(self, state: State<banks>, margin: Frames = 15) -> List<NearMiss> {
+  claim never panics
+  claim terminates
+
   // An attempt ends with a press or with the stick's arrival, so most frames end none.
   if state.rested > 0 or state.fingerprint != @fingerprint { return [] }
   @find_near_misses(state, margin)
@@ -312,14 +320,10 @@ pub fn Reader.near_misses<banks>(self, state: State<banks>, margin: Frames = 15)
 
 // Puts one of this reader's near misses into words, as in "fireball: the press came 2 frames late".
 pub fn Reader.explain<banks>(self, miss: NearMiss) -> Text {
-  require @can_explain(miss)
+  require miss.move < @move_count()
+  claim never panics
 
   faults.explain(@catalog, miss.move, miss.faults)
-}
-
-// Whether a near miss names only moves and steps that this reader has, as all of its own do.
-pub fn Reader.can_explain<banks>(self, miss: NearMiss) -> Bool {
-  miss.move < @move_count() and miss.faults.all(fault => faults.fits(@catalog, miss.move, fault))
 }
 
 pub fn Reader.move_count<banks>(self) -> Size { @catalog.gestures.size }
@@ -336,7 +340,8 @@ simd fn Reader.find_near_misses<banks>(
     any |= triggered[bank]
   }
 
-  if any == 0 { return [] }
+  // With no moves, the owner of an unused lane wouldn't be a move either.
+  if any == 0 or @move_count() == 0 { return [] }
 
   // The gestures that matched or were overtaken have competed. The others may be failed attempts,
   // unless they need a button that's too long unpressed for any chord.

@@ -244,7 +244,7 @@ inline fn Search.arrive(
   run: Run,
   press: Press,
 ) -> Reading? {
-  require to <= @readings.size <= lane_count * run_count
+  require to <= @readings.size
 
   first = @past.firsts[run]
   if to == 0 {

@@ -93,11 +93,8 @@ test explanations {
   "2 3 6P 6PK"     => ["throw: one of its presses had already made a move"]
 }
 
-test "a near miss that names a step or a move that isn't there can't be explained" {
-  reader = Reader<1>.new([fireball, jab])
-  expect reader.can_explain(miss_of(0, each(Cause.late_step(2), :outranked_by(1), :late_press)))
-  expect not reader.can_explain(miss_of(0, each(Cause.missed_step(3), :outranked_by(2))))
-  expect not reader.can_explain(each(miss_of(1, :short_charge(0)), miss_of(2, :late_press)))
+test "a made-up near miss may name a step or a winner that isn't there" {
+  made_up = [Fault { cause: :missed_step(3) }, Fault { cause: :outranked_by(1) }]
+  expect Reader<1>.new([fireball]).explain(NearMiss { move: 0, faults: made_up })
+    == "fireball: step 4 was missed, and another move took priority"
 }
-
-fn miss_of(move: Size, cause: Cause) -> NearMiss { NearMiss { move, faults: [Fault { cause }] } }
