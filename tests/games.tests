@@ -36,6 +36,9 @@ pub fn reader_for(moves: [PlainMove], extra: ExtraTime = ExtraTime {}) -> Reader
 
 // Gives the player a setting, which changes once in `calm` frames on average. It may go up or down.
 pub fn Game.vary_extra_time(edit self, edit rng: Rng, calm: Int, most: Int) {
+  // Whatever is waiting at the end may now need longer.
+  @inputs.grow_by(most, Input {})
+
   var extra = ExtraTime {}
   settings = List.filled_by(@inputs.size, frame => {
     if frame == 0 or rng.below(calm) == 0 {
@@ -47,9 +50,6 @@ pub fn Game.vary_extra_time(edit self, edit rng: Rng, calm: Int, most: Int) {
   })
 
   for edit move in @moves { move.extra = settings }
-
-  // Whatever is waiting at the end may now need longer.
-  @inputs.grow_by(most, Input {})
 }
 
 // What the package makes of a game: each move's matches, and each frame's chosen move.

@@ -1,6 +1,6 @@
 // The rules in NOTES.md, tried on made-up games.
 import bytes
-import gestures { ExtraTime, Fault, State }
+import gestures { ExtraTime, Fault, Reader, State }
 import random
 import ./games { Game, banks }
 import ./model { PlainMove, Press }
@@ -164,10 +164,17 @@ fn shares_its_allowance(move: PlainMove, fault: Fault) -> Bool {
     or (fault.cause is :long_slip(_) and move.steps.count(step => step.charge > 0) > 1)
 }
 
+// A game of a few moves and its reader. The player may have extra time, which stays as it is.
+fn training(seed: u32, most_extra: Int) -> (Game, Reader<banks>) {
+  var rng = random.new(seed)
+  var game = games.invent(edit rng, move_count: 3, pace: 6, length: 150)
+  game.vary_extra_time(edit rng, calm: Int.max_value(), most: most_extra)
+  (game, games.reader_for(game.moves, game.moves[0].extra[0]))
+}
+
 test "a near miss would have matched with the frames that it names" (seed: u32) {
-  var rng = random.new(seed), state = State<banks>.new()
-  game = games.invent(edit rng, move_count: 3, pace: 6, length: 150)
-  reader = games.reader_for(game.moves)
+  (game, reader) = training(seed, most_extra: each(0, 3))
+  var state = State<banks>.new()
   for frame, input in game.inputs {
     _ = reader.advance(edit state, input)
     so_far = game.inputs[..frame + 1]
@@ -195,9 +202,8 @@ test "a near miss would have matched with the frames that it names" (seed: u32) 
 }
 
 test "an attempt that the margin would have saved is always explained" (seed: u32) {
-  var rng = random.new(seed), state = State<banks>.new()
-  game = games.invent(edit rng, move_count: 3, pace: 6, length: 150)
-  reader = games.reader_for(game.moves)
+  (game, reader) = training(seed, most_extra: each(0, 3))
+  var state = State<banks>.new()
   causes = [gestures.Cause.late_step(1), :long_slip(0), :late_press, :slow_chord]
   faults = causes.map(cause => Fault { cause, frames: 3 })
   saved = game.moves.map(move => model.matches(forgiving(move, faults), game.inputs))

@@ -93,6 +93,27 @@ test "holds around the longest time that a counter or the trail can tell" (seed:
   expect_same([moves], inputs, margin: 254)
 }
 
+// Drawn games may never hit a rare tie or boundary, so this tries every short one. The stick stays
+// for one frame or for three, and then the two buttons are pressed, together or apart.
+test "every short attempt at a few kinds of move" {
+  timing = Timing { step: 1, press: 1, chord: 0, slip: 0 }
+  motions = ["456", "454", "4(3) 6", "4/5(4)", "4 5(2) 6", "4(2) 6(2)", "4 5/6 4/6 5"]
+  var moves = motions.map(motion => Move { name: motion, motion, buttons: 3, timing })
+  moves.push(Move { name: "dash", motion: "4654", timing })
+  margin = each(1, 3)
+  for choices in 0..6.pow(4) {
+    var inputs = List<Input>()
+    for place in 0..4 {
+      choice = choices / 6.pow(place) % 6
+      inputs.grow_by(1 + choice / 3 * 2, Input { stick: Direction.all[3 + choice % 3] })
+    }
+
+    inputs[inputs.size - 1 - choices % 3].buttons = 1
+    inputs[inputs.size - 1].buttons = 3
+    expect_same([moves], inputs, margin)
+  }
+}
+
 fn described(game: games.Game) -> List<Move> {
   List.filled_by(game.moves.size, id => Move {
     ..games.describe(game.moves[id]),
