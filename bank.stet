@@ -71,7 +71,6 @@ type Pointed<banks> {
 pub fn Layout.new<banks>() -> Layout<banks> {
   claim every job in result.jobs { job == Job {} }
 
-  proof zero_has_no_bits()
   Layout { jobs: proof_only(range_list(0, banks * lane_count).map(_ => Job {})) }
 }
 
@@ -134,7 +133,6 @@ inline fn add_button<banks>(edit sets: ByButtons<banks>, bank: Size, lane: Lane,
   }
 
   for set in 0..16 {
-    invariant every later in set..16 { sets[later] == old sets[later] }
     invariant every done in 0..set {
       every other in 0..banks {
         every at in 0..lane_count {
@@ -213,7 +211,6 @@ pub inline fn Banks.advance<banks>(
     @counters[bank].set(ticked.restarted(restart[bank], layout.starts[bank]))
   }
 
-  proof is_the_next_board(@board(layout), @counters, before, change)
   matched
 }
 
@@ -248,7 +245,6 @@ pub inline fn Banks.steer<banks>(
 
   for bank in 0..banks {
     invariant every done in 0..bank { leads_to(before, change, done * lane_count, @counters[done]) }
-    invariant every left in bank..banks { @counters[left] == (old self).counters[left] }
 
     prove are_ticked(
       before,
@@ -262,7 +258,6 @@ pub inline fn Banks.steer<banks>(
     @counters[bank].set(ticked.restarted(restart[bank], layout.starts[bank]))
   }
 
-  proof is_the_next_board(@board(layout), @counters, before, change)
   matched
 }
 
@@ -282,8 +277,6 @@ pub inline fn Banks.rest<banks>(edit self, layout: Layout<banks>, stick: Directi
       not can_rest or leads_to(before, change, done * lane_count, @counters[done])
     }
 
-    invariant every left in bank..banks { @counters[left] == (old self).counters[left] }
-
     ticked = @counters[bank].minus(pointed.ticks[bank])
     proof if can_rest {
       rests_a_bank(
@@ -298,8 +291,6 @@ pub inline fn Banks.rest<banks>(edit self, layout: Layout<banks>, stick: Directi
 
     @counters[bank].set(ticked.restarted_under(pointed.thresholds[bank], layout.starts[bank]))
   }
-
-  proof if can_rest { is_the_next_board(@board(layout), @counters, before, change) }
 }
 
 // The last lane of each gesture that matched on the latest frame, which had this change. A counter
@@ -366,10 +357,6 @@ pub inline fn Banks.chord_frames_left<banks>(
 
     prove every lane in 0..lane_count {
       @counters[bank].values[lane] == board.count(bank * lane_count + lane)
-    }
-
-    prove every at in bank * lane_count..min((bank + 1) * lane_count, lane_limit) {
-      has_bit(open[bank], at % lane_count) == asks_for(board.job(at), presses)
     }
 
     longest = longest.max(@counters[bank].only(open[bank]))

@@ -46,16 +46,15 @@ pub fn compile<banks>(
   }
 
   ranks = place<banks>(moves, widths)
-  prove is_placement(ranks, moves)
   var layout = Layout<banks>.new()
   var owners = [u32(0); banks * lane_count], buttons = [Buttons(0); banks * lane_count]
   for move, rank in ranks {
     invariant has_rows(layout.jobs, ranks, moves, extra, move)
+
+    // No later row writes over an earlier one's rank.
     invariant every id in 0..move {
       owners[ranks[id]] == id and buttons[ranks[id]] == moves[id].buttons
     }
-
-    invariant every lane in 0..banks * lane_count { owners[lane] == 0 or owners[lane] < move }
 
     prove every id in 0..move { outranks(moves, id, move) or outranks(moves, move, id) }
     owners[rank] = u32(move)
@@ -86,6 +85,8 @@ fn place<banks>(moves: [Move], widths: [Size]) -> List<Rank<banks>> fails Compil
   by_priority.sort_with((a, b) => moves[a].priority > moves[b].priority)
 
   var ranks = List.filled(moves.size, Rank<banks>(0)), used = 0
+
+  // The sort only reorders the moves, and is stable, so a tie goes to the one that's listed first.
   prove every at in 0..moves.size { by_priority[at] < moves.size }
   prove every id in 0..moves.size { by_priority.has(id) }
   prove every later in 0..moves.size {

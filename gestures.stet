@@ -259,7 +259,6 @@ inline fn first_rank<banks>(lanes: [Lanes; banks]) -> Rank<banks>? {
   if any == 0 { return none }
   var first = 0
   for index in reverse 0..banks {
-    invariant 0 <= first < banks * lane_count
     invariant (every done in index..banks { lanes[done] == 0 }) or {
       bank = first / lane_count
       bank >= index

@@ -30,8 +30,13 @@ pub fn parse(motion: [u8], edit steps: List<Step>) fails Unreadable {
   var at: Size = 0
   spec var done = steps_of(motion)[..0]
   while at < motion.size {
+    // The earlier steps are left alone.
     invariant (old steps).is_prefix_of(steps)
+
+    // What's been read and what's left make up the motion.
     invariant done + steps_from(motion, at) == steps_of(motion)
+
+    // What's been read has been added.
     invariant are_as_written(steps[old steps.size..], done)
 
     if motion[at] == ' ' {

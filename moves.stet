@@ -129,11 +129,7 @@ pub fn Catalog.new(moves: [Move], extra: ExtraTime) -> Catalog fails CompileErro
   var catalog = Catalog {}
   catalog.gestures.reserve_exact(moves.size)
   catalog.text.reserve(moves.size * usual_text_size)
-  for id, move in moves {
-    invariant catalog.describes(moves[..id], extra)
-
-    catalog.add(move, extra)
-  }
+  for move in moves { catalog.add(move, extra) }
 
   catalog.all_steps.shrink_to_fit()
   catalog.text.shrink_to_fit()

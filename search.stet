@@ -182,6 +182,8 @@ inline fn Search.best_reading(
   var from: Size = 0
   for index, step in steps {
     invariant @readings.size <= index * run_count and (index == 0 or from < @readings.size)
+
+    // Each step adds a bounded cost, so the total fits its type.
     invariant @readings.all(reading => reading.cost <= index * worst_step)
     invariant @readings.all(reading => reading.previous < @readings.size)
 
@@ -192,6 +194,8 @@ inline fn Search.best_reading(
       invariant to <= @readings.size and @readings.size + left.count_ones() <= to + run_count
       invariant every at in 0..to { @readings[at].cost <= index * worst_step }
       invariant @readings.all(reading => reading.cost <= (index + 1) * worst_step)
+
+      // The path back never leaves the list.
       invariant @readings.all(reading => reading.previous < @readings.size)
 
       run = earliest(left)
@@ -212,15 +216,12 @@ inline fn Search.best_reading(
   // Each of the last step's places is near enough to the press.
   var best: Size = 0, least = Int.max_value()
   for at in from..@readings.size {
-    invariant best < @readings.size
-
     cost = Int(@readings[at].cost) + max(press - @readings[at].ended - gesture.timing.press, 0)
     if cost < least { (best, least) = (at, cost) }
   }
 
   var at: Size = best
   for index in reverse 0..steps.size {
-    invariant at < @readings.size
     invariant every later in index..steps.size { @path[later] < @readings.size }
 
     @path[index] = u16(at)

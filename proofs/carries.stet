@@ -55,21 +55,6 @@ spec fn Rows.have_carriers(self, jobs: [Job], base: Int) -> Bool {
 proof fn rows_have_carriers(rows: Rows, jobs: [Job], base: Int) {
   require is_chained(jobs), rows.serve(jobs, base)
   claim rows.have_carriers(jobs, base)
-
-  unfold is_chained(jobs)
-  prove every lane in 0..lane_count {
-    has_bit(rows.carriers(), lane) == (has_bit(rows.buttons, lane) and not has_bit(rows.last, lane))
-  }
-
-  prove every lane in 0..lane_count {
-    has_bit(rows.carriers(), lane - 1)
-      == (has_bit(rows.buttons, lane) and not has_bit(rows.first_button, lane))
-  }
-
-  prove every lane in 0..lane_count {
-    lowest = lowest_button(jobs, base + lane) - base
-    not has_bit(rows.buttons, lane) or (lowest >= 0 and has_bit(rows.first_button, lowest))
-  }
 }
 
 proof fn widens_to_all_buttons(rows: Rows, jobs: [Job], base: Int, firsts: Lanes) {

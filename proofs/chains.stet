@@ -22,8 +22,6 @@ pub proof fn lane_is_placed(jobs: [Job], ranks: [u32], moves: [Move], extra: Ext
         moves[job.move],
         extra,
       ))
-
-  unfold is_wired(jobs, ranks, moves, extra)
 }
 
 pub proof fn row_is_placed(
@@ -37,8 +35,6 @@ pub proof fn row_is_placed(
   require is_wired(jobs, ranks, moves, extra), is_in_row(ranks, moves, id, lane)
   claim 0 <= lane < jobs.size and lane / lane_count == ranks[id] / lane_count
   claim is_placed(jobs[lane], job_at(jobs, lane - 1), lane, ranks[id], id, moves[id], extra)
-
-  unfold is_wired(jobs, ranks, moves, extra)
 }
 
 proof fn lane_follows(jobs: [Job], ranks: [u32], moves: [Move], extra: ExtraTime, lane: Int) {
@@ -52,12 +48,6 @@ proof fn lane_follows(jobs: [Job], ranks: [u32], moves: [Move], extra: ExtraTime
 
   lane_is_placed(jobs, ranks, moves, extra, lane)
   lane_is_placed(jobs, ranks, moves, extra, lane - 1)
-  if has_one_below(job) {
-    row_is_placed(jobs, ranks, moves, extra, job.move, lane)
-    row_is_placed(jobs, ranks, moves, extra, job.move, lane - 1)
-  } else if below.kind is not :unused and not below.is_last {
-    row_is_placed(jobs, ranks, moves, extra, below.move, lane)
-  }
 }
 
 pub proof fn wired_is_chained(jobs: [Job], ranks: [u32], moves: [Move], extra: ExtraTime) {

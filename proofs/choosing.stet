@@ -18,14 +18,6 @@ pub spec fn Tables.are_for(self, game: Game) -> Bool {
     and every id, move in game.moves { @buttons[@ranks[id]] == move.buttons }
 }
 
-proof fn ranks_go_by_priority(game: Game, tables: Tables, id: Int, other: Int) {
-  require tables.are_for(game), 0 <= id < game.moves.size, 0 <= other < game.moves.size
-  claim outranks(game.moves, id, other) == (tables.ranks[id] < tables.ranks[other])
-  claim id == other or tables.ranks[id] != tables.ranks[other]
-
-  prove id == other or outranks(game.moves, id, other) or outranks(game.moves, other, id)
-}
-
 spec fn are_held(game: Game, presses: Buttons, gesture: Completed, now: Int) -> Bool {
   every button in 0..button_count {
     has_bit(presses, button) == game.has_press(gesture, button, now)
@@ -77,7 +69,6 @@ proof fn counters_give_the_wait(
     about_row(board.jobs, tables.ranks, game.moves, extra, id)
     lane = button_lane(tables.ranks[id], game.moves[id].buttons, button)
     prove lane < limit and asks_for(board.job(lane), presses) and board.job(lane).move == id
-    prove board.count(lane) <= longest
   }
 
   prove every lane in 0..limit {
@@ -154,11 +145,6 @@ proof fn releases_alike(
     now,
     counted,
   )
-
-  if contest.leader is some(gesture) and turn.state.leader is some(leader) {
-    prove game.must_wait(gesture, now, counted + 1) == (leader.wait > 0)
-    prove are_unspent(game, turn.state.unspent & ~leader.presses, contest.given + [gesture], now)
-  }
 }
 
 // Whether a state is right for the game, up to and including this frame.
@@ -215,8 +201,6 @@ proof fn begins_alike(game: Game, tables: Tables, state: Snapshot, frame: Int) {
         == if game.is_pressed(button, frame) { frame } else { game.latest_press(button, frame - 1) }
   }
 
-  prove are_unspent(game, state.unspent | change.pressed, before.given, frame)
-  taken = state.take_presses(tables.buttons, change)
   if before.leader is some(gesture) and state.leader is some(leader) {
     press_is_new(game, gesture, frame)
     prove are_held(game, leader.presses & ~change.pressed, gesture, frame)
@@ -237,7 +221,15 @@ proof fn begins_alike(game: Game, tables: Tables, state: Snapshot, frame: Int) {
     }
   }
 
-  releases_alike(game, tables, Turn { state: taken, chosen: none }, before, frame, frame - 1)
+  // The two stand alike once they've taken in the presses, so they release alike.
+  releases_alike(
+    game,
+    tables,
+    Turn { state: state.take_presses(tables.buttons, change), chosen: none },
+    before,
+    frame,
+    frame - 1,
+  )
 }
 
 proof fn competes_as_it_completes(
@@ -289,14 +281,12 @@ proof fn finds_the_best(
   best = game.best(given, frame, game.moves.size)
   if best is some(id) {
     competes_as_it_completes(game, tables, board, unspent, given, frame, id)
-    prove first is some(lane) and lane <= tables.ranks[id]
   }
 
   if first is some(lane) {
     lane_is_placed(board.jobs, tables.ranks, game.moves, game.extra_on(frame), lane)
     found = board.job(lane).move
     competes_as_it_completes(game, tables, board, unspent, given, frame, found)
-    if best is some(id) { ranks_go_by_priority(game, tables, found, id) }
   }
 }
 
@@ -339,7 +329,6 @@ proof fn ends_alike(
       frame,
       frame,
     )
-    if opening.leader is some(gesture) { ranks_go_by_priority(game, tables, id, gesture.move) }
   }
 
   offered = Turn { ..turn, state: turn.state.tick().offer(tables.buttons, best) }
@@ -361,8 +350,6 @@ pub proof fn frame_follows(game: Game, tables: Tables, state: Snapshot, frame: I
   change = change_on(game, frame)
   start = Snapshot { ..state, buttons_down: game.input(frame).buttons }
   prove state.change_to(game.input(frame)) == change
-  unfold start.read(tables.buttons, change)
-  unfold game.contest(frame)
   opening = game.release(Contest { ..game.contest(frame - 1), latest: none }, frame, frame)
   begun = start.begin(tables.buttons, change)
   begins_alike(game, tables, start, frame)
@@ -377,8 +364,6 @@ pub proof fn frame_follows(game: Game, tables: Tables, state: Snapshot, frame: I
     first_completed(state.board, change, begun.state.unspent, state.board.jobs.size),
     frame,
   )
-  unfold has_contest(game, tables, turn.state.unspent, turn.state.leader, frame)
-  prove turn.state.board == state.board.after(change) and turn.state.change == change
   prove every id, move in game.moves {
     state.board.after(change).has_completed(change, tables.ranks[id]) == game.matches(move, frame)
   } by {

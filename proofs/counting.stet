@@ -39,7 +39,6 @@ pub proof fn time_left_is_right(game: Game, move: Move, index: Int, frame: Int, 
     game.makes(move, index, made) and later - made <= allowance(game, move, index, made)
   }
 
-  unfold time_left(game, move, index, frame)
   if frame >= 0 { time_left_is_right(game, move, index, frame - 1, later) }
 }
 
@@ -92,13 +91,6 @@ proof fn about_lane(game: Game, board: Board, ranks: [u32], frame: Int, lane: In
   }
 
   lane_is_placed(board.jobs, ranks, game.moves, game.extra_on(frame), lane)
-  unfold all_agree(game, board, frame - 1)
-  if not job.is_first {
-    row_is_placed(board.jobs, ranks, game.moves, game.extra_on(frame), job.move, lane - 1)
-  }
-
-  stick = game.input(frame).stick
-  prove stick.digit == '1' + Int(stick) by { cases stick }
 }
 
 proof fn reached_as_it_begins(game: Game, board: Board, ranks: [u32], frame: Int, lane: Int) {
@@ -110,9 +102,7 @@ proof fn reached_as_it_begins(game: Game, board: Board, ranks: [u32], frame: Int
   claim board.is_reached(change_on(game, frame), lane) == game.begins(move, job.index, frame)
 
   about_lane(game, board, ranks, frame, lane)
-  unfold game.begins(move, job.index, frame)
   if not job.is_first {
-    about_lane(game, board, ranks, frame, lane - 1)
     time_left_is_right(game, move, job.index - 1, frame - 1, frame)
   }
 }
@@ -126,13 +116,11 @@ pub proof fn hit_as_it_is_made(game: Game, board: Board, ranks: [u32], frame: In
   claim board.is_hit_by_stick(change_on(game, frame), lane) == game.makes(move, job.index, frame)
 
   about_lane(game, board, ranks, frame, lane)
-  unfold game.makes(move, job.index, frame)
   if job.kind is :tap {
     reached_as_it_begins(game, board, ranks, frame, lane)
   } else {
     about_lane(game, board, ranks, frame, lane - 1)
     about_lane(game, board, ranks, frame, lane - 2)
-    unfold game.charge(move, job.index, frame)
   }
 }
 
@@ -143,18 +131,14 @@ proof fn step_keeps_count(game: Game, board: Board, ranks: [u32], frame: Int, la
 
   claim agrees(game, job, board.next_count(change_on(game, frame), lane), frame)
 
-  move = game.move(job.move)
   about_lane(game, board, ranks, frame, lane)
   if job.kind is :tap | :full {
     hit_as_it_is_made(game, board, ranks, frame, lane)
-    unfold time_left(game, move, job.index, frame)
     return
   }
 
   hold = if job.kind is :hold { lane } else { lane - 1 }
-  about_lane(game, board, ranks, frame, hold)
   reached_as_it_begins(game, board, ranks, frame, hold)
-  unfold game.charge(move, job.index, frame)
 }
 
 proof fn ready_as_it_follows(game: Game, board: Board, ranks: [u32], frame: Int, lane: Int) {
@@ -172,9 +156,7 @@ proof fn ready_as_it_follows(game: Game, board: Board, ranks: [u32], frame: Int,
     ready_as_it_follows(game, board, ranks, frame, lane - 1)
   } else if not job.is_first {
     last = steps_of(move.motion).size - 1
-    about_lane(game, board, ranks, frame, lane - 1)
     hit_as_it_is_made(game, board, ranks, frame, lane - 1)
-    unfold time_left(game, move, last, frame)
     time_left_is_right(game, move, last, frame, frame)
   }
 }
@@ -188,7 +170,6 @@ proof fn button_keeps_count(game: Game, board: Board, ranks: [u32], frame: Int, 
 
   about_lane(game, board, ranks, frame, lane)
   ready_as_it_follows(game, board, ranks, frame, lane)
-  prove has_bit(change_on(game, frame).pressed, job.index) == game.is_pressed(job.index, frame)
 }
 
 pub proof fn board_keeps_count(game: Game, board: Board, ranks: [u32], frame: Int) {

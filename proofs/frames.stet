@@ -98,8 +98,6 @@ proof fn settles(board: Board, change: Change) {
     not (job.kind is :hold and job.is_first and board.is_on(change.stick, lane))
       or after.count(lane) > 0
   }
-
-  unfold is_chained(board.jobs)
 }
 
 proof fn rest_is_quiet(state: Snapshot, buttons: [Buttons]) {
@@ -112,8 +110,6 @@ proof fn rest_is_quiet(state: Snapshot, buttons: [Buttons]) {
   claim state.read(buttons, change) == Turn { state: rested, chosen: none }.end(buttons, none)
   claim rested.board.is_settled(change.stick)
 
-  settles(state.board, change)
-  unfold state.read(buttons, change)
   prove first_completed(state.board, change, state.unspent, state.board.jobs.size) is none
 }
 

@@ -33,9 +33,6 @@ proof fn begins_as_often(
   }
 
   claim if strict.begins(move, index, frame) { loose.begins(eased, index, frame) }
-
-  unfold strict.begins(move, index, frame)
-  unfold loose.begins(eased, index, frame)
 }
 
 proof fn makes_as_often(
@@ -63,17 +60,6 @@ proof fn makes_as_often(
 
   begins_as_often(loose, eased, strict, move, index, frame)
   if frame >= 0 { makes_as_often(loose, eased, strict, move, index, frame - 1) }
-  unfold strict.charge(move, index, frame)
-  unfold loose.charge(eased, index, frame)
-  unfold strict.makes(move, index, frame)
-  unfold loose.makes(eased, index, frame)
-}
-
-proof fn same_presses(loose: Game, strict: Game, button: Int, frame: Int) {
-  require loose.held == strict.held, loose.inputs == strict.inputs
-  claim loose.latest_press(button, frame) == strict.latest_press(button, frame)
-
-  if frame >= 0 { same_presses(loose, strict, button, frame - 1) }
 }
 
 pub proof fn matches_as_often(loose: Game, eased: Move, strict: Game, move: Move, frame: Int) {
@@ -89,7 +75,5 @@ pub proof fn matches_as_often(loose: Game, eased: Move, strict: Game, move: Move
 
   prove every button in 0..button_count {
     strict.deadline(move, button, frame) <= loose.deadline(eased, button, frame)
-  } by {
-    same_presses(loose, strict, button, frame)
   }
 }

@@ -51,10 +51,8 @@ pub proof fn about_row(jobs: [Job], ranks: [u32], moves: [Move], extra: ExtraTim
     last.kind is :button and lowest_button(jobs, ranks[id]) == ranks[id] + 1 - buttons.count_ones()
   }
 
-  prove are_ranks(ranks, moves, jobs.size) by { unfold is_wired(jobs, ranks, moves, extra) }
   rank = Int(ranks[id])
   lowest = rank + 1 - buttons.count_ones()
-  row_is_placed(jobs, ranks, moves, extra, id, rank)
   prove every lane in lowest..rank + 1 {
     job = job_at(jobs, lane)
     job.move == id
@@ -102,11 +100,7 @@ proof fn chord_as_it_matches(
     == (game.matches(move, frame) and are_among(move.buttons, usable))
 
   about_row(board.jobs, ranks, game.moves, game.extra_on(frame), id)
-  unfold all_agree(game, board, frame)
   pressed = change_on(game, frame).pressed
-  prove every button in 0..button_count {
-    has_bit(pressed, button) == game.is_pressed(button, frame)
-  }
 
   prove every lane in ranks[id] + 1 - move.buttons.count_ones()..ranks[id] + 1 {
     (board.count(lane) > 0) == (frame <= game.deadline(move, board.job(lane).index, frame))
@@ -145,14 +139,10 @@ pub proof fn completes_as_it_matches(
   if move.buttons != 0 {
     chord_as_it_matches(game, board.after(change), ranks, frame, id, usable)
     chord_as_it_matches(game, board.after(change), ranks, frame, id, 255)
-    prove every button in 0..button_count { has_bit(255, button) }
     return
   }
 
   last = steps_of(move.motion).size - 1
   hit_as_it_is_made(game, board, ranks, frame, ranks[id])
   time_left_is_right(game, move, last, frame, frame)
-  prove board.after(change).count(ranks[id]) == time_left(game, move, last, frame) by {
-    unfold all_agree(game, board.after(change), frame)
-  }
 }

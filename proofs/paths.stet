@@ -134,12 +134,6 @@ proof fn reads_a_bank(
   prove every lane in 0..lane_count {
     has_bit(gathered, lane)
       == (after.count(base + lane) > 0 and asks_for(board.job(base + lane), usable))
-  } by {
-    unfold is_chained(board.jobs)
-  }
-
-  prove every lane in 0..lane_count {
-    not has_bit(gathered, lane) or has_bit(presses, lane) == has_bit(pressed, lane)
   }
 
   finds_chords(view.rows, after, base, change.pressed, usable, gathered, presses)
@@ -203,34 +197,13 @@ proof fn rests_a_bank(
 
   unfold is_chained(board.jobs)
   prove may_follow(board.job(base + lane_count), board.job(base + lane_count - 1))
-  prove ticked.values[lane_count - 1] < 255
   prove every lane in 0..lane_count {
     below = ticked.values[if lane == 0 { lane_count - 1 } else { lane - 1 }]
     (below < thresholds.values[lane]) == board.is_hit(change, base + lane)
   } by {
-    prove may_follow(board.job(base + lane), board.job(base + lane - 1))
     if lane > 0 {
       prove may_follow(board.job(base + lane - 1), board.job(base + lane - 2))
     }
-
-    cases board.job(base + lane).kind
-  }
-}
-
-proof fn is_the_next_board(after: Board, counters: [Counters], before: Board, change: Change) {
-  require after.jobs == before.jobs,
-    after.counts.size == after.jobs.size,
-    are_counts(after.counts, counters)
-  require every bank in 0..counters.size {
-    leads_to(before, change, bank * lane_count, counters[bank])
-  }
-
-  claim after == before.after(change)
-
-  prove every lane in 0..after.jobs.size {
-    after.counts[lane] == before.next_count(change, lane)
-  } by {
-    prove leads_to(before, change, lane / lane_count * lane_count, counters[lane / lane_count])
   }
 }
 
@@ -259,15 +232,10 @@ proof fn finds_the_matches(
     has_bit(completed & triggered, lane) == board.has_completed(change, base + lane)
   }
 
-  rows_have_carriers(rows, board.jobs, base)
-  prove every button in 0..8 { has_bit(255, button) }
   finds_chords(rows, board, base, change.pressed, 255, counted & rows.buttons, pressed)
-  finds_all_buttons(rows, board.jobs, base, counted & rows.buttons)
   finds_any_button(rows, board.jobs, base, pressed)
   prove every lane in 0..lane_count {
     has_bit(entered(pointed, change.has_moved), lane)
       == (change.has_moved and has_bit(pointed, lane))
   }
-
-  unfold is_chained(board.jobs)
 }

@@ -38,20 +38,9 @@ pub proof fn contest_is_fair(game: Game, frame: Int) {
     }
   }
 
-  unfold game.contest(frame)
-  if frame < 0 {
-    unfold game.contest(frame - 1)
-    return
-  }
+  if frame < 0 { return }
 
   contest_is_fair(game, frame - 1)
-  opening = game.release(Contest { ..game.contest(frame - 1), latest: none }, frame, frame)
-  prove is_fair(game, opening, frame)
-  if game.best(opening.given, frame, game.moves.size) is some(best) {
-    unfold game.can_compete(opening.given, best, frame)
-  }
-
-  prove is_fair(game, game.offer(opening, frame), frame)
 }
 
 pub proof fn stays_given(game: Game, early: Int, late: Int) {
@@ -59,6 +48,5 @@ pub proof fn stays_given(game: Game, early: Int, late: Int) {
   decreases late - early
   claim if game.comes_out(early) is some(gesture) { game.contest(late).given.has(gesture) }
 
-  contest_is_fair(game, late)
   if early < late { stays_given(game, early, late - 1) }
 }

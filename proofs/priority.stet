@@ -12,7 +12,6 @@ proof fn stays_free(game: Game, gesture: Completed, now: Int, until: Int, later:
   prove every button in 0..button_count {
     if game.has_press(gesture, button, later) { game.has_press(gesture, button, now) }
   } by {
-    presses_only_get_later(game, button, gesture.frame, now)
     presses_only_get_later(game, button, now, later)
   }
 }
@@ -25,19 +24,13 @@ proof fn given_are_free(game: Game, frame: Int) {
       and any earlier in 0..frame + 1 { game.comes_out(earlier) == gesture }
   }
 
-  unfold game.contest(frame)
   if frame < 0 { return }
   given_are_free(game, frame - 1)
   contest_is_fair(game, frame - 1)
-  contest_is_fair(game, frame)
   prove every gesture in game.contest(frame - 1).given {
     not game.must_wait(gesture, frame, frame + 1)
   } by {
     stays_free(game, gesture, frame - 1, frame, frame, frame + 1)
-  }
-
-  if game.contest(frame - 1).leader is some(leader) {
-    stays_free(game, leader, frame, frame, frame, frame + 1)
   }
 }
 
@@ -129,16 +122,11 @@ pub proof fn leader_comes_out(game: Game, leader: Completed, frame: Int, longest
 
   contest_is_fair(game, frame)
   unfold game.contest(frame + 1)
-  if not game.must_wait(leader, frame + 1, frame + 1) {
-    prove game.comes_out(frame + 1) == leader
-    return
-  }
+  if not game.must_wait(leader, frame + 1, frame + 1) { return }
 
   prove frame + 1 <= leader.frame + longest
   prove better_count(game, leader.move) >= 1
-  prove better_count(game, leader.move) * longest >= longest
   if game.contest(frame + 1).leader is some(next) {
-    prove game.comes_out(frame + 1) is none
     if next != leader {
       better_has_fewer(game, next.move, leader.move, game.moves.size)
       prove (better_count(game, next.move) + 1) * longest
@@ -146,8 +134,6 @@ pub proof fn leader_comes_out(game: Game, leader: Completed, frame: Int, longest
     }
 
     leader_comes_out(game, next, frame + 1, longest)
-  } else {
-    prove leads(game, game.comes_out(frame + 1), leader.move)
   }
 }
 
@@ -164,7 +150,6 @@ pub proof fn match_is_answered(game: Game, id: Int, frame: Int, longest: Int) {
     contest_is_fair(game, frame)
     waits_within_its_time(game, frame, longest)
     leader_comes_out(game, leader, frame, longest)
-    if leader.move != id { better_has_fewer(game, leader.move, id, game.moves.size) }
     prove better_count(game, leader.move) * longest <= better_count(game, id) * longest
   }
 }
@@ -175,10 +160,8 @@ proof fn waits_within_its_time(game: Game, frame: Int, longest: Int) {
     frame <= leader.frame + better_count(game, leader.move) * longest
   }
 
-  unfold game.contest(frame)
   if game.contest(frame).leader is some(leader) and leader.frame != frame {
     prove game.must_wait(leader, frame, frame)
-    prove frame <= leader.frame + longest
     prove better_count(game, leader.move) >= 1
   }
 }
@@ -187,10 +170,7 @@ pub proof fn waits_briefly(game: Game, frame: Int, longest: Int) {
   require chords_are_within(game, longest)
   claim if game.comes_out(frame) is some(gesture) { frame <= gesture.frame + max(longest, 1) }
 
-  unfold game.contest(frame)
-  unfold game.contest(frame - 1)
   if game.contest(frame - 1).leader is some(leader) and leader.frame != frame - 1 {
-    prove game.must_wait(leader, frame - 1, frame - 1)
     prove game.must_wait(leader, frame - 1, frame) or game.contest(frame - 1).latest is not none
   }
 }

@@ -16,16 +16,6 @@ pub proof fn blank_follows(game: Game, tables: Tables, jobs: [Job], extra: Extra
   require is_wired(jobs, tables.ranks, game.moves, extra)
 
   claim follows(game, tables, state, -1)
-
-  unfold game.contest(-1)
-  unfold has_contest(game, tables, 0, none, -1)
-  prove change_on(game, -1) == state.change
-  prove every lane in 0..jobs.size { agrees(game, state.board.job(lane), 0, -1) } by {
-    job = state.board.job(lane)
-    lane_is_placed(jobs, tables.ranks, game.moves, extra, lane)
-    unfold time_left(game, game.move(job.move), job.index, -1)
-    unfold game.charge(game.move(job.move), job.index, -1)
-  }
 }
 
 spec fn is_same_part(one: Job, other: Job) -> Bool {
@@ -54,7 +44,6 @@ proof fn keeps_its_part(
 
   (job, twin) = (job_at(jobs, lane), job_at(retimed, lane))
   lane_is_placed(jobs, ranks, moves, extra, lane)
-  lane_is_placed(retimed, ranks, moves, other, lane)
   if job == Job {} {
     if twin != Job {} { row_is_placed(jobs, ranks, moves, extra, twin.move, lane) }
     return
@@ -93,7 +82,4 @@ pub proof fn can_take_over(
       lane,
     )
   }
-
-  unfold all_agree(game, board, frame - 1)
-  unfold all_agree(game, retimed, frame - 1)
 }
