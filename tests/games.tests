@@ -61,7 +61,16 @@ pub fn Game.play(self) -> Outcome {
   var matched = List.filled(@moves.size, List<Bool>())
   for frame, input in @inputs {
     setting = @moves[0].extra.get(frame) else ExtraTime {}
-    if setting != extra { (extra, reader) = (setting, reader_for(@moves, setting)) }
+    if setting != extra {
+      // Half of the changes come as extra time, and half in the moves' own timing.
+      extra = setting
+      reader = if frame % 2 == 0 {
+        reader_for(@moves, setting)
+      } else {
+        reader_for(@moves.map(move => PlainMove { ..move, timing: move.timing_on(frame) }))
+      }
+    }
+
     chosen.push(reader.advance(edit state, input))
     for move in 0..@moves.size { matched[move].push(reader.has_matched(state, move)) }
   }

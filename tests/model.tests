@@ -16,7 +16,7 @@ pub data PlainMove {
 }
 
 // The length of an allowance that begins on this frame.
-fn PlainMove.timing_on(self, frame: Int) -> Timing {
+pub fn PlainMove.timing_on(self, frame: Int) -> Timing {
   extra = @extra.get(frame) else return @timing
   Timing {
     step: @timing.step + extra.step,
