@@ -57,15 +57,16 @@ pub inline fn Counters.restarted_under(self, thresholds: Counters, starts: Count
   @max(Counters { values })
 }
 
-// Zeroes all the other lanes.
+// Zeroes all the other lanes. Clearing a copy instead makes a build with many banks several times
+// as slow.
 pub inline fn Counters.only(self, lanes: Lanes) -> Counters {
   claim every lane in 0..lane_count {
     result.values[lane] == if has_bit(lanes, lane) { @values[lane] } else { 0 }
   }
 
-  var values = @values
+  var values = [u8(0); lane_count]
   for lane in 0..lane_count {
-    values[lane] = if includes(lanes, lane) { values[lane] } else { 0 }
+    values[lane] = if includes(lanes, lane) { @values[lane] } else { values[lane] }
   }
 
   Counters { values }
