@@ -77,7 +77,7 @@ Readers whose moves differ only in their names and timing can take over each oth
 ## Size and speed
 Moves are compiled into *banks* of 64 *lanes*. Each lane has a bit and a one-byte counter, and a bank's lanes all advance together (bank.stet). A step or a button takes one lane, a charge takes three, and a move has to fit in one bank. You choose the number of banks, as in `Reader<2>`, and `new` tells you if it needs more. The counters limit an allowance to 254 frames, and a charge to 255.
 
-A state takes 64 bytes for each bank, and 128 more. A reader of 60 moves takes about 14 KB, and a few microseconds to make.
+A state takes 64 bytes for each bank, and 128 more. A reader of 60 moves takes about 15 KB, and a few microseconds to make.
 
 A frame is cheapest when the stick stays put and nothing is pressed. That shortcut is off while the stick is on a charge that isn't its motion's first step, which makes those frames about three times slower. `near_misses` only searches on a frame with a press, or one where the stick ends a move that has no buttons.
 
@@ -85,24 +85,36 @@ These times are from bench/main.stet, on a shared Xeon with AVX2. With AVX-512, 
 
 | Moves | Banks | State | A frame | A rollback of 8 frames | A frame with near misses |
 |-|-|-|-|-|-|
-| 30 | 2 | 256 bytes | 13 ns | 0.13 µs | 50 ns |
+| 30 | 2 | 256 bytes | 13 ns | 0.15 µs | 50 ns |
 | 300 | 19 | 1,344 bytes | 70 ns | 0.75 µs | 400 ns |
 
 bench/replay.stet plays whole rounds as an online game would, with two players of 60 moves each, saves, rollbacks and some training. A round of 99 seconds takes about 0.75 ms with AVX2 and 0.6 ms with AVX-512, where over a third of that is the game's own saving and restoring.
 
 ## What's proved
-These are in proved.stet. They hold for any moves and inputs, and are checked for 1, 3 and 16 banks.
-- From the start of a game, a button never gives more moves than it has had presses.
-- Restoring a saved state and repeating the inputs gives the same moves on the same frames.
+rules.stet states the rules above as short definitions, and notation.stet says what a motion means. The claims about them are in proved.stet, and are the place to start reading. proofs/ only has their reasons.
 
-The compiler also checks that `advance` never allocates, and reads no clock or other outside state.
+They hold for any list of moves that `Reader.new` accepts and for any inputs, and the player's extra time may change on any frame.
+- **A gesture matches exactly when it's made within its allowances,** and each frame gives exactly the move that the rules choose. That runs from the designer's own motions, buttons and priorities to what `advance` and `has_matched` return, on a rest, a stick move and a press alike (`play`).
+- **More time keeps every match,** on the same frame, whether it comes from a move's timing or from a player's extra time (`more_time_keeps_every_match`).
+- **One press gives at most one move.** A move only comes out for a gesture that was just made, with a press of each button that the designer gave it, and no two moves share a press (`every_move_was_made`, `a_press_gives_at_most_one_move`).
+- **The highest priority wins.** When a gesture matches, the move that comes out then or next is that one or outranks it, unless such a move has already used one of its presses. It comes by the next frame, plus at most the longest chord allowance for each move that outranks it (`the_highest_priority_wins`).
+- **A state from other moves starts over,** and then follows the same rules, provided that the two lists hash differently (`play`).
+- **Restoring a saved state** and repeating the inputs with the same reader gives the same moves on the same frames (`rollback_repeats_the_moves`).
+- **`Reader.new`, `advance`, `has_matched`, `near_misses` and `explain` never panic,** with any state, as long as a `MoveId` that you pass is one of the reader's. `Reader.new`, `advance` and `near_misses` always end. The compiler also checks that `advance` never allocates, and reads no clock or other outside state.
+
+Where the proofs stop:
+- They're checked for 1, 3 and 16 banks, and not for every number at once.
+- They're about the source. The optimized vector code is only tested, by test/replay.sh.
+- They don't cover running out of memory, or a state whose bytes were damaged outside Stet.
+- `stet add` still reports some guards, since it doesn't read the claims that rule them out. None is in `advance`, and it reports no `panic` and no loop that may not end.
 
 ## What's only tested
-These are tested on examples and on made-up games, against a plain model that has no lanes or counters (tests/rules.tests).
-- A gesture matches exactly when it's made within its allowances, and each move spends the presses that made it.
-- Loosening an allowance keeps every match, on the same frame. A match only loses to a move that outranks it, or to an earlier match of the same move that has one of its presses.
-- A near miss would have matched with the frames that it names, and without the direction that it says was missed.
+- Which lists `Reader.new` accepts, and the words of each refusal. That includes that more time never needs more banks.
+- That the hash tells different moves apart, and ignores their names and their own timing (tests/other_moves.tests). So a change to a move's own `Timing` during play is only tested too.
+- All that near misses say. One would have matched with the frames that it names, and without the direction that it says was missed, and an attempt that the margin would have saved is explained (tests/rules.tests). Those tests keep the timing fixed.
+- That the search by bit masks finds the same near misses, in the same words, as the package did before it was tuned. tests/plain/ keeps that version, and tests/same_answers.tests compares the two on drawn games and on every short attempt at a few kinds of move.
 
-tests/plain/ keeps the package as it was before it was tuned. The two are compared on moves, matches, near misses, their words and refusals, also while the timing changes (tests/same_answers.tests). That they always agree isn't proved.
+tests/rules.tests also plays made-up games against a model that's written apart from rules.stet, with and without changes of timing, which guards against a slip in the definitions.
 
-Some indexes and sums are checked at run time, and aren't proved.
+## What's checked at run time
+A `MoveId` that's given to `has_matched` or `explain` has to be less than `move_count()`, and a number that's given as `Frames` has to be in range. Otherwise the call panics. Each call that takes a state compares its hash with the reader's.
