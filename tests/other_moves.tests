@@ -16,6 +16,18 @@ test "a move that was waiting doesn't come out as another" {
   for input in frames("5P*3 5*9") { expect other.advance(edit state, input) is none }
 }
 
+test "a direction that's still held doesn't arrive again" {
+  var state = state_after(Reader<1>.new([Move { name: "jump", motion: "8" }, jab]), "5 8*3")
+  airborne = Reader<1>.new([Move { name: "double jump", motion: "8" }])
+  for input in frames("8*9 5") { expect airborne.advance(edit state, input) is none }
+  expect airborne.advance(edit state, frames("8")[0]) == 0
+}
+
+test "letting go of the stick counts on the frame that the moves change" {
+  var state = state_after(Reader<1>.new([jab]), "2*3")
+  expect Reader<1>.new([Move { name: "stand", motion: "5" }]).advance(edit state, Input {}) == 0
+}
+
 test "another reader finds no matches or near misses in it" {
   state = state_after(Reader<1>.new([jab, fireball]), "2 3 6P")
   other = Reader<1>.new([fireball, Move { ..jab, name: "slap", priority: 5 }])
