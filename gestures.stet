@@ -88,7 +88,7 @@ pub inline fn Reader.advance<banks>(self, edit state: State<banks>, now: Input) 
   claim never allocates
   claim never panics
   claim terminates
-  claim state.buttons_down() == now.buttons
+  claim state.held() == now
 
   // Whichever path it takes, a frame does what the plain version does.
   claim if @can_trust(old state) {

@@ -28,7 +28,7 @@ pub fn play<banks>(
   inputs: [Input],
   extra: [ExtraTime],
 ) -> List<Answer> fails CompileError {
-  spec game = Game { moves, held: (old state).buttons_down(), inputs, extra }
+  spec game = Game { moves, held: (old state).held(), inputs, extra }
   require banks > 0, extra.size == inputs.size
   proved require state.is_new_to(moves)
   claim if succeeds {
@@ -79,8 +79,8 @@ pub fn more_time_keeps_every_match<banks>(
   inputs: [Input],
   id: MoveId,
 ) -> ProofOnly<Bool> fails CompileError {
-  spec strict_game = Game { moves, held: 0, inputs, extra }
-  spec loose_game = Game { moves: eased, held: 0, inputs, extra: more }
+  spec strict_game = Game { moves, held: Input {}, inputs, extra }
+  spec loose_game = Game { moves: eased, held: Input {}, inputs, extra: more }
   require banks > 0, extra.size == inputs.size, more.size == inputs.size
   require id < moves.size, id < eased.size
   proved require is_looser(loose_game, eased[id], strict_game, moves[id])
@@ -100,8 +100,8 @@ pub fn more_time_keeps_every_match<banks>(
   )
 }
 
-// A move only comes out for a gesture that has just been made, with a fresh press of each button
-// that the designer gave it. No chord allowance is over `longest`.
+// A move only comes out for a gesture that has just been made, by a change of input and with a fresh
+// press of each button that the designer gave it. No chord allowance is over `longest`.
 pub proof fn every_move_was_made(game: Game, frame: Int, longest: Int) {
   require chords_are_within(game, longest)
   claim if game.comes_out(frame) is some(gesture) {
@@ -109,6 +109,7 @@ pub proof fn every_move_was_made(game: Game, frame: Int, longest: Int) {
     0 <= gesture.move < game.moves.size
       and frame - max(longest, 1) <= gesture.frame <= frame
       and game.matches(move, gesture.frame)
+      and game.input(gesture.frame) != game.input(gesture.frame - 1)
       and every button in 0..button_count {
         press = game.latest_press(button, gesture.frame)
         not has_bit(move.buttons, button)

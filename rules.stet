@@ -1,17 +1,14 @@
 // The rules in README.md, as definitions for proofs. They see a whole game at once, and have no
 // lanes or counters. Frames are counted from 0.
-import ./input { Buttons, Input, button_count }
+import ./input { Input, button_count }
 import ./moves { ExtraTime, Move }
 import ./notation { WrittenStep, steps_of }
 
-// What the designer wrote, the buttons that were already down, and the player's input and extra
+// What the designer wrote, what the player was already holding, and the player's input and extra
 // time on each frame.
-pub spec data Game { moves: [Move], held: Buttons, inputs: [Input], extra: [ExtraTime] }
+pub spec data Game { moves: [Move], held: Input, inputs: [Input], extra: [ExtraTime] }
 
-// Before the game, the stick is at neutral.
-pub spec fn Game.input(self, frame: Int) -> Input {
-  @inputs.get(frame) else Input { buttons: @held }
-}
+pub spec fn Game.input(self, frame: Int) -> Input { @inputs.get(frame) else @held }
 
 pub spec fn Game.has_moved(self, frame: Int) -> Bool {
   @input(frame).stick != @input(frame - 1).stick

@@ -15,11 +15,11 @@ pub spec data Snapshot {
   leader: Leader?,
 }
 
-pub spec fn blank(jobs: [Job], buttons_down: Buttons) -> Snapshot {
+pub spec fn blank(jobs: [Job], held: Input) -> Snapshot {
   Snapshot {
     board: Board { jobs, counts: jobs.map(_ => 0) },
-    buttons_down,
-    change: Change { stick: :neutral, has_moved: false, pressed: 0 },
+    buttons_down: held.buttons,
+    change: Change { stick: held.stick, has_moved: false, pressed: 0 },
     unspent: 0,
     leader: none,
   }

@@ -1,7 +1,10 @@
 // What a reader's state means in the plain version, and why its shortcuts are safe.
 part of gestures
 
-pub spec fn State.buttons_down<banks>(self) -> Buttons { @previous.buttons }
+// The input on the latest frame.
+pub spec fn State.held<banks>(self) -> Input { @previous }
+
+spec fn State.buttons_down<banks>(self) -> Buttons { @previous.buttons }
 
 internal spec fn Reader.is_for<banks>(self, move_list: [Move], extra: ExtraTime) -> Bool {
   @fingerprint == moves.fingerprint(move_list) and @machine.is_for(move_list, extra)
@@ -37,7 +40,7 @@ internal spec fn Reader.resume<banks>(self, state: State<banks>) -> Snapshot {
   if state.fingerprint == @fingerprint {
     @snapshot(state)
   } else {
-    blank(@machine.layout.jobs, state.previous.buttons)
+    blank(@machine.layout.jobs, state.previous)
   }
 }
 
@@ -82,7 +85,7 @@ spec fn Reader.has_read<banks>(
   move: MoveId?,
 ) -> Bool {
   state.fingerprint == before.fingerprint
-    and state.previous.buttons == before.previous.buttons
+    and state.previous == Input { ..before.previous, stick: change.stick }
     and (not @is_sound(before)
       or @has_played(@snapshot(before).read(@machine.buttons, change), state, move))
 }

@@ -3,6 +3,7 @@ import gestures { ExtraTime, Input, Move, Reader, State, Timing }
 import random
 import ./games { banks }
 import ./helpers { fireball, frames, jab, kick, throw }
+import ./model
 
 fn state_after(reader: Reader<1>, script: Text) -> State<1> {
   var state = State<1>.new()
@@ -70,5 +71,26 @@ test "it goes on as a new state would, but a held button isn't a press" (seed: u
     without_held = Input { ..input, buttons: input.buttons & ~held }
     expect second.advance(edit state, input) == second.advance(edit fresh, without_held)
     expect second.near_misses(state) == second.near_misses(fresh)
+  }
+}
+
+// The model has watched the whole game, so it knows what the player really did.
+test "whenever the moves change, only a gesture that was really made matches" (seed: u32) {
+  var rng = random.new(seed), state = State<banks>.new()
+  game = games.invent(edit rng, move_count: 12, pace: 6, length: 60)
+  lists = [game.moves[..6], game.moves[6..]]
+  readers = lists.map(moves => games.reader_for(moves))
+  made = lists.map(moves => moves.map(move => model.matches(move, game.inputs)))
+  var side = 0
+  for frame, input in game.inputs {
+    if rng.below(8) == 0 { side = 1 - side }
+    _ = readers[side].advance(edit state, input)
+    for id, move in lists[side] {
+      has_matched = readers[side].has_matched(state, id)
+      if has_matched { expect made[side][id][frame] }
+
+      // A gesture of one input has no progress to lose.
+      if move.steps.size + move.buttons.size == 1 { expect has_matched == made[side][id][frame] }
+    }
   }
 }
