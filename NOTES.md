@@ -16,7 +16,7 @@
 
 ## Other rules
 - At most one move comes out on a frame. If a waiting move is let go on the frame that another matches, the newer one follows on the next.
-- A new state has the stick at neutral and no button down, so a button that's down on the first frame is a press.
+- A new state has the stick at neutral and no button down, so a button that's down on the first frame is a press, and any other direction is an arrival.
 - Two states that have had the same inputs and timing are equal. After different inputs, they may be unequal even where they'd give the same moves.
 - Moves are the same if their order, priorities, buttons and motions are, with each motion written the same way. A charge's length is part of its motion.
 - Only a button's latest press counts toward a chord, and a press before the motion's last step doesn't count for that move.

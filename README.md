@@ -72,7 +72,7 @@ So that a slow chord still works, a match waits while a chord that outranks it c
 It also reports short or broken charges, and matches that lost. An input is near if it's off by at most `margin` frames, which is 15 unless you say. The state remembers the last 32 stick positions for this, so a longer attempt may go unexplained, though it can still match.
 
 ## Changing readers
-Readers whose moves differ only in their names and timing can take over each other's states, so a setting can change in mid-round. Any other reader starts the state over: gestures in progress and a waiting move are dropped, and a button that's still down isn't a new press. Until then, it finds no matches or near misses there. `reader.can_continue(state)` tells you beforehand. Moves are told apart by a 64-bit hash, which catches mistakes but not a forgery.
+Readers whose moves differ only in their names and timing can take over each other's states, so a setting can change in mid-round. Any other reader starts the state over: gestures in progress and a waiting move are dropped, and a button or a direction that's still held isn't a new press or arrival. Until then, it finds no matches or near misses there. `reader.can_continue(state)` tells you beforehand. Moves are told apart by a 64-bit hash, which catches mistakes but not a forgery.
 
 ## Size and speed
 Moves are compiled into *banks* of 64 *lanes*. Each lane has a bit and a one-byte counter, and a bank's lanes all advance together (bank.stet). A step or a button takes one lane, a charge takes three, and a move has to fit in one bank. You choose the number of banks, as in `Reader<2>`, and `new` tells you if it needs more. The counters limit an allowance to 254 frames, and a charge to 255.

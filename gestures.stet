@@ -118,11 +118,12 @@ inline fn Reader.read_rest<banks>(self, edit state: State<banks>) -> MoveId? {
   @machine.owners[try state.arbiter.release_during(state.rested)]
 }
 
-// Forgets all but which buttons are down, since those mustn't count as presses again.
+// Forgets all but what the player is holding, which mustn't count as a press or an arrival again.
 fn State.start_over<banks>(edit self, fingerprint: u64) {
   self = State {
     progress: Banks<banks> {},
-    previous: Input { buttons: @previous.buttons },
+    recent: Trail.new(@previous.stick),
+    previous: @previous,
     fingerprint,
   }
 }
@@ -143,6 +144,7 @@ simd fn Reader.read_any<banks>(
   stick: Direction,
   pressed: Buttons,
 ) -> MoveId? {
+  claim state.previous.stick == stick
   claim @has_read(
     old state,
     Change { stick, has_moved: stick != (old state).previous.stick, pressed },
@@ -167,6 +169,7 @@ simd fn Reader.read_any<banks>(
 
 // Reads a frame on which the stick moved, and nothing was pressed.
 simd fn Reader.read_stick<banks>(self, edit state: State<banks>, stick: Direction) -> MoveId? {
+  claim state.previous.stick == stick
   claim if stick != (old state).previous.stick {
     @has_read(old state, Change { stick, has_moved: true, pressed: 0 }, state, result)
   }

@@ -100,8 +100,8 @@ pub fn more_time_keeps_every_match<banks>(
   )
 }
 
-// A move only comes out for a gesture that has just been made, by a change of input and with a fresh
-// press of each button that the designer gave it. No chord allowance is over `longest`.
+// A move only comes out for a gesture that has just been made, by a change of input and with a
+// fresh press of each button that the designer gave it. No chord allowance is over `longest`.
 pub proof fn every_move_was_made(game: Game, frame: Int, longest: Int) {
   require chords_are_within(game, longest)
   claim if game.comes_out(frame) is some(gesture) {

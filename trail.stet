@@ -17,7 +17,7 @@ type PackedRun = u16 where it < longest_run + one_frame
 const long_ago: u8 = 255
 
 pub type Trail {
-  runs: [PackedRun; run_count] = [u16(Int(Direction.neutral)); run_count],
+  runs: [PackedRun; run_count],
   newest: u8 = 0,
   press_ages: [u8; button_count] = [long_ago; button_count],
 } where newest < run_count
@@ -52,10 +52,11 @@ pub data Past {
   has_forgotten: Bool,
 }
 
-pub fn Trail.new() -> Trail {
-  claim result.is_at(:neutral) and not result.has_moved() and result.pressed_within(0) == 0
+// A trail with no frames yet, whose stick is already here.
+pub fn Trail.new(stick: Direction = :neutral) -> Trail {
+  claim result.is_at(stick) and not result.has_moved() and result.pressed_within(0) == 0
 
-  Trail {}
+  Trail { runs: [u16(Int(stick)); run_count] }
 }
 
 // Records a frame that follows some frames of rest.
@@ -101,7 +102,7 @@ pub inline fn Trail.pressed_within(self, frames: u8) -> Buttons {
   Buttons.wrap(masks.bitmask_x16(button => ages[button] <= frames))
 }
 
-// Whether the stick moved on the latest frame. Before the first, it was at neutral.
+// Whether the stick moved on the latest frame.
 pub inline fn Trail.has_moved(self) -> Bool {
   run = @runs[@newest]
   run / one_frame == 1

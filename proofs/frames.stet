@@ -85,7 +85,7 @@ spec fn Reader.has_read<banks>(
   move: MoveId?,
 ) -> Bool {
   state.fingerprint == before.fingerprint
-    and state.previous == Input { ..before.previous, stick: change.stick }
+    and state.previous.buttons == before.previous.buttons
     and (not @is_sound(before)
       or @has_played(@snapshot(before).read(@machine.buttons, change), state, move))
 }

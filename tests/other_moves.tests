@@ -62,7 +62,11 @@ test "it goes on as a new state would, but a held button isn't a press" (seed: u
   before = games.invent(edit rng, move_count: 12, pace: 6, length: 60)
   after = games.invent(edit rng, move_count: 6, pace: 6, length: 60)
   (first, second) = (games.reader_for(before.moves), games.reader_for(after.moves))
-  played = before.inputs[..1 + rng.below(60)]
+  var played = copy before.inputs[..1 + rng.below(60)]
+
+  // A new state's stick is at neutral. The two have to agree on whether the next frame moves it.
+  edit last = played[played.size - 1]
+  if [last.stick, :neutral].has(after.inputs[0].stick) { last.stick = :neutral }
   for input in played { _ = first.advance(edit state, input) }
 
   var held = played[played.size - 1].buttons
