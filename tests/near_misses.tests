@@ -1,4 +1,4 @@
-import gestures { Cause, Fault, Frames, Move, NearMiss, Reader, State }
+import gestures { Cause, Fault, Frames, Move, NearMiss, Reader, State, Timing }
 import ./helpers { boom, dash, fireball, frames, jab, kick, punch, throw }
 
 // The faults of the first move in the list, on the script's last frame.
@@ -53,6 +53,14 @@ test "a skipped direction is named, and so is one that hadn't come by the press"
   expect faults([fireball], "2 6P") == [(:missed_step(1), 0)]
   expect faults([fireball], "2 3P") == [(:missed_step(2), 0)]
   expect faults([boom], "4*40 4P") == [(:missed_step(1), 0)]
+}
+
+test "a direction that came too late isn't called missed, though the press had time for it" {
+  patient = Timing { press: 28 }
+  expect faults([Move { ..fireball, timing: patient }], "2 3*23 6P") == [(:late_step(2), 15)]
+  expect faults([Move { ..fireball, timing: patient }], "2 3*25 6P") == []
+  expect faults([Move { ..fireball, timing: Timing { press: 14 } }], "2 3*24 6*2 6P") == []
+  expect faults([Move { ..boom, timing: patient }], "4*45 5*25 6P") == []
 }
 
 test "a fragment of a motion isn't taken for an attempt" {
