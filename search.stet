@@ -72,6 +72,8 @@ pub simd fn Search.diagnose(edit self, gesture: Gesture, steps: [Step]) -> List<
   var best = List<Fault>(), least = i128(Int.max_value()), skipped: StepIndex = no_skip
   var left = skippable_steps(gesture, steps)
   loop {
+    invariant skipped < steps.size and are_steps(left, steps.size)
+
     match @read_attempt(gesture, steps, skipped, -spread, slow_chord) {
       :read(found) => {
         cost = found.sum(fault => i128(@cost_of(fault)))
@@ -92,13 +94,21 @@ pub simd fn Search.diagnose(edit self, gesture: Gesture, steps: [Step]) -> List<
 
 // What's left has to look like an attempt, or every crouching jab would be a missed fireball.
 inline fn skippable_steps(gesture: Gesture, steps: [Step]) -> u64 {
+  claim are_steps(result, steps.size)
+
   if steps.size <= 2 and steps[0].is_tap() { return 0 }
   var skippable: u64 = 0
   for index in 1..steps.size - Int(gesture.buttons == 0) {
+    invariant are_steps(skippable, steps.size)
+
     skippable |= u64(Int(steps[index].is_tap())) << index
   }
 
   skippable
+}
+
+spec fn are_steps(set: u64, count: Int) -> Bool {
+  every index in count..lane_count { not has_bit(set, index) }
 }
 
 // A missed step counts as worse than any one mistimed input.
@@ -118,7 +128,8 @@ inline fn Search.limit(self, allowance: u8) -> Frames { limit(allowance, @margin
 
 type Attempt = read(List<Fault>) | no_place(StepIndex) | unreadable
 
-// Each press has to follow the motion, so an attempt has the faults of them all.
+// Each press has to follow the motion, so an attempt has the faults of them all. A skipped step has
+// to be missing for one of them at least. Otherwise it was made, and only came too late.
 inline fn Search.read_attempt(
   edit self,
   gesture: Gesture,
@@ -127,13 +138,19 @@ inline fn Search.read_attempt(
   earliest: Press,
   slow_chord: Frames,
 ) -> Attempt {
-  var found = List<Fault>(), press: Press = earliest
+  var found = List<Fault>(), press: Press = earliest, skips_what_was_made = skipped != no_skip
   loop {
+    invariant not skips_what_was_made or skipped != no_skip
+
     if @find_places(gesture, steps, skipped, press) is some(index) { return :no_place(index) }
     best = @best_reading(gesture, steps, skipped, press) else return :unreadable
     keep_worst(edit found, :slow_chord, slow_chord)
     @add_faults(edit found, gesture, steps, skipped, best, press)
-    if press == 0 { return :read(found) }
+    skips_what_was_made = skips_what_was_made and @was_made(steps, skipped, press)
+    if press == 0 {
+      return if skips_what_was_made { :unreadable } else { :read(found) }
+    }
+
     press = @past.press_after(gesture.buttons, press)
   }
 }
@@ -300,6 +317,18 @@ inline fn Search.charge(
     earlier -= u32(1) << before
     run = before
   }
+}
+
+// Whether the stick arrived at the skipped step, in the gap that `path` leaves for it.
+inline fn Search.was_made(self, steps: [Step], skipped: StepIndex, press: Press) -> Bool {
+  after = Int(@readings[@path[skipped - 1]].ended)
+  until = if skipped + 1 < steps.size {
+    Int(@readings[@path[skipped + 1]].began) - 1
+  } else {
+    press
+  }
+
+  @past.visits(steps[skipped].directions) & ~@past.begun_by(after) & @past.begun_by(until) != 0
 }
 
 // Adds the faults along `path`, which leads to this reading.

@@ -52,23 +52,42 @@ fn is_recognizable_without(gesture: Gesture, index: Size) -> Bool {
 
 type Search { gesture: read Gesture, margin: Frames, has_forgotten: Bool, skipped: Size? = none }
 
-// One way to read the inputs as a motion's first few steps, which span these frames.
-type Reading { began: Int = 0, ended: Int = 0, faults: List<Fault> = [] }
+// One way to read the inputs as a motion's first few steps. Each has a span, unless it was skipped.
+type Reading { spans: List<Span> = [], faults: List<Fault> = [] }
+type Span { began: Int, ended: Int }
+
+fn Reading.ended(self) -> Int { @spans[@spans.size - 1].ended }
 
 fn Reading.plus(self, fault: Fault) -> Reading { Reading { ..self, faults: @faults + [fault] } }
 
 // Each press has to follow the motion, so an attempt has the faults of them all.
 fn Search.read_attempt(self, runs: [Run], presses: [Int]) -> Reading? {
-  earliest = presses.first() else return @best_reading(runs, 0)
+  earliest = presses.first() else {
+    reading = try @best_reading(runs, 0)
+    return if @skips_what_was_made(reading, runs, 0) { none } else { reading }
+  }
+
   var attempt = try @timed(Reading {}, :slow_chord, -earliest, @gesture.timing.chord)
   if @gesture.steps.is_empty() { return attempt }
 
+  var is_honest = false
   for press in presses {
     reading = try @best_reading(runs_until(runs, press), press)
     for fault in reading.faults { keep_worst(edit attempt.faults, fault) }
+    if not @skips_what_was_made(reading, runs, press) { is_honest = true }
   }
 
-  attempt
+  if is_honest { attempt } else { none }
+}
+
+// Whether the stick arrived at the skipped step, after the one before and ahead of what follows.
+fn Search.skips_what_was_made(self, reading: Reading, runs: [Run], press: Int) -> Bool {
+  index = @skipped else return false
+  next = reading.spans.get(index)?.began else (press + 1)
+  runs.any(run => {
+    @gesture.steps[index].directions.has(run.stick)
+      and reading.spans[index - 1].ended < run.first < next
+  })
 }
 
 // Reads the whole motion, as leading up to a press on this frame.
@@ -87,7 +106,7 @@ fn Search.best_reading(self, runs: [Run], frame: Int) -> Reading? {
   best = try @closest(readings.filter_map(reading => @finish(reading, frame)))
 
   // A charge that reaches back to the forgotten inputs may have been long enough after all.
-  is_cut_off = @has_forgotten and best.began - runs[0].first <= @gesture.timing.slip
+  is_cut_off = @has_forgotten and best.spans[0].began - runs[0].first <= @gesture.timing.slip
   if is_cut_off and best.faults.any(fault => fault.cause == :short_charge(0)) { return none }
   best
 }
@@ -112,13 +131,16 @@ fn Search.add_step(self, readings: [Reading], index: Size, runs: [Run]) -> List<
 }
 
 fn Search.arrive(self, readings: [Reading], index: Size, visit: Run) -> Reading? {
-  if index == 0 { return Reading { began: visit.first, ended: visit.last } }
-  earlier = readings.filter(reading => reading.ended < visit.first)
+  if index == 0 {
+    return Reading { spans: [Span { began: visit.first, ended: visit.last }] }
+  }
+
+  earlier = readings.filter(reading => reading.ended() < visit.first)
   best = try @closest(earlier.filter_map(reading => {
-    @timed(reading, :late_step(index), visit.first - reading.ended, @gesture.timing.step)
+    @timed(reading, :late_step(index), visit.first - reading.ended(), @gesture.timing.step)
   }))
 
-  Reading { ..best, ended: visit.first }
+  Reading { ..best, spans: best.spans + [Span { began: visit.first, ended: visit.first }] }
 }
 
 // Reads all of these visits as one charge.
@@ -136,12 +158,13 @@ fn Search.charge(self, arrival: Reading, index: Size, needed: Int, visits: [Run]
     reading.faults.push(Fault { cause: :short_charge(index), frames: needed - held })
   }
 
-  Reading { ..reading, ended }
+  reading.spans[reading.spans.size - 1].ended = ended
+  reading
 }
 
 fn Search.finish(self, reading: Reading, frame: Int) -> Reading? {
-  if @gesture.buttons == 0 and reading.ended != frame { return none }
-  @timed(reading, :late_press, frame - reading.ended, @gesture.timing.press)
+  if @gesture.buttons == 0 and reading.ended() != frame { return none }
+  @timed(reading, :late_press, frame - reading.ended(), @gesture.timing.press)
 }
 
 // Adds a fault if something took more frames than its allowance. Returns none if it's beyond the
