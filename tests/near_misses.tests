@@ -49,6 +49,16 @@ test "a full charge isn't called short because its start is forgotten" {
   expect faults([boom], "4 1 ".repeat(20) + "6*10 6P") == []
 }
 
+test "nor is one that follows another step, which the wobble makes again" {
+  lean = Move { ..boom, motion: "5 4(40) 6", timing: Timing { slip: 2 } }
+  expect faults([lean], "5 4*2 ".repeat(30) + "6*10 6P") == []
+  expect faults([Move { ..boom, motion: "2 1/2/3(70) 8" }], "2*2 1*2 ".repeat(30) + "8*10 8P") == []
+
+  // A charge that's remembered in full is still measured, after any amount of earlier play.
+  expect faults([lean], "2 8 ".repeat(20) + "5 4*2 ".repeat(3) + "5 4*30 6P")
+    == [(:short_charge(1), 4)]
+}
+
 test "a skipped direction is named, and so is one that hadn't come by the press" {
   expect faults([fireball], "2 6P") == [(:missed_step(1), 0)]
   expect faults([fireball], "2 3P") == [(:missed_step(2), 0)]
