@@ -17,6 +17,8 @@ fn shuffled_directions(edit rng: Rng) -> List<Direction> {
   directions
 }
 
+fn digit(stick: Direction) -> Text { "{Int(stick) + 1}" }
+
 fn any_timing(edit rng: Rng) -> Timing {
   Timing { step: 1 + rng.below(12), press: rng.below(30), chord: rng.below(6), slip: rng.below(4) }
 }
@@ -29,7 +31,7 @@ test "a direction is only called missed if it was left out, however slow the att
   count = 2 + rng.below(4)
   left_out = rng.below(2 * count)
   for index, stick in directions[..count] {
-    steps.push("{Int(stick) + 1}" + if rng.below(4) == 0 { "({2 + rng.below(8)})" } else { "" })
+    steps.push(digit(stick) + if rng.below(4) == 0 { "({2 + rng.below(8)})" } else { "" })
     if index == left_out { continue }
     inputs.grow_by(1 + rng.below(10), Input { stick })
     inputs.grow_by(rng.below(2) * rng.below(16), Input { stick: stray })
@@ -42,4 +44,32 @@ test "a direction is only called missed if it was left out, however slow the att
   for fault in faults(move, inputs, margin: each(2, 6, 15)) {
     expect fault.cause is not :missed_step(_) or fault.cause == :missed_step(left_out)
   }
+}
+
+// The charge is held in full, and then the press is 3 frames late. An unsteady hand keeps going
+// back to the steps before the charge, and may overflow the state's memory of the stick.
+test "a full charge is never blamed, however the stick wobbles on it" (seed: u32) {
+  var rng = random.new(seed), inputs = List<Input>()
+  directions = shuffled_directions(edit rng)
+  (taps, charge, last) = (directions[..rng.below(4)], directions[7], directions[8])
+  timing = Timing { ..any_timing(edit rng), slip: 2 + rng.below(3) }
+  for stick in taps { inputs.grow_by(1 + rng.below(timing.step), Input { stick }) }
+
+  var held = 0, positions = taps.size + 2
+  for _ in 0..1 + rng.below(24) {
+    frames = 1 + rng.below(3)
+    inputs.grow_by(frames, Input { stick: charge })
+    slips = if rng.below(3) == 0 { taps.first_items(timing.slip) } else { directions[6..7] }
+    inputs.extend(slips.map(stick => Input { stick }))
+    held += frames
+    positions += 1 + slips.size
+  }
+
+  inputs.push(Input { stick: charge })
+  inputs.grow_by(timing.press + 3, Input { stick: last })
+  inputs.push(Input { stick: last, buttons: 1 })
+  needed = 2 + rng.below(held)
+  motion = taps.map(digit).join("") + "{digit(charge)}({needed}){digit(last)}"
+  found = faults(Move { name: "", motion, buttons: 1, timing }, inputs, margin: each(15, 60))
+  expect found == [Fault { cause: :late_press, frames: 3 }] or (positions > 32 and found == [])
 }
