@@ -23,4 +23,5 @@
 - Moving between two of a step's directions counts as arriving at it again.
 - If the timing changes during play, allowances that are already running keep their old length. Making a step again never shortens one, and a charge in progress keeps a longer slip allowance until it has used it. Near misses are measured by the timing of the reader that's asked.
 - A near miss has at most one skipped direction, which is never the first or a charge. What's left has to be two steps or a charge. A direction is only missed if it didn't come in its turn, or hadn't come by one of the presses. One that came too late for the margin gives no near miss.
+- If a charge may have begun in inputs that the state has forgotten, a near miss doesn't call it short, or blame the steps that lead to it. The attempt goes unexplained.
 - Where an attempt can be read in several ways, the near miss is the one that's off by the fewest frames in all.

@@ -246,11 +246,30 @@ inline fn Search.best_reading(
     at = @readings[at].previous
   }
 
-  // A charge that reaches back to the forgotten inputs may have been long enough after all.
-  start = @readings[@path[0]]
-  is_cut_off = @past.has_forgotten and start.began - @past.firsts[0] <= gesture.timing.slip
-  if start.short > 0 and is_cut_off { return none }
+  if @past.has_forgotten and @blames_what_is_forgotten(gesture, steps, skipped) { return none }
   best
+}
+
+// A charge that reaches back to the forgotten inputs may have been begun in time there, and been
+// long enough after all. Whether `path` finds fault with such a charge, or with the way to it.
+inline fn Search.blames_what_is_forgotten(
+  self,
+  gesture: Gesture,
+  steps: [Step],
+  skipped: StepIndex,
+) -> Bool {
+  for index, step in steps {
+    if step.is_tap() { continue }
+    reading = @readings[@path[index]]
+    if reading.cost == reading.slip and not no_skip < skipped < index { continue }
+
+    // Each step before it could have taken its whole allowance.
+    reach = Int(gesture.timing.slip) + index * gesture.timing.step
+    held_since = @past.held_since(step.directions, reading.began, gesture.timing.slip)
+    if held_since - @past.firsts[0] <= reach { return true }
+  }
+
+  false
 }
 
 // The closest reading in which the stick arrives at this run, after one of `readings[from..to]`.

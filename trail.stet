@@ -160,6 +160,19 @@ pub inline fn Past.lasting_to(self, frame: Horizon) -> Runs {
   masks.bitmask_x32(run => @lasts[run] >= limit)
 }
 
+// When the stick first came to these directions, without leaving them for more than `slip` frames
+// at a time between then and a visit that began on this frame.
+pub inline fn Past.held_since(self, directions: Directions, began: Frame, slip: u8) -> Int {
+  var since: Frame = began
+  for run in reverse 0..run_count {
+    if @sticks[run] & directions != 0 and 0 < Int(since) - @lasts[run] <= Int(slip) + 1 {
+      since = @firsts[run]
+    }
+  }
+
+  since
+}
+
 // The earliest of these buttons' latest presses, or 0 if there are no buttons.
 pub inline fn Past.earliest_press(self, buttons: Buttons) -> Press { @press_after(buttons, -256) }
 

@@ -105,10 +105,31 @@ fn Search.best_reading(self, runs: [Run], frame: Int) -> Reading? {
 
   best = try @closest(readings.filter_map(reading => @finish(reading, frame)))
 
-  // A charge that reaches back to the forgotten inputs may have been long enough after all.
-  is_cut_off = @has_forgotten and best.spans[0].began - runs[0].first <= @gesture.timing.slip
-  if is_cut_off and best.faults.any(fault => fault.cause == :short_charge(0)) { return none }
+  for index in 0..@gesture.steps.size {
+    is_blamed = best.faults.any(fault => match fault.cause {
+      :late_step(step) | :missed_step(step) | :short_charge(step) => step <= index
+      :long_slip(step) => step < index
+      else => false
+    })
+
+    if is_blamed and @is_cut_off(best, index, runs) { return none }
+  }
+
   best
+}
+
+// A charge that reaches back to the forgotten inputs may have been begun in time there, and been
+// long enough after all.
+fn Search.is_cut_off(self, reading: Reading, index: Size, runs: [Run]) -> Bool {
+  step = @gesture.steps[index]
+  if not @has_forgotten or step.charge is none { return false }
+  var began = reading.spans[index - Int(@skipped is some(skipped) and skipped < index)].began
+  for run in reverse runs {
+    is_earlier_visit = step.directions.has(run.stick) and run.last < began
+    if is_earlier_visit and began - run.last - 1 <= @gesture.timing.slip { began = run.first }
+  }
+
+  began - runs[0].first <= @gesture.timing.slip + index * @gesture.timing.step
 }
 
 // Returns the closest reading that ends in each run, since later steps can't tell those apart.
