@@ -316,8 +316,6 @@ proof fn ends_alike(
     frame,
   )
 
-  prove is_leader(game, tables, turn.state.tick().leader, opening.leader, frame, frame)
-
   if game.best(opening.given, frame, game.moves.size) is some(id) {
     counters_give_the_wait(
       game,

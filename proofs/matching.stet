@@ -73,7 +73,6 @@ pub proof fn about_row(jobs: [Job], ranks: [u32], moves: [Move], extra: ExtraTim
       lowest <= lane <= rank and job_at(jobs, lane).index == button
     }
   } by {
-    buttons_have_own_lanes(buttons, button, button)
     buttons_have_own_lanes(buttons, button, job_at(jobs, button_lane(rank, buttons, button)).index)
   }
 }

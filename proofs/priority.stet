@@ -121,7 +121,6 @@ pub proof fn leader_comes_out(game: Game, leader: Completed, frame: Int, longest
   )
 
   contest_is_fair(game, frame)
-  unfold game.contest(frame + 1)
   if not game.must_wait(leader, frame + 1, frame + 1) { return }
 
   prove frame + 1 <= leader.frame + longest
