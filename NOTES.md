@@ -2,6 +2,11 @@
 
 ## Open questions
 - **May a single press be delayed?** One press may trigger only one move, so a jab can't come out and then turn into a throw. A move therefore waits while a chord that outranks it could still use its press. A long chord allowance thus delays the plain moves on that chord's buttons.
+- **Should a waiting move compete with inputs that have nothing to do with it?** It does, and the loser never comes out. With 8 extra frames for chords, a jab swallows a lower move on another button 6 frames later, and a higher dash swallows the jab. With no extra time, both come out. The alternative is to let the waiting move go first when the two share no press, which would spoil a chord for a player who brushes another button.
+- **Should a wobble repeat a move that has no buttons?** It does: a jump on `7/8/9` comes out three times for up, up-forward, up, and a dash comes out again if the stick dips off forward and returns in time. The first could be stopped by counting only an arrival from outside a step's directions, but then a step could no longer be reached from another of its own directions.
+- **Should a press be allowed to come early?** There's no allowance for that. A press one frame before the motion's last step gives the plain move, whatever the extra time. Forgiving it would delay plain moves, as chords do.
+- **Should a press that has made a move be part of a near miss?** It can be. A throw and then a jab 6 frames later reports a throw whose presses were 4 frames too far apart. With 4 more frames that gesture would match, but couldn't come out.
+- **Is a memory of 32 stick positions enough for near misses?** A tremor can overflow it. A shaky charge then goes unexplained, and with allowances of about a second, a motion of taps can be blamed for a direction that was made and forgotten. Each further position would add 2 bytes to a state. Saying nothing whenever the start might be forgotten would lose true explanations too.
 - **Should a move use up its motion as well as its presses?** It doesn't: a second press in time repeats the move, and a charge survives if the stick returns within its slip allowance. Otherwise a looser allowance could use a motion up early, and stop a later match.
 - **What should a reader do with a state from other moves?** It starts the state over, since a panic would end a game in mid-round. A game that wants to treat that as an error can ask `can_continue`.
 

@@ -95,10 +95,10 @@ rules.stet states the rules above as short definitions, and notation.stet says w
 
 They hold for any list of moves that `Reader.new` accepts and for any inputs, and the player's extra time may change on any frame.
 - **A gesture matches exactly when it's made within its allowances,** and each frame gives exactly the move that the rules choose. That runs from the designer's own motions, buttons and priorities to what `advance` and `has_matched` return, on a rest, a stick move and a press alike (`play`).
-- **More time keeps every match,** on the same frame, whether it comes from a move's timing or from a player's extra time (`more_time_keeps_every_match`).
+- **More time keeps every match,** on the same frame, whether it comes from a move's timing or from a player's extra time (`more_time_keeps_every_match`). The move may come out later, though, or not at all if one that outranks it matches during a longer wait.
 - **One press gives at most one move.** A move only comes out for a gesture that was just made, with a press of each button that the designer gave it, and no two moves share a press (`every_move_was_made`, `a_press_gives_at_most_one_move`).
 - **The highest priority wins.** When a gesture matches, the move that comes out then or next is that one or outranks it, unless such a move has already used one of its presses. It comes by the next frame, plus at most the longest chord allowance for each move that outranks it (`the_highest_priority_wins`).
-- **A state from other moves starts over,** and then follows the same rules, provided that the two lists hash differently (`play`).
+- **A state from other moves starts over,** and then follows the same rules from whatever the player was holding, provided that the two lists hash differently (`play`).
 - **Restoring a saved state** and repeating the inputs with the same reader gives the same moves on the same frames (`rollback_repeats_the_moves`).
 - **`Reader.new`, `advance`, `has_matched`, `near_misses` and `explain` never panic,** with any state, as long as a `MoveId` that you pass is one of the reader's. `Reader.new`, `advance` and `near_misses` always end. The compiler also checks that `advance` never allocates, and reads no clock or other outside state.
 
@@ -110,9 +110,9 @@ Where the proofs stop:
 
 ## What's only tested
 - Which lists `Reader.new` accepts, and the words of each refusal. That includes that more time never needs more banks.
-- That the hash tells different moves apart, and ignores their names and their own timing (tests/other_moves.tests). So a change to a move's own `Timing` during play is only tested too.
-- All that near misses say. One would have matched with the frames that it names, and without the direction that it says was missed, and an attempt that the margin would have saved is explained (tests/rules.tests). Those tests keep the timing fixed.
-- That the search by bit masks finds the same near misses, in the same words, as the package did before it was tuned. tests/plain/ keeps that version, and tests/same_answers.tests compares the two on drawn games and on every short attempt at a few kinds of move.
+- That the hash tells different moves apart, and ignores their names and their own timing (tests/other_moves.tests). So a change to a move's own `Timing` during play is only tested too, as is `can_continue`.
+- All that near misses say. One would have matched with the frames that it names, and without the direction that it says was missed, and an attempt that the margin would have saved is explained (tests/rules.tests). A direction that came late isn't called missed, and a full charge isn't called short (tests/attempts.tests). Those tests keep the timing fixed.
+- That the search by bit masks finds the same near misses, in the same words, as a plain search does. tests/plain/ keeps that version of the package, and tests/same_answers.tests compares the two on drawn games and on every short attempt at a few kinds of move.
 
 tests/rules.tests also plays made-up games against a model that's written apart from rules.stet, with and without changes of timing, which guards against a slip in the definitions.
 

@@ -1,4 +1,4 @@
-// The reader as it was before it was tuned. The package has to give the same answers, to the letter
+// The reader, written plainly and not tuned. The package has to give the same answers to the letter
 // (tests/same_answers.tests). The two share only their public types.
 import gestures { CompileError, ExtraTime, Fault, Frames, Input, Move, MoveId, NearMiss }
 import masks
