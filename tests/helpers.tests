@@ -30,6 +30,18 @@ pub fn play(moves: [Move], script: Text, extra: ExtraTime = ExtraTime {}) -> Tex
   chosen.join(" ")
 }
 
+// Lists the near misses after their frames, as in "9 fireball: the press came 2 frames late".
+pub fn explained(moves: [Move], script: Text, extra: ExtraTime = ExtraTime {}) -> List<Text> {
+  reader = Reader<2>.new(moves, extra)
+  var state = State<2>.new(), lines = List<Text>()
+  for frame, input in frames(script) {
+    _ = reader.advance(edit state, input)
+    for miss in reader.near_misses(state) { lines.push("{frame} {reader.explain(miss)}") }
+  }
+
+  lines
+}
+
 pub const jab = Move { name: "jab", buttons: punch }
 pub const fireball = Move { name: "fireball", motion: "236", buttons: punch, priority: 2 }
 pub const dash = Move { name: "dash", motion: "656" }
