@@ -150,20 +150,25 @@ pub spec fn Game.share_a_press(self, one: Completed, other: Completed) -> Bool {
   }
 }
 
-// Whether a move that outranks the leader could use one of its presses on the frame `until`.
-pub spec fn Game.must_wait(self, leader: Completed, now: Int, until: Int) -> Bool {
+// Whether a move that outranks a waiting gesture could use one of its presses on the frame `until`.
+pub spec fn Game.must_wait(self, waiting: Completed, now: Int, until: Int) -> Bool {
   any id in 0..@moves.size {
-    outranks(@moves, id, leader.move) and any button in 0..button_count {
+    outranks(@moves, id, waiting.move) and any button in 0..button_count {
       has_bit(@move(id).buttons, button)
-        and @has_press(leader, button, now)
+        and @has_press(waiting, button, now)
         and until <= @deadline(@move(id), button, now)
     }
   }
 }
 
-// The gestures that have come out, the one that did on the latest frame, and the one that's
-// waiting.
-pub spec data Contest { given: [Completed], latest: Completed?, leader: Completed? }
+// The gestures that have come out, the one that did on the latest frame, and the first and the
+// second of those that are waiting in line.
+pub spec data Contest {
+  given: [Completed],
+  latest: Completed?,
+  leader: Completed?,
+  second: Completed?,
+}
 
 // Whether a gesture is completed on this frame, with no press that has already made a move.
 pub spec fn Game.can_compete(self, given: [Completed], id: Int, frame: Int) -> Bool {
@@ -194,23 +199,51 @@ pub spec fn Game.best(self, given: [Completed], frame: Int, count: Int) -> Int? 
 pub spec fn Game.release(self, contest: Contest, now: Int, until: Int) -> Contest {
   leader = contest.leader else return contest
   if contest.latest is not none or @must_wait(leader, now, until) { return contest }
-  Contest { given: contest.given + [leader], latest: leader, leader: none }
+  Contest { given: contest.given + [leader], latest: leader, leader: contest.second, second: none }
 }
 
-// The frame's best gesture takes the lead, unless the leader is at least as good.
+// A gesture competes with those in line that share a press with it, or else for second place. If it
+// outranks them all, it takes the earliest one's place.
+pub spec fn Game.join(self, contest: Contest, rival: Completed) -> Contest {
+  leader = contest.leader else return Contest { ..contest, leader: rival }
+  beats_second = if contest.second is some(other) {
+    outranks(@moves, rival.move, other.move)
+  } else {
+    true
+  }
+
+  if not @share_a_press(leader, rival) {
+    return if beats_second { Contest { ..contest, second: rival } } else { contest }
+  }
+
+  if not outranks(@moves, rival.move, leader.move) { return contest }
+  if contest.second is some(second) and @share_a_press(second, rival) {
+    return if beats_second { Contest { ..contest, leader: rival, second: none } } else { contest }
+  }
+
+  Contest { ..contest, leader: rival }
+}
+
+// Only the frame's best gesture goes on.
 pub spec fn Game.offer(self, contest: Contest, frame: Int) -> Contest {
   best = @best(contest.given, frame, @moves.size) else return contest
-  if contest.leader is some(leader) and not outranks(@moves, best, leader.move) { return contest }
-  Contest { ..contest, leader: Completed { move: best, frame } }
+  @join(contest, Completed { move: best, frame })
 }
 
-// How things stand after this frame. A leader that's already free to go comes out first.
+// How things stand when this frame's gestures compete. A leader that was already free has left.
+pub spec fn Game.opening(self, before: Contest, frame: Int) -> Contest {
+  @release(Contest { ..before, latest: none }, frame, until: frame)
+}
+
+// How things stand after this frame.
 pub spec fn Game.contest(self, frame: Int) -> Contest {
   opaque
 
-  if frame < 0 { return Contest { given: [], latest: none, leader: none } }
-  opening = @release(Contest { ..@contest(frame - 1), latest: none }, frame, until: frame)
-  @release(@offer(opening, frame), frame, until: frame + 1)
+  if frame < 0 {
+    return Contest { given: [], latest: none, leader: none, second: none }
+  }
+
+  @release(@offer(@opening(@contest(frame - 1), frame), frame), frame, until: frame + 1)
 }
 
 // The gesture whose move comes out on this frame.

@@ -1,5 +1,6 @@
 // The line of moves that are waiting to come out.
 import gestures { ExtraTime, Move, Reader, State }
+import random
 import ./helpers { dash, explained, fireball, frames, jab, kick, play, punch, slash, throw }
 
 const moves = [
@@ -20,6 +21,15 @@ fn outcome(script: Text, list: [Move] = moves) -> (Text, List<Text>) {
 test "a move that shares no press follows the one that's waiting, whatever its priority" {
   expect outcome("5P 5*5 5S") == ("jab@10 heavy@11", [])
   expect outcome("5P 6*2 5*2 6") == ("jab@10 dash@11", [])
+}
+
+test "no chord time costs me either of two unrelated moves, or swaps them" (seed: u32) {
+  var rng = random.new(seed)
+  var tries: List<(Text, Text)> = [("jab", "5P"), ("heavy", "5S"), ("dash", "6 5 6")]
+  rng.shuffle(edit tries)
+  extra = ExtraTime { chord: rng.below(each(12, 253)) }
+  chosen = play(moves, "{tries[0].1} 5*{rng.below(20)} {tries[1].1} 5*260", extra)
+  expect chosen.words().map(word => word.cut('@').0).join(" ") == "{tries[0].0} {tries[1].0}"
 }
 
 test "a chord takes the place of the move whose press it shares" {

@@ -39,25 +39,55 @@ pub fn matches(move: PlainMove, inputs: [Input]) -> List<Bool> {
   })
 }
 
-// The move that comes out, for each frame.
-pub fn chosen(moves: [PlainMove], inputs: [Input]) -> List<Int?> {
+// A gesture that matched.
+pub data Made { id: Int, presses: List<Press> }
+pub data Loss { loser: Int, winner: Int }
+
+// The gesture that comes out on a frame, those that are dropped, and those that are left waiting.
+pub data Turn { chosen: Made?, losses: List<Loss>, line: List<Made> }
+
+pub fn turns(moves: [PlainMove], inputs: [Input]) -> List<Turn> {
   matched = moves.map(move => matches(move, inputs))
   game = Game { moves, inputs, done: moves.map(move => motion_done(move, inputs)) }
-  var results = List<Int?>(), spent = List<Press>(), leader: Waiting? = none
+  var results = List<Turn>(), spent = List<Press>(), line = List<Made>()
   for frame in 0..inputs.size {
-    earlier = game.release(edit leader, edit spent, frame, until: frame)
+    earlier = game.release(edit line, edit spent, frame, until: frame)
+    var rivals = List<Made>(), losses = List<Loss>()
     for id, move in moves {
       if not matched[id][frame] { continue }
       presses = latest_presses(move, inputs, frame)
-      if presses.any(press => spent.has(press)) { continue }
-      if leader is some(other) and not outranks(moves, id, other.id) { continue }
-      leader = Waiting { id, presses }
+      if not presses.any(press => spent.has(press)) { rivals.push(Made { id, presses }) }
     }
 
-    results.push(earlier else game.release(edit leader, edit spent, frame, until: frame + 1))
+    rivals.sort_with((a, b) => outranks(moves, a.id, b.id))
+    if rivals.first() is some(best) {
+      losses = rivals[1..].map(rival => Loss { loser: rival.id, winner: best.id })
+      losses += join(moves, edit line, best)
+    }
+
+    chosen = earlier else game.release(edit line, edit spent, frame, until: frame + 1)
+    results.push(Turn { chosen, losses, line })
   }
 
   results
+}
+
+// A gesture competes with those that share a press with it, or else with the second in line.
+fn join(moves: [PlainMove], edit line: List<Made>, new: Made) -> List<Loss> {
+  var places = List<Int>()
+  for place, other in line {
+    if other.presses.any(press => new.presses.has(press)) { places.push(place) }
+  }
+
+  if places.is_empty() and line.size == 2 { places.push(1) }
+  if places.first_where(place => not outranks(moves, new.id, line[place].id)) is some(held) {
+    return [Loss { loser: new.id, winner: line[held].id }]
+  }
+
+  losses = places.map(place => Loss { loser: line[place].id, winner: new.id })
+  for place in reverse places { _ = line.remove(place) }
+  line.insert(places.first() else line.size, new)
+  losses
 }
 
 pub fn outranks(moves: [PlainMove], a: Int, b: Int) -> Bool {
@@ -79,17 +109,17 @@ pub fn latest_presses(move: PlainMove, inputs: [Input], now: Int) -> List<Press>
 }
 
 type Game { moves: [PlainMove], inputs: [Input], done: List<List<Bool>> }
-type Waiting { id: Int, presses: List<Press> }
 
-// The leader comes out, unless a better chord could use one of its presses on the frame `until`.
+// The first in line comes out, unless a better chord could use one of its presses on the frame
+// `until`.
 fn Game.release(
   self,
-  edit leader: Waiting?,
+  edit line: List<Made>,
   edit spent: List<Press>,
   now: Int,
   until: Int,
-) -> Int? {
-  waiting = try leader
+) -> Made? {
+  waiting = try line.first()
   for id, move in @moves {
     if move.buttons.size < 2 or not outranks(@moves, id, waiting.id) { continue }
     for press in latest_presses(move, @inputs, now) {
@@ -100,8 +130,7 @@ fn Game.release(
   }
 
   spent.extend(waiting.presses)
-  leader = none
-  waiting.id
+  line.remove(0)
 }
 
 fn follows_motion(move: PlainMove, done: [Bool], press: Press) -> Bool {

@@ -3,7 +3,7 @@ import bytes
 import gestures { ExtraTime, Fault, Reader, State }
 import random
 import ./games { Game, banks }
-import ./model { PlainMove, Press }
+import ./model { Loss, PlainMove, Press }
 
 fn busy_game(seed: u32) -> Game {
   var rng = random.new(seed)
@@ -27,7 +27,7 @@ fn any_game(seed: u32, has_extra_time: Bool) -> Game {
 fn expect_agreement(game: Game) {
   outcome = game.play()
   expect outcome.matched == game.moves.map(move => model.matches(move, game.inputs))
-  expect outcome.chosen == model.chosen(game.moves, game.inputs)
+  expect outcome.chosen == model.turns(game.moves, game.inputs).map(turn => turn.chosen?.id)
 }
 
 test "the reader agrees with the plain model" (seed: u32) {
@@ -118,6 +118,28 @@ test "a match only loses to a move that's at least as good" (seed: u32) {
       var winners = outcome.chosen[began..frame + 1].filter_map(chosen => chosen)
       winners.extend(outcome.chosen[frame + 1..].filter_map(chosen => chosen).first_items(1))
       expect winners.any(winner => not model.outranks(game.moves, id, winner))
+    }
+  }
+}
+
+test "each gesture that's dropped is told what beat it, and no other is" (seed: u32) {
+  game = busy_game(seed)
+  reader = games.reader_for(game.moves)
+  var state = State<banks>.new(), spent = List<Press>()
+  for frame, turn in model.turns(game.moves, game.inputs) {
+    _ = reader.advance(edit state, game.inputs[frame])
+    told = reader.near_misses(state, margin: 0).filter_map(miss => {
+      :outranked_by(winner) = miss.faults[0].cause else return none
+      some(Loss { loser: miss.move, winner })
+    })
+
+    expect turn.losses.all(loss => told.has(loss))
+
+    // One whose press was already spent never competed, and may be told of a winner too.
+    if turn.chosen is some(made) { spent.extend(made.presses) }
+    for loss in told {
+      presses = model.latest_presses(game.moves[loss.loser], game.inputs, frame)
+      expect turn.losses.has(loss) or presses.any(press => spent.has(press))
     }
   }
 }
