@@ -1,26 +1,23 @@
 # Notes
 
 ## Open questions
-- **May a single press be delayed?** One press may trigger only one move, so a jab can't come out and then turn into a throw. A move therefore waits while a chord that outranks it could still use its press. A long chord allowance thus delays the plain moves on that chord's buttons.
-- **Should a waiting move compete with inputs that have nothing to do with it?** It does, and the loser never comes out. With 8 extra frames for chords, a jab swallows a lower move on another button 6 frames later, and a higher dash swallows the jab. With no extra time, both come out. The alternative is to let the waiting move go first when the two share no press, which would spoil a chord for a player who brushes another button.
 - **Should a wobble repeat a move that has no buttons?** It does: a jump on `7/8/9` comes out three times for up, up-forward, up, and a dash comes out again if the stick dips off forward and returns in time. The first could be stopped by counting only an arrival from outside a step's directions, but then a step could no longer be reached from another of its own directions.
-- **Should a press be allowed to come early?** There's no allowance for that. A press one frame before the motion's last step gives the plain move, whatever the extra time. Forgiving it would delay plain moves, as chords do.
 - **Should a press that has made a move be part of a near miss?** It can be. A throw and then a jab 6 frames later reports a throw whose presses were 4 frames too far apart. With 4 more frames that gesture would match, but couldn't come out.
 - **Is a memory of 32 stick positions enough for near misses?** A tremor can overflow it. A shaky charge then goes unexplained, and with allowances of about a second, a motion of taps can be blamed for a direction that was made and forgotten. Each further position would add 2 bytes to a state. Saying nothing whenever the start might be forgotten would lose true explanations too.
-- **Should a move use up its motion as well as its presses?** It doesn't: a second press in time repeats the move, and a charge survives if the stick returns within its slip allowance. Otherwise a looser allowance could use a motion up early, and stop a later match.
-- **What should a reader do with a state from other moves?** It starts the state over, since a panic would end a game in mid-round. A game that wants to treat that as an error can ask `can_continue`.
 
 ## What must always hold
 1. If I make a gesture within its allowances, it matches, and if I don't, it doesn't.
 2. More time never costs me a gesture: it still matches on the same frame, and never loses to a move of lower priority.
-3. One press of a button gives me at most one move.
-4. Restoring a saved state and repeating my inputs gives the same moves on the same frames.
-5. When my gestures compete, the one with the highest priority wins.
+3. One press of a button gives me at most one move, even while two moves are waiting.
+4. Restoring a saved state and repeating my inputs gives the same moves on the same frames, even if two were waiting when it was saved.
+5. When my gestures compete, the one with the highest priority wins. My gesture is only lost to one that shares its press or its frame, or in a contest for second place in line.
 6. A near miss tells me the truth: with the extra frames that it names, my gesture would have matched.
 7. A state that was made with other moves never gives me a move that I didn't make.
 
 ## Other rules
-- At most one move comes out on a frame. If a waiting move is let go on the frame that another matches, the newer one follows on the next.
+- A move doesn't outrank itself, so a second try that competes with the first is dropped, and is told that the same move took priority.
+- A gesture that matches with a press that's already spent is told of a better move that shares its frame, or that shares a press and is in line or coming out. Otherwise it's told that the press had made a move.
+- A move uses up its presses, but not its motion. A second press in time repeats the move, and a charge survives if the stick returns within its slip allowance.
 - A new state has the stick at neutral and no button down, so a button that's down on the first frame is a press, and any other direction is an arrival.
 - Two states that have had the same inputs and timing are equal. After different inputs, they may be unequal even where they'd give the same moves.
 - Moves are the same if their order, priorities, buttons and motions are, with each motion written the same way. A charge's length is part of its motion.

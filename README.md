@@ -60,7 +60,14 @@ Each move has a `Timing`, in frames, and a player's `ExtraTime` adds to it.
 ## Which move comes out
 The highest priority wins, and a tie goes to the move that's listed first. A press that has made a move can't be part of another.
 
-So that a slow chord still works, a match waits while a chord that outranks it could still use one of its presses. Above, Jab waits out Throw's `chord` allowance, or until punch is pressed again, while Fireball comes out at once. Anything that matches during the wait competes with the waiting move. `has_matched` says whether a gesture was completed, whichever move won.
+So that a slow chord still works, a match waits while a chord that outranks it could still use one of its presses. Above, Jab waits out Throw's `chord` allowance, or until punch is pressed again, while Fireball comes out at once. Up to two moves wait, in a line:
+
+- Of the gestures that match on one frame, only the best goes on.
+- If it shares a press with any waiting moves, it competes with those alone. If it outranks them all, it takes the earliest one's place, and they're dropped. Otherwise it's dropped.
+- If it shares none, it joins the end of the line, whatever its priority. If two are already waiting, it has to outrank the second, and takes its place.
+- Only the first in line comes out, and at most one on a frame. One that's free when a frame begins leaves before that frame's gestures compete.
+
+`has_matched` says whether a gesture was completed, whichever move won.
 
 ## Near misses
 `near_misses` lists the attempts that ended on the latest frame and failed, each with its causes and by how many frames. `explain` puts one into words:
@@ -69,15 +76,15 @@ So that a slow chord still works, a match waits while a chord that outranks it c
     Fireball: step 2 (down-forward) was missed
     Throw: the presses were 5 frames too far apart
 
-It also reports short or broken charges, and matches that lost. An input is near if it's off by at most `margin` frames, which is 15 unless you say. The state remembers the last 32 stick positions for this, so a longer attempt may go unexplained, or be judged by those positions alone. It can still match.
+It also reports short or broken charges, and each match that's dropped, with the move that beat it. A move in line isn't a near miss. An input is near if it's off by at most `margin` frames, which is 15 unless you say. The state remembers the last 32 stick positions for this, so a longer attempt may go unexplained, or be judged by those positions alone. It can still match.
 
 ## Changing readers
-Readers whose moves differ only in their names and timing can take over each other's states, so a setting can change in mid-round. Any other reader starts the state over: gestures in progress and a waiting move are dropped, and a button or a direction that's still held isn't a new press or arrival. Until then, it finds no matches or near misses there. `reader.can_continue(state)` tells you beforehand. Moves are told apart by a 64-bit hash, which catches mistakes but not a forgery.
+Readers whose moves differ only in their names and timing can take over each other's states, so a setting can change in mid-round. Any other reader starts the state over: gestures in progress and waiting moves are dropped, and a button or a direction that's still held isn't a new press or arrival. Until then, it finds no matches or near misses there. `reader.can_continue(state)` tells you beforehand. Moves are told apart by a 64-bit hash, which catches mistakes but not a forgery.
 
 ## Size and speed
 Moves are compiled into *banks* of 64 *lanes*. Each lane has a bit and a one-byte counter, and a bank's lanes all advance together (bank.stet). A step or a button takes one lane, a charge takes three, and a move has to fit in one bank. You choose the number of banks, as in `Reader<2>`, and `new` tells you if it needs more. The counters limit an allowance to 254 frames, and a charge to 255.
 
-A state takes 64 bytes for each bank, and 128 more. A reader of 60 moves takes about 15 KB, and a few microseconds to make.
+A state takes 64 bytes for each bank, and 160 more. A reader of 60 moves takes about 15 KB, and a few microseconds to make.
 
 A frame is cheapest when the stick stays put and nothing is pressed. That shortcut is off while the stick is on a charge that isn't its motion's first step, which makes those frames about three times slower. `near_misses` only searches on a frame with a press, or one where the stick ends a move that has no buttons.
 
@@ -95,9 +102,10 @@ rules.stet states the rules above as short definitions, and notation.stet says w
 
 They hold for any list of moves that `Reader.new` accepts and for any inputs, and the player's extra time may change on any frame.
 - **A gesture matches exactly when it's made within its allowances,** and each frame gives exactly the move that the rules choose. That runs from the designer's own motions, buttons and priorities to what `advance` and `has_matched` return, on a rest, a stick move and a press alike (`play`).
-- **More time keeps every match,** on the same frame, whether it comes from a move's timing or from a player's extra time (`more_time_keeps_every_match`). The move may come out later, though, or not at all if one that outranks it matches during a longer wait.
+- **More time keeps every match,** on the same frame, whether it comes from a move's timing or from a player's extra time (`more_time_keeps_every_match`). The move may come out later, though, or not at all if a longer wait makes it compete for a press or for second place in line.
 - **One press gives at most one move.** A move only comes out for a gesture that was just made, with a press of each button that the designer gave it, and no two moves share a press (`every_move_was_made`, `a_press_gives_at_most_one_move`).
-- **The highest priority wins.** When a gesture matches, the move that comes out then or next is that one or outranks it, unless such a move has already used one of its presses. It comes by the next frame, plus at most the longest chord allowance for each move that outranks it (`the_highest_priority_wins`).
+- **The highest priority wins.** When a gesture matches, the move that comes out then or next is that one or outranks it, unless such a move has already used one of its presses. It comes by the next frame, plus at most the longest chord allowance for each chord that outranks it. If two are left waiting, one other move may go first, by the next frame plus that allowance for each chord in the list, and the time then counts from there (`the_highest_priority_wins`).
+- **A wait swallows no move.** A gesture that matches gives its own move, unless one that's at least as good shares its press or its frame, or meets it in a contest for second place. It comes out within two frames, plus the longest chord allowance for each chord in the list (`no_gesture_is_swallowed`). It only waits for more than one such allowance if it comes out on the frame after another move (`every_move_was_made`).
 - **A state from other moves starts over,** and then follows the same rules from whatever the player was holding, provided that the two lists hash differently (`play`).
 - **Restoring a saved state** and repeating the inputs with the same reader gives the same moves on the same frames (`rollback_repeats_the_moves`).
 - **`Reader.new`, `advance`, `has_matched`, `near_misses` and `explain` never panic,** with any state, as long as a `MoveId` that you pass is one of the reader's. `Reader.new`, `advance` and `near_misses` always end. The compiler also checks that `advance` never allocates, and reads no clock or other outside state.

@@ -1,9 +1,10 @@
 // Turns matches into moves, and sees that no press is used twice.
 //
-// A match can't always come out at once, since its press may be the start of a better chord. So the
-// best match so far is kept as the *leader*, until no such chord is still possible.
+// A match can't always come out at once, since its press may be the start of a better chord. So up
+// to two wait in a line. The first is the *leader*, and leaves once no such chord is possible.
 import ./compiler { Rank }
 import ./input { Buttons, Rest }
+import ./snapshot { Line, Waiting }
 
 // `presses` has those of the move's buttons that haven't been pressed again since it matched.
 pub data Match<banks> { rank: Rank<banks>, presses: Buttons }
@@ -12,12 +13,16 @@ pub type Arbiter<banks> {
   // The buttons whose latest press hasn't triggered a move.
   pub readonly unspent: Buttons = 0,
   pub readonly leader: Match<banks>? = none,
-  // For how many frames a better chord could still use one of the leader's presses. Frames of rest
-  // aren't taken off until they're over.
+  pub readonly second: Match<banks>? = none,
+  // For how many frames a better chord could still use one of the leader's presses, and one of the
+  // second's. Frames of rest aren't taken off until they're over.
   pub readonly wait: u8 = 0,
-  // The leaders that came out and that were overtaken since `begin_frame`, to explain losses by.
-  released: Rank<banks>? = none,
-  pub readonly overtaken: Rank<banks>? = none,
+  pub readonly second_wait: u8 = 0,
+  // What has happened since `begin_frame`, to explain losses by: the match that came out, the one
+  // that was offered, and those in line that it competed with.
+  released: Match<banks>? = none,
+  offered: Rank<banks>? = none,
+  opponents: [Rank<banks>?; 2] = [none, none],
 }
 
 Arbiter is Equal
@@ -32,33 +37,75 @@ pub inline fn Arbiter.begin_frame<banks>(
   wait_for: pure fn(Match<banks>) -> u8,
 ) {
   @released = none
-  @overtaken = none
+  @offered = none
+  @opponents = [none, none]
   @unspent |= pressed
   @wait = @wait.saturating_sub(rested)
   if edit @leader is some(leader) and leader.presses & pressed != 0 {
     leader.presses &= ~pressed
     @wait = wait_for(leader)
   }
+
+  if edit @second is some(second) {
+    @second_wait = @second_wait.saturating_sub(rested)
+    if second.presses & pressed != 0 {
+      second.presses &= ~pressed
+      @second_wait = wait_for(second)
+    }
+  }
 }
 
-pub inline fn Arbiter.tick<banks>(edit self) { @wait = @wait.saturating_sub(1) }
+pub inline fn Arbiter.tick<banks>(edit self) {
+  @wait = @wait.saturating_sub(1)
+  @second_wait = @second_wait.saturating_sub(1)
+}
 
-fn Arbiter.can_spend<banks>(self, presses: Buttons) -> Bool { presses & ~@unspent == 0 }
+pub inline fn Arbiter.can_spend<banks>(self, presses: Buttons) -> Bool { presses & ~@unspent == 0 }
 
-// The match takes the lead if its presses are unspent, and it outranks the leader.
-pub inline fn Arbiter.offer<banks>(
-  edit self,
-  rival: Match<banks>,
-  wait_for: pure fn(Match<banks>) -> u8,
-) {
-  if not @can_spend(rival.presses) { return }
-  if @leader is some(leader) {
-    if leader.rank <= rival.rank { return }
-    @overtaken = leader.rank
+// A match competes with those in line that share one of its presses, or else for second place. If
+// it outranks them all, it takes the earliest one's place.
+pub inline fn Arbiter.offer<banks>(edit self, rival: Match<banks>, wait: u8) {
+  claim @line(0)
+    == (old self).line(0).join(Waiting { rank: rival.rank, presses: rival.presses, wait })
+
+  proof unfold @line(0).join(Waiting { rank: rival.rank, presses: rival.presses, wait })
+  @offered = rival.rank
+  if @leader is none {
+    (@leader, @wait) = (rival, wait)
+    return
   }
 
-  @leader = rival
-  @wait = wait_for(rival)
+  contests_first = shares(@leader, rival.presses)
+  contests_second = not contests_first or shares(@second, rival.presses)
+  @opponents = [
+    if contests_first { @leader?.rank } else { none },
+    if contests_second { @second?.rank } else { none },
+  ]
+  if @blocker() is not none { return }
+
+  if contests_first {
+    (@leader, @wait) = (rival, wait)
+    if contests_second { @second = none }
+  } else {
+    (@second, @second_wait) = (rival, wait)
+  }
+}
+
+// The first of the opponents that the offered match didn't outrank.
+inline fn Arbiter.blocker<banks>(self) -> Rank<banks>? {
+  offered = try @offered
+  if @opponents[0] is some(rank) and rank <= offered { return rank }
+  if @opponents[1] is some(rank) and rank <= offered { return rank }
+  none
+}
+
+// The matches that lost their places in line on the latest frame.
+pub inline fn Arbiter.overtaken<banks>(self) -> [Rank<banks>?; 2] {
+  if @blocker() is none { @opponents } else { [none, none] }
+}
+
+inline fn shares<banks>(place: Match<banks>?, presses: Buttons) -> Bool {
+  place is some(other) and other.presses & presses != 0
 }
 
 // Whether there's a leader with nothing to wait for. The sum saves a branch that's hard to predict.
@@ -77,17 +124,39 @@ pub inline fn Arbiter.release_during<banks>(edit self, rested: Rest) -> Rank<ban
 inline fn Arbiter.spend<banks>(edit self) -> Rank<banks>? {
   leader = try @leader
   @unspent &= ~leader.presses
-  @leader = none
-  @released = leader.rank
+  (@leader, @wait) = (@second, @second_wait)
+  @second = none
+  @released = leader
   leader.rank
 }
 
 pub type Verdict<banks> = accepted | outranked_by(Rank<banks>) | press_already_used
 
-// What became of a move that matched or was overtaken on the latest frame.
-pub fn Arbiter.verdict<banks>(self, rank: Rank<banks>) -> Verdict<banks> {
-  if @leader?.rank == rank or @released == rank { return :accepted }
-  if @leader is some(leader) and leader.rank < rank { return :outranked_by(leader.rank) }
-  if @released is some(winner) and winner < rank { return :outranked_by(winner) }
+// What became of a move with these buttons that matched or was overtaken on the latest frame.
+pub fn Arbiter.verdict<banks>(self, rank: Rank<banks>, buttons: Buttons) -> Verdict<banks> {
+  if @offered == rank {
+    return if @blocker() is some(winner) { :outranked_by(winner) } else { :accepted }
+  }
+
+  if @offered is some(winner) and winner < rank { return :outranked_by(winner) }
+
+  // It would have been offered, if a press hadn't been spent.
+  if @released?.rank == rank { return :accepted }
+  for place in [@leader, @second, @released] {
+    if place is some(winner) and winner.rank < rank and shares(place, buttons) {
+      return :outranked_by(winner.rank)
+    }
+  }
+
   :press_already_used
+}
+
+// The line as the plain version has it, after some frames of rest.
+pub spec fn Arbiter.line<banks>(self, rested: Int) -> Line {
+  Line { leader: in_line(@leader, @wait - rested), second: in_line(@second, @second_wait - rested) }
+}
+
+spec fn in_line<banks>(place: Match<banks>?, wait: Int) -> Waiting? {
+  waiting = try place
+  Waiting { rank: waiting.rank, presses: waiting.presses, wait: max(wait, 0) }
 }

@@ -16,7 +16,7 @@ import ./input { Rest, longest_rest }
 import ./moves { Catalog }
 import ./proofs/choosing { Tables }
 import ./search { Search }
-import ./snapshot { Leader, Snapshot, Turn, blank, first_completed }
+import ./snapshot { Snapshot, Turn, blank, first_completed }
 import ./trail { Trail }
 
 part proofs/frames
@@ -115,7 +115,11 @@ inline fn Reader.read_rest<banks>(self, edit state: State<banks>) -> MoveId? {
   proof if @is_sound(state) { rest_is_quiet(@snapshot(state), @machine.buttons) }
   state.rested += 1
   @rest(edit state.progress, state.previous.stick)
-  @machine.owners[try state.arbiter.release_during(state.rested)]
+  rank = try state.arbiter.release_during(state.rested)
+
+  // The next in line may already be free, which a rest wouldn't notice.
+  if state.arbiter.leader is not none { state.rest_limit = 0 }
+  @machine.owners[rank]
 }
 
 // Forgets all but what the player is holding, which mustn't count as a press or an arrival again.
@@ -209,13 +213,13 @@ inline fn Reader.begin_frame<banks>(
   state.arbiter.begin_frame(
     state.rested,
     change.pressed,
-    leader => @wait_for(state.progress, leader),
+    waiting => @wait_for(state.progress, waiting),
   )
   state.rested = 0
   state.arbiter.release()
 }
 
-// Only the best match is offered, since no other could take the lead from it.
+// Only the frame's best match goes on to the line.
 inline fn Reader.end_frame<banks>(
   self,
   edit state: State<banks>,
@@ -235,11 +239,14 @@ inline fn Reader.end_frame<banks>(
   }
 
   state.arbiter.tick()
-  if first_rank(matched) is some(rank) {
-    state.arbiter.offer(
-      Match<banks> { rank, presses: @machine.buttons[rank] },
-      leader => @wait_for(state.progress, leader),
-    )
+  if first_rank(matched) is some(rank) and state.arbiter.can_spend(@machine.buttons[rank]) {
+    rival = Match<banks> { rank, presses: @machine.buttons[rank] }
+    state.arbiter.offer(rival, @wait_for(state.progress, rival))
+  }
+
+  prove if state.rested == 0 {
+    @snapshot(state)
+      == @snapshot(old state).tick().offer(@machine.buttons, as_int(first_rank(matched)))
   }
 
   rank = earlier else state.arbiter.release()
@@ -280,10 +287,10 @@ inline fn first_rank<banks>(lanes: [Lanes; banks]) -> Rank<banks>? {
   Rank<banks>(first)
 }
 
-// For how many more frames a chord that outranks the leader could use one of its presses.
-inline fn Reader.wait_for<banks>(self, progress: Banks<banks>, leader: Match<banks>) -> u8 {
-  better_lanes = Int(leader.rank) + 1 - @machine.buttons[leader.rank].count_ones()
-  progress.chord_frames_left(@machine.layout, leader.presses, better_lanes)
+// For how many more frames a chord that outranks this match could use one of its presses.
+inline fn Reader.wait_for<banks>(self, progress: Banks<banks>, waiting: Match<banks>) -> u8 {
+  better_lanes = Int(waiting.rank) + 1 - @machine.buttons[waiting.rank].count_ones()
+  progress.chord_frames_left(@machine.layout, waiting.presses, better_lanes)
 }
 
 // What changed on the latest frame that was read in full.
@@ -353,7 +360,8 @@ simd fn Reader.find_near_misses<banks>(
     competed[bank] = state.progress.matched(@machine.layout, bank, change)
   }
 
-  if state.arbiter.overtaken is some(rank) {
+  for overtaken in state.arbiter.overtaken() {
+    rank = overtaken else continue
     competed[rank / lane_count] |= u64(1) << (rank % lane_count)
   }
 
@@ -382,7 +390,7 @@ simd fn Reader.find_near_misses<banks>(
 
 // Why a gesture that matched didn't come out, unless it did or still may.
 inline fn Reader.loss<banks>(self, judge: Arbiter<banks>, rank: Rank<banks>) -> List<Fault> {
-  match judge.verdict(rank) {
+  match judge.verdict(rank, @machine.buttons[rank]) {
     :accepted => []
     :outranked_by(winner) => [Fault { cause: :outranked_by(@machine.owners[winner]) }]
     :press_already_used => [Fault { cause: :press_already_used }]

@@ -5,11 +5,12 @@ import ./proofs/choosing { follows, frame_follows }
 import ./proofs/loosening { is_looser, matches_as_often }
 import ./proofs/presses { contest_is_fair, stays_given }
 import ./proofs/priority {
-  better_count, chords_are_within, has_lost_a_press, is_next, leads, match_is_answered,
+  better_chords, chord_count, chords_are_within, comes_out_by, has_lost_a_press, is_beaten, is_next,
+  is_within_two, leads, line_is_recent, longest_wait, match_is_answered, stays_unless_beaten,
   waits_briefly,
 }
 import ./proofs/settings { blank_follows, can_take_over }
-import ./rules { Game }
+import ./rules { Completed, Game }
 
 // What a reader says about one frame: the move that comes out, and whether each move matched.
 pub data Answer { chosen: MoveId?, matched: List<Bool> }
@@ -102,12 +103,14 @@ pub fn more_time_keeps_every_match<banks>(
 
 // A move only comes out for a gesture that has just been made, by a change of input and with a
 // fresh press of each button that the designer gave it. No chord allowance is over `longest`.
+// It only waits for longer than that if it comes out right behind another move.
 pub proof fn every_move_was_made(game: Game, frame: Int, longest: Int) {
   require chords_are_within(game, longest)
   claim if game.comes_out(frame) is some(gesture) {
     move = game.move(gesture.move)
+    wait = if game.comes_out(frame - 1) is none { longest } else { longest_wait(game, longest) }
     0 <= gesture.move < game.moves.size
-      and frame - max(longest, 1) <= gesture.frame <= frame
+      and frame - wait <= gesture.frame <= frame
       and game.matches(move, gesture.frame)
       and game.input(gesture.frame) != game.input(gesture.frame - 1)
       and every button in 0..button_count {
@@ -134,15 +137,37 @@ pub proof fn a_press_gives_at_most_one_move(game: Game, early: Int, late: Int, b
 }
 
 // When a gesture matches, the move that comes out then or next is at least as good, unless such a
-// move has already used one of its presses. Each better move can delay that by a chord allowance.
+// move has already used one of its presses. Each better chord can delay that by an allowance. If
+// two are left waiting, one other move may go first, and any chord can delay that one.
 pub proof fn the_highest_priority_wins(game: Game, id: Int, frame: Int, longest: Int) {
+  spec delay = 1 + better_chords(game, id) * longest
+
   require 0 <= id < game.moves.size, frame >= 0, game.matches(game.moves[id], frame)
   require chords_are_within(game, longest)
+
   claim has_lost_a_press(game, id, frame)
     or leads(game, game.comes_out(frame), id)
-    or is_next(game, id, frame, frame + 1 + better_count(game, id) * longest)
+    or is_next(game, id, frame, frame + delay)
+    or (game.contest(frame).second is not none
+      and is_within_two(game, id, frame, frame + 1 + chord_count(game) * longest, delay))
 
   match_is_answered(game, id, frame, longest)
+}
+
+// A gesture that matches gives its own move, unless one that's at least as good shares its press or
+// its frame, or meets it in a contest for second place.
+pub proof fn no_gesture_is_swallowed(game: Game, id: Int, frame: Int, longest: Int) {
+  spec gesture = Completed { move: id, frame }
+  spec limit = frame + longest_wait(game, longest)
+
+  require 0 <= id < game.moves.size, frame >= 0, game.matches(game.moves[id], frame)
+  require chords_are_within(game, longest)
+
+  claim comes_out_by(game, gesture, limit) or is_beaten(game, gesture)
+
+  stays_unless_beaten(game, gesture, limit)
+  line_is_recent(game, limit, longest)
+  contest_is_fair(game, limit)
 }
 
 // Whatever was guessed after a state was saved, restoring it gives each frame its original move.

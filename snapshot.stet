@@ -4,15 +4,17 @@ import ./board { Board }
 import ./input { Buttons, Input }
 import ./jobs { Job }
 
-// The best match so far, its presses that are still their buttons' latest, and its frames to wait.
-pub spec data Leader { rank: Int, presses: Buttons, wait: Int }
+// A match in line, its presses that are still their buttons' latest, and its frames to wait.
+pub spec data Waiting { rank: Int, presses: Buttons, wait: Int }
+
+pub spec data Line { leader: Waiting?, second: Waiting? }
 
 pub spec data Snapshot {
   board: Board,
   buttons_down: Buttons,
   change: Change,
   unspent: Buttons,
-  leader: Leader?,
+  line: Line,
 }
 
 pub spec fn blank(jobs: [Job], held: Input) -> Snapshot {
@@ -21,7 +23,7 @@ pub spec fn blank(jobs: [Job], held: Input) -> Snapshot {
     buttons_down: held.buttons,
     change: Change { stick: held.stick, has_moved: false, pressed: 0 },
     unspent: 0,
-    leader: none,
+    line: Line { leader: none, second: none },
   }
 }
 
@@ -29,26 +31,38 @@ pub spec fn blank(jobs: [Job], held: Input) -> Snapshot {
 pub spec data Turn { state: Snapshot, chosen: Int? }
 
 // Here and below, `buttons` has those of the move with each rank.
-pub spec fn leader_for(board: Board, buttons: [Buttons], rank: Int, presses: Buttons) -> Leader {
+pub spec fn waiting_for(board: Board, buttons: [Buttons], rank: Int, presses: Buttons) -> Waiting {
   better_lanes = rank + 1 - (buttons.get(rank) else 0).count_ones()
-  Leader { rank, presses, wait: max(board.longest(presses, better_lanes) - 1, 0) }
+  Waiting { rank, presses, wait: max(board.longest(presses, better_lanes) - 1, 0) }
 }
 
 pub spec fn Turn.release(self) -> Turn {
-  leader = @state.leader else return self
+  leader = @state.line.leader else return self
   if @chosen is not none or leader.wait > 0 { return self }
-  state = Snapshot { ..@state, unspent: @state.unspent & ~leader.presses, leader: none }
+  line = Line { leader: @state.line.second, second: none }
+  state = Snapshot { ..@state, unspent: @state.unspent & ~leader.presses, line }
   Turn { state, chosen: leader.rank }
 }
 
-// The leader loses its hold on a button that's pressed again.
+// A match in line loses its hold on a button that's pressed again.
+pub spec fn after_presses(
+  place: Waiting?,
+  board: Board,
+  buttons: [Buttons],
+  pressed: Buttons,
+) -> Waiting? {
+  waiting = try place
+  if waiting.presses & pressed == 0 { return waiting }
+  waiting_for(board, buttons, waiting.rank, waiting.presses & ~pressed)
+}
+
 pub spec fn Snapshot.take_presses(self, buttons: [Buttons], change: Change) -> Snapshot {
-  var state = Snapshot { ..self, change, unspent: @unspent | change.pressed }
-  if @leader is some(leader) and leader.presses & change.pressed != 0 {
-    state.leader = leader_for(@board, buttons, leader.rank, leader.presses & ~change.pressed)
+  line = Line {
+    leader: after_presses(@line.leader, @board, buttons, change.pressed),
+    second: after_presses(@line.second, @board, buttons, change.pressed),
   }
 
-  state
+  Snapshot { ..self, change, unspent: @unspent | change.pressed, line }
 }
 
 pub spec fn Snapshot.begin(self, buttons: [Buttons], change: Change) -> Turn {
@@ -67,16 +81,41 @@ pub spec fn first_completed(board: Board, change: Change, usable: Buttons, limit
   if board.completes(change, usable, limit - 1) { limit - 1 } else { none }
 }
 
+spec fn ticked(place: Waiting?) -> Waiting? {
+  waiting = try place
+  Waiting { ..waiting, wait: max(waiting.wait - 1, 0) }
+}
+
 pub spec fn Snapshot.tick(self) -> Snapshot {
-  leader = @leader else return self
-  Snapshot { ..self, leader: Leader { ..leader, wait: max(leader.wait - 1, 0) } }
+  Snapshot { ..self, line: Line { leader: ticked(@line.leader), second: ticked(@line.second) } }
+}
+
+pub spec fn holds_any(place: Waiting?, presses: Buttons) -> Bool {
+  place is some(waiting) and waiting.presses & presses != 0
+}
+
+pub spec fn blocks(place: Waiting?, rank: Int) -> Bool {
+  place is some(waiting) and waiting.rank <= rank
+}
+
+pub spec fn Line.join(self, rival: Waiting) -> Line {
+  opaque
+
+  if @leader is none { return Line { ..self, leader: rival } }
+  if not holds_any(@leader, rival.presses) {
+    return if blocks(@second, rival.rank) { self } else { Line { ..self, second: rival } }
+  }
+
+  if blocks(@leader, rival.rank) { return self }
+  if not holds_any(@second, rival.presses) { return Line { ..self, leader: rival } }
+  if blocks(@second, rival.rank) { self } else { Line { leader: rival, second: none } }
 }
 
 pub spec fn Snapshot.offer(self, buttons: [Buttons], best: Int?) -> Snapshot {
   rank = best else return self
   presses = buttons.get(rank) else 0
-  if presses & ~@unspent != 0 or (@leader is some(leader) and leader.rank <= rank) { return self }
-  Snapshot { ..self, leader: leader_for(@board, buttons, rank, presses) }
+  if presses & ~@unspent != 0 { return self }
+  Snapshot { ..self, line: @line.join(waiting_for(@board, buttons, rank, presses)) }
 }
 
 // The board has already been advanced.

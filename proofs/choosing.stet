@@ -2,7 +2,10 @@
 import ../board { Board, asks_for }
 import ../input { Buttons, button_count }
 import ../rules { Completed, Contest, Game, outranks }
-import ../snapshot { Leader, Snapshot, Turn, blank, first_completed, leader_for }
+import ../snapshot {
+  Line, Snapshot, Turn, Waiting, after_presses, blank, blocks, first_completed, holds_any,
+  waiting_for,
+}
 import ../wiring { are_ranks, is_placed, is_wired, job_at, width_of }
 import ../moves { ExtraTime }
 import ./chains { lane_is_placed }
@@ -52,7 +55,7 @@ proof fn counters_give_the_wait(
       or game.latest_press(button, now) == game.latest_press(button, counted)
   }
 
-  claim is_wait(game, gesture, now, counted, leader_for(board, tables.buttons, rank, presses).wait)
+  claim is_wait(game, gesture, now, counted, waiting_for(board, tables.buttons, rank, presses).wait)
 
   limit = rank + 1 - game.moves[gesture.move].buttons.count_ones()
   longest = board.longest(presses, limit)
@@ -93,16 +96,17 @@ spec fn are_unspent(game: Game, unspent: Buttons, given: [Completed], now: Int) 
   }
 }
 
-spec fn is_leader(
+// Whether a place in line has this gesture.
+spec fn is_place_of(
   game: Game,
   tables: Tables,
-  leader: Leader?,
+  place: Waiting?,
   gesture: Completed?,
   now: Int,
   counted: Int,
 ) -> Bool {
-  found = gesture else return leader is none
-  leader is some(waiting)
+  found = gesture else return place is none
+  place is some(waiting)
     and tables.ranks.get(found.move) is some(rank)
     and waiting.rank == rank
     and are_held(game, waiting.presses, found, now)
@@ -124,7 +128,8 @@ spec fn stands_as(
   counted: Int,
 ) -> Bool {
   are_unspent(game, turn.state.unspent, contest.given, now)
-    and is_leader(game, tables, turn.state.leader, contest.leader, now, counted)
+    and is_place_of(game, tables, turn.state.line.leader, contest.leader, now, counted)
+    and is_place_of(game, tables, turn.state.line.second, contest.second, now, counted)
     and is_chosen(tables, turn.chosen, contest.latest)
 }
 
@@ -152,20 +157,21 @@ pub spec fn follows(game: Game, tables: Tables, state: Snapshot, frame: Int) -> 
   all_agree(game, state.board, frame)
     and state.buttons_down == game.input(frame).buttons
     and state.change == change_on(game, frame)
-    and has_contest(game, tables, state.unspent, state.leader, frame)
+    and has_contest(game, tables, state.unspent, state.line, frame)
 }
 
 pub spec fn has_contest(
   game: Game,
   tables: Tables,
   unspent: Buttons,
-  leader: Leader?,
+  line: Line,
   frame: Int,
 ) -> Bool {
   opaque
 
   are_unspent(game, unspent, game.contest(frame).given, frame)
-    and is_leader(game, tables, leader, game.contest(frame).leader, frame, frame)
+    and is_place_of(game, tables, line.leader, game.contest(frame).leader, frame, frame)
+    and is_place_of(game, tables, line.second, game.contest(frame).second, frame, frame)
 }
 
 // A new press isn't part of any earlier gesture.
@@ -177,12 +183,63 @@ proof fn press_is_new(game: Game, gesture: Completed, frame: Int) {
   }
 }
 
+proof fn keeps_its_place(
+  game: Game,
+  tables: Tables,
+  board: Board,
+  place: Waiting?,
+  found: Completed?,
+  frame: Int,
+) {
+  spec pressed = change_on(game, frame).pressed
+
+  require tables.are_for(game), is_before(game, board, tables.ranks, frame)
+  require is_place_of(game, tables, place, found, frame - 1, frame - 1)
+  require if found is some(gesture) { 0 <= gesture.frame < frame }
+
+  claim is_place_of(
+    game,
+    tables,
+    after_presses(place, board, tables.buttons, pressed),
+    found,
+    frame,
+    frame - 1,
+  )
+
+  gesture = found else return
+  waiting = place else return
+  kept = waiting.presses & ~pressed
+  prove every button in 0..button_count {
+    has_bit(pressed, button) == game.is_pressed(button, frame)
+      and game.latest_press(button, frame)
+        == if game.is_pressed(button, frame) { frame } else { game.latest_press(button, frame - 1) }
+  }
+
+  press_is_new(game, gesture, frame)
+  prove are_held(game, kept, gesture, frame)
+  if waiting.presses & pressed != 0 {
+    counters_give_the_wait(
+      game,
+      tables,
+      board,
+      game.extra_on(frame),
+      gesture,
+      kept,
+      frame,
+      frame - 1,
+    )
+  } else {
+    prove kept == waiting.presses
+    prove is_wait(game, gesture, frame, frame - 1, waiting.wait)
+  }
+}
+
 proof fn begins_alike(game: Game, tables: Tables, state: Snapshot, frame: Int) {
   spec before = Contest { ..game.contest(frame - 1), latest: none }
   spec change = change_on(game, frame)
 
   require tables.are_for(game), is_before(game, state.board, tables.ranks, frame)
-  require has_contest(game, tables, state.unspent, state.leader, frame - 1)
+  require has_contest(game, tables, state.unspent, state.line, frame - 1)
 
   claim stands_as(
     game,
@@ -193,7 +250,7 @@ proof fn begins_alike(game: Game, tables: Tables, state: Snapshot, frame: Int) {
     frame - 1,
   )
 
-  unfold has_contest(game, tables, state.unspent, state.leader, frame - 1)
+  unfold has_contest(game, tables, state.unspent, state.line, frame - 1)
   contest_is_fair(game, frame - 1)
   prove every button in 0..button_count {
     has_bit(change.pressed, button) == game.is_pressed(button, frame)
@@ -201,25 +258,8 @@ proof fn begins_alike(game: Game, tables: Tables, state: Snapshot, frame: Int) {
         == if game.is_pressed(button, frame) { frame } else { game.latest_press(button, frame - 1) }
   }
 
-  if before.leader is some(gesture) and state.leader is some(leader) {
-    press_is_new(game, gesture, frame)
-    prove are_held(game, leader.presses & ~change.pressed, gesture, frame)
-    if leader.presses & change.pressed != 0 {
-      counters_give_the_wait(
-        game,
-        tables,
-        state.board,
-        game.extra_on(frame),
-        gesture,
-        leader.presses & ~change.pressed,
-        frame,
-        frame - 1,
-      )
-    } else {
-      prove leader.presses & ~change.pressed == leader.presses
-      prove is_wait(game, gesture, frame, frame - 1, leader.wait)
-    }
-  }
+  keeps_its_place(game, tables, state.board, state.line.leader, before.leader, frame)
+  keeps_its_place(game, tables, state.board, state.line.second, before.second, frame)
 
   // The two stand alike once they've taken in the presses, so they release alike.
   releases_alike(
@@ -290,6 +330,55 @@ proof fn finds_the_best(
   }
 }
 
+proof fn overlap_is_a_mask(one: Buttons, other: Buttons) {
+  claim (one & other != 0)
+    == any button in 0..button_count { has_bit(one, button) and has_bit(other, button) } by bits
+}
+
+// The masks tell whether a new gesture shares a press with one in line, and the ranks which wins.
+proof fn meets_alike(
+  game: Game,
+  tables: Tables,
+  place: Waiting?,
+  found: Completed?,
+  rival: Completed,
+) {
+  require tables.are_for(game), 0 <= rival.move < game.moves.size
+  require is_place_of(game, tables, place, found, rival.frame, rival.frame)
+  claim holds_any(place, game.moves[rival.move].buttons)
+    == (found is some(gesture) and game.share_a_press(gesture, rival))
+  claim blocks(place, tables.ranks[rival.move])
+    == (found is some(gesture) and not outranks(game.moves, rival.move, gesture.move))
+
+  if place is some(waiting) {
+    overlap_is_a_mask(waiting.presses, game.moves[rival.move].buttons)
+  }
+}
+
+proof fn joins_alike(
+  game: Game,
+  tables: Tables,
+  turn: Turn,
+  contest: Contest,
+  waiting: Waiting,
+  rival: Completed,
+) {
+  spec now = rival.frame
+  spec joined = Turn {
+    ..turn,
+    state: Snapshot { ..turn.state, line: turn.state.line.join(waiting) },
+  }
+
+  require tables.are_for(game), stands_as(game, tables, turn, contest, now, now)
+  require is_place_of(game, tables, waiting, rival, now, now)
+  require waiting.presses == game.move(rival.move).buttons
+
+  claim stands_as(game, tables, joined, game.join(contest, rival), now, now)
+
+  meets_alike(game, tables, turn.state.line.leader, contest.leader, rival)
+  meets_alike(game, tables, turn.state.line.second, contest.second, rival)
+}
+
 proof fn ends_alike(
   game: Game,
   tables: Tables,
@@ -316,20 +405,17 @@ proof fn ends_alike(
     frame,
   )
 
+  ticked = Turn { ..turn, state: turn.state.tick() }
+  prove stands_as(game, tables, ticked, opening, frame, frame)
   if game.best(opening.given, frame, game.moves.size) is some(id) {
-    counters_give_the_wait(
-      game,
-      tables,
-      turn.state.board,
-      game.extra_on(frame),
-      Completed { move: id, frame },
-      game.moves[id].buttons,
-      frame,
-      frame,
-    )
+    (board, rival, presses) =
+      (turn.state.board, Completed { move: id, frame }, game.moves[id].buttons)
+    counters_give_the_wait(game, tables, board, game.extra_on(frame), rival, presses, frame, frame)
+    waiting = waiting_for(board, tables.buttons, tables.ranks[id], presses)
+    joins_alike(game, tables, ticked, opening, waiting, rival)
   }
 
-  offered = Turn { ..turn, state: turn.state.tick().offer(tables.buttons, best) }
+  offered = Turn { ..turn, state: ticked.state.offer(tables.buttons, best) }
   releases_alike(game, tables, offered, game.offer(opening, frame), frame, frame)
 }
 
@@ -348,7 +434,7 @@ pub proof fn frame_follows(game: Game, tables: Tables, state: Snapshot, frame: I
   change = change_on(game, frame)
   start = Snapshot { ..state, buttons_down: game.input(frame).buttons }
   prove state.change_to(game.input(frame)) == change
-  opening = game.release(Contest { ..game.contest(frame - 1), latest: none }, frame, frame)
+  opening = game.opening(game.contest(frame - 1), frame)
   begun = start.begin(tables.buttons, change)
   begins_alike(game, tables, start, frame)
   finds_the_best(game, tables, state.board, begun.state.unspent, opening.given, frame)

@@ -22,17 +22,12 @@ internal spec fn Reader.tables<banks>(self) -> Tables {
 // The arbiter and the trail are behind by the frames of a rest.
 internal spec fn Reader.snapshot<banks>(self, state: State<banks>) -> Snapshot {
   at_rest = Change { stick: state.previous.stick, has_moved: false, pressed: 0 }
-  wait = max(state.arbiter.wait - state.rested, 0)
   Snapshot {
     board: state.progress.board(@machine.layout),
     buttons_down: state.previous.buttons,
     change: if state.rested > 0 { at_rest } else { state.latest_change() },
     unspent: state.arbiter.unspent,
-    leader: if state.arbiter.leader is some(leader) {
-      Leader { rank: leader.rank, presses: leader.presses, wait }
-    } else {
-      none
-    },
+    line: state.arbiter.line(state.rested),
   }
 }
 
@@ -108,7 +103,7 @@ proof fn rest_is_quiet(state: Snapshot, buttons: [Buttons]) {
   spec rested = Snapshot { ..state, change, board: state.board.after(change) }
 
   require is_chained(state.board.jobs), state.board.is_settled(change.stick)
-  require state.leader is not some(_) or (state.leader?.wait else 0) > 0
+  require state.line.leader is not some(_) or (state.line.leader?.wait else 0) > 0
 
   claim state.read(buttons, change) == Turn { state: rested, chosen: none }.end(buttons, none)
   claim rested.board.is_settled(change.stick)

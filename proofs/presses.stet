@@ -17,13 +17,40 @@ pub spec fn was_completed(game: Game, gesture: Completed, frame: Int) -> Bool {
     and game.matches(game.move(gesture.move), gesture.frame)
 }
 
-// All of a contest's gestures were really made, and the leader's presses are its own.
+// All of a contest's gestures were really made, and each one in line has presses of its own.
 pub spec fn is_fair(game: Game, contest: Contest, frame: Int) -> Bool {
   (every gesture in contest.given { was_completed(game, gesture, frame) })
-    and if contest.leader is some(leader) {
-      was_completed(game, leader, frame)
-        and every gesture in contest.given { not game.share_a_press(gesture, leader) }
+    and (if contest.leader is some(leader) { is_unspent(game, leader, contest.given, frame) })
+    and if contest.second is some(second) {
+      is_unspent(game, second, contest.given, frame)
+        and contest.leader is some(leader)
+        and not game.share_a_press(leader, second)
     }
+}
+
+spec fn is_unspent(game: Game, waiting: Completed, given: [Completed], frame: Int) -> Bool {
+  was_completed(game, waiting, frame)
+    and every gesture in given { not game.share_a_press(gesture, waiting) }
+}
+
+pub proof fn sharing_is_mutual(game: Game, one: Completed, other: Completed) {
+  claim game.share_a_press(one, other) == game.share_a_press(other, one)
+}
+
+proof fn release_is_fair(game: Game, contest: Contest, frame: Int, until: Int) {
+  require is_fair(game, contest, frame)
+  claim is_fair(game, game.release(contest, frame, until), frame)
+}
+
+proof fn offer_is_fair(game: Game, contest: Contest, frame: Int) {
+  require is_fair(game, contest, frame), frame >= 0
+  claim is_fair(game, game.offer(contest, frame), frame)
+
+  best = game.best(contest.given, frame, game.moves.size) else return
+  unfold game.can_compete(contest.given, best, frame)
+  if contest.second is some(second) {
+    sharing_is_mutual(game, second, Completed { move: best, frame })
+  }
 }
 
 pub proof fn contest_is_fair(game: Game, frame: Int) {
@@ -41,6 +68,11 @@ pub proof fn contest_is_fair(game: Game, frame: Int) {
   if frame < 0 { return }
 
   contest_is_fair(game, frame - 1)
+  unfold game.contest(frame)
+  opening = game.opening(game.contest(frame - 1), frame)
+  release_is_fair(game, Contest { ..game.contest(frame - 1), latest: none }, frame, frame)
+  offer_is_fair(game, opening, frame)
+  release_is_fair(game, game.offer(opening, frame), frame, frame + 1)
 }
 
 pub proof fn stays_given(game: Game, early: Int, late: Int) {

@@ -3,8 +3,8 @@
 # vector code a lane at a time. The totals are the ones that the plain version gives.
 set -eu
 
-expected='12614700 frames read, move numbers adding up to 13711210
-109589 near misses, in 5470609 letters'
+expected='12614700 frames read, move numbers adding up to 13937442
+109044 near misses, in 5449630 letters'
 
 mkdir -p tmp
 for flags in '' --no-avx512; do

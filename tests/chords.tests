@@ -40,12 +40,12 @@ test "when two moves are due on one frame, the later one follows on the next" {
 }
 
 test "brushing another button doesn't spoil a chord" {
-  expect play([jab, cut, slow_throw], "5P 5PS 5P 5PK*20") == "throw@3"
+  expect play([jab, cut, slow_throw], "5P 5PS 5P 5PK*20") == "throw@3 cut@4"
 }
 
-test "a match during the wait competes with the one that's waiting" {
-  expect play([jab, cut, slow_throw], "5P 5PS*20") == "jab@10"
-  expect play([cut, jab, slow_throw], "5P 5PS*20") == "cut@1"
+test "an unrelated match during the wait follows the one that's waiting" {
+  expect play([jab, cut, slow_throw], "5P 5PS*20") == "jab@10 cut@11"
+  expect play([cut, jab, slow_throw], "5P 5PS*20") == "jab@10 cut@11"
 }
 
 test "a chord waits for a larger one" {

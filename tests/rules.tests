@@ -108,15 +108,18 @@ test "a button never gives more moves than it had presses" (seed: u32) {
 test "a match only loses to a move that's at least as good" (seed: u32) {
   game = any_game(seed, has_extra_time: each(false, true))
   outcome = game.play()
+  turns = model.turns(game.moves, game.inputs)
   for id, move in game.moves {
     for frame, has_matched in outcome.matched[id] {
       if not has_matched { continue }
 
       // Such a move used one of its presses already, or else it's this frame's move or the next.
+      // If two are waiting, it may be the one after that.
       began =
         model.latest_presses(move, game.inputs, frame).map(press => press.frame).min() else frame
       var winners = outcome.chosen[began..frame + 1].filter_map(chosen => chosen)
-      winners.extend(outcome.chosen[frame + 1..].filter_map(chosen => chosen).first_items(1))
+      later = outcome.chosen[frame + 1..].filter_map(chosen => chosen)
+      winners.extend(later.first_items(turns[frame].line.size))
       expect winners.any(winner => not model.outranks(game.moves, id, winner))
     }
   }
@@ -196,6 +199,7 @@ fn training(seed: u32, most_extra: Int) -> (Game, Reader<banks>) {
 
 test "a near miss would have matched with the frames that it names" (seed: u32) {
   (game, reader) = training(seed, most_extra: each(0, 3))
+  turns = model.turns(game.moves, game.inputs)
   var state = State<banks>.new()
   for frame, input in game.inputs {
     _ = reader.advance(edit state, input)
@@ -203,7 +207,9 @@ test "a near miss would have matched with the frames that it names" (seed: u32) 
     for miss in reader.near_misses(state, margin: 5) {
       move = game.moves[miss.move]
       if miss.faults is [Fault { cause: :outranked_by(winner), .. }] {
+        // A move can also lose to an earlier try at itself that's still in line.
         expect model.outranks(game.moves, winner, miss.move)
+          or (winner == miss.move and turns[frame].losses.has(Loss { loser: winner, winner }))
         continue
       }
 
@@ -241,6 +247,6 @@ test "an attempt that the margin would have saved is always explained" (seed: u3
 // One state's size would be rounded up like an allocation's, so this measures many.
 test "a state is small" {
   count = 10_000
-  expect bytes.memory_size(List.filled(count, State<1>.new())) is some(one) and one / count <= 192
-  expect bytes.memory_size(List.filled(count, State<2>.new())) is some(two) and two / count <= 256
+  expect bytes.memory_size(List.filled(count, State<1>.new())) is some(one) and one / count <= 224
+  expect bytes.memory_size(List.filled(count, State<2>.new())) is some(two) and two / count <= 288
 }

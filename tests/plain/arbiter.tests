@@ -1,7 +1,7 @@
 // Turns matches into moves, and sees that no press is used twice.
 //
-// A match can't always come out at once, since its press may be the start of a better chord. So the
-// best match so far is kept as the *leader*, until no such chord is still possible.
+// A match can't always come out at once, since its press may be the start of a better chord. So up
+// to two wait in a line. The first is the *leader*, and leaves once no such chord is possible.
 import gestures { Buttons }
 import ./compiler { Rank }
 
@@ -11,10 +11,12 @@ pub data Match { rank: Rank, presses: Buttons }
 pub type Arbiter {
   // The buttons whose latest press hasn't triggered a move.
   pub readonly unspent: Buttons = 0,
-  pub readonly leader: Match? = none,
-  // The leaders that came out and that were overtaken on the latest frame, to explain losses by.
-  released: Rank? = none,
-  pub readonly overtaken: Rank? = none,
+  line: List<Match> = [],
+  // To explain losses by: the match that came out on the latest frame, that frame's best, and the
+  // winner for each that was dropped.
+  released: Match? = none,
+  best: Rank? = none,
+  pub readonly winners: Map<Rank, Rank> = Map(),
 }
 
 Arbiter is Equal
@@ -23,40 +25,57 @@ pub fn Arbiter.new() -> Arbiter { Arbiter {} }
 
 pub fn Arbiter.begin_frame(edit self, pressed: Buttons) {
   @released = none
-  @overtaken = none
+  @best = none
+  @winners = Map()
   @unspent |= pressed
-  if edit @leader is some(leader) { leader.presses &= ~pressed }
+  for edit waiting in @line { waiting.presses &= ~pressed }
 }
 
 fn Arbiter.can_spend(self, presses: Buttons) -> Bool { presses & ~@unspent == 0 }
 
-// The match takes the lead if its presses are unspent, and it outranks the leader.
+// A frame's matches have to be offered best first.
 pub fn Arbiter.offer(edit self, rival: Match) {
   if not @can_spend(rival.presses) { return }
-  if @leader is some(leader) {
-    if leader.rank <= rival.rank { return }
-    @overtaken = leader.rank
+  if @best is some(best) {
+    @winners[rival.rank] = best
+    return
   }
 
-  @leader = rival
+  @best = rival.rank
+  var opponents = @line.filter(waiting => waiting.presses & rival.presses != 0)
+  var place = @line.find_where(waiting => opponents.has(waiting)) else @line.size
+  if place == 2 { (opponents, place) = ([@line[1]], 1) }
+  if opponents.first_where(waiting => waiting.rank <= rival.rank) is some(winner) {
+    @winners[rival.rank] = winner.rank
+    return
+  }
+
+  for loser in opponents { @winners[loser.rank] = rival.rank }
+  @line.remove_range(place, place + opponents.size)
+  @line.insert(place, rival)
 }
 
 // Lets the leader come out and spends its presses, unless it has to keep waiting.
 pub fn Arbiter.release(edit self, must_wait: pure fn(Match) -> Bool) -> Rank? {
-  leader = try @leader
-  if must_wait(leader) { return none }
+  if must_wait(try @line.first()) { return none }
+  leader = @line.remove(0)
   @unspent &= ~leader.presses
-  @leader = none
-  @released = leader.rank
+  @released = leader
   leader.rank
 }
 
 pub type Verdict = accepted | outranked_by(Rank) | press_already_used
 
 // What became of a move that matched or was overtaken on the latest frame.
-pub fn Arbiter.verdict(self, rank: Rank) -> Verdict {
-  if @leader?.rank == rank or @released == rank { return :accepted }
-  if @leader is some(leader) and leader.rank < rank { return :outranked_by(leader.rank) }
-  if @released is some(winner) and winner < rank { return :outranked_by(winner) }
-  :press_already_used
+pub fn Arbiter.verdict(self, rank: Rank, buttons: Buttons) -> Verdict {
+  if @winners.get(rank) is some(winner) { return :outranked_by(winner) }
+  if @best == rank { return :accepted }
+  if @best is some(best) and best < rank { return :outranked_by(best) }
+  if @released?.rank == rank { return :accepted }
+
+  var others = copy @line
+  if @released is some(released) { others.push(released) }
+  winner = others.first_where(other => other.rank < rank and other.presses & buttons != 0)
+    else return :press_already_used
+  :outranked_by(winner.rank)
 }

@@ -91,11 +91,11 @@ pub fn Reader.move_count<banks>(self) -> Size { @gestures.size }
 
 fn Reader.faults_of<banks>(self, move: MoveId, state: State<banks>, margin: Frames) -> List<Fault> {
   rank = @machine.ranks[move]
-  if not @has_matched(state, move) and state.arbiter.overtaken != rank {
+  if not @has_matched(state, move) and not state.arbiter.winners.has(rank) {
     return faults.diagnose(@gestures[move], state.recent, margin) else []
   }
 
-  match state.arbiter.verdict(rank) {
+  match state.arbiter.verdict(rank, @gestures[move].buttons) {
     :accepted => []
     :outranked_by(winner) => [Fault { cause: :outranked_by(@machine.owners[winner]) }]
     :press_already_used => [Fault { cause: :press_already_used }]
