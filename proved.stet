@@ -1,6 +1,7 @@
 // Rules about whole runs of frames. This file is only here for its proofs.
 import ./gestures { CompileError, ExtraTime, Input, Move, MoveId, Reader, State }
 import ./input { button_count }
+import ./notation { steps_of }
 import ./proofs/choosing { follows, frame_follows }
 import ./proofs/loosening { is_looser, matches_as_often }
 import ./proofs/presses { contest_is_fair, stays_given }
@@ -122,6 +123,12 @@ pub proof fn every_move_was_made(game: Game, frame: Int, longest: Int) {
 
   contest_is_fair(game, frame)
   waits_briefly(game, frame, longest)
+}
+
+// However the stick shakes, a move that's only a set of directions needs it to come from outside.
+pub proof fn a_wobble_repeats_no_jump(game: Game, move: Move, frame: Int) {
+  require move.buttons == 0, steps_of(move.motion).size == 1
+  claim not (game.matches(move, frame) and game.is_on(steps_of(move.motion)[0], frame - 1))
 }
 
 // No press is part of two moves that come out.

@@ -113,10 +113,19 @@ pub spec fn Game.deadline(self, move: Move, button: Int, frame: Int) -> Int {
   if move.buttons.count_ones() > 1 { press + @allowed(move, press).chord } else { press }
 }
 
-// Whether this frame completes the move's gesture.
+// Whether the stick is on one of a step's directions that the step before doesn't have.
+pub spec fn Game.is_inside(self, move: Move, index: Int, frame: Int) -> Bool {
+  steps = steps_of(move.motion)
+  steps.get(index) is some(step)
+    and @is_on(step, frame)
+    and not (steps.get(index - 1) is some(before) and @is_on(before, frame))
+}
+
+// Whether this frame completes the move's gesture. A wobble inside its last step doesn't.
 pub spec fn Game.matches(self, move: Move, frame: Int) -> Bool {
   if move.buttons == 0 {
-    return @has_moved(frame) and @makes(move, steps_of(move.motion).size - 1, frame)
+    last = steps_of(move.motion).size - 1
+    return @has_moved(frame) and @makes(move, last, frame) and not @is_inside(move, last, frame - 1)
   }
 
   (any button in 0..button_count { has_bit(move.buttons, button) and @is_pressed(button, frame) })

@@ -30,7 +30,10 @@ pub fn PlainMove.timing_on(self, frame: Int) -> Timing {
 pub fn matches(move: PlainMove, inputs: [Input]) -> List<Bool> {
   done = motion_done(move, inputs)
   List.filled_by(inputs.size, frame => {
-    if move.buttons.is_empty() { return done[frame] and has_moved(inputs, frame) }
+    if move.buttons.is_empty() {
+      return done[frame] and has_moved(inputs, frame) and not is_wobble(move, inputs, frame)
+    }
+
     presses = latest_presses(move, inputs, frame)
     presses.size == move.buttons.size
       and presses.any(press => press.frame == frame)
@@ -194,6 +197,21 @@ fn is_charged(held: [Bool], begins: [Bool], needed: Int, slips: [Int]) -> Bool {
   false
 }
 
+// Whether the stick goes between two directions of the last step, and not from the step before.
+pub fn is_wobble(move: PlainMove, inputs: [Input], frame: Int) -> Bool {
+  left = stick_before(inputs, frame)
+  last = move.steps[move.steps.size - 1].directions
+  if move.steps.get(move.steps.size - 2) is some(step) and step.directions.has(left) {
+    return false
+  }
+
+  last.has(left) and last.has(inputs[frame].stick)
+}
+
 fn has_moved(inputs: [Input], frame: Int) -> Bool {
-  inputs[frame].stick != if frame == 0 { Direction.neutral } else { inputs[frame - 1].stick }
+  inputs[frame].stick != stick_before(inputs, frame)
+}
+
+fn stick_before(inputs: [Input], frame: Int) -> Direction {
+  if frame == 0 { :neutral } else { inputs[frame - 1].stick }
 }

@@ -24,6 +24,14 @@ test "a direction that's still held doesn't arrive again" {
   expect airborne.advance(edit state, frames("8")[0]) == 0
 }
 
+test "nor does a wobble from it" {
+  var state = state_after(Reader<1>.new([jab]), "8*3")
+  airborne = Reader<1>.new([Move { name: "double jump", motion: "7/8/9" }])
+  for input in frames("9 8 7") {
+    expect airborne.advance(edit state, input) is none and not airborne.has_matched(state, 0)
+  }
+}
+
 test "letting go of the stick counts on the frame that the moves change" {
   var state = state_after(Reader<1>.new([jab]), "2*3")
   expect Reader<1>.new([Move { name: "stand", motion: "5" }]).advance(edit state, Input {}) == 0

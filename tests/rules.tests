@@ -244,6 +244,25 @@ test "an attempt that the margin would have saved is always explained" (seed: u3
   }
 }
 
+test "a wobble is never a near miss of a move with no buttons" (seed: u32) {
+  game = busy_game(seed)
+  reader = games.reader_for(game.moves)
+  var state = State<banks>.new()
+  for frame, turn in model.turns(game.moves, game.inputs) {
+    _ = reader.advance(edit state, game.inputs[frame])
+    for miss in reader.near_misses(state) {
+      move = game.moves[miss.move]
+
+      // An earlier gesture may be dropped from the line on any frame.
+      if not move.buttons.is_empty() or turn.losses.any(loss => loss.loser == miss.move) {
+        continue
+      }
+
+      expect not model.is_wobble(move, game.inputs, frame)
+    }
+  }
+}
+
 // One state's size would be rounded up like an allocation's, so this measures many.
 test "a state is small" {
   count = 10_000
