@@ -1,7 +1,6 @@
 # Notes
 
 ## Open questions
-- **Should a wobble repeat a move that has no buttons?** It does: a jump on `7/8/9` comes out three times for up, up-forward, up, and a dash comes out again if the stick dips off forward and returns in time. The first could be stopped by counting only an arrival from outside a step's directions, but then a step could no longer be reached from another of its own directions.
 - **Should a press that has made a move be part of a near miss?** It can be. A throw and then a jab 6 frames later reports a throw whose presses were 4 frames too far apart. With 4 more frames that gesture would match, but couldn't come out.
 - **Is a memory of 32 stick positions enough for near misses?** A tremor can overflow it. A shaky charge then goes unexplained, and with allowances of about a second, a motion of taps can be blamed for a direction that was made and forgotten. Each further position would add 2 bytes to a state. Saying nothing whenever the start might be forgotten would lose true explanations too.
 
@@ -22,7 +21,7 @@
 - Two states that have had the same inputs and timing are equal. After different inputs, they may be unequal even where they'd give the same moves.
 - Moves are the same if their order, priorities, buttons and motions are, with each motion written the same way. A charge's length is part of its motion.
 - Only a button's latest press counts toward a chord, and a press before the motion's last step doesn't count for that move.
-- Moving between two of a step's directions counts as arriving at it again.
+- Moving between two of a step's directions counts as arriving at it again, except for the wobble in README.md.
 - If the timing changes during play, allowances that are already running keep their old length. Making a step again never shortens one, and a charge in progress keeps a longer slip allowance until it has used it. Near misses are measured by the timing of the reader that's asked.
 - A near miss has at most one skipped direction, which is never the first or a charge. What's left has to be two steps or a charge. A direction is only missed if it didn't come in its turn, or hadn't come by one of the presses. One that came too late for the margin gives no near miss.
 - If a charge may have begun in inputs that the state has forgotten, a near miss doesn't call it short, or blame the steps that lead to it. The attempt goes unexplained.

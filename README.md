@@ -46,7 +46,7 @@ A motion is written in keypad notation, as the fighter faces, so mirror the stic
     4 5 6      2 7/8/9      down, and then any upward direction
     1 2 3      1/4/7(45) 6  any backward direction held for 45 frames, and then forward
 
-The first direction and any charge can be held for as long as the player likes. Other steps count when the stick arrives, and stray directions in between are forgiven. `buttons` has a bit for each of eight buttons. A move needs a press of each of its own, in any order, and they needn't overlap. A move with no buttons, such as a dash (`656`), matches when its last direction arrives.
+The first direction and any charge can be held for as long as the player likes. Other steps count when the stick arrives, and stray directions in between are forgiven. `buttons` has a bit for each of eight buttons. A move needs a press of each of its own, in any order, and they needn't overlap. A move with no buttons, such as a dash (`656`), matches when its last direction arrives. For such a move, a wobble between two directions of the last step is neither a match nor a near miss, unless the direction that's left also belongs to the step before. So 8, 9, 8 is one jump on `7/8/9`.
 
 Each move has a `Timing`, in frames, and a player's `ExtraTime` adds to it.
 
@@ -102,6 +102,7 @@ rules.stet states the rules above as short definitions, and notation.stet says w
 
 They hold for any list of moves that `Reader.new` accepts and for any inputs, and the player's extra time may change on any frame.
 - **A gesture matches exactly when it's made within its allowances,** and each frame gives exactly the move that the rules choose. That runs from the designer's own motions, buttons and priorities to what `advance` and `has_matched` return, on a rest, a stick move and a press alike (`play`).
+- **A wobble repeats no jump.** A move that's only one step, with no buttons, never matches if the stick was already on that step (`a_wobble_repeats_no_jump`). `play` covers the whole rule on wobbles for matches.
 - **More time keeps every match,** on the same frame, whether it comes from a move's timing or from a player's extra time (`more_time_keeps_every_match`). The move may come out later, though, or not at all if a longer wait makes it compete for a press or for second place in line.
 - **One press gives at most one move.** A move only comes out for a gesture that was just made, with a press of each button that the designer gave it, and no two moves share a press (`every_move_was_made`, `a_press_gives_at_most_one_move`).
 - **The highest priority wins.** When a gesture matches, the move that comes out then or next is that one or outranks it, unless such a move has already used one of its presses. It comes by the next frame, plus at most the longest chord allowance for each chord that outranks it. If two are left waiting, one other move may go first, by the next frame plus that allowance for each chord in the list, and the time then counts from there (`the_highest_priority_wins`).

@@ -6,7 +6,7 @@
 //
 // A bank never hears which move was chosen, so a match depends only on the inputs and the gesture's
 // own timing. That's why more time can't take a match away.
-import ./board { Board, asks_for, is_chained, lowest_button, may_follow }
+import ./board { Board, asks_for, is_chained, is_inside, lowest_button, may_follow }
 import ./counters { Counters, Lane, Lanes, lane_count }
 import ./input { Buttons, Direction, Directions, direction_count }
 import ./jobs { Job }
@@ -156,7 +156,13 @@ inline fn with_lane(lanes: Lanes, lane: Lane, is_added: Bool) -> Lanes {
 }
 
 // How a frame's input differs from the one before.
-pub data Change { stick: Direction, has_moved: Bool, pressed: Buttons }
+pub data Change { came_from: Direction, stick: Direction, pressed: Buttons }
+
+pub inline fn Change.has_moved(self) -> Bool { @stick != @came_from }
+
+pub spec fn Change.at_rest(stick: Direction) -> Change {
+  Change { came_from: stick, stick, pressed: 0 }
+}
 
 pub data Banks<banks> { counters: [Counters; banks] = [Counters {}; banks] }
 
@@ -185,13 +191,13 @@ pub inline fn Banks.advance<banks>(
       })
     }
 
-    view = layout.view(pointed, bank, live[bank])
+    view = layout.view(pointed, change.came_from, bank, live[bank])
     pressed = layout.by_buttons(bank, change.pressed)
     free = layout.by_buttons(bank, usable)
-    prove view.shows(before, change.stick, bank * lane_count)
+    prove view.shows(before, change, bank * lane_count)
     proof reads_a_bank(before, change, usable, bank * lane_count, view, pressed, free)
 
-    effects = view.read(change.has_moved, pressed, free)
+    effects = view.read(change.has_moved(), pressed, free)
     (restart[bank], kept[bank], matched[bank]) = (effects.restart, effects.kept, effects.matched)
   }
 
@@ -218,11 +224,12 @@ pub inline fn Banks.advance<banks>(
 pub inline fn Banks.steer<banks>(
   edit self,
   layout: Layout<banks>,
+  came_from: Direction,
   stick: Direction,
 ) -> [Lanes; banks] {
   spec before = (old self).board(layout)
-  spec change = Change { stick, has_moved: true, pressed: 0 }
-  proved require is_chained(layout.jobs)
+  spec change = Change { came_from, stick, pressed: 0 }
+  proved require is_chained(layout.jobs) and stick != came_from
   claim @board(layout) == before.after(change)
   claim every usable: Buttons { are_completed(result, before, change, usable) }
 
@@ -234,8 +241,8 @@ pub inline fn Banks.steer<banks>(
       is_steered(before, change, done * lane_count, restart[done], matched[done])
     }
 
-    view = layout.view(pointed, bank, live[bank])
-    prove view.shows(before, stick, bank * lane_count)
+    view = layout.view(pointed, came_from, bank, live[bank])
+    prove view.shows(before, change, bank * lane_count)
     proof finds_the_hits(before, change, bank * lane_count, view)
 
     hits = view.hits(has_moved: true)
@@ -265,7 +272,7 @@ pub inline fn Banks.steer<banks>(
 // Nothing can match then. The direction has to be one where the stick can rest.
 pub inline fn Banks.rest<banks>(edit self, layout: Layout<banks>, stick: Direction) {
   spec before = (old self).board(layout)
-  spec change = Change { stick, has_moved: false, pressed: 0 }
+  spec change = Change.at_rest(stick)
   claim if is_chained(layout.jobs) and before.is_settled(stick) {
     @board(layout) == before.after(change)
   }
@@ -316,6 +323,7 @@ pub inline fn Banks.matched<banks>(
     rows,
     counted,
     layout.by_direction[Int(change.stick)].lanes[bank],
+    layout.inside(bank, change.came_from),
     layout.by_buttons(bank, change.pressed),
   )
   completed = rows.with_all_buttons(counted & rows.buttons) | (counted & ~rows.buttons)
@@ -377,7 +385,23 @@ pub inline fn Layout.triggered<banks>(self, bank: Size, change: Change) -> Lanes
   require bank < banks
 
   pointed = @by_direction[Int(change.stick)].lanes[bank]
-  @needing(bank, change.pressed) | (entered(pointed, change.has_moved) & @last[bank])
+  arrived = entered(pointed, change.has_moved()) & ~@inside(bank, change.came_from)
+  @needing(bank, change.pressed) | (arrived & @last[bank])
+}
+
+// The steps that have this direction, where the step before doesn't. Going from it to another of a
+// last step's directions is a wobble, and completes nothing.
+inline fn Layout.inside<banks>(self, bank: Size, stick: Direction) -> Lanes {
+  require bank < banks
+  claim if is_chained(@jobs) { marks_inside(result, @jobs, bank * lane_count, stick) }
+
+  pointed = @by_direction[Int(stick)]
+  (lanes, holds) = (pointed.lanes[bank], pointed.holds[bank])
+  proof if is_chained(@jobs) {
+    finds_the_inside(@jobs, stick, bank * lane_count, @rows(bank), lanes, holds)
+  }
+
+  lanes & ~@rows(bank).following(lanes, holds)
 }
 
 // The last lane of each gesture that needs any of these buttons.
@@ -400,14 +424,26 @@ inline fn Banks.live<banks>(self, pointed: Pointed<banks>) -> [Lanes; banks] {
   live
 }
 
-// One bank as a frame begins: the lanes and holds that the stick is on, and the lanes that are
-// live.
-type View { rows: Rows, pointed: Lanes, holds: Lanes, live: Lanes }
+// One bank as a frame begins: the lanes and holds that the stick is on, the steps that it was
+// inside on the frame before, and the lanes that are live.
+type View { rows: Rows, pointed: Lanes, holds: Lanes, was_inside: Lanes, live: Lanes }
 
-inline fn Layout.view<banks>(self, pointed: Pointed<banks>, bank: Size, live: Lanes) -> View {
+inline fn Layout.view<banks>(
+  self,
+  pointed: Pointed<banks>,
+  came_from: Direction,
+  bank: Size,
+  live: Lanes,
+) -> View {
   require bank < banks
 
-  View { rows: @rows(bank), pointed: pointed.lanes[bank], holds: pointed.holds[bank], live }
+  View {
+    rows: @rows(bank),
+    pointed: pointed.lanes[bank],
+    holds: pointed.holds[bank],
+    was_inside: @inside(bank, came_from),
+    live,
+  }
 }
 
 // What the stick hits: steps, fills that begin, and the last lanes of gestures with no buttons.
@@ -423,7 +459,7 @@ inline fn View.hits(self, has_moved: Bool) -> Hits {
   Hits {
     steps: reached | still_held | charged,
     fills: (reached & @holds & ~@live) <<% 1,
-    matched: reached & arrived & @rows.last,
+    matched: reached & arrived & @rows.last & ~@was_inside,
   }
 }
 
@@ -470,6 +506,11 @@ inline fn Layout.rows<banks>(self, bank: Size) -> Rows {
     buttons: @buttons[bank],
     first_button: @first_button[bank],
   }
+}
+
+// Picks out the steps that come right after these ones, of which `holds` are the charges.
+inline fn Rows.following(self, steps: Lanes, holds: Lanes) -> Lanes {
+  ((steps <<% 1) | (holds <<% 3)) & ~@first
 }
 
 // The helpers below work on all rows at once, by sending a carry up through each row's buttons.

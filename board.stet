@@ -26,7 +26,7 @@ pub spec fn Board.is_live(self, stick: Direction, lane: Int) -> Bool { @ticked(s
 pub spec fn Board.is_reached(self, change: Change, lane: Int) -> Bool {
   @job(lane).kind is :tap | :hold
     and @is_on(change.stick, lane)
-    and (@job(lane).is_first or (change.has_moved and @is_live(change.stick, lane - 1)))
+    and (@job(lane).is_first or (change.has_moved() and @is_live(change.stick, lane - 1)))
 }
 
 pub spec fn Board.is_hit_by_stick(self, change: Change, lane: Int) -> Bool {
@@ -82,13 +82,26 @@ pub spec fn Board.has_chord(self, pressed: Buttons, usable: Buttons, last: Int) 
     and any lane in lowest..last + 1 { asks_for(@job(lane), pressed) }
 }
 
+// Whether this lane begins a step that has the direction, where the step before doesn't.
+pub spec fn is_inside(jobs: [Job], stick: Direction, lane: Int) -> Bool {
+  job = job_at(jobs, lane)
+  job.kind is :tap | :hold
+    and has_bit(job.directions, Int(stick))
+    and (job.is_first or not has_bit(job_at(jobs, lane - 1).directions, Int(stick)))
+}
+
+// Whether the stick has moved, other than from inside this lane's step.
+pub spec fn Board.is_fresh(self, change: Change, lane: Int) -> Bool {
+  change.has_moved() and not is_inside(@jobs, change.came_from, lane)
+}
+
 // Whether a change completes the gesture that ends in this lane, with only the `usable` buttons.
 pub spec fn Board.completes(self, change: Change, usable: Buttons, lane: Int) -> Bool {
   @job(lane).is_last
     and if @job(lane).kind is :button {
       @after(change).has_chord(change.pressed, usable, lane)
     } else {
-      change.has_moved and @is_reached(change, lane)
+      @is_fresh(change, lane) and @is_reached(change, lane)
     }
 }
 
@@ -98,7 +111,7 @@ pub spec fn Board.has_completed(self, change: Change, lane: Int) -> Bool {
     and if @job(lane).kind is :button {
       @has_chord(change.pressed, 255, lane)
     } else {
-      change.has_moved and @is_on(change.stick, lane) and @count(lane) > 0
+      @is_fresh(change, lane) and @is_on(change.stick, lane) and @count(lane) > 0
     }
 }
 

@@ -49,6 +49,8 @@ pub type State<banks> {
   arbiter: Arbiter<banks> = Arbiter<banks>.new(),
   recent: Trail = Trail.new(),
   previous: Input = Input {},
+  // Where the stick was before the latest frame that was read in full.
+  came_from: Direction = :neutral,
   // Most frames are a rest, on which only the banks advance. The arbiter and the trail catch up
   // afterward. A frame that would pass the limit is read in full, as a game's first has to be.
   rested: Rest = 0,
@@ -108,7 +110,7 @@ pub inline fn Reader.advance<banks>(self, edit state: State<banks>, now: Input) 
 
 // Reads a frame on which nothing changed.
 inline fn Reader.read_rest<banks>(self, edit state: State<banks>) -> MoveId? {
-  spec change = Change { stick: (old state).previous.stick, has_moved: false, pressed: 0 }
+  spec change = Change.at_rest((old state).previous.stick)
   require state.rested < state.rest_limit
   claim @has_read(old state, change, state, result)
 
@@ -128,6 +130,7 @@ fn State.start_over<banks>(edit self, fingerprint: u64) {
     progress: Banks<banks> {},
     recent: Trail.new(@previous.stick),
     previous: @previous,
+    came_from: @previous.stick,
     fingerprint,
   }
 }
@@ -135,7 +138,7 @@ fn State.start_over<banks>(edit self, fingerprint: u64) {
 simd fn Reader.rest<banks>(self, edit progress: Banks<banks>, stick: Direction) {
   spec before = (old progress).board(@machine.layout)
   claim if before.is_settled(stick) {
-    progress.board(@machine.layout) == before.after(Change { stick, has_moved: false, pressed: 0 })
+    progress.board(@machine.layout) == before.after(Change.at_rest(stick))
   }
 
   progress.rest(@machine.layout, stick)
@@ -151,12 +154,12 @@ simd fn Reader.read_any<banks>(
   claim state.previous.stick == stick
   claim @has_read(
     old state,
-    Change { stick, has_moved: stick != (old state).previous.stick, pressed },
+    Change { came_from: (old state).previous.stick, stick, pressed },
     state,
     result,
   )
 
-  change = Change { stick, has_moved: stick != state.previous.stick, pressed }
+  change = Change { came_from: state.previous.stick, stick, pressed }
   proof unfold @snapshot(state).read(@machine.buttons, change)
   proof settles(@snapshot(state).board, change)
   earlier = @begin_frame(edit state, change)
@@ -173,16 +176,20 @@ simd fn Reader.read_any<banks>(
 
 // Reads a frame on which the stick moved, and nothing was pressed.
 simd fn Reader.read_stick<banks>(self, edit state: State<banks>, stick: Direction) -> MoveId? {
+  require stick != state.previous.stick
   claim state.previous.stick == stick
-  claim if stick != (old state).previous.stick {
-    @has_read(old state, Change { stick, has_moved: true, pressed: 0 }, state, result)
-  }
+  claim @has_read(
+    old state,
+    Change { came_from: (old state).previous.stick, stick, pressed: 0 },
+    state,
+    result,
+  )
 
-  change = Change { stick, has_moved: true, pressed: 0 }
+  change = Change { came_from: state.previous.stick, stick, pressed: 0 }
   proof unfold @snapshot(state).read(@machine.buttons, change)
   proof settles(@snapshot(state).board, change)
   earlier = @begin_frame(edit state, change)
-  matched = state.progress.steer(@machine.layout, stick)
+  matched = state.progress.steer(@machine.layout, change.came_from, stick)
   proof finds_the_first(
     as_int(first_rank(matched)),
     matched,
@@ -202,12 +209,9 @@ inline fn Reader.begin_frame<banks>(
   claim state.rested == 0 and state.progress == (old state).progress
   claim state.fingerprint == (old state).fingerprint
     and state.buttons_down() == (old state).buttons_down()
-  claim if (old state).has_its_trail()
-      and change.has_moved == (change.stick != (old state).previous.stick) {
-    state.has_its_trail()
-      and @turn(state, result) == @snapshot(old state).begin(@machine.buttons, change)
-  }
+  claim @turn(state, result) == @snapshot(old state).begin(@machine.buttons, change)
 
+  state.came_from = change.came_from
   state.previous.stick = change.stick
   state.recent.record(state.rested, change)
   state.arbiter.begin_frame(
@@ -230,9 +234,7 @@ inline fn Reader.end_frame<banks>(
   spec turn = @turn(old state, earlier).end(@machine.buttons, as_int(first_rank(matched)))
   claim state.fingerprint == (old state).fingerprint
     and state.buttons_down() == (old state).buttons_down()
-  claim if (old state).rested == 0
-      and (old state).has_its_trail()
-      and stick == state.previous.stick {
+  claim if (old state).rested == 0 and stick == state.previous.stick {
     if not @machine.layout.can_rest[Int(stick)] or @snapshot(old state).board.is_settled(stick) {
       @has_played(turn, state, result)
     }
@@ -295,11 +297,7 @@ inline fn Reader.wait_for<banks>(self, progress: Banks<banks>, waiting: Match<ba
 
 // What changed on the latest frame that was read in full.
 inline fn State.latest_change<banks>(self) -> Change {
-  Change {
-    stick: @previous.stick,
-    has_moved: @recent.has_moved(),
-    pressed: @recent.pressed_within(0),
-  }
+  Change { came_from: @came_from, stick: @previous.stick, pressed: @recent.pressed_within(0) }
 }
 
 // Whether the latest frame completed a move's gesture, even if another move outranked it.

@@ -21,7 +21,7 @@ pub spec fn blank(jobs: [Job], held: Input) -> Snapshot {
   Snapshot {
     board: Board { jobs, counts: jobs.map(_ => 0) },
     buttons_down: held.buttons,
-    change: Change { stick: held.stick, has_moved: false, pressed: 0 },
+    change: Change.at_rest(held.stick),
     unspent: 0,
     line: Line { leader: none, second: none },
   }
@@ -124,11 +124,7 @@ pub spec fn Turn.end(self, buttons: [Buttons], best: Int?) -> Turn {
 }
 
 pub spec fn Snapshot.change_to(self, now: Input) -> Change {
-  Change {
-    stick: now.stick,
-    has_moved: now.stick != @change.stick,
-    pressed: now.buttons & ~@buttons_down,
-  }
+  Change { came_from: @change.stick, stick: now.stick, pressed: now.buttons & ~@buttons_down }
 }
 
 pub spec fn Snapshot.read(self, buttons: [Buttons], change: Change) -> Turn {

@@ -54,7 +54,7 @@ pub data Past {
 
 // A trail with no frames yet, whose stick is already here.
 pub fn Trail.new(stick: Direction = :neutral) -> Trail {
-  claim result.is_at(stick) and not result.has_moved() and result.pressed_within(0) == 0
+  claim result.pressed_within(0) == 0
 
   Trail { runs: [u16(Int(stick)); run_count] }
 }
@@ -62,16 +62,11 @@ pub fn Trail.new(stick: Direction = :neutral) -> Trail {
 // Records a frame that follows some frames of rest.
 pub inline fn Trail.record(edit self, rested: Rest, change: Change) {
   claim @pressed_within(0) == change.pressed
-  claim every stick: Direction {
-    if (old self).is_at(stick) and change.has_moved == (change.stick != stick) {
-      @is_at(change.stick) and @has_moved() == change.has_moved
-    }
-  }
 
   before = lengthened(@runs[@newest], rested)
   @runs[@newest] = before
-  @newest = u8((@newest + Int(change.has_moved)) % run_count)
-  @runs[@newest] = if change.has_moved {
+  @newest = u8((@newest + Int(change.has_moved())) % run_count)
+  @runs[@newest] = if change.has_moved() {
     u16(Int(change.stick)) + one_frame
   } else {
     lengthened(before, 1)
@@ -100,13 +95,6 @@ pub inline fn Trail.pressed_within(self, frames: u8) -> Buttons {
   var ages = [long_ago; 16]
   for button in 0..button_count { ages[button] = @press_ages[button] }
   Buttons.wrap(masks.bitmask_x16(button => ages[button] <= frames))
-}
-
-// Whether the stick moved on the latest frame.
-pub inline fn Trail.has_moved(self) -> Bool {
-  run = @runs[@newest]
-  run / one_frame == 1
-    and run % one_frame != @runs[(@newest + run_count - 1) % run_count] % one_frame
 }
 
 pub inline fn Trail.past(self) -> Past {
@@ -188,11 +176,4 @@ pub inline fn Past.press_after(self, buttons: Buttons, frame: Int) -> Press {
   }
 
   earliest
-}
-
-// Whether the stick was last seen here. Only a new trail's run has no frames.
-pub spec fn Trail.is_at(self, stick: Direction) -> Bool {
-  @runs[@newest] % one_frame == Int(stick)
-    and (@runs[@newest] >= one_frame
-      or @runs[(@newest + run_count - 1) % run_count] % one_frame == Int(stick))
 }

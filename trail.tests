@@ -1,6 +1,7 @@
 fn Trail.hold(edit self, stick: Direction, length: Int, pressed: Buttons = 0) {
-  @record(0, Change { stick, has_moved: true, pressed })
-  for _ in 1..length { @record(0, Change { stick, has_moved: false, pressed: 0 }) }
+  came_from = Direction.all[(Int(stick) + 1) % 9]
+  @record(0, Change { came_from, stick, pressed })
+  for _ in 1..length { @record(0, Change { came_from: stick, stick, pressed: 0 }) }
 }
 
 // Each run that has happened, oldest first, with its first and last frames.

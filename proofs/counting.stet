@@ -10,8 +10,8 @@ import ./chains { lane_is_placed, row_is_placed }
 
 pub spec fn change_on(game: Game, frame: Int) -> Change {
   Change {
+    came_from: game.input(frame - 1).stick,
     stick: game.input(frame).stick,
-    has_moved: game.has_moved(frame),
     pressed: game.input(frame).buttons & ~game.input(frame - 1).buttons,
   }
 }

@@ -21,7 +21,7 @@ internal spec fn Reader.tables<banks>(self) -> Tables {
 
 // The arbiter and the trail are behind by the frames of a rest.
 internal spec fn Reader.snapshot<banks>(self, state: State<banks>) -> Snapshot {
-  at_rest = Change { stick: state.previous.stick, has_moved: false, pressed: 0 }
+  at_rest = Change.at_rest(state.previous.stick)
   Snapshot {
     board: state.progress.board(@machine.layout),
     buttons_down: state.previous.buttons,
@@ -47,14 +47,11 @@ spec fn Reader.turn<banks>(self, state: State<banks>, chosen: Rank<banks>?) -> T
   Turn { state: @snapshot(state), chosen: as_int(chosen) }
 }
 
-spec fn State.has_its_trail<banks>(self) -> Bool { @recent.is_at(@previous.stick) }
-
 // A state may only rest if its charges have settled, and its leader has to wait.
 spec fn Reader.is_sound<banks>(self, state: State<banks>) -> Bool {
-  state.has_its_trail()
-    and (state.rest_limit == 0
-      or (state.progress.board(@machine.layout).is_settled(state.previous.stick)
-        and (state.arbiter.leader is none or state.rested < state.arbiter.wait)))
+  state.rest_limit == 0
+    or (state.progress.board(@machine.layout).is_settled(state.previous.stick)
+      and (state.arbiter.leader is none or state.rested < state.arbiter.wait))
 }
 
 internal spec fn Reader.can_trust<banks>(self, state: State<banks>) -> Bool {
@@ -99,7 +96,7 @@ proof fn settles(board: Board, change: Change) {
 }
 
 proof fn rest_is_quiet(state: Snapshot, buttons: [Buttons]) {
-  spec change = Change { stick: state.change.stick, has_moved: false, pressed: 0 }
+  spec change = Change.at_rest(state.change.stick)
   spec rested = Snapshot { ..state, change, board: state.board.after(change) }
 
   require is_chained(state.board.jobs), state.board.is_settled(change.stick)

@@ -1,5 +1,5 @@
 // Why a row completes just when the rules say that its gesture matches.
-import ../board { Board, asks_for, lowest_button }
+import ../board { Board, asks_for, is_inside, lowest_button }
 import ../input { Buttons, button_count }
 import ../jobs { Job }
 import ../moves { ExtraTime, Move }
@@ -115,6 +115,27 @@ proof fn chord_as_it_matches(
   }
 }
 
+proof fn inside_as_written(
+  game: Game,
+  jobs: [Job],
+  ranks: [u32],
+  extra: ExtraTime,
+  frame: Int,
+  lane: Int,
+) {
+  spec job = job_at(jobs, lane)
+
+  require is_wired(jobs, ranks, game.moves, extra), job.kind is :tap
+
+  claim is_inside(jobs, game.input(frame).stick, lane)
+    == game.is_inside(game.move(job.move), job.index, frame)
+
+  lane_is_placed(jobs, ranks, game.moves, extra, lane)
+  if not job.is_first {
+    row_is_placed(jobs, ranks, game.moves, extra, job.move, lane - 1)
+  }
+}
+
 pub proof fn completes_as_it_matches(
   game: Game,
   board: Board,
@@ -144,4 +165,5 @@ pub proof fn completes_as_it_matches(
   last = steps_of(move.motion).size - 1
   hit_as_it_is_made(game, board, ranks, frame, ranks[id])
   time_left_is_right(game, move, last, frame, frame)
+  inside_as_written(game, board.jobs, ranks, game.extra_on(frame), frame - 1, ranks[id])
 }

@@ -8,13 +8,52 @@ spec fn marks_buttons(lanes: Lanes, jobs: [Job], base: Int, buttons: Buttons) ->
   }
 }
 
-spec fn View.shows(self, board: Board, stick: Direction, base: Int) -> Bool {
-  @rows.serve(board.jobs, base) and every lane in 0..lane_count {
-    (kind, is_on) = (board.job(base + lane).kind, board.is_on(stick, base + lane))
-    has_bit(@pointed, lane) == (is_on and kind is :tap | :hold)
-      and has_bit(@holds, lane) == (is_on and kind is :hold)
-      and has_bit(@live, lane) == board.is_live(stick, base + lane)
+spec fn marks_inside(lanes: Lanes, jobs: [Job], base: Int, stick: Direction) -> Bool {
+  every lane in 0..lane_count { has_bit(lanes, lane) == is_inside(jobs, stick, base + lane) }
+}
+
+proof fn finds_the_inside(
+  jobs: [Job],
+  stick: Direction,
+  base: Int,
+  rows: Rows,
+  steps: Lanes,
+  holds: Lanes,
+) {
+  spec inside = steps & ~rows.following(steps, holds)
+
+  require is_chained(jobs), rows.serve(jobs, base)
+  require every lane in 0..lane_count {
+    job = job_at(jobs, base + lane)
+    is_on = has_bit(job.directions, Int(stick))
+    has_bit(steps, lane) == (is_on and job.kind is :tap | :hold)
+      and has_bit(holds, lane) == (is_on and job.kind is :hold)
   }
+
+  claim marks_inside(inside, jobs, base, stick)
+
+  // A charge's three lanes have the same directions.
+  prove every lane in 0..lane_count {
+    has_bit(inside, lane) == is_inside(jobs, stick, base + lane)
+  } by {
+    unfold is_chained(jobs)
+    at = base + lane
+    prove may_follow(job_at(jobs, at), job_at(jobs, at - 1))
+    if lane >= 1 { prove may_follow(job_at(jobs, at - 1), job_at(jobs, at - 2)) }
+    if lane >= 2 { prove may_follow(job_at(jobs, at - 2), job_at(jobs, at - 3)) }
+  }
+}
+
+spec fn View.shows(self, board: Board, change: Change, base: Int) -> Bool {
+  stick = change.stick
+  @rows.serve(board.jobs, base)
+    and marks_inside(@was_inside, board.jobs, base, change.came_from)
+    and every lane in 0..lane_count {
+      (kind, is_on) = (board.job(base + lane).kind, board.is_on(stick, base + lane))
+      has_bit(@pointed, lane) == (is_on and kind is :tap | :hold)
+        and has_bit(@holds, lane) == (is_on and kind is :hold)
+        and has_bit(@live, lane) == board.is_live(stick, base + lane)
+    }
 }
 
 // Whether these are a bank's counters once they have ticked, with its starts and thresholds.
@@ -47,14 +86,14 @@ spec fn is_steered(
     at = base + lane
     has_bit(restart, lane) == board.is_hit_by_stick(change, at)
       and has_bit(matched, lane)
-        == (board.job(at).is_last and change.has_moved and board.is_reached(change, at))
+        == (board.job(at).is_last and board.is_fresh(change, at) and board.is_reached(change, at))
   }
 }
 
 proof fn finds_the_hits(board: Board, change: Change, base: Int, view: View) {
-  spec hits = view.hits(change.has_moved)
+  spec hits = view.hits(change.has_moved())
 
-  require is_chained(board.jobs), view.shows(board, change.stick, base)
+  require is_chained(board.jobs), view.shows(board, change, base)
 
   claim is_steered(board, change, base, hits.steps | hits.fills, hits.matched)
   claim every lane in 0..lane_count {
@@ -62,11 +101,11 @@ proof fn finds_the_hits(board: Board, change: Change, base: Int, view: View) {
   }
 
   unfold is_chained(board.jobs)
-  reached =
-    (view.pointed & view.rows.first) | (entered(view.pointed, change.has_moved) & (view.live <<% 1))
+  reached = (view.pointed & view.rows.first)
+    | (entered(view.pointed, change.has_moved()) & (view.live <<% 1))
   prove every lane in 0..lane_count {
-    has_bit(entered(view.pointed, change.has_moved), lane)
-      == (change.has_moved and has_bit(view.pointed, lane))
+    has_bit(entered(view.pointed, change.has_moved()), lane)
+      == (change.has_moved() and has_bit(view.pointed, lane))
   }
 
   prove every lane in 0..lane_count {
@@ -107,12 +146,12 @@ proof fn reads_a_bank(
   pressed: Lanes,
   free: Lanes,
 ) {
-  require is_chained(board.jobs), view.shows(board, change.stick, base)
+  require is_chained(board.jobs), view.shows(board, change, base)
   require marks_buttons(pressed, board.jobs, base, change.pressed),
     marks_buttons(free, board.jobs, base, usable)
-  claim is_read(board, change, usable, base, view.read(change.has_moved, pressed, free))
+  claim is_read(board, change, usable, base, view.read(change.has_moved(), pressed, free))
 
-  hits = view.hits(change.has_moved)
+  hits = view.hits(change.has_moved())
   finds_the_hits(board, change, base, view)
   rows_have_carriers(view.rows, board.jobs, base)
   prove every lane in 0..lane_count {
@@ -186,7 +225,7 @@ proof fn rests_a_bank(
   thresholds: Counters,
   starts: Counters,
 ) {
-  spec change = Change { stick, has_moved: false, pressed: 0 }
+  spec change = Change.at_rest(stick)
 
   require is_chained(board.jobs), board.is_settled(stick)
   require 0 <= base, base + lane_count <= board.jobs.size, base % lane_count == 0
@@ -214,13 +253,16 @@ proof fn finds_the_matches(
   rows: Rows,
   counted: Lanes,
   pointed: Lanes,
+  was_inside: Lanes,
   pressed: Lanes,
 ) {
   spec completed = rows.with_all_buttons(counted & rows.buttons) | (counted & ~rows.buttons)
-  spec triggered = rows.with_any_button(pressed) | (entered(pointed, change.has_moved) & rows.last)
+  spec triggered =
+    rows.with_any_button(pressed) | (entered(pointed, change.has_moved()) & ~was_inside & rows.last)
 
   require is_chained(board.jobs), rows.serve(board.jobs, base)
   require marks_buttons(pressed, board.jobs, base, change.pressed)
+  require marks_inside(was_inside, board.jobs, base, change.came_from)
   require every lane in 0..lane_count {
     at = base + lane
     has_bit(counted, lane) == (board.count(at) > 0)
@@ -235,7 +277,7 @@ proof fn finds_the_matches(
   finds_chords(rows, board, base, change.pressed, 255, counted & rows.buttons, pressed)
   finds_any_button(rows, board.jobs, base, pressed)
   prove every lane in 0..lane_count {
-    has_bit(entered(pointed, change.has_moved), lane)
-      == (change.has_moved and has_bit(pointed, lane))
+    has_bit(entered(pointed, change.has_moved()), lane)
+      == (change.has_moved() and has_bit(pointed, lane))
   }
 }

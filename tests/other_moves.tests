@@ -72,9 +72,15 @@ test "it goes on as a new state would, but a held button isn't a press" (seed: u
   (first, second) = (games.reader_for(before.moves), games.reader_for(after.moves))
   var played = copy before.inputs[..1 + rng.below(60)]
 
-  // A new state's stick is at neutral. The two have to agree on whether the next frame moves it.
+  // A new state's stick is at neutral. The two have to agree on whether the next frame moves it,
+  // and on whether that's a wobble.
   edit last = played[played.size - 1]
-  if [last.stick, :neutral].has(after.inputs[0].stick) { last.stick = :neutral }
+  differs = after.moves.any(
+    move => move.buttons.is_empty()
+      and model.is_wobble(move, [last, after.inputs[0]], 1)
+        != model.is_wobble(move, after.inputs, 0)
+  )
+  if differs or [last.stick, :neutral].has(after.inputs[0].stick) { last.stick = :neutral }
   for input in played { _ = first.advance(edit state, input) }
 
   var held = played[played.size - 1].buttons

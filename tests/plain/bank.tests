@@ -21,6 +21,8 @@ pub data Layout {
   // The lanes that ask for each direction, and for any of each set of buttons.
   by_direction: [Lanes; direction_count] = [0; direction_count],
   by_buttons: [Lanes; 1 << button_count] = [0; 1 << button_count],
+  // The last lanes of gestures that aren't completed by leaving each direction.
+  wobbles: [Lanes; direction_count] = [0; direction_count],
   // The two ends of each gesture's row.
   first: Lanes = 0,
   last: Lanes = 0,
@@ -33,7 +35,7 @@ pub data Layout {
 }
 
 // How a frame's input differs from the one before.
-pub data Change { stick: Direction, has_moved: Bool, pressed: Buttons }
+pub data Change { left: Direction, stick: Direction, has_moved: Bool, pressed: Buttons }
 
 pub data Bank {
   counters: Counters = Counters {},
@@ -61,7 +63,7 @@ pub inline fn Bank.advance(edit self, layout: Layout, change: Change) {
   // Only a button's latest press counts, so a new one clears its lanes even where it doesn't hit.
   gathered = presses | (@live & layout.buttons & ~pressed)
   chords = layout.with_all_buttons(gathered) & layout.with_any_button(presses)
-  @matched = chords | (steps & entered & layout.last)
+  @matched = chords | (steps & entered & layout.last & ~layout.wobbles[Int(change.left)])
 
   // A slip allowance only runs while the stick is away, and a fill only while it's there.
   paused = still_held | ((layout.holds <<% 1) & ~filling)

@@ -1,5 +1,5 @@
 // The checks that a move has to pass.
-import gestures { Buttons, CompileError, ExtraTime, Frames, Move, StepFrames, Timing }
+import gestures { Buttons, CompileError, Direction, ExtraTime, Frames, Move, StepFrames, Timing }
 import ./motion { Step, Unreadable }
 
 pub const max_allowance = 254
@@ -16,6 +16,12 @@ fn plus(timing: Timing, extra: ExtraTime) -> Timing? {
 
 // A move whose description has been read and checked.
 pub data Gesture { name: Text, steps: List<Step>, buttons: Buttons, priority: Int, timing: Timing }
+
+// Whether it's only a wobble to reach the last step from this direction.
+pub fn Gesture.wobbles_from(self, left: Direction) -> Bool {
+  has_it = @steps.reversed().map(step => step.directions.has(left))
+  @buttons == 0 and has_it is [true] | [true, false, ..]
+}
 
 pub fn check(move: Move, extra: ExtraTime) -> Gesture fails CompileError {
   steps = motion.parse(move.motion) catch Unreadable(mistake) {

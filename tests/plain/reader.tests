@@ -19,6 +19,7 @@ pub type State<banks> {
   arbiter: Arbiter = Arbiter.new(),
   recent: Trail = Trail.new(),
   previous: Input = Input {},
+  before_previous: Input = Input {},
 }
 
 State is Equal
@@ -39,11 +40,13 @@ pub fn State.new<banks>() -> State<banks> { State { progress: [Bank {}; banks] }
 // Reads one frame, and returns the move that comes out on it, if any.
 pub fn Reader.advance<banks>(self, edit state: State<banks>, now: Input) -> MoveId? {
   change = Change {
+    left: state.previous.stick,
     stick: now.stick,
     has_moved: now.stick != state.previous.stick,
     pressed: now.buttons & ~state.previous.buttons,
   }
 
+  state.before_previous = state.previous
   state.previous = now
   state.recent.record(change)
   state.arbiter.begin_frame(change.pressed)
@@ -92,6 +95,7 @@ pub fn Reader.move_count<banks>(self) -> Size { @gestures.size }
 fn Reader.faults_of<banks>(self, move: MoveId, state: State<banks>, margin: Frames) -> List<Fault> {
   rank = @machine.ranks[move]
   if not @has_matched(state, move) and not state.arbiter.winners.has(rank) {
+    if @gestures[move].wobbles_from(state.before_previous.stick) { return [] }
     return faults.diagnose(@gestures[move], state.recent, margin) else []
   }
 
