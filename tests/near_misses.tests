@@ -1,5 +1,5 @@
 import gestures { Cause, Fault, Frames, Move, NearMiss, Reader, State, Timing }
-import ./helpers { boom, dash, fireball, frames, jab, kick, punch, throw }
+import ./helpers { boom, dash, explained, fireball, frames, jab, kick, play, punch, slash, throw }
 
 // The faults of the first move in the list, on the script's last frame.
 fn faults(moves: [Move], script: Text, margin: Frames = 15) -> List<(Cause, Int)> {
@@ -93,6 +93,36 @@ test "a gesture that matched and lost is told why" {
 
 test "a move that's waiting or coming out hasn't lost" {
   expect faults([jab, throw], each("5P", "5P*2", "5P*3", "5P 5 5P", "5P 5PK*2")) == []
+}
+
+const basics = [
+  jab,
+  Move { name: "kick", buttons: kick },
+  Move { name: "heavy", buttons: slash },
+  throw,
+  Move { ..dash, priority: 1 },
+]
+
+test "a chord isn't called slow for a press that has made it, or a better move" {
+  expect play(basics, "5PK 5*5 5P 5*20") == "throw@0 jab@8"
+  expect explained(basics, "5PK 5*5 5P 5*20")
+    == ["0 jab: throw took priority", "0 kick: throw took priority"]
+  expect faults([throw, fireball], each("2 3 6P 6*5 6K", "2K*5 3 6P")) == []
+}
+
+test "nor for a press of its own, while it waits in line" {
+  burst = Move { name: "burst", buttons: punch | slash, priority: 2, timing: Timing { chord: 20 } }
+  expect faults([throw, burst], "5PK 5*5 5P") == []
+}
+
+test "a press that made a lower move still counts, as does a new press of a spent button" {
+  expect play(basics, "5P 5*5 5K 5*20") == "jab@2 kick@8"
+  expect explained(basics, "5P 5*5 5K 5*20") == ["6 throw: the presses were 4 frames too far apart"]
+  expect faults([throw], "5PK 5 5K 5*5 5P") == [(:slow_chord, 4)]
+}
+
+test "a move with one button is explained, whatever its press made" {
+  expect faults([fireball, Move { ..jab, priority: 3 }], "2 3 6*10 6P") == [(:late_press, 2)]
 }
 
 fn explanations(script: Text) -> List<Text> {
