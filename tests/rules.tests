@@ -3,7 +3,7 @@ import bytes
 import gestures { ExtraTime, Fault, Reader, State }
 import random
 import ./games { Game, banks }
-import ./model { Loss, PlainMove, Press }
+import ./model { Loss, PlainMove, Press, Turn }
 
 fn busy_game(seed: u32) -> Game {
   var rng = random.new(seed)
@@ -229,8 +229,33 @@ test "a near miss would have matched with the frames that it names" (seed: u32) 
   }
 }
 
+// Whether one of a chord's presses has made that move or a better one, or waits in line as that
+// move.
+fn is_futile(game: Game, turns: [Turn], id: Int, frame: Int) -> Bool {
+  presses = model.latest_presses(game.moves[id], game.inputs, frame)
+  owners = turns[..frame + 1].filter_map(turn => turn.chosen)
+    + turns[frame].line.filter(made => made.id == id)
+  presses.size > 1 and owners.any(made => {
+    not model.outranks(game.moves, id, made.id) and made.presses.any(press => presses.has(press))
+  })
+}
+
+test "no failed attempt is reported at a chord that couldn't have had its presses" (seed: u32) {
+  (game, reader) = training(seed, most_extra: each(0, 3))
+  turns = model.turns(game.moves, game.inputs)
+  var state = State<banks>.new()
+  for frame, input in game.inputs {
+    _ = reader.advance(edit state, input)
+    for miss in reader.near_misses(state) {
+      if miss.faults[0].cause is :outranked_by(_) | :press_already_used { continue }
+      expect not is_futile(game, turns, miss.move, frame)
+    }
+  }
+}
+
 test "an attempt that the margin would have saved is always explained" (seed: u32) {
   (game, reader) = training(seed, most_extra: each(0, 3))
+  turns = model.turns(game.moves, game.inputs)
   var state = State<banks>.new()
   causes = [gestures.Cause.late_step(1), :long_slip(0), :late_press, :slow_chord]
   faults = causes.map(cause => Fault { cause, frames: 3 })
@@ -239,7 +264,9 @@ test "an attempt that the margin would have saved is always explained" (seed: u3
     _ = reader.advance(edit state, input)
     explained = reader.near_misses(state, margin: 3).map(miss => miss.move)
     for move in 0..game.moves.size {
-      if saved[move][frame] and not reader.has_matched(state, move) { expect explained.has(move) }
+      if saved[move][frame] and not reader.has_matched(state, move) {
+        expect explained.has(move) or is_futile(game, turns, move, frame)
+      }
     }
   }
 }
