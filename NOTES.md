@@ -1,7 +1,7 @@
 # Notes
 
 ## Open questions
-- **Should a press that has made a move be part of a near miss?** It can be. A throw and then a jab 6 frames later reports a throw whose presses were 4 frames too far apart. With 4 more frames that gesture would match, but couldn't come out.
+- **Has a press "made" a move that's still waiting in line?** It hasn't until that move comes out, as elsewhere in the rules. So a slow throw is reported while its punch waits as a better fireball, though more time would only have had the throw dropped. If the move in line is that same chord, nothing is reported, since a move in line isn't a near miss.
 - **Is a memory of 32 stick positions enough for near misses?** A tremor can overflow it. A shaky charge then goes unexplained, and with allowances of about a second, a motion of taps can be blamed for a direction that was made and forgotten. Each further position would add 2 bytes to a state. Saying nothing whenever the start might be forgotten would lose true explanations too.
 
 ## What must always hold

@@ -76,7 +76,7 @@ So that a slow chord still works, a match waits while a chord that outranks it c
     Fireball: step 2 (down-forward) was missed
     Throw: the presses were 5 frames too far apart
 
-It also reports short or broken charges, and each match that's dropped, with the move that beat it. A move in line isn't a near miss. An input is near if it's off by at most `margin` frames, which is 15 unless you say. The state remembers the last 32 stick positions for this, so a longer attempt may go unexplained, or be judged by those positions alone. It can still match.
+It also reports short or broken charges, and each match that's dropped, with the move that beat it. A move in line isn't a near miss. Nor is a failed attempt at a chord, if one of its presses has already made that move or one that outranks it. An input is near if it's off by at most `margin` frames, which is 15 unless you say. The state remembers the last 32 stick positions for this, so a longer attempt may go unexplained, or be judged by those positions alone. It can still match.
 
 ## Changing readers
 Readers whose moves differ only in their names and timing can take over each other's states, so a setting can change in mid-round. Any other reader starts the state over: gestures in progress and waiting moves are dropped, and a button or a direction that's still held isn't a new press or arrival. Until then, it finds no matches or near misses there. `reader.can_continue(state)` tells you beforehand. Moves are told apart by a 64-bit hash, which catches mistakes but not a forgery.
@@ -84,7 +84,7 @@ Readers whose moves differ only in their names and timing can take over each oth
 ## Size and speed
 Moves are compiled into *banks* of 64 *lanes*. Each lane has a bit and a one-byte counter, and a bank's lanes all advance together (bank.stet). A step or a button takes one lane, a charge takes three, and a move has to fit in one bank. You choose the number of banks, as in `Reader<2>`, and `new` tells you if it needs more. The counters limit an allowance to 254 frames, and a charge to 255.
 
-A state takes 64 bytes for each bank, and 160 more. A reader of 60 moves takes about 15 KB, and a few microseconds to make.
+A state takes 64 bytes for each bank, and 192 more. A reader of 60 moves takes about 15 KB, and a few microseconds to make.
 
 A frame is cheapest when the stick stays put and nothing is pressed. That shortcut is off while the stick is on a charge that isn't its motion's first step, which makes those frames about three times slower. `near_misses` only searches on a frame with a press, or one where the stick ends a move that has no buttons.
 

@@ -3,7 +3,7 @@
 // A match can't always come out at once, since its press may be the start of a better chord. So up
 // to two wait in a line. The first is the *leader*, and leaves once no such chord is possible.
 import ./compiler { Rank }
-import ./input { Buttons, Rest }
+import ./input { Buttons, Rest, button_count }
 import ./snapshot { Line, Waiting }
 
 // `presses` has those of the move's buttons that haven't been pressed again since it matched.
@@ -12,6 +12,8 @@ pub data Match<banks> { rank: Rank<banks>, presses: Buttons }
 pub type Arbiter<banks> {
   // The buttons whose latest press hasn't triggered a move.
   pub readonly unspent: Buttons = 0,
+  // The rank of the move that each of the others triggered. It only serves near misses.
+  spent_on: [u32; button_count] = [0; button_count],
   pub readonly leader: Match<banks>? = none,
   pub readonly second: Match<banks>? = none,
   // For how many frames a better chord could still use one of the leader's presses, and one of the
@@ -124,6 +126,11 @@ pub inline fn Arbiter.release_during<banks>(edit self, rested: Rest) -> Rank<ban
 inline fn Arbiter.spend<banks>(edit self) -> Rank<banks>? {
   leader = try @leader
   @unspent &= ~leader.presses
+  for button in 0..button_count {
+    is_spent = leader.presses & (u8(1) << button) != 0
+    @spent_on[button] = if is_spent { leader.rank } else { @spent_on[button] }
+  }
+
   (@leader, @wait) = (@second, @second_wait)
   @second = none
   @released = leader
@@ -149,6 +156,15 @@ pub fn Arbiter.verdict<banks>(self, rank: Rank<banks>, buttons: Buttons) -> Verd
   }
 
   :press_already_used
+}
+
+// Whether one of these buttons' presses has made this move or a better one, or is in line as this
+// move. No allowance would then let it have that press.
+pub inline fn Arbiter.has_used_a_press<banks>(self, rank: Rank<banks>, buttons: Buttons) -> Bool {
+  var used: Buttons = 0
+  for button, owner in @spent_on { used |= u8(Int(owner <= rank)) << button }
+  used & ~@unspent & buttons != 0
+    or [@leader, @second].any(place => place?.rank == rank and shares(place, buttons))
 }
 
 // The line as the plain version has it, after some frames of rest.

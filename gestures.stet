@@ -371,8 +371,11 @@ simd fn Reader.find_near_misses<banks>(
       left = masks.clear_first_set_bit(left)
       rank = Rank<banks>(bank * lane_count + lane)
       move = @machine.owners[rank]
+      buttons = @machine.buttons[rank]
       found = if counters.includes(competed[bank], lane) {
         @loss(state.arbiter, rank)
+      } else if buttons.count_ones() > 1 and state.arbiter.has_used_a_press(rank, buttons) {
+        List<Fault>()
       } else {
         attempts.diagnose(@catalog.gestures[move], @catalog.steps(move))
       }

@@ -4,7 +4,7 @@
 set -eu
 
 expected='12614700 frames read, move numbers adding up to 13937442
-109044 near misses, in 5449630 letters'
+105705 near misses, in 5241089 letters'
 
 mkdir -p tmp
 for flags in '' --no-avx512; do

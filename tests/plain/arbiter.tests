@@ -12,6 +12,8 @@ pub type Arbiter {
   // The buttons whose latest press hasn't triggered a move.
   pub readonly unspent: Buttons = 0,
   line: List<Match> = [],
+  // Those that have come out, and still have a button's latest press.
+  given: List<Match> = [],
   // To explain losses by: the match that came out on the latest frame, that frame's best, and the
   // winner for each that was dropped.
   released: Match? = none,
@@ -29,6 +31,8 @@ pub fn Arbiter.begin_frame(edit self, pressed: Buttons) {
   @winners = Map()
   @unspent |= pressed
   for edit waiting in @line { waiting.presses &= ~pressed }
+  for edit made in @given { made.presses &= ~pressed }
+  @given.retain(made => made.presses != 0)
 }
 
 fn Arbiter.can_spend(self, presses: Buttons) -> Bool { presses & ~@unspent == 0 }
@@ -61,6 +65,7 @@ pub fn Arbiter.release(edit self, must_wait: pure fn(Match) -> Bool) -> Rank? {
   leader = @line.remove(0)
   @unspent &= ~leader.presses
   @released = leader
+  @given.push(leader)
   leader.rank
 }
 
@@ -78,4 +83,10 @@ pub fn Arbiter.verdict(self, rank: Rank, buttons: Buttons) -> Verdict {
   winner = others.first_where(other => other.rank < rank and other.presses & buttons != 0)
     else return :press_already_used
   :outranked_by(winner.rank)
+}
+
+// Whether a failed attempt at this move is at a chord that couldn't have had one of its presses.
+pub fn Arbiter.is_futile(self, rank: Rank, buttons: Buttons) -> Bool {
+  owners = @given.filter(made => made.rank <= rank) + @line.filter(made => made.rank == rank)
+  buttons.count_ones() > 1 and owners.any(made => made.presses & buttons != 0)
 }

@@ -96,6 +96,7 @@ fn Reader.faults_of<banks>(self, move: MoveId, state: State<banks>, margin: Fram
   rank = @machine.ranks[move]
   if not @has_matched(state, move) and not state.arbiter.winners.has(rank) {
     if @gestures[move].wobbles_from(state.before_previous.stick) { return [] }
+    if state.arbiter.is_futile(rank, @gestures[move].buttons) { return [] }
     return faults.diagnose(@gestures[move], state.recent, margin) else []
   }
 
