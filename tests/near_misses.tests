@@ -1,4 +1,4 @@
-import gestures { Cause, Fault, Frames, Move, NearMiss, Reader, State, Timing }
+import gestures { Cause, ExtraTime, Fault, Frames, Move, NearMiss, Reader, State, Timing }
 import ./helpers { boom, dash, explained, fireball, frames, jab, kick, play, punch, slash, throw }
 
 // The faults of the first move in the list, on the script's last frame.
@@ -71,6 +71,25 @@ test "a direction that came too late isn't called missed, though the press had t
   expect faults([Move { ..fireball, timing: patient }], "2 3*25 6P") == []
   expect faults([Move { ..fireball, timing: Timing { press: 14 } }], "2 3*24 6*2 6P") == []
   expect faults([Move { ..boom, timing: patient }], "4*45 5*25 6P") == []
+}
+
+test "a direction that was made and forgotten isn't called missed" {
+  patient = ExtraTime { step: 52 }
+  (long, short) = ("2 3 " + "2 1 ".repeat(16) + "6*12 6P", "2 3 " + "2 1 ".repeat(10) + "6*12 6P")
+  expect play([fireball], each(long, short) + " 6*20", patient) == ""
+  expect explained([fireball], long, patient) == []
+  expect explained([fireball], short, patient) == ["34 fireball: the press came 4 frames late"]
+}
+
+test "nor is any other, if the attempt may have begun in forgotten inputs" {
+  expect faults([boom], "4*3 1*3 ".repeat(20) + "4P") == []
+  expect faults([Move { ..fireball, motion: "1/2 3 6" }], "1*3 2*3 ".repeat(20) + "6P") == []
+}
+
+test "an attempt that's remembered in full has its missed direction named, after any play" {
+  expect faults([fireball], "2 8 ".repeat(20) + "2 3P") == [(:missed_step(2), 0)]
+  expect faults([fireball], "2 8 ".repeat(20) + "2 6P") == [(:missed_step(1), 0)]
+  expect faults([boom], "4 8 ".repeat(20) + "5*20 4*40 4P") == [(:missed_step(1), 0)]
 }
 
 test "a fragment of a motion isn't taken for an attempt" {
