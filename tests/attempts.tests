@@ -46,6 +46,40 @@ test "a direction is only called missed if it was left out, however slow the att
   }
 }
 
+// Each step is made, and all that's late adds up to the margin at most. An unsteady hand wobbles on
+// a charge, goes back to the first direction between steps, and may overflow the state's memory.
+test "no direction is called missed when all were made, however the stick shakes" (seed: u32) {
+  var rng = random.new(seed), steps = List<Text>(), inputs = List<Input>()
+  directions = shuffled_directions(edit rng)
+  timing = Timing { step: 1 + rng.below(80), press: rng.below(80) }
+  margin = each(2, 15, 40)
+  count = 3 + rng.below(2)
+  var spare = margin
+  for index in 0..count {
+    (stick, neighbor) = (directions[index], directions[index + 4])
+    wobbles = if rng.below(4) == 0 { 1 + rng.below(20) } else { 0 }
+    steps.push(
+      digit(stick) + if wobbles > 0 { "/{digit(neighbor)}({2 + rng.below(wobbles)})" } else { "" }
+    )
+    for _ in 0..wobbles { inputs.extend([Input { stick }, Input { stick: neighbor }]) }
+    inputs.push(Input { stick })
+
+    allowance = if index == count - 1 { timing.press } else { timing.step }
+    gap = if rng.below(3) == 0 { allowance + spare } else { rng.below(allowance + spare + 1) }
+    spare -= max(gap - allowance, 0)
+    pace = [1, 2, 30][rng.below(3)]
+    for frame in 1..gap {
+      inputs.push(Input { stick: directions[frame / pace % 2 * 8] })
+    }
+
+    if index == count - 1 and gap > 0 { inputs.push(Input { stick: directions[8] }) }
+  }
+
+  inputs[inputs.size - 1].buttons = 1
+  found = faults(Move { name: "", motion: steps.join(" "), buttons: 1, timing }, inputs, margin)
+  expect not found.any(fault => fault.cause is :missed_step(_))
+}
+
 // The charge is held in full, and then the press is 3 frames late. An unsteady hand keeps going
 // back to the steps before the charge, and may overflow the state's memory of the stick.
 test "a full charge is never blamed, however the stick wobbles on it" (seed: u32) {
