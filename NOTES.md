@@ -2,7 +2,6 @@
 
 ## Open questions
 - **Has a press "made" a move that's still waiting in line?** It hasn't until that move comes out, as elsewhere in the rules. So a slow throw is reported while its punch waits as a better fireball, though more time would only have had the throw dropped. If the move in line is that same chord, nothing is reported, since a move in line isn't a near miss.
-- **Is a memory of 32 stick positions enough for near misses?** A tremor can overflow it. A shaky charge then goes unexplained, and with allowances of about a second, a motion of taps can be blamed for a direction that was made and forgotten. Each further position would add 2 bytes to a state. Saying nothing whenever the start might be forgotten would lose true explanations too.
 
 ## What must always hold
 1. If I make a gesture within its allowances, it matches, and if I don't, it doesn't.
@@ -24,5 +23,6 @@
 - Moving between two of a step's directions counts as arriving at it again, except for the wobble in README.md.
 - If the timing changes during play, allowances that are already running keep their old length. Making a step again never shortens one, and a charge in progress keeps a longer slip allowance until it has used it. Near misses are measured by the timing of the reader that's asked.
 - A near miss has at most one skipped direction, which is never the first or a charge. What's left has to be two steps or a charge. A direction is only missed if it didn't come in its turn, or hadn't come by one of the presses. One that came too late for the margin gives no near miss.
+- An attempt may have begun in forgotten inputs if it reaches them when each step is put as early as its allowance and the margin let it be. A charge or a first direction goes back for as long as it was held. A memory that's just full counts as having forgotten.
 - If a charge may have begun in inputs that the state has forgotten, a near miss doesn't call it short, or blame the steps that lead to it. The attempt goes unexplained.
 - Where an attempt can be read in several ways, the near miss is the one that's off by the fewest frames in all.

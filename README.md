@@ -76,7 +76,7 @@ So that a slow chord still works, a match waits while a chord that outranks it c
     Fireball: step 2 (down-forward) was missed
     Throw: the presses were 5 frames too far apart
 
-It also reports short or broken charges, and each match that's dropped, with the move that beat it. A move in line isn't a near miss. Nor is a failed attempt at a chord, if one of its presses has already made that move or one that outranks it. An input is near if it's off by at most `margin` frames, which is 15 unless you say. The state remembers the last 32 stick positions for this, so a longer attempt may go unexplained, or be judged by those positions alone. It can still match.
+It also reports short or broken charges, and each match that's dropped, with the move that beat it. A move in line isn't a near miss. Nor is a failed attempt at a chord, if one of its presses has already made that move or one that outranks it. An input is near if it's off by at most `margin` frames, which is 15 unless you say. The state remembers the last 32 stick positions for this. If an attempt may have begun before those, no direction is called missed, and no charge that reaches back that far is called short. It may go unexplained, or have its timing judged by those positions alone. It can still match.
 
 ## Changing readers
 Readers whose moves differ only in their names and timing can take over each other's states, so a setting can change in mid-round. Any other reader starts the state over: gestures in progress and waiting moves are dropped, and a button or a direction that's still held isn't a new press or arrival. Until then, it finds no matches or near misses there. `reader.can_continue(state)` tells you beforehand. Moves are told apart by a 64-bit hash, which catches mistakes but not a forgery.

@@ -76,6 +76,7 @@ pub simd fn Search.diagnose(edit self, gesture: Gesture, steps: [Step]) -> List<
 
     match @read_attempt(gesture, steps, skipped, -spread, slow_chord) {
       :read(found) => {
+        if skipped != no_skip and @may_be_cut_off(gesture, steps, -spread) { return best }
         cost = found.sum(fault => i128(@cost_of(fault)))
 
         if cost < least { (best, least) = (found, cost) }
@@ -248,6 +249,29 @@ inline fn Search.best_reading(
 
   if @past.has_forgotten and @blames_what_is_forgotten(gesture, steps, skipped) { return none }
   best
+}
+
+// Whether an attempt whose first press is on this frame may have begun in the forgotten inputs.
+// Going back from the press, each step is put as early as its allowance and the margin let it be.
+inline fn Search.may_be_cut_off(self, gesture: Gesture, steps: [Step], press: Press) -> Bool {
+  if not @past.has_forgotten { return false }
+  timing = gesture.timing
+  var horizon = if gesture.buttons == 0 { press } else { press - @limit(timing.press) }
+  for index, step in reverse steps {
+    if horizon < @past.firsts[0] { return true }
+    is_held = index == 0 or not step.is_tap()
+    in_time = if is_held { @past.lasting_to(horizon) } else { ~@past.begun_by(horizon - 1) }
+    places = @past.visits(step.directions) & in_time
+    if places == 0 { continue }
+
+    first = @past.firsts[earliest(places)]
+    slip = if index == 0 { timing.slip } else { u8(@limit(timing.slip)) }
+    began = if is_held { @past.held_since(step.directions, first, slip) } else { Int(first) }
+    if is_held and began - slip <= @past.firsts[0] { return true }
+    horizon = min(horizon, began - @limit(timing.step))
+  }
+
+  false
 }
 
 // A charge that reaches back to the forgotten inputs may have been begun in time there, and been

@@ -84,6 +84,8 @@ test "a direction that was made and forgotten isn't called missed" {
 test "nor is any other, if the attempt may have begun in forgotten inputs" {
   expect faults([boom], "4*3 1*3 ".repeat(20) + "4P") == []
   expect faults([Move { ..fireball, motion: "1/2 3 6" }], "1*3 2*3 ".repeat(20) + "6P") == []
+  broken = "2 3 " + "4*5 2 ".repeat(20) + "4*20 6P"
+  expect faults([Move { ..boom, motion: "2 3 4(20) 6" }], broken) == []
 }
 
 test "an attempt that's remembered in full has its missed direction named, after any play" {

@@ -36,7 +36,8 @@ pub fn diagnose(gesture: Gesture, recent: Trail, margin: Frames) -> List<Fault>?
   for index in 0..gesture.steps.size {
     if not is_recognizable_without(gesture, index) { continue }
     search.skipped = index
-    attempts.push(search.read_attempt(runs, presses))
+    attempt = search.read_attempt(runs, presses) else continue
+    if search.remembers_the_start(runs, presses) { attempts.push(attempt) }
   }
 
   search.closest(attempts.filter_map(attempt => attempt))?.faults
@@ -79,6 +80,31 @@ fn Search.read_attempt(self, runs: [Run], presses: [Int]) -> Reading? {
 
   if is_honest { attempt } else { none }
 }
+
+// Whether the attempt is all in these runs, even if each step came as early as it could have.
+fn Search.remembers_the_start(self, runs: [Run], presses: [Int]) -> Bool {
+  if not @has_forgotten { return true }
+  timing = @gesture.timing
+  var earliest = if presses.first() is some(press) { press - @at_most(timing.press) } else { 0 }
+  for index, step in reverse @gesture.steps {
+    if earliest < runs[0].first { return false }
+    visits = runs.filter(run => step.directions.has(run.stick))
+    can_hold = index == 0 or step.charge is not none
+    var at = visits.find_where(run => run.first >= earliest or (can_hold and run.last >= earliest))
+      else continue
+    if can_hold {
+      slip = if index == 0 { timing.slip } else { @at_most(timing.slip) }
+      while at > 0 and visits[at].first - visits[at - 1].last - 1 <= slip { at -= 1 }
+      if visits[at].first - runs[0].first <= slip { return false }
+    }
+
+    earliest = min(earliest, visits[at].first - @at_most(timing.step))
+  }
+
+  true
+}
+
+fn Search.at_most(self, allowance: Frames) -> Frames { min(allowance + @margin, max_allowance) }
 
 // Whether the stick arrived at the skipped step, after the one before and ahead of what follows.
 fn Search.skips_what_was_made(self, reading: Reading, runs: [Run], press: Int) -> Bool {
@@ -192,7 +218,7 @@ fn Search.finish(self, reading: Reading, frame: Int) -> Reading? {
 // margin, or beyond what any setting could allow.
 fn Search.timed(self, reading: Reading, cause: Cause, taken: Int, allowance: Frames) -> Reading? {
   if taken <= allowance { return reading }
-  if taken > min(allowance + @margin, max_allowance) { return none }
+  if taken > @at_most(allowance) { return none }
   reading.plus(Fault { cause, frames: taken - allowance })
 }
 
