@@ -70,7 +70,6 @@ pub inline fn Arbiter.offer<banks>(edit self, rival: Match<banks>, wait: u8) {
   claim @line(0)
     == (old self).line(0).join(Waiting { rank: rival.rank, presses: rival.presses, wait })
 
-  proof unfold @line(0).join(Waiting { rank: rival.rank, presses: rival.presses, wait })
   @offered = rival.rank
   if @leader is none {
     (@leader, @wait) = (rival, wait)

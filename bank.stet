@@ -203,6 +203,8 @@ pub inline fn Banks.advance<banks>(
 
   for bank in 0..banks {
     invariant every done in 0..bank { leads_to(before, change, done * lane_count, @counters[done]) }
+
+    // The later banks still have the counters that `before` describes.
     invariant every left in bank..banks { @counters[left] == (old self).counters[left] }
 
     prove are_ticked(

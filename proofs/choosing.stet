@@ -250,7 +250,6 @@ proof fn begins_alike(game: Game, tables: Tables, state: Snapshot, frame: Int) {
     frame - 1,
   )
 
-  unfold has_contest(game, tables, state.unspent, state.line, frame - 1)
   contest_is_fair(game, frame - 1)
   prove every button in 0..button_count {
     has_bit(change.pressed, button) == game.is_pressed(button, frame)
@@ -330,11 +329,6 @@ proof fn finds_the_best(
   }
 }
 
-proof fn overlap_is_a_mask(one: Buttons, other: Buttons) {
-  claim (one & other != 0)
-    == any button in 0..button_count { has_bit(one, button) and has_bit(other, button) } by bits
-}
-
 // The masks tell whether a new gesture shares a press with one in line, and the ranks which wins.
 proof fn meets_alike(
   game: Game,
@@ -349,10 +343,6 @@ proof fn meets_alike(
     == (found is some(gesture) and game.share_a_press(gesture, rival))
   claim blocks(place, tables.ranks[rival.move])
     == (found is some(gesture) and not outranks(game.moves, rival.move, gesture.move))
-
-  if place is some(waiting) {
-    overlap_is_a_mask(waiting.presses, game.moves[rival.move].buttons)
-  }
 }
 
 proof fn joins_alike(
@@ -375,6 +365,7 @@ proof fn joins_alike(
 
   claim stands_as(game, tables, joined, game.join(contest, rival), now, now)
 
+  // The rival may meet either place.
   meets_alike(game, tables, turn.state.line.leader, contest.leader, rival)
   meets_alike(game, tables, turn.state.line.second, contest.second, rival)
 }

@@ -36,7 +36,6 @@ proof fn finds_the_inside(
   prove every lane in 0..lane_count {
     has_bit(inside, lane) == is_inside(jobs, stick, base + lane)
   } by {
-    unfold is_chained(jobs)
     at = base + lane
     prove may_follow(job_at(jobs, at), job_at(jobs, at - 1))
     if lane >= 1 { prove may_follow(job_at(jobs, at - 1), job_at(jobs, at - 2)) }
@@ -234,7 +233,6 @@ proof fn rests_a_bank(
 
   claim leads_to(board, change, base, ticked.restarted_under(thresholds, starts))
 
-  unfold is_chained(board.jobs)
   prove may_follow(board.job(base + lane_count), board.job(base + lane_count - 1))
   prove every lane in 0..lane_count {
     below = ticked.values[if lane == 0 { lane_count - 1 } else { lane - 1 }]

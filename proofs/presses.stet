@@ -33,10 +33,6 @@ spec fn is_unspent(game: Game, waiting: Completed, given: [Completed], frame: In
     and every gesture in given { not game.share_a_press(gesture, waiting) }
 }
 
-pub proof fn sharing_is_mutual(game: Game, one: Completed, other: Completed) {
-  claim game.share_a_press(one, other) == game.share_a_press(other, one)
-}
-
 proof fn release_is_fair(game: Game, contest: Contest, frame: Int, until: Int) {
   require is_fair(game, contest, frame)
   claim is_fair(game, game.release(contest, frame, until), frame)
@@ -45,12 +41,6 @@ proof fn release_is_fair(game: Game, contest: Contest, frame: Int, until: Int) {
 proof fn offer_is_fair(game: Game, contest: Contest, frame: Int) {
   require is_fair(game, contest, frame), frame >= 0
   claim is_fair(game, game.offer(contest, frame), frame)
-
-  best = game.best(contest.given, frame, game.moves.size) else return
-  unfold game.can_compete(contest.given, best, frame)
-  if contest.second is some(second) {
-    sharing_is_mutual(game, second, Completed { move: best, frame })
-  }
 }
 
 pub proof fn contest_is_fair(game: Game, frame: Int) {
@@ -68,7 +58,8 @@ pub proof fn contest_is_fair(game: Game, frame: Int) {
   if frame < 0 { return }
 
   contest_is_fair(game, frame - 1)
-  unfold game.contest(frame)
+
+  // Each of a frame's three stages keeps it fair.
   opening = game.opening(game.contest(frame - 1), frame)
   release_is_fair(game, Contest { ..game.contest(frame - 1), latest: none }, frame, frame)
   offer_is_fair(game, opening, frame)

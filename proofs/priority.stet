@@ -2,7 +2,7 @@
 // rules alone.
 import ../input { button_count }
 import ../rules { Completed, Contest, Game, outranks }
-import ./presses { contest_is_fair, presses_only_get_later, sharing_is_mutual, was_completed }
+import ./presses { contest_is_fair, presses_only_get_later, was_completed }
 
 // Once a gesture has no need to wait, it never has again.
 proof fn stays_free(game: Game, gesture: Completed, now: Int, until: Int, later: Int, longer: Int) {
@@ -43,7 +43,6 @@ proof fn only_loses_presses_to_better(game: Game, id: Int, frame: Int) {
   claim game.can_compete(opening.given, id, frame) or has_lost_a_press(game, id, frame)
 
   unfold game.contest(frame)
-  unfold game.can_compete(opening.given, id, frame)
   given_are_free(game, frame - 1)
   contest_is_fair(game, frame - 1)
   prove every gesture in game.contest(frame - 1).given {
@@ -73,7 +72,6 @@ proof fn only_loses_to_better(game: Game, id: Int, frame: Int) {
 
   only_loses_presses_to_better(game, id, frame)
   contest_is_fair(game, frame - 1)
-  unfold game.contest(frame)
 }
 
 // Whether this is a gesture that's at least as good as `id`.
@@ -135,17 +133,12 @@ proof fn is_due_by(game: Game, gesture: Completed, id: Int, longest: Int) {
   claim better_chords(game, id) * longest <= chord_count(game) * longest
 
   unfold due(game, gesture, longest)
-  if gesture.move != id { better_has_fewer(game, gesture.move, id, game.moves.size) }
-  prove 0 <= better_chords(game, gesture.move) <= better_chords(game, id) <= chord_count(game)
 }
 
 proof fn waits_for_a_chord(game: Game, gesture: Completed, now: Int, until: Int, longest: Int) {
   require chords_are_within(game, longest), 0 <= gesture.frame < until
   require game.must_wait(gesture, now, until)
   claim until <= gesture.frame + longest <= due(game, gesture, longest)
-
-  unfold due(game, gesture, longest)
-  prove better_chords(game, gesture.move) >= 1
 }
 
 // Only a chord can take the lead, and then there are fewer that could take it again.
@@ -155,13 +148,10 @@ proof fn is_due_no_later(game: Game, leader: Completed, rival: Completed, longes
   require game.share_a_press(leader, rival), outranks(game.moves, rival.move, leader.move)
   claim due(game, rival, longest) <= due(game, leader, longest)
 
+  // It has both a new press and one of the leader's.
   prove is_chord(game, rival.move)
 
   better_has_fewer(game, rival.move, leader.move, game.moves.size)
-  prove (better_chords(game, rival.move) + 1) * longest
-    <= better_chords(game, leader.move) * longest
-  unfold due(game, rival, longest)
-  unfold due(game, leader, longest)
 }
 
 // While the leader has to wait, the front of the line is due no later than it was.
@@ -176,10 +166,7 @@ proof fn keeps_its_time(game: Game, leader: Completed, frame: Int, longest: Int)
 
   contest_is_fair(game, frame - 1)
   waits_for_a_chord(game, leader, frame, frame, longest)
-  if joined.leader is some(next) and next != leader {
-    unfold game.can_compete(game.contest(frame - 1).given, next.move, frame)
-    is_due_no_later(game, leader, next, longest)
-  }
+  if joined.leader is some(next) and next != leader { is_due_no_later(game, leader, next, longest) }
 }
 
 // The first move after this frame is at least as good as `id`, and comes out by the frame `limit`.
@@ -210,10 +197,7 @@ proof fn leader_comes_out(game: Game, id: Int, frame: Int, limit: Int, longest: 
   contest_is_fair(game, frame)
   unfold game.contest(frame + 1)
   leader = game.contest(frame).leader else return
-  if game.comes_out(frame + 1) is not none {
-    prove leads(game, game.comes_out(frame + 1), id)
-    return
-  }
+  if game.comes_out(frame + 1) is not none { return }
 
   keeps_its_time(game, leader, frame + 1, longest)
   leader_comes_out(game, id, frame + 1, limit, longest)
@@ -276,7 +260,6 @@ pub proof fn match_is_answered(game: Game, id: Int, frame: Int, longest: Int) {
   if leads(game, leader, id) {
     leader_is_next(game, id, frame, longest)
   } else if leads(game, game.contest(frame).second, id) {
-    is_due_by(game, leader, leader.move, longest)
     second_comes_out(game, id, frame, limit, longest)
   }
 }
@@ -298,7 +281,6 @@ pub proof fn line_is_recent(game: Game, frame: Int, longest: Int) {
     max(frame, due(game, leader, longest)) + 1 < second.frame + most
   }
 
-  unfold game.contest(frame)
   if frame < 0 { return }
   line_is_recent(game, frame - 1, longest)
   contest_is_fair(game, frame - 1)
@@ -313,17 +295,14 @@ pub proof fn line_is_recent(game: Game, frame: Int, longest: Int) {
 pub proof fn waits_briefly(game: Game, frame: Int, longest: Int) {
   require chords_are_within(game, longest)
   claim if game.comes_out(frame) is some(gesture) {
-    frame
-      <= gesture.frame
-        + if game.comes_out(frame - 1) is none { longest } else { longest_wait(game, longest) }
+    wait = if game.comes_out(frame - 1) is none { longest } else { longest_wait(game, longest) }
+    frame <= gesture.frame + wait
   }
 
   line_is_recent(game, frame - 1, longest)
   contest_is_fair(game, frame - 1)
-  unfold game.contest(frame)
   if game.contest(frame - 1).leader is some(leader) and game.comes_out(frame - 1) is none {
-    prove game.must_wait(leader, frame - 1, frame) by { unfold game.contest(frame - 1) }
-    waits_for_a_chord(game, leader, frame - 1, frame, longest)
+    prove game.must_wait(leader, frame - 1, frame)
   }
 }
 
@@ -352,8 +331,6 @@ pub spec fn is_beaten(game: Game, gesture: Completed) -> Bool {
 
 proof fn beats(game: Game, winner: Completed?, loser: Completed) {
   claim if winner is some(found) and may_beat(game, found, loser) { is_beaten(game, loser) }
-
-  unfold is_beaten(game, loser)
 }
 
 pub spec fn comes_out_by(game: Game, gesture: Completed, limit: Int) -> Bool {
@@ -383,7 +360,6 @@ proof fn gets_a_place(game: Game, gesture: Completed) {
       }
     } by {
       contest_is_fair(game, earlier)
-      beats(game, game.comes_out(earlier), gesture)
     }
 
     return
@@ -392,9 +368,6 @@ proof fn gets_a_place(game: Game, gesture: Completed) {
   contest_is_fair(game, frame - 1)
   unfold game.contest(frame)
   opening = game.opening(game.contest(frame - 1), frame)
-  best = game.best(opening.given, frame, game.moves.size) else return
-  unfold game.can_compete(opening.given, best, frame)
-  beats(game, Completed { move: best, frame }, gesture)
   beats(game, opening.leader, gesture)
   beats(game, opening.second, gesture)
 }
@@ -411,7 +384,6 @@ proof fn keeps_a_place(game: Game, gesture: Completed, frame: Int) {
   given = game.opening(before, frame).given
   best = game.best(given, frame, game.moves.size) else return
   unfold game.can_compete(given, best, frame)
-  sharing_is_mutual(game, gesture, Completed { move: best, frame })
   beats(game, Completed { move: best, frame }, gesture)
 }
 
