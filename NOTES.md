@@ -2,6 +2,7 @@
 
 ## Open questions
 - **Has a press "made" a move that's still waiting in line?** It hasn't until that move comes out, as elsewhere in the rules. So a slow throw is reported while its punch waits as a better fireball, though more time would only have had the throw dropped. If the move in line is that same chord, nothing is reported, since a move in line isn't a near miss.
+- **What should I be told when a move loses to itself?** If Heavy is second in line and I press heavy again, the new one doesn't outrank it, and is dropped. Each drop is reported, so I'm told "Heavy: Heavy took priority", though a Heavy is still in line. Saying nothing would lose a press without a word.
 
 ## What must always hold
 1. If I make a gesture within its allowances, it matches, and if I don't, it doesn't.
@@ -13,7 +14,6 @@
 7. A state that was made with other moves never gives me a move that I didn't make.
 
 ## Other rules
-- A move doesn't outrank itself, so a second try that competes with the first is dropped, and is told that the same move took priority.
 - A gesture that matches with a press that's already spent is told of a better move that shares its frame, or that shares a press and is in line or coming out. Otherwise it's told that the press had made a move.
 - A move uses up its presses, but not its motion. A second press in time repeats the move, and a charge survives if the stick returns within its slip allowance.
 - A new state has the stick at neutral and no button down, so a button that's down on the first frame is a press, and any other direction is an arrival.

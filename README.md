@@ -88,14 +88,14 @@ A state takes 64 bytes for each bank, and 192 more. A reader of 60 moves takes a
 
 A frame is cheapest when the stick stays put and nothing is pressed. That shortcut is off while the stick is on a charge that isn't its motion's first step, which makes those frames about three times slower. `near_misses` only searches on a frame with a press, or one where the stick ends a move that has no buttons.
 
-These times are from bench/main.stet, on a shared Xeon with AVX2. With AVX-512, a frame takes about a quarter less.
+These are the best times of five runs of bench/main.stet, on a shared server with AVX2. With AVX-512, a frame takes about a quarter less.
 
 | Moves | Banks | State | A frame | A rollback of 8 frames | A frame with near misses |
 |-|-|-|-|-|-|
-| 30 | 2 | 256 bytes | 13 ns | 0.15 µs | 50 ns |
-| 300 | 19 | 1,344 bytes | 70 ns | 0.75 µs | 400 ns |
+| 30 | 2 | 320 bytes | 11 ns | 0.11 µs | 35 ns |
+| 300 | 19 | 1,408 bytes | 45 ns | 0.45 µs | 210 ns |
 
-bench/replay.stet plays whole rounds as an online game would, with two players of 60 moves each, saves, rollbacks and some training. A round of 99 seconds takes about 0.75 ms with AVX2 and 0.6 ms with AVX-512, where over a third of that is the game's own saving and restoring.
+bench/replay.stet plays whole rounds as an online game would, with two players of 60 moves each, saves, rollbacks and some training. A round of 99 seconds takes about 0.5 ms, including the game's own saving and restoring.
 
 ## What's proved
 rules.stet states the rules above as short definitions, and notation.stet says what a motion means. The claims about them are in proved.stet, and are the place to start reading. proofs/ only has their reasons.
@@ -104,11 +104,11 @@ They hold for any list of moves that `Reader.new` accepts and for any inputs, an
 - **A gesture matches exactly when it's made within its allowances,** and each frame gives exactly the move that the rules choose. That runs from the designer's own motions, buttons and priorities to what `advance` and `has_matched` return, on a rest, a stick move and a press alike (`play`).
 - **A wobble repeats no jump.** A move that's only one step, with no buttons, never matches if the stick was already on that step (`a_wobble_repeats_no_jump`). `play` covers the whole rule on wobbles for matches.
 - **More time keeps every match,** on the same frame, whether it comes from a move's timing or from a player's extra time (`more_time_keeps_every_match`). The move may come out later, though, or not at all if a longer wait makes it compete for a press or for second place in line.
-- **One press gives at most one move.** A move only comes out for a gesture that was just made, with a press of each button that the designer gave it, and no two moves share a press (`every_move_was_made`, `a_press_gives_at_most_one_move`).
+- **One press gives at most one move.** A move only comes out for a gesture that was just made, with a press of each button that the designer gave it, and no two moves share a press, whatever is waiting (`every_move_was_made`, `a_press_gives_at_most_one_move`).
 - **The highest priority wins.** When a gesture matches, the move that comes out then or next is that one or outranks it, unless such a move has already used one of its presses. It comes by the next frame, plus at most the longest chord allowance for each chord that outranks it. If two are left waiting, one other move may go first, by the next frame plus that allowance for each chord in the list, and the time then counts from there (`the_highest_priority_wins`).
 - **A wait swallows no move.** A gesture that matches gives its own move, unless one that's at least as good shares its press or its frame, or meets it in a contest for second place. It comes out within two frames, plus the longest chord allowance for each chord in the list (`no_gesture_is_swallowed`). It only waits for more than one such allowance if it comes out on the frame after another move (`every_move_was_made`).
 - **A state from other moves starts over,** and then follows the same rules from whatever the player was holding, provided that the two lists hash differently (`play`).
-- **Restoring a saved state** and repeating the inputs with the same reader gives the same moves on the same frames (`rollback_repeats_the_moves`).
+- **Restoring a saved state** and repeating the inputs with the same reader gives the same moves on the same frames, whatever was waiting (`rollback_repeats_the_moves`).
 - **`Reader.new`, `advance`, `has_matched`, `near_misses` and `explain` never panic,** with any state, as long as a `MoveId` that you pass is one of the reader's. `Reader.new`, `advance` and `near_misses` always end. The compiler also checks that `advance` never allocates, and reads no clock or other outside state.
 
 Where the proofs stop:
@@ -120,7 +120,7 @@ Where the proofs stop:
 ## What's only tested
 - Which lists `Reader.new` accepts, and the words of each refusal. That includes that more time never needs more banks.
 - That the hash tells different moves apart, and ignores their names and their own timing (tests/other_moves.tests). So a change to a move's own `Timing` during play is only tested too, as is `can_continue`.
-- All that near misses say. One would have matched with the frames that it names, and without the direction that it says was missed, and an attempt that the margin would have saved is explained (tests/rules.tests). A direction that came late isn't called missed, and a full charge isn't called short (tests/attempts.tests). Those tests keep the timing fixed.
+- All that near misses say. One would have matched with the frames that it names, and without the direction that it says was missed, and an attempt that the margin would have saved is explained, but for the cases under Near misses. Each dropped gesture is told what beat it, and neither a wobble nor a chord that couldn't have had its presses is reported (tests/rules.tests). A direction that came late or was forgotten isn't called missed, and a full charge isn't called short (tests/attempts.tests). Those tests keep the timing fixed.
 - That the search by bit masks finds the same near misses, in the same words, as a plain search does. tests/plain/ keeps that version of the package, and tests/same_answers.tests compares the two on drawn games and on every short attempt at a few kinds of move.
 
 tests/rules.tests also plays made-up games against a model that's written apart from rules.stet, with and without changes of timing, which guards against a slip in the definitions.
