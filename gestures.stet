@@ -13,6 +13,7 @@ import ./compiler { Machine, Rank }
 import ./counters { Lanes, lane_count }
 import ./faults
 import ./input { Rest, longest_rest }
+import ./move_set
 import ./moves { Catalog }
 import ./proofs/choosing { Tables }
 import ./search { Search }
@@ -28,6 +29,7 @@ pub type Buttons = input.Buttons
 pub type Input = input.Input
 pub type Move = moves.Move
 pub type MoveId = moves.MoveId
+pub type MoveSet<banks> = move_set.MoveSet<banks>
 pub type Frames = moves.Frames
 pub type Timing = moves.Timing
 pub type ExtraTime = moves.ExtraTime
