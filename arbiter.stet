@@ -31,11 +31,13 @@ Arbiter is Equal
 
 pub fn Arbiter.new<banks>() -> Arbiter<banks> { Arbiter<banks> {} }
 
-// Begins a frame that follows some frames of rest. `wait_for` says how long a match has to wait.
+// Begins a frame that follows some frames of rest. `wait_for` says how long a match has to wait,
+// which only changes with a press or with a new set of allowed moves.
 pub inline fn Arbiter.begin_frame<banks>(
   edit self,
   rested: Rest,
   pressed: Buttons,
+  has_new_set: Bool,
   wait_for: pure fn(Match<banks>) -> u8,
 ) {
   @released = none
@@ -43,18 +45,24 @@ pub inline fn Arbiter.begin_frame<banks>(
   @opponents = [none, none]
   @unspent |= pressed
   @wait = @wait.saturating_sub(rested)
-  if edit @leader is some(leader) and leader.presses & pressed != 0 {
+  if edit @leader is some(leader) and (has_new_set or leader.presses & pressed != 0) {
     leader.presses &= ~pressed
     @wait = wait_for(leader)
   }
 
   if edit @second is some(second) {
     @second_wait = @second_wait.saturating_sub(rested)
-    if second.presses & pressed != 0 {
+    if has_new_set or second.presses & pressed != 0 {
       second.presses &= ~pressed
       @second_wait = wait_for(second)
     }
   }
+}
+
+// Takes the matches that aren't allowed out of the line.
+pub inline fn Arbiter.dismiss<banks>(edit self, is_allowed: pure fn(Rank<banks>) -> Bool) {
+  if @second is some(second) and not is_allowed(second.rank) { @second = none }
+  if @leader is some(leader) and not is_allowed(leader.rank) { @move_up() }
 }
 
 pub inline fn Arbiter.tick<banks>(edit self) {
@@ -130,10 +138,14 @@ inline fn Arbiter.spend<banks>(edit self) -> Rank<banks>? {
     @spent_on[button] = if is_spent { leader.rank } else { @spent_on[button] }
   }
 
-  (@leader, @wait) = (@second, @second_wait)
-  @second = none
+  @move_up()
   @released = leader
   leader.rank
+}
+
+inline fn Arbiter.move_up<banks>(edit self) {
+  (@leader, @wait) = (@second, @second_wait)
+  @second = none
 }
 
 pub type Verdict<banks> = accepted | outranked_by(Rank<banks>) | press_already_used

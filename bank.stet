@@ -6,10 +6,12 @@
 //
 // A bank never hears which move was chosen, so a match depends only on the inputs and the gesture's
 // own timing. That's why more time can't take a match away.
+import masks
 import ./board { Board, asks_for, is_chained, is_inside, lowest_button, may_follow }
 import ./counters { Counters, Lane, Lanes, lane_count }
 import ./input { Buttons, Direction, Directions, direction_count }
 import ./jobs { Job }
+import ./move_set { MoveSet }
 import ./wiring { job_at }
 
 part proofs/carries, proofs/layout, proofs/paths
@@ -19,6 +21,8 @@ part proofs/carries, proofs/layout, proofs/paths
 pub type Layout<banks> {
   // Each lane's job, counted across all the banks. The other fields say the same in bits.
   pub readonly jobs: ProofOnly<List<Job>>,
+  // The move whose row has each lane, counted in the same way.
+  pub readonly owners: [u32; banks * lane_count] = [0; banks * lane_count],
   starts: [Counters; banks] = [Counters {}; banks],
   by_direction: [Pointed<banks>; direction_count] = [Pointed<banks> {}; direction_count],
   // The lanes that ask for any of a set of buttons, by the low and the high half of the set.
@@ -80,6 +84,7 @@ pub inline fn Layout.add<banks>(edit self, bank: Size, lane: Lane, job: Job) {
   proved require @jobs[bank * lane_count + lane] == Job {}
   claim @jobs == (old @jobs).with_item_at(bank * lane_count + lane, job)
 
+  @owners[bank * lane_count + lane] = u32(job.move)
   @starts[bank].values[lane] = job.start
   @first[bank] = with_lane(@first[bank], lane, job.is_first)
   @last[bank] = with_lane(@last[bank], lane, job.is_last)
@@ -332,13 +337,14 @@ pub inline fn Banks.matched<banks>(
   completed & layout.triggered(bank, change)
 }
 
-// For how many more frames a chord among the lowest `lane_limit` lanes of all the banks could use
-// one of these presses.
+// For how many more frames an allowed chord among the lowest `lane_limit` lanes of all the banks
+// could use one of these presses.
 pub inline fn Banks.chord_frames_left<banks>(
   self,
   layout: Layout<banks>,
   presses: Buttons,
   lane_limit: Int,
+  allowed: MoveSet<banks>?,
 ) -> u8 {
   spec board = @board(layout)
   claim result == max(board.longest(presses, lane_limit) - 1, 0)
@@ -353,6 +359,9 @@ pub inline fn Banks.chord_frames_left<banks>(
     }
 
     open[bank] = layout.by_buttons(bank, presses) & ~lanes_from(lane_limit - bank * lane_count)
+    if allowed is some(set) {
+      open[bank] = layout.allowed(bank, open[bank] & @counters[bank].running(), set)
+    }
   }
 
   var longest = Counters {}
@@ -380,6 +389,20 @@ inline fn lanes_from(lowest: Int) -> Lanes {
   claim every lane in 0..lane_count { has_bit(result, lane) == (lane >= lowest) }
 
   if lowest >= lane_count { 0 } else { ~u64(0) <<% (max(lowest, 0) & 63) }
+}
+
+// Those of these lanes whose moves are in the set. It looks each one up, so ask about few.
+pub inline fn Layout.allowed<banks>(self, bank: Size, lanes: Lanes, set: MoveSet<banks>) -> Lanes {
+  require bank < banks
+
+  var left = lanes, found: Lanes = 0
+  while left != 0 {
+    lane = masks.first_set_bit(left)
+    left = masks.clear_first_set_bit(left)
+    found = with_lane(found, lane, set.has(@owners[bank * lane_count + lane]))
+  }
+
+  found
 }
 
 // The last lane of each gesture that a change could complete.

@@ -21,8 +21,7 @@ pub type Rank<banks> = u32 where it < banks * lane_count
 
 pub type Machine<banks> {
   pub readonly layout: Layout<banks>,
-  // The move that has each rank with its buttons, and the rank of each move.
-  pub readonly owners: [u32; banks * lane_count],
+  // The buttons of the move that has each rank, and the rank of each move.
   pub readonly buttons: [Buttons; banks * lane_count],
   pub readonly ranks: List<Rank<banks>>,
 }
@@ -47,17 +46,14 @@ pub fn compile<banks>(
 
   ranks = place<banks>(moves, widths)
   var layout = Layout<banks>.new()
-  var owners = [u32(0); banks * lane_count], buttons = [Buttons(0); banks * lane_count]
+  var buttons = [Buttons(0); banks * lane_count]
   for move, rank in ranks {
     invariant has_rows(layout.jobs, ranks, moves, extra, move)
 
     // No later row writes over an earlier one's rank.
-    invariant every id in 0..move {
-      owners[ranks[id]] == id and buttons[ranks[id]] == moves[id].buttons
-    }
+    invariant every id in 0..move { buttons[ranks[id]] == moves[id].buttons }
 
     prove every id in 0..move { outranks(moves, id, move) or outranks(moves, move, id) }
-    owners[rank] = u32(move)
     buttons[rank] = catalog.gestures[move].buttons
     add_row(
       edit layout,
@@ -69,7 +65,7 @@ pub fn compile<banks>(
   }
 
   proof wired_is_chained(layout.jobs, ranks, moves, extra)
-  Machine { layout, owners, buttons, ranks }
+  Machine { layout, buttons, ranks }
 }
 
 // Finds each move's rank, from the widths of their rows.
@@ -271,8 +267,10 @@ pub spec fn Machine.is_for<banks>(self, moves: [Move], extra: ExtraTime) -> Bool
     and are_ranks(@ranks, moves, banks * lane_count)
     and is_placement(@ranks, moves)
     and @ranks.size == moves.size
-    and (every id, rank in @ranks { @owners[rank] == id and @buttons[rank] == moves[id].buttons })
-    and every owner in @owners { owner == 0 or owner < moves.size }
+    and (every id, rank in @ranks {
+      @layout.owners[rank] == id and @buttons[rank] == moves[id].buttons
+    })
+    and every owner in @layout.owners { owner == 0 or owner < moves.size }
 }
 
 // Whether these are the ranks that `place` gives, which shows that extra time doesn't change them.

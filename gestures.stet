@@ -42,7 +42,7 @@ pub data NearMiss { move: MoveId, faults: List<Fault> }
 // Each bank has room for about 20 moves. If there are too few, `new` says how many it needs.
 pub type Reader<banks> { catalog: Catalog, machine: Machine<banks>, fingerprint: u64 }
   where banks > 0 and machine.ranks.size == catalog.gestures.size
-  claim every owner in @machine.owners { owner == 0 or owner < @catalog.gestures.size }
+  claim every owner in @machine.layout.owners { owner == 0 or owner < @catalog.gestures.size }
   claim every gesture in @catalog.gestures { gesture.step_count() <= lane_count }
 
 // One player's progress through every move.
@@ -57,6 +57,8 @@ pub type State<banks> {
   // afterward. A frame that would pass the limit is read in full, as a game's first has to be.
   rested: Rest = 0,
   rest_limit: Rest = 0,
+  // Whether the game gave a set of allowed moves on the latest frame.
+  had_set: Bool = false,
   // That of the reader that read the latest frame. With other moves, the lanes mean other things.
   fingerprint: u64 = 0,
 }
@@ -85,10 +87,14 @@ pub fn Reader.can_continue<banks>(self, state: State<banks>) -> Bool {
   state.fingerprint == @fingerprint or state == State<banks>.new()
 }
 
-// Reads one frame, and returns the move that comes out on it, if any. A state that this reader
-// can't continue starts over.
-pub inline fn Reader.advance<banks>(self, edit state: State<banks>, now: Input) -> MoveId?
-    uses nothing {
+// Reads one frame, and returns the move that comes out on it, if any. With no set, all moves are
+// allowed. A state that this reader can't continue starts over.
+pub inline fn Reader.advance<banks>(
+  self,
+  edit state: State<banks>,
+  now: Input,
+  allowed: MoveSet<banks>? = none,
+) -> MoveId? uses nothing {
   claim never allocates
   claim never panics
   claim terminates
@@ -104,6 +110,11 @@ pub inline fn Reader.advance<banks>(self, edit state: State<banks>, now: Input) 
   prove if @can_trust(old state) { @is_sound(state) and @snapshot(state) == @resume(old state) }
   pressed = now.buttons & ~state.previous.buttons
   state.previous.buttons = now.buttons
+  if allowed is not none or state.had_set {
+    state.had_set = allowed is not none
+    return @read_with_set(edit state, now.stick, pressed, allowed else MoveSet<banks>.all())
+  }
+
   if pressed != 0 { return @read_any(edit state, now.stick, pressed) }
   if now.stick != state.previous.stick { return @read_stick(edit state, now.stick) }
   if state.rested >= state.rest_limit { return @read_any(edit state, now.stick, pressed) }
@@ -123,7 +134,7 @@ inline fn Reader.read_rest<banks>(self, edit state: State<banks>) -> MoveId? {
 
   // The next in line may already be free, which a rest wouldn't notice.
   if state.arbiter.leader is not none { state.rest_limit = 0 }
-  @machine.owners[rank]
+  @machine.layout.owners[rank]
 }
 
 // Forgets all but what the player is holding, which mustn't count as a press or an arrival again.
@@ -146,7 +157,7 @@ simd fn Reader.rest<banks>(self, edit progress: Banks<banks>, stick: Direction) 
   progress.rest(@machine.layout, stick)
 }
 
-// Reads a frame in full.
+// Reads a frame in full, when all moves are allowed, and were on the frame before.
 simd fn Reader.read_any<banks>(
   self,
   edit state: State<banks>,
@@ -202,6 +213,26 @@ simd fn Reader.read_stick<banks>(self, edit state: State<banks>, stick: Directio
   @end_frame(edit state, stick, matched, earlier)
 }
 
+// Reads a frame on which only some moves may be allowed, or the one after it.
+simd fn Reader.read_with_set<banks>(
+  self,
+  edit state: State<banks>,
+  stick: Direction,
+  pressed: Buttons,
+  allowed: MoveSet<banks>,
+) -> MoveId? {
+  change = Change { came_from: state.previous.stick, stick, pressed }
+  @take_in(edit state, change, allowed)
+  state.arbiter.dismiss(rank => allowed.has(@machine.layout.owners[rank]))
+  earlier = state.arbiter.release()
+  var rivals = state.progress.advance(@machine.layout, change, usable: state.arbiter.unspent)
+  for bank in 0..banks {
+    rivals[bank] = @machine.layout.allowed(bank, rivals[bank], allowed)
+  }
+
+  @end_frame(edit state, stick, rivals, earlier, allowed)
+}
+
 // A leader that's already free to go comes out first, and doesn't compete with what follows it.
 inline fn Reader.begin_frame<banks>(
   self,
@@ -213,16 +244,27 @@ inline fn Reader.begin_frame<banks>(
     and state.buttons_down() == (old state).buttons_down()
   claim @turn(state, result) == @snapshot(old state).begin(@machine.buttons, change)
 
+  @take_in(edit state, change, allowed: none)
+  state.arbiter.release()
+}
+
+// Brings the trail and the line up to date with a frame's input, and with any set that it has.
+inline fn Reader.take_in<banks>(
+  self,
+  edit state: State<banks>,
+  change: Change,
+  allowed: MoveSet<banks>?,
+) {
   state.came_from = change.came_from
   state.previous.stick = change.stick
   state.recent.record(state.rested, change)
   state.arbiter.begin_frame(
     state.rested,
     change.pressed,
-    waiting => @wait_for(state.progress, waiting),
+    allowed is not none,
+    waiting => @wait_for(state.progress, waiting, allowed),
   )
   state.rested = 0
-  state.arbiter.release()
 }
 
 // Only the frame's best match goes on to the line.
@@ -232,6 +274,7 @@ inline fn Reader.end_frame<banks>(
   stick: Direction,
   matched: [Lanes; banks],
   earlier: Rank<banks>?,
+  allowed: MoveSet<banks>? = none,
 ) -> MoveId? {
   spec turn = @turn(old state, earlier).end(@machine.buttons, as_int(first_rank(matched)))
   claim state.fingerprint == (old state).fingerprint
@@ -245,7 +288,7 @@ inline fn Reader.end_frame<banks>(
   state.arbiter.tick()
   if first_rank(matched) is some(rank) and state.arbiter.can_spend(@machine.buttons[rank]) {
     rival = Match<banks> { rank, presses: @machine.buttons[rank] }
-    state.arbiter.offer(rival, @wait_for(state.progress, rival))
+    state.arbiter.offer(rival, @wait_for(state.progress, rival, allowed))
   }
 
   prove if state.rested == 0 {
@@ -256,7 +299,7 @@ inline fn Reader.end_frame<banks>(
   rank = earlier else state.arbiter.release()
   can_rest = @machine.layout.can_rest[Int(stick)] & (not state.arbiter.is_due())
   state.rest_limit = if can_rest { longest_rest } else { 0 }
-  @machine.owners[try rank]
+  @machine.layout.owners[try rank]
 }
 
 // The best of the gestures that end in these lanes.
@@ -291,10 +334,15 @@ inline fn first_rank<banks>(lanes: [Lanes; banks]) -> Rank<banks>? {
   Rank<banks>(first)
 }
 
-// For how many more frames a chord that outranks this match could use one of its presses.
-inline fn Reader.wait_for<banks>(self, progress: Banks<banks>, waiting: Match<banks>) -> u8 {
+// For how many more frames an allowed chord that outranks this match could use one of its presses.
+inline fn Reader.wait_for<banks>(
+  self,
+  progress: Banks<banks>,
+  waiting: Match<banks>,
+  allowed: MoveSet<banks>?,
+) -> u8 {
   better_lanes = Int(waiting.rank) + 1 - @machine.buttons[waiting.rank].count_ones()
-  progress.chord_frames_left(@machine.layout, waiting.presses, better_lanes)
+  progress.chord_frames_left(@machine.layout, waiting.presses, better_lanes, allowed)
 }
 
 // What changed on the latest frame that was read in full.
@@ -372,7 +420,7 @@ simd fn Reader.find_near_misses<banks>(
       lane = masks.first_set_bit(left)
       left = masks.clear_first_set_bit(left)
       rank = Rank<banks>(bank * lane_count + lane)
-      move = @machine.owners[rank]
+      move = @machine.layout.owners[rank]
       buttons = @machine.buttons[rank]
       found = if counters.includes(competed[bank], lane) {
         @loss(state.arbiter, rank)
@@ -395,7 +443,7 @@ simd fn Reader.find_near_misses<banks>(
 inline fn Reader.loss<banks>(self, judge: Arbiter<banks>, rank: Rank<banks>) -> List<Fault> {
   match judge.verdict(rank, @machine.buttons[rank]) {
     :accepted => []
-    :outranked_by(winner) => [Fault { cause: :outranked_by(@machine.owners[winner]) }]
+    :outranked_by(winner) => [Fault { cause: :outranked_by(@machine.layout.owners[winner]) }]
     :press_already_used => [Fault { cause: :press_already_used }]
   }
 }

@@ -63,7 +63,7 @@ spec fn Reader.has_played<banks>(self, turn: Turn, state: State<banks>, move: Mo
   @is_sound(state)
     and @snapshot(state) == turn.state
     and if turn.chosen is some(rank) {
-      0 <= rank < banks * lane_count and move == Int(@machine.owners[rank])
+      0 <= rank < banks * lane_count and move == Int(@machine.layout.owners[rank])
     } else {
       move is none
     }

@@ -1,5 +1,5 @@
 // Makes up move lists, and a sloppy player who attempts them. Uniform noise would seldom match.
-import gestures { Direction, ExtraTime, Input, Move, Reader, State, Timing }
+import gestures { Direction, ExtraTime, Input, Move, MoveSet, Reader, State, Timing }
 import random { Rng }
 import ./model { PlainMove, PlainStep }
 
@@ -52,6 +52,42 @@ pub fn Game.vary_extra_time(edit self, edit rng: Rng, calm: Int, most: Int) {
   for edit move in @moves { move.extra = settings }
 }
 
+// Has the game bar some moves for good and some for a while, and all of them during a recovery.
+// Each of those spells lasts for about `calm` frames.
+pub fn Game.vary_allowed(edit self, edit rng: Rng, calm: Int) {
+  recovering = spells(edit rng, @inputs.size, calm)
+  metered = spells(edit rng, @inputs.size, 4 * calm)
+  for edit move in @moves {
+    own = spells(edit rng, @inputs.size, calm)
+    kind = rng.below(12)
+    move.allowed = List.filled_by(@inputs.size, frame => match kind {
+      0 => not metered[frame]
+      1..=4 => not (metered[frame] and own[frame])
+      5 => true
+      else => not recovering[frame]
+    })
+  }
+}
+
+fn spells(edit rng: Rng, length: Int, calm: Int) -> List<Bool> {
+  var is_on = rng.below(2) == 0
+  List.filled_by(length, _ => {
+    if rng.below(calm) == 0 { is_on = not is_on }
+    is_on
+  })
+}
+
+// When all moves are allowed, the game seldom gives a set.
+pub fn Game.set_on(self, frame: Int) -> MoveSet<banks>? {
+  var set = MoveSet<banks>.all()
+  for id, move in @moves {
+    if not move.is_allowed(frame) { set.remove(id) }
+  }
+
+  is_needless = @moves[0].allowed.is_empty() or frame % 7 > 0
+  if set == MoveSet<banks>.all() and is_needless { none } else { set }
+}
+
 // What the package makes of a game: each move's matches, and each frame's chosen move.
 pub data Outcome { matched: List<List<Bool>>, chosen: List<Int?> }
 
@@ -71,7 +107,7 @@ pub fn Game.play(self) -> Outcome {
       }
     }
 
-    chosen.push(reader.advance(edit state, input))
+    chosen.push(reader.advance(edit state, input, @set_on(frame)))
     for move in 0..@moves.size { matched[move].push(reader.has_matched(state, move)) }
   }
 

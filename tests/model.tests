@@ -13,7 +13,11 @@ pub data PlainMove {
   timing: Timing,
   // The player's setting on each frame. There's none on the frames that it doesn't reach.
   extra: List<ExtraTime> = [],
+  // Whether the game allows it on each frame. It does on the frames that this doesn't reach.
+  allowed: List<Bool> = [],
 }
+
+pub fn PlainMove.is_allowed(self, frame: Int) -> Bool { @allowed.get(frame) else true }
 
 // The length of an allowance that begins on this frame.
 pub fn PlainMove.timing_on(self, frame: Int) -> Timing {
@@ -54,10 +58,11 @@ pub fn turns(moves: [PlainMove], inputs: [Input]) -> List<Turn> {
   game = Game { moves, inputs, done: moves.map(move => motion_done(move, inputs)) }
   var results = List<Turn>(), spent = List<Press>(), line = List<Made>()
   for frame in 0..inputs.size {
+    line.retain(waiting => moves[waiting.id].is_allowed(frame))
     earlier = game.release(edit line, edit spent, frame, until: frame)
     var rivals = List<Made>(), losses = List<Loss>()
     for id, move in moves {
-      if not matched[id][frame] { continue }
+      if not matched[id][frame] or not move.is_allowed(frame) { continue }
       presses = latest_presses(move, inputs, frame)
       if not presses.any(press => spent.has(press)) { rivals.push(Made { id, presses }) }
     }
@@ -113,8 +118,8 @@ pub fn latest_presses(move: PlainMove, inputs: [Input], now: Int) -> List<Press>
 
 type Game { moves: [PlainMove], inputs: [Input], done: List<List<Bool>> }
 
-// The first in line comes out, unless a better chord could use one of its presses on the frame
-// `until`.
+// The first in line comes out, unless a better chord that's allowed now could use one of its
+// presses on the frame `until`.
 fn Game.release(
   self,
   edit line: List<Made>,
@@ -125,6 +130,7 @@ fn Game.release(
   waiting = try line.first()
   for id, move in @moves {
     if move.buttons.size < 2 or not outranks(@moves, id, waiting.id) { continue }
+    if not move.is_allowed(now) { continue }
     for press in latest_presses(move, @inputs, now) {
       is_usable = follows_motion(move, @done[id], press)
         and until - press.frame <= move.timing_on(press.frame).chord

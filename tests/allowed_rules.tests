@@ -1,0 +1,61 @@
+// The rules about allowed moves, tried on made-up games.
+import gestures { State }
+import random
+import ./games { Game, banks }
+import ./model { Press }
+
+// The player's extra time may keep changing.
+fn game_with_sets(seed: u32, has_changes: Bool) -> Game {
+  var rng = random.new(seed)
+  move_count = 1 + rng.below(14)
+  var game = games.invent(edit rng, move_count, pace: 6, length: 200)
+  game.vary_extra_time(edit rng, calm: if has_changes { 10 } else { Int.max_value() }, most: 12)
+  calm = [2, 5, 15][rng.below(3)]
+  game.vary_allowed(edit rng, calm)
+  game
+}
+
+fn any_game(seed: u32) -> Game { game_with_sets(seed, has_changes: seed % 2 == 0) }
+
+test "the reader agrees with the plain model, and the sets change no match" (seed: u32) {
+  game = any_game(seed)
+  outcome = game.play()
+  expect outcome.matched == game.moves.map(move => model.matches(move, game.inputs))
+  expect outcome.chosen == model.turns(game.moves, game.inputs).map(turn => turn.chosen?.id)
+}
+
+test "a move only comes out when it's allowed, and with presses of its own" (seed: u32) {
+  game = any_game(seed)
+  var presses = Set<Press>(), uses = List<u8>()
+  for frame, chosen in game.play().chosen {
+    for move in game.moves {
+      presses.extend(model.latest_presses(move, game.inputs, frame))
+    }
+
+    move = game.moves[chosen else continue]
+    expect move.is_allowed(frame)
+    for button in move.buttons {
+      uses.push(button)
+      expect uses.count(used => used == button) <= presses.count(press => press.button == button)
+    }
+  }
+}
+
+test "rolling back after wrong inputs and sets gives the same moves on the same frames" (
+  seed: u32,
+) {
+  game = game_with_sets(seed, has_changes: false)
+  guessed = any_game(seed ^ 1)
+  expected = game.play().chosen
+  reader = games.reader_for(game.moves, game.moves[0].extra[0])
+  var state = State<banks>.new()
+  for frame, input in game.inputs {
+    saved = state
+    for guess in frame % 100..frame % 100 + 4 {
+      _ = reader.advance(edit state, guessed.inputs[guess], guessed.set_on(guess))
+    }
+
+    state = copy saved
+    expect reader.advance(edit state, input, game.set_on(frame)) == expected[frame]
+  }
+}
