@@ -6,8 +6,13 @@ import ./compiler { Rank }
 import ./input { Buttons, Rest, button_count }
 import ./snapshot { Line, Waiting }
 
-// `presses` has those of the move's buttons that haven't been pressed again since it matched.
-pub data Match<banks> { rank: Rank<banks>, presses: Buttons }
+pub data Match<banks> {
+  rank: Rank<banks>,
+  // Those of the move's buttons that haven't been pressed again since it matched.
+  presses: Buttons,
+  // For how many more frames it could be kept, if it had to leave the line.
+  buffer: u8,
+}
 
 pub type Arbiter<banks> {
   // The buttons whose latest press hasn't triggered a move.
@@ -45,13 +50,17 @@ pub inline fn Arbiter.begin_frame<banks>(
   @opponents = [none, none]
   @unspent |= pressed
   @wait = @wait.saturating_sub(rested)
-  if edit @leader is some(leader) and (has_new_set or leader.presses & pressed != 0) {
-    leader.presses &= ~pressed
-    @wait = wait_for(leader)
+  if edit @leader is some(leader) {
+    leader.buffer = leader.buffer.saturating_sub(rested)
+    if has_new_set or leader.presses & pressed != 0 {
+      leader.presses &= ~pressed
+      @wait = wait_for(leader)
+    }
   }
 
   if edit @second is some(second) {
     @second_wait = @second_wait.saturating_sub(rested)
+    second.buffer = second.buffer.saturating_sub(rested)
     if has_new_set or second.presses & pressed != 0 {
       second.presses &= ~pressed
       @second_wait = wait_for(second)
@@ -59,15 +68,32 @@ pub inline fn Arbiter.begin_frame<banks>(
   }
 }
 
-// Takes the matches that aren't allowed out of the line.
-pub inline fn Arbiter.dismiss<banks>(edit self, is_allowed: pure fn(Rank<banks>) -> Bool) {
-  if @second is some(second) and not is_allowed(second.rank) { @second = none }
-  if @leader is some(leader) and not is_allowed(leader.rank) { @move_up() }
+// Takes the matches that aren't allowed out of the line, and returns them.
+pub inline fn Arbiter.dismiss<banks>(
+  edit self,
+  is_allowed: pure fn(Rank<banks>) -> Bool,
+) -> [Match<banks>?; 2] {
+  var dismissed: [Match<banks>?; 2] = [none, none]
+  if @second is some(second) and not is_allowed(second.rank) { dismissed[1] = @second.take() }
+  if @leader is some(leader) and not is_allowed(leader.rank) {
+    dismissed[0] = leader
+    @move_up()
+  }
+
+  dismissed
 }
 
-pub inline fn Arbiter.tick<banks>(edit self) {
+// Counts a frame. `is_renewed` says whether a move matched on it, or had a button pressed, after
+// which its earlier gesture can't be kept.
+pub inline fn Arbiter.tick<banks>(edit self, is_renewed: pure fn(Rank<banks>) -> Bool) {
   @wait = @wait.saturating_sub(1)
   @second_wait = @second_wait.saturating_sub(1)
+  if edit @leader is some(leader) { leader.tick(is_renewed(leader.rank)) }
+  if edit @second is some(second) { second.tick(is_renewed(second.rank)) }
+}
+
+inline fn Match.tick<banks>(edit self, is_renewed: Bool) {
+  @buffer = if is_renewed { 0 } else { @buffer.saturating_sub(1) }
 }
 
 pub inline fn Arbiter.can_spend<banks>(self, presses: Buttons) -> Bool { presses & ~@unspent == 0 }

@@ -1,7 +1,7 @@
 // Packs gestures into banks of lanes.
 import ./bank { Layout }
 import ./board { is_chained }
-import ./counters { Lane, lane_count }
+import ./counters { Counters, Lane, lane_count }
 import ./input { Buttons, Directions, button_count, direction_count }
 import ./jobs { Job, Kind }
 import ./motion { Step }
@@ -21,11 +21,16 @@ pub type Rank<banks> = u32 where it < banks * lane_count
 
 pub type Machine<banks> {
   pub readonly layout: Layout<banks>,
-  // The buttons of the move that has each rank, and the rank of each move.
+  // The buttons and the buffer of the move that has each rank, and the rank of each move.
   pub readonly buttons: [Buttons; banks * lane_count],
+  pub readonly buffers: [Counters; banks],
   pub readonly ranks: List<Rank<banks>>,
 }
   claim is_chained(@layout.jobs)
+
+pub inline fn Machine.buffer<banks>(self, rank: Rank<banks>) -> u8 {
+  @buffers[rank / lane_count].values[rank % lane_count]
+}
 
 // The lanes that a gesture gets don't depend on any timing, so more time never needs more room.
 pub fn compile<banks>(
@@ -46,7 +51,7 @@ pub fn compile<banks>(
 
   ranks = place<banks>(moves, widths)
   var layout = Layout<banks>.new()
-  var buttons = [Buttons(0); banks * lane_count]
+  var buttons = [Buttons(0); banks * lane_count], buffers = [Counters {}; banks]
   for move, rank in ranks {
     invariant has_rows(layout.jobs, ranks, moves, extra, move)
 
@@ -55,6 +60,7 @@ pub fn compile<banks>(
 
     prove every id in 0..move { outranks(moves, id, move) or outranks(moves, move, id) }
     buttons[rank] = catalog.gestures[move].buttons
+    buffers[rank / lane_count].values[rank % lane_count] = catalog.gestures[move].timing.buffer
     add_row(
       edit layout,
       catalog,
@@ -65,7 +71,7 @@ pub fn compile<banks>(
   }
 
   proof wired_is_chained(layout.jobs, ranks, moves, extra)
-  Machine { layout, buttons, ranks }
+  Machine { layout, buttons, buffers, ranks }
 }
 
 // Finds each move's rank, from the widths of their rows.

@@ -13,6 +13,7 @@ import ./compiler { Machine, Rank }
 import ./counters { Lanes, lane_count }
 import ./faults
 import ./input { Rest, longest_rest }
+import ./keeper { Keeper }
 import ./move_set
 import ./moves { Catalog }
 import ./proofs/choosing { Tables }
@@ -48,6 +49,7 @@ pub type Reader<banks> { catalog: Catalog, machine: Machine<banks>, fingerprint:
 // One player's progress through every move.
 pub type State<banks> {
   progress: Banks<banks>,
+  keeper: Keeper<banks> = Keeper<banks>.new(),
   arbiter: Arbiter<banks> = Arbiter<banks>.new(),
   recent: Trail = Trail.new(),
   previous: Input = Input {},
@@ -184,7 +186,7 @@ simd fn Reader.read_any<banks>(
     change,
     state.arbiter.unspent,
   )
-  @end_frame(edit state, stick, matched, earlier)
+  @end_frame(edit state, change, matched, earlier)
 }
 
 // Reads a frame on which the stick moved, and nothing was pressed.
@@ -210,7 +212,7 @@ simd fn Reader.read_stick<banks>(self, edit state: State<banks>, stick: Directio
     change,
     state.arbiter.unspent,
   )
-  @end_frame(edit state, stick, matched, earlier)
+  @end_frame(edit state, change, matched, earlier)
 }
 
 // Reads a frame on which only some moves may be allowed, or the one after it.
@@ -223,14 +225,16 @@ simd fn Reader.read_with_set<banks>(
 ) -> MoveId? {
   change = Change { came_from: state.previous.stick, stick, pressed }
   @take_in(edit state, change, allowed)
-  state.arbiter.dismiss(rank => allowed.has(@machine.layout.owners[rank]))
-  earlier = state.arbiter.release()
-  var rivals = state.progress.advance(@machine.layout, change, usable: state.arbiter.unspent)
-  for bank in 0..banks {
-    rivals[bank] = @machine.layout.allowed(bank, rivals[bank], allowed)
-  }
+  [first, second] = state.arbiter.dismiss(rank => allowed.has(@machine.layout.owners[rank]))
+  if first is some(waiting) { state.keeper.take_back(waiting) }
+  if second is some(waiting) { state.keeper.take_back(waiting) }
 
-  @end_frame(edit state, stick, rivals, earlier, allowed)
+  earlier = state.arbiter.release()
+  matched = state.progress.advance(@machine.layout, change, usable: 255)
+  rivals = state.keeper.sift(@machine, matched, pressed, state.arbiter.unspent, allowed)
+  move = @end_frame(edit state, change, rivals, earlier, allowed)
+  state.keeper.end_frame(@machine.layout, state.arbiter.unspent)
+  move
 }
 
 // A leader that's already free to go comes out first, and doesn't compete with what follows it.
@@ -271,7 +275,7 @@ inline fn Reader.take_in<banks>(
 inline fn Reader.end_frame<banks>(
   self,
   edit state: State<banks>,
-  stick: Direction,
+  change: Change,
   matched: [Lanes; banks],
   earlier: Rank<banks>?,
   allowed: MoveSet<banks>? = none,
@@ -279,15 +283,17 @@ inline fn Reader.end_frame<banks>(
   spec turn = @turn(old state, earlier).end(@machine.buttons, as_int(first_rank(matched)))
   claim state.fingerprint == (old state).fingerprint
     and state.buttons_down() == (old state).buttons_down()
-  claim if (old state).rested == 0 and stick == state.previous.stick {
-    if not @machine.layout.can_rest[Int(stick)] or @snapshot(old state).board.is_settled(stick) {
+  claim if (old state).rested == 0 and change.stick == state.previous.stick {
+    if not @machine.layout.can_rest[Int(change.stick)]
+        or @snapshot(old state).board.is_settled(change.stick) {
       @has_played(turn, state, result)
     }
   }
 
-  state.arbiter.tick()
+  state.arbiter.tick(rank => @renews(state.progress, change, rank))
   if first_rank(matched) is some(rank) and state.arbiter.can_spend(@machine.buttons[rank]) {
-    rival = Match<banks> { rank, presses: @machine.buttons[rank] }
+    buffer = if allowed is none { @machine.buffer(rank) } else { state.keeper.buffer(rank) }
+    rival = Match<banks> { rank, presses: @machine.buttons[rank], buffer }
     state.arbiter.offer(rival, @wait_for(state.progress, rival, allowed))
   }
 
@@ -297,9 +303,22 @@ inline fn Reader.end_frame<banks>(
   }
 
   rank = earlier else state.arbiter.release()
-  can_rest = @machine.layout.can_rest[Int(stick)] & (not state.arbiter.is_due())
+  can_rest = @machine.layout.can_rest[Int(change.stick)] & (not state.arbiter.is_due())
   state.rest_limit = if can_rest { longest_rest } else { 0 }
   @machine.layout.owners[try rank]
+}
+
+// Whether the frame that the banks have just read completes this move, or presses one of its
+// buttons.
+inline fn Reader.renews<banks>(
+  self,
+  progress: Banks<banks>,
+  change: Change,
+  rank: Rank<banks>,
+) -> Bool {
+  buttons = @machine.buttons[rank]
+  if buttons != 0 { return buttons & change.pressed != 0 }
+  counters.includes(progress.matched(@machine.layout, rank / lane_count, change), rank % lane_count)
 }
 
 // The best of the gestures that end in these lanes.

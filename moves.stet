@@ -21,10 +21,18 @@ pub data Timing {
   chord: Frames = 2,
   // How long the stick may leave a charge at a time. Those frames don't add to the charge.
   slip: Frames = 0,
+  // From the gesture's match until its move is allowed.
+  buffer: Frames = 0,
 }
 
 // The frames that one player needs on top of every move's own allowances.
-pub data ExtraTime { step: Frames = 0, press: Frames = 0, chord: Frames = 0, slip: Frames = 0 }
+pub data ExtraTime {
+  step: Frames = 0,
+  press: Frames = 0,
+  chord: Frames = 0,
+  slip: Frames = 0,
+  buffer: Frames = 0,
+}
 
 // Returns none if an allowance would be too long to time.
 fn Timing.plus(self, extra: ExtraTime) -> Allowances? {
@@ -33,6 +41,7 @@ fn Timing.plus(self, extra: ExtraTime) -> Allowances? {
     press: u8(try Frames.of(@press + extra.press)),
     chord: u8(try Frames.of(@chord + extra.chord)),
     slip: u8(try Frames.of(@slip + extra.slip)),
+    buffer: u8(try Frames.of(@buffer + extra.buffer)),
   }
 }
 
@@ -83,7 +92,14 @@ CompileError is Shown {
 
 // A Timing, in a byte for each allowance.
 pub type Allowance = u8 where it <= max_allowance
-pub data Allowances { step: Allowance, press: Allowance, chord: Allowance, slip: Allowance }
+
+pub data Allowances {
+  step: Allowance,
+  press: Allowance,
+  chord: Allowance,
+  slip: Allowance,
+  buffer: Allowance,
+}
 
 // A move whose description has been read and checked. Its steps and its text are in a Catalog.
 pub data Gesture {
@@ -201,6 +217,7 @@ pub spec fn Catalog.has_move(self, id: Int, move: Move, extra: ExtraTime) -> Boo
     and gesture.timing.press == move.timing.press + extra.press
     and gesture.timing.chord == move.timing.chord + extra.chord
     and gesture.timing.slip == move.timing.slip + extra.slip
+    and gesture.timing.buffer == move.timing.buffer + extra.buffer
     and are_as_written(@all_steps[gesture.steps_start..gesture.steps_end], written)
     and (move.buttons != 0 or (written.size > 0 and written[written.size - 1].charge == 0))
 }

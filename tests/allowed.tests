@@ -1,5 +1,5 @@
 // The game says which moves are allowed.
-import gestures { ExtraTime, Move, MoveId, MoveSet, Reader, State }
+import gestures { ExtraTime, Input, Move, MoveId, MoveSet, Reader, State, Timing }
 import ./helpers { frames, kick, punch, slash }
 
 const moves = [
@@ -73,4 +73,76 @@ test "a set can bar any move of a long list" {
     expect frames("5P 5").map(input => reader.advance(edit state, input, allowed)) == [best, none]
     allowed.remove(best)
   }
+}
+
+test "an early gesture comes out when its move is allowed, if that's within its buffer" {
+  expect outcome("2 3 6P", ExtraTime { buffer: 6 }, [nothing(0, 7)]).0 == "Fireball@8"
+  expect outcome("2 3 6P", ExtraTime { buffer: 6 }, [nothing(0, 10)]).0 == ""
+}
+
+test "a kept gesture that's allowed still waits for a chord" {
+  extra = ExtraTime { chord: 8, buffer: 10 }
+  expect outcome("5P", extra, [nothing(0, 3)]).0 == "Jab@10"
+  expect outcome("5P 5*6 5K", extra, [nothing(0, 3)]).0 == "Throw@7"
+}
+
+test "a move that leaves the line is kept for what's left of its buffer" {
+  extra = ExtraTime { chord: 8, buffer: 12 }
+  expect outcome("5P 5*5 5S", extra, [nothing(11, 17)]).0 == "Jab@10 Heavy@18"
+  expect outcome("5P 5*5 5S", extra, [nothing(11, 18)]).0 == "Jab@10"
+}
+
+test "a second press ends a kept gesture, or replaces it" {
+  expect outcome("2 3 6P 5*9 5P", ExtraTime { buffer: 20 }, [nothing(0, 15)]).0 == "Jab@16"
+}
+
+test "each kept gesture has its own turn" {
+  spells = [nothing(0, 6), only(["Fireball", "Super"], 7, 9)]
+  expect outcome("5S 5*2 2 3 6P", ExtraTime { buffer: 10 }, spells).0 == "Fireball@7 Heavy@10"
+}
+
+test "kept gestures that are allowed on the same frame compete" {
+  expect outcome("5S 6 5 6", ExtraTime { buffer: 10 }, [nothing(0, 5)]).0 == "Dash@6"
+}
+
+test "the longest buffer is exact, and a longer one is refused" {
+  most = ExtraTime { buffer: 254 }
+  expect outcome("5S", most, [nothing(0, 253)]).0 == "Heavy@254"
+  expect outcome("5S", most, [nothing(0, 254)]).0 == ""
+  eager = Move { ..moves[0], timing: Timing { buffer: 1 } }
+  expect Reader<1>.new([eager], most) fails :allowance_too_long("Jab")
+}
+
+test "every move of a full bank can have a gesture kept at once" {
+  list = List.filled(64, Move { name: "jump", motion: "8" })
+  reader = Reader<1>.new(list, ExtraTime { buffer: 64 })
+  var state = State<1>.new(), allowed = MoveSet<1>.empty()
+  expect reader.advance(edit state, frames("8")[0], allowed) is none
+  for move in reverse 0..list.size {
+    allowed.add(move)
+    expect reader.advance(edit state, Input {}, allowed) == move
+  }
+}
+
+// A state whose heavy was made on the latest frame, with a buffer of 5, and wasn't allowed.
+fn keeping_heavy() -> State<1> {
+  var state = State<1>.new()
+  reader = Reader<1>.new(moves, ExtraTime { buffer: 5 })
+  _ = reader.advance(edit state, frames("5S")[0], MoveSet<1>.empty())
+  state
+}
+
+test "a running buffer keeps its length when the setting changes" {
+  reader = Reader<1>.new(moves, ExtraTime { buffer: each(0, 20) })
+  barred = each(4, 5)
+  var state = keeping_heavy()
+  for _ in 0..barred { _ = reader.advance(edit state, Input {}, MoveSet<1>.empty()) }
+  expect (reader.advance(edit state, Input {}) == 2) == (barred == 4)
+}
+
+test "kept gestures go when the state starts over" {
+  other = Reader<1>.new(moves[..] + [Move { name: "Taunt", buttons: 4, priority: -1 }])
+  var state = keeping_heavy()
+  expect other.advance(edit state, Input {}, MoveSet<1>.all()) is none
+  expect other.near_misses(state) == []
 }

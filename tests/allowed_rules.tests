@@ -24,6 +24,13 @@ test "the reader agrees with the plain model, and the sets change no match" (see
   expect outcome.chosen == model.turns(game.moves, game.inputs).map(turn => turn.chosen?.id)
 }
 
+test "it still agrees when buffers and waits are very long" (seed: u32) {
+  var rng = random.new(seed)
+  var game = games.invent(edit rng, move_count: 4, pace: 254, length: 1200)
+  game.vary_allowed(edit rng, calm: 150)
+  expect game.play().chosen == model.turns(game.moves, game.inputs).map(turn => turn.chosen?.id)
+}
+
 test "a move only comes out when it's allowed, and with presses of its own" (seed: u32) {
   game = any_game(seed)
   var presses = Set<Press>(), uses = List<u8>()

@@ -42,8 +42,8 @@ pub fn Game.vary_extra_time(edit self, edit rng: Rng, calm: Int, most: Int) {
   var extra = ExtraTime {}
   settings = List.filled_by(@inputs.size, frame => {
     if frame == 0 or rng.below(calm) == 0 {
-      any = List.filled_by(4, _ => rng.below(2) * rng.below(most + 1))
-      extra = ExtraTime { step: any[0], press: any[1], chord: any[2], slip: any[3] }
+      any = List.filled_by(5, _ => rng.below(2) * rng.below(most + 1))
+      extra = ExtraTime { step: any[0], press: any[1], chord: any[2], slip: any[3], buffer: any[4] }
     }
 
     extra
@@ -132,6 +132,7 @@ fn invent_move(edit rng: Rng, pace: Int) -> PlainMove {
     press: rng.below(pace + 1),
     chord: rng.below(pace + 1),
     slip: rng.below(pace + 1),
+    buffer: rng.below(pace + 1),
   }
 
   PlainMove { steps, buttons, priority: steps.size + rng.below(4), timing }

@@ -27,6 +27,7 @@ pub fn PlainMove.timing_on(self, frame: Int) -> Timing {
     press: @timing.press + extra.press,
     chord: @timing.chord + extra.chord,
     slip: @timing.slip + extra.slip,
+    buffer: @timing.buffer + extra.buffer,
   }
 }
 
@@ -47,7 +48,7 @@ pub fn matches(move: PlainMove, inputs: [Input]) -> List<Bool> {
 }
 
 // A gesture that matched.
-pub data Made { id: Int, presses: List<Press> }
+pub data Made { id: Int, frame: Int, presses: List<Press> }
 pub data Loss { loser: Int, winner: Int }
 
 // The gesture that comes out on a frame, those that are dropped, and those that are left waiting.
@@ -55,18 +56,29 @@ pub data Turn { chosen: Made?, losses: List<Loss>, line: List<Made> }
 
 pub fn turns(moves: [PlainMove], inputs: [Input]) -> List<Turn> {
   matched = moves.map(move => matches(move, inputs))
-  game = Game { moves, inputs, done: moves.map(move => motion_done(move, inputs)) }
-  var results = List<Turn>(), spent = List<Press>(), line = List<Made>()
+  game = Game { moves, inputs, matched, done: moves.map(move => motion_done(move, inputs)) }
+  var results = List<Turn>(), spent = List<Press>(), line = List<Made>(), kept = List<Made>()
   for frame in 0..inputs.size {
-    line.retain(waiting => moves[waiting.id].is_allowed(frame))
-    earlier = game.release(edit line, edit spent, frame, until: frame)
-    var rivals = List<Made>(), losses = List<Loss>()
-    for id, move in moves {
-      if not matched[id][frame] or not move.is_allowed(frame) { continue }
-      presses = latest_presses(move, inputs, frame)
-      if not presses.any(press => spent.has(press)) { rivals.push(Made { id, presses }) }
+    for waiting in line.filter(waiting => not game.allows(waiting, frame)) {
+      if game.is_intact(waiting, spent, frame - 1) and frame <= game.last_frame(waiting) {
+        kept.push(waiting)
+      }
     }
 
+    line.retain(waiting => game.allows(waiting, frame))
+    earlier = game.release(edit line, edit spent, frame, until: frame)
+    kept.retain(made => game.is_intact(made, spent, frame))
+
+    var gestures = copy kept
+    for id, move in moves {
+      if not matched[id][frame] { continue }
+      gestures.push(Made { id, frame, presses: latest_presses(move, inputs, frame) })
+    }
+
+    kept = gestures.filter(made => not game.allows(made, frame))
+    var rivals =
+      gestures.filter(made => game.allows(made, frame) and game.is_intact(made, spent, frame))
+    var losses = List<Loss>()
     rivals.sort_with((a, b) => outranks(moves, a.id, b.id))
     if rivals.first() is some(best) {
       losses = rivals[1..].map(rival => Loss { loser: rival.id, winner: best.id })
@@ -74,6 +86,7 @@ pub fn turns(moves: [PlainMove], inputs: [Input]) -> List<Turn> {
     }
 
     chosen = earlier else game.release(edit line, edit spent, frame, until: frame + 1)
+    kept.retain(made => game.is_intact(made, spent, frame) and frame < game.last_frame(made))
     results.push(Turn { chosen, losses, line })
   }
 
@@ -116,7 +129,22 @@ pub fn latest_presses(move: PlainMove, inputs: [Input], now: Int) -> List<Press>
   })
 }
 
-type Game { moves: [PlainMove], inputs: [Input], done: List<List<Bool>> }
+type Game { moves: [PlainMove], inputs: [Input], matched: List<List<Bool>>, done: List<List<Bool>> }
+
+fn Game.allows(self, made: Made, frame: Int) -> Bool { @moves[made.id].is_allowed(frame) }
+
+// The last frame of a gesture's buffer.
+fn Game.last_frame(self, made: Made) -> Int {
+  made.frame + @moves[made.id].timing_on(made.frame).buffer
+}
+
+// By this frame, none of its presses is spent, no button has had another, and it hasn't matched
+// again.
+fn Game.is_intact(self, made: Made, spent: [Press], now: Int) -> Bool {
+  not made.presses.any(press => spent.has(press))
+    and latest_presses(@moves[made.id], @inputs, now) == made.presses
+    and not @matched[made.id][made.frame + 1..now + 1].has(true)
+}
 
 // The first in line comes out, unless a better chord that's allowed now could use one of its
 // presses on the frame `until`.

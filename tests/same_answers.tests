@@ -148,6 +148,7 @@ fn any_timing(edit rng: Rng, longest: Frames) -> Timing {
     press: any_length(edit rng, longest),
     chord: any_length(edit rng, longest),
     slip: any_length(edit rng, longest),
+    buffer: any_length(edit rng, longest),
   }
 }
 
@@ -179,7 +180,7 @@ test "the same lists are refused, for the same reasons" (seed: u32) {
     if rng.below(20) == 0 { move.buttons = 0 }
   }
 
-  extra = ExtraTime { step: rng.below(6), slip: rng.below(6) }
+  extra = ExtraTime { step: rng.below(6), slip: rng.below(6), buffer: rng.below(6) }
   refusal = {
     _ = Reader<1>.new(moves, extra)
     ""

@@ -11,6 +11,7 @@ fn plus(timing: Timing, extra: ExtraTime) -> Timing? {
     press: try Frames.of(timing.press + extra.press),
     chord: try Frames.of(timing.chord + extra.chord),
     slip: try Frames.of(timing.slip + extra.slip),
+    buffer: try Frames.of(timing.buffer + extra.buffer),
   }
 }
 
