@@ -9,9 +9,10 @@ pub type Cause =
   | long_slip(Size)
   | late_press
   | slow_chord
-  // With these two, the gesture did match.
+  // With the rest, the gesture did match.
   | outranked_by(MoveId)
   | press_already_used
+  | not_allowed
 
 // What went wrong, and by how many frames if it was the timing.
 pub data Fault { cause: Cause, frames: Int = 0 }
@@ -73,6 +74,7 @@ inline fn describe(catalog: Catalog, move: MoveId, fault: Fault, edit words: Tex
       words.add(" took priority")
     }
     :press_already_used => words.add("one of its presses had already made a move")
+    :not_allowed => words.add("it wasn't allowed")
   }
 }
 

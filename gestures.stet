@@ -61,6 +61,9 @@ pub type State<banks> {
   rest_limit: Rest = 0,
   // Whether the game gave a set of allowed moves on the latest frame.
   had_set: Bool = false,
+  // Whether the keeper saw the latest frame that was read in full. It skips those that can't
+  // concern it.
+  keeper_is_current: Bool = false,
   // That of the reader that read the latest frame. With other moves, the lanes mean other things.
   fingerprint: u64 = 0,
 }
@@ -225,10 +228,8 @@ simd fn Reader.read_with_set<banks>(
 ) -> MoveId? {
   change = Change { came_from: state.previous.stick, stick, pressed }
   @take_in(edit state, change, allowed)
-  [first, second] = state.arbiter.dismiss(rank => allowed.has(@machine.layout.owners[rank]))
-  if first is some(waiting) { state.keeper.take_back(waiting) }
-  if second is some(waiting) { state.keeper.take_back(waiting) }
-
+  dismissed = state.arbiter.dismiss(rank => allowed.has(@machine.layout.owners[rank]))
+  state.keeper.begin_frame(dismissed)
   earlier = state.arbiter.release()
   matched = state.progress.advance(@machine.layout, change, usable: 255)
   rivals = state.keeper.sift(@machine, matched, pressed, state.arbiter.unspent, allowed)
@@ -259,6 +260,7 @@ inline fn Reader.take_in<banks>(
   change: Change,
   allowed: MoveSet<banks>?,
 ) {
+  state.keeper_is_current = allowed is not none
   state.came_from = change.came_from
   state.previous.stick = change.stick
   state.recent.record(state.rested, change)
@@ -389,8 +391,9 @@ pub fn Reader.near_misses<banks>(self, state: State<banks>, margin: Frames = 15)
   claim never panics
   claim terminates
 
-  // An attempt ends with a press or with the stick's arrival, so most frames end none.
+  // Most frames are a rest, on which no attempt or kept gesture ends.
   if state.rested > 0 or state.fingerprint != @fingerprint { return [] }
+  if state.keeper_is_current { return @near_misses_with_set(state, margin) }
   @find_near_misses(state, margin)
 }
 
@@ -404,6 +407,31 @@ pub fn Reader.explain<banks>(self, miss: NearMiss) -> Text {
 
 pub fn Reader.move_count<banks>(self) -> Size { @catalog.gestures.size }
 
+// A move's kept gesture comes before anything else that's said of it.
+fn Reader.near_misses_with_set<banks>(self, state: State<banks>, margin: Frames) -> List<NearMiss> {
+  if @move_count() == 0 { return [] }
+  var misses = List<NearMiss>()
+  state.keeper.each_fate((rank, fate) => {
+    found = match fate {
+      :refused => [Fault { cause: :not_allowed }]
+      :competed => @loss(state.arbiter, rank)
+    }
+
+    if not found.is_empty() {
+      misses.push(NearMiss { move: @machine.layout.owners[rank], faults: found })
+    }
+  })
+
+  // A match that wasn't allowed never competed.
+  for miss in take @find_near_misses(state, margin) {
+    was_kept = @has_matched(state, miss.move) and state.keeper.has_taken(@machine.ranks[miss.move])
+    if not was_kept { misses.push(miss) }
+  }
+
+  misses.sort_by(miss => @machine.ranks[miss.move])
+  misses
+}
+
 simd fn Reader.find_near_misses<banks>(
   self,
   state: State<banks>,
@@ -416,8 +444,11 @@ simd fn Reader.find_near_misses<banks>(
     any |= triggered[bank]
   }
 
+  // Only a kept gesture can overtake another with no trigger.
+  if any == 0 and not state.keeper_is_current { return [] }
+
   // With no moves, the owner of an unused lane wouldn't be a move either.
-  if any == 0 or @move_count() == 0 { return [] }
+  if @move_count() == 0 { return [] }
 
   // The gestures that matched or were overtaken have competed. The others may be failed attempts,
   // unless they need a button that's too long unpressed for any chord.

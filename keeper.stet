@@ -1,5 +1,6 @@
 // Keeps the gestures that matched while their moves weren't allowed. A move has at most one, in the
 // last lane of its row, so a bank's are all handled together.
+import masks
 import ./arbiter { Match }
 import ./bank { Layout }
 import ./compiler { Machine, Rank }
@@ -11,15 +12,33 @@ pub type Keeper<banks> {
   // For how many more frames each kept gesture's buffer lasts.
   clocks: [Counters; banks] = [Counters {}; banks],
   kept: [Lanes; banks] = [0; banks],
+  // What has happened since `begin_frame`, for near misses: the kept gestures that ended without
+  // competing, those that competed, and any that ended as soon as they left the line.
+  refused: [Lanes; banks] = [0; banks],
+  woken: [Lanes; banks] = [0; banks],
+  turned_away: [Rank<banks>?; 2] = [none, none],
 }
 
 Keeper is Equal
 
 pub fn Keeper.new<banks>() -> Keeper<banks> { Keeper<banks> {} }
 
-// Takes a match that has left the line, as a frame begins.
-pub inline fn Keeper.take_back<banks>(edit self, waiting: Match<banks>) {
-  if waiting.buffer == 0 { return }
+// Begins a frame by taking the matches that have left the line.
+pub inline fn Keeper.begin_frame<banks>(edit self, dismissed: [Match<banks>?; 2]) {
+  @take_back(dismissed[0], place: 0)
+  @take_back(dismissed[1], place: 1)
+}
+
+inline fn Keeper.take_back<banks>(edit self, dismissed: Match<banks>?, place: Size) {
+  require place < 2
+
+  @turned_away[place] = none
+  waiting = dismissed else return
+  if waiting.buffer == 0 {
+    @turned_away[place] = waiting.rank
+    return
+  }
+
   (bank, lane) = (waiting.rank / lane_count, waiting.rank % lane_count)
   @clocks[bank].values[lane] = waiting.buffer
   @kept[bank] |= u64(1) << lane
@@ -41,10 +60,15 @@ pub inline fn Keeper.sift<banks>(
     ticked = @clocks[bank].minus(Counters { values: [1; lane_count] })
     @clocks[bank].set(ticked.only(~matched[bank]).restarted(matched[bank], machine.buffers[bank]))
 
-    gestures = matched[bank] | (@kept[bank] & ~layout.needing(bank, pressed))
-    allowed = layout.allowed(bank, gestures, set)
-    @kept[bank] = gestures & ~allowed
-    rivals[bank] = allowed & ~layout.needing(bank, ~unspent)
+    // A gesture that's replaced by a new match goes without a word.
+    earlier = @kept[bank] & ~matched[bank]
+    spent = layout.needing(bank, ~unspent)
+    lasting = earlier & ~layout.needing(bank, pressed) & ~spent
+    allowed = layout.allowed(bank, matched[bank] | lasting, set)
+    @kept[bank] = (matched[bank] | lasting) & ~allowed
+    @refused[bank] = earlier & ~lasting
+    @woken[bank] = lasting & allowed
+    rivals[bank] = allowed & ~spent
   }
 
   rivals
@@ -58,6 +82,33 @@ pub inline fn Keeper.buffer<banks>(self, rank: Rank<banks>) -> u8 {
 // Ends the gestures whose buffers are over, or that have a press which is now spent.
 pub inline fn Keeper.end_frame<banks>(edit self, layout: Layout<banks>, unspent: Buttons) {
   for bank in 0..banks {
-    @kept[bank] &= @clocks[bank].running() & ~layout.needing(bank, ~unspent)
+    lasting = @kept[bank] & @clocks[bank].running() & ~layout.needing(bank, ~unspent)
+    @refused[bank] |= @kept[bank] & ~lasting
+    @kept[bank] = lasting
+  }
+}
+
+// Whether a gesture that matched on the latest frame was kept, even if it then ended.
+pub fn Keeper.has_taken<banks>(self, rank: Rank<banks>) -> Bool {
+  bank = rank / lane_count
+  counters.includes(@kept[bank] | @refused[bank], rank % lane_count)
+}
+
+pub type Fate = refused | competed
+
+// Visits each gesture that stopped being kept on the latest frame, unless it was replaced.
+pub inline fn Keeper.each_fate<banks>(self, visit: fn(Rank<banks>, Fate)) {
+  for place in @turned_away {
+    if place is some(rank) { visit(rank, :refused) }
+  }
+
+  for bank in 0..banks {
+    var left = @refused[bank] | @woken[bank]
+    while left != 0 {
+      lane = masks.first_set_bit(left)
+      left = masks.clear_first_set_bit(left)
+      fate: Fate = if counters.includes(@refused[bank], lane) { :refused } else { :competed }
+      visit(Rank<banks>(bank * lane_count + lane), fate)
+    }
   }
 }

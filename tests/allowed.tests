@@ -47,7 +47,15 @@ const slow = ExtraTime { chord: 8 }
 
 test "a move that isn't allowed leaves its press to a lower one" {
   expect outcome("2 3 6 2 3 6P", ExtraTime {}, []).0 == "Super@5"
-  expect outcome("2 3 6 2 3 6P", ExtraTime {}, [without("Super", 0, 6)]).0 == "Fireball@5"
+  expect outcome("2 3 6 2 3 6P", ExtraTime { buffer: 10 }, [without("Super", 0, 6)])
+    == (
+      "Fireball@5",
+      [
+        "5 Super: it wasn't allowed",
+        "5 Dash: step 2 (neutral) was missed",
+        "5 Jab: Fireball took priority",
+      ],
+    )
 }
 
 test "a move only waits for a chord that's allowed on the current frame" {
@@ -76,8 +84,10 @@ test "a set can bar any move of a long list" {
 }
 
 test "an early gesture comes out when its move is allowed, if that's within its buffer" {
-  expect outcome("2 3 6P", ExtraTime { buffer: 6 }, [nothing(0, 7)]).0 == "Fireball@8"
-  expect outcome("2 3 6P", ExtraTime { buffer: 6 }, [nothing(0, 10)]).0 == ""
+  expect outcome("2 3 6P", ExtraTime { buffer: 6 }, [nothing(0, 7)])
+    == ("Fireball@8", ["8 Jab: Fireball took priority"])
+  expect outcome("2 3 6P", ExtraTime { buffer: 6 }, [nothing(0, 10)])
+    == ("", ["8 Fireball: it wasn't allowed", "8 Jab: it wasn't allowed"])
 }
 
 test "a kept gesture that's allowed still waits for a chord" {
@@ -88,21 +98,54 @@ test "a kept gesture that's allowed still waits for a chord" {
 
 test "a move that leaves the line is kept for what's left of its buffer" {
   extra = ExtraTime { chord: 8, buffer: 12 }
-  expect outcome("5P 5*5 5S", extra, [nothing(11, 17)]).0 == "Jab@10 Heavy@18"
-  expect outcome("5P 5*5 5S", extra, [nothing(11, 18)]).0 == "Jab@10"
+  expect outcome("5P 5*5 5S", extra, [nothing(11, 17)]) == ("Jab@10 Heavy@18", [])
+  expect outcome("5P 5*5 5S", extra, [nothing(11, 18)])
+    == ("Jab@10", ["18 Heavy: it wasn't allowed"])
 }
 
 test "a second press ends a kept gesture, or replaces it" {
-  expect outcome("2 3 6P 5*9 5P", ExtraTime { buffer: 20 }, [nothing(0, 15)]).0 == "Jab@16"
+  expect outcome("2 3 6P 5*9 5P", ExtraTime { buffer: 20 }, [nothing(0, 15)])
+    == ("Jab@16", ["12 Fireball: it wasn't allowed", "12 Fireball: the press came 2 frames late"])
 }
 
 test "each kept gesture has its own turn" {
   spells = [nothing(0, 6), only(["Fireball", "Super"], 7, 9)]
-  expect outcome("5S 5*2 2 3 6P", ExtraTime { buffer: 10 }, spells).0 == "Fireball@7 Heavy@10"
+  expect outcome("5S 5*2 2 3 6P", ExtraTime { buffer: 10 }, spells)
+    == ("Fireball@7 Heavy@10", ["7 Jab: it wasn't allowed"])
 }
 
 test "kept gestures that are allowed on the same frame compete" {
-  expect outcome("5S 6 5 6", ExtraTime { buffer: 10 }, [nothing(0, 5)]).0 == "Dash@6"
+  expect outcome("5S 6 5 6", ExtraTime { buffer: 10 }, [nothing(0, 5)])
+    == ("Dash@6", ["6 Heavy: Dash took priority"])
+}
+
+test "a kept gesture takes the place of a lower move that's waiting with its press" {
+  expect outcome("2 3 6P", ExtraTime { chord: 8, buffer: 10 }, [without("Fireball", 0, 5)])
+    == ("Fireball@6", ["6 Jab: Fireball took priority"])
+}
+
+test "an ending on the frame that its move is allowed comes before a gesture's turn" {
+  extra = ExtraTime { chord: 8, buffer: 20 }
+  expect outcome("2 3 6P", extra, [without("Fireball", 0, 5), without("Throw", 6, 6)])
+    == ("Jab@6", ["6 Fireball: it wasn't allowed"])
+  expect outcome("2 3 6P 5*9 5P", extra, [nothing(0, 11)])
+    == ("Jab@22", ["12 Fireball: it wasn't allowed", "12 Fireball: the press came 2 frames late"])
+}
+
+test "a move that leaves the line ends at once if it has matched again" {
+  extra = ExtraTime { chord: 8, buffer: 20 }
+  expect outcome("5P 5S 5 5S", extra, [without("Heavy", 5, 6)])
+    == ("Jab@10", ["3 Heavy: Heavy took priority", "5 Heavy: it wasn't allowed"])
+  expect outcome("5P 6 5 6 5 6", extra, [without("Dash", 7, 8)])
+    == ("Jab@10", ["5 Dash: Dash took priority", "7 Dash: it wasn't allowed"])
+
+  // A match on the same frame finds it kept, and replaces it.
+  expect outcome("5P 5S 5 5S", extra, [without("Heavy", 3, 6)]) == ("Jab@10 Heavy@11", [])
+}
+
+test "a chord that isn't allowed can't be kept with a spent press" {
+  expect outcome("5P 5K", ExtraTime { buffer: 10 }, [without("Throw", 0, 3)])
+    == ("Jab@0 Kick@1", ["1 Throw: it wasn't allowed"])
 }
 
 test "the longest buffer is exact, and a longer one is refused" {

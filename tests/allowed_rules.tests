@@ -2,7 +2,7 @@
 import gestures { State }
 import random
 import ./games { Game, banks }
-import ./model { Press }
+import ./model { Loss, Press }
 
 // The player's extra time may keep changing.
 fn game_with_sets(seed: u32, has_changes: Bool) -> Game {
@@ -64,5 +64,39 @@ test "rolling back after wrong inputs and sets gives the same moves on the same 
 
     state = copy saved
     expect reader.advance(edit state, input, game.set_on(frame)) == expected[frame]
+  }
+}
+
+test "each kept gesture that ends or loses is told so, and no other is" (seed: u32) {
+  game = any_game(seed)
+  var state = State<banks>.new(), spent = List<Press>()
+  var extra = game.moves[0].extra[0], reader = games.reader_for(game.moves, extra)
+  for frame, turn in model.turns(game.moves, game.inputs) {
+    if game.moves[0].extra[frame] != extra {
+      extra = game.moves[0].extra[frame]
+      reader = games.reader_for(game.moves, extra)
+    }
+
+    _ = reader.advance(edit state, game.inputs[frame], game.set_on(frame))
+    var refused = List<Int>(), losses = List<Loss>()
+    for miss in reader.near_misses(state) {
+      match miss.faults[0].cause {
+        :not_allowed => refused.push(miss.move)
+        :outranked_by(winner) => losses.push(Loss { loser: miss.move, winner })
+        :press_already_used => expect game.moves[miss.move].is_allowed(frame)
+        else => {}
+      }
+    }
+
+    expect refused.sorted() == turn.refused.sorted()
+    expect turn.losses.all(loss => losses.has(loss))
+
+    // An allowed one whose press was already spent never competed, and may be told of a winner too.
+    if turn.chosen is some(made) { spent.extend(made.presses) }
+    for loss in losses {
+      move = game.moves[loss.loser]
+      is_spent = model.latest_presses(move, game.inputs, frame).any(press => spent.has(press))
+      expect move.is_allowed(frame) and (turn.losses.has(loss) or is_spent)
+    }
   }
 }

@@ -51,23 +51,29 @@ pub fn matches(move: PlainMove, inputs: [Input]) -> List<Bool> {
 pub data Made { id: Int, frame: Int, presses: List<Press> }
 pub data Loss { loser: Int, winner: Int }
 
-// The gesture that comes out on a frame, those that are dropped, and those that are left waiting.
-pub data Turn { chosen: Made?, losses: List<Loss>, line: List<Made> }
+// The gesture that comes out on a frame, those that are dropped, those that are left waiting, and
+// the move of each kept one that ends without competing.
+pub data Turn { chosen: Made?, losses: List<Loss>, line: List<Made>, refused: List<Int> }
 
 pub fn turns(moves: [PlainMove], inputs: [Input]) -> List<Turn> {
   matched = moves.map(move => matches(move, inputs))
   game = Game { moves, inputs, matched, done: moves.map(move => motion_done(move, inputs)) }
   var results = List<Turn>(), spent = List<Press>(), line = List<Made>(), kept = List<Made>()
   for frame in 0..inputs.size {
+    var refused = List<Int>()
     for waiting in line.filter(waiting => not game.allows(waiting, frame)) {
       if game.is_intact(waiting, spent, frame - 1) and frame <= game.last_frame(waiting) {
         kept.push(waiting)
+      } else {
+        refused.push(waiting.id)
       }
     }
 
     line.retain(waiting => game.allows(waiting, frame))
     earlier = game.release(edit line, edit spent, frame, until: frame)
-    kept.retain(made => game.is_intact(made, spent, frame))
+    kept.retain(made => not matched[made.id][frame])
+    refused += remove_where(edit kept, made => not game.is_intact(made, spent, frame))
+      .map(made => made.id)
 
     var gestures = copy kept
     for id, move in moves {
@@ -86,11 +92,19 @@ pub fn turns(moves: [PlainMove], inputs: [Input]) -> List<Turn> {
     }
 
     chosen = earlier else game.release(edit line, edit spent, frame, until: frame + 1)
-    kept.retain(made => game.is_intact(made, spent, frame) and frame < game.last_frame(made))
-    results.push(Turn { chosen, losses, line })
+    refused += remove_where(edit kept, made => not game.is_intact(made, spent, frame))
+      .map(made => made.id)
+    refused += remove_where(edit kept, made => frame == game.last_frame(made)).map(made => made.id)
+    results.push(Turn { chosen, losses, line, refused })
   }
 
   results
+}
+
+fn remove_where(edit gestures: List<Made>, is_gone: fn(Made) -> Bool) -> List<Made> {
+  gone = gestures.filter(is_gone)
+  gestures.retain(made => not gone.has(made))
+  gone
 }
 
 // A gesture competes with those that share a press with it, or else with the second in line.

@@ -18,6 +18,7 @@ pub fn describe(fault: Fault, move: MoveId, gestures: [Gesture]) -> Text {
     :slow_chord => "the presses were {frames} too far apart"
     :outranked_by(winner) => "{gestures[winner].name} took priority"
     :press_already_used => "one of its presses had already made a move"
+    :not_allowed => "it wasn't allowed"
   }
 }
 
