@@ -6,12 +6,17 @@ import ./compiler { Rank }
 import ./input { Buttons, Rest, button_count }
 import ./snapshot { Line, Waiting }
 
+// The frames that are left of a buffer, or minus those since it ran out. It stops at `hopeless`,
+// which no longer buffer could make up for.
+pub const hopeless = -255
+pub type BufferLeft = i16 where hopeless <= it <= 255
+
 pub data Match<banks> {
   rank: Rank<banks>,
   // Those of the move's buttons that haven't been pressed again since it matched.
   presses: Buttons,
   // For how many more frames it could be kept, if it had to leave the line.
-  buffer: u8,
+  buffer: BufferLeft,
 }
 
 pub type Arbiter<banks> {
@@ -51,7 +56,7 @@ pub inline fn Arbiter.begin_frame<banks>(
   @unspent |= pressed
   @wait = @wait.saturating_sub(rested)
   if edit @leader is some(leader) {
-    leader.buffer = leader.buffer.saturating_sub(rested)
+    leader.use_buffer(rested)
     if has_new_set or leader.presses & pressed != 0 {
       leader.presses &= ~pressed
       @wait = wait_for(leader)
@@ -60,7 +65,7 @@ pub inline fn Arbiter.begin_frame<banks>(
 
   if edit @second is some(second) {
     @second_wait = @second_wait.saturating_sub(rested)
-    second.buffer = second.buffer.saturating_sub(rested)
+    second.use_buffer(rested)
     if has_new_set or second.presses & pressed != 0 {
       second.presses &= ~pressed
       @second_wait = wait_for(second)
@@ -93,7 +98,11 @@ pub inline fn Arbiter.tick<banks>(edit self, is_renewed: pure fn(Rank<banks>) ->
 }
 
 inline fn Match.tick<banks>(edit self, is_renewed: Bool) {
-  @buffer = if is_renewed { 0 } else { @buffer.saturating_sub(1) }
+  if is_renewed { @buffer = hopeless } else { @use_buffer(1) }
+}
+
+inline fn Match.use_buffer<banks>(edit self, frames: u8) {
+  @buffer = max(@buffer - i16(frames), hopeless)
 }
 
 pub inline fn Arbiter.can_spend<banks>(self, presses: Buttons) -> Bool { presses & ~@unspent == 0 }

@@ -13,6 +13,7 @@ pub type Cause =
   | outranked_by(MoveId)
   | press_already_used
   | not_allowed
+  | too_early
 
 // What went wrong, and by how many frames if it was the timing.
 pub data Fault { cause: Cause, frames: Int = 0 }
@@ -75,6 +76,11 @@ inline fn describe(catalog: Catalog, move: MoveId, fault: Fault, edit words: Tex
     }
     :press_already_used => words.add("one of its presses had already made a move")
     :not_allowed => words.add("it wasn't allowed")
+    :too_early => {
+      words.add("it was made ")
+      add_frames(fault.frames, edit words)
+      words.add(" too early")
+    }
   }
 }
 

@@ -415,6 +415,11 @@ fn Reader.near_misses_with_set<banks>(self, state: State<banks>, margin: Frames)
     found = match fate {
       :refused => [Fault { cause: :not_allowed }]
       :competed => @loss(state.arbiter, rank)
+      :early_by(frames) => {
+        buffer = @machine.buffer(rank)
+        if Int(buffer) + frames > search.limit(buffer, margin) { return }
+        [Fault { cause: :too_early, frames }]
+      }
     }
 
     if not found.is_empty() {

@@ -1,7 +1,10 @@
 // Keeps the gestures that matched while their moves weren't allowed. A move has at most one, in the
 // last lane of its row, so a bank's are all handled together.
+//
+// One whose buffer has run out is *overdue*. It never competes, and is only remembered to say how
+// early it was, until its move is allowed or it would have ended anyway.
 import masks
-import ./arbiter { Match }
+import ./arbiter { Match, hopeless }
 import ./bank { Layout }
 import ./compiler { Machine, Rank }
 import ./counters { Counters, Lanes, lane_count }
@@ -9,11 +12,12 @@ import ./input { Buttons }
 import ./move_set { MoveSet }
 
 pub type Keeper<banks> {
-  // For how many more frames each kept gesture's buffer lasts.
+  // For how many more frames a kept gesture's buffer lasts. An overdue one's starts again at 255.
   clocks: [Counters; banks] = [Counters {}; banks],
   kept: [Lanes; banks] = [0; banks],
+  overdue: [Lanes; banks] = [0; banks],
   // What has happened since `begin_frame`, for near misses: the kept gestures that ended without
-  // competing, those that competed, and any that ended as soon as they left the line.
+  // competing, the kept or overdue ones whose turn came, and any that ended as they left the line.
   refused: [Lanes; banks] = [0; banks],
   woken: [Lanes; banks] = [0; banks],
   turned_away: [Rank<banks>?; 2] = [none, none],
@@ -25,6 +29,7 @@ pub fn Keeper.new<banks>() -> Keeper<banks> { Keeper<banks> {} }
 
 // Begins a frame by taking the matches that have left the line.
 pub inline fn Keeper.begin_frame<banks>(edit self, dismissed: [Match<banks>?; 2]) {
+  for bank in 0..banks { @overdue[bank] &= ~@woken[bank] }
   @take_back(dismissed[0], place: 0)
   @take_back(dismissed[1], place: 1)
 }
@@ -34,14 +39,18 @@ inline fn Keeper.take_back<banks>(edit self, dismissed: Match<banks>?, place: Si
 
   @turned_away[place] = none
   waiting = dismissed else return
-  if waiting.buffer == 0 {
-    @turned_away[place] = waiting.rank
+  (bank, lane) = (waiting.rank / lane_count, waiting.rank % lane_count)
+  if waiting.buffer > 0 {
+    @clocks[bank].values[lane] = u8(waiting.buffer)
+    @kept[bank] |= u64(1) << lane
     return
   }
 
-  (bank, lane) = (waiting.rank / lane_count, waiting.rank % lane_count)
-  @clocks[bank].values[lane] = waiting.buffer
-  @kept[bank] |= u64(1) << lane
+  // The lane may be that of a later match of the same move.
+  @turned_away[place] = waiting.rank
+  if waiting.buffer == hopeless or counters.includes(@kept[bank], lane) { return }
+  @clocks[bank].values[lane] = u8(255 + waiting.buffer)
+  @overdue[bank] |= u64(1) << lane
 }
 
 // Takes in a frame's matches and presses. Keeps the gestures that aren't allowed, and returns those
@@ -61,14 +70,17 @@ pub inline fn Keeper.sift<banks>(
     @clocks[bank].set(ticked.only(~matched[bank]).restarted(matched[bank], machine.buffers[bank]))
 
     // A gesture that's replaced by a new match goes without a word.
-    earlier = @kept[bank] & ~matched[bank]
     spent = layout.needing(bank, ~unspent)
-    lasting = earlier & ~layout.needing(bank, pressed) & ~spent
-    allowed = layout.allowed(bank, matched[bank] | lasting, set)
-    @kept[bank] = (matched[bank] | lasting) & ~allowed
-    @refused[bank] = earlier & ~lasting
-    @woken[bank] = lasting & allowed
-    rivals[bank] = allowed & ~spent
+    intact = ~(matched[bank] | layout.needing(bank, pressed) | spent)
+    @refused[bank] = @kept[bank] & ~intact & ~matched[bank]
+    @overdue[bank] &= intact
+    earlier = (@kept[bank] & intact) | @overdue[bank]
+    allowed = layout.allowed(bank, matched[bank] | earlier, set)
+    @woken[bank] = earlier & allowed
+
+    gestures = matched[bank] | (@kept[bank] & intact)
+    @kept[bank] = gestures & ~allowed
+    rivals[bank] = gestures & allowed & ~spent
   }
 
   rivals
@@ -82,9 +94,12 @@ pub inline fn Keeper.buffer<banks>(self, rank: Rank<banks>) -> u8 {
 // Ends the gestures whose buffers are over, or that have a press which is now spent.
 pub inline fn Keeper.end_frame<banks>(edit self, layout: Layout<banks>, unspent: Buttons) {
   for bank in 0..banks {
-    lasting = @kept[bank] & @clocks[bank].running() & ~layout.needing(bank, ~unspent)
-    @refused[bank] |= @kept[bank] & ~lasting
-    @kept[bank] = lasting
+    (running, spent) = (@clocks[bank].running(), layout.needing(bank, ~unspent))
+    ended = @kept[bank] & (~running | spent)
+    @kept[bank] &= ~ended
+    @refused[bank] |= ended
+    @overdue[bank] |= ended & ~spent
+    @clocks[bank].set(@clocks[bank].restarted(ended, Counters { values: [255; lane_count] }))
   }
 }
 
@@ -94,9 +109,10 @@ pub fn Keeper.has_taken<banks>(self, rank: Rank<banks>) -> Bool {
   counters.includes(@kept[bank] | @refused[bank], rank % lane_count)
 }
 
-pub type Fate = refused | competed
+pub type Fate = refused | competed | early_by(u8)
 
-// Visits each gesture that stopped being kept on the latest frame, unless it was replaced.
+// Visits each gesture that stopped being kept or overdue on the latest frame, and has a fate to
+// tell.
 pub inline fn Keeper.each_fate<banks>(self, visit: fn(Rank<banks>, Fate)) {
   for place in @turned_away {
     if place is some(rank) { visit(rank, :refused) }
@@ -107,7 +123,14 @@ pub inline fn Keeper.each_fate<banks>(self, visit: fn(Rank<banks>, Fate)) {
     while left != 0 {
       lane = masks.first_set_bit(left)
       left = masks.clear_first_set_bit(left)
-      fate: Fate = if counters.includes(@refused[bank], lane) { :refused } else { :competed }
+      fate: Fate = if counters.includes(@refused[bank], lane) {
+        :refused
+      } else if counters.includes(@overdue[bank], lane) {
+        :early_by(255 - @clocks[bank].values[lane])
+      } else {
+        :competed
+      }
+
       visit(Rank<banks>(bank * lane_count + lane), fate)
     }
   }

@@ -87,7 +87,15 @@ test "an early gesture comes out when its move is allowed, if that's within its 
   expect outcome("2 3 6P", ExtraTime { buffer: 6 }, [nothing(0, 7)])
     == ("Fireball@8", ["8 Jab: Fireball took priority"])
   expect outcome("2 3 6P", ExtraTime { buffer: 6 }, [nothing(0, 10)])
-    == ("", ["8 Fireball: it wasn't allowed", "8 Jab: it wasn't allowed"])
+    == (
+      "",
+      [
+        "8 Fireball: it wasn't allowed",
+        "8 Jab: it wasn't allowed",
+        "11 Fireball: it was made 3 frames too early",
+        "11 Jab: it was made 3 frames too early",
+      ],
+    )
 }
 
 test "a kept gesture that's allowed still waits for a chord" {
@@ -100,7 +108,7 @@ test "a move that leaves the line is kept for what's left of its buffer" {
   extra = ExtraTime { chord: 8, buffer: 12 }
   expect outcome("5P 5*5 5S", extra, [nothing(11, 17)]) == ("Jab@10 Heavy@18", [])
   expect outcome("5P 5*5 5S", extra, [nothing(11, 18)])
-    == ("Jab@10", ["18 Heavy: it wasn't allowed"])
+    == ("Jab@10", ["18 Heavy: it wasn't allowed", "19 Heavy: it was made 1 frame too early"])
 }
 
 test "a second press ends a kept gesture, or replaces it" {
@@ -146,6 +154,22 @@ test "a move that leaves the line ends at once if it has matched again" {
 test "a chord that isn't allowed can't be kept with a spent press" {
   expect outcome("5P 5K", ExtraTime { buffer: 10 }, [without("Throw", 0, 3)])
     == ("Jab@0 Kick@1", ["1 Throw: it wasn't allowed"])
+}
+
+test "a gesture is only called too early within the margin, and if some buffer could save it" {
+  expect outcome("5S", ExtraTime {}, [nothing(0, 14)]).1
+    == ["0 Heavy: it wasn't allowed", "15 Heavy: it was made 15 frames too early"]
+  expect outcome("5S", ExtraTime {}, [nothing(0, each(15, 255, 256))]).1
+    == ["0 Heavy: it wasn't allowed"]
+  expect outcome("5S", ExtraTime { buffer: 253 }, [nothing(0, 253)]).1
+    == ["253 Heavy: it wasn't allowed", "254 Heavy: it was made 1 frame too early"]
+  expect outcome("5S", ExtraTime { buffer: 253 }, [nothing(0, 254)]).1
+    == ["253 Heavy: it wasn't allowed"]
+}
+
+test "a buffer can run out while its move is in line" {
+  expect outcome("5P", ExtraTime { chord: 8, buffer: 2 }, [without("Jab", 5, 6)])
+    == ("", ["5 Jab: it wasn't allowed", "7 Jab: it was made 5 frames too early"])
 }
 
 test "the longest buffer is exact, and a longer one is refused" {

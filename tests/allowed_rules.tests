@@ -1,5 +1,5 @@
 // The rules about allowed moves, tried on made-up games.
-import gestures { State }
+import gestures { ExtraTime, State }
 import random
 import ./games { Game, banks }
 import ./model { Loss, Press }
@@ -97,6 +97,34 @@ test "each kept gesture that ends or loses is told so, and no other is" (seed: u
       move = game.moves[loss.loser]
       is_spent = model.latest_presses(move, game.inputs, frame).any(press => spent.has(press))
       expect move.is_allowed(frame) and (turn.losses.has(loss) or is_spent)
+    }
+  }
+}
+
+// Whether a move's latest gesture would compete on this frame, if it alone had more buffer.
+fn would_compete(game: Game, id: Int, frame: Int, more: Int) -> Bool {
+  var moves = copy game.moves
+  made = model.matches(moves[id], game.inputs[..frame + 1])
+      .find_last_where(has_matched => has_matched)
+    else panic("it never matched")
+  moves[id].extra = List.filled(made, ExtraTime {}) + [ExtraTime { buffer: more }]
+  model.turns(moves, game.inputs[..frame + 1])[frame].woken.has(id)
+}
+
+test "a gesture is too early by just the buffer that it lacked" (seed: u32) {
+  var rng = random.new(seed), game = games.invent(edit rng, move_count: 4, pace: 6, length: 80)
+  game.vary_allowed(edit rng, calm: 5)
+  reader = games.reader_for(game.moves)
+  var state = State<banks>.new()
+  for frame, turn in model.turns(game.moves, game.inputs) {
+    _ = reader.advance(edit state, game.inputs[frame], game.set_on(frame))
+    early = reader.near_misses(state, margin: 4).filter(miss => miss.faults[0].cause is :too_early)
+    expect early.map(miss => (Int(miss.move), miss.faults[0].frames)).sorted()
+      == turn.early.filter(((_, frames)) => frames <= 4).sorted()
+
+    for miss in early {
+      expect would_compete(game, miss.move, frame, more: miss.faults[0].frames)
+      expect not would_compete(game, miss.move, frame, more: miss.faults[0].frames - 1)
     }
   }
 }

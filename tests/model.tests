@@ -51,14 +51,23 @@ pub fn matches(move: PlainMove, inputs: [Input]) -> List<Bool> {
 pub data Made { id: Int, frame: Int, presses: List<Press> }
 pub data Loss { loser: Int, winner: Int }
 
-// The gesture that comes out on a frame, those that are dropped, those that are left waiting, and
-// the move of each kept one that ends without competing.
-pub data Turn { chosen: Made?, losses: List<Loss>, line: List<Made>, refused: List<Int> }
+pub data Turn {
+  // The gesture that comes out on a frame, those that are dropped, and those that are left waiting.
+  chosen: Made?,
+  losses: List<Loss>,
+  line: List<Made>,
+  // The move of each kept gesture that competes, and of each that ends without competing.
+  woken: List<Int>,
+  refused: List<Int>,
+  // The move of each that would have competed with a longer buffer, and the frames that it lacked.
+  early: List<(Int, Int)>,
+}
 
 pub fn turns(moves: [PlainMove], inputs: [Input]) -> List<Turn> {
   matched = moves.map(move => matches(move, inputs))
   game = Game { moves, inputs, matched, done: moves.map(move => motion_done(move, inputs)) }
-  var results = List<Turn>(), spent = List<Press>(), line = List<Made>(), kept = List<Made>()
+  var results = List<Turn>(), spent = List<Press>(), line = List<Made>()
+  var kept = List<Made>(), overdue = List<Made>()
   for frame in 0..inputs.size {
     var refused = List<Int>()
     for waiting in line.filter(waiting => not game.allows(waiting, frame)) {
@@ -66,6 +75,7 @@ pub fn turns(moves: [PlainMove], inputs: [Input]) -> List<Turn> {
         kept.push(waiting)
       } else {
         refused.push(waiting.id)
+        overdue.push(waiting)
       }
     }
 
@@ -74,6 +84,11 @@ pub fn turns(moves: [PlainMove], inputs: [Input]) -> List<Turn> {
     kept.retain(made => not matched[made.id][frame])
     refused += remove_where(edit kept, made => not game.is_intact(made, spent, frame))
       .map(made => made.id)
+
+    woken = kept.filter(made => game.allows(made, frame)).map(made => made.id)
+    early = remove_where(edit overdue, made => game.allows(made, frame))
+      .filter(made => game.is_intact(made, spent, frame))
+      .map(made => (made.id, frame - game.last_frame(made)))
 
     var gestures = copy kept
     for id, move in moves {
@@ -94,8 +109,10 @@ pub fn turns(moves: [PlainMove], inputs: [Input]) -> List<Turn> {
     chosen = earlier else game.release(edit line, edit spent, frame, until: frame + 1)
     refused += remove_where(edit kept, made => not game.is_intact(made, spent, frame))
       .map(made => made.id)
-    refused += remove_where(edit kept, made => frame == game.last_frame(made)).map(made => made.id)
-    results.push(Turn { chosen, losses, line, refused })
+    run_out = remove_where(edit kept, made => frame == game.last_frame(made))
+    refused += run_out.map(made => made.id)
+    overdue += run_out
+    results.push(Turn { chosen, losses, line, woken, refused, early })
   }
 
   results

@@ -175,7 +175,7 @@ fn forgiving(move: PlainMove, faults: [Fault]) -> PlainMove {
       :slow_chord => timing.chord += fault.frames
       :short_charge(step) => eased.steps[step].charge -= fault.frames
       :missed_step(step) => eased.steps[step].directions.clear()
-      :outranked_by(_) | :press_already_used | :not_allowed =>
+      :outranked_by(_) | :press_already_used | :not_allowed | :too_early =>
         panic("a gesture that matched has no other faults")
     }
   }

@@ -19,6 +19,7 @@ pub fn describe(fault: Fault, move: MoveId, gestures: [Gesture]) -> Text {
     :outranked_by(winner) => "{gestures[winner].name} took priority"
     :press_already_used => "one of its presses had already made a move"
     :not_allowed => "it wasn't allowed"
+    :too_early => "it was made {frames} too early"
   }
 }
 
