@@ -1,5 +1,5 @@
 // The package against its plain version, on every answer that a caller can get.
-import gestures { Direction, ExtraTime, Frames, Input, Move, Reader, State, Timing }
+import gestures { Direction, ExtraTime, Frames, Input, Move, MoveSet, Reader, State, Timing }
 import random { Rng }
 import /bench/load
 import ./games { banks }
@@ -12,16 +12,19 @@ fn expect_same(
   inputs: [Input],
   margin: Frames,
   extra: ExtraTime = ExtraTime {},
+  sets: [MoveSet<banks>?] = [],
 ) {
   readers = settings.map(moves => Reader<banks>.new(moves, extra))
   plain_readers = settings.map(moves => plain.Reader<banks>.new(moves, extra))
   var state = State<banks>.new(), plain_state = plain.State<banks>.new()
   var rng = random.new(inputs.size), setting = 0
-  for input in inputs {
+  for frame, input in inputs {
     if rng.below(5) == 0 { setting = (setting + 1) % settings.size }
     reader = readers[setting]
     plain_reader = plain_readers[setting]
-    expect reader.advance(edit state, input) == plain_reader.advance(edit plain_state, input)
+    allowed = sets.get(frame) else none
+    expect reader.advance(edit state, input, allowed)
+      == plain_reader.advance(edit plain_state, input, allowed)
     for move in 0..reader.move_count() {
       expect reader.has_matched(state, move) == plain_reader.has_matched(plain_state, move)
     }
@@ -65,6 +68,26 @@ test "the timing keeps changing during play" (seed: u32) {
     .map(move => { Move { ..move, timing: any_timing(edit rng, longest: 8) } }))
 
   expect_same(settings, game.inputs, any_margin(edit rng))
+}
+
+test "the game bars moves, and the timing may change too" (seed: u32) {
+  var rng = random.new(seed)
+  (move_count, pace, length) = if rng.below(8) == 0 {
+    (3, 254, 1200)
+  } else {
+    (1 + rng.below(14), 6, 120)
+  }
+
+  var game = games.invent(edit rng, move_count, pace, length)
+  game.vary_allowed(edit rng, calm: 1 + rng.below(2 * pace))
+  var settings = List.filled(1, described(game))
+  if rng.below(2) == 0 {
+    settings.push(described(game)
+      .map(move => { Move { ..move, timing: any_timing(edit rng, longest: pace) } }))
+  }
+
+  sets = List.filled_by(game.inputs.size, frame => game.set_on(frame))
+  expect_same(settings, game.inputs, any_margin(edit rng), sets: sets)
 }
 
 // With few directions, an attempt can be read in many ways, and these often tie.
@@ -159,7 +182,8 @@ fn any_length(edit rng: Rng, longest: Int) -> Int {
 
 test "a near miss that a caller makes up is put into the same words" {
   moves = [Move { name: "tête", motion: " 2 7/1/7(9)6", buttons: 1 }, Move { name: "", buttons: 2 }]
-  cause = each(gestures.Cause.late_step(2), :short_charge(1), :long_slip(1), :outranked_by(1))
+  cause =
+    each(gestures.Cause.late_step(2), :short_charge(1), :long_slip(1), :outranked_by(1), :too_early)
   frames = each(Int.min_value(), -1, 0, 1, 2, 999, 1000, Int.max_value())
   miss = gestures.NearMiss {
     move: 0,

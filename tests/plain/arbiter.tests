@@ -6,7 +6,8 @@ import gestures { Buttons }
 import ./compiler { Rank }
 
 // `presses` has those of the move's buttons that haven't been pressed again since it matched.
-pub data Match { rank: Rank, presses: Buttons }
+// It's renewed once any has been, or its move has matched again. Its buffer ends with `last_frame`.
+pub data Match { rank: Rank, presses: Buttons, last_frame: Int, is_renewed: Bool = false }
 
 pub type Arbiter {
   // The buttons whose latest press hasn't triggered a move.
@@ -25,12 +26,28 @@ Arbiter is Equal
 
 pub fn Arbiter.new() -> Arbiter { Arbiter {} }
 
+pub fn Arbiter.dismiss(edit self, is_allowed: fn(Rank) -> Bool) -> List<Match> {
+  dismissed = @line.filter(waiting => not is_allowed(waiting.rank))
+  @line.retain(waiting => is_allowed(waiting.rank))
+  dismissed
+}
+
+pub fn Arbiter.note_match(edit self, rank: Rank) {
+  for edit waiting in @line {
+    if waiting.rank == rank { waiting.is_renewed = true }
+  }
+}
+
 pub fn Arbiter.begin_frame(edit self, pressed: Buttons) {
   @released = none
   @best = none
   @winners = Map()
   @unspent |= pressed
-  for edit waiting in @line { waiting.presses &= ~pressed }
+  for edit waiting in @line {
+    if waiting.presses & pressed != 0 { waiting.is_renewed = true }
+    waiting.presses &= ~pressed
+  }
+
   for edit made in @given { made.presses &= ~pressed }
   @given.retain(made => made.presses != 0)
 }

@@ -1,12 +1,13 @@
 // The reader, written plainly and not tuned. The package has to give the same answers to the letter
 // (tests/same_answers.tests). The two share only their public types.
-import gestures { CompileError, ExtraTime, Fault, Frames, Input, Move, MoveId, NearMiss }
+import gestures { CompileError, ExtraTime, Fault, Frames, Input, Move, MoveId, MoveSet, NearMiss }
 import masks
 import ./arbiter { Arbiter, Match }
 import ./bank { Bank, Change }
 import ./compiler { Machine, Rank }
 import ./counters { Lanes, lane_count }
 import ./faults
+import ./keeper { Keeper }
 import ./moves { Gesture }
 import ./trail { Trail }
 
@@ -17,6 +18,10 @@ pub type Reader<banks> { gestures: List<Gesture>, machine: Machine<banks> } wher
 pub type State<banks> {
   progress: [Bank; banks],
   arbiter: Arbiter = Arbiter.new(),
+  keeper: Keeper = Keeper {},
+  // The latest frame's number, and the moves that it allowed.
+  frame: Int = -1,
+  allowed: MoveSet<banks>? = none,
   recent: Trail = Trail.new(),
   previous: Input = Input {},
   before_previous: Input = Input {},
@@ -38,7 +43,12 @@ pub fn Reader.new<banks>(move_list: [Move], extra: ExtraTime = ExtraTime {}) -> 
 pub fn State.new<banks>() -> State<banks> { State { progress: [Bank {}; banks] } }
 
 // Reads one frame, and returns the move that comes out on it, if any.
-pub fn Reader.advance<banks>(self, edit state: State<banks>, now: Input) -> MoveId? {
+pub fn Reader.advance<banks>(
+  self,
+  edit state: State<banks>,
+  now: Input,
+  allowed: MoveSet<banks>? = none,
+) -> MoveId? {
   change = Change {
     left: state.previous.stick,
     stick: now.stick,
@@ -49,16 +59,37 @@ pub fn Reader.advance<banks>(self, edit state: State<banks>, now: Input) -> Move
   state.before_previous = state.previous
   state.previous = now
   state.recent.record(change)
+  (state.frame, state.allowed) = (state.frame + 1, allowed)
+  dismissed = state.arbiter.dismiss(rank => @allows(allowed, rank))
+  state.keeper.begin_frame(dismissed, state.frame)
   state.arbiter.begin_frame(change.pressed)
 
   // A leader that's already free to go comes out first, and doesn't compete with what follows it.
   earlier = @release_leader(edit state)
+  var matches = List<Match>()
   for index in 0..banks {
     state.progress[index].advance(@machine.layouts[index], change)
-    @offer_matches(edit state.arbiter, index, state.progress[index].matched)
+    matches += @matches_in(index, state.progress[index].matched, state.frame)
+  }
+
+  for made in matches {
+    state.arbiter.note_match(made.rank)
+    state.keeper.replace(made.rank)
+  }
+
+  state.keeper.end_using(change.pressed | ~state.arbiter.unspent)
+  woken = state.keeper.wake(rank => @allows(allowed, rank))
+  for made in (woken + matches).sorted_by(made => made.rank) {
+    if @allows(allowed, made.rank) {
+      state.arbiter.offer(made)
+    } else {
+      state.keeper.kept.push(made)
+    }
   }
 
   rank = earlier else @release_leader(edit state)
+  state.keeper.end_using(~state.arbiter.unspent)
+  state.keeper.end_frame(state.frame)
   @machine.owners[try rank]
 }
 
@@ -75,8 +106,9 @@ pub fn Reader.has_matched<banks>(self, state: State<banks>, move: MoveId) -> Boo
 pub fn Reader.near_misses<banks>(self, state: State<banks>, margin: Frames = 15) -> List<NearMiss> {
   var misses = List<NearMiss>()
   for move in 0..@gestures.size {
-    found = @faults_of(move, state, margin)
-    if not found.is_empty() { misses.push(NearMiss { move, faults: found }) }
+    for found in @faults_of_kept(move, state, margin) + [@faults_of(move, state, margin)] {
+      if not found.is_empty() { misses.push(NearMiss { move, faults: found }) }
+    }
   }
 
   misses.sorted_by(miss => @machine.ranks[miss.move])
@@ -94,39 +126,82 @@ pub fn Reader.move_count<banks>(self) -> Size { @gestures.size }
 
 fn Reader.faults_of<banks>(self, move: MoveId, state: State<banks>, margin: Frames) -> List<Fault> {
   rank = @machine.ranks[move]
-  if not @has_matched(state, move) and not state.arbiter.winners.has(rank) {
+  was_dropped = state.arbiter.winners.has(rank) and not state.keeper.woken.has(rank)
+  if not @has_matched(state, move) and not was_dropped {
     if @gestures[move].wobbles_from(state.before_previous.stick) { return [] }
     if state.arbiter.is_futile(rank, @gestures[move].buttons) { return [] }
     return faults.diagnose(@gestures[move], state.recent, margin) else []
   }
 
-  match state.arbiter.verdict(rank, @gestures[move].buttons) {
+  if @allows(state.allowed, rank) { @loss(move, state) } else { [] }
+}
+
+// The faults of each of a move's gestures that has just stopped being kept, or was too early.
+fn Reader.faults_of_kept<banks>(
+  self,
+  move: MoveId,
+  state: State<banks>,
+  margin: Frames,
+) -> List<List<Fault>> {
+  rank = @machine.ranks[move]
+  var found = List<List<Fault>>()
+  for refused in state.keeper.refused {
+    if refused == rank { found.push([Fault { cause: :not_allowed }]) }
+  }
+
+  if state.keeper.woken.has(rank) { found.push(@loss(move, state)) }
+  for made in state.keeper.early {
+    frames = state.frame - made.last_frame
+    is_near = frames <= margin and @gestures[move].timing.buffer + frames <= moves.max_allowance
+    if made.rank == rank and is_near { found.push([Fault { cause: :too_early, frames }]) }
+  }
+
+  found
+}
+
+fn Reader.loss<banks>(self, move: MoveId, state: State<banks>) -> List<Fault> {
+  match state.arbiter.verdict(@machine.ranks[move], @gestures[move].buttons) {
     :accepted => []
     :outranked_by(winner) => [Fault { cause: :outranked_by(@machine.owners[winner]) }]
     :press_already_used => [Fault { cause: :press_already_used }]
   }
 }
 
-inline fn Reader.offer_matches<banks>(self, edit judge: Arbiter, bank_index: Size, matched: Lanes) {
-  var left = matched
+fn Reader.allows<banks>(self, allowed: MoveSet<banks>?, rank: Rank) -> Bool {
+  allowed?.has(@machine.owners[rank]) else true
+}
+
+fn Reader.matches_in<banks>(self, bank_index: Size, matched: Lanes, frame: Int) -> List<Match> {
+  ranks_in(bank_index, matched).map(rank => {
+    gesture = @gestures[@machine.owners[rank]]
+    Match { rank, presses: gesture.buttons, last_frame: frame + gesture.timing.buffer }
+  })
+}
+
+fn ranks_in(bank_index: Size, lanes: Lanes) -> List<Rank> {
+  var left = lanes, ranks = List<Rank>()
   while left != 0 {
-    rank = Rank(bank_index * lane_count + masks.first_set_bit(left))
-    judge.offer(Match { rank, presses: @gestures[@machine.owners[rank]].buttons })
+    ranks.push(Rank(bank_index * lane_count + masks.first_set_bit(left)))
     left = masks.clear_first_set_bit(left)
   }
+
+  ranks
 }
 
 inline fn Reader.release_leader<banks>(self, edit state: State<banks>) -> Rank? {
-  state.arbiter.release(leader => @is_contested(state.progress, leader))
+  state.arbiter.release(leader => @is_contested(state.progress, leader, state.allowed))
 }
 
-// Whether a chord that outranks the leader could still use one of its presses.
-fn Reader.is_contested<banks>(self, progress: [Bank; banks], leader: Match) -> Bool {
+// Whether an allowed chord that outranks the leader could still use one of its presses.
+fn Reader.is_contested<banks>(
+  self,
+  progress: [Bank; banks],
+  leader: Match,
+  allowed: MoveSet<banks>?,
+) -> Bool {
   for index in 0..banks {
-    open = progress[index].open_chords(@machine.layouts[index], leader.presses)
-    if open != 0 {
-      return index * lane_count + masks.first_set_bit(open) < leader.rank
-    }
+    open = ranks_in(index, progress[index].open_chords(@machine.layouts[index], leader.presses))
+    if open.any(rank => rank < leader.rank and @allows(allowed, rank)) { return true }
   }
 
   false
