@@ -1,6 +1,6 @@
 // A training mode. The same unsteady attempts are read with the designer's timing and then with
-// extra time, and at the end one of them is rolled back.
-import gestures { Buttons, Direction, ExtraTime, Input, Move, Reader, State }
+// extra time. Two of them meet an empty meter or a recovery, and at the end one is rolled back.
+import gestures { Buttons, Direction, ExtraTime, Input, Move, MoveId, MoveSet, Reader, State }
 
 const punch: Buttons = 1
 const kick: Buttons = 2
@@ -12,9 +12,20 @@ const moves = [
   Move { name: "Throw", buttons: punch | kick, priority: 1 },
   Move { name: "Fireball", motion: "236", buttons: punch, priority: 2 },
   Move { name: "Flip Kick", motion: "2(40) 7/8/9", buttons: kick, priority: 2 },
+  Move { name: "Super", motion: "236236", buttons: punch, priority: 3 },
 ]
 
-type Attempt { title: Text, inputs: List<Input> }
+const super_move: MoveId = 6
+
+// The fighter can do nothing for the first `recovery` frames.
+type Attempt { title: Text, inputs: List<Input>, has_meter: Bool = true, recovery: Int = 0 }
+
+fn Attempt.allowed_on(self, frame: Int) -> MoveSet<1> {
+  if frame < @recovery { return MoveSet<1>.empty() }
+  var allowed = MoveSet<1>.all()
+  if not @has_meter { allowed.remove(super_move) }
+  allowed
+}
 
 fn hold(stick: Direction, frames: Size, buttons: Buttons = 0) -> List<Input> {
   List.filled(frames, Input { stick, buttons })
@@ -43,6 +54,16 @@ const attempts = [
     title: "A throw with one finger",
     inputs: hold(:neutral, 4, punch) + hold(:neutral, 3) + hold(:neutral, 4, kick),
   },
+  Attempt {
+    title: "A super with an empty meter",
+    inputs: quarter_circle + quarter_circle + hold(:forward, 3, punch),
+    has_meter: false,
+  },
+  Attempt {
+    title: "A fireball before the fighter has recovered",
+    inputs: quarter_circle + hold(:forward, 3, punch),
+    recovery: 12,
+  },
 ]
 
 fn practice(reader: Reader<1>) {
@@ -51,7 +72,7 @@ fn practice(reader: Reader<1>) {
     var state = State<1>.new()
     for frame, input in attempt.inputs + hold(:neutral, 20) {
       stamp = "{frame}".pad_start(6)
-      if reader.advance(edit state, input) is some(move) {
+      if reader.advance(edit state, input, attempt.allowed_on(frame)) is some(move) {
         Console.print("{stamp}  {moves[move].name}!")
       }
 
@@ -84,7 +105,7 @@ fn main() {
   practice(standard)
 
   Console.print("With extra time")
-  practice(Reader<1>.new(moves, ExtraTime { step: 8, press: 8, chord: 6, slip: 4 }))
+  practice(Reader<1>.new(moves, ExtraTime { step: 8, press: 8, chord: 6, slip: 4, buffer: 6 }))
 
   roll_back(standard)
 }

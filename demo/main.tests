@@ -21,6 +21,15 @@ test "extra time turns the mistimed attempts into moves" {
          2  Jab!
          7  Nearly Throw: the presses were 5 frames too far apart
          9  Kick!
+      A super with an empty meter
+        14  Nearly Dash: step 2 (neutral) was missed
+        16  Fireball!
+        16  Nearly Super: it wasn't allowed
+      A fireball before the fighter has recovered
+         8  Nearly Fireball: it wasn't allowed
+         8  Nearly Jab: it wasn't allowed
+        12  Nearly Fireball: it was made 4 frames too early
+        12  Nearly Jab: it was made 4 frames too early
     With extra time
       A crisp fireball
          8  Fireball!
@@ -33,6 +42,12 @@ test "extra time turns the mistimed attempts into moves" {
         49  Flip Kick!
       A throw with one finger
          7  Throw!
+      A super with an empty meter
+        14  Nearly Dash: step 2 (neutral) was missed
+        16  Fireball!
+        16  Nearly Super: it wasn't allowed
+      A fireball before the fighter has recovered
+        12  Fireball!
     After undoing 10 guessed frames: Fireball!
     """
 }
