@@ -1,5 +1,5 @@
 // Times the reader on an hour of play at 60 frames a second.
-import gestures { Direction, ExtraTime, Input, Move, Reader, State }
+import gestures { Direction, ExtraTime, Input, Move, MoveSet, Reader, State }
 import random
 
 const frame_count = 60 * 60 * 60
@@ -69,6 +69,17 @@ fn measure<banks>(title: Str, reader: Reader<banks>, hour: [Input]) {
   report("advance", rounds, hour, inputs => {
     var state = State<banks>.new()
     replay(reader, edit state, inputs)
+  })
+
+  // The fighter is recovering for a quarter of the time.
+  report("advance with a set", rounds, hour, inputs => {
+    var state = State<banks>.new(), count = 0
+    sets = [MoveSet<banks>.all(), MoveSet<banks>.empty()]
+    for frame, input in inputs {
+      count += Int(reader.advance(edit state, input, sets[Int(frame % 64 < 16)]) is not none)
+    }
+
+    count
   })
 
   report("restore, then redo and save 8 frames", rounds, hour, inputs => {
