@@ -110,8 +110,8 @@ pub inline fn Arbiter.can_spend<banks>(self, presses: Buttons) -> Bool { presses
 // A match competes with those in line that share one of its presses, or else for second place. If
 // it outranks them all, it takes the earliest one's place.
 pub inline fn Arbiter.offer<banks>(edit self, rival: Match<banks>, wait: u8) {
-  claim @line(0)
-    == (old self).line(0).join(Waiting { rank: rival.rank, presses: rival.presses, wait })
+  claim @line(0) == (old self).line(0)
+    .join(Waiting { rank: rival.rank, presses: rival.presses, wait, buffer: max(rival.buffer, 0) })
 
   @offered = rival.rank
   if @leader is none {
@@ -215,10 +215,15 @@ pub inline fn Arbiter.has_used_a_press<banks>(self, rank: Rank<banks>, buttons: 
 
 // The line as the plain version has it, after some frames of rest.
 pub spec fn Arbiter.line<banks>(self, rested: Int) -> Line {
-  Line { leader: in_line(@leader, @wait - rested), second: in_line(@second, @second_wait - rested) }
+  Line { leader: in_line(@leader, @wait, rested), second: in_line(@second, @second_wait, rested) }
 }
 
-spec fn in_line<banks>(place: Match<banks>?, wait: Int) -> Waiting? {
+pub spec fn in_line<banks>(place: Match<banks>?, wait: Int, rested: Int) -> Waiting? {
   waiting = try place
-  Waiting { rank: waiting.rank, presses: waiting.presses, wait: max(wait, 0) }
+  Waiting {
+    rank: waiting.rank,
+    presses: waiting.presses,
+    wait: max(wait - rested, 0),
+    buffer: max(waiting.buffer - rested, 0),
+  }
 }

@@ -7,11 +7,14 @@
 // A bank never hears which move was chosen, so a match depends only on the inputs and the gesture's
 // own timing. That's why more time can't take a match away.
 import masks
-import ./board { Board, asks_for, is_chained, is_inside, lowest_button, may_follow }
+import ./board {
+  Board, asks_for, could_use, is_chained, is_inside, lowest_button, may_follow, needs,
+}
 import ./counters { Counters, Lane, Lanes, lane_count }
 import ./input { Buttons, Direction, Directions, direction_count }
 import ./jobs { Job }
-import ./move_set { MoveSet }
+import ./move_set { MoveSet, members_of }
+import ./rules { permits }
 import ./wiring { job_at }
 
 part proofs/carries, proofs/layout, proofs/paths
@@ -39,6 +42,7 @@ pub type Layout<banks> {
   pub readonly can_rest: [Bool; direction_count] = [true; direction_count],
 }
   claim @jobs.size == banks * lane_count
+  claim every lane, job in @jobs { @owners[lane] == job.move }
   claim every bank in 0..banks {
     every lane in 0..lane_count {
       job = @jobs[bank * lane_count + lane]
@@ -347,14 +351,17 @@ pub inline fn Banks.chord_frames_left<banks>(
   allowed: MoveSet<banks>?,
 ) -> u8 {
   spec board = @board(layout)
-  claim result == max(board.longest(presses, lane_limit) - 1, 0)
+  spec members = members_of(allowed)
+  claim result == max(board.longest(presses, members, lane_limit) - 1, 0)
 
   var open = [Lanes(0); banks]
   for bank in 0..banks {
     invariant every done in 0..bank {
       every lane in 0..lane_count {
         at = done * lane_count + lane
-        has_bit(open[done], lane) == (at < lane_limit and asks_for(board.job(at), presses))
+        @counters[done].values[lane] == 0
+          or has_bit(open[done], lane)
+            == (at < lane_limit and could_use(board.job(at), presses, members))
       }
     }
 
@@ -367,11 +374,12 @@ pub inline fn Banks.chord_frames_left<banks>(
   var longest = Counters {}
   for bank in 0..banks {
     invariant every lane in 0..lane_count {
-      longest.values[lane] <= board.longest(presses, lane_limit)
+      longest.values[lane] <= board.longest(presses, members, lane_limit)
     }
 
     invariant every at in 0..min(bank * lane_count, lane_limit) {
-      not asks_for(board.job(at), presses) or board.count(at) <= longest.values[at % lane_count]
+      not could_use(board.job(at), presses, members)
+        or board.count(at) <= longest.values[at % lane_count]
     }
 
     prove every lane in 0..lane_count {
@@ -393,10 +401,24 @@ inline fn lanes_from(lowest: Int) -> Lanes {
 
 // Those of these lanes whose moves are in the set. It looks each one up, so ask about few.
 pub inline fn Layout.allowed<banks>(self, bank: Size, lanes: Lanes, set: MoveSet<banks>) -> Lanes {
+  spec base = bank * lane_count
   require bank < banks
+  claim every lane in 0..lane_count {
+    has_bit(result, lane)
+      == (has_bit(lanes, lane) and permits(set.members(), @jobs[base + lane].move))
+  }
 
   var left = lanes, found: Lanes = 0
   while left != 0 {
+    decreases left
+    invariant every at in 0..lane_count {
+      if has_bit(left, at) {
+        has_bit(lanes, at) and not has_bit(found, at)
+      } else {
+        has_bit(found, at) == (has_bit(lanes, at) and set.has(@owners[base + at]))
+      }
+    }
+
     lane = masks.first_set_bit(left)
     left = masks.clear_first_set_bit(left)
     found = with_lane(found, lane, set.has(@owners[bank * lane_count + lane]))
@@ -432,6 +454,15 @@ inline fn Layout.inside<banks>(self, bank: Size, stick: Direction) -> Lanes {
 // The last lane of each gesture that needs any of these buttons.
 pub inline fn Layout.needing<banks>(self, bank: Size, buttons: Buttons) -> Lanes {
   require bank < banks
+  claim if is_chained(@jobs) {
+    every lane in 0..lane_count {
+      has_bit(result, lane) == needs(@jobs, buttons, bank * lane_count + lane)
+    }
+  }
+
+  proof if is_chained(@jobs) {
+    finds_the_needs(@rows(bank), @jobs, bank * lane_count, buttons, @by_buttons(bank, buttons))
+  }
 
   @rows(bank).with_any_button(@by_buttons(bank, buttons))
 }

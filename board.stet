@@ -3,6 +3,7 @@ import ./bank { Change }
 import ./counters { lane_count }
 import ./input { Buttons, Direction, direction_count }
 import ./jobs { Job }
+import ./rules { permits }
 import ./wiring { job_at }
 
 // Each lane's job and counter, across all the banks.
@@ -122,22 +123,38 @@ pub spec fn Board.is_settled(self, stick: Direction) -> Bool {
   }
 }
 
-// The highest counter among the lanes below `limit` that ask for one of these presses.
-pub spec fn Board.longest(self, presses: Buttons, limit: Int) -> Int {
+// Whether this is the last lane of a row that has any of these buttons.
+pub spec fn needs(jobs: [Job], buttons: Buttons, last: Int) -> Bool {
+  opaque
+
+  job_at(jobs, last).is_last
+    and job_at(jobs, last).kind is :button
+    and any lane in lowest_button(jobs, last)..last + 1 { asks_for(job_at(jobs, lane), buttons) }
+}
+
+// Whether a lane asks for one of these presses, for a move that's allowed.
+pub spec fn could_use(job: Job, presses: Buttons, set: [Bool]?) -> Bool {
+  asks_for(job, presses) and permits(set, job.move)
+}
+
+// The highest counter among the lanes below `limit` that could use one of these presses.
+pub spec fn Board.longest(self, presses: Buttons, set: [Bool]?, limit: Int) -> Int {
   opaque
 
   claim every lane in 0..limit {
-    if asks_for(@job(lane), presses) { @count(lane) <= result }
+    if could_use(@job(lane), presses, set) { @count(lane) <= result }
   }
 
-  claim result == 0
-    or any lane in 0..limit { asks_for(@job(lane), presses) and @count(lane) == result }
+  claim result == 0 or any lane in 0..limit {
+    could_use(@job(lane), presses, set) and @count(lane) == result
+  }
+
   claim result >= 0
 
   if limit <= 0 { return 0 }
   max(
-    @longest(presses, limit - 1),
-    if asks_for(@job(limit - 1), presses) { @count(limit - 1) } else { 0 },
+    @longest(presses, set, limit - 1),
+    if could_use(@job(limit - 1), presses, set) { @count(limit - 1) } else { 0 },
   )
 }
 

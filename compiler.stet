@@ -1,7 +1,7 @@
 // Packs gestures into banks of lanes.
 import ./bank { Layout }
 import ./board { is_chained }
-import ./counters { Counters, Lane, lane_count }
+import ./counters { Counters, Lane, lane_count, value_at }
 import ./input { Buttons, Directions, button_count, direction_count }
 import ./jobs { Job, Kind }
 import ./motion { Step }
@@ -56,7 +56,10 @@ pub fn compile<banks>(
     invariant has_rows(layout.jobs, ranks, moves, extra, move)
 
     // No later row writes over an earlier one's rank.
-    invariant every id in 0..move { buttons[ranks[id]] == moves[id].buttons }
+    invariant every id in 0..move {
+      buttons[ranks[id]] == moves[id].buttons
+        and value_at(buffers, ranks[id]) == moves[id].timing.buffer + extra.buffer
+    }
 
     prove every id in 0..move { outranks(moves, id, move) or outranks(moves, move, id) }
     buttons[rank] = catalog.gestures[move].buttons
@@ -273,6 +276,10 @@ pub spec fn Machine.is_for<banks>(self, moves: [Move], extra: ExtraTime) -> Bool
     and are_ranks(@ranks, moves, banks * lane_count)
     and is_placement(@ranks, moves)
     and @ranks.size == moves.size
+    and moves.size <= banks * lane_count
+    and (every id, rank in @ranks {
+      value_at(@buffers, rank) == moves[id].timing.buffer + extra.buffer
+    })
     and (every id, rank in @ranks {
       @layout.owners[rank] == id and @buttons[rank] == moves[id].buttons
     })

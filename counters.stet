@@ -93,3 +93,12 @@ pub inline fn Counters.largest(self) -> u8 {
 }
 
 pub inline fn includes(lanes: Lanes, lane: Lane) -> Bool { (lanes >> lane) & 1 != 0 }
+
+// One lane's value, counted across several banks.
+pub spec fn value_at(banks: [Counters], lane: Int) -> Int {
+  if 0 <= lane < banks.size * lane_count {
+    banks[lane / lane_count].values[lane % lane_count]
+  } else {
+    0
+  }
+}

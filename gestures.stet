@@ -10,15 +10,18 @@ import ./arbiter { Arbiter, Match }
 import ./bank { Banks, Change, are_completed }
 import ./board { Board, is_chained }
 import ./compiler { Machine, Rank }
-import ./counters { Lanes, lane_count }
+import ./counters { Counters, Lanes, lane_count }
 import ./faults
 import ./input { Rest, longest_rest }
 import ./keeper { Keeper }
-import ./move_set
+import ./move_set { members_of }
 import ./moves { Catalog }
 import ./proofs/choosing { Tables }
 import ./search { Search }
-import ./snapshot { Snapshot, Turn, blank, first_completed }
+import ./snapshot {
+  Rival, Snapshot, Turn, best_of, blank, everything, first_completed, renews, rival_at,
+}
+import ./sifting { Sifting }
 import ./trail { Trail }
 
 part proofs/frames
@@ -107,7 +110,7 @@ pub inline fn Reader.advance<banks>(
 
   // Whichever path it takes, a frame does what the plain version does.
   claim if @can_trust(old state) {
-    turn = @resume(old state).advance(@machine.buttons, now)
+    turn = @resume(old state).advance(@machine.buttons, @machine.buffers, now, members_of(allowed))
     state.fingerprint == @fingerprint and @has_played(turn, state, result)
   }
 
@@ -117,6 +120,7 @@ pub inline fn Reader.advance<banks>(
   state.previous.buttons = now.buttons
   if allowed is not none or state.had_set {
     state.had_set = allowed is not none
+    prove MoveSet<banks>.all().members() == everything(banks * lane_count)
     return @read_with_set(edit state, now.stick, pressed, allowed else MoveSet<banks>.all())
   }
 
@@ -132,7 +136,10 @@ inline fn Reader.read_rest<banks>(self, edit state: State<banks>) -> MoveId? {
   require state.rested < state.rest_limit
   claim @has_read(old state, change, state, result)
 
-  proof if @is_sound(state) { rest_is_quiet(@snapshot(state), @machine.buttons) }
+  proof if @is_sound(state) {
+    rest_is_quiet(@snapshot(state), @machine.buttons, @machine.buffers)
+  }
+
   state.rested += 1
   @rest(edit state.progress, state.previous.stick)
   rank = try state.arbiter.release_during(state.rested)
@@ -178,7 +185,7 @@ simd fn Reader.read_any<banks>(
   )
 
   change = Change { came_from: state.previous.stick, stick, pressed }
-  proof unfold @snapshot(state).read(@machine.buttons, change)
+  proof unfold @snapshot(state).read(@machine.buttons, @machine.buffers, change)
   proof settles(@snapshot(state).board, change)
   earlier = @begin_frame(edit state, change)
   matched = state.progress.advance(@machine.layout, change, usable: state.arbiter.unspent)
@@ -204,7 +211,7 @@ simd fn Reader.read_stick<banks>(self, edit state: State<banks>, stick: Directio
   )
 
   change = Change { came_from: state.previous.stick, stick, pressed: 0 }
-  proof unfold @snapshot(state).read(@machine.buttons, change)
+  proof unfold @snapshot(state).read(@machine.buttons, @machine.buffers, change)
   proof settles(@snapshot(state).board, change)
   earlier = @begin_frame(edit state, change)
   matched = state.progress.steer(@machine.layout, change.came_from, stick)
@@ -226,13 +233,33 @@ simd fn Reader.read_with_set<banks>(
   pressed: Buttons,
   allowed: MoveSet<banks>,
 ) -> MoveId? {
+  spec members = allowed.members()
+  spec turn = @snapshot(old state)
+    .read_with_set(@machine.buttons, @machine.buffers, members, Change {
+      came_from: (old state).previous.stick,
+      stick,
+      pressed,
+    })
+
+  claim state.previous == Input { ..(old state).previous, stick }
+  claim state.fingerprint == (old state).fingerprint and @has_played(turn, state, result)
+
   change = Change { came_from: state.previous.stick, stick, pressed }
-  @take_in(edit state, change, allowed)
-  dismissed = state.arbiter.dismiss(rank => allowed.has(@machine.layout.owners[rank]))
-  state.keeper.begin_frame(dismissed)
-  earlier = state.arbiter.release()
+  proof unfold @snapshot(state).read_with_set(@machine.buttons, @machine.buffers, members, change)
+  proof settles(@snapshot(state).board, change)
+  earlier = @begin_with_set(edit state, change, allowed)
+  spec sifting = @snapshot(state).sifting(@machine.buffers, members)
   matched = state.progress.advance(@machine.layout, change, usable: 255)
-  rivals = state.keeper.sift(@machine, matched, pressed, state.arbiter.unspent, allowed)
+  rivals = state.keeper.sift(
+    @machine,
+    matched,
+    pressed,
+    state.arbiter.unspent,
+    allowed,
+    proof_only(sifting),
+  )
+  proof finds_the_best(as_int(first_rank(rivals)), rivals, sifting)
+  prove rival_at(as_int(first_rank(rivals)), state.keeper.clocks) == best_of(sifting)
   move = @end_frame(edit state, change, rivals, earlier, allowed)
   state.keeper.end_frame(@machine.layout, state.arbiter.unspent)
   move
@@ -253,6 +280,27 @@ inline fn Reader.begin_frame<banks>(
   state.arbiter.release()
 }
 
+// Before that, the matches that aren't allowed leave the line.
+inline fn Reader.begin_with_set<banks>(
+  self,
+  edit state: State<banks>,
+  change: Change,
+  allowed: MoveSet<banks>,
+) -> Rank<banks>? {
+  claim state.rested == 0 and state.progress == (old state).progress
+  claim state.fingerprint == (old state).fingerprint
+    and state.buttons_down() == (old state).buttons_down()
+  claim @turn(state, result)
+    == @snapshot(old state).begin_with_set(@machine.buttons, allowed.members(), change)
+
+  @take_in(edit state, change, allowed)
+  spec taken = @snapshot(state)
+  dismissed = state.arbiter.dismiss(rank => allowed.has(@machine.layout.owners[rank]))
+  state.keeper.begin_frame(dismissed)
+  prove @snapshot(state) == taken.dismiss(allowed.members())
+  state.arbiter.release()
+}
+
 // Brings the trail and the line up to date with a frame's input, and with any set that it has.
 inline fn Reader.take_in<banks>(
   self,
@@ -260,6 +308,12 @@ inline fn Reader.take_in<banks>(
   change: Change,
   allowed: MoveSet<banks>?,
 ) {
+  claim state.rested == 0 and state.progress == (old state).progress
+  claim state.fingerprint == (old state).fingerprint
+    and state.buttons_down() == (old state).buttons_down()
+  claim @snapshot(state)
+    == @snapshot(old state).take_presses(@machine.buttons, members_of(allowed), change)
+
   state.keeper_is_current = allowed is not none
   state.came_from = change.came_from
   state.previous.stick = change.stick
@@ -282,10 +336,12 @@ inline fn Reader.end_frame<banks>(
   earlier: Rank<banks>?,
   allowed: MoveSet<banks>? = none,
 ) -> MoveId? {
-  spec turn = @turn(old state, earlier).end(@machine.buttons, as_int(first_rank(matched)))
+  spec buffers = if allowed is none { @machine.buffers } else { (old state).keeper.clocks }
+  spec best = rival_at(as_int(first_rank(matched)), buffers)
+  spec turn = @turn(old state, earlier).end(@machine.buttons, members_of(allowed), best)
   claim state.fingerprint == (old state).fingerprint
     and state.buttons_down() == (old state).buttons_down()
-  claim if (old state).rested == 0 and change.stick == state.previous.stick {
+  claim if (old state).rested == 0 and change == (old state).latest_change() {
     if not @machine.layout.can_rest[Int(change.stick)]
         or @snapshot(old state).board.is_settled(change.stick) {
       @has_played(turn, state, result)
@@ -299,9 +355,10 @@ inline fn Reader.end_frame<banks>(
     state.arbiter.offer(rival, @wait_for(state.progress, rival, allowed))
   }
 
-  prove if state.rested == 0 {
-    @snapshot(state)
-      == @snapshot(old state).tick().offer(@machine.buttons, as_int(first_rank(matched)))
+  prove if state.rested == 0 and change == state.latest_change() {
+    @snapshot(state) == @snapshot(old state)
+      .tick(@machine.buttons)
+      .offer(@machine.buttons, members_of(allowed), best)
   }
 
   rank = earlier else state.arbiter.release()
@@ -318,6 +375,8 @@ inline fn Reader.renews<banks>(
   change: Change,
   rank: Rank<banks>,
 ) -> Bool {
+  claim result == renews(progress.board(@machine.layout), @machine.buttons, change, rank)
+
   buttons = @machine.buttons[rank]
   if buttons != 0 { return buttons & change.pressed != 0 }
   counters.includes(progress.matched(@machine.layout, rank / lane_count, change), rank % lane_count)
@@ -427,12 +486,7 @@ fn Reader.near_misses_with_set<banks>(self, state: State<banks>, margin: Frames)
     }
   })
 
-  // A match that wasn't allowed never competed.
-  for miss in take @find_near_misses(state, margin) {
-    was_kept = @has_matched(state, miss.move) and state.keeper.has_taken(@machine.ranks[miss.move])
-    if not was_kept { misses.push(miss) }
-  }
-
+  misses.append(@find_near_misses(state, margin))
   misses.sort_by(miss => @machine.ranks[miss.move])
   misses
 }
@@ -442,6 +496,8 @@ simd fn Reader.find_near_misses<banks>(
   state: State<banks>,
   margin: Frames,
 ) -> List<NearMiss> {
+  claim every miss in result { miss.move < @move_count() }
+
   change = state.latest_change()
   var triggered = [Lanes(0); banks], any: Lanes = 0
   for bank in 0..banks {
@@ -478,6 +534,8 @@ simd fn Reader.find_near_misses<banks>(
       move = @machine.layout.owners[rank]
       buttons = @machine.buttons[rank]
       found = if counters.includes(competed[bank], lane) {
+        // A match that wasn't allowed went to the keeper instead.
+        if state.keeper_is_current and state.keeper.has_taken(rank) { continue }
         @loss(state.arbiter, rank)
       } else if buttons.count_ones() > 1 and state.arbiter.has_used_a_press(rank, buttons) {
         List<Fault>()

@@ -5,15 +5,18 @@
 // early it was, until its move is allowed or it would have ended anyway.
 import masks
 import ./arbiter { Match, hopeless }
-import ./bank { Layout }
+import ./bank { Change, Layout, are_completed }
+import ./board { Board, is_chained, needs }
 import ./compiler { Machine, Rank }
 import ./counters { Counters, Lanes, lane_count }
 import ./input { Buttons }
 import ./move_set { MoveSet }
+import ./sifting { Sifting, if_lasting, still_kept }
+import ./snapshot
 
 pub type Keeper<banks> {
   // For how many more frames a kept gesture's buffer lasts. An overdue one's starts again at 255.
-  clocks: [Counters; banks] = [Counters {}; banks],
+  pub readonly clocks: [Counters; banks] = [Counters {}; banks],
   kept: [Lanes; banks] = [0; banks],
   overdue: [Lanes; banks] = [0; banks],
   // What has happened since `begin_frame`, for near misses: the kept gestures that ended without
@@ -29,6 +32,9 @@ pub fn Keeper.new<banks>() -> Keeper<banks> { Keeper<banks> {} }
 
 // Begins a frame by taking the matches that have left the line.
 pub inline fn Keeper.begin_frame<banks>(edit self, dismissed: [Match<banks>?; 2]) {
+  claim @lanes() == taken_back(taken_back((old self).lanes(), dismissed[0]), dismissed[1])
+
+  // Those whose turn came only stayed overdue so that their frame could explain them.
   for bank in 0..banks { @overdue[bank] &= ~@woken[bank] }
   @take_back(dismissed[0], place: 0)
   @take_back(dismissed[1], place: 1)
@@ -36,6 +42,7 @@ pub inline fn Keeper.begin_frame<banks>(edit self, dismissed: [Match<banks>?; 2]
 
 inline fn Keeper.take_back<banks>(edit self, dismissed: Match<banks>?, place: Size) {
   require place < 2
+  claim @lanes() == taken_back((old self).lanes(), dismissed)
 
   @turned_away[place] = none
   waiting = dismissed else return
@@ -46,8 +53,9 @@ inline fn Keeper.take_back<banks>(edit self, dismissed: Match<banks>?, place: Si
     return
   }
 
-  // The lane may be that of a later match of the same move.
   @turned_away[place] = waiting.rank
+
+  // The lane may already have a later match of the same move.
   if waiting.buffer == hopeless or counters.includes(@kept[bank], lane) { return }
   @clocks[bank].values[lane] = u8(255 + waiting.buffer)
   @overdue[bank] |= u64(1) << lane
@@ -62,16 +70,35 @@ pub inline fn Keeper.sift<banks>(
   pressed: Buttons,
   unspent: Buttons,
   set: MoveSet<banks>,
+  plain: ProofOnly<Sifting>,
 ) -> [Lanes; banks] {
+  proved require plain.board.jobs == machine.layout.jobs and plain.buffers == machine.buffers
+  proved require plain.change.pressed == pressed and plain.unspent == unspent
+  proved require plain.set == set.members() and plain.kept == @lanes()
+  proved require are_completed(matched, plain.board, plain.change, 255)
+  claim @lanes() == plain.barred()
+  claim every bank in 0..banks {
+    is_sifted(plain, bank * lane_count, @clocks[bank], @kept[bank], result[bank])
+  }
+
   layout = machine.layout
   var rivals = [Lanes(0); banks]
   for bank in 0..banks {
+    invariant every done in 0..bank {
+      is_sifted(plain, done * lane_count, @clocks[done], @kept[done], rivals[done])
+    }
+
+    invariant every left in bank..banks {
+      @clocks[left] == (old self).clocks[left] and @kept[left] == (old self).kept[left]
+    }
+
     ticked = @clocks[bank].minus(Counters { values: [1; lane_count] })
     @clocks[bank].set(ticked.only(~matched[bank]).restarted(matched[bank], machine.buffers[bank]))
 
-    // A gesture that's replaced by a new match goes without a word.
     spent = layout.needing(bank, ~unspent)
     intact = ~(matched[bank] | layout.needing(bank, pressed) | spent)
+
+    // A gesture that's replaced by a new match goes without a word.
     @refused[bank] = @kept[bank] & ~intact & ~matched[bank]
     @overdue[bank] &= intact
     earlier = (@kept[bank] & intact) | @overdue[bank]
@@ -93,7 +120,22 @@ pub inline fn Keeper.buffer<banks>(self, rank: Rank<banks>) -> u8 {
 
 // Ends the gestures whose buffers are over, or that have a press which is now spent.
 pub inline fn Keeper.end_frame<banks>(edit self, layout: Layout<banks>, unspent: Buttons) {
+  spec before = (old self).lanes()
+  proved require is_chained(layout.jobs)
+  claim @lanes() == still_kept(before, layout.jobs, unspent)
+
   for bank in 0..banks {
+    invariant every done in 0..bank {
+      every lane in 0..lane_count {
+        left_in(@clocks[done], @kept[done], lane)
+          == if_lasting(before, layout.jobs, unspent, done * lane_count + lane)
+      }
+    }
+
+    invariant every left in bank..banks {
+      @clocks[left] == (old self).clocks[left] and @kept[left] == (old self).kept[left]
+    }
+
     (running, spent) = (@clocks[bank].running(), layout.needing(bank, ~unspent))
     ended = @kept[bank] & (~running | spent)
     @kept[bank] &= ~ended
@@ -133,5 +175,43 @@ pub inline fn Keeper.each_fate<banks>(self, visit: fn(Rank<banks>, Fate)) {
 
       visit(Rank<banks>(bank * lane_count + lane), fate)
     }
+  }
+}
+
+// What's left of each kept gesture's buffer, as the plain version has it.
+pub spec fn Keeper.lanes<banks>(self) -> [Int?] { kept_in(@clocks, @kept) }
+
+spec fn kept_in<banks>(clocks: [Counters; banks], kept: [Lanes; banks]) -> [Int?] {
+  opaque
+
+  claim result.size == banks * lane_count
+  claim every lane, left in result {
+    left == left_in(clocks[lane / lane_count], kept[lane / lane_count], lane % lane_count)
+  }
+
+  range_list(0, banks * lane_count)
+    .map(lane => left_in(clocks[lane / lane_count], kept[lane / lane_count], lane % lane_count))
+}
+
+spec fn left_in(clocks: Counters, kept: Lanes, lane: Int) -> Int? {
+  if 0 <= lane < lane_count and has_bit(kept, lane) { Int(clocks.values[lane]) } else { none }
+}
+
+spec fn taken_back<banks>(kept: [Int?], place: Match<banks>?) -> [Int?] {
+  snapshot.take_back(kept, arbiter.in_line(place, 0, 0))
+}
+
+// Whether a bank has the gestures that the plain version keeps, and those that compete there.
+pub spec fn is_sifted(
+  plain: Sifting,
+  base: Int,
+  clocks: Counters,
+  kept: Lanes,
+  rivals: Lanes,
+) -> Bool {
+  every lane in 0..lane_count {
+    left_in(clocks, kept, lane) == plain.if_barred(base + lane)
+      and has_bit(rivals, lane) == plain.competes(base + lane)
+      and (not has_bit(rivals, lane) or plain.gesture(base + lane) == Int(clocks.values[lane]))
   }
 }

@@ -34,6 +34,18 @@ pub inline fn MoveSet.has<banks>(self, move: MoveId) -> Bool {
   move < banks * word_size and (@words[move / word_size] >> (move % word_size)) & 1 != 0
 }
 
+// Whether each move is in it, as rules.stet has a set.
+internal spec fn MoveSet.members<banks>(self) -> [Bool] {
+  opaque
+
+  claim result.size == banks * word_size
+  claim every move in 0..banks * word_size { result[move] == @has(move) }
+
+  range_list(0, banks * word_size).map(move => @has(move))
+}
+
+pub spec fn members_of<banks>(set: MoveSet<banks>?) -> [Bool]? { (try set).members() }
+
 pub fn MoveSet.add<banks>(edit self, move: MoveId) {
   require move < banks * word_size
   claim every other: MoveId { @has(other) == (other == move or (old self).has(other)) }

@@ -1,16 +1,19 @@
 // Rules about whole runs of frames. This file is only here for its proofs.
-import ./gestures { CompileError, ExtraTime, Input, Move, MoveId, Reader, State }
+import ./gestures { CompileError, ExtraTime, Input, Move, MoveId, MoveSet, Reader, State }
 import ./input { button_count }
+import ./move_set { members_of }
 import ./notation { steps_of }
-import ./proofs/choosing { follows, frame_follows }
+import ./proofs/choosing { follows }
+import ./proofs/keeping { frame_follows }
 import ./proofs/loosening { is_looser, matches_as_often }
 import ./proofs/presses { contest_is_fair, stays_given }
 import ./proofs/priority {
-  better_chords, chord_count, chords_are_within, comes_out_by, has_lost_a_press, is_beaten, is_next,
-  is_within_two, leads, line_is_recent, longest_wait, match_is_answered, stays_unless_beaten,
-  waits_briefly,
+  allowed_since, better_chords, chord_count, chords_are_within, comes_out_by, follows_another,
+  is_beaten, is_dismissed, is_next, is_within_two, leads, line_is_recent, longest_wait,
+  stays_unless_beaten, turn_is_answered, waits_briefly,
 }
 import ./proofs/settings { blank_follows, can_take_over }
+import ./proofs/turns { has_its_turn, has_lost_a_press, takes_its_turn, waits_for_its_turn }
 import ./rules { Completed, Game }
 
 // What a reader says about one frame: the move that comes out, and whether each move matched.
@@ -22,16 +25,24 @@ spec fn Answer.is_right(self, game: Game, frame: Int) -> Bool {
     and every id, move in game.moves { @matched[id] == game.matches(move, frame) }
 }
 
-// Every answer in a game is the one that rules.stet gives. The player's extra time may change on
-// any frame, and the state may be left over from other moves.
+// Every answer in a game is the one that rules.stet gives. The player's extra time and the game's
+// set may change on any frame, and the state may be left over from other moves.
 pub fn play<banks>(
   moves: [Move],
   edit state: State<banks>,
   inputs: [Input],
   extra: [ExtraTime],
+  sets: [MoveSet<banks>?],
 ) -> List<Answer> fails CompileError {
-  spec game = Game { moves, held: (old state).held(), inputs, extra }
-  require banks > 0, extra.size == inputs.size
+  spec game = Game {
+    moves,
+    held: (old state).held(),
+    inputs,
+    extra,
+    sets: sets.map(set => members_of(set)),
+  }
+
+  require banks > 0, extra.size == inputs.size, sets.size == inputs.size
   proved require state.is_new_to(moves)
   claim if succeeds {
     result.size == inputs.size and every frame, answer in result { answer.is_right(game, frame) }
@@ -61,7 +72,7 @@ pub fn play<banks>(
       frame_follows(game, reader.tables(), resumed, frame)
     }
 
-    chosen = reader.advance(edit state, input)
+    chosen = reader.advance(edit state, input, sets[frame])
     answers.push(Answer {
       chosen,
       matched: List.filled_by(moves.size, id => reader.has_matched(state, id)),
@@ -72,25 +83,43 @@ pub fn play<banks>(
 }
 
 // With allowances that are as long or longer on each frame, every gesture still matches, on the
-// same frame. The time may come from the moves or from the player, and priorities may differ too.
+// same frame. The time may come from the moves or from the player, and the priorities and the sets
+// may differ too.
 pub fn more_time_keeps_every_match<banks>(
   moves: [Move],
   extra: [ExtraTime],
+  sets: [MoveSet<banks>?],
   eased: [Move],
   more: [ExtraTime],
+  other_sets: [MoveSet<banks>?],
   inputs: [Input],
   id: MoveId,
 ) -> ProofOnly<Bool> fails CompileError {
-  spec strict_game = Game { moves, held: Input {}, inputs, extra }
-  spec loose_game = Game { moves: eased, held: Input {}, inputs, extra: more }
+  spec strict_game = Game {
+    moves,
+    held: Input {},
+    inputs,
+    extra,
+    sets: sets.map(set => members_of(set)),
+  }
+
+  spec loose_game = Game {
+    moves: eased,
+    held: Input {},
+    inputs,
+    extra: more,
+    sets: other_sets.map(set => members_of(set)),
+  }
+
   require banks > 0, extra.size == inputs.size, more.size == inputs.size
+  require sets.size == inputs.size, other_sets.size == inputs.size
   require id < moves.size, id < eased.size
   proved require is_looser(loose_game, eased[id], strict_game, moves[id])
   claim if succeeds { result }
 
   var one = State<banks>.new(), other = State<banks>.new()
-  strict = play(moves, edit one, inputs, extra)
-  loose = play(eased, edit other, inputs, more)
+  strict = play(moves, edit one, inputs, extra, sets)
+  loose = play(eased, edit other, inputs, more, other_sets)
   prove every frame in 0..inputs.size {
     not strict[frame].matched[id] or loose[frame].matched[id]
   } by {
@@ -104,14 +133,17 @@ pub fn more_time_keeps_every_match<banks>(
 
 // A move only comes out for a gesture that has just been made, by a change of input and with a
 // fresh press of each button that the designer gave it. No chord allowance is over `longest`.
-// It only waits for longer than that if it comes out right behind another move.
+// Its wait begins when it's made, or when its move is last allowed again, which is within its
+// buffer. It only waits for over `longest` if it's right behind a move that came out or left the
+// line.
 pub proof fn every_move_was_made(game: Game, frame: Int, longest: Int) {
   require chords_are_within(game, longest)
   claim if game.comes_out(frame) is some(gesture) {
     move = game.move(gesture.move)
-    wait = if game.comes_out(frame - 1) is none { longest } else { longest_wait(game, longest) }
+    wait = if follows_another(game, frame) { longest_wait(game, longest) } else { longest }
     0 <= gesture.move < game.moves.size
-      and frame - wait <= gesture.frame <= frame
+      and gesture.frame <= frame
+      and frame - wait <= allowed_since(game, gesture, frame) <= game.buffer_end(gesture)
       and game.matches(move, gesture.frame)
       and game.input(gesture.frame) != game.input(gesture.frame - 1)
       and every button in 0..button_count {
@@ -123,6 +155,12 @@ pub proof fn every_move_was_made(game: Game, frame: Int, longest: Int) {
 
   contest_is_fair(game, frame)
   waits_briefly(game, frame, longest)
+}
+
+pub proof fn only_an_allowed_move_comes_out(game: Game, frame: Int) {
+  claim if game.comes_out(frame) is some(gesture) { game.allows(gesture.move, frame) }
+
+  contest_is_fair(game, frame)
 }
 
 // However the stick shakes, a move that's only a set of directions needs it to come from outside.
@@ -143,59 +181,83 @@ pub proof fn a_press_gives_at_most_one_move(game: Game, early: Int, late: Int, b
   contest_is_fair(game, late)
 }
 
-// When a gesture matches, the move that comes out then or next is at least as good, unless such a
-// move has already used one of its presses. Each better chord can delay that by an allowance. If
-// two are left waiting, one other move may go first, and any chord can delay that one.
-pub proof fn the_highest_priority_wins(game: Game, id: Int, frame: Int, longest: Int) {
-  spec delay = 1 + better_chords(game, id) * longest
+// A gesture has its turn on the first frame from its match that its move is allowed, if that's
+// within its buffer, and the player hasn't made it again or pressed one of its buttons.
+pub proof fn a_gesture_has_its_turn(game: Game, gesture: Completed, turn: Int) {
+  spec id = gesture.move
 
-  require 0 <= id < game.moves.size, frame >= 0, game.matches(game.moves[id], frame)
-  require chords_are_within(game, longest)
+  require 0 <= id < game.moves.size, gesture.frame >= 0, game.matches(game.moves[id], gesture.frame)
+  require gesture.frame <= turn <= game.buffer_end(gesture), game.allows(id, turn)
+  require every frame in gesture.frame..turn {
+    not game.allows(id, frame) and not game.renews(id, frame + 1)
+  }
 
-  claim has_lost_a_press(game, id, frame)
-    or leads(game, game.comes_out(frame), id)
-    or is_next(game, id, frame, frame + delay)
-    or (game.contest(frame).second is not none
-      and is_within_two(game, id, frame, frame + 1 + chord_count(game) * longest, delay))
+  claim has_its_turn(game, gesture, turn)
 
-  match_is_answered(game, id, frame, longest)
+  waits_for_its_turn(game, gesture, turn)
 }
 
-// A gesture that matches gives its own move, unless one that's at least as good shares its press or
-// its frame, or meets it in a contest for second place.
-pub proof fn no_gesture_is_swallowed(game: Game, id: Int, frame: Int, longest: Int) {
-  spec gesture = Completed { move: id, frame }
-  spec limit = frame + longest_wait(game, longest)
+// When a gesture has its turn, the move that comes out then or next is at least as good, unless
+// such a move has to leave the line first, or the gesture has lost a press. Each better chord can
+// delay that by an allowance. If two are left waiting, one other move may go first, and any chord
+// can delay that one.
+pub proof fn the_highest_priority_wins(game: Game, gesture: Completed, turn: Int, longest: Int) {
+  spec id = gesture.move
+  spec delay = 1 + better_chords(game, id) * longest
 
-  require 0 <= id < game.moves.size, frame >= 0, game.matches(game.moves[id], frame)
-  require chords_are_within(game, longest)
+  require has_its_turn(game, gesture, turn), chords_are_within(game, longest)
 
-  claim comes_out_by(game, gesture, limit) or is_beaten(game, gesture)
+  claim has_lost_a_press(game, gesture, turn)
+    or leads(game, game.comes_out(turn), id)
+    or is_next(game, id, turn, turn + delay)
+    or (game.contest(turn).second is not none
+      and is_within_two(game, id, turn, turn + 1 + chord_count(game) * longest, delay))
 
-  stays_unless_beaten(game, gesture, limit)
+  turn_is_answered(game, gesture, turn, longest)
+}
+
+// A gesture that has its turn gives its own move, unless it has lost a press, has to leave the
+// line, or is beaten. That takes one that's at least as good, and shares its press, competes on its
+// frame, or meets it in a contest for second place.
+pub proof fn no_gesture_is_swallowed(game: Game, gesture: Completed, turn: Int, longest: Int) {
+  spec limit = turn + longest_wait(game, longest)
+
+  require has_its_turn(game, gesture, turn), chords_are_within(game, longest)
+
+  claim comes_out_by(game, gesture, limit)
+    or has_lost_a_press(game, gesture, turn)
+    or is_dismissed(game, gesture, turn, limit)
+    or is_beaten(game, gesture)
+
+  takes_its_turn(game, gesture, turn)
+  if has_lost_a_press(game, gesture, turn) { return }
+  stays_unless_beaten(game, gesture, turn, limit)
   line_is_recent(game, limit, longest)
   contest_is_fair(game, limit)
 }
 
-// Whatever was guessed after a state was saved, restoring it gives each frame its original move.
+// Whatever inputs and sets were guessed after a state was saved, restoring it gives each frame its
+// original move.
 pub fn rollback_repeats_the_moves<banks>(
   reader: Reader<banks>,
   edit state: State<banks>,
-  guesses: [Input],
-  inputs: [Input],
+  guesses: [(Input, MoveSet<banks>?)],
+  frames: [(Input, MoveSet<banks>?)],
 ) -> Bool {
   require banks > 0
   claim result
 
   var original = copy state
   saved = state
-  for guess in guesses { _ = reader.advance(edit state, guess) }
+  for (guess, set) in guesses { _ = reader.advance(edit state, guess, set) }
 
   state = saved
-  for input in inputs {
+  for (input, set) in frames {
     invariant identical(state, original)
 
-    if reader.advance(edit state, input) != reader.advance(edit original, input) { return false }
+    if reader.advance(edit state, input, set) != reader.advance(edit original, input, set) {
+      return false
+    }
   }
 
   true

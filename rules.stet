@@ -4,9 +4,15 @@ import ./input { Input, button_count }
 import ./moves { ExtraTime, Move }
 import ./notation { WrittenStep, steps_of }
 
-// What the designer wrote, what the player was already holding, and the player's input and extra
-// time on each frame.
-pub spec data Game { moves: [Move], held: Input, inputs: [Input], extra: [ExtraTime] }
+// What the designer wrote, what the player was already holding, and for each frame, the player's
+// input and extra time and any set that the game gave. A set says whether each move is in it.
+pub spec data Game {
+  moves: [Move],
+  held: Input,
+  inputs: [Input],
+  extra: [ExtraTime],
+  sets: [[Bool]?],
+}
 
 pub spec fn Game.input(self, frame: Int) -> Input { @inputs.get(frame) else @held }
 
@@ -26,7 +32,7 @@ pub spec fn Game.latest_press(self, button: Int, frame: Int) -> Int {
   if @is_pressed(button, frame) { frame } else { @latest_press(button, frame - 1) }
 }
 
-pub spec data Allowed { step: Int, press: Int, chord: Int, slip: Int }
+pub spec data Allowed { step: Int, press: Int, chord: Int, slip: Int, buffer: Int }
 
 pub spec fn allowed_by(move: Move, extra: ExtraTime) -> Allowed {
   Allowed {
@@ -34,6 +40,7 @@ pub spec fn allowed_by(move: Move, extra: ExtraTime) -> Allowed {
     press: move.timing.press + extra.press,
     chord: move.timing.chord + extra.chord,
     slip: move.timing.slip + extra.slip,
+    buffer: move.timing.buffer + extra.buffer,
   }
 }
 
@@ -137,6 +144,15 @@ pub spec fn Game.matches(self, move: Move, frame: Int) -> Bool {
 // Below, a move is its position in the designer's list.
 pub spec fn Game.move(self, id: Int) -> Move { @moves.get(id) else Move { name: "" } }
 
+pub spec fn permits(set: [Bool]?, id: Int) -> Bool {
+  members = set else return true
+  members.get(id) else false
+}
+
+pub spec fn Game.set_on(self, frame: Int) -> [Bool]? { @sets.get(frame) else none }
+
+pub spec fn Game.allows(self, id: Int, frame: Int) -> Bool { permits(@set_on(frame), id) }
+
 pub spec fn outranks(moves: [Move], id: Int, other: Int) -> Bool {
   0 <= id < moves.size
     and 0 <= other < moves.size
@@ -159,10 +175,47 @@ pub spec fn Game.share_a_press(self, one: Completed, other: Completed) -> Bool {
   }
 }
 
-// Whether a move that outranks a waiting gesture could use one of its presses on the frame `until`.
+// Whether none of a gesture's presses has gone to one of the `given` ones.
+pub spec fn Game.is_unspent(self, given: [Completed], gesture: Completed) -> Bool {
+  every earlier in given { not @share_a_press(earlier, gesture) }
+}
+
+// Whether a move matches on this frame, or has one of its buttons pressed.
+pub spec fn Game.renews(self, id: Int, frame: Int) -> Bool {
+  opaque
+
+  @matches(@move(id), frame) or any button in 0..button_count {
+    has_bit(@move(id).buttons, button) and @is_pressed(button, frame)
+  }
+}
+
+// Whether that hasn't happened since this gesture.
+pub spec fn Game.is_latest(self, gesture: Completed, frame: Int) -> Bool {
+  opaque
+
+  decreases max(frame - gesture.frame, 0)
+
+  frame <= gesture.frame or (not @renews(gesture.move, frame) and @is_latest(gesture, frame - 1))
+}
+
+// The last frame of a gesture's buffer.
+pub spec fn Game.buffer_end(self, gesture: Completed) -> Int {
+  gesture.frame + @allowed(@move(gesture.move), gesture.frame).buffer
+}
+
+// Whether this is a gesture of the move `id` that could still be kept on this frame.
+pub spec fn Game.lasts(self, gesture: Completed?, id: Int, frame: Int) -> Bool {
+  gesture is some(found)
+    and found.move == id
+    and frame <= @buffer_end(found)
+    and @is_latest(found, frame)
+}
+
+// Whether a move that outranks a waiting gesture, and is allowed now, could use one of its presses
+// on the frame `until`.
 pub spec fn Game.must_wait(self, waiting: Completed, now: Int, until: Int) -> Bool {
   any id in 0..@moves.size {
-    outranks(@moves, id, waiting.move) and any button in 0..button_count {
+    outranks(@moves, id, waiting.move) and @allows(id, now) and any button in 0..button_count {
       has_bit(@move(id).buttons, button)
         and @has_press(waiting, button, now)
         and until <= @deadline(@move(id), button, now)
@@ -170,45 +223,112 @@ pub spec fn Game.must_wait(self, waiting: Completed, now: Int, until: Int) -> Bo
   }
 }
 
-// The gestures that have come out, the one that did on the latest frame, and the first and the
-// second of those that are waiting in line.
+// The gestures that have come out, the one that did on the latest frame, the first and the second
+// of those that are waiting in line, and the one that's kept for each move.
 pub spec data Contest {
   given: [Completed],
   latest: Completed?,
   leader: Completed?,
   second: Completed?,
+  kept: [Completed?],
 }
 
-// Whether a gesture is completed on this frame, with no press that has already made a move.
-pub spec fn Game.can_compete(self, given: [Completed], id: Int, frame: Int) -> Bool {
+pub spec fn Contest.kept_for(self, id: Int) -> Completed? { @kept.get(id) else none }
+
+// A move's gesture outside the line on this frame: a new match, or else one that has just had to
+// leave the line, or that was kept.
+pub spec fn Game.candidate(self, before: Contest, id: Int, frame: Int) -> Completed? {
   opaque
-  @matches(@move(id), frame)
-    and every earlier in given { not @share_a_press(earlier, Completed { move: id, frame }) }
+
+  claim if result is some(gesture) { gesture.move == id }
+
+  if @matches(@move(id), frame) { return Completed { move: id, frame } }
+  if not @allows(id, frame) {
+    if @lasts(before.second, id, frame) { return before.second }
+    if @lasts(before.leader, id, frame) { return before.leader }
+  }
+
+  if @lasts(before.kept_for(id), id, frame) { before.kept_for(id) } else { none }
 }
 
-// The best of the first `count` moves that can compete.
-pub spec fn Game.best(self, given: [Completed], frame: Int, count: Int) -> Int? {
+// A candidate competes if it's allowed, and has no press that has already made a move.
+pub spec fn Game.contender(
+  self,
+  before: Contest,
+  given: [Completed],
+  id: Int,
+  frame: Int,
+) -> Completed? {
   opaque
 
-  claim if result is some(id) { 0 <= id < count and @can_compete(given, id, frame) }
+  claim if result is some(gesture) { gesture.move == id }
+
+  gesture = try @candidate(before, id, frame)
+  if @allows(id, frame) and @is_unspent(given, gesture) { gesture } else { none }
+}
+
+// One that isn't allowed is kept, until a press of it has made a move or its buffer is over.
+pub spec fn Game.keeps(
+  self,
+  before: Contest,
+  given: [Completed],
+  id: Int,
+  frame: Int,
+) -> Completed? {
+  opaque
+
+  gesture = try @candidate(before, id, frame)
+  if @allows(id, frame) or frame >= @buffer_end(gesture) { return none }
+  if @is_unspent(given, gesture) { gesture } else { none }
+}
+
+spec fn Game.all_kept(self, before: Contest, given: [Completed], frame: Int) -> [Completed?] {
+  opaque
+
+  claim result.size == @moves.size
+  claim every id in 0..@moves.size { result[id] == @keeps(before, given, id, frame) }
+
+  range_list(0, @moves.size).map(id => @keeps(before, given, id, frame))
+}
+
+// The best contender among the first `count` moves.
+pub spec fn Game.best(
+  self,
+  before: Contest,
+  given: [Completed],
+  frame: Int,
+  count: Int,
+) -> Completed? {
+  opaque
+
+  claim if result is some(best) {
+    0 <= best.move < count and @contender(before, given, best.move, frame) == best
+  }
+
   claim every id in 0..count {
-    if count <= @moves.size and @can_compete(given, id, frame) {
-      result is some(best) and not outranks(@moves, id, best)
+    if count <= @moves.size and @contender(before, given, id, frame) is not none {
+      result is some(best) and not outranks(@moves, id, best.move)
     }
   }
 
   if count <= 0 { return none }
   id = count - 1
-  others = @best(given, frame, id)
-  if not @can_compete(given, id, frame) { return others }
-  if others is some(other) and outranks(@moves, other, id) { other } else { id }
+  others = @best(before, given, frame, id)
+  gesture = @contender(before, given, id, frame) else return others
+  if others is some(other) and outranks(@moves, other.move, id) { other } else { gesture }
 }
 
 // The leader comes out, unless it has to wait or a move has already come out on this frame.
 pub spec fn Game.release(self, contest: Contest, now: Int, until: Int) -> Contest {
   leader = contest.leader else return contest
   if contest.latest is not none or @must_wait(leader, now, until) { return contest }
-  Contest { given: contest.given + [leader], latest: leader, leader: contest.second, second: none }
+  Contest {
+    ..contest,
+    given: contest.given + [leader],
+    latest: leader,
+    leader: contest.second,
+    second: none,
+  }
 }
 
 // A gesture competes with those in line that share a press with it, or else for second place. If it
@@ -233,15 +353,31 @@ pub spec fn Game.join(self, contest: Contest, rival: Completed) -> Contest {
   Contest { ..contest, leader: rival }
 }
 
-// Only the frame's best gesture goes on.
-pub spec fn Game.offer(self, contest: Contest, frame: Int) -> Contest {
-  best = @best(contest.given, frame, @moves.size) else return contest
-  @join(contest, Completed { move: best, frame })
+// Whether there's a gesture in this place whose move isn't allowed.
+pub spec fn Game.bars(self, place: Completed?, frame: Int) -> Bool {
+  place is some(gesture) and not @allows(gesture.move, frame)
+}
+
+// As a frame begins, the gestures that aren't allowed leave the line.
+pub spec fn Game.dismiss(self, before: Contest, frame: Int) -> Contest {
+  second = if @bars(before.second, frame) { none } else { before.second }
+  if @bars(before.leader, frame) {
+    return Contest { ..before, latest: none, leader: second, second: none }
+  }
+
+  Contest { ..before, latest: none, second }
 }
 
 // How things stand when this frame's gestures compete. A leader that was already free has left.
 pub spec fn Game.opening(self, before: Contest, frame: Int) -> Contest {
-  @release(Contest { ..before, latest: none }, frame, until: frame)
+  @release(@dismiss(before, frame), frame, until: frame)
+}
+
+// Only the frame's best gesture goes on.
+pub spec fn Game.offer(self, before: Contest, frame: Int) -> Contest {
+  opening = @opening(before, frame)
+  best = @best(before, opening.given, frame, @moves.size) else return opening
+  @join(opening, best)
 }
 
 // How things stand after this frame.
@@ -249,10 +385,12 @@ pub spec fn Game.contest(self, frame: Int) -> Contest {
   opaque
 
   if frame < 0 {
-    return Contest { given: [], latest: none, leader: none, second: none }
+    return Contest { given: [], latest: none, leader: none, second: none, kept: [] }
   }
 
-  @release(@offer(@opening(@contest(frame - 1), frame), frame), frame, until: frame + 1)
+  before = @contest(frame - 1)
+  after = @release(@offer(before, frame), frame, until: frame + 1)
+  Contest { ..after, kept: @all_kept(before, after.given, frame) }
 }
 
 // The gesture whose move comes out on this frame.

@@ -1,11 +1,15 @@
 // The plain version of a reader's frame, for proofs. It has no shortcut for a rest or a stick move.
 import ./bank { Change }
 import ./board { Board }
+import ./counters { Counters }
 import ./input { Buttons, Input }
 import ./jobs { Job }
+import ./rules { permits }
+import ./sifting { Sifting, still_kept }
 
-// A match in line, its presses that are still their buttons' latest, and its frames to wait.
-pub spec data Waiting { rank: Int, presses: Buttons, wait: Int }
+// A match in line, its presses that are still their buttons' latest, its frames to wait, and those
+// for which it could be kept.
+pub spec data Waiting { rank: Int, presses: Buttons, wait: Int, buffer: Int }
 
 pub spec data Line { leader: Waiting?, second: Waiting? }
 
@@ -15,6 +19,9 @@ pub spec data Snapshot {
   change: Change,
   unspent: Buttons,
   line: Line,
+  // What's left of the buffer of the gesture that's kept in each lane.
+  kept: [Int?],
+  had_set: Bool,
 }
 
 pub spec fn blank(jobs: [Job], held: Input) -> Snapshot {
@@ -24,6 +31,8 @@ pub spec fn blank(jobs: [Job], held: Input) -> Snapshot {
     change: Change.at_rest(held.stick),
     unspent: 0,
     line: Line { leader: none, second: none },
+    kept: jobs.map(_ => none),
+    had_set: false,
   }
 }
 
@@ -31,9 +40,15 @@ pub spec fn blank(jobs: [Job], held: Input) -> Snapshot {
 pub spec data Turn { state: Snapshot, chosen: Int? }
 
 // Here and below, `buttons` has those of the move with each rank.
-pub spec fn waiting_for(board: Board, buttons: [Buttons], rank: Int, presses: Buttons) -> Waiting {
+pub spec fn wait_for(
+  board: Board,
+  buttons: [Buttons],
+  set: [Bool]?,
+  rank: Int,
+  presses: Buttons,
+) -> Int {
   better_lanes = rank + 1 - (buttons.get(rank) else 0).count_ones()
-  Waiting { rank, presses, wait: max(board.longest(presses, better_lanes) - 1, 0) }
+  max(board.longest(presses, set, better_lanes) - 1, 0)
 }
 
 pub spec fn Turn.release(self) -> Turn {
@@ -44,29 +59,63 @@ pub spec fn Turn.release(self) -> Turn {
   Turn { state, chosen: leader.rank }
 }
 
-// A match in line loses its hold on a button that's pressed again.
+// A match in line loses its hold on a button that's pressed again. That or a set changes its wait.
 pub spec fn after_presses(
   place: Waiting?,
   board: Board,
   buttons: [Buttons],
+  set: [Bool]?,
   pressed: Buttons,
 ) -> Waiting? {
   waiting = try place
-  if waiting.presses & pressed == 0 { return waiting }
-  waiting_for(board, buttons, waiting.rank, waiting.presses & ~pressed)
+  if set is none and waiting.presses & pressed == 0 { return waiting }
+  presses = waiting.presses & ~pressed
+  Waiting { ..waiting, presses, wait: wait_for(board, buttons, set, waiting.rank, presses) }
 }
 
-pub spec fn Snapshot.take_presses(self, buttons: [Buttons], change: Change) -> Snapshot {
+pub spec fn Snapshot.take_presses(
+  self,
+  buttons: [Buttons],
+  set: [Bool]?,
+  change: Change,
+) -> Snapshot {
   line = Line {
-    leader: after_presses(@line.leader, @board, buttons, change.pressed),
-    second: after_presses(@line.second, @board, buttons, change.pressed),
+    leader: after_presses(@line.leader, @board, buttons, set, change.pressed),
+    second: after_presses(@line.second, @board, buttons, set, change.pressed),
   }
 
   Snapshot { ..self, change, unspent: @unspent | change.pressed, line }
 }
 
 pub spec fn Snapshot.begin(self, buttons: [Buttons], change: Change) -> Turn {
-  Turn { state: @take_presses(buttons, change), chosen: none }.release()
+  Turn { state: @take_presses(buttons, none, change), chosen: none }.release()
+}
+
+// The match in this place, if it isn't allowed.
+pub spec fn barred(place: Waiting?, board: Board, set: [Bool]?) -> Waiting? {
+  waiting = try place
+  if permits(set, board.job(waiting.rank).move) { none } else { waiting }
+}
+
+pub spec fn take_back(kept: [Int?], place: Waiting?) -> [Int?] {
+  waiting = place else return kept
+  if waiting.buffer > 0 and 0 <= waiting.rank < kept.size {
+    kept.with_item_at(waiting.rank, waiting.buffer)
+  } else {
+    kept
+  }
+}
+
+pub spec fn Snapshot.dismiss(self, set: [Bool]?) -> Snapshot {
+  (first, next) = (barred(@line.leader, @board, set), barred(@line.second, @board, set))
+  second = if next is none { @line.second } else { none }
+  line = if first is none {
+    Line { ..@line, second }
+  } else {
+    Line { leader: second, second: none }
+  }
+
+  Snapshot { ..self, line, kept: take_back(take_back(@kept, first), next) }
 }
 
 // The lowest lane below `limit` in which a change completes a gesture.
@@ -81,13 +130,28 @@ pub spec fn first_completed(board: Board, change: Change, usable: Buttons, limit
   if board.completes(change, usable, limit - 1) { limit - 1 } else { none }
 }
 
-spec fn ticked(place: Waiting?) -> Waiting? {
-  waiting = try place
-  Waiting { ..waiting, wait: max(waiting.wait - 1, 0) }
+// Whether the latest frame completed this move, or pressed one of its buttons.
+pub spec fn renews(board: Board, buttons: [Buttons], change: Change, rank: Int) -> Bool {
+  own = buttons.get(rank) else 0
+  if own != 0 { own & change.pressed != 0 } else { board.has_completed(change, rank) }
 }
 
-pub spec fn Snapshot.tick(self) -> Snapshot {
-  Snapshot { ..self, line: Line { leader: ticked(@line.leader), second: ticked(@line.second) } }
+pub spec fn Snapshot.ticked(self, buttons: [Buttons], place: Waiting?) -> Waiting? {
+  waiting = try place
+  buffer = if renews(@board, buttons, @change, waiting.rank) {
+    0
+  } else {
+    max(waiting.buffer - 1, 0)
+  }
+
+  Waiting { ..waiting, wait: max(waiting.wait - 1, 0), buffer }
+}
+
+pub spec fn Snapshot.tick(self, buttons: [Buttons]) -> Snapshot {
+  Snapshot {
+    ..self,
+    line: Line { leader: @ticked(buttons, @line.leader), second: @ticked(buttons, @line.second) },
+  }
 }
 
 pub spec fn holds_any(place: Waiting?, presses: Buttons) -> Bool {
@@ -111,32 +175,89 @@ pub spec fn Line.join(self, rival: Waiting) -> Line {
   if blocks(@second, rival.rank) { self } else { Line { leader: rival, second: none } }
 }
 
-pub spec fn Snapshot.offer(self, buttons: [Buttons], best: Int?) -> Snapshot {
-  rank = best else return self
+// A frame's best gesture, and what's left of its buffer.
+pub spec data Rival { rank: Int, buffer: Int }
+
+pub spec fn Snapshot.offer(self, buttons: [Buttons], set: [Bool]?, best: Rival?) -> Snapshot {
+  Rival { rank, buffer } = best else return self
   presses = buttons.get(rank) else 0
   if presses & ~@unspent != 0 { return self }
-  Snapshot { ..self, line: @line.join(waiting_for(@board, buttons, rank, presses)) }
+  wait = wait_for(@board, buttons, set, rank, presses)
+  Snapshot { ..self, line: @line.join(Waiting { rank, presses, wait, buffer }) }
 }
 
 // The board has already been advanced.
-pub spec fn Turn.end(self, buttons: [Buttons], best: Int?) -> Turn {
-  Turn { ..self, state: @state.tick().offer(buttons, best) }.release()
+pub spec fn Turn.end(self, buttons: [Buttons], set: [Bool]?, best: Rival?) -> Turn {
+  Turn { ..self, state: @state.tick(buttons).offer(buttons, set, best) }.release()
 }
 
 pub spec fn Snapshot.change_to(self, now: Input) -> Change {
   Change { came_from: @change.stick, stick: now.stick, pressed: now.buttons & ~@buttons_down }
 }
 
-pub spec fn Snapshot.read(self, buttons: [Buttons], change: Change) -> Turn {
+// The gesture in this lane, whose buffer is in `buffers`.
+pub spec fn rival_at(lane: Int?, buffers: [Counters]) -> Rival? {
+  rank = try lane
+  Rival { rank, buffer: counters.value_at(buffers, rank) }
+}
+
+// Reads a frame on which all moves are allowed, as they were on the one before.
+pub spec fn Snapshot.read(self, buttons: [Buttons], buffers: [Counters], change: Change) -> Turn {
   opaque
 
   begun = @begin(buttons, change)
   best = first_completed(@board, change, begun.state.unspent, @board.jobs.size)
-  Turn { ..begun, state: Snapshot { ..begun.state, board: @board.after(change) } }.end(
-    buttons, best,
-  )
+  advanced = Turn { ..begun, state: Snapshot { ..begun.state, board: @board.after(change) } }
+  advanced.end(buttons, none, rival_at(best, buffers))
 }
 
-pub spec fn Snapshot.advance(self, buttons: [Buttons], now: Input) -> Turn {
-  Snapshot { ..self, buttons_down: now.buttons }.read(buttons, @change_to(now))
+pub spec fn Snapshot.begin_with_set(self, buttons: [Buttons], set: [Bool], change: Change) -> Turn {
+  Turn { state: @take_presses(buttons, set, change).dismiss(set), chosen: none }.release()
+}
+
+// Takes a state that has begun its frame.
+pub spec fn Snapshot.sifting(self, buffers: [Counters], set: [Bool]) -> Sifting {
+  Sifting { board: @board, buffers, change: @change, unspent: @unspent, set, kept: @kept }
+}
+
+pub spec fn best_of(sifting: Sifting) -> Rival? {
+  rank = try sifting.first(sifting.board.jobs.size)
+  Rival { rank, buffer: try sifting.gesture(rank) }
+}
+
+pub spec fn Snapshot.read_with_set(
+  self,
+  buttons: [Buttons],
+  buffers: [Counters],
+  set: [Bool],
+  change: Change,
+) -> Turn {
+  opaque
+
+  begun = @begin_with_set(buttons, set, change)
+  sifting = begun.state.sifting(buffers, set)
+  sifted = Snapshot { ..begun.state, board: @board.after(change), kept: sifting.barred() }
+  ended = Turn { ..begun, state: sifted }.end(buttons, set, best_of(sifting))
+  kept = still_kept(sifted.kept, @board.jobs, ended.state.unspent)
+  Turn { ..ended, state: Snapshot { ..ended.state, kept } }
+}
+
+pub spec fn everything(count: Int) -> [Bool] {
+  opaque
+
+  claim result.size == max(count, 0) and every is_in in result { is_in }
+
+  range_list(0, count).map(_ => true)
+}
+
+pub spec fn Snapshot.advance(
+  self,
+  buttons: [Buttons],
+  buffers: [Counters],
+  now: Input,
+  set: [Bool]?,
+) -> Turn {
+  start = Snapshot { ..self, buttons_down: now.buttons, had_set: set is not none }
+  if set is none and not @had_set { return start.read(buttons, buffers, @change_to(now)) }
+  start.read_with_set(buttons, buffers, set else everything(@board.jobs.size), @change_to(now))
 }

@@ -1,24 +1,38 @@
 // Why the plain frame chooses the move that the rules do.
-import ../board { Board, asks_for }
+import ../board { Board, asks_for, could_use }
+import ../counters { Counters, value_at }
 import ../input { Buttons, button_count }
-import ../rules { Completed, Contest, Game, outranks }
+import ../rules { Completed, Contest, Game, outranks, permits }
 import ../snapshot {
-  Line, Snapshot, Turn, Waiting, after_presses, blank, blocks, first_completed, holds_any,
-  waiting_for,
+  Line, Rival, Snapshot, Turn, Waiting, after_presses, blocks, first_completed, holds_any, renews,
+  rival_at, wait_for,
 }
-import ../wiring { are_ranks, is_placed, is_wired, job_at, width_of }
+import ../wiring { are_ranks, is_wired }
 import ../moves { ExtraTime }
 import ./chains { lane_is_placed }
-import ./counting { all_agree, board_keeps_count, change_on, is_before, time_left }
+import ./counting { all_agree, board_keeps_count, change_on, is_before }
 import ./matching { about_row, are_among, button_lane, completes_as_it_matches }
-import ./presses { contest_is_fair, is_fair, presses_only_get_later }
+import ./presses {
+  about_best, about_candidate, contest_is_fair, latest_has_its_presses, was_completed,
+}
 
-// Each move's rank, and the buttons of the move with each rank.
-pub spec data Tables { ranks: [u32], buttons: [Buttons] }
+// Each move's rank, and the buttons and the buffer of the move with each rank.
+pub spec data Tables { ranks: [u32], buttons: [Buttons], buffers: [Counters] }
 
 pub spec fn Tables.are_for(self, game: Game) -> Bool {
   are_ranks(@ranks, game.moves, @buttons.size)
     and every id, move in game.moves { @buttons[@ranks[id]] == move.buttons }
+}
+
+pub spec fn Tables.have_buffers(self, game: Game, frame: Int) -> Bool {
+  every id, move in game.moves {
+    @ranks.get(id) is some(rank) and value_at(@buffers, rank) == game.allowed(move, frame).buffer
+  }
+}
+
+// Whether a set has just the moves that are allowed on this frame.
+pub spec fn is_set_on(game: Game, set: [Bool]?, frame: Int) -> Bool {
+  every id in 0..game.moves.size { permits(set, id) == game.allows(id, frame) }
 }
 
 spec fn are_held(game: Game, presses: Buttons, gesture: Completed, now: Int) -> Bool {
@@ -40,6 +54,7 @@ proof fn counters_give_the_wait(
   tables: Tables,
   board: Board,
   extra: ExtraTime,
+  set: [Bool]?,
   gesture: Completed,
   presses: Buttons,
   now: Int,
@@ -49,20 +64,21 @@ proof fn counters_give_the_wait(
 
   require tables.are_for(game), is_wired(board.jobs, tables.ranks, game.moves, extra)
   require all_agree(game, board, counted), counted >= 0, 0 <= gesture.move < game.moves.size
-  require are_held(game, presses, gesture, now)
+  require are_held(game, presses, gesture, now), is_set_on(game, set, now)
   require every button in 0..button_count {
     not has_bit(presses, button)
       or game.latest_press(button, now) == game.latest_press(button, counted)
   }
 
-  claim is_wait(game, gesture, now, counted, waiting_for(board, tables.buttons, rank, presses).wait)
+  claim is_wait(game, gesture, now, counted, wait_for(board, tables.buttons, set, rank, presses))
 
   limit = rank + 1 - game.moves[gesture.move].buttons.count_ones()
-  longest = board.longest(presses, limit)
+  longest = board.longest(presses, set, limit)
   unfold all_agree(game, board, counted)
   prove every id in 0..game.moves.size {
     every button in 0..button_count {
       if outranks(game.moves, id, gesture.move)
+          and game.allows(id, now)
           and has_bit(game.moves[id].buttons, button)
           and has_bit(presses, button) {
         game.deadline(game.moves[id], button, now) < counted + max(longest, 1)
@@ -71,11 +87,11 @@ proof fn counters_give_the_wait(
   } by {
     about_row(board.jobs, tables.ranks, game.moves, extra, id)
     lane = button_lane(tables.ranks[id], game.moves[id].buttons, button)
-    prove lane < limit and asks_for(board.job(lane), presses) and board.job(lane).move == id
+    prove lane < limit and could_use(board.job(lane), presses, set) and board.job(lane).move == id
   }
 
   prove every lane in 0..limit {
-    if asks_for(board.job(lane), presses) and board.count(lane) > 1 {
+    if could_use(board.job(lane), presses, set) and board.count(lane) > 1 {
       game.must_wait(gesture, now, counted + board.count(lane) - 1)
     }
   } by {
@@ -88,7 +104,7 @@ proof fn counters_give_the_wait(
   }
 }
 
-spec fn are_unspent(game: Game, unspent: Buttons, given: [Completed], now: Int) -> Bool {
+pub spec fn are_unspent(game: Game, unspent: Buttons, given: [Completed], now: Int) -> Bool {
   every button in 0..button_count {
     has_bit(unspent, button)
       == (game.latest_press(button, now) >= 0
@@ -96,10 +112,15 @@ spec fn are_unspent(game: Game, unspent: Buttons, given: [Completed], now: Int) 
   }
 }
 
+// For how many frames after this one a gesture could be kept.
+pub spec fn buffer_left(game: Game, gesture: Completed, frame: Int) -> Int {
+  if game.is_latest(gesture, frame) { max(game.buffer_end(gesture) - frame, 0) } else { 0 }
+}
+
 // Whether a place in line has this gesture.
-spec fn is_place_of(
+pub spec fn is_place_of(
   game: Game,
-  tables: Tables,
+  ranks: [u32],
   place: Waiting?,
   gesture: Completed?,
   now: Int,
@@ -107,10 +128,11 @@ spec fn is_place_of(
 ) -> Bool {
   found = gesture else return place is none
   place is some(waiting)
-    and tables.ranks.get(found.move) is some(rank)
+    and ranks.get(found.move) is some(rank)
     and waiting.rank == rank
     and are_held(game, waiting.presses, found, now)
     and is_wait(game, found, now, counted, waiting.wait)
+    and waiting.buffer == buffer_left(game, found, counted)
 }
 
 pub spec fn is_chosen(tables: Tables, chosen: Int?, gesture: Completed?) -> Bool {
@@ -119,7 +141,7 @@ pub spec fn is_chosen(tables: Tables, chosen: Int?, gesture: Completed?) -> Bool
 }
 
 // Whether a turn stands as a contest does.
-spec fn stands_as(
+pub spec fn stands_as(
   game: Game,
   tables: Tables,
   turn: Turn,
@@ -128,12 +150,12 @@ spec fn stands_as(
   counted: Int,
 ) -> Bool {
   are_unspent(game, turn.state.unspent, contest.given, now)
-    and is_place_of(game, tables, turn.state.line.leader, contest.leader, now, counted)
-    and is_place_of(game, tables, turn.state.line.second, contest.second, now, counted)
+    and is_place_of(game, tables.ranks, turn.state.line.leader, contest.leader, now, counted)
+    and is_place_of(game, tables.ranks, turn.state.line.second, contest.second, now, counted)
     and is_chosen(tables, turn.chosen, contest.latest)
 }
 
-proof fn releases_alike(
+pub proof fn releases_alike(
   game: Game,
   tables: Tables,
   turn: Turn,
@@ -152,17 +174,37 @@ proof fn releases_alike(
   )
 }
 
+// Whether these are the lanes and the buffers of the gestures that are kept after this frame.
+pub spec fn has_kept(game: Game, ranks: [u32], kept: [Int?], frame: Int) -> Bool {
+  opaque
+
+  (every lane, left in kept {
+    left is none or any rank in ranks { rank == lane }
+  })
+    and every id, rank in ranks {
+      is_kept_as(game, kept.get(rank) else none, game.contest(frame).kept_for(id), frame)
+    }
+}
+
+pub spec fn is_kept_as(game: Game, left: Int?, place: Completed?, frame: Int) -> Bool {
+  gesture = place else return left is none
+  left == buffer_left(game, gesture, frame) and buffer_left(game, gesture, frame) > 0
+}
+
 // Whether a state is right for the game, up to and including this frame.
 pub spec fn follows(game: Game, tables: Tables, state: Snapshot, frame: Int) -> Bool {
   all_agree(game, state.board, frame)
     and state.buttons_down == game.input(frame).buttons
     and state.change == change_on(game, frame)
-    and has_contest(game, tables, state.unspent, state.line, frame)
+    and state.had_set == (game.set_on(frame) is not none)
+    and has_contest(game, tables.ranks, state.unspent, state.line, frame)
+    and state.kept.size == state.board.jobs.size
+    and has_kept(game, tables.ranks, state.kept, frame)
 }
 
 pub spec fn has_contest(
   game: Game,
-  tables: Tables,
+  ranks: [u32],
   unspent: Buttons,
   line: Line,
   frame: Int,
@@ -170,8 +212,8 @@ pub spec fn has_contest(
   opaque
 
   are_unspent(game, unspent, game.contest(frame).given, frame)
-    and is_place_of(game, tables, line.leader, game.contest(frame).leader, frame, frame)
-    and is_place_of(game, tables, line.second, game.contest(frame).second, frame, frame)
+    and is_place_of(game, ranks, line.leader, game.contest(frame).leader, frame, frame)
+    and is_place_of(game, ranks, line.second, game.contest(frame).second, frame, frame)
 }
 
 // A new press isn't part of any earlier gesture.
@@ -187,6 +229,7 @@ proof fn keeps_its_place(
   game: Game,
   tables: Tables,
   board: Board,
+  set: [Bool]?,
   place: Waiting?,
   found: Completed?,
   frame: Int,
@@ -194,13 +237,14 @@ proof fn keeps_its_place(
   spec pressed = change_on(game, frame).pressed
 
   require tables.are_for(game), is_before(game, board, tables.ranks, frame)
-  require is_place_of(game, tables, place, found, frame - 1, frame - 1)
+  require is_place_of(game, tables.ranks, place, found, frame - 1, frame - 1)
   require if found is some(gesture) { 0 <= gesture.frame < frame }
+  require is_set_on(game, set, frame), set is not none or is_set_on(game, none, frame - 1)
 
   claim is_place_of(
     game,
-    tables,
-    after_presses(place, board, tables.buttons, pressed),
+    tables.ranks,
+    after_presses(place, board, tables.buttons, set, pressed),
     found,
     frame,
     frame - 1,
@@ -217,12 +261,13 @@ proof fn keeps_its_place(
 
   press_is_new(game, gesture, frame)
   prove are_held(game, kept, gesture, frame)
-  if waiting.presses & pressed != 0 {
+  if set is not none or waiting.presses & pressed != 0 {
     counters_give_the_wait(
       game,
       tables,
       board,
       game.extra_on(frame),
+      set,
       gesture,
       kept,
       frame,
@@ -234,43 +279,78 @@ proof fn keeps_its_place(
   }
 }
 
-proof fn begins_alike(game: Game, tables: Tables, state: Snapshot, frame: Int) {
+pub proof fn takes_presses_alike(
+  game: Game,
+  tables: Tables,
+  state: Snapshot,
+  set: [Bool]?,
+  frame: Int,
+) {
   spec before = Contest { ..game.contest(frame - 1), latest: none }
   spec change = change_on(game, frame)
 
   require tables.are_for(game), is_before(game, state.board, tables.ranks, frame)
-  require has_contest(game, tables, state.unspent, state.line, frame - 1)
+  require has_contest(game, tables.ranks, state.unspent, state.line, frame - 1)
+  require is_set_on(game, set, frame), set is not none or is_set_on(game, none, frame - 1)
 
   claim stands_as(
     game,
     tables,
-    state.begin(tables.buttons, change),
-    game.release(before, frame, frame),
+    Turn { state: state.take_presses(tables.buttons, set, change), chosen: none },
+    before,
     frame,
     frame - 1,
   )
 
   contest_is_fair(game, frame - 1)
+  unfold has_contest(game, tables.ranks, state.unspent, state.line, frame - 1)
   prove every button in 0..button_count {
     has_bit(change.pressed, button) == game.is_pressed(button, frame)
       and game.latest_press(button, frame)
         == if game.is_pressed(button, frame) { frame } else { game.latest_press(button, frame - 1) }
   }
 
-  keeps_its_place(game, tables, state.board, state.line.leader, before.leader, frame)
-  keeps_its_place(game, tables, state.board, state.line.second, before.second, frame)
+  prove every gesture in before.given {
+    every button in 0..button_count {
+      game.has_press(gesture, button, frame)
+        == (game.has_press(gesture, button, frame - 1) and not game.is_pressed(button, frame))
+    }
+  } by {
+    press_is_new(game, gesture, frame)
+  }
 
-  // The two stand alike once they've taken in the presses, so they release alike.
-  releases_alike(
-    game,
-    tables,
-    Turn { state: state.take_presses(tables.buttons, change), chosen: none },
-    before,
-    frame,
-    frame - 1,
-  )
+  keeps_its_place(game, tables, state.board, set, state.line.leader, before.leader, frame)
+  keeps_its_place(game, tables, state.board, set, state.line.second, before.second, frame)
 }
 
+// A gesture that's still its move's latest can compete if its buttons' presses are all unspent.
+pub proof fn spends_alike(
+  game: Game,
+  unspent: Buttons,
+  given: [Completed],
+  gesture: Completed,
+  frame: Int,
+) {
+  spec buttons = game.move(gesture.move).buttons
+
+  require are_unspent(game, unspent, given, frame)
+  require was_completed(game, gesture, frame), game.is_latest(gesture, frame)
+
+  claim game.is_unspent(given, gesture) == (buttons & ~unspent == 0)
+  claim are_among(buttons, unspent) == (buttons & ~unspent == 0)
+
+  latest_has_its_presses(game, gesture, frame)
+  among_is_a_mask(buttons, unspent)
+  prove every button in 0..button_count {
+    not has_bit(buttons, button) or game.latest_press(button, frame) >= 0
+  }
+}
+
+proof fn among_is_a_mask(buttons: Buttons, usable: Buttons) {
+  claim are_among(buttons, usable) == (buttons & ~usable == 0) by bits
+}
+
+// With no set on this frame or the one before, only a new match can compete.
 proof fn competes_as_it_completes(
   game: Game,
   tables: Tables,
@@ -280,46 +360,52 @@ proof fn competes_as_it_completes(
   frame: Int,
   id: Int,
 ) {
+  spec before = game.contest(frame - 1)
+  spec gesture = Completed { move: id, frame }
+
   require is_before(game, board, tables.ranks, frame),
     are_unspent(game, unspent, given, frame),
     0 <= id < game.moves.size,
     tables.are_for(game)
-  claim board.completes(change_on(game, frame), unspent, tables.ranks[id])
-    == game.can_compete(given, id, frame)
-  claim not game.can_compete(given, id, frame) or game.moves[id].buttons & ~unspent == 0
+  require game.set_on(frame) is none, game.set_on(frame - 1) is none
+
+  claim game.contender(before, given, id, frame)
+    == if board.completes(change_on(game, frame), unspent, tables.ranks[id]) {
+      some(gesture)
+    } else {
+      none
+    }
 
   completes_as_it_matches(game, board, tables.ranks, frame, id, unspent)
-  unfold game.can_compete(given, id, frame)
-  among_is_a_mask(game.moves[id].buttons, unspent)
+  about_candidate(game, id, frame)
+  unfold game.contender(before, given, id, frame)
+  unfold game.candidate(before, id, frame)
+  if game.matches(game.moves[id], frame) { spends_alike(game, unspent, given, gesture, frame) }
 }
 
-proof fn among_is_a_mask(buttons: Buttons, usable: Buttons) {
-  claim are_among(buttons, usable) == (buttons & ~usable == 0) by bits
+// Whether the plain version has the best gesture that the rules do.
+pub spec fn is_best(game: Game, tables: Tables, rival: Rival?, frame: Int) -> Bool {
+  before = game.contest(frame - 1)
+  best = game.best(before, game.opening(before, frame).given, frame, game.moves.size)
+    else return rival is none
+  tables.ranks.get(best.move) is some(rank)
+    and rival == Rival { rank, buffer: game.buffer_end(best) - frame }
 }
 
-proof fn finds_the_best(
-  game: Game,
-  tables: Tables,
-  board: Board,
-  unspent: Buttons,
-  given: [Completed],
-  frame: Int,
-) {
+proof fn finds_the_best(game: Game, tables: Tables, board: Board, unspent: Buttons, frame: Int) {
   spec first = first_completed(board, change_on(game, frame), unspent, board.jobs.size)
+  spec given = game.opening(game.contest(frame - 1), frame).given
 
   require tables.are_for(game),
+    tables.have_buffers(game, frame),
     is_before(game, board, tables.ranks, frame),
     are_unspent(game, unspent, given, frame)
+  require game.set_on(frame) is none, game.set_on(frame - 1) is none
 
-  claim if game.best(given, frame, game.moves.size) is some(id) {
-    first == Int(tables.ranks[id]) and game.moves[id].buttons & ~unspent == 0
-  } else {
-    first is none
-  }
+  claim is_best(game, tables, rival_at(first, tables.buffers), frame)
 
-  best = game.best(given, frame, game.moves.size)
-  if best is some(id) {
-    competes_as_it_completes(game, tables, board, unspent, given, frame, id)
+  if game.best(game.contest(frame - 1), given, frame, game.moves.size) is some(best) {
+    competes_as_it_completes(game, tables, board, unspent, given, frame, best.move)
   }
 
   if first is some(lane) {
@@ -329,16 +415,18 @@ proof fn finds_the_best(
   }
 }
 
-// The masks tell whether a new gesture shares a press with one in line, and the ranks which wins.
+// The masks tell whether a rival shares a press with a gesture in line, and the ranks which wins.
 proof fn meets_alike(
   game: Game,
   tables: Tables,
   place: Waiting?,
   found: Completed?,
   rival: Completed,
+  now: Int,
 ) {
   require tables.are_for(game), 0 <= rival.move < game.moves.size
-  require is_place_of(game, tables, place, found, rival.frame, rival.frame)
+  require is_place_of(game, tables.ranks, place, found, now, now)
+  require are_held(game, game.moves[rival.move].buttons, rival, now)
   claim holds_any(place, game.moves[rival.move].buttons)
     == (found is some(gesture) and game.share_a_press(gesture, rival))
   claim blocks(place, tables.ranks[rival.move])
@@ -352,96 +440,221 @@ proof fn joins_alike(
   contest: Contest,
   waiting: Waiting,
   rival: Completed,
+  now: Int,
 ) {
-  spec now = rival.frame
   spec joined = Turn {
     ..turn,
     state: Snapshot { ..turn.state, line: turn.state.line.join(waiting) },
   }
 
   require tables.are_for(game), stands_as(game, tables, turn, contest, now, now)
-  require is_place_of(game, tables, waiting, rival, now, now)
+  require is_place_of(game, tables.ranks, waiting, rival, now, now)
   require waiting.presses == game.move(rival.move).buttons
 
   claim stands_as(game, tables, joined, game.join(contest, rival), now, now)
 
   // The rival may meet either place.
-  meets_alike(game, tables, turn.state.line.leader, contest.leader, rival)
-  meets_alike(game, tables, turn.state.line.second, contest.second, rival)
+  meets_alike(game, tables, turn.state.line.leader, contest.leader, rival, now)
+  meets_alike(game, tables, turn.state.line.second, contest.second, rival, now)
 }
 
-proof fn ends_alike(
+// Whether a board has read this frame.
+pub spec fn has_read(game: Game, tables: Tables, board: Board, frame: Int) -> Bool {
+  is_wired(board.jobs, tables.ranks, game.moves, game.extra_on(frame))
+    and all_agree(game, board, frame)
+    and every id, move in game.moves {
+      tables.ranks.get(id) is some(rank)
+        and board.has_completed(change_on(game, frame), rank) == game.matches(move, frame)
+    }
+}
+
+pub proof fn board_reads(game: Game, tables: Tables, board: Board, frame: Int) {
+  spec change = change_on(game, frame)
+
+  require tables.are_for(game), is_before(game, board, tables.ranks, frame)
+
+  claim has_read(game, tables, board.after(change), frame)
+
+  board_keeps_count(game, board, tables.ranks, frame)
+  prove every id, move in game.moves {
+    board.after(change).has_completed(change, tables.ranks[id]) == game.matches(move, frame)
+  } by {
+    completes_as_it_matches(game, board, tables.ranks, frame, id, 0)
+  }
+}
+
+pub proof fn presses_renew(game: Game, id: Int, frame: Int) {
+  spec buttons = game.move(id).buttons
+  spec pressed = change_on(game, frame).pressed
+
+  claim game.renews(id, frame) == (game.matches(game.move(id), frame) or buttons & pressed != 0)
+  claim buttons == 0 or game.renews(id, frame) == (buttons & pressed != 0)
+
+  unfold game.renews(id, frame)
+  prove every button in 0..button_count {
+    has_bit(pressed, button) == game.is_pressed(button, frame)
+  }
+}
+
+proof fn ticks_alike(
+  game: Game,
+  tables: Tables,
+  state: Snapshot,
+  place: Waiting?,
+  found: Completed?,
+  frame: Int,
+) {
+  require tables.are_for(game), has_read(game, tables, state.board, frame)
+  require state.change == change_on(game, frame)
+  require is_place_of(game, tables.ranks, place, found, frame, frame - 1)
+  require if found is some(gesture) { gesture.frame < frame }
+  claim is_place_of(game, tables.ranks, state.ticked(tables.buttons, place), found, frame, frame)
+
+  gesture = found else return
+  presses_renew(game, gesture.move, frame)
+  prove renews(state.board, tables.buttons, state.change, tables.ranks[gesture.move])
+    == game.renews(gesture.move, frame)
+  unfold game.is_latest(gesture, frame)
+}
+
+proof fn offers_alike(
   game: Game,
   tables: Tables,
   turn: Turn,
-  opening: Contest,
-  best: Int?,
+  set: [Bool]?,
+  rival: Rival?,
   frame: Int,
 ) {
-  require tables.are_for(game), frame >= 0, stands_as(game, tables, turn, opening, frame, frame - 1)
-  require is_wired(turn.state.board.jobs, tables.ranks, game.moves, game.extra_on(frame)),
-    all_agree(game, turn.state.board, frame)
-  require if game.best(opening.given, frame, game.moves.size) is some(id) {
-    best == Int(tables.ranks[id]) and game.moves[id].buttons & ~turn.state.unspent == 0
-  } else {
-    best is none
-  }
+  spec before = game.contest(frame - 1)
+  spec opening = game.opening(before, frame)
+  spec offered = Turn { ..turn, state: turn.state.offer(tables.buttons, set, rival) }
 
-  claim stands_as(
+  require tables.are_for(game), frame >= 0, stands_as(game, tables, turn, opening, frame, frame)
+  require has_read(game, tables, turn.state.board, frame)
+  require is_set_on(game, set, frame), is_best(game, tables, rival, frame)
+
+  claim stands_as(game, tables, offered, game.offer(before, frame), frame, frame)
+
+  best = game.best(before, opening.given, frame, game.moves.size) else return
+  (board, rank, presses) =
+    (turn.state.board, Int(tables.ranks[best.move]), game.moves[best.move].buttons)
+  about_best(game, frame)
+  unfold game.contender(before, opening.given, best.move, frame)
+  latest_has_its_presses(game, best, frame)
+  spends_alike(game, turn.state.unspent, opening.given, best, frame)
+  counters_give_the_wait(
     game,
     tables,
-    turn.end(tables.buttons, best),
-    game.release(game.offer(opening, frame), frame, frame + 1),
+    board,
+    game.extra_on(frame),
+    set,
+    best,
+    presses,
     frame,
     frame,
   )
-
-  ticked = Turn { ..turn, state: turn.state.tick() }
-  prove stands_as(game, tables, ticked, opening, frame, frame)
-  if game.best(opening.given, frame, game.moves.size) is some(id) {
-    (board, rival, presses) =
-      (turn.state.board, Completed { move: id, frame }, game.moves[id].buttons)
-    counters_give_the_wait(game, tables, board, game.extra_on(frame), rival, presses, frame, frame)
-    waiting = waiting_for(board, tables.buttons, tables.ranks[id], presses)
-    joins_alike(game, tables, ticked, opening, waiting, rival)
-  }
-
-  offered = Turn { ..turn, state: ticked.state.offer(tables.buttons, best) }
-  releases_alike(game, tables, offered, game.offer(opening, frame), frame, frame)
+  wait = wait_for(board, tables.buttons, set, rank, presses)
+  waiting = Waiting { rank, presses, wait, buffer: game.buffer_end(best) - frame }
+  joins_alike(game, tables, turn, opening, waiting, best, frame)
 }
 
-pub proof fn frame_follows(game: Game, tables: Tables, state: Snapshot, frame: Int) {
-  spec turn = state.advance(tables.buttons, game.input(frame))
+pub proof fn ends_alike(
+  game: Game,
+  tables: Tables,
+  turn: Turn,
+  set: [Bool]?,
+  rival: Rival?,
+  frame: Int,
+) {
+  spec before = game.contest(frame - 1)
+  spec opening = game.opening(before, frame)
+  spec ended = turn.end(tables.buttons, set, rival)
 
-  require tables.are_for(game), frame >= 0, follows(game, tables, state, frame - 1)
-  require is_wired(state.board.jobs, tables.ranks, game.moves, game.extra_on(frame))
+  require tables.are_for(game), frame >= 0, stands_as(game, tables, turn, opening, frame, frame - 1)
+  require has_read(game, tables, turn.state.board, frame),
+    turn.state.change == change_on(game, frame)
+  require is_set_on(game, set, frame), is_best(game, tables, rival, frame)
 
-  claim follows(game, tables, turn.state, frame)
-    and is_chosen(tables, turn.chosen, game.comes_out(frame))
-  claim every id, move in game.moves {
-    turn.state.board.has_completed(turn.state.change, tables.ranks[id]) == game.matches(move, frame)
-  }
+  claim has_contest(game, tables.ranks, ended.state.unspent, ended.state.line, frame)
+  claim is_chosen(tables, ended.chosen, game.comes_out(frame))
 
+  contest_is_fair(game, frame - 1)
+  ticks_alike(game, tables, turn.state, turn.state.line.leader, opening.leader, frame)
+  ticks_alike(game, tables, turn.state, turn.state.line.second, opening.second, frame)
+  ticked = Turn { ..turn, state: turn.state.tick(tables.buttons) }
+  offers_alike(game, tables, ticked, set, rival, frame)
+  offered = Turn { ..turn, state: ticked.state.offer(tables.buttons, set, rival) }
+  releases_alike(game, tables, offered, game.offer(before, frame), frame, frame)
+  unfold game.contest(frame)
+  unfold has_contest(game, tables.ranks, ended.state.unspent, ended.state.line, frame)
+}
+
+// Nothing is kept after a frame with no set.
+proof fn keeps_nothing(game: Game, frame: Int) {
+  require game.set_on(frame) is none
+  claim every gesture in game.contest(frame).kept { gesture is none }
+
+  unfold game.contest(frame)
+}
+
+// Whether a state is ready to read this frame, with its timing.
+pub spec fn is_ready(game: Game, tables: Tables, state: Snapshot, frame: Int) -> Bool {
+  tables.are_for(game)
+    and tables.have_buffers(game, frame)
+    and is_before(game, state.board, tables.ranks, frame)
+    and has_contest(game, tables.ranks, state.unspent, state.line, frame - 1)
+    and state.kept.size == state.board.jobs.size
+    and has_kept(game, tables.ranks, state.kept, frame - 1)
+}
+
+// Whether a turn is the one that such a state should lead to.
+pub spec fn is_outcome(
+  game: Game,
+  tables: Tables,
+  state: Snapshot,
+  turn: Turn,
+  frame: Int,
+) -> Bool {
   change = change_on(game, frame)
-  start = Snapshot { ..state, buttons_down: game.input(frame).buttons }
-  prove state.change_to(game.input(frame)) == change
-  opening = game.opening(game.contest(frame - 1), frame)
-  begun = start.begin(tables.buttons, change)
-  begins_alike(game, tables, start, frame)
-  finds_the_best(game, tables, state.board, begun.state.unspent, opening.given, frame)
-  board_keeps_count(game, state.board, tables.ranks, frame)
-  advanced = Turn { ..begun, state: Snapshot { ..begun.state, board: state.board.after(change) } }
-  ends_alike(
+  turn.state.board == state.board.after(change)
+    and turn.state.change == change
+    and turn.state.buttons_down == state.buttons_down
+    and turn.state.had_set == state.had_set
+    and has_contest(game, tables.ranks, turn.state.unspent, turn.state.line, frame)
+    and turn.state.kept.size == state.kept.size
+    and has_kept(game, tables.ranks, turn.state.kept, frame)
+    and is_chosen(tables, turn.chosen, game.comes_out(frame))
+}
+
+pub proof fn reads_alike(game: Game, tables: Tables, state: Snapshot, frame: Int) {
+  spec change = change_on(game, frame)
+
+  require is_ready(game, tables, state, frame)
+  require game.set_on(frame) is none, game.set_on(frame - 1) is none
+
+  claim is_outcome(game, tables, state, state.read(tables.buttons, tables.buffers, change), frame)
+
+  unfold state.read(tables.buttons, tables.buffers, change)
+  takes_presses_alike(game, tables, state, none, frame)
+  taken = Turn { state: state.take_presses(tables.buttons, none, change), chosen: none }
+  releases_alike(
     game,
     tables,
-    advanced,
-    opening,
-    first_completed(state.board, change, begun.state.unspent, state.board.jobs.size),
+    taken,
+    game.dismiss(game.contest(frame - 1), frame),
     frame,
+    frame - 1,
   )
-  prove every id, move in game.moves {
-    state.board.after(change).has_completed(change, tables.ranks[id]) == game.matches(move, frame)
-  } by {
-    completes_as_it_matches(game, state.board, tables.ranks, frame, id, 0)
+  begun = state.begin(tables.buttons, change)
+  finds_the_best(game, tables, state.board, begun.state.unspent, frame)
+  board_reads(game, tables, state.board, frame)
+  advanced = Turn { ..begun, state: Snapshot { ..begun.state, board: state.board.after(change) } }
+  first = first_completed(state.board, change, begun.state.unspent, state.board.jobs.size)
+  ends_alike(game, tables, advanced, none, rival_at(first, tables.buffers), frame)
+  prove has_kept(game, tables.ranks, state.kept, frame) by {
+    keeps_nothing(game, frame - 1)
+    keeps_nothing(game, frame)
+    unfold has_kept(game, tables.ranks, state.kept, frame - 1)
+    unfold has_kept(game, tables.ranks, state.kept, frame)
   }
 }

@@ -16,7 +16,7 @@ internal spec fn State.is_new_to<banks>(self, move_list: [Move]) -> Bool {
 }
 
 internal spec fn Reader.tables<banks>(self) -> Tables {
-  Tables { ranks: @machine.ranks, buttons: @machine.buttons }
+  Tables { ranks: @machine.ranks, buttons: @machine.buttons, buffers: @machine.buffers }
 }
 
 // The arbiter and the trail are behind by the frames of a rest.
@@ -28,6 +28,8 @@ internal spec fn Reader.snapshot<banks>(self, state: State<banks>) -> Snapshot {
     change: if state.rested > 0 { at_rest } else { state.latest_change() },
     unspent: state.arbiter.unspent,
     line: state.arbiter.line(state.rested),
+    kept: state.keeper.lanes(),
+    had_set: state.had_set,
   }
 }
 
@@ -79,7 +81,11 @@ spec fn Reader.has_read<banks>(
   state.fingerprint == before.fingerprint
     and state.previous.buttons == before.previous.buttons
     and (not @is_sound(before)
-      or @has_played(@snapshot(before).read(@machine.buttons, change), state, move))
+      or @has_played(
+        @snapshot(before).read(@machine.buttons, @machine.buffers, change),
+        state,
+        move,
+      ))
 }
 
 // After any frame, a charge that the stick is on is in progress if it begins its row.
@@ -95,15 +101,17 @@ proof fn settles(board: Board, change: Change) {
   }
 }
 
-proof fn rest_is_quiet(state: Snapshot, buttons: [Buttons]) {
+proof fn rest_is_quiet(state: Snapshot, buttons: [Buttons], buffers: [Counters]) {
   spec change = Change.at_rest(state.change.stick)
   spec rested = Snapshot { ..state, change, board: state.board.after(change) }
 
   require is_chained(state.board.jobs), state.board.is_settled(change.stick)
   require state.line.leader is not some(_) or (state.line.leader?.wait else 0) > 0
 
-  claim state.read(buttons, change) == Turn { state: rested, chosen: none }.end(buttons, none)
+  claim state.read(buttons, buffers, change)
+    == Turn { state: rested, chosen: none }.end(buttons, none, none)
   claim rested.board.is_settled(change.stick)
+  claim every rank in 0..buttons.size { not renews(rested.board, buttons, change, rank) }
 
   prove first_completed(state.board, change, state.unspent, state.board.jobs.size) is none
 }
@@ -133,5 +141,22 @@ proof fn finds_the_first(
 
   prove every lane in 0..count {
     has_bit(matched[lane / lane_count], lane % lane_count) == board.completes(change, usable, lane)
+  }
+}
+
+proof fn finds_the_best(first: Int?, rivals: [Lanes], plain: Sifting) {
+  spec count = rivals.size * lane_count
+
+  require is_lowest(first, rivals)
+  require every bank in 0..rivals.size {
+    every lane in 0..lane_count {
+      has_bit(rivals[bank], lane) == plain.competes(bank * lane_count + lane)
+    }
+  }
+
+  claim first == plain.first(count)
+
+  prove every lane in 0..count {
+    has_bit(rivals[lane / lane_count], lane % lane_count) == plain.competes(lane)
   }
 }

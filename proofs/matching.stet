@@ -1,5 +1,5 @@
 // Why a row completes just when the rules say that its gesture matches.
-import ../board { Board, asks_for, is_inside, lowest_button }
+import ../board { Board, asks_for, is_inside, lowest_button, needs }
 import ../input { Buttons, button_count }
 import ../jobs { Job }
 import ../moves { ExtraTime, Move }
@@ -74,6 +74,28 @@ pub proof fn about_row(jobs: [Job], ranks: [u32], moves: [Move], extra: ExtraTim
     }
   } by {
     buttons_have_own_lanes(buttons, button, job_at(jobs, button_lane(rank, buttons, button)).index)
+  }
+}
+
+pub proof fn needs_its_buttons(
+  jobs: [Job],
+  ranks: [u32],
+  moves: [Move],
+  extra: ExtraTime,
+  id: Int,
+  buttons: Buttons,
+) {
+  require is_wired(jobs, ranks, moves, extra), 0 <= id < moves.size
+  claim ranks.size == moves.size
+    and needs(jobs, buttons, ranks[id]) == (moves[id].buttons & buttons != 0)
+
+  about_row(jobs, ranks, moves, extra, id)
+  unfold needs(jobs, buttons, ranks[id])
+  prove every button in 0..button_count {
+    if has_bit(moves[id].buttons, button) and has_bit(buttons, button) {
+      asks_for(job_at(jobs, button_lane(ranks[id], moves[id].buttons, button)), buttons)
+        and needs(jobs, buttons, ranks[id])
+    }
   }
 }
 

@@ -279,3 +279,16 @@ proof fn finds_the_matches(
       == (change.has_moved() and has_bit(pointed, lane))
   }
 }
+
+proof fn finds_the_needs(rows: Rows, jobs: [Job], base: Int, buttons: Buttons, lanes: Lanes) {
+  require is_chained(jobs), rows.serve(jobs, base), marks_buttons(lanes, jobs, base, buttons)
+  claim every lane in 0..lane_count {
+    has_bit(rows.with_any_button(lanes), lane) == needs(jobs, buttons, base + lane)
+  }
+
+  rows_have_carriers(rows, jobs, base)
+  finds_any_button(rows, jobs, base, lanes)
+  prove every lane in base..base + lane_count {
+    has_bit(lanes, lane - base) == asks_for(job_at(jobs, lane), buttons)
+  }
+}

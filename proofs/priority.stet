@@ -1,77 +1,19 @@
 // Why a gesture only loses to a better one, and isn't kept waiting for ever. This is about the
 // rules alone.
-import ../input { button_count }
 import ../rules { Completed, Contest, Game, outranks }
-import ./presses { contest_is_fair, presses_only_get_later, was_completed }
+import ./presses { about_best, contest_is_fair, was_completed }
+import ./turns { competes, has_its_turn, has_lost_a_press, is_in_line, takes_its_turn }
 
-// Once a gesture has no need to wait, it never has again.
-proof fn stays_free(game: Game, gesture: Completed, now: Int, until: Int, later: Int, longer: Int) {
-  require gesture.frame <= now <= later, until <= longer
-  claim if game.must_wait(gesture, later, longer) { game.must_wait(gesture, now, until) }
+proof fn only_loses_to_better(game: Game, gesture: Completed, frame: Int) {
+  require has_its_turn(game, gesture, frame)
+  claim has_lost_a_press(game, gesture, frame)
+    or leads(game, game.contest(frame).leader, gesture.move)
+    or leads(game, game.contest(frame).second, gesture.move)
+    or leads(game, game.comes_out(frame), gesture.move)
 
-  prove every button in 0..button_count {
-    if game.has_press(gesture, button, later) { game.has_press(gesture, button, now) }
-  } by {
-    presses_only_get_later(game, button, now, later)
-  }
-}
-
-// The gestures that have come out had nothing to wait for, and each came out on some frame.
-proof fn given_are_free(game: Game, frame: Int) {
-  decreases max(frame + 1, 0)
-  claim every gesture in game.contest(frame).given {
-    not game.must_wait(gesture, frame, frame + 1)
-      and any earlier in 0..frame + 1 { game.comes_out(earlier) == gesture }
-  }
-
-  if frame < 0 { return }
-  given_are_free(game, frame - 1)
+  takes_its_turn(game, gesture, frame)
   contest_is_fair(game, frame - 1)
-  prove every gesture in game.contest(frame - 1).given {
-    not game.must_wait(gesture, frame, frame + 1)
-  } by {
-    stays_free(game, gesture, frame - 1, frame, frame, frame + 1)
-  }
-}
-
-// A gesture that can't compete has a press that went to a move that's at least as good.
-proof fn only_loses_presses_to_better(game: Game, id: Int, frame: Int) {
-  spec opening = game.opening(game.contest(frame - 1), frame)
-
-  require 0 <= id < game.moves.size, frame >= 0, game.matches(game.move(id), frame)
-
-  claim game.can_compete(opening.given, id, frame) or has_lost_a_press(game, id, frame)
-
   unfold game.contest(frame)
-  given_are_free(game, frame - 1)
-  contest_is_fair(game, frame - 1)
-  prove every gesture in game.contest(frame - 1).given {
-    not game.must_wait(gesture, frame, frame)
-  } by {
-    stays_free(game, gesture, frame - 1, frame, frame, frame)
-  }
-
-  prove every gesture in opening.given {
-    not game.must_wait(gesture, frame, frame)
-      and any earlier in 0..frame + 1 { game.comes_out(earlier) == gesture }
-  }
-
-  prove every gesture in opening.given {
-    if game.share_a_press(gesture, Completed { move: id, frame }) {
-      not outranks(game.moves, id, gesture.move)
-    }
-  }
-}
-
-proof fn only_loses_to_better(game: Game, id: Int, frame: Int) {
-  require 0 <= id < game.moves.size, frame >= 0, game.matches(game.move(id), frame)
-  claim has_lost_a_press(game, id, frame)
-    or leads(game, game.contest(frame).leader, id)
-    or leads(game, game.contest(frame).second, id)
-    or leads(game, game.comes_out(frame), id)
-
-  only_loses_presses_to_better(game, id, frame)
-  contest_is_fair(game, frame - 1)
 }
 
 // Whether this is a gesture that's at least as good as `id`.
@@ -79,15 +21,6 @@ pub spec fn leads(game: Game, gesture: Completed?, id: Int) -> Bool {
   gesture is some(found)
     and 0 <= found.move < game.moves.size
     and not outranks(game.moves, id, found.move)
-}
-
-// By this frame, one of the gesture's presses has made a move that's at least as good.
-pub spec fn has_lost_a_press(game: Game, id: Int, frame: Int) -> Bool {
-  any earlier in 0..frame + 1 {
-    game.comes_out(earlier) is some(winner)
-      and not outranks(game.moves, id, winner.move)
-      and game.share_a_press(winner, Completed { move: id, frame })
-  }
 }
 
 pub spec fn chords_are_within(game: Game, longest: Int) -> Bool {
@@ -141,48 +74,65 @@ proof fn waits_for_a_chord(game: Game, gesture: Completed, now: Int, until: Int,
   claim until <= gesture.frame + longest <= due(game, gesture, longest)
 }
 
-// Only a chord can take the lead, and then there are fewer that could take it again.
+// A later gesture can only take the lead if it's a chord, and then there are fewer that could take
+// it again.
 proof fn is_due_no_later(game: Game, leader: Completed, rival: Completed, longest: Int) {
-  require longest >= 0, 0 <= leader.frame < rival.frame <= leader.frame + longest
+  require longest >= 0, 0 <= leader.frame, rival.frame <= leader.frame + longest
   require game.matches(game.move(rival.move), rival.frame)
   require game.share_a_press(leader, rival), outranks(game.moves, rival.move, leader.move)
   claim due(game, rival, longest) <= due(game, leader, longest)
 
   // It has both a new press and one of the leader's.
-  prove is_chord(game, rival.move)
+  prove rival.frame <= leader.frame or is_chord(game, rival.move)
 
   better_has_fewer(game, rival.move, leader.move, game.moves.size)
 }
 
 // While the leader has to wait, the front of the line is due no later than it was.
 proof fn keeps_its_time(game: Game, leader: Completed, frame: Int, longest: Int) {
-  spec joined = game.offer(game.opening(game.contest(frame - 1), frame), frame)
+  spec joined = game.offer(game.contest(frame - 1), frame)
 
   require chords_are_within(game, longest), game.contest(frame - 1).leader == leader
-  require game.must_wait(leader, frame, frame)
+  require game.allows(leader.move, frame), game.must_wait(leader, frame, frame)
 
   claim frame <= due(game, leader, longest)
   claim joined.leader is some(next) and due(game, next, longest) <= due(game, leader, longest)
 
   contest_is_fair(game, frame - 1)
   waits_for_a_chord(game, leader, frame, frame, longest)
-  if joined.leader is some(next) and next != leader { is_due_no_later(game, leader, next, longest) }
+  if joined.leader is some(next) and next != leader {
+    about_best(game, frame)
+    is_due_no_later(game, leader, next, longest)
+  }
 }
 
-// The first move after this frame is at least as good as `id`, and comes out by the frame `limit`.
+// On this frame, a gesture that's at least as good as `id` comes out, or has to leave the line.
+pub spec fn is_settled(game: Game, id: Int, frame: Int) -> Bool {
+  before = game.contest(frame - 1)
+  leads(game, game.comes_out(frame), id)
+    or (leads(game, before.leader, id) and game.bars(before.leader, frame))
+    or (leads(game, before.second, id) and game.bars(before.second, frame))
+}
+
+// That happens by the frame `limit`, and no other move comes out first.
 pub spec fn is_next(game: Game, id: Int, frame: Int, limit: Int) -> Bool {
   any out in frame + 1..limit + 1 {
-    leads(game, game.comes_out(out), id)
+    is_settled(game, id, out)
       and every between in frame + 1..out { game.comes_out(between) is none }
   }
 }
 
-// The first move after this frame comes out by the frame `limit`. It's at least as good as `id`, or
-// else the next one is, and comes at most `delay` frames later.
+// Whether the first in line isn't allowed on this frame, and so has to leave.
+pub spec fn loses_its_leader(game: Game, frame: Int) -> Bool {
+  game.bars(game.contest(frame - 1).leader, frame)
+}
+
+// The same, except that one other move may come out or leave the line by the frame `limit`. It's
+// then settled at most `delay` frames later.
 pub spec fn is_within_two(game: Game, id: Int, frame: Int, limit: Int, delay: Int) -> Bool {
   any out in frame + 1..limit + 1 {
-    game.comes_out(out) is not none
-      and (leads(game, game.comes_out(out), id) or is_next(game, id, out, out + delay))
+    is_passed = game.comes_out(out) is not none or loses_its_leader(game, out)
+    (is_settled(game, id, out) or (is_passed and is_next(game, id, out, out + delay)))
       and every between in frame + 1..out { game.comes_out(between) is none }
   }
 }
@@ -197,7 +147,7 @@ proof fn leader_comes_out(game: Game, id: Int, frame: Int, limit: Int, longest: 
   contest_is_fair(game, frame)
   unfold game.contest(frame + 1)
   leader = game.contest(frame).leader else return
-  if game.comes_out(frame + 1) is not none { return }
+  if is_settled(game, id, frame + 1) { return }
 
   keeps_its_time(game, leader, frame + 1, longest)
   leader_comes_out(game, id, frame + 1, limit, longest)
@@ -225,11 +175,9 @@ proof fn second_comes_out(game: Game, id: Int, frame: Int, limit: Int, longest: 
   contest_is_fair(game, frame)
   unfold game.contest(frame + 1)
   leader = game.contest(frame).leader else return
-  if game.comes_out(frame + 1) is not none {
-    if not leads(game, game.comes_out(frame + 1), id) {
-      leader_is_next(game, id, frame + 1, longest)
-    }
-
+  if is_settled(game, id, frame + 1) { return }
+  if game.comes_out(frame + 1) is not none or loses_its_leader(game, frame + 1) {
+    leader_is_next(game, id, frame + 1, longest)
     return
   }
 
@@ -241,20 +189,20 @@ proof fn second_comes_out(game: Game, id: Int, frame: Int, limit: Int, longest: 
   }
 }
 
-// A gesture that matches gives its move, or loses to one that's at least as good.
-pub proof fn match_is_answered(game: Game, id: Int, frame: Int, longest: Int) {
+// A gesture that has its turn gives its move, or loses to one that's at least as good.
+pub proof fn turn_is_answered(game: Game, gesture: Completed, frame: Int, longest: Int) {
+  spec id = gesture.move
   spec delay = 1 + better_chords(game, id) * longest
   spec limit = frame + 1 + chord_count(game) * longest
 
-  require 0 <= id < game.moves.size, frame >= 0, game.matches(game.move(id), frame)
-  require chords_are_within(game, longest)
+  require has_its_turn(game, gesture, frame), chords_are_within(game, longest)
 
-  claim has_lost_a_press(game, id, frame)
+  claim has_lost_a_press(game, gesture, frame)
     or leads(game, game.comes_out(frame), id)
     or is_next(game, id, frame, frame + delay)
     or (game.contest(frame).second is not none and is_within_two(game, id, frame, limit, delay))
 
-  only_loses_to_better(game, id, frame)
+  only_loses_to_better(game, gesture, frame)
   contest_is_fair(game, frame)
   leader = game.contest(frame).leader else return
   if leads(game, leader, id) {
@@ -264,9 +212,47 @@ pub proof fn match_is_answered(game: Game, id: Int, frame: Int, longest: Int) {
   }
 }
 
-// The most frames from a gesture to its move.
+// The most frames from a gesture's turn to its move.
 pub spec fn longest_wait(game: Game, longest: Int) -> Int {
   max(chord_count(game) * longest, 1) + 1
+}
+
+// The frame on which a gesture matched, or else the later one since which its move has been
+// allowed.
+pub spec fn allowed_since(game: Game, gesture: Completed, frame: Int) -> Int {
+  opaque
+
+  decreases max(frame - gesture.frame, 0)
+  claim min(gesture.frame, frame) <= result <= frame
+
+  if frame <= gesture.frame or not game.allows(gesture.move, frame - 1) { return frame }
+  allowed_since(game, gesture, frame - 1)
+}
+
+// Whether a gesture's turn came within its buffer, and at most `most` frames before this one.
+pub spec fn is_recent(game: Game, gesture: Completed, frame: Int, most: Int) -> Bool {
+  frame - most <= allowed_since(game, gesture, frame) <= game.buffer_end(gesture)
+}
+
+proof fn keeps_its_turn(game: Game, place: Completed?, frame: Int) {
+  claim if place is some(gesture)
+      and gesture.frame < frame
+      and game.allows(gesture.move, frame - 1) {
+    allowed_since(game, gesture, frame) == allowed_since(game, gesture, frame - 1)
+  }
+}
+
+proof fn best_is_recent(game: Game, frame: Int) {
+  spec before = game.contest(frame - 1)
+
+  require frame >= 0
+
+  claim if game.best(before, game.opening(before, frame).given, frame, game.moves.size)
+      is some(best) {
+    allowed_since(game, best, frame) == frame and best.frame <= frame <= game.buffer_end(best)
+  }
+
+  about_best(game, frame)
 }
 
 pub proof fn line_is_recent(game: Game, frame: Int, longest: Int) {
@@ -276,131 +262,153 @@ pub proof fn line_is_recent(game: Game, frame: Int, longest: Int) {
   require chords_are_within(game, longest)
   decreases max(frame + 1, 0)
 
-  claim if contest.leader is some(leader) { frame < leader.frame + most }
+  claim if contest.leader is some(leader) { is_recent(game, leader, frame, most - 1) }
   claim if contest.leader is some(leader) and contest.second is some(second) {
-    max(frame, due(game, leader, longest)) + 1 < second.frame + most
+    is_recent(game, second, frame, most - 2)
+      and due(game, leader, longest) + 1 < allowed_since(game, second, frame) + most
   }
 
   if frame < 0 { return }
   line_is_recent(game, frame - 1, longest)
   contest_is_fair(game, frame - 1)
+  unfold game.contest(frame)
   before = game.contest(frame - 1)
+  keeps_its_turn(game, before.leader, frame)
+  keeps_its_turn(game, before.second, frame)
+  best_is_recent(game, frame)
   if before.second is some(second) { is_due_by(game, second, second.move, longest) }
-  if before.leader is some(leader) and game.must_wait(leader, frame, frame) {
+  if before.leader is some(leader)
+      and game.allows(leader.move, frame)
+      and game.must_wait(leader, frame, frame) {
     is_due_by(game, leader, leader.move, longest)
     keeps_its_time(game, leader, frame, longest)
   }
 }
 
+// Whether the move that comes out on this frame may have been second in line until just now.
+pub spec fn follows_another(game: Game, frame: Int) -> Bool {
+  game.comes_out(frame - 1) is not none or loses_its_leader(game, frame)
+}
+
 pub proof fn waits_briefly(game: Game, frame: Int, longest: Int) {
   require chords_are_within(game, longest)
   claim if game.comes_out(frame) is some(gesture) {
-    wait = if game.comes_out(frame - 1) is none { longest } else { longest_wait(game, longest) }
-    frame <= gesture.frame + wait
+    is_recent(
+      game,
+      gesture,
+      frame,
+      if follows_another(game, frame) { longest_wait(game, longest) } else { longest },
+    )
   }
 
+  unfold game.contest(frame)
+  if frame < 0 { return }
   line_is_recent(game, frame - 1, longest)
   contest_is_fair(game, frame - 1)
-  if game.contest(frame - 1).leader is some(leader) and game.comes_out(frame - 1) is none {
+  before = game.contest(frame - 1)
+  keeps_its_turn(game, before.leader, frame)
+  keeps_its_turn(game, before.second, frame)
+  best_is_recent(game, frame)
+  if before.leader is some(leader) and game.comes_out(frame - 1) is none {
     prove game.must_wait(leader, frame - 1, frame)
   }
 }
 
-// Whether a gesture was second in line when its rival came to compete.
-spec fn was_second(game: Game, gesture: Completed, rival: Completed) -> Bool {
-  game.opening(game.contest(rival.frame - 1), rival.frame).second == gesture
+// Whether a gesture was second in line when this frame's gestures came to compete.
+spec fn was_second(game: Game, gesture: Completed, frame: Int) -> Bool {
+  game.opening(game.contest(frame - 1), frame).second == gesture
 }
 
-// The winner is another gesture that was really made, and is at least as good. It shares the
-// loser's frame or one of its presses, or else the two met in a contest for second place.
-spec fn may_beat(game: Game, winner: Completed, loser: Completed) -> Bool {
+spec data Defeat { winner: Completed, frame: Int }
+
+// The winner is another gesture that was really made, and is at least as good. It shares one of the
+// loser's presses, or else the two competed on the same frame, or met in a contest for second
+// place.
+spec fn may_beat(game: Game, defeat: Defeat, loser: Completed) -> Bool {
+  Defeat { winner, frame } = defeat
   winner != loser
-    and was_completed(game, winner, winner.frame)
+    and was_completed(game, winner, frame)
     and not outranks(game.moves, loser.move, winner.move)
-    and (winner.frame == loser.frame
-      or game.share_a_press(winner, loser)
-      or was_second(game, winner, loser)
-      or was_second(game, loser, winner))
+    and (game.share_a_press(winner, loser)
+      or (competes(game, loser, frame)
+        and (competes(game, winner, frame) or was_second(game, winner, frame)))
+      or (competes(game, winner, frame) and was_second(game, loser, frame)))
 }
 
 pub spec fn is_beaten(game: Game, gesture: Completed) -> Bool {
   opaque
 
-  any winner: Completed { may_beat(game, winner, gesture) }
+  any defeat: Defeat { may_beat(game, defeat, gesture) }
 }
 
-proof fn beats(game: Game, winner: Completed?, loser: Completed) {
-  claim if winner is some(found) and may_beat(game, found, loser) { is_beaten(game, loser) }
+proof fn beats(game: Game, winner: Completed?, loser: Completed, frame: Int) {
+  claim if winner is some(found) and may_beat(game, Defeat { winner: found, frame }, loser) {
+    is_beaten(game, loser)
+  }
 }
 
 pub spec fn comes_out_by(game: Game, gesture: Completed, limit: Int) -> Bool {
   any out in 0..limit + 1 { game.comes_out(out) == gesture }
 }
 
-spec fn has_a_place(contest: Contest, gesture: Completed) -> Bool {
-  contest.latest == gesture or contest.leader == gesture or contest.second == gesture
+// After the frame `turn` and by `limit`, a gesture has to leave the line because it isn't allowed.
+pub spec fn is_dismissed(game: Game, gesture: Completed, turn: Int, limit: Int) -> Bool {
+  any frame in turn + 1..limit + 1 {
+    is_in_line(game, gesture, frame - 1) and not game.allows(gesture.move, frame)
+  }
 }
 
-proof fn gets_a_place(game: Game, gesture: Completed) {
-  spec frame = gesture.frame
+spec fn has_a_place(game: Game, gesture: Completed, frame: Int) -> Bool {
+  game.comes_out(frame) == gesture or is_in_line(game, gesture, frame)
+}
 
-  require was_completed(game, gesture, frame)
-
-  claim is_beaten(game, gesture)
-    or comes_out_by(game, gesture, frame)
-    or has_a_place(game.contest(frame), gesture)
-
-  only_loses_presses_to_better(game, gesture.move, frame)
-  if has_lost_a_press(game, gesture.move, frame) {
-    prove every earlier in 0..frame + 1 {
-      if game.comes_out(earlier) is some(winner)
-          and not outranks(game.moves, gesture.move, winner.move)
-          and game.share_a_press(winner, gesture) {
-        winner == gesture or is_beaten(game, gesture)
-      }
-    } by {
-      contest_is_fair(game, earlier)
-    }
-
-    return
-  }
+proof fn gets_a_place(game: Game, gesture: Completed, frame: Int) {
+  require was_completed(game, gesture, frame), competes(game, gesture, frame)
+  claim is_beaten(game, gesture) or has_a_place(game, gesture, frame)
 
   contest_is_fair(game, frame - 1)
+  about_best(game, frame)
   unfold game.contest(frame)
-  opening = game.opening(game.contest(frame - 1), frame)
-  beats(game, opening.leader, gesture)
-  beats(game, opening.second, gesture)
+  before = game.contest(frame - 1)
+  opening = game.opening(before, frame)
+  beats(game, game.best(before, opening.given, frame, game.moves.size), gesture, frame)
+  beats(game, opening.leader, gesture, frame)
+  beats(game, opening.second, gesture, frame)
 }
 
 proof fn keeps_a_place(game: Game, gesture: Completed, frame: Int) {
-  spec before = game.contest(frame - 1)
-
-  require before.leader == gesture or before.second == gesture
-
-  claim is_beaten(game, gesture) or has_a_place(game.contest(frame), gesture)
+  require is_in_line(game, gesture, frame - 1), game.allows(gesture.move, frame)
+  claim is_beaten(game, gesture) or has_a_place(game, gesture, frame)
 
   contest_is_fair(game, frame - 1)
+  about_best(game, frame)
   unfold game.contest(frame)
-  given = game.opening(before, frame).given
-  best = game.best(given, frame, game.moves.size) else return
-  unfold game.can_compete(given, best, frame)
-  beats(game, Completed { move: best, frame }, gesture)
+  before = game.contest(frame - 1)
+  beats(
+    game,
+    game.best(before, game.opening(before, frame).given, frame, game.moves.size),
+    gesture,
+    frame,
+  )
 }
 
-pub proof fn stays_unless_beaten(game: Game, gesture: Completed, frame: Int) {
-  require was_completed(game, gesture, frame)
+pub proof fn stays_unless_beaten(game: Game, gesture: Completed, turn: Int, frame: Int) {
+  require was_completed(game, gesture, turn), competes(game, gesture, turn), turn <= frame
   decreases frame
   claim is_beaten(game, gesture)
     or comes_out_by(game, gesture, frame)
-    or game.contest(frame).leader == gesture
-    or game.contest(frame).second == gesture
+    or is_dismissed(game, gesture, turn, frame)
+    or (is_in_line(game, gesture, frame) and allowed_since(game, gesture, frame) <= turn)
 
-  if frame == gesture.frame {
-    gets_a_place(game, gesture)
+  if frame == turn {
+    gets_a_place(game, gesture, turn)
     return
   }
 
-  stays_unless_beaten(game, gesture, frame - 1)
-  before = game.contest(frame - 1)
-  if before.leader == gesture or before.second == gesture { keeps_a_place(game, gesture, frame) }
+  stays_unless_beaten(game, gesture, turn, frame - 1)
+  if is_in_line(game, gesture, frame - 1) and game.allows(gesture.move, frame) {
+    contest_is_fair(game, frame - 1)
+    keeps_its_turn(game, gesture, frame)
+    keeps_a_place(game, gesture, frame)
+  }
 }

@@ -7,7 +7,7 @@ import ../rules { Game }
 import ../snapshot { blank }
 import ../wiring { is_wired, job_at }
 import ./chains { lane_is_placed, row_is_placed }
-import ./choosing { Tables, follows, has_contest }
+import ./choosing { Tables, follows, has_contest, has_kept }
 import ./counting { agrees, all_agree, change_on, time_left }
 
 pub proof fn blank_follows(game: Game, tables: Tables, jobs: [Job], extra: ExtraTime) {

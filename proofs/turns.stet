@@ -1,0 +1,166 @@
+// Why a gesture competes when its turn comes, unless it has lost a press. This is about the rules
+// alone.
+import ../input { button_count }
+import ../rules { Completed, Game, outranks }
+import ./presses { about_candidate, contest_is_fair, presses_only_get_later, was_completed }
+
+pub spec fn is_in_line(game: Game, gesture: Completed, frame: Int) -> Bool {
+  game.contest(frame).leader == gesture or game.contest(frame).second == gesture
+}
+
+// A gesture matched or had to leave the line, either on this frame or on an earlier one, and its
+// move wasn't allowed from then until this frame.
+pub spec fn awaits_its_turn(game: Game, gesture: Completed, frame: Int) -> Bool {
+  decreases max(frame - gesture.frame, 0)
+
+  if frame <= gesture.frame { return frame == gesture.frame }
+  (is_in_line(game, gesture, frame - 1) and not game.allows(gesture.move, frame))
+    or (awaits_its_turn(game, gesture, frame - 1) and not game.allows(gesture.move, frame - 1))
+}
+
+// This is then the first frame on which its move is allowed. It's within its buffer, and the move
+// hasn't matched again or had a button pressed. So an allowed match has its turn at once.
+pub spec fn has_its_turn(game: Game, gesture: Completed, frame: Int) -> Bool {
+  was_completed(game, gesture, frame)
+    and awaits_its_turn(game, gesture, frame)
+    and game.allows(gesture.move, frame)
+    and game.lasts(gesture, gesture.move, frame)
+}
+
+pub proof fn waits_for_its_turn(game: Game, gesture: Completed, turn: Int) {
+  require gesture.frame <= turn
+  require every frame in gesture.frame..turn {
+    not game.allows(gesture.move, frame) and not game.renews(gesture.move, frame + 1)
+  }
+
+  decreases turn - gesture.frame
+  claim awaits_its_turn(game, gesture, turn) and game.is_latest(gesture, turn)
+
+  unfold game.is_latest(gesture, turn)
+  if gesture.frame < turn { waits_for_its_turn(game, gesture, turn - 1) }
+}
+
+pub spec fn competes(game: Game, gesture: Completed, frame: Int) -> Bool {
+  before = game.contest(frame - 1)
+  game.contender(before, game.opening(before, frame).given, gesture.move, frame) == gesture
+}
+
+// One of a gesture's presses makes a move on this frame. That move is at least as good, or else the
+// gesture's own isn't allowed, or was still kept as the frame began.
+pub spec fn loses_a_press(game: Game, gesture: Completed, frame: Int) -> Bool {
+  game.comes_out(frame) is some(winner)
+    and game.share_a_press(winner, gesture)
+    and (not outranks(game.moves, gesture.move, winner.move)
+      or not game.allows(gesture.move, frame)
+      or (gesture.frame < frame and not game.allows(gesture.move, frame - 1)))
+}
+
+pub spec fn has_lost_a_press(game: Game, gesture: Completed, frame: Int) -> Bool {
+  any earlier in 0..frame + 1 { loses_a_press(game, gesture, earlier) }
+}
+
+// A move waits for a better gesture that's allowed, and that will match with one of its presses.
+proof fn waits_for(game: Game, waiting: Completed, gesture: Completed, now: Int) {
+  require was_completed(game, gesture, gesture.frame), waiting.frame <= now <= gesture.frame
+  require game.share_a_press(waiting, gesture), outranks(game.moves, gesture.move, waiting.move)
+  require game.allows(gesture.move, now)
+  claim game.must_wait(waiting, now, gesture.frame)
+
+  prove every button in 0..button_count {
+    if game.has_press(waiting, button, gesture.frame) { game.has_press(waiting, button, now) }
+  } by {
+    presses_only_get_later(game, button, waiting.frame, now)
+    presses_only_get_later(game, button, now, gesture.frame)
+  }
+}
+
+proof fn is_unspent_or_lost(game: Game, gesture: Completed, frame: Int) {
+  require was_completed(game, gesture, gesture.frame), frame < gesture.frame
+  decreases max(frame + 1, 0)
+  claim game.is_unspent(game.contest(frame).given, gesture)
+    or has_lost_a_press(game, gesture, frame)
+
+  unfold game.contest(frame)
+  if frame < 0 { return }
+  is_unspent_or_lost(game, gesture, frame - 1)
+  contest_is_fair(game, frame)
+  winner = game.comes_out(frame) else return
+  prove not game.must_wait(winner, frame, gesture.frame)
+  if game.share_a_press(winner, gesture) and not loses_a_press(game, gesture, frame) {
+    waits_for(game, winner, gesture, frame)
+  }
+}
+
+proof fn outlasts_no_match(game: Game, gesture: Completed, later: Int, frame: Int) {
+  require gesture.frame < later <= frame, game.is_latest(gesture, frame)
+  decreases frame - later
+  claim not game.matches(game.move(gesture.move), later)
+
+  unfold game.is_latest(gesture, frame)
+  unfold game.renews(gesture.move, frame)
+  if later < frame { outlasts_no_match(game, gesture, later, frame - 1) }
+}
+
+// A move has only one gesture that lasts.
+proof fn is_the_only_one(game: Game, gesture: Completed, other: Completed, frame: Int) {
+  require was_completed(game, gesture, frame), game.lasts(gesture, gesture.move, frame)
+  require was_completed(game, other, frame), game.lasts(other, gesture.move, frame)
+  claim other == gesture
+
+  if gesture.frame < other.frame { outlasts_no_match(game, gesture, other.frame, frame) }
+  if other.frame < gesture.frame { outlasts_no_match(game, other, gesture.frame, frame) }
+}
+
+proof fn is_a_candidate(game: Game, gesture: Completed, frame: Int) {
+  spec before = game.contest(frame - 1)
+  spec id = gesture.move
+
+  require was_completed(game, gesture, frame), awaits_its_turn(game, gesture, frame)
+  require game.lasts(gesture, id, frame)
+  decreases frame
+
+  claim has_lost_a_press(game, gesture, frame - 1)
+    or (game.candidate(before, id, frame) == gesture and game.is_unspent(before.given, gesture))
+
+  unfold game.candidate(before, id, frame)
+  if frame == gesture.frame {
+    is_unspent_or_lost(game, gesture, frame - 1)
+    return
+  }
+
+  contest_is_fair(game, frame - 1)
+  about_candidate(game, id, frame)
+  if game.candidate(before, id, frame) is some(other) {
+    is_the_only_one(game, gesture, other, frame)
+  }
+
+  if is_in_line(game, gesture, frame - 1) and not game.allows(id, frame) { return }
+
+  unfold game.is_latest(gesture, frame)
+  is_a_candidate(game, gesture, frame - 1)
+  if has_lost_a_press(game, gesture, frame - 2) or loses_a_press(game, gesture, frame - 1) {
+    return
+  }
+
+  prove game.is_unspent(before.given, gesture)
+  prove before.kept_for(id) == gesture by {
+    unfold game.contest(frame - 1)
+    unfold game.keeps(game.contest(frame - 2), before.given, id, frame - 1)
+  }
+}
+
+pub proof fn takes_its_turn(game: Game, gesture: Completed, frame: Int) {
+  require has_its_turn(game, gesture, frame)
+  claim competes(game, gesture, frame) or has_lost_a_press(game, gesture, frame)
+
+  is_a_candidate(game, gesture, frame)
+  contest_is_fair(game, frame - 1)
+  before = game.contest(frame - 1)
+  opening = game.opening(before, frame)
+  unfold game.contender(before, opening.given, gesture.move, frame)
+  winner = opening.latest else return
+  prove game.comes_out(frame) == winner by { unfold game.contest(frame) }
+  if game.share_a_press(winner, gesture) and not loses_a_press(game, gesture, frame) {
+    waits_for(game, winner, gesture, frame)
+  }
+}
