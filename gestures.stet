@@ -469,8 +469,10 @@ pub fn Reader.move_count<banks>(self) -> Size { @catalog.gestures.size }
 // A move's kept gesture comes before anything else that's said of it.
 fn Reader.near_misses_with_set<banks>(self, state: State<banks>, margin: Frames) -> List<NearMiss> {
   if @move_count() == 0 { return [] }
-  var misses = List<NearMiss>()
+  var misses = @find_near_misses(state, margin)
   state.keeper.each_fate((rank, fate) => {
+    invariant every miss in misses { miss.move < @move_count() }
+
     found = match fate {
       :refused => [Fault { cause: :not_allowed }]
       :competed => @loss(state.arbiter, rank)
@@ -481,13 +483,11 @@ fn Reader.near_misses_with_set<banks>(self, state: State<banks>, margin: Frames)
       }
     }
 
-    if not found.is_empty() {
-      misses.push(NearMiss { move: @machine.layout.owners[rank], faults: found })
-    }
+    if found.is_empty() { return }
+    place = misses.find_where(miss => @machine.ranks[miss.move] >= rank) else misses.size
+    misses.insert(place, NearMiss { move: @machine.layout.owners[rank], faults: found })
   })
 
-  misses.append(@find_near_misses(state, margin))
-  misses.sort_by(miss => @machine.ranks[miss.move])
   misses
 }
 
