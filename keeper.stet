@@ -132,10 +132,6 @@ pub inline fn Keeper.end_frame<banks>(edit self, layout: Layout<banks>, unspent:
       }
     }
 
-    invariant every left in bank..banks {
-      @clocks[left] == (old self).clocks[left] and @kept[left] == (old self).kept[left]
-    }
-
     (running, spent) = (@clocks[bank].running(), layout.needing(bank, ~unspent))
     ended = @kept[bank] & (~running | spent)
     @kept[bank] &= ~ended

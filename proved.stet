@@ -160,6 +160,7 @@ pub proof fn every_move_was_made(game: Game, frame: Int, longest: Int) {
 pub proof fn only_an_allowed_move_comes_out(game: Game, frame: Int) {
   claim if game.comes_out(frame) is some(gesture) { game.allows(gesture.move, frame) }
 
+  // A gesture only joins the line if it's allowed, and leaves it as soon as it isn't.
   contest_is_fair(game, frame)
 }
 

@@ -303,20 +303,12 @@ pub proof fn takes_presses_alike(
   )
 
   contest_is_fair(game, frame - 1)
-  unfold has_contest(game, tables.ranks, state.unspent, state.line, frame - 1)
-  prove every button in 0..button_count {
-    has_bit(change.pressed, button) == game.is_pressed(button, frame)
-      and game.latest_press(button, frame)
-        == if game.is_pressed(button, frame) { frame } else { game.latest_press(button, frame - 1) }
-  }
 
   prove every gesture in before.given {
     every button in 0..button_count {
       game.has_press(gesture, button, frame)
         == (game.has_press(gesture, button, frame - 1) and not game.is_pressed(button, frame))
     }
-  } by {
-    press_is_new(game, gesture, frame)
   }
 
   keeps_its_place(game, tables, state.board, set, state.line.leader, before.leader, frame)
@@ -340,14 +332,6 @@ pub proof fn spends_alike(
   claim are_among(buttons, unspent) == (buttons & ~unspent == 0)
 
   latest_has_its_presses(game, gesture, frame)
-  among_is_a_mask(buttons, unspent)
-  prove every button in 0..button_count {
-    not has_bit(buttons, button) or game.latest_press(button, frame) >= 0
-  }
-}
-
-proof fn among_is_a_mask(buttons: Buttons, usable: Buttons) {
-  claim are_among(buttons, usable) == (buttons & ~usable == 0) by bits
 }
 
 // With no set on this frame or the one before, only a new match can compete.
@@ -378,8 +362,6 @@ proof fn competes_as_it_completes(
 
   completes_as_it_matches(game, board, tables.ranks, frame, id, unspent)
   about_candidate(game, id, frame)
-  unfold game.contender(before, given, id, frame)
-  unfold game.candidate(before, id, frame)
   if game.matches(game.moves[id], frame) { spends_alike(game, unspent, given, gesture, frame) }
 }
 
@@ -489,11 +471,6 @@ pub proof fn presses_renew(game: Game, id: Int, frame: Int) {
 
   claim game.renews(id, frame) == (game.matches(game.move(id), frame) or buttons & pressed != 0)
   claim buttons == 0 or game.renews(id, frame) == (buttons & pressed != 0)
-
-  unfold game.renews(id, frame)
-  prove every button in 0..button_count {
-    has_bit(pressed, button) == game.is_pressed(button, frame)
-  }
 }
 
 proof fn ticks_alike(
@@ -539,7 +516,6 @@ proof fn offers_alike(
   (board, rank, presses) =
     (turn.state.board, Int(tables.ranks[best.move]), game.moves[best.move].buttons)
   about_best(game, frame)
-  unfold game.contender(before, opening.given, best.move, frame)
   latest_has_its_presses(game, best, frame)
   spends_alike(game, turn.state.unspent, opening.given, best, frame)
   counters_give_the_wait(
@@ -585,16 +561,12 @@ pub proof fn ends_alike(
   offers_alike(game, tables, ticked, set, rival, frame)
   offered = Turn { ..turn, state: ticked.state.offer(tables.buttons, set, rival) }
   releases_alike(game, tables, offered, game.offer(before, frame), frame, frame)
-  unfold game.contest(frame)
-  unfold has_contest(game, tables.ranks, ended.state.unspent, ended.state.line, frame)
 }
 
 // Nothing is kept after a frame with no set.
 proof fn keeps_nothing(game: Game, frame: Int) {
   require game.set_on(frame) is none
   claim every gesture in game.contest(frame).kept { gesture is none }
-
-  unfold game.contest(frame)
 }
 
 // Whether a state is ready to read this frame, with its timing.
@@ -654,7 +626,5 @@ pub proof fn reads_alike(game: Game, tables: Tables, state: Snapshot, frame: Int
   prove has_kept(game, tables.ranks, state.kept, frame) by {
     keeps_nothing(game, frame - 1)
     keeps_nothing(game, frame)
-    unfold has_kept(game, tables.ranks, state.kept, frame - 1)
-    unfold has_kept(game, tables.ranks, state.kept, frame)
   }
 }

@@ -39,18 +39,6 @@ spec fn holds(game: Game, ranks: [u32], kept: [Int?], frame: Int) -> Bool {
     }
 }
 
-proof fn ranks_differ(game: Game, tables: Tables, id: Int, place: Completed?) {
-  require tables.are_for(game), 0 <= id < game.moves.size
-  claim if place is some(other) and 0 <= other.move < game.moves.size {
-    (tables.ranks[other.move] == tables.ranks[id]) == (other.move == id)
-  }
-
-  other = place else return
-  if 0 <= other.move < game.moves.size and other.move != id {
-    prove outranks(game.moves, id, other.move) or outranks(game.moves, other.move, id)
-  }
-}
-
 proof fn dismisses_alike(game: Game, tables: Tables, state: Snapshot, set: [Bool], frame: Int) {
   spec before = game.contest(frame - 1)
   spec dismissed = state.dismiss(set)
@@ -87,15 +75,6 @@ proof fn dismisses_alike(game: Game, tables: Tables, state: Snapshot, set: [Bool
   if before.second is some(second) {
     about_row(jobs, tables.ranks, game.moves, game.extra_on(frame), second.move)
   }
-
-  unfold has_kept(game, tables.ranks, state.kept, frame - 1)
-  unfold holds(game, tables.ranks, dismissed.kept, frame)
-  prove every id, rank in tables.ranks {
-    is_kept_as(game, dismissed.kept.get(rank) else none, held(game, id, frame), frame - 1)
-  } by {
-    ranks_differ(game, tables, id, before.leader)
-    ranks_differ(game, tables, id, before.second)
-  }
 }
 
 proof fn lasts_unless_renewed(game: Game, place: Completed?, id: Int, frame: Int) {
@@ -105,9 +84,6 @@ proof fn lasts_unless_renewed(game: Game, place: Completed?, id: Int, frame: Int
         and buffer_left(game, gesture, frame - 1) > 0
         and not game.renews(id, frame))
   }
-
-  gesture = place else return
-  unfold game.is_latest(gesture, frame)
 }
 
 // Short of a new match, a move's candidate is the gesture that it holds.
@@ -130,15 +106,11 @@ proof fn candidate_is_held(game: Game, id: Int, frame: Int) {
   prove if before.kept_for(id) is some(gesture) {
     gesture.move == id and gesture.frame < frame
   } by {
-    unfold game.contest(frame - 1)
     about_candidate(game, id, frame - 1)
-    unfold game.keeps(game.contest(frame - 2), before.given, id, frame - 1)
   }
 
   lasts_unless_renewed(game, before.leader, id, frame)
   lasts_unless_renewed(game, before.second, id, frame)
-  lasts_unless_renewed(game, before.kept_for(id), id, frame)
-  unfold game.candidate(before, id, frame)
 }
 
 // Whether the plain version sifts this frame's gestures.
@@ -177,17 +149,13 @@ proof fn sifts_alike(game: Game, tables: Tables, sifting: Sifting, id: Int, fram
   (jobs, extra) = (sifting.board.jobs, game.extra_on(frame))
   about_row(jobs, tables.ranks, game.moves, extra, id)
   completes_as_it_matches(game, sifting.board, tables.ranks, frame, id, 255)
-  prove sifting.board.completes(sifting.change, 255, rank) == game.matches(game.moves[id], frame)
   needs_its_buttons(jobs, tables.ranks, game.moves, extra, id, sifting.change.pressed)
   needs_its_buttons(jobs, tables.ranks, game.moves, extra, id, ~sifting.unspent)
-  prove is_kept_as(game, sifting.kept.get(rank) else none, held(game, id, frame), frame - 1) by {
-    unfold holds(game, tables.ranks, sifting.kept, frame)
-  }
+  prove is_kept_as(game, sifting.kept.get(rank) else none, held(game, id, frame), frame - 1)
 
   presses_renew(game, id, frame)
   candidate_is_held(game, id, frame)
   about_candidate(game, id, frame)
-  unfold game.contender(before, given, id, frame)
   gesture = game.candidate(before, id, frame) else return
   spends_alike(game, sifting.unspent, given, gesture, frame)
 }
@@ -202,7 +170,6 @@ proof fn is_a_rank(game: Game, tables: Tables, sifting: Sifting, lane: Int, fram
 
   (jobs, extra) = (sifting.board.jobs, game.extra_on(frame))
   lane_is_placed(jobs, tables.ranks, game.moves, extra, lane)
-  unfold holds(game, tables.ranks, sifting.kept, frame)
   prove every other, rank in tables.ranks { sifting.board.job(rank).move == other } by {
     about_row(jobs, tables.ranks, game.moves, extra, other)
   }
@@ -216,7 +183,6 @@ proof fn finds_the_best(game: Game, tables: Tables, sifting: Sifting, frame: Int
   given = game.opening(before, frame).given
   if game.best(before, given, frame, game.moves.size) is some(best) {
     sifts_alike(game, tables, sifting, best.move, frame)
-    unfold game.contender(before, given, best.move, frame)
   }
 
   if sifting.first(sifting.board.jobs.size) is some(lane) {
@@ -275,7 +241,6 @@ proof fn keeps_alike(game: Game, tables: Tables, sifting: Sifting, unspent: Butt
 
   claim has_kept(game, tables.ranks, kept, frame)
 
-  unfold has_kept(game, tables.ranks, kept, frame)
   prove every lane, left in kept {
     left is none or any rank in tables.ranks { rank == lane }
   } by {
@@ -302,7 +267,6 @@ proof fn reads_a_set_alike(game: Game, tables: Tables, state: Snapshot, set: [Bo
     frame,
   )
 
-  unfold state.read_with_set(tables.buttons, tables.buffers, set, change)
   takes_presses_alike(game, tables, state, set, frame)
   taken = state.take_presses(tables.buttons, set, change)
   dismisses_alike(game, tables, taken, set, frame)
@@ -328,9 +292,6 @@ proof fn reads_a_set_alike(game: Game, tables: Tables, state: Snapshot, set: [Bo
   ends_alike(game, tables, sifted, set, best_of(sifting), frame)
 
   ended = sifted.end(tables.buttons, set, best_of(sifting)).state
-  prove are_unspent(game, ended.unspent, game.contest(frame).given, frame) by {
-    unfold has_contest(game, tables.ranks, ended.unspent, ended.line, frame)
-  }
 
   keeps_alike(game, tables, sifting, ended.unspent, frame)
 }

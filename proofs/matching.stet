@@ -90,7 +90,6 @@ pub proof fn needs_its_buttons(
     and needs(jobs, buttons, ranks[id]) == (moves[id].buttons & buttons != 0)
 
   about_row(jobs, ranks, moves, extra, id)
-  unfold needs(jobs, buttons, ranks[id])
   prove every button in 0..button_count {
     if has_bit(moves[id].buttons, button) and has_bit(buttons, button) {
       asks_for(job_at(jobs, button_lane(ranks[id], moves[id].buttons, button)), buttons)

@@ -286,7 +286,6 @@ proof fn finds_the_needs(rows: Rows, jobs: [Job], base: Int, buttons: Buttons, l
     has_bit(rows.with_any_button(lanes), lane) == needs(jobs, buttons, base + lane)
   }
 
-  rows_have_carriers(rows, jobs, base)
   finds_any_button(rows, jobs, base, lanes)
   prove every lane in base..base + lane_count {
     has_bit(lanes, lane - base) == asks_for(job_at(jobs, lane), buttons)

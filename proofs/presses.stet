@@ -46,8 +46,6 @@ pub proof fn about_candidate(game: Game, id: Int, frame: Int) {
   }
 
   contest_is_fair(game, frame - 1)
-  unfold game.candidate(game.contest(frame - 1), id, frame)
-  unfold game.contest(frame - 1)
   if frame > 0 {
     about_candidate(game, id, frame - 1)
     unfold game.keeps(game.contest(frame - 2), game.contest(frame - 1).given, id, frame - 1)
@@ -67,8 +65,6 @@ proof fn join_is_fair(game: Game, contest: Contest, rival: Completed, frame: Int
 pub proof fn opening_is_fair(game: Game, before: Contest, frame: Int) {
   require is_fair(game, before, frame - 1)
   claim is_fair(game, game.opening(before, frame), frame)
-
-  release_is_fair(game, game.dismiss(before, frame), frame, frame)
 }
 
 pub proof fn contest_is_fair(game: Game, frame: Int) {
@@ -84,7 +80,6 @@ pub proof fn contest_is_fair(game: Game, frame: Int) {
   if frame < 0 { return }
 
   contest_is_fair(game, frame - 1)
-  unfold game.contest(frame)
 
   // Each of a frame's three stages keeps it fair.
   before = game.contest(frame - 1)
@@ -92,7 +87,6 @@ pub proof fn contest_is_fair(game: Game, frame: Int) {
   opening_is_fair(game, before, frame)
   if game.best(before, opening.given, frame, game.moves.size) is some(best) {
     about_candidate(game, best.move, frame)
-    unfold game.contender(before, opening.given, best.move, frame)
     join_is_fair(game, opening, best, frame)
   }
 
@@ -112,7 +106,6 @@ pub proof fn about_best(game: Game, frame: Int) {
   }
 
   best = game.best(before, given, frame, game.moves.size) else return
-  unfold game.contender(before, given, best.move, frame)
   about_candidate(game, best.move, frame)
 }
 
@@ -125,8 +118,6 @@ pub proof fn latest_has_its_presses(game: Game, gesture: Completed, frame: Int) 
   }
 
   if frame == gesture.frame { return }
-  unfold game.is_latest(gesture, frame)
-  unfold game.renews(gesture.move, frame)
   latest_has_its_presses(game, gesture, frame - 1)
 }
 

@@ -64,8 +64,6 @@ proof fn is_due_by(game: Game, gesture: Completed, id: Int, longest: Int) {
     <= due(game, gesture, longest)
     <= gesture.frame + better_chords(game, id) * longest
   claim better_chords(game, id) * longest <= chord_count(game) * longest
-
-  unfold due(game, gesture, longest)
 }
 
 proof fn waits_for_a_chord(game: Game, gesture: Completed, now: Int, until: Int, longest: Int) {
@@ -371,6 +369,8 @@ proof fn gets_a_place(game: Game, gesture: Completed, frame: Int) {
   unfold game.contest(frame)
   before = game.contest(frame - 1)
   opening = game.opening(before, frame)
+
+  // It can only lose to the frame's best gesture, or to one in line.
   beats(game, game.best(before, opening.given, frame, game.moves.size), gesture, frame)
   beats(game, opening.leader, gesture, frame)
   beats(game, opening.second, gesture, frame)
@@ -408,7 +408,6 @@ pub proof fn stays_unless_beaten(game: Game, gesture: Completed, turn: Int, fram
   stays_unless_beaten(game, gesture, turn, frame - 1)
   if is_in_line(game, gesture, frame - 1) and game.allows(gesture.move, frame) {
     contest_is_fair(game, frame - 1)
-    keeps_its_turn(game, gesture, frame)
     keeps_a_place(game, gesture, frame)
   }
 }

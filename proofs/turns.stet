@@ -36,7 +36,6 @@ pub proof fn waits_for_its_turn(game: Game, gesture: Completed, turn: Int) {
   decreases turn - gesture.frame
   claim awaits_its_turn(game, gesture, turn) and game.is_latest(gesture, turn)
 
-  unfold game.is_latest(gesture, turn)
   if gesture.frame < turn { waits_for_its_turn(game, gesture, turn - 1) }
 }
 
@@ -69,7 +68,6 @@ proof fn waits_for(game: Game, waiting: Completed, gesture: Completed, now: Int)
   prove every button in 0..button_count {
     if game.has_press(waiting, button, gesture.frame) { game.has_press(waiting, button, now) }
   } by {
-    presses_only_get_later(game, button, waiting.frame, now)
     presses_only_get_later(game, button, now, gesture.frame)
   }
 }
@@ -85,20 +83,12 @@ proof fn is_unspent_or_lost(game: Game, gesture: Completed, frame: Int) {
   is_unspent_or_lost(game, gesture, frame - 1)
   contest_is_fair(game, frame)
   winner = game.comes_out(frame) else return
+
+  // It only came out because it had nothing to wait for.
   prove not game.must_wait(winner, frame, gesture.frame)
   if game.share_a_press(winner, gesture) and not loses_a_press(game, gesture, frame) {
     waits_for(game, winner, gesture, frame)
   }
-}
-
-proof fn outlasts_no_match(game: Game, gesture: Completed, later: Int, frame: Int) {
-  require gesture.frame < later <= frame, game.is_latest(gesture, frame)
-  decreases frame - later
-  claim not game.matches(game.move(gesture.move), later)
-
-  unfold game.is_latest(gesture, frame)
-  unfold game.renews(gesture.move, frame)
-  if later < frame { outlasts_no_match(game, gesture, later, frame - 1) }
 }
 
 // A move has only one gesture that lasts.
@@ -106,9 +96,6 @@ proof fn is_the_only_one(game: Game, gesture: Completed, other: Completed, frame
   require was_completed(game, gesture, frame), game.lasts(gesture, gesture.move, frame)
   require was_completed(game, other, frame), game.lasts(other, gesture.move, frame)
   claim other == gesture
-
-  if gesture.frame < other.frame { outlasts_no_match(game, gesture, other.frame, frame) }
-  if other.frame < gesture.frame { outlasts_no_match(game, other, gesture.frame, frame) }
 }
 
 proof fn is_a_candidate(game: Game, gesture: Completed, frame: Int) {
@@ -122,7 +109,6 @@ proof fn is_a_candidate(game: Game, gesture: Completed, frame: Int) {
   claim has_lost_a_press(game, gesture, frame - 1)
     or (game.candidate(before, id, frame) == gesture and game.is_unspent(before.given, gesture))
 
-  unfold game.candidate(before, id, frame)
   if frame == gesture.frame {
     is_unspent_or_lost(game, gesture, frame - 1)
     return
@@ -136,17 +122,13 @@ proof fn is_a_candidate(game: Game, gesture: Completed, frame: Int) {
 
   if is_in_line(game, gesture, frame - 1) and not game.allows(id, frame) { return }
 
-  unfold game.is_latest(gesture, frame)
   is_a_candidate(game, gesture, frame - 1)
   if has_lost_a_press(game, gesture, frame - 2) or loses_a_press(game, gesture, frame - 1) {
     return
   }
 
-  prove game.is_unspent(before.given, gesture)
-  prove before.kept_for(id) == gesture by {
-    unfold game.contest(frame - 1)
-    unfold game.keeps(game.contest(frame - 2), before.given, id, frame - 1)
-  }
+  // It was a candidate on the frame before, and wasn't allowed.
+  prove before.kept_for(id) == gesture
 }
 
 pub proof fn takes_its_turn(game: Game, gesture: Completed, frame: Int) {
@@ -157,9 +139,8 @@ pub proof fn takes_its_turn(game: Game, gesture: Completed, frame: Int) {
   contest_is_fair(game, frame - 1)
   before = game.contest(frame - 1)
   opening = game.opening(before, frame)
-  unfold game.contender(before, opening.given, gesture.move, frame)
   winner = opening.latest else return
-  prove game.comes_out(frame) == winner by { unfold game.contest(frame) }
+  prove game.comes_out(frame) == winner
   if game.share_a_press(winner, gesture) and not loses_a_press(game, gesture, frame) {
     waits_for(game, winner, gesture, frame)
   }
