@@ -105,7 +105,7 @@ proof fn keeps_its_time(game: Game, leader: Completed, frame: Int, longest: Int)
 }
 
 // On this frame, a gesture that's at least as good as `id` comes out, or has to leave the line.
-pub spec fn is_settled(game: Game, id: Int, frame: Int) -> Bool {
+pub spec fn is_answered(game: Game, id: Int, frame: Int) -> Bool {
   before = game.contest(frame - 1)
   leads(game, game.comes_out(frame), id)
     or (leads(game, before.leader, id) and game.bars(before.leader, frame))
@@ -115,7 +115,7 @@ pub spec fn is_settled(game: Game, id: Int, frame: Int) -> Bool {
 // That happens by the frame `limit`, and no other move comes out first.
 pub spec fn is_next(game: Game, id: Int, frame: Int, limit: Int) -> Bool {
   any out in frame + 1..limit + 1 {
-    is_settled(game, id, out)
+    is_answered(game, id, out)
       and every between in frame + 1..out { game.comes_out(between) is none }
   }
 }
@@ -126,11 +126,11 @@ pub spec fn loses_its_leader(game: Game, frame: Int) -> Bool {
 }
 
 // The same, except that one other move may come out or leave the line by the frame `limit`. It's
-// then settled at most `delay` frames later.
+// then answered at most `delay` frames later.
 pub spec fn is_within_two(game: Game, id: Int, frame: Int, limit: Int, delay: Int) -> Bool {
   any out in frame + 1..limit + 1 {
     is_passed = game.comes_out(out) is not none or loses_its_leader(game, out)
-    (is_settled(game, id, out) or (is_passed and is_next(game, id, out, out + delay)))
+    (is_answered(game, id, out) or (is_passed and is_next(game, id, out, out + delay)))
       and every between in frame + 1..out { game.comes_out(between) is none }
   }
 }
@@ -145,7 +145,7 @@ proof fn leader_comes_out(game: Game, id: Int, frame: Int, limit: Int, longest: 
   contest_is_fair(game, frame)
   unfold game.contest(frame + 1)
   leader = game.contest(frame).leader else return
-  if is_settled(game, id, frame + 1) { return }
+  if is_answered(game, id, frame + 1) { return }
 
   keeps_its_time(game, leader, frame + 1, longest)
   leader_comes_out(game, id, frame + 1, limit, longest)
@@ -173,7 +173,7 @@ proof fn second_comes_out(game: Game, id: Int, frame: Int, limit: Int, longest: 
   contest_is_fair(game, frame)
   unfold game.contest(frame + 1)
   leader = game.contest(frame).leader else return
-  if is_settled(game, id, frame + 1) { return }
+  if is_answered(game, id, frame + 1) { return }
   if game.comes_out(frame + 1) is not none or loses_its_leader(game, frame + 1) {
     leader_is_next(game, id, frame + 1, longest)
     return

@@ -58,6 +58,16 @@ test "a move that isn't allowed leaves its press to a lower one" {
     )
 }
 
+test "a gesture matches whether or not its move is allowed" {
+  reader = Reader<1>.new(moves, ExtraTime { buffer: 10 })
+  var state = State<1>.new()
+  for input in frames("2 3 6 2 3 6P") {
+    _ = reader.advance(edit state, input, without("Super", 0, 6).allowed)
+  }
+
+  expect reader.has_matched(state, 6)
+}
+
 test "a move only waits for a chord that's allowed on the current frame" {
   expect outcome("5P", slow, [without("Throw", 0, 999)]) == ("Jab@0", [])
   expect outcome("5P", slow, [without("Throw", 4, 999)]) == ("Jab@4", [])

@@ -294,6 +294,6 @@ test "a wobble is never a near miss of a move with no buttons" (seed: u32) {
 // One state's size would be rounded up like an allocation's, so this measures many.
 test "a state is small" {
   count = 10_000
-  expect bytes.memory_size(List.filled(count, State<1>.new())) is some(one) and one / count <= 384
-  expect bytes.memory_size(List.filled(count, State<2>.new())) is some(two) and two / count <= 576
+  expect bytes.memory_size(List.filled(count, State<1>.new())) is some(one) and one / count <= 368
+  expect bytes.memory_size(List.filled(count, State<2>.new())) is some(two) and two / count <= 528
 }
