@@ -37,7 +37,7 @@ fn main() {
 }
 ```
 
-demo/main.stet is a small training mode: `stet build demo/main.stet -o tmp/demo && tmp/demo`.
+demo/main.stet is a small training mode, with an empty meter and a recovery: `stet build demo/main.stet -o tmp/demo && tmp/demo`.
 
 ## Describing a move
 A motion is written in keypad notation, as the fighter faces, so mirror the stick before you pass it in.
@@ -56,18 +56,38 @@ Each move has a `Timing`, in frames, and a player's `ExtraTime` adds to it.
 | `press` | from the motion's last step to each press | 8 |
 | `chord` | from a chord's first press to its last | 2 |
 | `slip` | for which the stick may leave a charge at a time, which pauses it | 0 |
+| `buffer` | from the gesture's match until its move is allowed | 0 |
 
 ## Which move comes out
 The highest priority wins, and a tie goes to the move that's listed first. A press that has made a move can't be part of another.
 
 So that a slow chord still works, a match waits while a chord that outranks it could still use one of its presses. Above, Jab waits out Throw's `chord` allowance, or until punch is pressed again, while Fireball comes out at once. Up to two moves wait, in a line:
 
-- Of the gestures that match on one frame, only the best goes on.
+- Of the gestures that compete on one frame, only the best goes on.
 - If it shares a press with any waiting moves, it competes with those alone. If it outranks them all, it takes the earliest one's place, and they're dropped. Otherwise it's dropped.
 - If it shares none, it joins the end of the line, whatever its priority. If two are already waiting, it has to outrank the second, and takes its place.
 - Only the first in line comes out, and at most one on a frame. One that's free when a frame begins leaves before that frame's gestures compete.
 
 `has_matched` says whether a gesture was completed, whichever move won.
+
+## Allowed moves
+With each frame's input, a game may give the set of moves that are allowed on that frame. With no set, all are. What matches doesn't depend on it.
+
+```stet
+const no_meter = MoveSet<1>.of([0, 1])  // Prepare a set from positions in the list,
+
+var allowed = MoveSet<1>.all()          // or start from all() or empty(),
+allowed.remove(2)                       // and add or remove a move at a time.
+move = reader.advance(edit state, input, allowed)
+```
+
+A set is a plain value with the same number of banks as its reader. It isn't part of the state, so give the sets again in a rollback, as you do the inputs.
+
+- A gesture that matches while its move isn't allowed is *kept*. It takes no place in line and spends no press, so a lower move may use that press. Every move can have one kept at once.
+- On the first frame that its move is allowed, it has its *turn*. It competes once, as if it had matched on that frame, but with its own presses.
+- It ends without competing when the last frame of its `buffer` is over, when one of its presses has made a move, or when one of its buttons is pressed again. A new match of the same move replaces it.
+- A move in line only waits for chords that are allowed on the current frame.
+- A move in line that isn't allowed leaves as the frame begins, before anything comes out. It's then kept, with its buffer counted from its match. It ends at once if any of those endings has already happened, or its move has matched again.
 
 ## Near misses
 `near_misses` lists the attempts that ended on the latest frame and failed, each with its causes and by how many frames. `explain` puts one into words:
@@ -78,52 +98,60 @@ So that a slow chord still works, a match waits while a chord that outranks it c
 
 It also reports short or broken charges, and each match that's dropped, with the move that beat it. A move in line isn't a near miss. Nor is a failed attempt at a chord, if one of its presses has already made that move or one that outranks it. An input is near if it's off by at most `margin` frames, which is 15 unless you say. The state remembers the last 32 stick positions for this. If an attempt may have begun before those, no direction is called missed, and no charge that reaches back that far is called short. It may go unexplained, or have its timing judged by those positions alone. It can still match.
 
+A failed attempt is explained whether or not its move is allowed. A kept gesture isn't a near miss, but one that ends without competing is reported on that frame as `:not_allowed`, even if no input changed. One that's replaced isn't. If a longer buffer would have let it compete when its move is next allowed, it's reported then too, as `:too_early`, within the margin.
+
+    Super: it wasn't allowed
+    Fireball: it was made 3 frames too early
+
 ## Changing readers
-Readers whose moves differ only in their names and timing can take over each other's states, so a setting can change in mid-round. Any other reader starts the state over: gestures in progress and waiting moves are dropped, and a button or a direction that's still held isn't a new press or arrival. Until then, it finds no matches or near misses there. `reader.can_continue(state)` tells you beforehand. Moves are told apart by a 64-bit hash, which catches mistakes but not a forgery.
+Readers whose moves differ only in their names and timing can take over each other's states, so a setting can change in mid-round. Any other reader starts the state over: gestures in progress, kept ones and waiting moves are dropped, and a button or a direction that's still held isn't a new press or arrival. Until then, it finds no matches or near misses there. `reader.can_continue(state)` tells you beforehand. Moves are told apart by a 64-bit hash, which catches mistakes but not a forgery.
 
 ## Size and speed
 Moves are compiled into *banks* of 64 *lanes*. Each lane has a bit and a one-byte counter, and a bank's lanes all advance together (bank.stet). A step or a button takes one lane, a charge takes three, and a move has to fit in one bank. You choose the number of banks, as in `Reader<2>`, and `new` tells you if it needs more. The counters limit an allowance to 254 frames, and a charge to 255.
 
-A state takes 64 bytes for each bank, and 192 more. A reader of 60 moves takes about 15 KB, and a few microseconds to make.
+A state takes 160 bytes for each bank, and 208 more. A reader of 60 moves takes about 15 KB, and a few microseconds to make.
 
-A frame is cheapest when the stick stays put and nothing is pressed. That shortcut is off while the stick is on a charge that isn't its motion's first step, which makes those frames about three times slower. `near_misses` only searches on a frame with a press, or one where the stick ends a move that has no buttons.
+A frame is cheapest when the stick stays put and nothing is pressed. That shortcut is off while the stick is on a charge that isn't its motion's first step, which makes those frames about three times slower. A frame with a set has no shortcut, and nor does the one after it, so give none when all moves are allowed. `near_misses` only searches on a frame with a press, or one where the stick ends a move that has no buttons.
 
-These are the best times of five runs of bench/main.stet, on a shared server with AVX2. With AVX-512, a frame takes about a quarter less.
+These are the best times of five runs of bench/main.stet, on a shared server with AVX2. With AVX-512, a frame takes from a tenth to a third less.
 
-| Moves | Banks | State | A frame | A rollback of 8 frames | A frame with near misses |
-|-|-|-|-|-|-|
-| 30 | 2 | 320 bytes | 11 ns | 0.11 µs | 35 ns |
-| 300 | 19 | 1,408 bytes | 45 ns | 0.45 µs | 210 ns |
+| Moves | Banks | State | A frame | A frame with a set | A rollback of 8 frames | A frame with near misses |
+|-|-|-|-|-|-|-|
+| 30 | 2 | 528 bytes | 10 ns | 36 ns | 0.11 µs | 31 ns |
+| 300 | 19 | 3,248 bytes | 36 ns | 220 ns | 0.48 µs | 200 ns |
 
 bench/replay.stet plays whole rounds as an online game would, with two players of 60 moves each, saves, rollbacks and some training. A round of 99 seconds takes about 0.5 ms, including the game's own saving and restoring.
 
 ## What's proved
 rules.stet states the rules above as short definitions, and notation.stet says what a motion means. The claims about them are in proved.stet, and are the place to start reading. proofs/ only has their reasons.
 
-They hold for any list of moves that `Reader.new` accepts and for any inputs, and the player's extra time may change on any frame.
-- **A gesture matches exactly when it's made within its allowances,** and each frame gives exactly the move that the rules choose. That runs from the designer's own motions, buttons and priorities to what `advance` and `has_matched` return, on a rest, a stick move and a press alike (`play`).
+They hold for any list of moves that `Reader.new` accepts and for any inputs, and the player's extra time and the game's set may change on any frame.
+- **A gesture matches exactly when it's made within its allowances,** and each frame gives exactly the move that the rules choose. That runs from the designer's own motions, buttons and priorities to what `advance` and `has_matched` return, on a rest, a stick move and a press alike, with a set or without (`play`).
 - **A wobble repeats no jump.** A move that's only one step, with no buttons, never matches if the stick was already on that step (`a_wobble_repeats_no_jump`). `play` covers the whole rule on wobbles for matches.
-- **More time keeps every match,** on the same frame, whether it comes from a move's timing or from a player's extra time (`more_time_keeps_every_match`). The move may come out later, though, or not at all if a longer wait makes it compete for a press or for second place in line.
-- **One press gives at most one move.** A move only comes out for a gesture that was just made, with a press of each button that the designer gave it, and no two moves share a press, whatever is waiting (`every_move_was_made`, `a_press_gives_at_most_one_move`).
-- **The highest priority wins.** When a gesture matches, the move that comes out then or next is that one or outranks it, unless such a move has already used one of its presses. It comes by the next frame, plus at most the longest chord allowance for each chord that outranks it. If two are left waiting, one other move may go first, by the next frame plus that allowance for each chord in the list, and the time then counts from there (`the_highest_priority_wins`).
-- **A wait swallows no move.** A gesture that matches gives its own move, unless one that's at least as good shares its press or its frame, or meets it in a contest for second place. It comes out within two frames, plus the longest chord allowance for each chord in the list (`no_gesture_is_swallowed`). It only waits for more than one such allowance if it comes out on the frame after another move (`every_move_was_made`).
+- **More time keeps every match,** on the same frame, whether it comes from a move's timing or from a player's extra time, and whatever is allowed (`more_time_keeps_every_match`). The move may come out later, though, or not at all if a longer wait or buffer makes it compete with another, or it stops being allowed while it waits.
+- **A move never comes out when it isn't allowed** (`only_an_allowed_move_comes_out`).
+- **One press gives at most one move.** A move only comes out for a gesture that was made, with a press of each button that the designer gave it, and no two moves share a press, whatever is waiting or kept (`every_move_was_made`, `a_press_gives_at_most_one_move`).
+- **An early gesture has its turn** on the first frame that its move is allowed, if that's within its buffer, and the player hasn't made it again or pressed one of its buttons. One that's allowed when it matches has its turn at once (`a_gesture_has_its_turn`). The next two rules count from a turn, including one after leaving the line. Both let off a gesture that has *lost a press*: to a move that's at least as good, or to any that came out while its own wasn't allowed or was still kept.
+- **The highest priority wins.** When a gesture has its turn, the move that comes out then or next is that one or outranks it, unless such a move stops being allowed and has to leave the line first. That's settled by the next frame, plus at most the longest chord allowance for each chord that outranks it. If two are left waiting, one other move may come out or leave first, by the next frame plus that allowance for each chord in the list, and the time then counts from there (`the_highest_priority_wins`).
+- **A wait swallows no move.** A gesture that has its turn gives its own move, unless it has to leave the line, or one that's at least as good shares its press, competes on the same frame, or meets it in a contest for second place. It comes out within two frames of its turn, plus the longest chord allowance for each chord in the list (`no_gesture_is_swallowed`). Its last turn is always within its buffer, and it only waits for more than one such allowance after that if it's right behind a move that came out or left the line (`every_move_was_made`).
 - **A state from other moves starts over,** and then follows the same rules from whatever the player was holding, provided that the two lists hash differently (`play`).
-- **Restoring a saved state** and repeating the inputs with the same reader gives the same moves on the same frames, whatever was waiting (`rollback_repeats_the_moves`).
+- **Restoring a saved state** and repeating the inputs and sets with the same reader gives the same moves on the same frames, whatever was waiting or kept (`rollback_repeats_the_moves`).
+- **A `MoveSet` has just the moves that were put in it,** by `all`, `of` or `add`, and not removed.
 - **`Reader.new`, `advance`, `has_matched`, `near_misses` and `explain` never panic,** with any state, as long as a `MoveId` that you pass is one of the reader's. `Reader.new`, `advance` and `near_misses` always end. The compiler also checks that `advance` never allocates, and reads no clock or other outside state.
 
 Where the proofs stop:
 - They're checked for 1, 3 and 16 banks, and not for every number at once.
-- They're about the source. The optimized vector code is only tested, by test/replay.sh.
+- They're about the source. The optimized vector code is only tested, by test/replay.sh and test/recovery.sh.
 - They don't cover running out of memory, or a state whose bytes were damaged outside Stet.
 - `stet add` still reports some guards, since it doesn't read the claims that rule them out. None is in `advance`, and it reports no `panic` and no loop that may not end.
 
 ## What's only tested
 - Which lists `Reader.new` accepts, and the words of each refusal. That includes that more time never needs more banks.
 - That the hash tells different moves apart, and ignores their names and their own timing (tests/other_moves.tests). So a change to a move's own `Timing` during play is only tested too, as is `can_continue`.
-- All that near misses say. One would have matched with the frames that it names, and without the direction that it says was missed, and an attempt that the margin would have saved is explained, but for the cases under Near misses. Each dropped gesture is told what beat it, and neither a wobble nor a chord that couldn't have had its presses is reported (tests/rules.tests). A direction that came late or was forgotten isn't called missed, and a full charge isn't called short (tests/attempts.tests). Those tests keep the timing fixed.
+- All that near misses say. One would have matched with the frames that it names, and without the direction that it says was missed, and an attempt that the margin would have saved is explained, but for the cases under Near misses. Each dropped gesture is told what beat it, and neither a wobble nor a chord that couldn't have had its presses is reported (tests/rules.tests). A direction that came late or was forgotten isn't called missed, and a full charge isn't called short (tests/attempts.tests). Those tests keep the timing fixed. Each kept gesture that ends or loses is reported, and one that was too early lacked just the frames that it names (tests/allowed_rules.tests).
 - That the search by bit masks finds the same near misses, in the same words, as a plain search does. tests/plain/ keeps that version of the package, and tests/same_answers.tests compares the two on drawn games and on every short attempt at a few kinds of move.
 
-tests/rules.tests also plays made-up games against a model that's written apart from rules.stet, with and without changes of timing, which guards against a slip in the definitions.
+tests/rules.tests and tests/allowed_rules.tests also play made-up games against a model that's written apart from rules.stet, with and without sets and changes of timing, which guards against a slip in the definitions.
 
 ## What's checked at run time
-A `MoveId` that's given to `has_matched` or `explain` has to be less than `move_count()`, and a number that's given as `Frames` has to be in range. Otherwise the call panics. Each call that takes a state compares its hash with the reader's.
+A `MoveId` that's given to `has_matched` or `explain` has to be less than `move_count()`, one that's put in a `MoveSet` or removed from it has to be less than 64 for each bank, and a number that's given as `Frames` has to be in range. Otherwise the call panics. Each call that takes a state compares its hash with the reader's.
