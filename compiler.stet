@@ -140,7 +140,7 @@ fn add_row<banks>(
   rank: Rank<banks>,
   row: ProofOnly<Row>,
 ) {
-  require move < catalog.gestures.size
+  require move < catalog.gestures.size, move < banks * lane_count
   proved require row.id == move and row.rank == rank and row.is_from(catalog)
   proved require row.is_built(layout.jobs, layout.jobs, row.first())
   claim row.is_built(layout.jobs, old layout.jobs, rank + 1)
