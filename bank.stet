@@ -85,6 +85,7 @@ pub fn Layout.new<banks>() -> Layout<banks> {
 // Gives a job to a lane that has none.
 pub inline fn Layout.add<banks>(edit self, bank: Size, lane: Lane, job: Job) {
   require bank < banks
+  proved require job.move < banks * lane_count
   proved require @jobs[bank * lane_count + lane] == Job {}
   claim @jobs == (old @jobs).with_item_at(bank * lane_count + lane, job)
 

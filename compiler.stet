@@ -225,6 +225,7 @@ inline fn add_job<banks>(
 ) {
   spec at = bank * lane_count + lane
   require bank < banks
+  proved require job.move < banks * lane_count
   proved require row.is_built(layout.jobs, before, at) and row.first() <= at <= row.rank
   proved require row.has(job, job_at(layout.jobs, at - 1), at)
   claim row.is_built(layout.jobs, before, at + 1) and layout.jobs[at] == job

@@ -177,15 +177,16 @@ pub inline fn Keeper.each_fate<banks>(self, visit: fn(Rank<banks>, Fate)) {
 // What's left of each kept gesture's buffer, as the plain version has it.
 pub spec fn Keeper.lanes<banks>(self) -> [Int?] { kept_in(@clocks, @kept) }
 
-spec fn kept_in<banks>(clocks: [Counters; banks], kept: [Lanes; banks]) -> [Int?] {
+spec fn kept_in(clocks: [Counters], kept: [Lanes]) -> [Int?] {
   opaque
 
-  claim result.size == banks * lane_count
-  claim every lane, left in result {
-    left == left_in(clocks[lane / lane_count], kept[lane / lane_count], lane % lane_count)
+  spec count = min(clocks.size, kept.size) * lane_count
+  claim result.size == count
+  claim every lane in 0..count {
+    result[lane] == left_in(clocks[lane / lane_count], kept[lane / lane_count], lane % lane_count)
   }
 
-  range_list(0, banks * lane_count)
+  range_list(0, min(clocks.size, kept.size) * lane_count)
     .map(lane => left_in(clocks[lane / lane_count], kept[lane / lane_count], lane % lane_count))
 }
 
