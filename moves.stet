@@ -2,7 +2,7 @@
 import fnv
 import splitmix
 import ./counters { lane_count }
-import ./input { Buttons }
+import ./input { Buttons, button_count }
 import ./motion { Step, Unreadable, are_as_written }
 import ./notation { steps_of }
 
@@ -15,7 +15,7 @@ pub type StepFrames = Frames where it >= 1
 pub data Timing {
   // From one step of the motion to the next.
   step: StepFrames = 8,
-  // From the motion's last step to each of the presses.
+  // From the motion's last step to each of the presses, or to letting go.
   press: Frames = 8,
   // From the first press of a chord to its last.
   chord: Frames = 2,
@@ -54,6 +54,8 @@ pub data Move {
   // The highest wins, and a tie goes to the move that's listed first.
   priority: Int = 0,
   timing: Timing = Timing {},
+  // Whether letting go of the button finishes it too. It needs a motion and exactly one button.
+  on_release: Bool = false,
 }
 
 // A move's position in the designer's list.
@@ -64,6 +66,7 @@ pub fn fingerprint(moves: [Move]) -> u64 {
   var hash: u64 = 0
   for move in moves {
     hash = splitmix.mix(hash ^ u64.wrap(move.priority)) ^ move.buttons
+    hash ^= u64(Int(move.on_release)) << button_count
     hash = fnv.hash_64(move.motion, earlier: splitmix.mix(hash +% splitmix.increment))
   }
 
@@ -77,6 +80,7 @@ pub type CompileError =
   | too_many_steps(Text)
   | allowance_too_long(Text)
   | needs_banks(Int)
+  | unfit_for_release(Text)
 
 CompileError is Shown {
   fn text(self) -> Text {
@@ -86,6 +90,7 @@ CompileError is Shown {
       :too_many_steps(name) => "{name}: a move has to fit in {lane_count} lanes"
       :allowance_too_long(name) => "{name}: an allowance can't be over {max_allowance} frames"
       :needs_banks(banks) => "these moves need a Reader<{banks}>"
+      :unfit_for_release(name) => "{name}: on_release needs a motion and exactly one button"
     }
   }
 }
@@ -167,6 +172,10 @@ fn Catalog.add(edit self, move: Move, extra: ExtraTime) fails CompileError {
 
   ends_with_tap = @all_steps[steps_start..].last() is some(last) and last.is_tap()
   if move.buttons == 0 and not ends_with_tap { fail :no_trigger(move.name) }
+  if move.on_release and (@all_steps.size == steps_start or move.buttons.count_ones() != 1) {
+    fail :unfit_for_release(move.name)
+  }
+
   timing = move.timing.plus(extra) else fail :allowance_too_long(move.name)
 
   if move.buttons.count_ones() > 1 { @longest_chord = max(@longest_chord, timing.chord) }

@@ -6,4 +6,5 @@ test message {
   :too_many_steps("churn")      => "churn: a move has to fit in 64 lanes"
   :allowance_too_long("boom")   => "boom: an allowance can't be over 254 frames"
   :needs_banks(3)               => "these moves need a Reader<3>"
+  :unfit_for_release("jab")     => "jab: on_release needs a motion and exactly one button"
 }

@@ -57,6 +57,7 @@ test "names and timing may differ, and nothing else" {
     [Move { ..fireball, motion: "23" }, Move { ..jab, motion: "6" }],
     [Move { ..fireball, buttons: kick }, jab],
     [Move { ..fireball, priority: -1 }, jab],
+    [Move { ..fireball, on_release: true }, jab],
   )
   expect not Reader<1>.new(others).can_continue(state)
 }

@@ -202,6 +202,7 @@ test "the same lists are refused, for the same reasons" (seed: u32) {
     if rng.below(20) == 0 { move.motion = move.motion.repeat(8) }
     if rng.below(20) == 0 { move.motion.push("0/(): 4"[rng.below(7)]) }
     if rng.below(20) == 0 { move.buttons = 0 }
+    if rng.below(20) == 0 { move.on_release = true }
   }
 
   extra = ExtraTime { step: rng.below(6), slip: rng.below(6), buffer: rng.below(6) }

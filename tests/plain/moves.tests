@@ -31,6 +31,8 @@ pub fn check(move: Move, extra: ExtraTime) -> Gesture fails CompileError {
 
   ends_with_tap = steps.last() is some(last) and last.charge is none
   if move.buttons == 0 and not ends_with_tap { fail :no_trigger(move.name) }
+  can_release = not steps.is_empty() and move.buttons.count_ones() == 1
+  if move.on_release and not can_release { fail :unfit_for_release(move.name) }
   timing = plus(move.timing, extra) else fail :allowance_too_long(move.name)
   Gesture { name: move.name, steps, buttons: move.buttons, priority: move.priority, timing }
 }
