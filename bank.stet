@@ -37,6 +37,8 @@ pub type Layout<banks> {
   // The button lanes, and the lowest of them in each row.
   buttons: [Lanes; banks] = [0; banks],
   first_button: [Lanes; banks] = [0; banks],
+  // Those that letting go can complete.
+  on_release: [Lanes; banks] = [0; banks],
   // Whether the thresholds cover each direction. They can't tell if a hold is live, so they only
   // serve a charge that begins its row, whose hold is hit whenever the stick is on it.
   pub readonly can_rest: [Bool; direction_count] = [true; direction_count],
@@ -95,6 +97,7 @@ pub inline fn Layout.add<banks>(edit self, bank: Size, lane: Lane, job: Job) {
   @last[bank] = with_lane(@last[bank], lane, job.is_last)
   @buttons[bank] = with_lane(@buttons[bank], lane, job.kind is :button)
   @first_button[bank] = with_lane(@first_button[bank], lane, job.is_first_button)
+  @on_release[bank] = with_lane(@on_release[bank], lane, job.on_release)
 
   spec before = @jobs
   spec after = @jobs.with_item_at(bank * lane_count + lane, job)
@@ -165,8 +168,9 @@ inline fn with_lane(lanes: Lanes, lane: Lane, is_added: Bool) -> Lanes {
   lanes | (u64(Int(is_added)) << lane)
 }
 
-// How a frame's input differs from the one before.
-pub data Change { came_from: Direction, stick: Direction, pressed: Buttons }
+// How a frame's input differs from the one before. Of the buttons that were let go, it only has
+// those that could finish a move.
+pub data Change { came_from: Direction, stick: Direction, pressed: Buttons, released: Buttons = 0 }
 
 pub inline fn Change.has_moved(self) -> Bool { @stick != @came_from }
 
@@ -229,10 +233,23 @@ pub inline fn Banks.advance<banks>(
     @counters[bank].set(ticked.restarted(restart[bank], layout.starts[bank]))
   }
 
+  if change.released == 0 { return matched }
+  for bank in 0..banks {
+    matched[bank] |= @let_go(layout, bank, change.released & usable)
+  }
+
   matched
 }
 
-// Does what `advance` would when the stick has moved and there's no press.
+// The last lane of each gesture that's finished by letting go of one of these buttons on the latest
+// frame. That changes no counter, and only needs the motion's last one to be running.
+inline fn Banks.let_go<banks>(self, layout: Layout<banks>, bank: Size, released: Buttons) -> Lanes {
+  require bank < banks
+
+  layout.by_buttons(bank, released) & layout.on_release[bank] & (@counters[bank].running() <<% 1)
+}
+
+// Does what `advance` would when the stick has moved and no button has changed.
 pub inline fn Banks.steer<banks>(
   edit self,
   layout: Layout<banks>,
@@ -280,7 +297,7 @@ pub inline fn Banks.steer<banks>(
   matched
 }
 
-// Does what `advance` would with no press, and with the stick where it was on the frame before.
+// Does what `advance` would when neither the stick nor a button has changed.
 // Nothing can match then. The direction has to be one where the stick can rest.
 pub inline fn Banks.rest<banks>(edit self, layout: Layout<banks>, stick: Direction) {
   spec before = (old self).board(layout)
@@ -339,7 +356,7 @@ pub inline fn Banks.matched<banks>(
     layout.by_buttons(bank, change.pressed),
   )
   completed = rows.with_all_buttons(counted & rows.buttons) | (counted & ~rows.buttons)
-  completed & layout.triggered(bank, change)
+  (completed & layout.triggered(bank, change)) | @let_go(layout, bank, change.released)
 }
 
 // For how many more frames an allowed chord among the lowest `lane_limit` lanes of all the banks
@@ -428,7 +445,7 @@ pub inline fn Layout.allowed<banks>(self, bank: Size, lanes: Lanes, set: MoveSet
   found
 }
 
-// The last lane of each gesture that a change could complete.
+// The last lane of each gesture that a change could complete, other than by letting go.
 pub inline fn Layout.triggered<banks>(self, bank: Size, change: Change) -> Lanes {
   require bank < banks
 

@@ -269,6 +269,7 @@ inline fn button_job(gesture: Gesture, move: MoveId, index: Size) -> Job {
     is_first: is_first_button and gesture.step_count() == 0,
     is_last: gesture.buttons >> index == 1,
     is_first_button,
+    on_release: gesture.on_release,
   }
 }
 

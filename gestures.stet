@@ -44,8 +44,12 @@ pub type Fault = faults.Fault
 pub data NearMiss { move: MoveId, faults: List<Fault> }
 
 // Each bank has room for about 20 moves. If there are too few, `new` says how many it needs.
-pub type Reader<banks> { catalog: Catalog, machine: Machine<banks>, fingerprint: u64 }
-  where banks > 0 and machine.ranks.size == catalog.gestures.size
+pub type Reader<banks> {
+  catalog: Catalog,
+  machine: Machine<banks>,
+  fingerprint: u64,
+  release_buttons: Buttons,
+} where banks > 0 and machine.ranks.size == catalog.gestures.size
   claim every owner in @machine.layout.owners { owner == 0 or owner < @catalog.gestures.size }
   claim every gesture in @catalog.gestures { gesture.step_count() <= lane_count }
 
@@ -56,8 +60,12 @@ pub type State<banks> {
   arbiter: Arbiter<banks> = Arbiter<banks>.new(),
   recent: Trail = Trail.new(),
   previous: Input = Input {},
-  // Where the stick was before the latest frame that was read in full.
+  // The buttons that are down and could finish a move by being let go. Letting go of any other is
+  // no change, and that includes one that was already down when the state started over.
+  armed: Buttons = 0,
+  // Where the stick was before the latest frame that was read in full, and what was let go on it.
   came_from: Direction = :neutral,
+  released: Buttons = 0,
   // Most frames are a rest, on which only the banks advance. The arbiter and the trail catch up
   // afterward. A frame that would pass the limit is read in full, as a game's first has to be.
   rested: Rest = 0,
@@ -84,7 +92,12 @@ pub fn Reader.new<banks>(move_list: [Move], extra: ExtraTime = ExtraTime {}) -> 
 
   catalog = Catalog.new(move_list, extra)
   machine = compiler.compile<banks>(move_list, proof_only(extra), catalog)
-  Reader { catalog, machine, fingerprint: moves.fingerprint(move_list) }
+  Reader {
+    catalog,
+    machine,
+    fingerprint: moves.fingerprint(move_list),
+    release_buttons: moves.release_buttons(move_list),
+  }
 }
 
 // A player whose stick is at rest, with no button down.
@@ -117,16 +130,19 @@ pub inline fn Reader.advance<banks>(
   if state.fingerprint != @fingerprint { state.start_over(@fingerprint) }
   prove if @can_trust(old state) { @is_sound(state) and @snapshot(state) == @resume(old state) }
   pressed = now.buttons & ~state.previous.buttons
+  released = state.armed & ~now.buttons
   state.previous.buttons = now.buttons
+  state.armed = (state.armed & now.buttons) | (pressed & @release_buttons)
   if allowed is not none or state.had_set {
     state.had_set = allowed is not none
     prove MoveSet<banks>.all().members() == everything(banks * lane_count)
-    return @read_with_set(edit state, now.stick, pressed, allowed else MoveSet<banks>.all())
+    set = allowed else MoveSet<banks>.all()
+    return @read_with_set(edit state, now.stick, pressed, released, set)
   }
 
-  if pressed != 0 { return @read_any(edit state, now.stick, pressed) }
+  if pressed | released != 0 { return @read_any(edit state, now.stick, pressed, released) }
   if now.stick != state.previous.stick { return @read_stick(edit state, now.stick) }
-  if state.rested >= state.rest_limit { return @read_any(edit state, now.stick, pressed) }
+  if state.rested >= state.rest_limit { return @read_any(edit state, now.stick, 0, 0) }
   @read_rest(edit state)
 }
 
@@ -175,16 +191,17 @@ simd fn Reader.read_any<banks>(
   edit state: State<banks>,
   stick: Direction,
   pressed: Buttons,
+  released: Buttons,
 ) -> MoveId? {
   claim state.previous.stick == stick
   claim @has_read(
     old state,
-    Change { came_from: (old state).previous.stick, stick, pressed },
+    Change { came_from: (old state).previous.stick, stick, pressed, released },
     state,
     result,
   )
 
-  change = Change { came_from: state.previous.stick, stick, pressed }
+  change = Change { came_from: state.previous.stick, stick, pressed, released }
   proof unfold @snapshot(state).read(@machine.buttons, @machine.buffers, change)
   proof settles(@snapshot(state).board, change)
   earlier = @begin_frame(edit state, change)
@@ -199,7 +216,7 @@ simd fn Reader.read_any<banks>(
   @end_frame(edit state, change, matched, earlier)
 }
 
-// Reads a frame on which the stick moved, and nothing was pressed.
+// Reads a frame on which the stick moved, and nothing was pressed or let go.
 simd fn Reader.read_stick<banks>(self, edit state: State<banks>, stick: Direction) -> MoveId? {
   require stick != state.previous.stick
   claim state.previous.stick == stick
@@ -231,6 +248,7 @@ simd fn Reader.read_with_set<banks>(
   edit state: State<banks>,
   stick: Direction,
   pressed: Buttons,
+  released: Buttons,
   allowed: MoveSet<banks>,
 ) -> MoveId? {
   spec members = allowed.members()
@@ -239,12 +257,13 @@ simd fn Reader.read_with_set<banks>(
       came_from: (old state).previous.stick,
       stick,
       pressed,
+      released,
     })
 
   claim state.previous == Input { ..(old state).previous, stick }
   claim state.fingerprint == (old state).fingerprint and @has_played(turn, state, result)
 
-  change = Change { came_from: state.previous.stick, stick, pressed }
+  change = Change { came_from: state.previous.stick, stick, pressed, released }
   proof unfold @snapshot(state).read_with_set(@machine.buttons, @machine.buffers, members, change)
   proof settles(@snapshot(state).board, change)
   earlier = @begin_with_set(edit state, change, allowed)
@@ -316,6 +335,7 @@ inline fn Reader.take_in<banks>(
 
   state.keeper_is_current = allowed is not none
   state.came_from = change.came_from
+  state.released = change.released
   state.previous.stick = change.stick
   state.recent.record(state.rested, change)
   state.arbiter.begin_frame(
@@ -378,7 +398,8 @@ inline fn Reader.renews<banks>(
   claim result == renews(progress.board(@machine.layout), @machine.buttons, change, rank)
 
   buttons = @machine.buttons[rank]
-  if buttons != 0 { return buttons & change.pressed != 0 }
+  if buttons & change.pressed != 0 { return true }
+  if buttons != 0 and buttons & change.released == 0 { return false }
   counters.includes(progress.matched(@machine.layout, rank / lane_count, change), rank % lane_count)
 }
 
@@ -427,7 +448,8 @@ inline fn Reader.wait_for<banks>(
 
 // What changed on the latest frame that was read in full.
 inline fn State.latest_change<banks>(self) -> Change {
-  Change { came_from: @came_from, stick: @previous.stick, pressed: @recent.pressed_within(0) }
+  pressed = @recent.pressed_within(0)
+  Change { came_from: @came_from, stick: @previous.stick, pressed, released: @released }
 }
 
 // Whether the latest frame completed a move's gesture, even if another move outranked it.
@@ -505,8 +527,8 @@ simd fn Reader.find_near_misses<banks>(
     any |= triggered[bank]
   }
 
-  // Only a kept gesture can overtake another with no trigger.
-  if any == 0 and not state.keeper_is_current { return [] }
+  // With no trigger, a gesture only competes if it was kept, or is finished by letting go.
+  if any == 0 and change.released == 0 and not state.keeper_is_current { return [] }
 
   // With no moves, the owner of an unused lane wouldn't be a move either.
   if @move_count() == 0 { return [] }

@@ -20,6 +20,8 @@ pub data Job {
   is_first: Bool = false,
   is_last: Bool = false,
   is_first_button: Bool = false,
+  // Whether letting go of its button completes the row, which then has no other button.
+  on_release: Bool = false,
 } where kind is not :button or (index < button_count and directions == 0)
 
 // A hold stands still while the stick is on it, and a fill while it isn't.

@@ -73,6 +73,16 @@ pub fn fingerprint(moves: [Move]) -> u64 {
   hash
 }
 
+// The buttons of the moves that can be finished by letting go.
+pub fn release_buttons(moves: [Move]) -> Buttons {
+  var buttons: Buttons = 0
+  for move in moves {
+    if move.on_release { buttons |= move.buttons }
+  }
+
+  buttons
+}
+
 // Each Text is the name of the move that's at fault.
 pub type CompileError =
   | unreadable_motion(Text, Int)
@@ -109,6 +119,7 @@ pub data Allowances {
 // A move whose description has been read and checked. Its steps and its text are in a Catalog.
 pub data Gesture {
   buttons: Buttons,
+  on_release: Bool,
   timing: Allowances,
   steps_start: Size,
   steps_end: Size,
@@ -185,6 +196,7 @@ fn Catalog.add(edit self, move: Move, extra: ExtraTime) fails CompileError {
   @text.add(move.motion)
   @gestures.push(Gesture {
     buttons: move.buttons,
+    on_release: move.on_release,
     timing,
     steps_start,
     steps_end: @all_steps.size,
