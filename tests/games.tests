@@ -27,7 +27,14 @@ pub fn describe(move: PlainMove) -> Move {
   })
 
   buttons = u8(move.buttons.sum(button => Int(button)))
-  Move { name: "", motion: steps.join(" "), buttons, priority: move.priority, timing: move.timing }
+  Move {
+    name: "",
+    motion: steps.join(" "),
+    buttons,
+    priority: move.priority,
+    timing: move.timing,
+    on_release: move.on_release,
+  }
 }
 
 pub fn reader_for(moves: [PlainMove], extra: ExtraTime = ExtraTime {}) -> Reader<banks> {
@@ -135,7 +142,8 @@ fn invent_move(edit rng: Rng, pace: Int) -> PlainMove {
     buffer: rng.below(pace + 1),
   }
 
-  PlainMove { steps, buttons, priority: steps.size + rng.below(4), timing }
+  on_release = not steps.is_empty() and buttons.size == 1 and rng.below(3) > 0
+  PlainMove { steps, buttons, priority: steps.size + rng.below(4), timing, on_release }
 }
 
 fn invent_step(edit rng: Rng, pace: Int) -> PlainStep {
@@ -147,6 +155,10 @@ fn any_direction(edit rng: Rng) -> Direction { Direction.all[rng.below(9)] }
 
 fn attempt(edit rng: Rng, move: PlainMove, pace: Int, edit inputs: List<Input>) {
   var input = Input {}
+
+  // The player may put the button down first, whether or not the move has the option.
+  lets_go = move.buttons.size == 1 and rng.below(if move.on_release { 2 } else { 6 }) == 0
+  if lets_go { input.buttons = move.buttons[0] }
   for step in move.steps {
     for _ in 0..if step.charge > 0 { 3 } else { 1 } {
       input.stick = step.directions[rng.below(step.directions.size)]
@@ -156,6 +168,13 @@ fn attempt(edit rng: Rng, move: PlainMove, pace: Int, edit inputs: List<Input>) 
   }
 
   var order = copy move.buttons
+  if lets_go {
+    // It may come up on the very frame of the last direction, or as another is pressed.
+    if rng.below(4) == 0 and edit inputs.last() is some(last) { last.buttons = 0 }
+    input.buttons = 0
+    order.clear()
+  }
+
   if rng.below(3) == 0 { order.push(all_buttons[rng.below(all_buttons.size)]) }
   rng.shuffle(edit order)
   for button in order {

@@ -11,6 +11,7 @@ pub data PlainMove {
   buttons: List<u8>,
   priority: Int,
   timing: Timing,
+  on_release: Bool = false,
   // The player's setting on each frame. There's none on the frames that it doesn't reach.
   extra: List<ExtraTime> = [],
   // Whether the game allows it on each frame. It does on the frames that this doesn't reach.
@@ -37,6 +38,10 @@ pub fn matches(move: PlainMove, inputs: [Input]) -> List<Bool> {
   List.filled_by(inputs.size, frame => {
     if move.buttons.is_empty() {
       return done[frame] and has_moved(inputs, frame) and not is_wobble(move, inputs, frame)
+    }
+
+    if lets_go(move, inputs, frame) {
+      return was_done_within(done[..frame + 1], frame, made => move.timing_on(made).press)
     }
 
     presses = latest_presses(move, inputs, frame)
@@ -271,6 +276,13 @@ pub fn is_wobble(move: PlainMove, inputs: [Input], frame: Int) -> Bool {
   }
 
   last.has(left) and last.has(inputs[frame].stick)
+}
+
+// Whether a move has the option, and this is the first frame that its button is up again.
+pub fn lets_go(move: PlainMove, inputs: [Input], frame: Int) -> Bool {
+  if not move.on_release or frame == 0 { return false }
+  [inputs[frame - 1], inputs[frame]].map(input => input.buttons & move.buttons[0] != 0)
+    == [true, false]
 }
 
 fn has_moved(inputs: [Input], frame: Int) -> Bool {

@@ -1,6 +1,6 @@
 // The rules in NOTES.md, tried on made-up games.
 import bytes
-import gestures { ExtraTime, Fault, Reader, State }
+import gestures { ExtraTime, Fault, Input, Reader, State }
 import random
 import ./games { Game, banks }
 import ./model { Loss, PlainMove, Press, Turn }
@@ -89,6 +89,21 @@ test "loosening allowances keeps every match, on the same frame" (seed: u32) {
   expect_matches_kept(strict, loose)
 }
 
+// With every button turned over, letting go becomes a press.
+test "the option adds just the matches that a press would give in place of letting go" (seed: u32) {
+  game = any_game(seed, has_extra_time: each(false, true))
+  moves = game.moves.map(move => PlainMove { ..move, on_release: false })
+  turned_over = game.inputs.map(input => Input { ..input, buttons: ~input.buttons })
+  by_press = Game { moves, inputs: game.inputs }.play().matched
+  by_release = Game { moves, inputs: turned_over }.play().matched
+  for id, frames in game.play().matched {
+    for frame, has_matched in frames {
+      is_added = game.moves[id].on_release and frame > 0 and by_release[id][frame]
+      expect has_matched == (by_press[id][frame] or is_added)
+    }
+  }
+}
+
 test "a button never gives more moves than it had presses" (seed: u32) {
   game = any_game(seed, has_extra_time: each(false, true))
   var presses = Set<Press>(), uses = List<u8>()
@@ -105,13 +120,23 @@ test "a button never gives more moves than it had presses" (seed: u32) {
   }
 }
 
+// Whether a move's button is let go on this frame, when an earlier gesture has had its press.
+fn lets_go_of_a_used_press(game: Game, turns: [Turn], id: Int, frame: Int) -> Bool {
+  move = game.moves[id]
+  if not model.lets_go(move, game.inputs, frame) { return false }
+  press = model.latest_presses(move, game.inputs, frame)[0]
+  turns[..frame + 1].any(
+    turn => turn.chosen is some(made) and made.frame < frame and made.presses.has(press)
+  )
+}
+
 test "a match only loses to a move that's at least as good" (seed: u32) {
   game = any_game(seed, has_extra_time: each(false, true))
   outcome = game.play()
   turns = model.turns(game.moves, game.inputs)
   for id, move in game.moves {
     for frame, has_matched in outcome.matched[id] {
-      if not has_matched { continue }
+      if not has_matched or lets_go_of_a_used_press(game, turns, id, frame) { continue }
 
       // Such a move used one of its presses already, or else it's this frame's move or the next.
       // If two are waiting, it may be the one after that.
@@ -215,7 +240,8 @@ test "a near miss would have matched with the frames that it names" (seed: u32) 
       }
 
       if miss.faults == [Fault { cause: :press_already_used }] {
-        expect model.matches(move, so_far)[frame] and move.buttons.size > 1
+        expect model.matches(move, so_far)[frame]
+        expect move.buttons.size > 1 or lets_go_of_a_used_press(game, turns, miss.move, frame)
         continue
       }
 
@@ -265,7 +291,11 @@ test "an attempt that the margin would have saved is always explained" (seed: u3
     _ = reader.advance(edit state, input)
     explained = reader.near_misses(state, margin: 3).map(miss => miss.move)
     for move in 0..game.moves.size {
-      if saved[move][frame] and not reader.has_matched(state, move) {
+      if reader.has_matched(state, move) { continue }
+      if model.lets_go(game.moves[move], game.inputs, frame) {
+        // Only an earlier gesture that's dropped from the line can be reported then.
+        expect explained.has(move) == turns[frame].losses.any(loss => loss.loser == move)
+      } else if saved[move][frame] {
         expect explained.has(move) or is_futile(game, turns, move, frame)
       }
     }

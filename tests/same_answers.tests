@@ -154,6 +154,7 @@ fn any_move(edit rng: Rng, most_steps: Int, longest: Frames) -> Move {
   })
 
   buttons = u8(rng.below(8))
+  on_release = not steps.is_empty() and buttons.count_ones() == 1 and rng.below(2) == 0
   if buttons == 0 { steps.push("{3 + rng.below(4)}") }
   motion = steps.join(" ")
   Move {
@@ -162,6 +163,7 @@ fn any_move(edit rng: Rng, most_steps: Int, longest: Frames) -> Move {
     buttons,
     priority: rng.below(3),
     timing: any_timing(edit rng, longest),
+    on_release,
   }
 }
 
@@ -231,7 +233,8 @@ test "moves that fill a bank" (seed: u32) {
     taps = 63 - 3 * charges
     motion =
       "3/4(2)5/6(3)".repeat(charges / 2) + "4/5(2)".repeat(charges % 2) + "3/4/5/6".repeat(taps)
-    Move { name: "long", motion, buttons: 1, timing: any_timing(edit rng, longest: 4) }
+    timing = any_timing(edit rng, longest: 4)
+    Move { name: "long", motion, buttons: 1, timing, on_release: rng.below(2) == 0 }
   })
 
   for count in 0..70 {

@@ -31,11 +31,19 @@ pub data Layout {
   // The button lanes, and the lowest of them in each row.
   buttons: Lanes = 0,
   first_button: Lanes = 0,
+  // The buttons that can be let go instead of pressed.
+  on_release: Lanes = 0,
   starts: Counters = Counters {},
 }
 
 // How a frame's input differs from the one before.
-pub data Change { left: Direction, stick: Direction, has_moved: Bool, pressed: Buttons }
+pub data Change {
+  left: Direction,
+  stick: Direction,
+  has_moved: Bool,
+  pressed: Buttons,
+  released: Buttons,
+}
 
 pub data Bank {
   counters: Counters = Counters {},
@@ -64,6 +72,7 @@ pub inline fn Bank.advance(edit self, layout: Layout, change: Change) {
   gathered = presses | (@live & layout.buttons & ~pressed)
   chords = layout.with_all_buttons(gathered) & layout.with_any_button(presses)
   @matched = chords | (steps & entered & layout.last & ~layout.wobbles[Int(change.left)])
+  @matched |= ready & layout.on_release & layout.by_buttons[change.released]
 
   // A slip allowance only runs while the stick is away, and a fill only while it's there.
   paused = still_held | ((layout.holds <<% 1) & ~filling)

@@ -43,6 +43,10 @@ pub fn compile<banks>(gestures: [Gesture]) -> Machine<banks> fails CompileError 
   for move, rank in ranks {
     owners[rank] = move
     add_row(edit layouts[rank / lane_count], rows[move], last: rank % lane_count)
+    if gestures[move].on_release {
+      layouts[rank / lane_count].on_release |= u64(1) << (rank % lane_count)
+    }
+
     for left in Direction.all {
       if not gestures[move].wobbles_from(left) { continue }
       layouts[rank / lane_count].wobbles[Int(left)] |= u64(1) << (rank % lane_count)

@@ -16,7 +16,14 @@ fn plus(timing: Timing, extra: ExtraTime) -> Timing? {
 }
 
 // A move whose description has been read and checked.
-pub data Gesture { name: Text, steps: List<Step>, buttons: Buttons, priority: Int, timing: Timing }
+pub data Gesture {
+  name: Text,
+  steps: List<Step>,
+  buttons: Buttons,
+  priority: Int,
+  timing: Timing,
+  on_release: Bool,
+}
 
 // Whether it's only a wobble to reach the last step from this direction.
 pub fn Gesture.wobbles_from(self, left: Direction) -> Bool {
@@ -34,5 +41,12 @@ pub fn check(move: Move, extra: ExtraTime) -> Gesture fails CompileError {
   can_release = not steps.is_empty() and move.buttons.count_ones() == 1
   if move.on_release and not can_release { fail :unfit_for_release(move.name) }
   timing = plus(move.timing, extra) else fail :allowance_too_long(move.name)
-  Gesture { name: move.name, steps, buttons: move.buttons, priority: move.priority, timing }
+  Gesture {
+    name: move.name,
+    steps,
+    buttons: move.buttons,
+    priority: move.priority,
+    timing,
+    on_release: move.on_release,
+  }
 }

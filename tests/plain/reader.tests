@@ -54,6 +54,7 @@ pub fn Reader.advance<banks>(
     stick: now.stick,
     has_moved: now.stick != state.previous.stick,
     pressed: now.buttons & ~state.previous.buttons,
+    released: state.previous.buttons & ~now.buttons,
   }
 
   state.before_previous = state.previous
