@@ -138,5 +138,11 @@ fn main() {
     Reader<3>.new(moves + [winding]),
     recording(6),
   )
+  eased = moves.map(move => Move {
+    ..move,
+    on_release: move.name == "special" and move.buttons.count_ones() == 1,
+  })
+
+  measure("30 moves, whose specials can be let go", Reader<2>.new(eased), recording(6))
   measure_compiling(moves)
 }

@@ -1,5 +1,6 @@
 #!/bin/sh
-# Checks that optimized builds read frames with sets as a plain build does, with and without AVX-512.
+# Checks that optimized builds read frames with sets, and buttons that are let go, as a plain build
+# does, with and without AVX-512.
 set -eu
 
 mkdir -p tmp
