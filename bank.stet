@@ -53,6 +53,7 @@ pub type Layout<banks> {
         and has_bit(@last[bank], lane) == job.is_last
         and has_bit(@buttons[bank], lane) == (job.kind is :button)
         and has_bit(@first_button[bank], lane) == job.is_first_button
+        and has_bit(@on_release[bank], lane) == job.on_release
     }
   }
   claim every direction in 0..direction_count { @by_direction[direction].serves(@jobs, direction) }
@@ -233,8 +234,17 @@ pub inline fn Banks.advance<banks>(
     @counters[bank].set(ticked.restarted(restart[bank], layout.starts[bank]))
   }
 
+  prove @board(layout) == before.after(change)
   if change.released == 0 { return matched }
   for bank in 0..banks {
+    invariant are_completed(matched[..bank], before, change, usable)
+    invariant every left in bank..banks {
+      every lane in 0..lane_count {
+        has_bit(matched[left], lane)
+          == before.completes_by_hit(change, usable, left * lane_count + lane)
+      }
+    }
+
     matched[bank] |= @let_go(layout, bank, change.released & usable)
   }
 
@@ -244,7 +254,13 @@ pub inline fn Banks.advance<banks>(
 // The last lane of each gesture that's finished by letting go of one of these buttons on the latest
 // frame. That changes no counter, and only needs the motion's last one to be running.
 inline fn Banks.let_go<banks>(self, layout: Layout<banks>, bank: Size, released: Buttons) -> Lanes {
+  spec board = @board(layout)
   require bank < banks
+  proved require is_chained(layout.jobs)
+  claim every lane in 0..lane_count {
+    at = bank * lane_count + lane
+    has_bit(result, lane) == (board.job(at).is_last and board.has_let_go(released, at))
+  }
 
   layout.by_buttons(bank, released) & layout.on_release[bank] & (@counters[bank].running() <<% 1)
 }

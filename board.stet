@@ -96,8 +96,18 @@ pub spec fn Board.is_fresh(self, change: Change, lane: Int) -> Bool {
   change.has_moved() and not is_inside(@jobs, change.came_from, lane)
 }
 
+// Whether letting go of one of these buttons on the latest frame completed this lane's gesture.
+pub spec fn Board.has_let_go(self, released: Buttons, lane: Int) -> Bool {
+  @job(lane).on_release and asks_for(@job(lane), released) and @count(lane - 1) > 0
+}
+
 // Whether a change completes the gesture that ends in this lane, with only the `usable` buttons.
 pub spec fn Board.completes(self, change: Change, usable: Buttons, lane: Int) -> Bool {
+  @completes_by_hit(change, usable, lane)
+    or (@job(lane).is_last and @after(change).has_let_go(change.released & usable, lane))
+}
+
+pub spec fn Board.completes_by_hit(self, change: Change, usable: Buttons, lane: Int) -> Bool {
   @job(lane).is_last
     and if @job(lane).kind is :button {
       @after(change).has_chord(change.pressed, usable, lane)
@@ -108,6 +118,10 @@ pub spec fn Board.completes(self, change: Change, usable: Buttons, lane: Int) ->
 
 // The same for the change that led to this board, with any buttons.
 pub spec fn Board.has_completed(self, change: Change, lane: Int) -> Bool {
+  @has_completed_by_hit(change, lane) or (@job(lane).is_last and @has_let_go(change.released, lane))
+}
+
+pub spec fn Board.has_completed_by_hit(self, change: Change, lane: Int) -> Bool {
   @job(lane).is_last
     and if @job(lane).kind is :button {
       @has_chord(change.pressed, 255, lane)
@@ -187,4 +201,5 @@ pub spec fn is_whole(job: Job) -> Bool {
     and (not job.is_first or job.kind is :tap | :hold or job.is_first_button)
     and (not job.is_last or job.kind is :tap | :button)
     and (not job.is_first_button or job.kind is :button)
+    and (not job.on_release or (job.is_last and not job.is_first))
 }

@@ -123,7 +123,8 @@ pub inline fn Reader.advance<banks>(
 
   // Whichever path it takes, a frame does what the plain version does.
   claim if @can_trust(old state) {
-    turn = @resume(old state).advance(@machine.buttons, @machine.buffers, now, members_of(allowed))
+    turn = @resume(old state)
+      .advance(@machine.buttons, @machine.buffers, @release_buttons, now, members_of(allowed))
     state.fingerprint == @fingerprint and @has_played(turn, state, result)
   }
 
@@ -261,6 +262,7 @@ simd fn Reader.read_with_set<banks>(
     })
 
   claim state.previous == Input { ..(old state).previous, stick }
+    and state.armed == (old state).armed
   claim state.fingerprint == (old state).fingerprint and @has_played(turn, state, result)
 
   change = Change { came_from: state.previous.stick, stick, pressed, released }

@@ -75,12 +75,35 @@ pub fn fingerprint(moves: [Move]) -> u64 {
 
 // The buttons of the moves that can be finished by letting go.
 pub fn release_buttons(moves: [Move]) -> Buttons {
+  claim result == buttons_on_release(moves, moves.size)
+
   var buttons: Buttons = 0
-  for move in moves {
+  for id, move in moves {
+    invariant buttons == buttons_on_release(moves, id)
+
     if move.on_release { buttons |= move.buttons }
   }
 
   buttons
+}
+
+// The same, among the first `count` moves.
+pub spec fn buttons_on_release(moves: [Move], count: Int) -> Buttons {
+  opaque
+
+  claim every id in 0..min(count, moves.size) {
+    every button in 0..button_count {
+      if moves[id].on_release and has_bit(moves[id].buttons, button) { has_bit(result, button) }
+    }
+  }
+
+  if count <= 0 { return 0 }
+  others = buttons_on_release(moves, count - 1)
+  if moves.get(count - 1) is some(move) and move.on_release {
+    others | move.buttons
+  } else {
+    others
+  }
 }
 
 // Each Text is the name of the move that's at fault.
@@ -234,6 +257,7 @@ pub spec fn Catalog.has_move(self, id: Int, move: Move, extra: ExtraTime) -> Boo
   gesture = @gestures.get(id) else return false
   written = steps_of(move.motion)
   gesture.buttons == move.buttons
+    and gesture.on_release == move.on_release
     and gesture.timing.step == move.timing.step + extra.step
     and gesture.timing.press == move.timing.press + extra.press
     and gesture.timing.chord == move.timing.chord + extra.chord
@@ -241,6 +265,7 @@ pub spec fn Catalog.has_move(self, id: Int, move: Move, extra: ExtraTime) -> Boo
     and gesture.timing.buffer == move.timing.buffer + extra.buffer
     and are_as_written(@all_steps[gesture.steps_start..gesture.steps_end], written)
     and (move.buttons != 0 or (written.size > 0 and written[written.size - 1].charge == 0))
+    and (not move.on_release or (written.size > 0 and move.buttons.count_ones() == 1))
 }
 
 pub spec fn Catalog.describes(self, moves: [Move], extra: ExtraTime) -> Bool {

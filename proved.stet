@@ -6,7 +6,7 @@ import ./notation { steps_of }
 import ./proofs/choosing { follows }
 import ./proofs/keeping { frame_follows }
 import ./proofs/loosening { is_looser, matches_as_often }
-import ./proofs/presses { contest_is_fair, stays_given }
+import ./proofs/presses { contest_is_fair, presses_only_get_later, stays_given }
 import ./proofs/priority {
   allowed_since, better_chords, chord_count, chords_are_within, comes_out_by, follows_another,
   is_beaten, is_dismissed, is_next, is_within_two, leads, line_is_recent, longest_wait,
@@ -132,7 +132,8 @@ pub fn more_time_keeps_every_match<banks>(
 }
 
 // A move only comes out for a gesture that has just been made, by a change of input and with a
-// fresh press of each button that the designer gave it. No chord allowance is over `longest`.
+// press of each button that the designer gave it. That's a fresh one, unless the move has the
+// option and the button has just been let go. No chord allowance is over `longest`.
 // Its wait begins when it's made, or when its move is last allowed again, which is within its
 // buffer. It only waits for over `longest` if it's right behind a move that came out or left the
 // line.
@@ -149,7 +150,10 @@ pub proof fn every_move_was_made(game: Game, frame: Int, longest: Int) {
       and every button in 0..button_count {
         press = game.latest_press(button, gesture.frame)
         not has_bit(move.buttons, button)
-          or (game.is_pressed(button, press) and max(gesture.frame - longest, 0) <= press)
+          or (press >= 0
+            and game.is_pressed(button, press)
+            and (gesture.frame - longest <= press
+              or (move.on_release and game.is_let_go(button, gesture.frame))))
       }
   }
 
@@ -168,6 +172,34 @@ pub proof fn only_an_allowed_move_comes_out(game: Game, frame: Int) {
 pub proof fn a_wobble_repeats_no_jump(game: Game, move: Move, frame: Int) {
   require move.buttons == 0, steps_of(move.motion).size == 1
   claim not (game.matches(move, frame) and game.is_on(steps_of(move.motion)[0], frame - 1))
+}
+
+// With the option, letting go matches just if the motion's last step was made on that frame or
+// within the allowance before it. The button may have gone down on any earlier frame.
+pub proof fn letting_go_matches_in_time(game: Game, move: Move, button: Int, down: Int, up: Int) {
+  spec last = steps_of(move.motion).size - 1
+
+  require move.on_release, last >= 0, 0 <= button < button_count
+  require move.buttons.count_ones() == 1, has_bit(move.buttons, button)
+  require 0 <= down < up, game.is_pressed(button, down)
+  require has_bit(game.input(up - 1).buttons, button), not has_bit(game.input(up).buttons, button)
+
+  claim game.matches(move, up) == any made in 0..up + 1 {
+    game.makes(move, last, made) and up - made <= game.allowed(move, made).press
+  }
+
+  presses_only_get_later(game, button, down, up)
+}
+
+// Without the option, a match takes a press of one of the move's buttons on that very frame, or a
+// move of the stick if it has none.
+pub proof fn letting_go_needs_the_option(game: Game, move: Move, frame: Int) {
+  require not move.on_release, game.matches(move, frame)
+  claim if move.buttons == 0 {
+    game.has_moved(frame)
+  } else {
+    move.buttons & game.input(frame).buttons & ~game.input(frame - 1).buttons != 0
+  }
 }
 
 // No press is part of two moves that come out.

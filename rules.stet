@@ -32,6 +32,13 @@ pub spec fn Game.latest_press(self, button: Int, frame: Int) -> Int {
   if @is_pressed(button, frame) { frame } else { @latest_press(button, frame - 1) }
 }
 
+// Whether this is the first frame that a button is up again after a press.
+pub spec fn Game.is_let_go(self, button: Int, frame: Int) -> Bool {
+  has_bit(@input(frame - 1).buttons, button)
+    and not has_bit(@input(frame).buttons, button)
+    and @latest_press(button, frame) >= 0
+}
+
 pub spec data Allowed { step: Int, press: Int, chord: Int, slip: Int, buffer: Int }
 
 pub spec fn allowed_by(move: Move, extra: ExtraTime) -> Allowed {
@@ -128,6 +135,26 @@ pub spec fn Game.is_inside(self, move: Move, index: Int, frame: Int) -> Bool {
     and not (steps.get(index - 1) is some(before) and @is_on(before, frame))
 }
 
+// Whether the player finishes a move by pressing the last of its buttons.
+pub spec fn Game.presses(self, move: Move, frame: Int) -> Bool {
+  (any button in 0..button_count { has_bit(move.buttons, button) and @is_pressed(button, frame) })
+    and every button in 0..button_count {
+      if has_bit(move.buttons, button) { frame <= @deadline(move, button, frame) }
+    }
+}
+
+// Whether the player finishes a move that has the option by letting go of its one button.
+pub spec fn Game.lets_go(self, move: Move, frame: Int) -> Bool {
+  opaque
+
+  move.on_release
+    and move.buttons.count_ones() == 1
+    and @follows_motion(move, frame)
+    and any button in 0..button_count {
+      has_bit(move.buttons, button) and @is_let_go(button, frame)
+    }
+}
+
 // Whether this frame completes the move's gesture. A wobble inside its last step doesn't.
 pub spec fn Game.matches(self, move: Move, frame: Int) -> Bool {
   if move.buttons == 0 {
@@ -135,10 +162,7 @@ pub spec fn Game.matches(self, move: Move, frame: Int) -> Bool {
     return @has_moved(frame) and @makes(move, last, frame) and not @is_inside(move, last, frame - 1)
   }
 
-  (any button in 0..button_count { has_bit(move.buttons, button) and @is_pressed(button, frame) })
-    and every button in 0..button_count {
-      if has_bit(move.buttons, button) { frame <= @deadline(move, button, frame) }
-    }
+  @presses(move, frame) or @lets_go(move, frame)
 }
 
 // Below, a move is its position in the designer's list.

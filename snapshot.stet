@@ -16,6 +16,8 @@ pub spec data Line { leader: Waiting?, second: Waiting? }
 pub spec data Snapshot {
   board: Board,
   buttons_down: Buttons,
+  // Those of them that could finish a move by being let go.
+  armed: Buttons,
   change: Change,
   unspent: Buttons,
   line: Line,
@@ -28,6 +30,7 @@ pub spec fn blank(jobs: [Job], held: Input) -> Snapshot {
   Snapshot {
     board: Board { jobs, counts: jobs.map(_ => 0) },
     buttons_down: held.buttons,
+    armed: 0,
     change: Change.at_rest(held.stick),
     unspent: 0,
     line: Line { leader: none, second: none },
@@ -133,7 +136,8 @@ pub spec fn first_completed(board: Board, change: Change, usable: Buttons, limit
 // Whether the latest frame completed this move, or pressed one of its buttons.
 pub spec fn renews(board: Board, buttons: [Buttons], change: Change, rank: Int) -> Bool {
   own = buttons.get(rank) else 0
-  if own != 0 { own & change.pressed != 0 } else { board.has_completed(change, rank) }
+  own & change.pressed != 0
+    or ((own == 0 or own & change.released != 0) and board.has_completed(change, rank))
 }
 
 pub spec fn Snapshot.ticked(self, buttons: [Buttons], place: Waiting?) -> Waiting? {
@@ -192,7 +196,12 @@ pub spec fn Turn.end(self, buttons: [Buttons], set: [Bool]?, best: Rival?) -> Tu
 }
 
 pub spec fn Snapshot.change_to(self, now: Input) -> Change {
-  Change { came_from: @change.stick, stick: now.stick, pressed: now.buttons & ~@buttons_down }
+  Change {
+    came_from: @change.stick,
+    stick: now.stick,
+    pressed: now.buttons & ~@buttons_down,
+    released: @armed & ~now.buttons,
+  }
 }
 
 // The gesture in this lane, whose buffer is in `buffers`.
@@ -254,10 +263,12 @@ pub spec fn Snapshot.advance(
   self,
   buttons: [Buttons],
   buffers: [Counters],
+  release_buttons: Buttons,
   now: Input,
   set: [Bool]?,
 ) -> Turn {
-  start = Snapshot { ..self, buttons_down: now.buttons, had_set: set is not none }
+  armed = (@armed & now.buttons) | (@change_to(now).pressed & release_buttons)
+  start = Snapshot { ..self, buttons_down: now.buttons, armed, had_set: set is not none }
   if set is none and not @had_set { return start.read(buttons, buffers, @change_to(now)) }
   start.read_with_set(buttons, buffers, set else everything(@board.jobs.size), @change_to(now))
 }

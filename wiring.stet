@@ -30,6 +30,8 @@ pub spec fn is_part_of(job: Job, move: Move) -> Bool {
   steps = steps_of(move.motion)
   if job.kind is :button {
     return has_bit(move.buttons, job.index)
+      and job.on_release == move.on_release
+      and (not job.on_release or (steps.size > 0 and move.buttons.count_ones() == 1))
       and job.is_first_button == (every lower in 0..job.index { not has_bit(move.buttons, lower) })
       and job.is_first == (job.is_first_button and steps.size == 0)
       and job.is_last
@@ -44,6 +46,7 @@ pub spec fn is_part_of(job: Job, move: Move) -> Bool {
     and job.is_first == (job.index == 0 and job.kind is :tap | :hold)
     and job.is_last == (job.index == steps.size - 1 and move.buttons == 0 and job.kind is :tap)
     and not job.is_first_button
+    and not job.on_release
 }
 
 // What a lane's counter starts at.

@@ -10,7 +10,7 @@ import ../snapshot {
 import ../wiring { are_ranks, is_wired }
 import ../moves { ExtraTime }
 import ./chains { lane_is_placed }
-import ./counting { all_agree, board_keeps_count, change_on, is_before }
+import ./counting { all_agree, armed_on, board_keeps_count, change_on, is_before, sees_it_let_go }
 import ./matching { about_row, are_among, button_lane, completes_as_it_matches }
 import ./presses {
   about_best, about_candidate, contest_is_fair, latest_has_its_presses, was_completed,
@@ -195,6 +195,7 @@ pub spec fn is_kept_as(game: Game, left: Int?, place: Completed?, frame: Int) ->
 pub spec fn follows(game: Game, tables: Tables, state: Snapshot, frame: Int) -> Bool {
   all_agree(game, state.board, frame)
     and state.buttons_down == game.input(frame).buttons
+    and state.armed == armed_on(game, frame)
     and state.change == change_on(game, frame)
     and state.had_set == (game.set_on(frame) is not none)
     and has_contest(game, tables.ranks, state.unspent, state.line, frame)
@@ -470,7 +471,11 @@ pub proof fn presses_renew(game: Game, id: Int, frame: Int) {
   spec pressed = change_on(game, frame).pressed
 
   claim game.renews(id, frame) == (game.matches(game.move(id), frame) or buttons & pressed != 0)
-  claim buttons == 0 or game.renews(id, frame) == (buttons & pressed != 0)
+  claim if buttons != 0 and game.renews(id, frame) {
+    buttons & pressed != 0 or buttons & change_on(game, frame).released != 0
+  }
+
+  sees_it_let_go(game, id, frame)
 }
 
 proof fn ticks_alike(
@@ -591,6 +596,7 @@ pub spec fn is_outcome(
   turn.state.board == state.board.after(change)
     and turn.state.change == change
     and turn.state.buttons_down == state.buttons_down
+    and turn.state.armed == state.armed
     and turn.state.had_set == state.had_set
     and has_contest(game, tables.ranks, turn.state.unspent, turn.state.line, frame)
     and turn.state.kept.size == state.kept.size

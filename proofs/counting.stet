@@ -1,18 +1,52 @@
 // Why each lane's counter always says what the rules do about the game so far.
 import ../bank { Change }
 import ../board { Board, lowest_button }
+import ../input { Buttons, button_count }
 import ../jobs { Job }
-import ../moves { Move }
+import ../moves { Move, buttons_on_release }
 import ../notation { WrittenStep, steps_of }
 import ../rules { Game }
 import ../wiring { comes_after, is_in_row, is_part_of, is_placed, is_wired, job_at, start_of }
 import ./chains { lane_is_placed, row_is_placed }
+
+pub spec fn release_buttons(game: Game) -> Buttons {
+  buttons_on_release(game.moves, game.moves.size)
+}
+
+// The buttons that could finish a move by being let go after this frame.
+pub spec fn armed_on(game: Game, frame: Int) -> Buttons {
+  opaque
+
+  claim every button in 0..button_count {
+    has_bit(result, button)
+      == (has_bit(release_buttons(game), button)
+        and has_bit(game.input(frame).buttons, button)
+        and game.latest_press(button, frame) >= 0)
+  }
+
+  if frame < 0 { return 0 }
+  down = game.input(frame).buttons
+  pressed = down & ~game.input(frame - 1).buttons
+  (armed_on(game, frame - 1) & down) | (pressed & release_buttons(game))
+}
 
 pub spec fn change_on(game: Game, frame: Int) -> Change {
   Change {
     came_from: game.input(frame - 1).stick,
     stick: game.input(frame).stick,
     pressed: game.input(frame).buttons & ~game.input(frame - 1).buttons,
+    released: armed_on(game, frame - 1) & ~game.input(frame).buttons,
+  }
+}
+
+// A change leaves out no button that's let go, if one of the moves takes it on release.
+pub proof fn sees_it_let_go(game: Game, id: Int, frame: Int) {
+  spec move = game.move(id)
+
+  claim every button in 0..button_count {
+    if move.on_release and has_bit(move.buttons, button) {
+      has_bit(change_on(game, frame).released, button) == game.is_let_go(button, frame)
+    }
   }
 }
 

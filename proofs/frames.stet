@@ -4,10 +4,13 @@ part of gestures
 // The input on the latest frame.
 pub spec fn State.held<banks>(self) -> Input { @previous }
 
-spec fn State.buttons_down<banks>(self) -> Buttons { @previous.buttons }
+// The buttons that are down, and those of them that are armed.
+spec fn State.buttons_down<banks>(self) -> (Buttons, Buttons) { (@previous.buttons, @armed) }
 
 internal spec fn Reader.is_for<banks>(self, move_list: [Move], extra: ExtraTime) -> Bool {
-  @fingerprint == moves.fingerprint(move_list) and @machine.is_for(move_list, extra)
+  @fingerprint == moves.fingerprint(move_list)
+    and @release_buttons == moves.buttons_on_release(move_list, move_list.size)
+    and @machine.is_for(move_list, extra)
 }
 
 // Whether a state is new, or else was last advanced with moves that hash differently.
@@ -25,6 +28,7 @@ internal spec fn Reader.snapshot<banks>(self, state: State<banks>) -> Snapshot {
   Snapshot {
     board: state.progress.board(@machine.layout),
     buttons_down: state.previous.buttons,
+    armed: state.armed,
     change: if state.rested > 0 { at_rest } else { state.latest_change() },
     unspent: state.arbiter.unspent,
     line: state.arbiter.line(state.rested),
@@ -79,7 +83,7 @@ spec fn Reader.has_read<banks>(
   move: MoveId?,
 ) -> Bool {
   state.fingerprint == before.fingerprint
-    and state.previous.buttons == before.previous.buttons
+    and state.buttons_down() == before.buttons_down()
     and (not @is_sound(before)
       or @has_played(
         @snapshot(before).read(@machine.buttons, @machine.buffers, change),

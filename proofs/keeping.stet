@@ -10,7 +10,7 @@ import ./choosing {
   is_best, is_chosen, is_kept_as, is_outcome, is_ready, is_set_on, presses_renew, reads_alike,
   releases_alike, spends_alike, stands_as, takes_presses_alike,
 }
-import ./counting { change_on, is_before }
+import ./counting { armed_on, change_on, is_before, release_buttons }
 import ./matching { about_row, completes_as_it_matches, needs_its_buttons }
 import ./presses { about_candidate, contest_is_fair }
 
@@ -298,7 +298,8 @@ proof fn reads_a_set_alike(game: Game, tables: Tables, state: Snapshot, set: [Bo
 
 pub proof fn frame_follows(game: Game, tables: Tables, state: Snapshot, frame: Int) {
   spec set = game.set_on(frame)
-  spec turn = state.advance(tables.buttons, tables.buffers, game.input(frame), set)
+  spec turn =
+    state.advance(tables.buttons, tables.buffers, release_buttons(game), game.input(frame), set)
 
   require tables.are_for(game),
     tables.have_buffers(game, frame),
@@ -312,7 +313,13 @@ pub proof fn frame_follows(game: Game, tables: Tables, state: Snapshot, frame: I
     turn.state.board.has_completed(turn.state.change, tables.ranks[id]) == game.matches(move, frame)
   }
 
-  start = Snapshot { ..state, buttons_down: game.input(frame).buttons, had_set: set is not none }
+  start = Snapshot {
+    ..state,
+    buttons_down: game.input(frame).buttons,
+    armed: armed_on(game, frame),
+    had_set: set is not none,
+  }
+
   prove state.change_to(game.input(frame)) == change_on(game, frame)
   board_reads(game, tables, state.board, frame)
   if set is none and not state.had_set {

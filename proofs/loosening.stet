@@ -4,12 +4,14 @@ import ../moves { Move }
 import ../notation { steps_of }
 import ../rules { Game }
 
-// The inputs and the gesture are the same, and no allowance is shorter on any frame.
+// The inputs and the gesture are the same, and no allowance is shorter on any frame. It may have
+// gained `on_release`.
 pub spec fn is_looser(loose: Game, eased: Move, strict: Game, move: Move) -> Bool {
   loose.held == strict.held
     and loose.inputs == strict.inputs
     and eased.motion == move.motion
     and eased.buttons == move.buttons
+    and (eased.on_release or not move.on_release)
     and every frame in 0..strict.inputs.size {
       (more, less) = (loose.allowed(eased, frame), strict.allowed(move, frame))
       more.step >= less.step

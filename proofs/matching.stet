@@ -8,7 +8,7 @@ import ../rules { Game }
 import ../wiring { are_ranks, buttons_from, is_in_row, is_placed, is_wired, job_at, width_of }
 import ./chains { lane_is_placed, row_is_placed }
 import ./counting {
-  all_agree, board_keeps_count, change_on, hit_as_it_is_made, is_before, time_left,
+  all_agree, board_keeps_count, change_on, hit_as_it_is_made, is_before, sees_it_let_go, time_left,
   time_left_is_right,
 }
 
@@ -117,7 +117,7 @@ proof fn chord_as_it_matches(
   require frame >= 0, 0 <= id < game.moves.size, move.buttons != 0
 
   claim board.has_chord(change_on(game, frame).pressed, usable, ranks[id])
-    == (game.matches(move, frame) and are_among(move.buttons, usable))
+    == (game.presses(move, frame) and are_among(move.buttons, usable))
 
   about_row(board.jobs, ranks, game.moves, game.extra_on(frame), id)
   pressed = change_on(game, frame).pressed
@@ -134,6 +134,42 @@ proof fn chord_as_it_matches(
         and asks_for(board.job(lane), pressed) == game.is_pressed(button, frame)
     }
   }
+}
+
+proof fn let_go_as_it_matches(
+  game: Game,
+  board: Board,
+  ranks: [u32],
+  frame: Int,
+  id: Int,
+  usable: Buttons,
+) {
+  spec move = game.moves[id]
+
+  require is_wired(board.jobs, ranks, game.moves, game.extra_on(frame)),
+    all_agree(game, board, frame)
+  require frame >= 0, 0 <= id < game.moves.size
+
+  claim board.has_let_go(change_on(game, frame).released & usable, ranks[id])
+    == (game.lets_go(move, frame) and are_among(move.buttons, usable))
+
+  about_row(board.jobs, ranks, game.moves, game.extra_on(frame), id)
+  rank = Int(ranks[id])
+  row_is_placed(board.jobs, ranks, game.moves, game.extra_on(frame), id, rank)
+  unfold game.lets_go(move, frame)
+  if not board.job(rank).on_release { return }
+
+  // The lane below the button is the motion's last.
+  row_is_placed(board.jobs, ranks, game.moves, game.extra_on(frame), id, rank - 1)
+  last = steps_of(move.motion).size - 1
+  prove board.count(rank - 1) == time_left(game, move, last, frame)
+  time_left_is_right(game, move, last, frame, frame)
+  prove (board.count(rank - 1) > 0) == game.follows_motion(move, frame)
+  prove every button in 0..button_count {
+    has_bit(move.buttons, button) == (button == board.job(rank).index)
+  }
+
+  sees_it_let_go(game, id, frame)
 }
 
 proof fn inside_as_written(
@@ -177,6 +213,8 @@ pub proof fn completes_as_it_matches(
 
   about_row(board.jobs, ranks, game.moves, game.extra_on(frame), id)
   board_keeps_count(game, board, ranks, frame)
+  let_go_as_it_matches(game, board.after(change), ranks, frame, id, usable)
+  let_go_as_it_matches(game, board.after(change), ranks, frame, id, 255)
   if move.buttons != 0 {
     chord_as_it_matches(game, board.after(change), ranks, frame, id, usable)
     chord_as_it_matches(game, board.after(change), ranks, frame, id, 255)

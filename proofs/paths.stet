@@ -132,7 +132,7 @@ spec fn is_read(
   every lane in 0..lane_count {
     has_bit(effects.restart, lane) == board.is_hit(change, base + lane)
       and has_bit(effects.kept, lane) != asks_for(board.job(base + lane), change.pressed)
-      and has_bit(effects.matched, lane) == board.completes(change, usable, base + lane)
+      and has_bit(effects.matched, lane) == board.completes_by_hit(change, usable, base + lane)
   }
 }
 
@@ -269,7 +269,7 @@ proof fn finds_the_matches(
   }
 
   claim every lane in 0..lane_count {
-    has_bit(completed & triggered, lane) == board.has_completed(change, base + lane)
+    has_bit(completed & triggered, lane) == board.has_completed_by_hit(change, base + lane)
   }
 
   finds_chords(rows, board, base, change.pressed, 255, counted & rows.buttons, pressed)

@@ -1,5 +1,6 @@
 // Why a gesture only loses to a better one, and isn't kept waiting for ever. This is about the
 // rules alone.
+import ../input { button_count }
 import ../rules { Completed, Contest, Game, outranks }
 import ./presses { about_best, contest_is_fair, was_completed }
 import ./turns { competes, has_its_turn, has_lost_a_press, is_in_line, takes_its_turn }
@@ -51,37 +52,52 @@ proof fn better_has_fewer(game: Game, id: Int, other: Int, count: Int) {
   if count > 0 { better_has_fewer(game, id, other, count - 1) }
 }
 
+// The frame of a gesture's latest press. That's its own frame, unless it's finished by letting go.
+spec fn pressed_on(game: Game, gesture: Completed) -> Int {
+  opaque
+
+  spec move = game.move(gesture.move)
+  claim result <= max(gesture.frame, -1)
+  claim every button in 0..button_count {
+    press = game.latest_press(button, gesture.frame)
+    if gesture.frame >= 0 and has_bit(move.buttons, button) {
+      press <= result and (is_chord(game, gesture.move) or press == result)
+    }
+  }
+
+  buttons = game.move(gesture.move).buttons
+  if buttons.count_ones() != 1 { return gesture.frame }
+  game.latest_press(buttons.trailing_zeros(), gesture.frame)
+}
+
 // The last frame on which this gesture, or one that takes the lead from it, can wait for a chord.
 spec fn due(game: Game, gesture: Completed, longest: Int) -> Int {
   opaque
 
-  gesture.frame + better_chords(game, gesture.move) * longest
+  pressed_on(game, gesture) + better_chords(game, gesture.move) * longest
 }
 
 proof fn is_due_by(game: Game, gesture: Completed, id: Int, longest: Int) {
-  require longest >= 0, 0 <= id < game.moves.size, leads(game, gesture, id)
-  claim gesture.frame
-    <= due(game, gesture, longest)
-    <= gesture.frame + better_chords(game, id) * longest
+  require longest >= 0, 0 <= id < game.moves.size, leads(game, gesture, id), gesture.frame >= 0
+  claim due(game, gesture, longest) <= gesture.frame + better_chords(game, id) * longest
   claim better_chords(game, id) * longest <= chord_count(game) * longest
 }
 
 proof fn waits_for_a_chord(game: Game, gesture: Completed, now: Int, until: Int, longest: Int) {
   require chords_are_within(game, longest), 0 <= gesture.frame < until
   require game.must_wait(gesture, now, until)
-  claim until <= gesture.frame + longest <= due(game, gesture, longest)
+  claim until <= pressed_on(game, gesture) + longest <= due(game, gesture, longest)
 }
 
-// A later gesture can only take the lead if it's a chord, and then there are fewer that could take
-// it again.
+// A gesture with a later press can only take the lead if it's a chord, and then there are fewer
+// that could take it again.
 proof fn is_due_no_later(game: Game, leader: Completed, rival: Completed, longest: Int) {
-  require longest >= 0, 0 <= leader.frame, rival.frame <= leader.frame + longest
-  require game.matches(game.move(rival.move), rival.frame)
+  require longest >= 0, 0 <= leader.frame, 0 <= rival.frame <= pressed_on(game, leader) + longest
   require game.share_a_press(leader, rival), outranks(game.moves, rival.move, leader.move)
   claim due(game, rival, longest) <= due(game, leader, longest)
 
   // It has both a new press and one of the leader's.
-  prove rival.frame <= leader.frame or is_chord(game, rival.move)
+  prove pressed_on(game, rival) <= pressed_on(game, leader) or is_chord(game, rival.move)
 
   better_has_fewer(game, rival.move, leader.move, game.moves.size)
 }

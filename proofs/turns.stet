@@ -45,24 +45,36 @@ pub spec fn competes(game: Game, gesture: Completed, frame: Int) -> Bool {
 }
 
 // One of a gesture's presses makes a move on this frame. That move is at least as good, or else the
-// gesture's own isn't allowed, or was still kept as the frame began.
+// gesture's own isn't allowed, or was still kept as the frame began, or the move left the line
+// before the gesture was finished by letting go.
 pub spec fn loses_a_press(game: Game, gesture: Completed, frame: Int) -> Bool {
   game.comes_out(frame) is some(winner)
     and game.share_a_press(winner, gesture)
     and (not outranks(game.moves, gesture.move, winner.move)
       or not game.allows(gesture.move, frame)
-      or (gesture.frame < frame and not game.allows(gesture.move, frame - 1)))
+      or (gesture.frame < frame and not game.allows(gesture.move, frame - 1))
+      or is_before_letting_go(game, gesture, frame))
+}
+
+// Whether a move that comes out on this frame does so before the player finishes a gesture by
+// letting go. One that's free as a frame begins leaves before that frame's gestures compete.
+spec fn is_before_letting_go(game: Game, gesture: Completed, frame: Int) -> Bool {
+  game.lets_go(game.move(gesture.move), gesture.frame)
+    and (frame < gesture.frame
+      or (frame == gesture.frame
+        and game.opening(game.contest(frame - 1), frame).latest is not none))
 }
 
 pub spec fn has_lost_a_press(game: Game, gesture: Completed, frame: Int) -> Bool {
   any earlier in 0..frame + 1 { loses_a_press(game, gesture, earlier) }
 }
 
-// A move waits for a better gesture that's allowed, and that will match with one of its presses.
+// A move waits for a better gesture that's allowed, and that a press will finish with one of its
+// own.
 proof fn waits_for(game: Game, waiting: Completed, gesture: Completed, now: Int) {
   require was_completed(game, gesture, gesture.frame), waiting.frame <= now <= gesture.frame
   require game.share_a_press(waiting, gesture), outranks(game.moves, gesture.move, waiting.move)
-  require game.allows(gesture.move, now)
+  require game.allows(gesture.move, now), not game.lets_go(game.move(gesture.move), gesture.frame)
   claim game.must_wait(waiting, now, gesture.frame)
 
   prove every button in 0..button_count {
