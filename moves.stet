@@ -78,9 +78,7 @@ pub fn release_buttons(moves: [Move]) -> Buttons {
   claim result == buttons_on_release(moves, moves.size)
 
   var buttons: Buttons = 0
-  for id, move in moves {
-    invariant buttons == buttons_on_release(moves, id)
-
+  for move in moves {
     if move.on_release { buttons |= move.buttons }
   }
 

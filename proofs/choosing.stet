@@ -261,7 +261,6 @@ proof fn keeps_its_place(
   }
 
   press_is_new(game, gesture, frame)
-  prove are_held(game, kept, gesture, frame)
   if set is not none or waiting.presses & pressed != 0 {
     counters_give_the_wait(
       game,
@@ -496,7 +495,6 @@ proof fn ticks_alike(
   presses_renew(game, gesture.move, frame)
   prove renews(state.board, tables.buttons, state.change, tables.ranks[gesture.move])
     == game.renews(gesture.move, frame)
-  unfold game.is_latest(gesture, frame)
 }
 
 proof fn offers_alike(
@@ -612,7 +610,6 @@ pub proof fn reads_alike(game: Game, tables: Tables, state: Snapshot, frame: Int
 
   claim is_outcome(game, tables, state, state.read(tables.buttons, tables.buffers, change), frame)
 
-  unfold state.read(tables.buttons, tables.buffers, change)
   takes_presses_alike(game, tables, state, none, frame)
   taken = Turn { state: state.take_presses(tables.buttons, none, change), chosen: none }
   releases_alike(

@@ -156,13 +156,11 @@ proof fn let_go_as_it_matches(
   about_row(board.jobs, ranks, game.moves, game.extra_on(frame), id)
   rank = Int(ranks[id])
   row_is_placed(board.jobs, ranks, game.moves, game.extra_on(frame), id, rank)
-  unfold game.lets_go(move, frame)
   if not board.job(rank).on_release { return }
 
   // The lane below the button is the motion's last.
   row_is_placed(board.jobs, ranks, game.moves, game.extra_on(frame), id, rank - 1)
   last = steps_of(move.motion).size - 1
-  prove board.count(rank - 1) == time_left(game, move, last, frame)
   time_left_is_right(game, move, last, frame, frame)
   prove (board.count(rank - 1) > 0) == game.follows_motion(move, frame)
   prove every button in 0..button_count {

@@ -99,7 +99,6 @@ proof fn finds_the_hits(board: Board, change: Change, base: Int, view: View) {
     not has_bit(hits.fills, lane) or board.job(base + lane).kind is :fill
   }
 
-  unfold is_chained(board.jobs)
   reached = (view.pointed & view.rows.first)
     | (entered(view.pointed, change.has_moved()) & (view.live <<% 1))
   prove every lane in 0..lane_count {

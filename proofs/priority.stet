@@ -388,6 +388,8 @@ proof fn gets_a_place(game: Game, gesture: Completed, frame: Int) {
 
   // It can only lose to the frame's best gesture, or to one in line.
   beats(game, game.best(before, opening.given, frame, game.moves.size), gesture, frame)
+
+  // That may be the first or the second.
   beats(game, opening.leader, gesture, frame)
   beats(game, opening.second, gesture, frame)
 }

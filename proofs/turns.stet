@@ -90,7 +90,6 @@ proof fn is_unspent_or_lost(game: Game, gesture: Completed, frame: Int) {
   claim game.is_unspent(game.contest(frame).given, gesture)
     or has_lost_a_press(game, gesture, frame)
 
-  unfold game.contest(frame)
   if frame < 0 { return }
   is_unspent_or_lost(game, gesture, frame - 1)
   contest_is_fair(game, frame)
