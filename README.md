@@ -53,10 +53,21 @@ Each move has a `Timing`, in frames, and a player's `ExtraTime` adds to it.
 | Allowance | The most frames | Default |
 |-|-|-|
 | `step` | from one step of the motion to the next | 8 |
-| `press` | from the motion's last step to each press | 8 |
+| `press` | from the motion's last step to each press, or to letting go | 8 |
 | `chord` | from a chord's first press to its last | 2 |
 | `slip` | for which the stick may leave a charge at a time, which pauses it | 0 |
 | `buffer` | from the gesture's match until its move is allowed | 0 |
+
+## Letting go
+With `on_release`, the player can also put the button down first, make the motion, and let go.
+
+```stet
+Move { name: "Fireball", motion: "236", buttons: punch, priority: 2, on_release: true }
+```
+
+The gesture then also matches on the first frame that its button is up again, if that's on the frame of the motion's last step or within the `press` allowance after it. The button may have been down for any time. Such a match competes, waits or is kept like any other, and its buffer runs from that frame. The option needs a motion and exactly one button, and `Reader.new` refuses any other move that has it.
+
+Letting go isn't another press. If putting the button down has already made a move, such as a jab or the fireball itself, the gesture matches but gives no second move, and is reported as a match that was dropped. Letting go without a match is never a near miss.
 
 ## Which move comes out
 The highest priority wins, and a tie goes to the move that's listed first. A press that has made a move can't be part of another.
@@ -104,14 +115,14 @@ A failed attempt is explained whether or not its move is allowed. A kept gesture
     Fireball: it was made 3 frames too early
 
 ## Changing readers
-Readers whose moves differ only in their names and timing can take over each other's states, so a setting can change in mid-round. Any other reader starts the state over: gestures in progress, kept ones and waiting moves are dropped, and a button or a direction that's still held isn't a new press or arrival. Until then, it finds no matches or near misses there. `reader.can_continue(state)` tells you beforehand. Moves are told apart by a 64-bit hash, which catches mistakes but not a forgery.
+Readers whose moves differ only in their names and timing can take over each other's states, so a setting can change in mid-round. Any other reader starts the state over: gestures in progress, kept ones and waiting moves are dropped, and a button or a direction that's still held isn't a new press or arrival. Nor does letting go of that button finish a move. Until then, it finds no matches or near misses there. `reader.can_continue(state)` tells you beforehand. Moves are told apart by a 64-bit hash, which catches mistakes but not a forgery.
 
 ## Size and speed
 Moves are compiled into *banks* of 64 *lanes*. Each lane has a bit and a one-byte counter, and a bank's lanes all advance together (bank.stet). A step or a button takes one lane, a charge takes three, and a move has to fit in one bank. You choose the number of banks, as in `Reader<2>`, and `new` tells you if it needs more. The counters limit an allowance to 254 frames, and a charge to 255.
 
 A state takes 160 bytes for each bank, and 208 more. A reader of 60 moves takes about 15 KB, and a few microseconds to make.
 
-A frame is cheapest when the stick stays put and nothing is pressed. That shortcut is off while the stick is on a charge that isn't its motion's first step, which makes those frames about three times slower. A frame with a set has no shortcut, and nor does the one after it, so give none when all moves are allowed. `near_misses` only searches on a frame with a press, or one where the stick ends a move that has no buttons.
+A frame is cheapest when the stick stays put and nothing is pressed. Letting go of a button that has a move with `on_release` costs about as much as a press, and the option takes no lane. The shortcut for a still frame is off while the stick is on a charge that isn't its motion's first step, which makes those frames about three times slower. A frame with a set has no shortcut, and nor does the one after it, so give none when all moves are allowed. `near_misses` only searches on a frame with a press, or one where the stick ends a move that has no buttons.
 
 These are the best times of five runs of bench/main.stet, on a shared server with AVX2. With AVX-512, a frame takes from a tenth to a third less.
 
@@ -126,12 +137,13 @@ bench/replay.stet plays whole rounds as an online game would, with two players o
 rules.stet states the rules above as short definitions, and notation.stet says what a motion means. The claims about them are in proved.stet, and are the place to start reading. proofs/ only has their reasons.
 
 They hold for any list of moves that `Reader.new` accepts and for any inputs, and the player's extra time and the game's set may change on any frame.
-- **A gesture matches exactly when it's made within its allowances,** and each frame gives exactly the move that the rules choose. That runs from the designer's own motions, buttons and priorities to what `advance` and `has_matched` return, on a rest, a stick move and a press alike, with a set or without (`play`).
+- **A gesture matches exactly when it's made within its allowances,** and each frame gives exactly the move that the rules choose. That runs from the designer's own motions, buttons, priorities and `on_release` to what `advance` and `has_matched` return, on a rest, a stick move, a press and a release alike, with a set or without (`play`).
+- **With `on_release`, letting go matches just when it's within the allowance,** however long ago the button was pressed (`letting_go_matches_in_time`). **Without it, letting go never matches:** that takes a press on the same frame, or a stick move if the move has no buttons (`letting_go_needs_the_option`).
 - **A wobble repeats no jump.** A move that's only one step, with no buttons, never matches if the stick was already on that step (`a_wobble_repeats_no_jump`). `play` covers the whole rule on wobbles for matches.
-- **More time keeps every match,** on the same frame, whether it comes from a move's timing or from a player's extra time, and whatever is allowed (`more_time_keeps_every_match`). The move may come out later, though, or not at all if a longer wait or buffer makes it compete with another, or it stops being allowed while it waits.
+- **More time keeps every match,** on the same frame, whether it comes from a move's timing or from a player's extra time, and whatever is allowed (`more_time_keeps_every_match`). So does turning on `on_release`. The move may come out later, though, or not at all if a longer wait or buffer makes it compete with another, another move now uses its press before it's let go, or it stops being allowed while it waits.
 - **A move never comes out when it isn't allowed** (`only_an_allowed_move_comes_out`).
-- **One press gives at most one move.** A move only comes out for a gesture that was made, with a press of each button that the designer gave it, and no two moves share a press, whatever is waiting or kept (`every_move_was_made`, `a_press_gives_at_most_one_move`).
-- **An early gesture has its turn** on the first frame that its move is allowed, if that's within its buffer, and the player hasn't made it again or pressed one of its buttons. One that's allowed when it matches has its turn at once (`a_gesture_has_its_turn`). The next two rules count from a turn, including one after leaving the line. Both let off a gesture that has *lost a press*: to a move that's at least as good, or to any that came out while its own wasn't allowed or was still kept.
+- **One press gives at most one move.** A move only comes out for a gesture that was made, with a press of each button that the designer gave it, and no two moves share a press, whatever is waiting, kept or let go (`every_move_was_made`, `a_press_gives_at_most_one_move`).
+- **An early gesture has its turn** on the first frame that its move is allowed, if that's within its buffer, and the player hasn't made it again or pressed one of its buttons. One that's allowed when it matches has its turn at once (`a_gesture_has_its_turn`). The next two rules count from a turn, including one after leaving the line. Both let off a gesture that has *lost a press*: to a move that's at least as good, to any that came out while its own wasn't allowed or was still kept, or, if it's finished by letting go, to any that came out before that. One that's free as that frame begins counts as before.
 - **The highest priority wins.** When a gesture has its turn, the move that comes out then or next is that one or outranks it, unless such a move stops being allowed and has to leave the line first. That's settled by the next frame, plus at most the longest chord allowance for each chord that outranks it. If two are left waiting, one other move may come out or leave first, by the next frame plus that allowance for each chord in the list, and the time then counts from there (`the_highest_priority_wins`).
 - **A wait swallows no move.** A gesture that has its turn gives its own move, unless it has to leave the line, or one that's at least as good shares its press, competes on the same frame, or meets it in a contest for second place. It comes out within two frames of its turn, plus the longest chord allowance for each chord in the list (`no_gesture_is_swallowed`). Its last turn is always within its buffer, and it only waits for more than one such allowance after that if it's right behind a move that came out or left the line (`every_move_was_made`).
 - **A state from other moves starts over,** and then follows the same rules from whatever the player was holding, provided that the two lists hash differently (`play`).
@@ -146,9 +158,9 @@ Where the proofs stop:
 - `stet add` still reports some guards, since it doesn't read the claims that rule them out. None is in `advance`, and it reports no `panic` and no loop that may not end.
 
 ## What's only tested
-- Which lists `Reader.new` accepts, and the words of each refusal. That includes that more time never needs more banks.
+- Which lists `Reader.new` accepts, and the words of each refusal. That includes that neither more time nor `on_release` needs more banks.
 - That the hash tells different moves apart, and ignores their names and their own timing (tests/other_moves.tests). So a change to a move's own `Timing` during play is only tested too, as is `can_continue`.
-- All that near misses say. One would have matched with the frames that it names, and without the direction that it says was missed, and an attempt that the margin would have saved is explained, but for the cases under Near misses. Each dropped gesture is told what beat it, and neither a wobble nor a chord that couldn't have had its presses is reported (tests/rules.tests). A direction that came late or was forgotten isn't called missed, and a full charge isn't called short (tests/attempts.tests). Those tests keep the timing fixed. Each kept gesture that ends or loses is reported, and one that was too early lacked just the frames that it names (tests/allowed_rules.tests).
+- All that near misses say. One would have matched with the frames that it names, and without the direction that it says was missed, and an attempt that the margin would have saved is explained, but for the cases under Near misses. Letting go without a match is never reported. Each dropped gesture is told what beat it, and neither a wobble nor a chord that couldn't have had its presses is reported (tests/rules.tests). A direction that came late or was forgotten isn't called missed, and a full charge isn't called short (tests/attempts.tests). Those tests keep the timing fixed. Each kept gesture that ends or loses is reported, and one that was too early lacked just the frames that it names (tests/allowed_rules.tests).
 - That the search by bit masks finds the same near misses, in the same words, as a plain search does. tests/plain/ keeps that version of the package, and tests/same_answers.tests compares the two on drawn games and on every short attempt at a few kinds of move.
 
 tests/rules.tests and tests/allowed_rules.tests also play made-up games against a model that's written apart from rules.stet, with and without sets and changes of timing, which guards against a slip in the definitions.

@@ -313,8 +313,8 @@ pub inline fn Banks.steer<banks>(
   matched
 }
 
-// Does what `advance` would when neither the stick nor a button has changed.
-// Nothing can match then. The direction has to be one where the stick can rest.
+// Does what `advance` would when neither the stick nor a button has changed. Nothing can match
+// then. The direction has to be one where the stick can rest.
 pub inline fn Banks.rest<banks>(edit self, layout: Layout<banks>, stick: Direction) {
   spec before = (old self).board(layout)
   spec change = Change.at_rest(stick)

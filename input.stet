@@ -25,7 +25,7 @@ pub type Buttons = u8
 // The stick, and the buttons that are down. A press is the first frame on which a button is down.
 pub data Input { stick: Direction = :neutral, buttons: Buttons = 0 }
 
-// A number of frames in a row on which the stick stayed where it was, and nothing was pressed. A
-// longer rest is counted as several.
+// A number of frames in a row on which the stick stayed where it was, and no button did anything
+// that a move could use. A longer rest is counted as several.
 pub const longest_rest = 254
 pub type Rest = u8 where it <= longest_rest

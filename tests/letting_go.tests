@@ -180,3 +180,9 @@ test "lists that differ in the option don't continue each other's states" {
   expect not readers[1 - first].can_continue(state)
   expect readers[1 - first].advance(edit state, frames("6P")[0]) is none
 }
+
+test "the option takes no more room" {
+  full = List.filled(16, moves[0])
+  expect Reader<1>.new(full).move_count() == 16
+  expect Reader<1>.new(full + [moves[0]]) fails :needs_banks(2)
+}
