@@ -137,22 +137,37 @@ bench/replay.stet plays whole rounds as an online game would, with two players o
 rules.stet states the rules above as short definitions, and notation.stet says what a motion means. The claims about them are in proved.stet, and are the place to start reading. proofs/ only has their reasons.
 
 They hold for any list of moves that `Reader.new` accepts and for any inputs, and the player's extra time and the game's set may change on any frame.
-- **A gesture matches exactly when it's made within its allowances,** and each frame gives exactly the move that the rules choose. That runs from the designer's own motions, buttons, priorities and `on_release` to what `advance` and `has_matched` return, on a rest, a stick move, a press and a release alike, with a set or without (`play`).
-- **With `on_release`, letting go matches just when it's within the allowance,** however long ago the button was pressed (`letting_go_matches_in_time`). **Without it, letting go never matches:** that takes a press on the same frame, or a stick move if the move has no buttons (`letting_go_needs_the_option`).
-- **A wobble repeats no jump.** A move that's only one step, with no buttons, never matches if the stick was already on that step (`a_wobble_repeats_no_jump`). `play` covers the whole rule on wobbles for matches.
-- **More time keeps every match,** on the same frame, whether it comes from a move's timing or from a player's extra time, and whatever is allowed (`more_time_keeps_every_match`). So does turning on `on_release`. The move may come out later, though, or not at all if a longer wait or buffer makes it compete with another, another move now uses its press before it's let go, or it stops being allowed while it waits.
+
+**What matches**
+- **A gesture matches exactly when it's made within its allowances,** and each frame gives exactly the move that the rules choose. That runs from the designer's list to what `advance` and `has_matched` return (`play`).
+- **With `on_release`, letting go matches just when it's within the allowance,** however long ago the button was pressed (`letting_go_matches_in_time`). **Without it, letting go never matches** (`letting_go_needs_the_option`).
+- **A wobble repeats no jump.** A move that's only one step, with no buttons, never matches if the stick was already on that step (`a_wobble_repeats_no_jump`).
+- **More time keeps every match,** on the same frame, whether it comes from a move's timing or from a player's extra time. So does turning on `on_release` (`more_time_keeps_every_match`).
+
+A match isn't yet a move. With more time, or with `on_release` turned on, a move that used to come out may come later or not at all. For example, a better gesture may now match too, or the move may stop being allowed while it waits.
+
+**What comes out**
+- **A move only comes out for a gesture that was made,** with a press of each of its buttons (`every_move_was_made`).
 - **A move never comes out when it isn't allowed** (`only_an_allowed_move_comes_out`).
-- **One press gives at most one move.** A move only comes out for a gesture that was made, with a press of each button that the designer gave it, and no two moves share a press, whatever is waiting, kept or let go (`every_move_was_made`, `a_press_gives_at_most_one_move`).
-- **An early gesture has its turn** on the first frame that its move is allowed, if that's within its buffer, and the player hasn't made it again or pressed one of its buttons. One that's allowed when it matches has its turn at once (`a_gesture_has_its_turn`). The next two rules count from a turn, including one after leaving the line. Both let off a gesture that has *lost a press*: to a move that's at least as good, to any that came out while its own wasn't allowed or was still kept, or, if it's finished by letting go, to any that came out before that. One that's free as that frame begins counts as before.
-- **The highest priority wins.** When a gesture has its turn, the move that comes out then or next is that one or outranks it, unless such a move stops being allowed and has to leave the line first. That's settled by the next frame, plus at most the longest chord allowance for each chord that outranks it. If two are left waiting, one other move may come out or leave first, by the next frame plus that allowance for each chord in the list, and the time then counts from there (`the_highest_priority_wins`).
-- **A wait swallows no move.** A gesture that has its turn gives its own move, unless it has to leave the line, or one that's at least as good shares its press, competes on the same frame, or meets it in a contest for second place. It comes out within two frames of its turn, plus the longest chord allowance for each chord in the list (`no_gesture_is_swallowed`). Its last turn is always within its buffer, and it only waits for more than one such allowance after that if it's right behind a move that came out or left the line (`every_move_was_made`).
-- **A state from other moves starts over,** and then follows the same rules from whatever the player was holding, provided that the two lists hash differently (`play`).
+- **One press gives at most one move,** whatever is waiting, kept or let go (`a_press_gives_at_most_one_move`).
+- **An early gesture has its turn** on the first frame that its move is allowed, if that's within its buffer, and the player hasn't made it again or pressed one of its buttons. One that's allowed when it matches has its turn at once (`a_gesture_has_its_turn`).
+- **The highest priority wins.** After a gesture's turn, the next move to come out is its own or a better one. If two are left waiting, one other move may go first (`the_highest_priority_wins`).
+- **A wait swallows no move.** A gesture that has its turn gives its own move, unless it has a rival that's at least as good. A rival shares its press, competes on the same frame, or contests second place in line (`no_gesture_is_swallowed`). The rival doesn't have to come out. So this rule promises nothing if a better move that isn't allowed matches with the same press, or if the same move matches again as its button is let go.
+- **A wait ends.** A move that comes out does so within two frames of its turn, plus the longest chord allowance for each chord in the list. It only waits for more than one such allowance if it's right behind another move in line (`every_move_was_made`).
+
+The rules on priority and on swallowed moves also promise nothing in these cases:
+- The move, or the better one that would have come out, stops being allowed while it's in line.
+- One of the gesture's presses has made a move by its turn. A lower move can only take a press while the gesture's own move isn't allowed, while the gesture is still kept, or before the player finishes it by letting go.
+
+**States, sets and panics**
 - **Restoring a saved state** and repeating the inputs and sets with the same reader gives the same moves on the same frames, whatever was waiting or kept (`rollback_repeats_the_moves`).
+- **A state from other moves starts over,** provided that the two lists hash differently, and then follows the same rules. A button that's already down isn't a press, and letting go of it finishes nothing (`play`).
 - **A `MoveSet` has just the moves that were put in it,** by `all`, `of` or `add`, and not removed.
 - **`Reader.new`, `advance`, `has_matched`, `near_misses` and `explain` never panic,** with any state, as long as a `MoveId` that you pass is one of the reader's. `Reader.new`, `advance` and `near_misses` always end. The compiler also checks that `advance` never allocates, and reads no clock or other outside state.
 
 Where the proofs stop:
-- They're checked for 1, 3 and 16 banks, and not for every number at once.
+- They're checked for 1, 3 and 16 banks, and not for other numbers.
+- They don't say that a list is accepted. Extra time that takes any allowance past 254 frames gets the whole list refused.
 - They're about the source. The optimized vector code is only tested, by test/replay.sh and test/recovery.sh.
 - They don't cover running out of memory, or a state whose bytes were damaged outside Stet.
 - `stet add` still reports some guards, since it doesn't read the claims that rule them out. None is in `advance`, and it reports no `panic` and no loop that may not end.
