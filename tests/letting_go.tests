@@ -137,6 +137,45 @@ test "letting go makes a pressed gesture again" {
   expect outcome(script, extra, list, barred: (5, 5)).chosen == []
 }
 
+const fireball = moves[0]
+const ex = Move { name: "EX", motion: "236", buttons: punch | kick, priority: 3 }
+
+test "a tap's move can still be kept, if it has to leave the line after letting go" {
+  expect outcome("2 3 6P*2 6", ExtraTime { chord: 4, buffer: 10 }, [fireball, ex], barred: (5, 5))
+    == Outcome { matched: ["2 Fireball", "4 Fireball"], chosen: ["8 Fireball"] }
+}
+
+test "letting go of a press that's in line doesn't compete with another button" {
+  list = [fireball, ex, Move { name: "Heavy", buttons: slash }]
+  expect outcome("2 3 6P*2 6S", ExtraTime { chord: 4 }, list) == Outcome {
+    matched: ["2 Fireball", "4 Fireball", "4 Heavy"],
+    chosen: ["8 Fireball", "9 Heavy"],
+  }
+}
+
+test "a good tap is followed by no complaint" {
+  expect outcome("2 3 6P*3 5", list: [fireball], barred: each((0, -1), (3, 10)))
+    == Outcome { matched: ["2 Fireball", "5 Fireball"], chosen: ["2 Fireball"] }
+  expect outcome("2 3 6PK*3 5", list: [fireball, ex]) == Outcome {
+    matched: ["2 Fireball", "2 EX", "5 Fireball"],
+    chosen: ["2 EX"],
+    misses: ["2 Fireball: EX took priority"],
+  }
+}
+
+test "a press whose gesture ended without a move has a second chance" {
+  expect outcome("2 3 6P*3 5", list: [fireball], barred: (0, 3)) == Outcome {
+    matched: ["2 Fireball", "5 Fireball"],
+    chosen: ["5 Fireball"],
+    misses: ["2 Fireball: it wasn't allowed", "4 Fireball: it was made 2 frames too early"],
+  }
+}
+
+test "so has one whose move leaves the line as the frame begins" {
+  found = outcome("2 3 6P*2 6", ExtraTime { chord: 4, buffer: 6 }, [fireball, ex], barred: (4, 9))
+  expect found.chosen == ["10 Fireball"] and found.misses == []
+}
+
 test "a button that was down when the state started over finishes nothing" {
   var state = State<1>.new()
   _ = Reader<1>.new(each([jab], copy moves[..1])).advance(edit state, frames("5P")[0])
