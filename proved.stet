@@ -13,8 +13,8 @@ import ./proofs/priority {
   stays_unless_beaten, turn_is_answered, waits_briefly,
 }
 import ./proofs/settings { blank_follows, can_take_over }
-import ./proofs/turns { has_its_turn, has_lost_a_press, takes_its_turn, waits_for_its_turn }
-import ./rules { Completed, Game }
+import ./proofs/turns { competes, has_its_turn, has_lost_a_press, is_in_line, takes_its_turn, waits_for_its_turn }
+import ./rules { Completed, Game, outranks }
 
 // What a reader says about one frame: the move that comes out, and whether each move matched.
 pub data Answer { chosen: MoveId?, matched: List<Bool> }
@@ -200,6 +200,24 @@ pub proof fn letting_go_needs_the_option(game: Game, move: Move, frame: Int) {
   } else {
     move.buttons & game.input(frame).buttons & ~game.input(frame - 1).buttons != 0
   }
+}
+
+// Once a press has a move out or in line, letting go of it gives that move or a lower one no new
+// gesture, and takes nothing from the one that it has. A move that isn't allowed on that frame has
+// left the line.
+pub proof fn letting_go_costs_a_tap_nothing(game: Game, holder: Completed, id: Int, frame: Int) {
+  spec gesture = Completed { move: id, frame }
+  spec before = game.contest(frame - 1)
+
+  require 0 <= id < game.moves.size, frame >= 0, game.lets_go(game.moves[id], frame)
+  require game.share_a_press(holder, gesture), not outranks(game.moves, id, holder.move)
+  require before.given.has(holder)
+    or (is_in_line(game, holder, frame - 1) and game.allows(holder.move, frame))
+
+  claim game.matches(game.moves[id], frame)
+  claim not competes(game, gesture, frame) and game.contest(frame).kept_for(id) != gesture
+  claim game.is_latest(holder, frame) == game.is_latest(holder, frame - 1) or holder.move != id
+  claim if before.kept_for(id) is some(kept) { game.candidate(before, id, frame) == kept }
 }
 
 // No press is part of two moves that come out.

@@ -2,7 +2,7 @@
 import gestures { ExtraTime, State }
 import random
 import ./games { Game, banks }
-import ./model { Loss, Press }
+import ./model { Loss, Press, Turn }
 
 // The player's extra time may keep changing.
 fn game_with_sets(seed: u32, has_changes: Bool) -> Game {
@@ -125,6 +125,40 @@ test "a gesture is too early by just the buffer that it lacked" (seed: u32) {
     for miss in early {
       expect would_compete(game, miss.move, frame, more: miss.faults[0].frames)
       expect not would_compete(game, miss.move, frame, more: miss.faults[0].frames - 1)
+    }
+  }
+}
+
+// Whether the latest press of a move's one button has made a move that's at least as good before
+// this frame, or is in line as one that's still allowed.
+fn is_taken(game: Game, turns: [Turn], id: Int, frame: Int) -> Bool {
+  press = model.latest_presses(game.moves[id], game.inputs, frame)[0]
+  holders = turns[..frame].filter_map(turn => turn.chosen)
+    + turns[frame - 1].line.filter(made => game.moves[made.id].is_allowed(frame))
+  holders.any(made => made.presses.has(press) and not model.outranks(game.moves, id, made.id))
+}
+
+// It plays with and without a move's option, until the player has a use for it.
+test "letting go of a press that has its move changes no move and no near miss" (seed: u32) {
+  var rng = random.new(seed), game = games.invent(edit rng, move_count: 8, pace: 6, length: 200)
+  game.vary_extra_time(edit rng, calm: Int.max_value(), most: 12)
+  if rng.below(3) > 0 { game.vary_allowed(edit rng, calm: 8) }
+  for id, move in game.moves {
+    if move.steps.is_empty() or move.buttons.size != 1 { continue }
+    var moves = copy game.moves
+    moves[id].on_release = true
+    eased = games.reader_for(moves, move.extra[0])
+    moves[id].on_release = false
+    strict = games.reader_for(moves, move.extra[0])
+    turns = model.turns(moves, game.inputs)
+    var one = State<banks>.new(), other = State<banks>.new()
+    for frame, input in game.inputs {
+      expected = strict.advance(edit one, input, game.set_on(frame))
+      chosen = eased.advance(edit other, input, game.set_on(frame))
+      lets_go = eased.has_matched(other, id) and not strict.has_matched(one, id)
+      if lets_go and not is_taken(game, turns, id, frame) { break }
+      expect chosen == expected
+      expect eased.near_misses(other) == strict.near_misses(one)
     }
   }
 }
