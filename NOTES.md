@@ -1,9 +1,7 @@
 # Notes
 
 ## Open questions
-- **Can I finish a special by letting go, if the press has already given me a jab?** No. The gesture matches, but one press gives at most one move (rule 3), so I'm told that the press had made a move. In a list with a plain move on the same button, letting go only helps while that move is still in line, or if it wasn't allowed. Rule 2 needed an exception for this, since only holding the jab back for as long as the button is down could avoid it.
-- **Should I hear about letting go, when my press has already given me the special?** I do today, if I let go within the allowance. That's a second match with the same press, so it's reported like any other: the press had made a move, the move wasn't allowed, or it lost to itself in line. It also counts as making the gesture again, so it replaces a kept one, and the one in line can no longer be kept.
-- **Does letting go count, if the button was already down when my state started over?** No. That's a gesture in progress, and its press may have made a move with the other list.
+None.
 
 ## What must always hold
 1. If I make a gesture within its allowances, it matches, and if I don't, it doesn't, whichever moves are allowed.
@@ -14,9 +12,10 @@
 6. A near miss tells me the truth: with the extra frames that it names, my gesture would have matched, or competed if it was too early.
 7. A state that was made with other moves never gives me a move that I didn't make.
 8. A move never comes out on a frame when it isn't allowed.
-9. If my gesture's move is allowed within its buffer, it competes then, unless one of its presses has made a move, I've pressed one of its buttons again, or I've made it again.
+9. If my gesture's move is allowed within its buffer, it competes then, unless one of its presses has made a move, I've pressed one of its buttons again, or I've made it again. A match that rule 12 sets aside is no new gesture.
 10. With `on_release`, letting go within the `press` allowance matches, however long I held the button, and letting go outside it doesn't.
 11. Letting go never matches a move that doesn't have `on_release`.
+12. Once my press has a move out or in line, letting go of it changes nothing for that move or a lower one, except that it matches.
 
 ## Other rules
 - A press hasn't made a move until that move comes out. So a slow throw is reported while its punch waits as a better fireball. If the move in line is that same chord, nothing is reported.

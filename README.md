@@ -67,7 +67,13 @@ Move { name: "Fireball", motion: "236", buttons: punch, priority: 2, on_release:
 
 The gesture then also matches on the first frame that its button is up again, if that's on the frame of the motion's last step or within the `press` allowance after it. The button may have been down for any time. Such a match competes, waits or is kept like any other, and its buffer runs from that frame. The option needs a motion and exactly one button, and `Reader.new` refuses any other move that has it.
 
-Letting go isn't another press. If putting the button down has already made a move, such as a jab or the fireball itself, the gesture matches but gives no second move, and is reported as a match that was dropped. Letting go without a match is never a near miss.
+Letting go isn't another press, so it depends on what became of the one that put the button down:
+
+- If that press has made this move or a better one, or is in line as one, the match is *set aside*. It counts for `has_matched`, but it doesn't compete, isn't kept, replaces nothing and isn't reported. A move that leaves the line as that frame begins, because it isn't allowed, isn't in line.
+- If it has made a lower move, such as a jab, the gesture matches but gives no second move, and is reported as a match that was dropped.
+- Otherwise it's a new gesture. So a press whose gesture is kept, or ended without a move, has a second chance.
+
+Letting go without a match is never a near miss.
 
 ## Which move comes out
 The highest priority wins, and a tie goes to the move that's listed first. A press that has made a move can't be part of another.
@@ -96,9 +102,9 @@ A set is a plain value with the same number of banks as its reader. It isn't par
 
 - A gesture that matches while its move isn't allowed is *kept*. It takes no place in line and spends no press, so a lower move may use that press. Every move can have one kept at once.
 - On the first frame that its move is allowed, it has its *turn*. It competes once, as if it had matched on that frame, but with its own presses.
-- It ends without competing when the last frame of its `buffer` is over, when one of its presses has made a move, or when one of its buttons is pressed again. A new match of the same move replaces it.
+- It ends without competing when the last frame of its `buffer` is over, when one of its presses has made a move, or when one of its buttons is pressed again. A new match of the same move replaces it, unless that's set aside.
 - A move in line only waits for chords that are allowed on the current frame.
-- A move in line that isn't allowed leaves as the frame begins, before anything comes out. It's then kept, with its buffer counted from its match. It ends at once if any of those endings has already happened, or its move has matched again.
+- A move in line that isn't allowed leaves as the frame begins, before anything comes out. It's then kept, with its buffer counted from its match. It ends at once if any of those endings has already happened, or its move has had another match that wasn't set aside.
 
 ## Near misses
 `near_misses` lists the attempts that ended on the latest frame and failed, each with its causes and by how many frames. `explain` puts one into words:
@@ -150,9 +156,10 @@ A match isn't yet a move. With more time, or with `on_release` turned on, a move
 - **A move only comes out for a gesture that was made,** with a press of each of its buttons (`every_move_was_made`).
 - **A move never comes out when it isn't allowed** (`only_an_allowed_move_comes_out`).
 - **One press gives at most one move,** whatever is waiting, kept or let go (`a_press_gives_at_most_one_move`).
-- **An early gesture has its turn** on the first frame that its move is allowed, if that's within its buffer, and the player hasn't made it again or pressed one of its buttons. One that's allowed when it matches has its turn at once (`a_gesture_has_its_turn`).
+- **Once a press has a move out or in line, letting go of it only matches,** for that move and any lower one. The match doesn't compete, isn't kept, replaces no kept gesture and shortens no buffer (`letting_go_costs_a_tap_nothing`). That it isn't reported is only tested.
+- **An early gesture has its turn** on the first frame that its move is allowed, if that's within its buffer, and the player hasn't made it again or pressed one of its buttons. One that's allowed when it matches has its turn at once. A match that's set aside has no turn, and doesn't count as making it again (`a_gesture_has_its_turn`).
 - **The highest priority wins.** After a gesture's turn, the next move to come out is its own or a better one. If two are left waiting, one other move may go first (`the_highest_priority_wins`).
-- **A wait swallows no move.** A gesture that has its turn gives its own move, unless it has a rival that's at least as good. A rival shares its press, competes on the same frame, or contests second place in line (`no_gesture_is_swallowed`). The rival doesn't have to come out. So this rule promises nothing if a better move that isn't allowed matches with the same press, or if the same move matches again as its button is let go.
+- **A wait swallows no move.** A gesture that has its turn gives its own move, unless it has a rival that's at least as good. A rival shares its press, competes on the same frame, or contests second place in line (`no_gesture_is_swallowed`). The rival doesn't have to come out. So this rule promises nothing if a better move that isn't allowed matches with the same press.
 - **A wait ends.** A move that comes out does so within two frames of its turn, plus the longest chord allowance for each chord in the list. It only waits for more than one such allowance if it's right behind another move in line (`every_move_was_made`).
 
 The rules on priority and on swallowed moves also promise nothing in these cases:

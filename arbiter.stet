@@ -3,7 +3,7 @@
 // A match can't always come out at once, since its press may be the start of a better chord. So up
 // to two wait in a line. The first is the *leader*, and leaves once no such chord is possible.
 import ./compiler { Rank }
-import ./input { Buttons, Rest, button_count }
+import ./input { Button, Buttons, Rest, button_count }
 import ./snapshot { Line, Waiting }
 
 // The frames that are left of a buffer, or minus those since it ran out. It stops at `hopeless`,
@@ -20,18 +20,21 @@ pub data Match<banks> {
 }
 
 pub type Arbiter<banks> {
-  // The buttons whose latest press hasn't triggered a move.
-  pub readonly unspent: Buttons = 0,
-  // The rank of the move that each of the others triggered. It only serves near misses.
-  spent_on: [u32; button_count] = [0; button_count],
   pub readonly leader: Match<banks>? = none,
   pub readonly second: Match<banks>? = none,
+  // The rank of the move that each button's latest press triggered, which only serves near misses,
+  // and the buttons whose latest press has triggered none.
+  spent_on: [u32; button_count] = [0; button_count],
+  pub readonly unspent: Buttons = 0,
   // For how many frames a better chord could still use one of the leader's presses, and one of the
   // second's. Frames of rest aren't taken off until they're over.
   pub readonly wait: u8 = 0,
   pub readonly second_wait: u8 = 0,
   // What has happened since `begin_frame`, to explain losses by: the match that came out, the one
-  // that was offered, and those in line that it competed with.
+  // that was offered, and those in line that it competed with. Their presses are kept apart, which
+  // takes less room than whole matches.
+  offered_presses: Buttons = 0,
+  opponents_presses: [Buttons; 2] = [0, 0],
   released: Match<banks>? = none,
   offered: Rank<banks>? = none,
   opponents: [Rank<banks>?; 2] = [none, none],
@@ -88,8 +91,8 @@ pub inline fn Arbiter.dismiss<banks>(
   dismissed
 }
 
-// Counts a frame. `is_renewed` says whether a move matched on it, or had a button pressed, after
-// which its earlier gesture can't be kept.
+// Counts a frame. `is_renewed` says whether a move was made again on it, or had a button pressed,
+// after which its earlier gesture can't be kept.
 pub inline fn Arbiter.tick<banks>(edit self, is_renewed: pure fn(Rank<banks>) -> Bool) {
   @wait = @wait.saturating_sub(1)
   @second_wait = @second_wait.saturating_sub(1)
@@ -113,7 +116,7 @@ pub inline fn Arbiter.offer<banks>(edit self, rival: Match<banks>, wait: u8) {
   claim @line(0) == (old self).line(0)
     .join(Waiting { rank: rival.rank, presses: rival.presses, wait, buffer: max(rival.buffer, 0) })
 
-  @offered = rival.rank
+  (@offered, @offered_presses) = (rival.rank, rival.presses)
   if @leader is none {
     (@leader, @wait) = (rival, wait)
     return
@@ -125,6 +128,7 @@ pub inline fn Arbiter.offer<banks>(edit self, rival: Match<banks>, wait: u8) {
     if contests_first { @leader?.rank } else { none },
     if contests_second { @second?.rank } else { none },
   ]
+  @opponents_presses = [@leader?.presses else 0, @second?.presses else 0]
   if @blocker() is not none { return }
 
   if contests_first {
@@ -181,6 +185,27 @@ inline fn Arbiter.spend<banks>(edit self) -> Rank<banks>? {
 inline fn Arbiter.move_up<banks>(edit self) {
   (@leader, @wait) = (@second, @second_wait)
   @second = none
+}
+
+// The rank of the move that a button's latest press has made, or is in line as.
+pub inline fn Arbiter.holder<banks>(self, button: Button) -> Size? {
+  claim if has_bit(@unspent, button) { result == @line(0).holder(button) }
+
+  press = u8(1) << button
+  if @unspent & press == 0 { return Int(@spent_on[button]) }
+  if @leader is some(leader) and leader.presses & press != 0 { return Int(leader.rank) }
+  if @second is some(second) and second.presses & press != 0 { return Int(second.rank) }
+  none
+}
+
+// The same, as it was when the latest frame's gestures came to compete.
+pub inline fn Arbiter.holder_before_offer<banks>(self, button: Button) -> Size? {
+  press = u8(1) << button
+  for place, opponent in @opponents {
+    if opponent is some(rank) and @opponents_presses[place] & press != 0 { return Int(rank) }
+  }
+
+  if @offered is not none and @offered_presses & press != 0 { none } else { @holder(button) }
 }
 
 pub type Verdict<banks> = accepted | outranked_by(Rank<banks>) | press_already_used

@@ -11,7 +11,7 @@ import ./board {
   Board, asks_for, could_use, is_chained, is_inside, lowest_button, may_follow, needs,
 }
 import ./counters { Counters, Lane, Lanes, lane_count }
-import ./input { Buttons, Direction, Directions, direction_count }
+import ./input { Button, Buttons, Direction, Directions, button_count, direction_count }
 import ./jobs { Job }
 import ./move_set { MoveSet, members_of }
 import ./rules { permits }
@@ -459,6 +459,54 @@ pub inline fn Layout.allowed<banks>(self, bank: Size, lanes: Lanes, set: MoveSet
   }
 
   found
+}
+
+// The last lane of each gesture that letting go of these buttons does nothing for. `holder` gives
+// the rank of any move that already has a button's press, which rules out that move and lower ones.
+pub inline fn Layout.set_aside<banks>(
+  self,
+  released: Buttons,
+  holder: pure fn(Button) -> Size?,
+) -> [Lanes; banks] {
+  claim every bank in 0..banks {
+    every lane in 0..lane_count {
+      at = bank * lane_count + lane
+      job = @jobs[at]
+      has_bit(result[bank], lane)
+        == (job.on_release
+          and asks_for(job, released)
+          and holder(job.index) is some(rank)
+          and rank <= at)
+    }
+  }
+
+  var aside = [Lanes(0); banks]
+  if released == 0 { return aside }
+  for button in 0..button_count {
+    invariant every bank in 0..banks {
+      every lane in 0..lane_count {
+        at = bank * lane_count + lane
+        job = @jobs[at]
+        has_bit(aside[bank], lane)
+          == (job.on_release
+            and asks_for(job, released)
+            and job.index < button
+            and holder(job.index) is some(rank)
+            and rank <= at)
+      }
+    }
+
+    press = u8(1) << button
+    if released & press == 0 { continue }
+    rank = holder(button) else continue
+    for bank in 0..banks {
+      aside[bank] |= @by_buttons(bank, press)
+        & @on_release[bank]
+        & lanes_from(rank - bank * lane_count)
+    }
+  }
+
+  aside
 }
 
 // The last lane of each gesture that a change could complete, other than by letting go.

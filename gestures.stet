@@ -7,8 +7,8 @@ pub module
 
 import masks
 import ./arbiter { Arbiter, Match }
-import ./bank { Banks, Change, are_completed }
-import ./board { Board, is_chained }
+import ./bank { Banks, Change }
+import ./board { Board, asks_for, is_chained }
 import ./compiler { Machine, Rank }
 import ./counters { Counters, Lanes, lane_count }
 import ./faults
@@ -19,7 +19,8 @@ import ./moves { Catalog }
 import ./proofs/choosing { Tables }
 import ./search { Search }
 import ./snapshot {
-  Rival, Snapshot, Turn, best_of, blank, everything, first_completed, renews, rival_at,
+  Line, Rival, Snapshot, Turn, best_of, blank, everything, first_completed, makes_anew, renews,
+  rival_at,
 }
 import ./sifting { Sifting }
 import ./trail { Trail }
@@ -207,14 +208,16 @@ simd fn Reader.read_any<banks>(
   proof settles(@snapshot(state).board, change)
   earlier = @begin_frame(edit state, change)
   matched = state.progress.advance(@machine.layout, change, usable: state.arbiter.unspent)
+  made = @new_gestures(state.arbiter, matched, released)
   proof finds_the_first(
-    as_int(first_rank(matched)),
-    matched,
+    as_int(first_rank(made)),
+    made,
     @snapshot(old state).board,
     change,
     state.arbiter.unspent,
+    state.arbiter.line(0),
   )
-  @end_frame(edit state, change, matched, earlier)
+  @end_frame(edit state, change, made, earlier)
 }
 
 // Reads a frame on which the stick moved, and nothing was pressed or let go.
@@ -239,6 +242,7 @@ simd fn Reader.read_stick<banks>(self, edit state: State<banks>, stick: Directio
     @snapshot(old state).board,
     change,
     state.arbiter.unspent,
+    state.arbiter.line(0),
   )
   @end_frame(edit state, change, matched, earlier)
 }
@@ -273,7 +277,7 @@ simd fn Reader.read_with_set<banks>(
   matched = state.progress.advance(@machine.layout, change, usable: 255)
   rivals = state.keeper.sift(
     @machine,
-    matched,
+    @new_gestures(state.arbiter, matched, released),
     pressed,
     state.arbiter.unspent,
     allowed,
@@ -349,6 +353,33 @@ inline fn Reader.take_in<banks>(
   state.rested = 0
 }
 
+// A frame's matches, without those that are set aside.
+inline fn Reader.new_gestures<banks>(
+  self,
+  judge: Arbiter<banks>,
+  matched: [Lanes; banks],
+  released: Buttons,
+) -> [Lanes; banks] {
+  claim every bank in 0..banks {
+    every lane in 0..lane_count {
+      at = bank * lane_count + lane
+      job = @machine.layout.jobs[at]
+      if job.on_release and asks_for(job, ~judge.unspent) {
+        not has_bit(result[bank], lane) or has_bit(matched[bank], lane)
+      } else {
+        has_bit(result[bank], lane)
+          == (has_bit(matched[bank], lane) and not judge.line(0).sets_aside(job, released, at))
+      }
+    }
+  }
+
+  if released == 0 { return matched }
+  aside = @machine.layout.set_aside(released, button => judge.holder(button))
+  var made = matched
+  for bank in 0..banks { made[bank] &= ~aside[bank] }
+  made
+}
+
 // Only the frame's best match goes on to the line.
 inline fn Reader.end_frame<banks>(
   self,
@@ -389,8 +420,8 @@ inline fn Reader.end_frame<banks>(
   @machine.layout.owners[try rank]
 }
 
-// Whether the frame that the banks have just read completes this move, or presses one of its
-// buttons.
+// Whether the frame that the banks have just read presses one of this move's buttons, or completes
+// it if it has none.
 inline fn Reader.renews<banks>(
   self,
   progress: Banks<banks>,
@@ -400,8 +431,7 @@ inline fn Reader.renews<banks>(
   claim result == renews(progress.board(@machine.layout), @machine.buttons, change, rank)
 
   buttons = @machine.buttons[rank]
-  if buttons & change.pressed != 0 { return true }
-  if buttons != 0 and buttons & change.released == 0 { return false }
+  if buttons != 0 { return buttons & change.pressed != 0 }
   counters.includes(progress.matched(@machine.layout, rank / lane_count, change), rank % lane_count)
 }
 
@@ -538,9 +568,11 @@ simd fn Reader.find_near_misses<banks>(
   // The gestures that matched or were overtaken have competed. The others may be failed attempts,
   // unless they need a button that's too long unpressed for any chord.
   stale = ~state.recent.pressed_within(u8(search.limit(@catalog.longest_chord, margin)))
+  aside =
+    @machine.layout.set_aside(change.released, button => state.arbiter.holder_before_offer(button))
   var competed = [Lanes(0); banks]
   for bank in 0..banks {
-    competed[bank] = state.progress.matched(@machine.layout, bank, change)
+    competed[bank] = state.progress.matched(@machine.layout, bank, change) & ~aside[bank]
   }
 
   for overtaken in state.arbiter.overtaken() {

@@ -22,6 +22,9 @@ pub type Directions = u16
 // A set of buttons, with one bit for each. The game chooses what the bits mean.
 pub type Buttons = u8
 
+// One button's bit in such a set.
+pub type Button = Int where 0 <= it < button_count
+
 // The stick, and the buttons that are down. A press is the first frame on which a button is down.
 pub data Input { stick: Direction = :neutral, buttons: Buttons = 0 }
 

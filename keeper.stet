@@ -5,7 +5,7 @@
 // early it was, until its move is allowed or it would have ended anyway.
 import masks
 import ./arbiter { Match, hopeless }
-import ./bank { Change, Layout, are_completed }
+import ./bank { Change, Layout }
 import ./board { Board, is_chained, needs }
 import ./compiler { Machine, Rank }
 import ./counters { Counters, Lanes, lane_count }
@@ -61,8 +61,8 @@ inline fn Keeper.take_back<banks>(edit self, dismissed: Match<banks>?, place: Si
   @overdue[bank] |= u64(1) << lane
 }
 
-// Takes in a frame's matches and presses. Keeps the gestures that aren't allowed, and returns those
-// that compete, whether they're new or were kept.
+// Takes in a frame's presses, and its matches that aren't set aside. Keeps the gestures that aren't
+// allowed, and returns those that compete, whether they're new or were kept.
 pub inline fn Keeper.sift<banks>(
   edit self,
   machine: Machine<banks>,
@@ -75,7 +75,13 @@ pub inline fn Keeper.sift<banks>(
   proved require plain.board.jobs == machine.layout.jobs and plain.buffers == machine.buffers
   proved require plain.change.pressed == pressed and plain.unspent == unspent
   proved require plain.set == set.members() and plain.kept == @lanes()
-  proved require are_completed(matched, plain.board, plain.change, 255)
+  proved require every bank in 0..banks {
+    every lane in 0..lane_count {
+      at = bank * lane_count + lane
+      needs(plain.board.jobs, ~unspent, at) or has_bit(matched[bank], lane) == plain.is_new(at)
+    }
+  }
+
   claim @lanes() == plain.barred()
   claim every bank in 0..banks {
     is_sifted(plain, bank * lane_count, @clocks[bank], @kept[bank], result[bank])
@@ -97,17 +103,17 @@ pub inline fn Keeper.sift<banks>(
 
     spent = layout.needing(bank, ~unspent)
     intact = ~(matched[bank] | layout.needing(bank, pressed) | spent)
-
-    // A gesture that's replaced by a new match goes without a word.
-    @refused[bank] = @kept[bank] & ~intact & ~matched[bank]
     @overdue[bank] &= intact
     earlier = (@kept[bank] & intact) | @overdue[bank]
     allowed = layout.allowed(bank, matched[bank] | earlier, set)
     @woken[bank] = earlier & allowed
 
-    gestures = matched[bank] | (@kept[bank] & intact)
+    // A gesture that's replaced by a new match goes without a word. A match with a spent press can
+    // neither compete nor be kept.
+    @refused[bank] = (@kept[bank] & ~intact & ~matched[bank]) | (matched[bank] & spent & ~allowed)
+    gestures = (matched[bank] & ~spent) | (@kept[bank] & intact)
     @kept[bank] = gestures & ~allowed
-    rivals[bank] = gestures & allowed & ~spent
+    rivals[bank] = gestures & allowed
   }
 
   rivals

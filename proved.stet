@@ -13,7 +13,10 @@ import ./proofs/priority {
   stays_unless_beaten, turn_is_answered, waits_briefly,
 }
 import ./proofs/settings { blank_follows, can_take_over }
-import ./proofs/turns { competes, has_its_turn, has_lost_a_press, is_in_line, takes_its_turn, waits_for_its_turn }
+import ./proofs/turns {
+  competes, has_its_turn, has_lost_a_press, has_no_new_gesture, is_in_line, is_made, takes_its_turn,
+  waits_for_its_turn,
+}
 import ./rules { Completed, Game, outranks }
 
 // What a reader says about one frame: the move that comes out, and whether each move matched.
@@ -216,8 +219,21 @@ pub proof fn letting_go_costs_a_tap_nothing(game: Game, holder: Completed, id: I
 
   claim game.matches(game.moves[id], frame)
   claim not competes(game, gesture, frame) and game.contest(frame).kept_for(id) != gesture
-  claim game.is_latest(holder, frame) == game.is_latest(holder, frame - 1) or holder.move != id
+  claim every made in 0..frame {
+    earlier = Completed { move: id, frame: made }
+    game.is_latest(earlier, frame) == game.is_latest(earlier, frame - 1)
+  }
+
   claim if before.kept_for(id) is some(kept) { game.candidate(before, id, frame) == kept }
+
+  contest_is_fair(game, frame - 1)
+  prove game.sets_aside(before, id, frame) by { unfold game.sets_aside(before, id, frame) }
+  prove not game.renews(id, frame) by {
+    unfold game.renews(id, frame)
+    unfold game.lets_go(game.moves[id], frame)
+  }
+
+  has_no_new_gesture(game, id, frame)
 }
 
 // No press is part of two moves that come out.
@@ -233,14 +249,17 @@ pub proof fn a_press_gives_at_most_one_move(game: Game, early: Int, late: Int, b
 }
 
 // A gesture has its turn on the first frame from its match that its move is allowed, if that's
-// within its buffer, and the player hasn't made it again or pressed one of its buttons.
+// within its buffer, and the player hasn't made it again or pressed one of its buttons. A match
+// that's set aside neither has a turn nor counts as making it again.
 pub proof fn a_gesture_has_its_turn(game: Game, gesture: Completed, turn: Int) {
   spec id = gesture.move
 
-  require 0 <= id < game.moves.size, gesture.frame >= 0, game.matches(game.moves[id], gesture.frame)
+  require 0 <= id < game.moves.size, gesture.frame >= 0, is_made(game, id, gesture.frame)
   require gesture.frame <= turn <= game.buffer_end(gesture), game.allows(id, turn)
   require every frame in gesture.frame..turn {
-    not game.allows(id, frame) and not game.renews(id, frame + 1)
+    not game.allows(id, frame)
+      and not game.renews(id, frame + 1)
+      and not is_made(game, id, frame + 1)
   }
 
   claim has_its_turn(game, gesture, turn)

@@ -204,11 +204,12 @@ pub spec fn Game.is_unspent(self, given: [Completed], gesture: Completed) -> Boo
   every earlier in given { not @share_a_press(earlier, gesture) }
 }
 
-// Whether a move matches on this frame, or has one of its buttons pressed.
+// Whether one of a move's buttons is pressed on this frame, or it has none and matches.
 pub spec fn Game.renews(self, id: Int, frame: Int) -> Bool {
   opaque
 
-  @matches(@move(id), frame) or any button in 0..button_count {
+  if @move(id).buttons == 0 { return @matches(@move(id), frame) }
+  any button in 0..button_count {
     has_bit(@move(id).buttons, button) and @is_pressed(button, frame)
   }
 }
@@ -259,14 +260,40 @@ pub spec data Contest {
 
 pub spec fn Contest.kept_for(self, id: Int) -> Completed? { @kept.get(id) else none }
 
-// A move's gesture outside the line on this frame: a new match, or else one that has just had to
+// Whether this is a gesture that has one of the other's presses, and is at least as good.
+pub spec fn Game.covers(self, holder: Completed?, gesture: Completed) -> Bool {
+  holder is some(found)
+    and @share_a_press(found, gesture)
+    and not outranks(@moves, gesture.move, found.move)
+}
+
+// Letting go does nothing for a move if, when this frame's gestures compete, the press has made
+// that move or a better one, or is in line as one.
+pub spec fn Game.sets_aside(self, before: Contest, id: Int, frame: Int) -> Bool {
+  opaque
+
+  claim if result { @lets_go(@move(id), frame) }
+
+  (opening, gesture) = (@opening(before, frame), Completed { move: id, frame })
+  @lets_go(@move(id), frame)
+    and (@covers(opening.leader, gesture)
+      or @covers(opening.second, gesture)
+      or any earlier in opening.given { @covers(earlier, gesture) })
+}
+
+// Any other match gives its move a new gesture.
+pub spec fn Game.makes_anew(self, before: Contest, id: Int, frame: Int) -> Bool {
+  @matches(@move(id), frame) and not @sets_aside(before, id, frame)
+}
+
+// A move's gesture outside the line on this frame: a new one, or else one that has just had to
 // leave the line, or that was kept.
 pub spec fn Game.candidate(self, before: Contest, id: Int, frame: Int) -> Completed? {
   opaque
 
   claim if result is some(gesture) { gesture.move == id }
 
-  if @matches(@move(id), frame) { return Completed { move: id, frame } }
+  if @makes_anew(before, id, frame) { return Completed { move: id, frame } }
   if not @allows(id, frame) {
     if @lasts(before.second, id, frame) { return before.second }
     if @lasts(before.leader, id, frame) { return before.leader }

@@ -5,6 +5,7 @@ import ./counters { Counters, value_at }
 import ./input { Buttons }
 import ./jobs { Job }
 import ./rules { permits }
+import ./snapshot { Line, makes_anew }
 
 // A frame whose gestures are about to compete. The board hasn't read it yet, and `kept` has what
 // was left of each kept gesture's buffer after the frame before.
@@ -13,17 +14,20 @@ pub spec data Sifting {
   buffers: [Counters],
   change: Change,
   unspent: Buttons,
+  line: Line,
   set: [Bool],
   kept: [Int?],
 }
 
+pub spec fn Sifting.is_new(self, lane: Int) -> Bool {
+  makes_anew(@board, @change, 255, @line, lane)
+}
+
 // What's left of the buffer of this lane's gesture, if it has a new one or one that's still kept.
 pub spec fn Sifting.gesture(self, lane: Int) -> Int? {
-  if @board.completes(@change, 255, lane) { return value_at(@buffers, lane) }
-  if needs(@board.jobs, @change.pressed, lane) or needs(@board.jobs, ~@unspent, lane) {
-    return none
-  }
-
+  if needs(@board.jobs, ~@unspent, lane) { return none }
+  if @is_new(lane) { return value_at(@buffers, lane) }
+  if needs(@board.jobs, @change.pressed, lane) { return none }
   left = try (@kept.get(lane) else none)
   max(left - 1, 0)
 }
@@ -31,7 +35,7 @@ pub spec fn Sifting.gesture(self, lane: Int) -> Int? {
 pub spec fn Sifting.allows(self, lane: Int) -> Bool { permits(@set, @board.job(lane).move) }
 
 pub spec fn Sifting.competes(self, lane: Int) -> Bool {
-  @gesture(lane) is not none and @allows(lane) and not needs(@board.jobs, ~@unspent, lane)
+  @gesture(lane) is not none and @allows(lane)
 }
 
 // The lowest lane below `limit` whose gesture competes.

@@ -1,6 +1,6 @@
 // The plain version of a reader's frame, for proofs. It has no shortcut for a rest or a stick move.
 import ./bank { Change }
-import ./board { Board }
+import ./board { Board, asks_for }
 import ./counters { Counters }
 import ./input { Buttons, Input }
 import ./jobs { Job }
@@ -121,23 +121,55 @@ pub spec fn Snapshot.dismiss(self, set: [Bool]?) -> Snapshot {
   Snapshot { ..self, line, kept: take_back(take_back(@kept, first), next) }
 }
 
-// The lowest lane below `limit` in which a change completes a gesture.
-pub spec fn first_completed(board: Board, change: Change, usable: Buttons, limit: Int) -> Int? {
-  opaque
-
-  claim if result is some(lane) { 0 <= lane < limit and board.completes(change, usable, lane) }
-  claim every lane in 0..(result else limit) { not board.completes(change, usable, lane) }
-
-  if limit <= 0 { return none }
-  if first_completed(board, change, usable, limit - 1) is some(lane) { return lane }
-  if board.completes(change, usable, limit - 1) { limit - 1 } else { none }
+// The rank of the match in line that has this button's latest press.
+pub spec fn Line.holder(self, button: Int) -> Int? {
+  if @leader is some(leader) and has_bit(leader.presses, button) { return leader.rank }
+  if @second is some(second) and has_bit(second.presses, button) { return second.rank }
+  none
 }
 
-// Whether the latest frame completed this move, or pressed one of its buttons.
+// Whether this lane's button is let go while its press is in line, as its move or a better one.
+pub spec fn Line.sets_aside(self, job: Job, released: Buttons, lane: Int) -> Bool {
+  job.on_release and asks_for(job, released) and @holder(job.index) is some(rank) and rank <= lane
+}
+
+// Whether a change completes a gesture in this lane, which the line doesn't set aside.
+pub spec fn makes_anew(
+  board: Board,
+  change: Change,
+  usable: Buttons,
+  line: Line,
+  lane: Int,
+) -> Bool {
+  board.completes(change, usable, lane)
+    and not line.sets_aside(board.job(lane), change.released, lane)
+}
+
+// The lowest lane below `limit` in which it does.
+pub spec fn first_completed(
+  board: Board,
+  change: Change,
+  usable: Buttons,
+  line: Line,
+  limit: Int,
+) -> Int? {
+  opaque
+
+  claim if result is some(lane) {
+    0 <= lane < limit and makes_anew(board, change, usable, line, lane)
+  }
+
+  claim every lane in 0..(result else limit) { not makes_anew(board, change, usable, line, lane) }
+
+  if limit <= 0 { return none }
+  if first_completed(board, change, usable, line, limit - 1) is some(lane) { return lane }
+  if makes_anew(board, change, usable, line, limit - 1) { limit - 1 } else { none }
+}
+
+// Whether the latest frame pressed one of this move's buttons, or completed it if it has none.
 pub spec fn renews(board: Board, buttons: [Buttons], change: Change, rank: Int) -> Bool {
   own = buttons.get(rank) else 0
-  own & change.pressed != 0
-    or ((own == 0 or own & change.released != 0) and board.has_completed(change, rank))
+  if own != 0 { own & change.pressed != 0 } else { board.has_completed(change, rank) }
 }
 
 pub spec fn Snapshot.ticked(self, buttons: [Buttons], place: Waiting?) -> Waiting? {
@@ -215,7 +247,7 @@ pub spec fn Snapshot.read(self, buttons: [Buttons], buffers: [Counters], change:
   opaque
 
   begun = @begin(buttons, change)
-  best = first_completed(@board, change, begun.state.unspent, @board.jobs.size)
+  best = first_completed(@board, change, begun.state.unspent, begun.state.line, @board.jobs.size)
   advanced = Turn { ..begun, state: Snapshot { ..begun.state, board: @board.after(change) } }
   advanced.end(buttons, none, rival_at(best, buffers))
 }
@@ -226,7 +258,15 @@ pub spec fn Snapshot.begin_with_set(self, buttons: [Buttons], set: [Bool], chang
 
 // Takes a state that has begun its frame.
 pub spec fn Snapshot.sifting(self, buffers: [Counters], set: [Bool]) -> Sifting {
-  Sifting { board: @board, buffers, change: @change, unspent: @unspent, set, kept: @kept }
+  Sifting {
+    board: @board,
+    buffers,
+    change: @change,
+    unspent: @unspent,
+    line: @line,
+    set,
+    kept: @kept,
+  }
 }
 
 pub spec fn best_of(sifting: Sifting) -> Rival? {

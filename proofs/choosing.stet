@@ -4,16 +4,17 @@ import ../counters { Counters, value_at }
 import ../input { Buttons, button_count }
 import ../rules { Completed, Contest, Game, outranks, permits }
 import ../snapshot {
-  Line, Rival, Snapshot, Turn, Waiting, after_presses, blocks, first_completed, holds_any, renews,
-  rival_at, wait_for,
+  Line, Rival, Snapshot, Turn, Waiting, after_presses, blocks, first_completed, holds_any,
+  makes_anew, renews, rival_at, wait_for,
 }
 import ../wiring { are_ranks, is_wired }
 import ../moves { ExtraTime }
-import ./chains { lane_is_placed }
+import ./chains { lane_is_placed, row_is_placed }
 import ./counting { all_agree, armed_on, board_keeps_count, change_on, is_before, sees_it_let_go }
 import ./matching { about_row, are_among, button_lane, completes_as_it_matches }
 import ./presses {
-  about_best, about_candidate, contest_is_fair, latest_has_its_presses, was_completed,
+  about_best, about_candidate, contest_is_fair, latest_has_its_presses, opening_is_fair,
+  was_completed,
 }
 
 // Each move's rank, and the buttons and the buffer of the move with each rank.
@@ -334,35 +335,95 @@ pub proof fn spends_alike(
   latest_has_its_presses(game, gesture, frame)
 }
 
+// Whether the line and the unspent presses are right when this frame's gestures compete.
+pub spec fn is_opening(game: Game, ranks: [u32], unspent: Buttons, line: Line, frame: Int) -> Bool {
+  opaque
+
+  spec given = game.opening(game.contest(frame - 1), frame).given
+  claim if result { are_unspent(game, unspent, given, frame) }
+
+  opening = game.opening(game.contest(frame - 1), frame)
+  are_unspent(game, unspent, opening.given, frame)
+    and is_place_of(game, ranks, line.leader, opening.leader, frame, frame - 1)
+    and is_place_of(game, ranks, line.second, opening.second, frame, frame - 1)
+}
+
+// The line sets aside what the rules do, of the matches whose presses are unspent.
+pub proof fn sets_aside_alike(
+  game: Game,
+  tables: Tables,
+  board: Board,
+  unspent: Buttons,
+  line: Line,
+  frame: Int,
+  id: Int,
+) {
+  spec rank = Int(tables.ranks[id])
+
+  require tables.are_for(game), is_before(game, board, tables.ranks, frame)
+  require is_opening(game, tables.ranks, unspent, line, frame), 0 <= id < game.moves.size
+  require game.matches(game.moves[id], frame), game.moves[id].buttons & ~unspent == 0
+
+  claim line.sets_aside(board.job(rank), change_on(game, frame).released, rank)
+    == game.sets_aside(game.contest(frame - 1), id, frame)
+
+  (job, move, gesture) = (board.job(rank), game.moves[id], Completed { move: id, frame })
+  opening = game.opening(game.contest(frame - 1), frame)
+  about_row(board.jobs, tables.ranks, game.moves, game.extra_on(frame), id)
+  row_is_placed(board.jobs, tables.ranks, game.moves, game.extra_on(frame), id, rank)
+  sees_it_let_go(game, id, frame)
+  unfold game.lets_go(move, frame)
+  if not job.on_release { return }
+  prove every button in 0..button_count { has_bit(move.buttons, button) == (button == job.index) }
+  prove game.lets_go(move, frame) == asks_for(job, change_on(game, frame).released)
+  unfold is_opening(game, tables.ranks, unspent, line, frame)
+  spends_alike(game, unspent, opening.given, gesture, frame)
+  contest_is_fair(game, frame - 1)
+  opening_is_fair(game, game.contest(frame - 1), frame)
+  prove game.covers(opening.leader, gesture)
+    == (line.leader is some(leader) and has_bit(leader.presses, job.index) and leader.rank <= rank)
+  prove game.covers(opening.second, gesture)
+    == (line.second is some(second) and has_bit(second.presses, job.index) and second.rank <= rank)
+  unfold game.sets_aside(game.contest(frame - 1), id, frame)
+}
+
 // With no set on this frame or the one before, only a new match can compete.
 proof fn competes_as_it_completes(
   game: Game,
   tables: Tables,
   board: Board,
   unspent: Buttons,
-  given: [Completed],
+  line: Line,
   frame: Int,
   id: Int,
 ) {
   spec before = game.contest(frame - 1)
+  spec given = game.opening(before, frame).given
   spec gesture = Completed { move: id, frame }
 
   require is_before(game, board, tables.ranks, frame),
-    are_unspent(game, unspent, given, frame),
+    is_opening(game, tables.ranks, unspent, line, frame),
     0 <= id < game.moves.size,
     tables.are_for(game)
   require game.set_on(frame) is none, game.set_on(frame - 1) is none
 
   claim game.contender(before, given, id, frame)
-    == if board.completes(change_on(game, frame), unspent, tables.ranks[id]) {
+    == if makes_anew(board, change_on(game, frame), unspent, line, tables.ranks[id]) {
       some(gesture)
     } else {
       none
     }
 
   completes_as_it_matches(game, board, tables.ranks, frame, id, unspent)
+  keeps_nothing(game, frame - 1)
   about_candidate(game, id, frame)
-  if game.matches(game.moves[id], frame) { spends_alike(game, unspent, given, gesture, frame) }
+  if not game.matches(game.moves[id], frame) { return }
+  spends_alike(game, unspent, given, gesture, frame)
+  unfold game.contender(before, given, id, frame)
+  unfold game.candidate(before, id, frame)
+  if game.is_unspent(given, gesture) {
+    sets_aside_alike(game, tables, board, unspent, line, frame, id)
+  }
 }
 
 // Whether the plain version has the best gesture that the rules do.
@@ -374,26 +435,33 @@ pub spec fn is_best(game: Game, tables: Tables, rival: Rival?, frame: Int) -> Bo
     and rival == Rival { rank, buffer: game.buffer_end(best) - frame }
 }
 
-proof fn finds_the_best(game: Game, tables: Tables, board: Board, unspent: Buttons, frame: Int) {
-  spec first = first_completed(board, change_on(game, frame), unspent, board.jobs.size)
+proof fn finds_the_best(
+  game: Game,
+  tables: Tables,
+  board: Board,
+  unspent: Buttons,
+  line: Line,
+  frame: Int,
+) {
+  spec first = first_completed(board, change_on(game, frame), unspent, line, board.jobs.size)
   spec given = game.opening(game.contest(frame - 1), frame).given
 
   require tables.are_for(game),
     tables.have_buffers(game, frame),
     is_before(game, board, tables.ranks, frame),
-    are_unspent(game, unspent, given, frame)
+    is_opening(game, tables.ranks, unspent, line, frame)
   require game.set_on(frame) is none, game.set_on(frame - 1) is none
 
   claim is_best(game, tables, rival_at(first, tables.buffers), frame)
 
   if game.best(game.contest(frame - 1), given, frame, game.moves.size) is some(best) {
-    competes_as_it_completes(game, tables, board, unspent, given, frame, best.move)
+    competes_as_it_completes(game, tables, board, unspent, line, frame, best.move)
   }
 
   if first is some(lane) {
     lane_is_placed(board.jobs, tables.ranks, game.moves, game.extra_on(frame), lane)
     found = board.job(lane).move
-    competes_as_it_completes(game, tables, board, unspent, given, frame, found)
+    competes_as_it_completes(game, tables, board, unspent, line, frame, found)
   }
 }
 
@@ -469,12 +537,8 @@ pub proof fn presses_renew(game: Game, id: Int, frame: Int) {
   spec buttons = game.move(id).buttons
   spec pressed = change_on(game, frame).pressed
 
-  claim game.renews(id, frame) == (game.matches(game.move(id), frame) or buttons & pressed != 0)
-  claim if buttons != 0 and game.renews(id, frame) {
-    buttons & pressed != 0 or buttons & change_on(game, frame).released != 0
-  }
-
-  sees_it_let_go(game, id, frame)
+  claim game.renews(id, frame)
+    == if buttons != 0 { buttons & pressed != 0 } else { game.matches(game.move(id), frame) }
 }
 
 proof fn ticks_alike(
@@ -621,10 +685,12 @@ pub proof fn reads_alike(game: Game, tables: Tables, state: Snapshot, frame: Int
     frame - 1,
   )
   begun = state.begin(tables.buttons, change)
-  finds_the_best(game, tables, state.board, begun.state.unspent, frame)
+  finds_the_best(game, tables, state.board, begun.state.unspent, begun.state.line, frame)
   board_reads(game, tables, state.board, frame)
   advanced = Turn { ..begun, state: Snapshot { ..begun.state, board: state.board.after(change) } }
-  first = first_completed(state.board, change, begun.state.unspent, state.board.jobs.size)
+  first = first_completed(
+    state.board, change, begun.state.unspent, begun.state.line, state.board.jobs.size,
+  )
   ends_alike(game, tables, advanced, none, rival_at(first, tables.buffers), frame)
   prove has_kept(game, tables.ranks, state.kept, frame) by {
     keeps_nothing(game, frame - 1)

@@ -117,7 +117,8 @@ proof fn rest_is_quiet(state: Snapshot, buttons: [Buttons], buffers: [Counters])
   claim rested.board.is_settled(change.stick)
   claim every rank in 0..buttons.size { not renews(rested.board, buttons, change, rank) }
 
-  prove first_completed(state.board, change, state.unspent, state.board.jobs.size) is none
+  prove first_completed(state.board, change, state.unspent, state.line, state.board.jobs.size)
+    is none
 }
 
 // Whether this is the lowest of the lanes, or none if there are none.
@@ -136,15 +137,22 @@ proof fn finds_the_first(
   board: Board,
   change: Change,
   usable: Buttons,
+  line: Line,
 ) {
   spec count = matched.size * lane_count
 
-  require is_lowest(first, matched), are_completed(matched, board, change, usable)
+  require is_lowest(first, matched)
+  require every bank, lanes in matched {
+    every lane in 0..lane_count {
+      has_bit(lanes, lane) == makes_anew(board, change, usable, line, bank * lane_count + lane)
+    }
+  }
 
-  claim first == first_completed(board, change, usable, count)
+  claim first == first_completed(board, change, usable, line, count)
 
   prove every lane in 0..count {
-    has_bit(matched[lane / lane_count], lane % lane_count) == board.completes(change, usable, lane)
+    has_bit(matched[lane / lane_count], lane % lane_count)
+      == makes_anew(board, change, usable, line, lane)
   }
 }
 

@@ -7,8 +7,8 @@ import ../wiring { is_wired }
 import ./chains { lane_is_placed }
 import ./choosing {
   Tables, are_unspent, board_reads, buffer_left, ends_alike, follows, has_contest, has_kept,
-  is_best, is_chosen, is_kept_as, is_outcome, is_ready, is_set_on, presses_renew, reads_alike,
-  releases_alike, spends_alike, stands_as, takes_presses_alike,
+  is_best, is_chosen, is_kept_as, is_opening, is_outcome, is_ready, is_set_on, presses_renew,
+  reads_alike, releases_alike, sets_aside_alike, spends_alike, stands_as, takes_presses_alike,
 }
 import ./counting { armed_on, change_on, is_before, release_buttons }
 import ./matching { about_row, completes_as_it_matches, needs_its_buttons }
@@ -86,7 +86,7 @@ proof fn lasts_unless_renewed(game: Game, place: Completed?, id: Int, frame: Int
   }
 }
 
-// Short of a new match, a move's candidate is the gesture that it holds.
+// Short of a new one, a move's candidate is the gesture that it holds.
 proof fn candidate_is_held(game: Game, id: Int, frame: Int) {
   spec before = game.contest(frame - 1)
 
@@ -94,7 +94,7 @@ proof fn candidate_is_held(game: Game, id: Int, frame: Int) {
   require if held(game, id, frame) is some(gesture) { buffer_left(game, gesture, frame - 1) > 0 }
 
   claim game.candidate(before, id, frame)
-    == if game.matches(game.moves[id], frame) {
+    == if game.makes_anew(before, id, frame) {
       some(Completed { move: id, frame })
     } else if game.renews(id, frame) {
       none
@@ -121,12 +121,7 @@ spec fn is_sifting(game: Game, tables: Tables, sifting: Sifting, frame: Int) -> 
     and is_before(game, sifting.board, tables.ranks, frame)
     and sifting.buffers == tables.buffers
     and sifting.change == change_on(game, frame)
-    and are_unspent(
-      game,
-      sifting.unspent,
-      game.opening(game.contest(frame - 1), frame).given,
-      frame,
-    )
+    and is_opening(game, tables.ranks, sifting.unspent, sifting.line, frame)
     and is_set_on(game, sifting.set, frame)
     and holds(game, tables.ranks, sifting.kept, frame)
 }
@@ -153,6 +148,10 @@ proof fn sifts_alike(game: Game, tables: Tables, sifting: Sifting, id: Int, fram
   needs_its_buttons(jobs, tables.ranks, game.moves, extra, id, sifting.change.pressed)
   needs_its_buttons(jobs, tables.ranks, game.moves, extra, id, ~sifting.unspent)
   prove is_kept_as(game, sifting.kept.get(rank) else none, held(game, id, frame), frame - 1)
+
+  if game.matches(game.moves[id], frame) and game.moves[id].buttons & ~sifting.unspent == 0 {
+    sets_aside_alike(game, tables, sifting.board, sifting.unspent, sifting.line, frame, id)
+  }
 
   presses_renew(game, id, frame)
   candidate_is_held(game, id, frame)

@@ -2,24 +2,35 @@
 // alone.
 import ../input { button_count }
 import ../rules { Completed, Game, outranks }
-import ./presses { about_candidate, contest_is_fair, presses_only_get_later, was_completed }
+import ./presses {
+  about_candidate, contest_is_fair, latest_has_its_presses, presses_only_get_later, was_completed,
+}
 
 pub spec fn is_in_line(game: Game, gesture: Completed, frame: Int) -> Bool {
   game.contest(frame).leader == gesture or game.contest(frame).second == gesture
 }
 
-// A gesture matched or had to leave the line, either on this frame or on an earlier one, and its
-// move wasn't allowed from then until this frame.
+// Whether a move matches on this frame, and that isn't set aside.
+pub spec fn is_made(game: Game, id: Int, frame: Int) -> Bool {
+  game.makes_anew(game.contest(frame - 1), id, frame)
+}
+
+// A gesture was made or had to leave the line, either on this frame or on an earlier one. Its move
+// wasn't allowed from then until this frame, and hasn't been made again.
 pub spec fn awaits_its_turn(game: Game, gesture: Completed, frame: Int) -> Bool {
   decreases max(frame - gesture.frame, 0)
 
-  if frame <= gesture.frame { return frame == gesture.frame }
+  if frame <= gesture.frame {
+    return frame == gesture.frame and is_made(game, gesture.move, frame)
+  }
+
+  if is_made(game, gesture.move, frame) { return false }
   (is_in_line(game, gesture, frame - 1) and not game.allows(gesture.move, frame))
     or (awaits_its_turn(game, gesture, frame - 1) and not game.allows(gesture.move, frame - 1))
 }
 
 // This is then the first frame on which its move is allowed. It's within its buffer, and the move
-// hasn't matched again or had a button pressed. So an allowed match has its turn at once.
+// hasn't had a button pressed. So an allowed match has its turn at once, unless it's set aside.
 pub spec fn has_its_turn(game: Game, gesture: Completed, frame: Int) -> Bool {
   was_completed(game, gesture, frame)
     and awaits_its_turn(game, gesture, frame)
@@ -28,9 +39,11 @@ pub spec fn has_its_turn(game: Game, gesture: Completed, frame: Int) -> Bool {
 }
 
 pub proof fn waits_for_its_turn(game: Game, gesture: Completed, turn: Int) {
-  require gesture.frame <= turn
+  require gesture.frame <= turn, is_made(game, gesture.move, gesture.frame)
   require every frame in gesture.frame..turn {
-    not game.allows(gesture.move, frame) and not game.renews(gesture.move, frame + 1)
+    not game.allows(gesture.move, frame)
+      and not game.renews(gesture.move, frame + 1)
+      and not is_made(game, gesture.move, frame + 1)
   }
 
   decreases turn - gesture.frame
@@ -102,11 +115,14 @@ proof fn is_unspent_or_lost(game: Game, gesture: Completed, frame: Int) {
   }
 }
 
-// A move has only one gesture that lasts.
+// A move has only one gesture that lasts, but for one that's made by letting go of the same press.
 proof fn is_the_only_one(game: Game, gesture: Completed, other: Completed, frame: Int) {
   require was_completed(game, gesture, frame), game.lasts(gesture, gesture.move, frame)
   require was_completed(game, other, frame), game.lasts(other, gesture.move, frame)
-  claim other == gesture
+  claim other == gesture or game.share_a_press(other, gesture)
+
+  latest_has_its_presses(game, gesture, frame)
+  latest_has_its_presses(game, other, frame)
 }
 
 proof fn is_a_candidate(game: Game, gesture: Completed, frame: Int) {
@@ -155,4 +171,30 @@ pub proof fn takes_its_turn(game: Game, gesture: Completed, frame: Int) {
   if game.share_a_press(winner, gesture) and not loses_a_press(game, gesture, frame) {
     waits_for(game, winner, gesture, frame)
   }
+}
+
+// Unless a move is made again or has a button pressed, it only has the gestures that it had.
+pub proof fn has_no_new_gesture(game: Game, id: Int, frame: Int) {
+  spec before = game.contest(frame - 1)
+  spec gesture = Completed { move: id, frame }
+
+  require 0 <= id < game.moves.size, frame >= 0
+  require not is_made(game, id, frame), not game.renews(id, frame)
+
+  claim not competes(game, gesture, frame) and game.contest(frame).kept_for(id) != gesture
+  claim if before.kept_for(id) is some(kept) { game.candidate(before, id, frame) == kept }
+
+  contest_is_fair(game, frame - 1)
+  prove if before.kept_for(id) is some(kept) {
+    was_completed(game, kept, frame - 1)
+      and game.lasts(kept, id, frame)
+      and not game.allows(id, frame - 1)
+  } by {
+    unfold game.contest(frame - 1)
+    about_candidate(game, id, frame - 1)
+    unfold game.keeps(game.contest(frame - 2), before.given, id, frame - 1)
+  }
+
+  unfold game.candidate(before, id, frame)
+  prove game.candidate(before, id, frame) != gesture
 }

@@ -102,10 +102,12 @@ test "each kept gesture that ends or loses is told so, and no other is" (seed: u
 }
 
 // Whether a move's latest gesture would compete on this frame, if it alone had more buffer.
-fn would_compete(game: Game, id: Int, frame: Int, more: Int) -> Bool {
+fn would_compete(game: Game, turns: [Turn], id: Int, frame: Int, more: Int) -> Bool {
   var moves = copy game.moves
-  made = model.matches(moves[id], game.inputs[..frame + 1])
-      .find_last_where(has_matched => has_matched)
+  matched = model.matches(moves[id], game.inputs)
+  made = List
+      .filled_by(frame + 1, at => matched[at] and not turns[at].set_aside.has(id))
+      .find_last_where(is_made => is_made)
     else panic("it never matched")
   moves[id].extra = List.filled(made, ExtraTime {}) + [ExtraTime { buffer: more }]
   model.turns(moves, game.inputs[..frame + 1])[frame].woken.has(id)
@@ -115,16 +117,17 @@ test "a gesture is too early by just the buffer that it lacked" (seed: u32) {
   var rng = random.new(seed), game = games.invent(edit rng, move_count: 4, pace: 6, length: 80)
   game.vary_allowed(edit rng, calm: 5)
   reader = games.reader_for(game.moves)
+  turns = model.turns(game.moves, game.inputs)
   var state = State<banks>.new()
-  for frame, turn in model.turns(game.moves, game.inputs) {
+  for frame, turn in turns {
     _ = reader.advance(edit state, game.inputs[frame], game.set_on(frame))
     early = reader.near_misses(state, margin: 4).filter(miss => miss.faults[0].cause is :too_early)
     expect early.map(miss => (Int(miss.move), miss.faults[0].frames)).sorted()
       == turn.early.filter(((_, frames)) => frames <= 4).sorted()
 
     for miss in early {
-      expect would_compete(game, miss.move, frame, more: miss.faults[0].frames)
-      expect not would_compete(game, miss.move, frame, more: miss.faults[0].frames - 1)
+      expect would_compete(game, turns, miss.move, frame, more: miss.faults[0].frames)
+      expect not would_compete(game, turns, miss.move, frame, more: miss.faults[0].frames - 1)
     }
   }
 }

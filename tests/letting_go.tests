@@ -96,12 +96,8 @@ test "a buffer runs from the frame of letting go" {
 }
 
 test "a press that has made a move gives no other when it's let go" {
-  expect outcome("2 3 6P*2 6") == Outcome {
-    matched: ["2 Fireball", "4 Fireball"],
-    chosen: ["2 Fireball"],
-    misses: ["4 Fireball: one of its presses had already made a move"],
-  }
-
+  expect outcome("2 3 6P*2 6")
+    == Outcome { matched: ["2 Fireball", "4 Fireball"], chosen: ["2 Fireball"] }
   expect outcome("5P*10 2P 3P 6", list: moves + [jab]) == Outcome {
     matched: ["0 jab", "12 Fireball"],
     chosen: ["0 jab"],
@@ -125,16 +121,16 @@ test "it waits for a better chord, counted from the press" {
   expect outcome("5P*10 2P 3P 6", ExtraTime { chord: 8 }, list).chosen == ["12 Fireball"]
 }
 
-test "letting go makes a pressed gesture again" {
+test "letting go makes a kept gesture again, but not one that's in line" {
   (script, extra) = ("2 3 6P*2 6", ExtraTime { chord: 4, buffer: 6 })
   expect outcome(script, extra, barred: (0, 9))
     == Outcome { matched: ["2 Fireball", "4 Fireball"], chosen: ["10 Fireball"] }
 
   list = moves + [Move { ..throw, priority: 9 }]
   waited = outcome(script, extra, list)
-  expect waited.chosen == ["8 Fireball"] and waited.misses == ["4 Fireball: Fireball took priority"]
+  expect waited.chosen == ["8 Fireball"] and waited.misses == []
   expect outcome(script, extra, list, barred: (3, 3)).chosen == ["8 Fireball"]
-  expect outcome(script, extra, list, barred: (5, 5)).chosen == []
+  expect outcome(script, extra, list, barred: (5, 5)).chosen == ["8 Fireball"]
 }
 
 const fireball = moves[0]

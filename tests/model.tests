@@ -61,6 +61,8 @@ pub data Turn {
   chosen: Made?,
   losses: List<Loss>,
   line: List<Made>,
+  // The moves that match by letting go, and that it does nothing for.
+  set_aside: List<Int>,
   // The move of each kept gesture that competes, and of each that ends without competing.
   woken: List<Int>,
   refused: List<Int>,
@@ -70,7 +72,13 @@ pub data Turn {
 
 pub fn turns(moves: [PlainMove], inputs: [Input]) -> List<Turn> {
   matched = moves.map(move => matches(move, inputs))
-  game = Game { moves, inputs, matched, done: moves.map(move => motion_done(move, inputs)) }
+  var game = Game {
+    moves,
+    inputs,
+    made: matched,
+    done: moves.map(move => motion_done(move, inputs)),
+  }
+
   var results = List<Turn>(), spent = List<Press>(), line = List<Made>()
   var kept = List<Made>(), overdue = List<Made>()
   for frame in 0..inputs.size {
@@ -85,8 +93,19 @@ pub fn turns(moves: [PlainMove], inputs: [Input]) -> List<Turn> {
     }
 
     line.retain(waiting => game.allows(waiting, frame))
+    var set_aside = List<Int>()
+    for id, move in moves {
+      if not matched[id][frame] or not lets_go(move, inputs, frame) { continue }
+      press = latest_presses(move, inputs, frame)[0]
+      holders = results.filter_map(turn => turn.chosen) + line
+      if holders.any(made => made.presses.has(press) and not outranks(moves, id, made.id)) {
+        set_aside.push(id)
+        game.made[id][frame] = false
+      }
+    }
+
     earlier = game.release(edit line, edit spent, frame, until: frame)
-    kept.retain(made => not matched[made.id][frame])
+    kept.retain(made => not game.made[made.id][frame])
     refused += remove_where(edit kept, made => not game.is_intact(made, spent, frame))
       .map(made => made.id)
 
@@ -97,7 +116,7 @@ pub fn turns(moves: [PlainMove], inputs: [Input]) -> List<Turn> {
 
     var gestures = copy kept
     for id, move in moves {
-      if not matched[id][frame] { continue }
+      if not game.made[id][frame] { continue }
       gestures.push(Made { id, frame, presses: latest_presses(move, inputs, frame) })
     }
 
@@ -117,7 +136,7 @@ pub fn turns(moves: [PlainMove], inputs: [Input]) -> List<Turn> {
     run_out = remove_where(edit kept, made => frame == game.last_frame(made))
     refused += run_out.map(made => made.id)
     overdue += run_out
-    results.push(Turn { chosen, losses, line, woken, refused, early })
+    results.push(Turn { chosen, losses, line, set_aside, woken, refused, early })
   }
 
   results
@@ -165,7 +184,8 @@ pub fn latest_presses(move: PlainMove, inputs: [Input], now: Int) -> List<Press>
   })
 }
 
-type Game { moves: [PlainMove], inputs: [Input], matched: List<List<Bool>>, done: List<List<Bool>> }
+// `made` has the matches that aren't set aside.
+type Game { moves: [PlainMove], inputs: [Input], made: List<List<Bool>>, done: List<List<Bool>> }
 
 fn Game.allows(self, made: Made, frame: Int) -> Bool { @moves[made.id].is_allowed(frame) }
 
@@ -174,12 +194,12 @@ fn Game.last_frame(self, made: Made) -> Int {
   made.frame + @moves[made.id].timing_on(made.frame).buffer
 }
 
-// By this frame, none of its presses is spent, no button has had another, and it hasn't matched
+// By this frame, none of its presses is spent, no button has had another, and it hasn't been made
 // again.
 fn Game.is_intact(self, made: Made, spent: [Press], now: Int) -> Bool {
   not made.presses.any(press => spent.has(press))
     and latest_presses(@moves[made.id], @inputs, now) == made.presses
-    and not @matched[made.id][made.frame + 1..now + 1].has(true)
+    and not @made[made.id][made.frame + 1..now + 1].has(true)
 }
 
 // The first in line comes out, unless a better chord that's allowed now could use one of its

@@ -52,6 +52,11 @@ pub fn Arbiter.begin_frame(edit self, pressed: Buttons) {
   @given.retain(made => made.presses != 0)
 }
 
+// Whether one of this match's presses has made its move or a better one, or is in line as one.
+pub fn Arbiter.covers(self, made: Match) -> Bool {
+  (@given + @line).any(other => other.rank <= made.rank and other.presses & made.presses != 0)
+}
+
 fn Arbiter.can_spend(self, presses: Buttons) -> Bool { presses & ~@unspent == 0 }
 
 // A frame's matches have to be offered best first.

@@ -22,6 +22,8 @@ pub type State<banks> {
   // The latest frame's number, and the moves that it allowed.
   frame: Int = -1,
   allowed: MoveSet<banks>? = none,
+  // Its matches by letting go that did nothing.
+  set_aside: List<Rank> = [],
   recent: Trail = Trail.new(),
   previous: Input = Input {},
   before_previous: Input = Input {},
@@ -73,6 +75,14 @@ pub fn Reader.advance<banks>(
     matches += @matches_in(index, state.progress[index].matched, state.frame)
   }
 
+  state.set_aside = matches
+    .filter(
+      made => @gestures[@machine.owners[made.rank]].on_release
+        and made.presses & change.released != 0
+        and state.arbiter.covers(made)
+    )
+    .map(made => made.rank)
+  matches.retain(made => not state.set_aside.has(made.rank))
   for made in matches {
     state.arbiter.note_match(made.rank)
     state.keeper.replace(made.rank)
@@ -128,7 +138,8 @@ pub fn Reader.move_count<banks>(self) -> Size { @gestures.size }
 fn Reader.faults_of<banks>(self, move: MoveId, state: State<banks>, margin: Frames) -> List<Fault> {
   rank = @machine.ranks[move]
   was_dropped = state.arbiter.winners.has(rank) and not state.keeper.woken.has(rank)
-  if not @has_matched(state, move) and not was_dropped {
+  is_made = @has_matched(state, move) and not state.set_aside.has(rank)
+  if not is_made and not was_dropped {
     if @gestures[move].wobbles_from(state.before_previous.stick) { return [] }
     if state.arbiter.is_futile(rank, @gestures[move].buttons) { return [] }
     return faults.diagnose(@gestures[move], state.recent, margin) else []
