@@ -73,6 +73,40 @@ test "a direction that came too late isn't called missed, though the press had t
   expect faults([Move { ..boom, timing: patient }], "4*45 5*25 6P") == []
 }
 
+test "nor is one that the stick reached by rolling through the next" {
+  (super, slow) =
+    (Move { name: "super", motion: "236236", buttons: punch }, "2*2 3*2 6*20 3*4 2*2 3*2 6P 5*30")
+  expect play([super], slow) == "" and explained([super], slow) == []
+  expect play([super], slow, ExtraTime { step: 16 }) == "super@32"
+}
+
+test "within the margin, such a direction is called late" {
+  uppercut = Move { name: "uppercut", motion: "623", buttons: punch }
+  (script, extra) = ("6*2 3*17 2*17 3P 5*30", ExtraTime { press: 26 })
+  expect play([uppercut], script, extra) == ""
+  expect explained([uppercut], script, extra) == [
+    "36 uppercut: step 2 (down) came 10 frames late, and step 3 (down-forward) came 9 frames late",
+  ]
+}
+
+test "a charge isn't stretched over directions that were made, to call one missed" {
+  expect faults([Move { ..boom, motion: "4(45) 646" }], "4*45 6*14 4*6 6*9 4*6 5*10 5P") == []
+}
+
+test "a second try is judged by itself" {
+  script = "2 3 6 5*30 2 6P 5*30"
+  expect play([fireball], script) == ""
+  expect explained([fireball], script) == ["34 fireball: step 2 (down-forward) was missed"]
+
+  // The first may have been given up, or have been slow.
+  expect faults([fireball], each("2 3 5*30 2 6P", "2 5*12 3*12 6 5*15 2 6P"))
+    == [(:missed_step(1), 0)]
+}
+
+test "a direction that came before its charge was held is still missed" {
+  expect faults([Move { ..boom, motion: "2 4(40) 6 8" }], "2 4 6 4*40 8P") == [(:missed_step(2), 0)]
+}
+
 test "a direction that was made and forgotten isn't called missed" {
   patient = ExtraTime { step: 52 }
   (long, short) = ("2 3 " + "2 1 ".repeat(16) + "6*12 6P", "2 3 " + "2 1 ".repeat(10) + "6*12 6P")
