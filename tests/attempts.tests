@@ -46,6 +46,38 @@ test "a direction is only called missed if it was left out, however slow the att
   }
 }
 
+// Between steps, the stick passes through the motion's other directions, and mostly the next one.
+// Coming back to the first could begin a second try, so it never strays there, or after the motion
+// has taken it there.
+test "no direction is called missed when all were made, whatever the stick rolls through" (
+  seed: u32,
+) {
+  var rng = random.new(seed)
+  for motion in ["236", "623", "421", "41236", "63214", "632146", "2363", "236236", "2141236"] {
+    sticks = motion.bytes.map(byte => Direction.all[byte - '1'])
+    pace = [8, 16, 24][rng.below(3)]
+    var inputs = List<Input>()
+    for index, stick in sticks {
+      stray =
+        sticks[(index + if rng.below(2) == 0 { 1 } else { rng.below(sticks.size) }) % sticks.size]
+      has_begun_once = sticks[..index].count(made => made == sticks[0]) == 1
+      if has_begun_once and stray != sticks[0] {
+        inputs.grow_by(rng.below(pace), Input { stick: stray })
+      }
+
+      inputs.grow_by(1 + rng.below(pace), Input { stick })
+    }
+
+    buttons = u8(1 + 2 * rng.below(2))
+    inputs.grow_by(rng.below(4), Input { buttons: buttons & 2 })
+    inputs.push(Input { buttons })
+    move = Move { name: "", motion, buttons, timing: any_timing(edit rng) }
+    for margin in [6, 15, 40] {
+      expect not faults(move, inputs, margin).any(fault => fault.cause is :missed_step(_))
+    }
+  }
+}
+
 // Each step is made, and all that's late adds up to the margin at most. An unsteady hand wobbles on
 // a charge, goes back to the first direction between steps, and may overflow the state's memory.
 test "no direction is called missed when all were made, however the stick shakes" (seed: u32) {
