@@ -1,7 +1,7 @@
 # Notes
 
 ## Open questions
-None.
+- **Where does a second try begin?** Whenever the stick comes back to the motion's first direction, since nothing tells that from a wobble. So on `236`, `2 5*17 3*17 2 6P` is told that down-forward was missed, which is closer than two steps that were each 10 frames late.
 
 ## What must always hold
 1. If I make a gesture within its allowances, it matches, and if I don't, it doesn't, whichever moves are allowed.
@@ -16,6 +16,7 @@ None.
 10. With `on_release`, letting go within the `press` allowance matches, however long I held the button, and letting go outside it doesn't.
 11. Letting go never matches a move that doesn't have `on_release`.
 12. Once my press has a move out or in line, letting go of it changes nothing for that move or a lower one, except that it matches.
+13. A near miss never calls a direction missed that I made in order in that attempt.
 
 ## Other rules
 - A press hasn't made a move until that move comes out. So a slow throw is reported while its punch waits as a better fireball. If the move in line is that same chord, nothing is reported.
@@ -35,7 +36,7 @@ None.
 - Only a button's latest press counts toward a chord, and a press before the motion's last step doesn't count for that move, except by letting go with `on_release`.
 - Moving between two of a step's directions counts as arriving at it again, except for the wobble in README.md.
 - If the timing changes during play, allowances that are already running keep their old length. Making a step again never shortens one, and a charge in progress keeps a longer slip allowance until it has used it. A buffer runs from its own gesture's match, even while that's in line. Near misses are measured by the timing of the reader that's asked, except for one that was too early, which goes by the buffer that its gesture had when it matched.
-- A near miss has at most one skipped direction, which is never the first or a charge. What's left has to be two steps or a charge. A direction is only missed if it didn't come in its turn, or hadn't come by one of the presses. One that came too late for the margin gives no near miss.
+- A near miss has at most one skipped direction, which is never the first or a charge. What's left has to be two steps or a charge. None is missed in a try that had made every step in order by the first of its presses, however slowly. For this, a charge is made if it's within the margin. A direction that came too late for the margin gives no near miss.
 - An attempt may have begun in forgotten inputs if it reaches them when each step is put as early as its allowance and the margin let it be. A charge or a first direction goes back for as long as it was held. A memory that's just full counts as having forgotten.
 - If a charge may have begun in inputs that the state has forgotten, a near miss doesn't call it short, or blame the steps that lead to it. The attempt goes unexplained.
 - Where an attempt can be read in several ways, the near miss is the one that's off by the fewest frames in all.

@@ -115,6 +115,8 @@ A set is a plain value with the same number of banks as its reader. It isn't par
 
 It also reports short or broken charges, and each match that's dropped, with the move that beat it. A move in line isn't a near miss. Nor is a failed attempt at a chord, if one of its presses has already made that move or one that outranks it. An input is near if it's off by at most `margin` frames, which is 15 unless you say. The state remembers the last 32 stick positions for this. If an attempt may have begun before those, no direction is called missed, and no charge that reaches back that far is called short. It may go unexplained, or have its timing judged by those positions alone. It can still match.
 
+A direction isn't called missed if the stick made the whole motion in order by the time of the press, whatever it rolled through on the way. The attempt is told what came late, or nothing if that's past the margin. Going back to the first direction can begin a second try, which is judged by itself.
+
 A failed attempt is explained whether or not its move is allowed. A kept gesture isn't a near miss, but one that ends without competing is reported on that frame as `:not_allowed`, even if no input changed. One that's replaced isn't. If a longer buffer would have let it compete when its move is next allowed, it's reported then too, as `:too_early`, within the margin.
 
     Super: it wasn't allowed

@@ -37,7 +37,8 @@ type Reading {
 pub type Search {
   past: Past,
   margin: Frames,
-  // The runs that each step could end in.
+  // The runs that the first step could begin in, and those that each step could end in.
+  starts: Runs = 0,
   places: [Runs; lane_count] = [0; lane_count],
   // The closest reading that ends in each place, step by step and oldest first.
   readings: List<Reading> = [],
@@ -129,8 +130,8 @@ inline fn Search.limit(self, allowance: u8) -> Frames { limit(allowance, @margin
 
 type Attempt = read(List<Fault>) | no_place(StepIndex) | unreadable
 
-// Each press has to follow the motion, so an attempt has the faults of them all. A skipped step has
-// to be missing for one of them at least. Otherwise it was made, and only came too late.
+// Each press has to follow the motion, so an attempt has the faults of them all. A step can only be
+// skipped in a try that hadn't made them all by the earliest press.
 inline fn Search.read_attempt(
   edit self,
   gesture: Gesture,
@@ -139,19 +140,14 @@ inline fn Search.read_attempt(
   earliest: Press,
   slow_chord: Frames,
 ) -> Attempt {
-  var found = List<Fault>(), press: Press = earliest, skips_what_was_made = skipped != no_skip
+  var found = List<Fault>(), press: Press = earliest
   loop {
-    invariant not skips_what_was_made or skipped != no_skip
-
     if @find_places(gesture, steps, skipped, press) is some(index) { return :no_place(index) }
+    @starts = ~if skipped == no_skip { Runs(0) } else { @whole_tries(gesture, steps, earliest) }
     best = @best_reading(gesture, steps, skipped, press) else return :unreadable
     keep_worst(edit found, :slow_chord, slow_chord)
     @add_faults(edit found, gesture, steps, skipped, best, press)
-    skips_what_was_made = skips_what_was_made and @was_made(steps, skipped, press)
-    if press == 0 {
-      return if skips_what_was_made { :unreadable } else { :read(found) }
-    }
-
+    if press == 0 { return :read(found) }
     press = @past.press_after(gesture.buttons, press)
   }
 }
@@ -309,6 +305,7 @@ inline fn Search.arrive(
 
   first = @past.firsts[run]
   if to == 0 {
+    if (@starts >> run) & 1 == 0 { return none }
     return Reading { began: first, ended: Frame(min(Int(@past.lasts[run]), press)) }
   }
 
@@ -362,16 +359,40 @@ inline fn Search.charge(
   }
 }
 
-// Whether the stick arrived at the skipped step, in the gap that `path` leaves for it.
-inline fn Search.was_made(self, steps: [Step], skipped: StepIndex, press: Press) -> Bool {
-  after = Int(@readings[@path[skipped - 1]].ended)
-  until = if skipped + 1 < steps.size {
-    Int(@readings[@path[skipped + 1]].began) - 1
-  } else {
-    press
+// The runs in which a try could begin, and go on to make every step by this press, however slowly.
+inline fn Search.whole_tries(self, gesture: Gesture, steps: [Step], press: Press) -> Runs {
+  var open = @past.begun_by(press)
+  for index, step in reverse steps {
+    run = @latest_beginning(gesture, step, open, press) else return 0
+    open = (u32(1) << run) - 1
+    if index == 0 { open |= u32(1) << run }
   }
 
-  @past.visits(steps[skipped].directions) & ~@past.begun_by(after) & @past.begun_by(until) != 0
+  open
+}
+
+// The latest run in which a step could begin, and be made within these runs. A charge counts as
+// made if its faults are within the margin.
+inline fn Search.latest_beginning(
+  self,
+  gesture: Gesture,
+  step: Step,
+  open: Runs,
+  press: Press,
+) -> Run? {
+  var left = @past.visits(step.directions) & open, held = 0, since: Frame = 1
+  while left != 0 {
+    decreases left
+
+    run = latest(left)
+    if Int(since) - @past.lasts[run] - 1 > @limit(gesture.timing.slip) { held = 0 }
+    held += min(Int(@past.lasts[run]), press) - @past.firsts[run] + 1
+    if step.charge - held <= @margin { return run }
+    since = @past.firsts[run]
+    left -= u32(1) << run
+  }
+
+  none
 }
 
 // Adds the faults along `path`, which leads to this reading.

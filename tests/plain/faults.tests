@@ -35,6 +35,11 @@ pub fn diagnose(gesture: Gesture, recent: Trail, margin: Frames) -> List<Fault>?
   runs = recent.recent_runs()
   var search = Search { gesture, margin, has_forgotten: runs.size == run_count }
   var attempts: List<Reading?> = [search.read_attempt(runs, presses)]
+
+  // A step is only missed in a try that doesn't go on to make them all.
+  so_far = runs_until(runs, presses.first() else 0)
+  search.whole_try =
+    so_far.last_where(run => search.makes_the_rest(0, so_far, run.first - 1))?.first
   for index in 0..gesture.steps.size {
     if not is_recognizable_without(gesture, index) { continue }
     search.skipped = index
@@ -53,7 +58,14 @@ fn is_recognizable_without(gesture: Gesture, index: Size) -> Bool {
   steps.size > 2 or steps[0].charge is not none
 }
 
-type Search { gesture: read Gesture, margin: Frames, has_forgotten: Bool, skipped: Size? = none }
+type Search {
+  gesture: read Gesture,
+  margin: Frames,
+  has_forgotten: Bool,
+  skipped: Size? = none,
+  // The frame that a reading has to begin after, if it skips a step.
+  whole_try: Int? = none,
+}
 
 // One way to read the inputs as a motion's first few steps. Each has a span, unless it was skipped.
 type Reading { spans: List<Span> = [], faults: List<Fault> = [] }
@@ -65,22 +77,17 @@ fn Reading.plus(self, fault: Fault) -> Reading { Reading { ..self, faults: @faul
 
 // Each press has to follow the motion, so an attempt has the faults of them all.
 fn Search.read_attempt(self, runs: [Run], presses: [Int]) -> Reading? {
-  earliest = presses.first() else {
-    reading = try @best_reading(runs, 0)
-    return if @skips_what_was_made(reading, runs, 0) { none } else { reading }
-  }
-
+  earliest = presses.first() else return @best_reading(runs, 0)
   var attempt = try @timed(Reading {}, :slow_chord, -earliest, @gesture.timing.chord)
   if @gesture.steps.is_empty() { return attempt }
 
-  var is_honest = false
   for press in presses {
     reading = try @best_reading(runs_until(runs, press), press)
     for fault in reading.faults { keep_worst(edit attempt.faults, fault) }
-    if not @skips_what_was_made(reading, runs, press) { is_honest = true }
+    if press == earliest { attempt.spans = reading.spans }
   }
 
-  if is_honest { attempt } else { none }
+  attempt
 }
 
 // Whether the attempt is all in these runs, even if each step came as early as it could have.
@@ -108,14 +115,21 @@ fn Search.remembers_the_start(self, runs: [Run], presses: [Int]) -> Bool {
 
 fn Search.at_most(self, allowance: Frames) -> Frames { min(allowance + @margin, max_allowance) }
 
-// Whether the stick arrived at the skipped step, after the one before and ahead of what follows.
-fn Search.skips_what_was_made(self, reading: Reading, runs: [Run], press: Int) -> Bool {
-  index = @skipped else return false
-  next = reading.spans.get(index)?.began else (press + 1)
-  runs.any(run => {
-    @gesture.steps[index].directions.has(run.stick)
-      and reading.spans[index - 1].ended < run.first < next
-  })
+// Whether the stick made the steps from this one on, in order, after a frame. They may take any
+// time.
+fn Search.makes_the_rest(self, index: Size, runs: [Run], after: Int) -> Bool {
+  step = @gesture.steps.get(index) else return true
+  visits = runs.filter(run => step.directions.has(run.stick) and run.first > after)
+  arrival = Reading { spans: [Span { began: 0, ended: 0 }] }
+  for last, visit in visits {
+    for first in 0..=last {
+      if @charge(arrival, index, step.charge else 0, visits[first..last + 1]) is not none {
+        return @makes_the_rest(index + 1, runs, visit.last)
+      }
+    }
+  }
+
+  false
 }
 
 // Reads the whole motion, as leading up to a press on this frame.
@@ -181,6 +195,7 @@ fn Search.add_step(self, readings: [Reading], index: Size, runs: [Run]) -> List<
 
 fn Search.arrive(self, readings: [Reading], index: Size, visit: Run) -> Reading? {
   if index == 0 {
+    if @whole_try is some(began) and visit.first <= began { return none }
     return Reading { spans: [Span { began: visit.first, ended: visit.last }] }
   }
 
