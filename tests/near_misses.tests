@@ -140,6 +140,30 @@ test "a chord's presses agree on whether a direction was skipped" {
   expect faults([big], "4*2 4P 6PK") == [(:missed_step(1), 0)]
 }
 
+const flip = Move { name: "flip", motion: "2(40) 7/8/9", buttons: punch | kick }
+
+test "a chord's presses aren't called late, if both follow its late step" {
+  script = "2*40 8*12 9K 9 8P 5*30"
+  expect play([flip], script) == ""
+  expect explained([flip], script)
+    == ["54 flip: step 2 (up-back or up or up-forward) came 5 frames late"]
+  expect play([flip], script, ExtraTime { step: 5 }) == "flip@54"
+}
+
+test "a chord's charge isn't called short, if its slip explains both presses" {
+  (burst, script) = (Move { ..flip, name: "burst", motion: "2(45)" }, "2*10 3*2 2*41 2K 2 2P 5*30")
+  expect play([burst], script) == ""
+  expect explained([burst], script)
+    == ["55 burst: the stick slipped off step 1 (down) for 2 frames too long"]
+  expect play([burst], script, ExtraTime { slip: 2 }) == "burst@55"
+}
+
+test "each of a chord's presses may follow its own arrival, as it may in a match" {
+  script = "2*40 8K 8*6 9*7 9P"
+  expect faults([flip], script) == [(:slow_chord, 12)]
+  expect play([flip], script, ExtraTime { chord: 12 }) == "flip@54"
+}
+
 test "a gesture that matched and lost is told why" {
   expect faults([jab, fireball], "2 3 6P") == [(:outranked_by(1), 0)]
   expect faults([jab, throw], "5P 5PK") == [(:outranked_by(1), 0)]
