@@ -16,7 +16,7 @@
 10. With `on_release`, letting go within the `press` allowance matches, however long I held the button, and letting go outside it doesn't.
 11. Letting go never matches a move that doesn't have `on_release`.
 12. Once my press has a move out or in line, letting go of it changes nothing for that move or a lower one, except that it matches.
-13. A near miss never calls a direction missed that I made in order in that attempt.
+13. A near miss describes one reading of my attempt, and never calls a direction missed that I made in order in that attempt.
 
 ## Other rules
 - A press hasn't made a move until that move comes out. So a slow throw is reported while its punch waits as a better fireball. If the move in line is that same chord, nothing is reported.
@@ -39,4 +39,5 @@
 - A near miss has at most one skipped direction, which is never the first or a charge. What's left has to be two steps or a charge. None is missed in a try that had made every step in order by the first of its presses, however slowly. For this, a charge is made if it's within the margin. A direction that came too late for the margin gives no near miss.
 - An attempt may have begun in forgotten inputs if it reaches them when each step is put as early as its allowance and the margin let it be. A charge or a first direction goes back for as long as it was held. A memory that's just full counts as having forgotten.
 - If a charge may have begun in inputs that the state has forgotten, a near miss doesn't call it short, or blame the steps that lead to it. The attempt goes unexplained.
-- Where an attempt can be read in several ways, the near miss is the one that's off by the fewest frames in all.
+- Where an attempt can be read in several ways, the near miss is the one that's off by the fewest frames in all. A missed direction counts as one more than the margin. Its faults come in the order of the motion, after a slow chord and before a late press.
+- In a reading of a chord, as in a match, each press may follow its own arrival at a step. A fault counts once, with the most frames that any press needs.

@@ -115,6 +115,8 @@ A set is a plain value with the same number of banks as its reader. It isn't par
 
 It also reports short or broken charges, and each match that's dropped, with the move that beat it. A move in line isn't a near miss. Nor is a failed attempt at a chord, if one of its presses has already made that move or one that outranks it. An input is near if it's off by at most `margin` frames, which is 15 unless you say. The state remembers the last 32 stick positions for this. If an attempt may have begun before those, no direction is called missed, and no charge that reaches back that far is called short. It may go unexplained, or have its timing judged by those positions alone. It can still match.
 
+A near miss has the faults of one reading of the attempt, the one that's off by the fewest frames in all. For a chord, that reading has to serve all of its presses. The search for it stops after 64 passes, which takes a long motion that the stick could have made in very many ways. The frames that it then names are enough, but may not be the fewest.
+
 A direction isn't called missed if the stick made the whole motion in order by the time of the press, whatever it rolled through on the way. The attempt is told what came late, or nothing if that's past the margin. Going back to the first direction can begin a second try, which is judged by itself.
 
 A failed attempt is explained whether or not its move is allowed. A kept gesture isn't a near miss, but one that ends without competing is reported on that frame as `:not_allowed`, even if no input changed. One that's replaced isn't. If a longer buffer would have let it compete when its move is next allowed, it's reported then too, as `:too_early`, within the margin.
@@ -184,7 +186,7 @@ Where the proofs stop:
 ## What's only tested
 - Which lists `Reader.new` accepts, and the words of each refusal. That includes that neither more time nor `on_release` needs more banks.
 - That the hash tells different moves apart, and ignores their names and their own timing (tests/other_moves.tests). So a change to a move's own `Timing` during play is only tested too, as is `can_continue`.
-- All that near misses say. One would have matched with the frames that it names, and without the direction that it says was missed, and an attempt that the margin would have saved is explained, but for the cases under Near misses. Letting go without a match is never reported. Each dropped gesture is told what beat it, and neither a wobble nor a chord that couldn't have had its presses is reported (tests/rules.tests). A direction that came late or was forgotten isn't called missed, and a full charge isn't called short (tests/attempts.tests). Those tests keep the timing fixed. Each kept gesture that ends or loses is reported, and one that was too early lacked just the frames that it names (tests/allowed_rules.tests).
+- All that near misses say. One would have matched with the frames that it names, and without the direction that it says was missed, and an attempt that the margin would have saved is explained, but for the cases under Near misses. Letting go without a match is never reported. Each dropped gesture is told what beat it, and neither a wobble nor a chord that couldn't have had its presses is reported (tests/rules.tests). A direction that came late or was forgotten isn't called missed, and a full charge isn't called short (tests/attempts.tests). A chord of up to three steps and three buttons has just the faults of its closest reading (tests/readings.tests). Those tests keep the timing fixed. Each kept gesture that ends or loses is reported, and one that was too early lacked just the frames that it names (tests/allowed_rules.tests).
 - That the search by bit masks finds the same near misses, in the same words, as a plain search does. tests/plain/ keeps that version of the package, and tests/same_answers.tests compares the two on drawn games and on every short attempt at a few kinds of move.
 
 tests/rules.tests and tests/allowed_rules.tests also play made-up games against a model that's written apart from rules.stet, with and without sets and changes of timing, which guards against a slip in the definitions.

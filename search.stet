@@ -9,6 +9,7 @@ import ./counters { lane_count }
 import ./faults { Cause, Fault }
 import ./motion { Step }
 import ./moves { Frames, Gesture, max_allowance }
+import ./terms { Terms }
 import ./trail { Frame, Past, Press, Run, Runs, run_count }
 
 // A step's position in its motion. Each step has a lane, and a move has to fit in a bank.
@@ -22,7 +23,8 @@ type Cost = i32 where 0 <= it <= lane_count * worst_step
 const no_skip: StepIndex = 0
 
 // One way to read the inputs as a motion's first few steps. It holds the faults of the last of
-// those in frames, and `previous` is the position of the reading of the ones before.
+// those in frames, and `previous` is the position of the reading of the ones before. Its cost is
+// that of all their faults, under the search's terms.
 type Reading {
   cost: Cost = 0,
   began: Frame,
@@ -37,6 +39,7 @@ type Reading {
 pub type Search {
   past: Past,
   margin: Frames,
+  terms: Terms = Terms.new(),
   // The runs that the first step could begin in, and those that each step could end in.
   starts: Runs = 0,
   places: [Runs; lane_count] = [0; lane_count],
@@ -75,9 +78,9 @@ pub simd fn Search.diagnose(edit self, gesture: Gesture, steps: [Step]) -> List<
   loop {
     invariant skipped < steps.size and are_steps(left, steps.size)
 
-    match @read_attempt(gesture, steps, skipped, -spread, slow_chord) {
+    match @read_attempt(gesture, steps, skipped, -spread) {
       :read(found) => {
-        if skipped != no_skip and @may_be_cut_off(gesture, steps, -spread) { return best }
+        if skipped != no_skip and @may_be_cut_off(gesture, steps, -spread) { break }
         cost = found.sum(fault => i128(@cost_of(fault)))
 
         if cost < least { (best, least) = (found, cost) }
@@ -88,10 +91,16 @@ pub simd fn Search.diagnose(edit self, gesture: Gesture, steps: [Step]) -> List<
     }
 
     // A tie goes to the earlier attempt.
-    if left == 0 or least <= slow_chord + @skip_cost() { return best }
+    if left == 0 or least <= @skip_cost() { break }
     skipped = masks.first_set_bit(left)
     left = masks.clear_first_set_bit(left)
   }
+
+  if slow_chord > 0 and least < Int.max_value() {
+    best.insert(0, Fault { cause: :slow_chord, frames: slow_chord })
+  }
+
+  best
 }
 
 // What's left has to look like an attempt, or every crouching jab would be a missed fireball.
@@ -128,28 +137,74 @@ pub inline fn limit(allowance: u8, margin: Frames) -> Frames {
 
 inline fn Search.limit(self, allowance: u8) -> Frames { limit(allowance, @margin) }
 
-type Attempt = read(List<Fault>) | no_place(StepIndex) | unreadable
+type Outcome<Found> = read(Found) | no_place(StepIndex) | unreadable
 
-// Each press has to follow the motion, so an attempt has the faults of them all. A step can only be
-// skipped in a try that hadn't made them all by the earliest press.
+// The ways to share faults can grow exponentially with a chord's steps, and a game can't wait for
+// that. After this many passes, the search settles for the closest reading that it has found.
+const most_passes = 64
+
+// The closest reading in which each press follows the motion. One pass is enough unless the presses
+// disagree.
 inline fn Search.read_attempt(
   edit self,
   gesture: Gesture,
   steps: [Step],
   skipped: StepIndex,
   earliest: Press,
-  slow_chord: Frames,
-) -> Attempt {
-  var found = List<Fault>(), press: Press = earliest
+) -> Outcome<List<Fault>> {
+  var best: Outcome<List<Fault>> = :unreadable
+  var least = i128(Int.max_value())
+  var untried = List<Terms>()
+  @terms = Terms.new()
+  for _ in 0..most_passes {
+    match take @read_presses(gesture, steps, skipped, earliest) {
+      :read(pass) => {
+        cost = pass.faults.sum(fault => i128(fault.frames))
+        if pass.floor < min(cost, least) { untried.append(@terms.split(pass.faults)) }
+        if cost < least {
+          least = cost
+          best = if pass.is_doubtful { :unreadable } else { :read(take pass.faults) }
+        }
+      }
+      :no_place(index) => return :no_place(index)
+      :unreadable => {}
+    }
+
+    @terms = untried.pop() else break
+  }
+
+  best
+}
+
+// The faults of each press's closest reading, and whether any of them blames what's forgotten.
+// Nothing within the same terms, and with all that they grant, is off by less than `floor`.
+type Pass { faults: List<Fault> = [], is_doubtful: Bool = false, floor: i128 = 0 }
+
+// A step can only be skipped in a try that hadn't made them all by the earliest press.
+inline fn Search.read_presses(
+  edit self,
+  gesture: Gesture,
+  steps: [Step],
+  skipped: StepIndex,
+  earliest: Press,
+) -> Outcome<Pass> {
+  var pass = Pass {}, press: Press = earliest
   loop {
     if @find_places(gesture, steps, skipped, press) is some(index) { return :no_place(index) }
     @starts = ~if skipped == no_skip { Runs(0) } else { @whole_tries(gesture, steps, earliest) }
-    best = @best_reading(gesture, steps, skipped, press) else return :unreadable
-    keep_worst(edit found, :slow_chord, slow_chord)
-    @add_faults(edit found, gesture, steps, skipped, best, press)
-    if press == 0 { return :read(found) }
+    (best, cost) = @best_reading(gesture, steps, skipped, press) else return :unreadable
+    @add_faults(edit pass.faults, gesture, steps, skipped, best, press)
+    pass.floor = max(pass.floor, i128(@terms.granted()) + cost)
+    if @past.has_forgotten and @blames_what_is_forgotten(gesture, steps, skipped) {
+      pass.is_doubtful = true
+    }
+
+    if press == 0 { break }
     press = @past.press_after(gesture.buttons, press)
   }
+
+  if earliest < 0 { pass.faults.sort_by(fault => position(fault.cause)) }
+  :read(pass)
 }
 
 // Fills in `places` for a press on this frame, or else returns the last step that has none. It may
@@ -180,15 +235,15 @@ inline fn Search.find_places(
   if @places[0] == 0 { 0 } else { none }
 }
 
-// Reads the whole motion, as leading up to a press on this frame. Returns the position of the
-// closest reading. Here and below, a tie goes to the oldest.
+// Reads the whole motion, as leading up to a press on this frame. Returns the position and the
+// cost of the closest reading. Here and below, a tie goes to the oldest.
 inline fn Search.best_reading(
   edit self,
   gesture: Gesture,
   steps: [Step],
   skipped: StepIndex,
   press: Press,
-) -> Size? {
+) -> (Size, Int)? {
   require 0 < steps.size <= lane_count
 
   @readings.clear()
@@ -215,9 +270,9 @@ inline fn Search.best_reading(
       run = earliest(left)
       left &= left - 1
       reading = if not step.is_tap() {
-        @charge(gesture, step, from, to, run, press)
+        @charge(gesture, index, step, from, to, run, press)
       } else {
-        @arrive(gesture, from, to, run, press)
+        @arrive(gesture, index, from, to, run, press)
       }
 
       if reading is some(it) { @readings.push(it) }
@@ -227,13 +282,16 @@ inline fn Search.best_reading(
     from = to
   }
 
-  // Each of the last step's places is near enough to the press.
+  // Each of the last step's places is within the margin of the press.
+  leeway = @terms.leeway(:late_press)
   var best: Size = 0, least = Int.max_value()
   for at in from..@readings.size {
-    cost = Int(@readings[at].cost) + max(press - @readings[at].ended - gesture.timing.press, 0)
-    if cost < least { (best, least) = (at, cost) }
+    late = press - @readings[at].ended - gesture.timing.press
+    cost = Int(@readings[at].cost) + leeway.cost(late)
+    if late <= leeway.most and cost < least { (best, least) = (at, cost) }
   }
 
+  if least == Int.max_value() { return none }
   var at: Size = best
   for index in reverse 0..steps.size {
     invariant every later in index..steps.size { @path[later] < @readings.size }
@@ -243,8 +301,7 @@ inline fn Search.best_reading(
     at = @readings[at].previous
   }
 
-  if @past.has_forgotten and @blames_what_is_forgotten(gesture, steps, skipped) { return none }
-  best
+  (best, least)
 }
 
 // Whether an attempt whose first press is on this frame may have begun in the forgotten inputs.
@@ -278,10 +335,12 @@ inline fn Search.blames_what_is_forgotten(
   steps: [Step],
   skipped: StepIndex,
 ) -> Bool {
+  var has_faults = false
   for index, step in steps {
-    if step.is_tap() { continue }
     reading = @readings[@path[index]]
-    if reading.cost == reading.slip and not no_skip < skipped < index { continue }
+    is_blamed = has_faults or reading.late > 0 or reading.short > 0 or no_skip < skipped < index
+    has_faults = is_blamed or reading.slip > 0
+    if step.is_tap() or not is_blamed { continue }
 
     // Each step before it could have taken its whole allowance.
     reach = Int(gesture.timing.slip) + index * gesture.timing.step
@@ -296,6 +355,7 @@ inline fn Search.blames_what_is_forgotten(
 inline fn Search.arrive(
   self,
   gesture: Gesture,
+  index: Size,
   from: Size,
   to: Size,
   run: Run,
@@ -309,20 +369,21 @@ inline fn Search.arrive(
     return Reading { began: first, ended: Frame(min(Int(@past.lasts[run]), press)) }
   }
 
-  step_limit = @limit(gesture.timing.step)
+  leeway = @terms.leeway(:late_step(index))
+  step_limit = min(@limit(gesture.timing.step), Int(gesture.timing.step) + leeway.most)
   var best: Size = 0, least = Int.max_value()
   for at in from..to {
     invariant best < to
     invariant least == Int.max_value()
-      or @readings[best].cost <= least <= @readings[best].cost + 255
+      or (0 <= least <= @readings[best].cost + 255 and first - @readings[best].ended <= step_limit)
 
     taken = Int(first) - @readings[at].ended
-    cost = Int(@readings[at].cost) + max(taken - gesture.timing.step, 0)
+    cost = Int(@readings[at].cost) + leeway.cost(taken - gesture.timing.step)
     if (taken > 0) & (taken <= step_limit) & (cost < least) { (best, least) = (at, cost) }
   }
 
   if least == Int.max_value() { return none }
-  late = u8(least - @readings[best].cost)
+  late = u8(max(Int(first) - @readings[best].ended - gesture.timing.step, 0))
   Reading { cost: i32(least), began: first, ended: first, previous: u16(best), late }
 }
 
@@ -330,20 +391,24 @@ inline fn Search.arrive(
 inline fn Search.charge(
   self,
   gesture: Gesture,
+  index: Size,
   step: Step,
   from: Size,
   to: Size,
   last: Run,
   press: Press,
 ) -> Reading? {
+  (slipping, holding) = (@terms.leeway(:long_slip(index)), @terms.leeway(:short_charge(index)))
+  slip_limit = min(@limit(gesture.timing.slip), Int(gesture.timing.slip) + slipping.most)
   ended = min(Int(@past.lasts[last]), press)
   var best: Reading? = none, run = last, held = ended - @past.firsts[last] + 1, longest_slip = 0
   var earlier = @past.visits(step.directions) & ((u32(1) << last) - 1)
   loop {
-    if step.charge - held <= @margin and @arrive(gesture, from, to, run, press) is some(arrival) {
+    if step.charge - held <= min(@margin, holding.most)
+        and @arrive(gesture, index, from, to, run, press) is some(arrival) {
       slip = max(longest_slip - gesture.timing.slip, 0)
       short = max(step.charge - held, 0)
-      cost = i32(Int(arrival.cost) + slip + short)
+      cost = i32(Int(arrival.cost) + slipping.cost(slip) + holding.cost(short))
       if cost <= (best?.cost else cost) {
         best = Reading { ..arrival, cost, ended: Frame(ended), slip: u8(slip), short: u8(short) }
       }
@@ -352,7 +417,7 @@ inline fn Search.charge(
     if earlier == 0 { return best }
     before = latest(earlier)
     longest_slip = max(longest_slip, Int(@past.firsts[run]) - @past.lasts[before] - 1)
-    if longest_slip > @limit(gesture.timing.slip) { return best }
+    if longest_slip > slip_limit { return best }
     held += Int(@past.lasts[before]) - @past.firsts[before] + 1
     earlier -= u32(1) << before
     run = before
@@ -418,6 +483,16 @@ inline fn Search.add_faults(
   }
 
   keep_worst(edit found, :late_press, press - @readings[best].ended - gesture.timing.press)
+}
+
+// Faults are told in the order of the motion.
+fn position(cause: Cause) -> Int {
+  match cause {
+    :late_step(index) | :missed_step(index) => 3 * index
+    :long_slip(index) => 3 * index + 1
+    :short_charge(index) => 3 * index + 2
+    else => 3 * lane_count
+  }
 }
 
 // What was in time is no fault.

@@ -4,7 +4,7 @@
 set -eu
 
 expected='12614700 frames read, move numbers adding up to 13937442
-105125 near misses, in 5168448 letters'
+105125 near misses, in 5167780 letters'
 
 mkdir -p tmp
 for flags in '' --no-avx512; do

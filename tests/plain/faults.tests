@@ -65,29 +65,61 @@ type Search {
   skipped: Size? = none,
   // The frame that a reading has to begin after, if it skips a step.
   whole_try: Int? = none,
+  // The faults that cost nothing, and those that a reading can't have.
+  granted: List<Fault> = [],
+  barred: List<Fault> = [],
 }
 
+const most_passes = 64
+
 // One way to read the inputs as a motion's first few steps. Each has a span, unless it was skipped.
-type Reading { spans: List<Span> = [], faults: List<Fault> = [] }
+// It's doubtful if it blames what's forgotten.
+type Reading { spans: List<Span> = [], faults: List<Fault> = [], is_doubtful: Bool = false }
 type Span { began: Int, ended: Int }
 
 fn Reading.ended(self) -> Int { @spans[@spans.size - 1].ended }
 
 fn Reading.plus(self, fault: Fault) -> Reading { Reading { ..self, faults: @faults + [fault] } }
 
-// Each press has to follow the motion, so an attempt has the faults of them all.
+// Each press has to follow the motion, so an attempt has the faults of them all. Where that's more
+// than any one of them needs, it tries again with the costliest fault granted, and with it barred.
 fn Search.read_attempt(self, runs: [Run], presses: [Int]) -> Reading? {
-  earliest = presses.first() else return @best_reading(runs, 0)
-  var attempt = try @timed(Reading {}, :slow_chord, -earliest, @gesture.timing.chord)
-  if @gesture.steps.is_empty() { return attempt }
+  chord = try @timed(Reading {}, :slow_chord, -(presses.first() else 0), @gesture.timing.chord)
+  if @gesture.steps.is_empty() { return chord }
 
-  for press in presses {
-    reading = try @best_reading(runs_until(runs, press), press)
-    for fault in reading.faults { keep_worst(edit attempt.faults, fault) }
-    if press == earliest { attempt.spans = reading.spans }
+  var attempts = List<Reading>(), untried: List<Search> = [self]
+  for _ in 0..most_passes {
+    search = untried.pop() else break
+    (attempt, floor) = search.read_presses(runs, presses) else continue
+    attempts.push(attempt)
+    if attempts.any(other => @cost(other) <= floor) { continue }
+    fault = attempt.faults.max_by(fault => search.excess(fault)) else panic("it has a cost")
+    untried.push(Search { ..search, barred: search.barred + [fault] })
+    untried.push(search)
+    keep_worst(edit untried[untried.size - 1].granted, fault)
   }
 
-  attempt
+  best = try @closest(attempts)
+  if best.is_doubtful { none } else { Reading { faults: chord.faults + best.faults } }
+}
+
+// Also returns the least that the attempt could cost, with all the faults that are granted.
+fn Search.read_presses(self, runs: [Run], presses: [Int]) -> (Reading, Int)? {
+  var attempt = Reading {}, highest = 0
+  for press in presses.filter(press => press < 0) + [0] {
+    reading = try @best_reading(runs_until(runs, press), press)
+    for fault in reading.faults { keep_worst(edit attempt.faults, fault) }
+    attempt.is_doubtful = attempt.is_doubtful or reading.is_doubtful
+    highest = max(highest, @cost(reading))
+  }
+
+  var causes = List<Cause>()
+  for index in 0..@gesture.steps.size {
+    causes += [:missed_step(index), :late_step(index), :long_slip(index), :short_charge(index)]
+  }
+
+  attempt.faults.sort_by(fault => causes.find(fault.cause) else causes.size)
+  (attempt, @granted.sum(fault => fault.frames) + highest)
 }
 
 // Whether the attempt is all in these runs, even if each step came as early as it could have.
@@ -154,7 +186,7 @@ fn Search.best_reading(self, runs: [Run], frame: Int) -> Reading? {
       else => false
     })
 
-    if is_blamed and @is_cut_off(best, index, runs) { return none }
+    if is_blamed and @is_cut_off(best, index, runs) { return Reading { ..best, is_doubtful: true } }
   }
 
   best
@@ -239,13 +271,28 @@ fn Search.timed(self, reading: Reading, cause: Cause, taken: Int, allowance: Fra
   reading.plus(Fault { cause, frames: taken - allowance })
 }
 
-// A missed step counts as worse than any one mistimed input.
 fn Search.closest(self, readings: [Reading]) -> Reading? {
-  readings.min_by(reading => reading.faults.sum(fault => if fault.cause is :missed_step(_) {
+  readings
+    .filter(reading => not reading.faults.any(fault => @is_barred(fault)))
+    .min_by(reading => @cost(reading))
+}
+
+fn Search.is_barred(self, fault: Fault) -> Bool {
+  @barred.any(other => other.cause == fault.cause and other.frames <= fault.frames)
+}
+
+// A missed step counts as worse than any one mistimed input.
+fn Search.cost(self, reading: Reading) -> Int {
+  reading.faults.sum(fault => if fault.cause is :missed_step(_) {
     @margin + 1
   } else {
-    fault.frames
-  }))
+    @excess(fault)
+  })
+}
+
+// The frames of a fault that aren't granted.
+fn Search.excess(self, fault: Fault) -> Int {
+  max(fault.frames - (@granted.first_where(other => other.cause == fault.cause)?.frames else 0), 0)
 }
 
 // The runs as they stood on an earlier frame.
