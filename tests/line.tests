@@ -66,6 +66,13 @@ test "only a frame's best gesture goes on, even if it's then dropped" {
     == ("fireball@12", ["3 throw: fireball took priority", "3 kick: throw took priority"])
 }
 
+test "a match with a spent press is reported, though the same move comes out on that frame" {
+  (list, script) = ([jab, throw, moves[4]], "6P 5 6P 6K 5P 5*30")
+  expect play(list, script) == "jab@2 dash@3 throw@4 jab@6"
+  expect explained(list, script)
+    == ["2 jab: dash took priority", "4 throw: one of its presses had already made a move"]
+}
+
 test "a state that's saved while two are waiting gives them on the same frames" {
   reader = Reader<1>.new(moves, slow)
   var state = State<1>.new()
