@@ -101,6 +101,34 @@ test "each kept gesture that ends or loses is told so, and no other is" (seed: u
   }
 }
 
+// How many of a move's gestures are allowed, and end on this frame without coming out. It counts
+// those that were in line, were kept or are new, less those that come out or are left in line.
+fn dropped_count(game: Game, turns: [Turn], id: Int, frame: Int, has_matched: Bool) -> Int {
+  if not game.moves[id].is_allowed(frame) { return 0 }
+  turn = turns[frame]
+  (turns.get(frame - 1)?.line.count(made => made.id == id) else 0)
+    + Int(turn.woken.has(id))
+    + Int(has_matched and not turn.set_aside.has(id))
+    - Int(turn.chosen?.id == id)
+    - turn.line.count(made => made.id == id)
+}
+
+test "a move is told whenever one of its gestures is dropped" (seed: u32) {
+  game = games.crowded(seed)
+  reader = games.reader_for(game.moves, game.moves[0].extra[0])
+  turns = model.turns(game.moves, game.inputs)
+  var state = State<banks>.new()
+  for frame, input in game.inputs {
+    _ = reader.advance(edit state, input, game.set_on(frame))
+    told = reader.near_misses(state, margin: 0)
+      .filter(miss => miss.faults[0].cause is :outranked_by(_) | :press_already_used)
+    for id in 0..game.moves.size {
+      dropped = dropped_count(game, turns, id, frame, reader.has_matched(state, id))
+      expect told.any(miss => miss.move == id) == (dropped > 0)
+    }
+  }
+}
+
 // Whether a move's latest gesture would compete on this frame, if it alone had more buffer.
 fn would_compete(game: Game, turns: [Turn], id: Int, frame: Int, more: Int) -> Bool {
   var moves = copy game.moves

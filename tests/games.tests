@@ -20,6 +20,15 @@ pub fn invent(edit rng: Rng, move_count: Int, pace: Int, length: Int) -> Game {
   Game { moves, inputs }
 }
 
+// The player mashes, so the line is often full, and has a move that's being tried again.
+pub fn crowded(seed: u32) -> Game {
+  var rng = random.new(seed), game = invent(edit rng, move_count: 8, pace: 3, length: 200)
+  for edit input in game.inputs { input.buttons ^= u8(rng.below(256) & rng.below(256)) }
+  game.vary_extra_time(edit rng, calm: Int.max_value(), most: 6)
+  if rng.below(2) == 0 { game.vary_allowed(edit rng, calm: 15) }
+  game
+}
+
 pub fn describe(move: PlainMove) -> Move {
   steps = move.steps.map(step => {
     digits = step.directions.map(direction => "{Int(direction) + 1}").join("/")
