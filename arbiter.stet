@@ -219,7 +219,6 @@ pub fn Arbiter.verdict<banks>(self, rank: Rank<banks>, buttons: Buttons) -> Verd
   if @offered is some(winner) and winner < rank { return :outranked_by(winner) }
 
   // It would have been offered, if a press hadn't been spent.
-  if @released?.rank == rank { return :accepted }
   for place in [@leader, @second, @released] {
     if place is some(winner) and winner.rank < rank and shares(place, buttons) {
       return :outranked_by(winner.rank)

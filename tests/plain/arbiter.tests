@@ -98,7 +98,6 @@ pub fn Arbiter.verdict(self, rank: Rank, buttons: Buttons) -> Verdict {
   if @winners.get(rank) is some(winner) { return :outranked_by(winner) }
   if @best == rank { return :accepted }
   if @best is some(best) and best < rank { return :outranked_by(best) }
-  if @released?.rank == rank { return :accepted }
 
   var others = copy @line
   if @released is some(released) { others.push(released) }
