@@ -73,6 +73,19 @@ test "a match with a spent press is reported, though the same move comes out on 
     == ["2 jab: dash took priority", "4 throw: one of its presses had already made a move"]
 }
 
+test "a failed attempt is explained, though the same move loses its place on that frame" {
+  list = [jab, moves[2], throw, Move { ..dash, priority: -1 }]
+  (script, extra) = ("5P 6 5 6 5*9 6S 5*30", ExtraTime { chord: 12 })
+  expect play(list, script, extra) == "jab@14 heavy@15"
+  expect explained(list, script, extra)
+    == ["13 dash: heavy took priority", "13 dash: step 3 (forward) came 1 frame late"]
+}
+
+test "a move that loses its place and a new match on one frame is told of both" {
+  expect outcome("5P 6 5 6 5 6S", [jab, moves[2], throw, Move { ..dash, priority: -1 }])
+    == ("jab@10 heavy@11", ["5 dash: heavy took priority", "5 dash: heavy took priority"])
+}
+
 test "a state that's saved while two are waiting gives them on the same frames" {
   reader = Reader<1>.new(moves, slow)
   var state = State<1>.new()
