@@ -113,7 +113,7 @@ fn dropped_count(game: Game, turns: [Turn], id: Int, frame: Int, has_matched: Bo
     - turn.line.count(made => made.id == id)
 }
 
-test "a move is told whenever one of its gestures is dropped" (seed: u32) {
+test "each gesture that's dropped has a near miss of its own" (seed: u32) {
   game = games.crowded(seed)
   reader = games.reader_for(game.moves, game.moves[0].extra[0])
   turns = model.turns(game.moves, game.inputs)
@@ -124,7 +124,7 @@ test "a move is told whenever one of its gestures is dropped" (seed: u32) {
       .filter(miss => miss.faults[0].cause is :outranked_by(_) | :press_already_used)
     for id in 0..game.moves.size {
       dropped = dropped_count(game, turns, id, frame, reader.has_matched(state, id))
-      expect told.any(miss => miss.move == id) == (dropped > 0)
+      expect told.count(miss => miss.move == id) == dropped
     }
   }
 }

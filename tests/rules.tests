@@ -1,6 +1,6 @@
 // The rules in NOTES.md, tried on made-up games.
 import bytes
-import gestures { ExtraTime, Fault, Input, Reader, State }
+import gestures { ExtraTime, Fault, Input, MoveSet, Reader, State }
 import random
 import ./games { Game, banks }
 import ./model { Loss, PlainMove, Press, Turn }
@@ -298,6 +298,35 @@ test "an attempt that the margin would have saved is always explained" (seed: u3
       } else if saved[move][frame] {
         expect explained.has(move) or is_futile(game, turns, move, frame)
       }
+    }
+  }
+}
+
+fn failed_attempts(reader: Reader<banks>, state: State<banks>, id: Int) -> List<List<Fault>> {
+  reader.near_misses(state, margin: 4)
+    .filter(miss => miss.move == id)
+    .map(miss => miss.faults)
+    .filter(faults => {
+      faults[0].cause is not :outranked_by(_) | :press_already_used | :not_allowed | :too_early
+    })
+}
+
+// A move that's alone and never allowed has nothing in line, and spends no press.
+test "a failed attempt is explained in the same way, whatever happens to other gestures" (
+  seed: u32,
+) {
+  game = games.crowded(seed)
+  turns = model.turns(game.moves, game.inputs)
+  for id, move in game.moves {
+    (reader, alone) =
+      (games.reader_for(game.moves, move.extra[0]), games.reader_for([move], move.extra[0]))
+    var state = State<banks>.new(), lone_state = State<banks>.new()
+    for frame, input in game.inputs {
+      _ = reader.advance(edit state, input, game.set_on(frame))
+      _ = alone.advance(edit lone_state, input, MoveSet<banks>.empty())
+      expected = failed_attempts(alone, lone_state, 0)
+      if expected.is_empty() or is_futile(game, turns, id, frame) { continue }
+      expect failed_attempts(reader, state, id) == expected
     }
   }
 }
