@@ -113,7 +113,7 @@ A set is a plain value with the same number of banks as its reader. It isn't par
     Fireball: step 2 (down-forward) was missed
     Throw: the presses were 5 frames too far apart
 
-It also reports short or broken charges, and each match that's dropped, with the move that beat it. A move in line isn't a near miss. Nor is a failed attempt at a chord, if one of its presses has already made that move or one that outranks it. An input is near if it's off by at most `margin` frames, which is 15 unless you say. The state remembers the last 32 stick positions for this. If an attempt may have begun before those, no direction is called missed, and no charge that reaches back that far is called short. It may go unexplained, or have its timing judged by those positions alone. It can still match.
+It also reports short or broken charges, and each match that's dropped, with the move that beat it. Each gesture or attempt has its own near miss, so a frame can report one move twice. A move in line isn't a near miss. Nor is a failed attempt at a chord, if one of its presses has already made that move or one that outranks it. An input is near if it's off by at most `margin` frames, which is 15 unless you say. The state remembers the last 32 stick positions for this. If an attempt may have begun before those, no direction is called missed, and no charge that reaches back that far is called short. It may go unexplained, or have its timing judged by those positions alone. It can still match.
 
 A near miss has the faults of one reading of the attempt, the one that's off by the fewest frames in all. For a chord, that reading has to serve all of its presses. The search for it stops after 64 passes, which takes a long motion that the stick could have made in very many ways. The frames that it then names are enough, but may not be the fewest.
 
@@ -123,6 +123,8 @@ A failed attempt is explained whether or not its move is allowed. A kept gesture
 
     Super: it wasn't allowed
     Fireball: it was made 3 frames too early
+
+Those are the frames that this move's own `buffer` lacked. A player's extra time lengthens every move's buffer, so it may not help: a lower move that's allowed sooner may take the press.
 
 ## Changing readers
 Readers whose moves differ only in their names and timing can take over each other's states, so a setting can change in mid-round. Any other reader starts the state over: gestures in progress, kept ones and waiting moves are dropped, and a button or a direction that's still held isn't a new press or arrival. Nor does letting go of that button finish a move. Until then, it finds no matches or near misses there. `reader.can_continue(state)` tells you beforehand. Moves are told apart by a 64-bit hash, which catches mistakes but not a forgery.
@@ -186,7 +188,7 @@ Where the proofs stop:
 ## What's only tested
 - Which lists `Reader.new` accepts, and the words of each refusal. That includes that neither more time nor `on_release` needs more banks.
 - That the hash tells different moves apart, and ignores their names and their own timing (tests/other_moves.tests). So a change to a move's own `Timing` during play is only tested too, as is `can_continue`.
-- All that near misses say. One would have matched with the frames that it names, and without the direction that it says was missed, and an attempt that the margin would have saved is explained, but for the cases under Near misses. Letting go without a match is never reported. Each dropped gesture is told what beat it, and neither a wobble nor a chord that couldn't have had its presses is reported (tests/rules.tests). A direction that came late or was forgotten isn't called missed, and a full charge isn't called short (tests/attempts.tests). A chord of up to three steps and three buttons has just the faults of its closest reading (tests/readings.tests). Those tests keep the timing fixed. Each kept gesture that ends or loses is reported, and one that was too early lacked just the frames that it names (tests/allowed_rules.tests).
+- All that near misses say. One would have matched with the frames that it names, and without the direction that it says was missed, and an attempt that the margin would have saved is explained, but for the cases under Near misses. Letting go without a match is never reported. Each dropped gesture is told what beat it, that hides no failed attempt, and neither a wobble nor a chord that couldn't have had its presses is reported (tests/rules.tests). A direction that came late or was forgotten isn't called missed, and a full charge isn't called short (tests/attempts.tests). A chord of up to three steps and three buttons has just the faults of its closest reading (tests/readings.tests). Those tests keep the timing fixed. Each dropped gesture is reported once, and a match that's set aside changes no near miss. Each kept gesture that ends or loses is reported, and one that was too early lacked just the frames that it names (tests/allowed_rules.tests).
 - That the search by bit masks finds the same near misses, in the same words, as a plain search does. tests/plain/ keeps that version of the package, and tests/same_answers.tests compares the two on drawn games and on every short attempt at a few kinds of move.
 
 tests/rules.tests and tests/allowed_rules.tests also play made-up games against a model that's written apart from rules.stet, with and without sets and changes of timing, which guards against a slip in the definitions.

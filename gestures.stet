@@ -565,31 +565,35 @@ simd fn Reader.find_near_misses<banks>(
   // With no moves, the owner of an unused lane wouldn't be a move either.
   if @move_count() == 0 { return [] }
 
-  // The gestures that matched or were overtaken have competed. The others may be failed attempts,
-  // unless they need a button that's too long unpressed for any chord.
+  // No attempt is near if it needs a button that's too long unpressed for any chord.
   stale = ~state.recent.pressed_within(u8(search.limit(@catalog.longest_chord, margin)))
   aside =
     @machine.layout.set_aside(change.released, button => state.arbiter.holder_before_offer(button))
-  var competed = [Lanes(0); banks]
-  for bank in 0..banks {
-    competed[bank] = state.progress.matched(@machine.layout, bank, change) & ~aside[bank]
-  }
-
-  for overtaken in state.arbiter.overtaken() {
-    rank = overtaken else continue
-    competed[rank / lane_count] |= u64(1) << (rank % lane_count)
+  var overtaken = [Lanes(0); banks]
+  for place in state.arbiter.overtaken() {
+    rank = place else continue
+    overtaken[rank / lane_count] |= u64(1) << (rank % lane_count)
   }
 
   var misses = List<NearMiss>(), attempts = Search.new(state.recent.past(), margin)
   for bank in 0..banks {
-    var left = competed[bank] | (triggered[bank] & ~@machine.layout.needing(bank, stale))
+    made = state.progress.matched(@machine.layout, bank, change) & ~aside[bank]
+    tried = made | (triggered[bank] & ~@machine.layout.needing(bank, stale))
+    var left = overtaken[bank] | tried
     while left != 0 {
       lane = masks.first_set_bit(left)
       left = masks.clear_first_set_bit(left)
       rank = Rank<banks>(bank * lane_count + lane)
       move = @machine.layout.owners[rank]
       buttons = @machine.buttons[rank]
-      found = if counters.includes(competed[bank], lane) {
+
+      // A move may lose its place in line on the frame that it's tried again.
+      if counters.includes(overtaken[bank], lane) {
+        misses.push(NearMiss { move, faults: @loss(state.arbiter, rank) })
+      }
+
+      if not counters.includes(tried, lane) { continue }
+      found = if counters.includes(made, lane) {
         // A match that wasn't allowed went to the keeper instead.
         if state.keeper_is_current and state.keeper.has_taken(rank) { continue }
         @loss(state.arbiter, rank)

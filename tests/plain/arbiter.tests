@@ -15,11 +15,12 @@ pub type Arbiter {
   line: List<Match> = [],
   // Those that have come out, and still have a button's latest press.
   given: List<Match> = [],
-  // To explain losses by: the match that came out on the latest frame, that frame's best, and the
-  // winner for each that was dropped.
+  // To explain losses by: the match that came out on the latest frame, that frame's best, the
+  // winner for each of its rivals that was dropped, and those in line that the best overtook.
   released: Match? = none,
   best: Rank? = none,
-  pub readonly winners: Map<Rank, Rank> = Map(),
+  winners: Map<Rank, Rank> = Map(),
+  overtaken: List<Match> = [],
 }
 
 Arbiter is Equal
@@ -42,6 +43,7 @@ pub fn Arbiter.begin_frame(edit self, pressed: Buttons) {
   @released = none
   @best = none
   @winners = Map()
+  @overtaken = []
   @unspent |= pressed
   for edit waiting in @line {
     if waiting.presses & pressed != 0 { waiting.is_renewed = true }
@@ -76,7 +78,7 @@ pub fn Arbiter.offer(edit self, rival: Match) {
     return
   }
 
-  for loser in opponents { @winners[loser.rank] = rival.rank }
+  @overtaken = copy opponents
   @line.remove_range(place, place + opponents.size)
   @line.insert(place, rival)
 }
@@ -93,7 +95,12 @@ pub fn Arbiter.release(edit self, must_wait: pure fn(Match) -> Bool) -> Rank? {
 
 pub type Verdict = accepted | outranked_by(Rank) | press_already_used
 
-// What became of a move that matched or was overtaken on the latest frame.
+// The winner, for each of a move's gestures that lost its place in line on the latest frame.
+pub fn Arbiter.overtakers(self, rank: Rank) -> List<Rank> {
+  @overtaken.filter(loser => loser.rank == rank).filter_map(_ => @best)
+}
+
+// What became of a move that was offered on the latest frame.
 pub fn Arbiter.verdict(self, rank: Rank, buttons: Buttons) -> Verdict {
   if @winners.get(rank) is some(winner) { return :outranked_by(winner) }
   if @best == rank { return :accepted }

@@ -117,7 +117,11 @@ pub fn Reader.has_matched<banks>(self, state: State<banks>, move: MoveId) -> Boo
 pub fn Reader.near_misses<banks>(self, state: State<banks>, margin: Frames = 15) -> List<NearMiss> {
   var misses = List<NearMiss>()
   for move in 0..@gestures.size {
-    for found in @faults_of_kept(move, state, margin) + [@faults_of(move, state, margin)] {
+    overtaken: List<List<Fault>> = state.arbiter.overtakers(@machine.ranks[move])
+      .map(winner => [Fault { cause: :outranked_by(@machine.owners[winner]) }])
+    for found in @faults_of_kept(move, state, margin)
+        + overtaken
+        + [@faults_of(move, state, margin)] {
       if not found.is_empty() { misses.push(NearMiss { move, faults: found }) }
     }
   }
@@ -137,9 +141,8 @@ pub fn Reader.move_count<banks>(self) -> Size { @gestures.size }
 
 fn Reader.faults_of<banks>(self, move: MoveId, state: State<banks>, margin: Frames) -> List<Fault> {
   rank = @machine.ranks[move]
-  was_dropped = state.arbiter.winners.has(rank) and not state.keeper.woken.has(rank)
-  is_made = @has_matched(state, move) and not state.set_aside.has(rank)
-  if not is_made and not was_dropped {
+  if state.set_aside.has(rank) { return [] }
+  if not @has_matched(state, move) {
     if @gestures[move].wobbles_from(state.before_previous.stick) { return [] }
     if state.arbiter.is_futile(rank, @gestures[move].buttons) { return [] }
     return faults.diagnose(@gestures[move], state.recent, margin) else []
