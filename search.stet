@@ -137,7 +137,7 @@ pub inline fn limit(allowance: u8, margin: Frames) -> Frames {
 
 inline fn Search.limit(self, allowance: u8) -> Frames { limit(allowance, @margin) }
 
-type Outcome<Found> = read(Found) | no_place(StepIndex) | unreadable
+type Attempt = read(List<Fault>) | no_place(StepIndex) | unreadable
 
 // The ways to share faults can grow exponentially with a chord's steps, and a game can't wait for
 // that. After this many passes, the search settles for the closest reading that it has found.
@@ -151,23 +151,23 @@ inline fn Search.read_attempt(
   steps: [Step],
   skipped: StepIndex,
   earliest: Press,
-) -> Outcome<List<Fault>> {
-  var best: Outcome<List<Fault>> = :unreadable
+) -> Attempt {
+  if @find_places(gesture, steps, skipped, earliest) is some(index) { return :no_place(index) }
+
+  // A step can only be skipped in a try that hadn't made them all by the earliest press.
+  @starts = ~if skipped == no_skip { Runs(0) } else { @whole_tries(gesture, steps, earliest) }
+  var best: Attempt = :unreadable
   var least = i128(Int.max_value())
   var untried = List<Terms>()
   @terms = Terms.new()
   for _ in 0..most_passes {
-    match take @read_presses(gesture, steps, skipped, earliest) {
-      :read(pass) => {
-        cost = pass.faults.sum(fault => i128(fault.frames))
-        if pass.floor < min(cost, least) { untried.append(@terms.split(pass.faults)) }
-        if cost < least {
-          least = cost
-          best = if pass.is_doubtful { :unreadable } else { :read(take pass.faults) }
-        }
+    if take @read_presses(gesture, steps, skipped, earliest) is some(pass) {
+      cost = pass.faults.sum(fault => i128(fault.frames))
+      if pass.floor < min(cost, least) { untried.append(@terms.split(pass.faults)) }
+      if cost < least {
+        least = cost
+        best = if pass.is_doubtful { :unreadable } else { :read(take pass.faults) }
       }
-      :no_place(index) => return :no_place(index)
-      :unreadable => {}
     }
 
     @terms = untried.pop() else break
@@ -180,19 +180,17 @@ inline fn Search.read_attempt(
 // Nothing within the same terms, and with all that they grant, is off by less than `floor`.
 type Pass { faults: List<Fault> = [], is_doubtful: Bool = false, floor: i128 = 0 }
 
-// A step can only be skipped in a try that hadn't made them all by the earliest press.
 inline fn Search.read_presses(
   edit self,
   gesture: Gesture,
   steps: [Step],
   skipped: StepIndex,
   earliest: Press,
-) -> Outcome<Pass> {
+) -> Pass? {
   var pass = Pass {}, press: Press = earliest
   loop {
-    if @find_places(gesture, steps, skipped, press) is some(index) { return :no_place(index) }
-    @starts = ~if skipped == no_skip { Runs(0) } else { @whole_tries(gesture, steps, earliest) }
-    (best, cost) = @best_reading(gesture, steps, skipped, press) else return :unreadable
+    if @find_places(gesture, steps, skipped, press) is not none { return none }
+    (best, cost) = try @best_reading(gesture, steps, skipped, press)
     @add_faults(edit pass.faults, gesture, steps, skipped, best, press)
     pass.floor = max(pass.floor, i128(@terms.granted()) + cost)
     if @past.has_forgotten and @blames_what_is_forgotten(gesture, steps, skipped) {
@@ -204,7 +202,7 @@ inline fn Search.read_presses(
   }
 
   if earliest < 0 { pass.faults.sort_by(fault => position(fault.cause)) }
-  :read(pass)
+  pass
 }
 
 // Fills in `places` for a press on this frame, or else returns the last step that has none. It may
