@@ -228,10 +228,7 @@ pub proof fn letting_go_costs_a_tap_nothing(game: Game, holder: Completed, id: I
 
   contest_is_fair(game, frame - 1)
   prove game.sets_aside(before, id, frame) by { unfold game.sets_aside(before, id, frame) }
-  prove not game.renews(id, frame) by {
-    unfold game.renews(id, frame)
-    unfold game.lets_go(game.moves[id], frame)
-  }
+  prove not game.renews(id, frame) by { unfold game.renews(id, frame) }
 
   has_no_new_gesture(game, id, frame)
 }

@@ -76,6 +76,7 @@ pub simd fn Search.diagnose(edit self, gesture: Gesture, steps: [Step]) -> List<
   var best = List<Fault>(), least = i128(Int.max_value()), skipped: StepIndex = no_skip
   var left = skippable_steps(gesture, steps)
   loop {
+    // Only the motion's own steps are skipped.
     invariant skipped < steps.size and are_steps(left, steps.size)
 
     match @read_attempt(gesture, steps, skipped, -spread) {

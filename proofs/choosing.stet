@@ -372,8 +372,9 @@ pub proof fn sets_aside_alike(
   about_row(board.jobs, tables.ranks, game.moves, game.extra_on(frame), id)
   row_is_placed(board.jobs, tables.ranks, game.moves, game.extra_on(frame), id, rank)
   sees_it_let_go(game, id, frame)
-  unfold game.lets_go(move, frame)
   if not job.on_release { return }
+
+  // The move has one button, so at most one place in line has its press.
   prove every button in 0..button_count { has_bit(move.buttons, button) == (button == job.index) }
   prove game.lets_go(move, frame) == asks_for(job, change_on(game, frame).released)
   unfold is_opening(game, tables.ranks, unspent, line, frame)
@@ -384,7 +385,6 @@ pub proof fn sets_aside_alike(
     == (line.leader is some(leader) and has_bit(leader.presses, job.index) and leader.rank <= rank)
   prove game.covers(opening.second, gesture)
     == (line.second is some(second) and has_bit(second.presses, job.index) and second.rank <= rank)
-  unfold game.sets_aside(game.contest(frame - 1), id, frame)
 }
 
 // With no set on this frame or the one before, only a new match can compete.
@@ -419,8 +419,6 @@ proof fn competes_as_it_completes(
   about_candidate(game, id, frame)
   if not game.matches(game.moves[id], frame) { return }
   spends_alike(game, unspent, given, gesture, frame)
-  unfold game.contender(before, given, id, frame)
-  unfold game.candidate(before, id, frame)
   if game.is_unspent(given, gesture) {
     sets_aside_alike(game, tables, board, unspent, line, frame, id)
   }
@@ -557,8 +555,6 @@ proof fn ticks_alike(
 
   gesture = found else return
   presses_renew(game, gesture.move, frame)
-  prove renews(state.board, tables.buttons, state.change, tables.ranks[gesture.move])
-    == game.renews(gesture.move, frame)
 }
 
 proof fn offers_alike(

@@ -46,10 +46,7 @@ pub proof fn about_candidate(game: Game, id: Int, frame: Int) {
   }
 
   contest_is_fair(game, frame - 1)
-  if frame > 0 {
-    about_candidate(game, id, frame - 1)
-    unfold game.keeps(game.contest(frame - 2), game.contest(frame - 1).given, id, frame - 1)
-  }
+  if frame > 0 { about_candidate(game, id, frame - 1) }
 }
 
 proof fn release_is_fair(game: Game, contest: Contest, frame: Int, until: Int) {

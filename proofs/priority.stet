@@ -14,7 +14,6 @@ proof fn only_loses_to_better(game: Game, gesture: Completed, frame: Int) {
 
   takes_its_turn(game, gesture, frame)
   contest_is_fair(game, frame - 1)
-  unfold game.contest(frame)
 }
 
 // Whether this is a gesture that's at least as good as `id`.

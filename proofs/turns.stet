@@ -190,11 +190,8 @@ pub proof fn has_no_new_gesture(game: Game, id: Int, frame: Int) {
       and game.lasts(kept, id, frame)
       and not game.allows(id, frame - 1)
   } by {
-    unfold game.contest(frame - 1)
     about_candidate(game, id, frame - 1)
-    unfold game.keeps(game.contest(frame - 2), before.given, id, frame - 1)
   }
 
-  unfold game.candidate(before, id, frame)
   prove game.candidate(before, id, frame) != gesture
 }
