@@ -165,7 +165,7 @@ A match isn't yet a move. With more time, or with `on_release` turned on, a move
 - **Once a press has a move out or in line, letting go of it only matches,** for that move and any lower one. The match doesn't compete, isn't kept, replaces no kept gesture and shortens no buffer (`letting_go_costs_a_tap_nothing`). That it isn't reported is only tested.
 - **An early gesture has its turn** on the first frame that its move is allowed, if that's within its buffer, and the player hasn't made it again or pressed one of its buttons. One that's allowed when it matches has its turn at once. A match that's set aside has no turn, and doesn't count as making it again (`a_gesture_has_its_turn`).
 - **The highest priority wins.** After a gesture's turn, the next move to come out is its own or a better one. If two are left waiting, one other move may go first (`the_highest_priority_wins`).
-- **A wait swallows no move.** A gesture that has its turn gives its own move, unless it has a rival that's at least as good. A rival shares its press, competes on the same frame, or contests second place in line (`no_gesture_is_swallowed`). The rival doesn't have to come out. So this rule promises nothing if a better move that isn't allowed matches with the same press.
+- **A wait swallows no move.** A gesture that has its turn gives its own move, unless it has a rival that's at least as good. A rival shares its press, competes on the same frame, or contests second place in line (`no_gesture_is_swallowed`). A match that's set aside is no rival, but a rival doesn't have to come out. So this rule promises nothing if a better move that isn't allowed matches with the same press.
 - **A wait ends.** A move that comes out does so within two frames of its turn, plus the longest chord allowance for each chord in the list. It only waits for more than one such allowance if it's right behind another move in line (`every_move_was_made`).
 
 The rules on priority and on swallowed moves also promise nothing in these cases:

@@ -14,7 +14,6 @@ import ./counting { all_agree, armed_on, board_keeps_count, change_on, is_before
 import ./matching { about_row, are_among, button_lane, completes_as_it_matches }
 import ./presses {
   about_best, about_candidate, contest_is_fair, latest_has_its_presses, opening_is_fair,
-  was_completed,
 }
 
 // Each move's rank, and the buttons and the buffer of the move with each rank.
@@ -327,7 +326,8 @@ pub proof fn spends_alike(
   spec buttons = game.move(gesture.move).buttons
 
   require are_unspent(game, unspent, given, frame)
-  require was_completed(game, gesture, frame), game.is_latest(gesture, frame)
+  require 0 <= gesture.frame <= frame, game.matches(game.move(gesture.move), gesture.frame)
+  require game.is_latest(gesture, frame)
 
   claim game.is_unspent(given, gesture) == (buttons & ~unspent == 0)
   claim are_among(buttons, unspent) == (buttons & ~unspent == 0)

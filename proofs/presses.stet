@@ -12,10 +12,11 @@ pub proof fn presses_only_get_later(game: Game, button: Int, early: Int, late: I
   if early < late { presses_only_get_later(game, button, early, late - 1) }
 }
 
+// Whether a gesture matched by this frame, and wasn't set aside.
 pub spec fn was_completed(game: Game, gesture: Completed, frame: Int) -> Bool {
   0 <= gesture.move < game.moves.size
     and 0 <= gesture.frame <= frame
-    and game.matches(game.move(gesture.move), gesture.frame)
+    and game.makes_anew(game.contest(gesture.frame - 1), gesture.move, gesture.frame)
 }
 
 // All of a contest's gestures were really made, and each one in line has presses of its own.

@@ -20,9 +20,7 @@ pub spec fn is_made(game: Game, id: Int, frame: Int) -> Bool {
 pub spec fn awaits_its_turn(game: Game, gesture: Completed, frame: Int) -> Bool {
   decreases max(frame - gesture.frame, 0)
 
-  if frame <= gesture.frame {
-    return frame == gesture.frame and is_made(game, gesture.move, frame)
-  }
+  if frame <= gesture.frame { return frame == gesture.frame }
 
   if is_made(game, gesture.move, frame) { return false }
   (is_in_line(game, gesture, frame - 1) and not game.allows(gesture.move, frame))
@@ -39,7 +37,7 @@ pub spec fn has_its_turn(game: Game, gesture: Completed, frame: Int) -> Bool {
 }
 
 pub proof fn waits_for_its_turn(game: Game, gesture: Completed, turn: Int) {
-  require gesture.frame <= turn, is_made(game, gesture.move, gesture.frame)
+  require gesture.frame <= turn
   require every frame in gesture.frame..turn {
     not game.allows(gesture.move, frame)
       and not game.renews(gesture.move, frame + 1)
