@@ -136,12 +136,12 @@ A state takes 160 bytes for each bank, and 208 more. A reader of 60 moves takes 
 
 A frame is cheapest when the stick stays put and nothing is pressed. Letting go of a button that has a move with `on_release` costs about as much as a press, and the option takes no lane. The shortcut for a still frame is off while the stick is on a charge that isn't its motion's first step, which makes those frames about three times slower. A frame with a set has no shortcut, and nor does the one after it, so give none when all moves are allowed. `near_misses` only searches on a frame with a press, or one where the stick ends a move that has no buttons.
 
-These are the best times of five runs of bench/main.stet, on a shared server with AVX2. With AVX-512, a frame takes from a tenth to a third less.
+These are the best times of seven runs of bench/main.stet, on a shared server with AVX2. With AVX-512, a frame takes from a tenth to a third less.
 
 | Moves | Banks | State | A frame | A frame with a set | A rollback of 8 frames | A frame with near misses |
 |-|-|-|-|-|-|-|
-| 30 | 2 | 528 bytes | 10 ns | 36 ns | 0.11 µs | 31 ns |
-| 300 | 19 | 3,248 bytes | 36 ns | 220 ns | 0.48 µs | 200 ns |
+| 30 | 2 | 528 bytes | 12 ns | 40 ns | 0.13 µs | 40 ns |
+| 300 | 19 | 3,248 bytes | 40 ns | 250 ns | 0.55 µs | 270 ns |
 
 bench/replay.stet plays whole rounds as an online game would, with two players of 60 moves each, saves, rollbacks and some training. A round of 99 seconds takes about 0.5 ms, including the game's own saving and restoring.
 
