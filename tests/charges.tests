@@ -4,32 +4,32 @@ import ./helpers { boom, play }
 test "a charge needs all of its frames" {
   length = each(2, 40, 255)
   move = Move { ..boom, motion: "4({length}) 6" }
-  expect play([move], "4*{length} 6P") == "boom@{length}"
-  expect play([move], "4*{length - 1} 6P") == ""
+  expect play([move], "4*{length} 6P").chosen == "boom@{length}"
+  expect play([move], "4*{length - 1} 6P").chosen == ""
 }
 
 test "a charge can be held for any time, and wander among its directions" {
-  expect play([boom], "4*1000 6P") == "boom@1000"
-  expect play([boom], "4*10 1*20 7*10 6P") == "boom@40"
+  expect play([boom], "4*1000 6P").chosen == "boom@1000"
+  expect play([boom], "4*10 1*20 7*10 6P").chosen == "boom@40"
 }
 
 test "the next step is timed from letting go" {
-  expect play([boom], "4*60 5*7 6P") == "boom@67"
-  expect play([boom], "4*60 5*8 6P") == ""
+  expect play([boom], "4*60 5*7 6P").chosen == "boom@67"
+  expect play([boom], "4*60 5*8 6P").chosen == ""
 }
 
 test "a slip within the allowance pauses the charge, and a longer one loses it" {
   steadied = Move { ..boom, timing: Timing { slip: 3 } }
-  expect play([steadied], "4*20 5*3 4*10 2*3 4*10 6P") == "boom@46"
-  expect play([steadied], "4*20 5*3 4*19 6P") == ""
-  expect play([steadied], "4*20 5*4 4*39 6P") == ""
-  expect play([boom], "4*39 5 4*39 6P") == ""
+  expect play([steadied], "4*20 5*3 4*10 2*3 4*10 6P").chosen == "boom@46"
+  expect play([steadied], "4*20 5*3 4*19 6P").chosen == ""
+  expect play([steadied], "4*20 5*4 4*39 6P").chosen == ""
+  expect play([boom], "4*39 5 4*39 6P").chosen == ""
 }
 
 test "a charge in the middle of a motion has to begin in time" {
   feint = Move { ..boom, motion: "2 4(30) 6" }
-  expect play([feint], "2 5*7 4*30 6P") == "boom@38"
-  expect play([feint], each("2 5*8 4*30 6P", "4*30 6P")) == ""
+  expect play([feint], "2 5*7 4*30 6P").chosen == "boom@38"
+  expect play([feint], each("2 5*8 4*30 6P", "4*30 6P")).chosen == ""
 }
 
 test "a move can't end with a bare charge, which would match on every frame" {

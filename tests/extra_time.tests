@@ -4,23 +4,23 @@ import ./helpers { boom, fireball, frames, jab, play, throw }
 const moves = [jab, fireball, boom, throw]
 
 test "each kind of extra time adds to the move's own allowance" {
-  expect play(moves, "2 3*12 6P*9", ExtraTime { step: 3 }) == "jab@15"
-  expect play(moves, "2 3*12 6P*9", ExtraTime { step: 4 }) == "fireball@13"
-  expect play(moves, "2 3 6*12 6P*9", ExtraTime { press: 3 }) == "jab@16"
-  expect play(moves, "2 3 6*12 6P*9", ExtraTime { press: 4 }) == "fireball@14"
-  expect play(moves, "5P*6 5PK*9", ExtraTime { chord: 3 }) == "jab@5"
-  expect play(moves, "5P*6 5PK*9", ExtraTime { chord: 4 }) == "throw@6"
-  expect play(moves, "4*20 5*4 4*20 6P*9", ExtraTime { slip: 3 }) == "jab@46"
-  expect play(moves, "4*20 5*4 4*20 6P*9", ExtraTime { slip: 4 }) == "boom@44"
+  expect play(moves, "2 3*12 6P*9", ExtraTime { step: 3 }).chosen == "jab@15"
+  expect play(moves, "2 3*12 6P*9", ExtraTime { step: 4 }).chosen == "fireball@13"
+  expect play(moves, "2 3 6*12 6P*9", ExtraTime { press: 3 }).chosen == "jab@16"
+  expect play(moves, "2 3 6*12 6P*9", ExtraTime { press: 4 }).chosen == "fireball@14"
+  expect play(moves, "5P*6 5PK*9", ExtraTime { chord: 3 }).chosen == "jab@5"
+  expect play(moves, "5P*6 5PK*9", ExtraTime { chord: 4 }).chosen == "throw@6"
+  expect play(moves, "4*20 5*4 4*20 6P*9", ExtraTime { slip: 3 }).chosen == "jab@46"
+  expect play(moves, "4*20 5*4 4*20 6P*9", ExtraTime { slip: 4 }).chosen == "boom@44"
 }
 
 test "the longest allowances are exact too, and a longer one is refused" {
   most = ExtraTime { step: 246, press: 246, chord: 252, slip: 254 }
-  expect play([fireball], "2 3*254 6*254 6P", most) == "fireball@509"
-  expect play([fireball], each("2 3*255 6P", "2 3 6*255 6P"), most) == ""
-  expect play([throw], "5P*254 5PK 5*300 5P*255 5PK", most) == "throw@254"
-  expect play([boom], "4*20 5*254 4*20 6P", most) == "boom@294"
-  expect play([boom], "4*20 5*255 4*20 6P", most) == ""
+  expect play([fireball], "2 3*254 6*254 6P", most).chosen == "fireball@509"
+  expect play([fireball], each("2 3*255 6P", "2 3 6*255 6P"), most).chosen == ""
+  expect play([throw], "5P*254 5PK 5*300 5P*255 5PK", most).chosen == "throw@254"
+  expect play([boom], "4*20 5*254 4*20 6P", most).chosen == "boom@294"
+  expect play([boom], "4*20 5*255 4*20 6P", most).chosen == ""
   expect Reader<1>.new([boom], ExtraTime { ..most, step: 247 }) fails :allowance_too_long("boom")
 }
 

@@ -1,175 +1,149 @@
 // Moves that can be finished by letting go of their button.
-import gestures { ExtraTime, Move, MoveSet, Reader, State }
-import ./helpers { frames, jab, kick, punch, slash, throw }
-
-const moves: List<Move> = [
-  Move { name: "Fireball", motion: "236", buttons: punch, priority: 2, on_release: true },
-  Move { name: "Boom", motion: "4(45) 6", buttons: slash, priority: 2, on_release: true },
-  Move { name: "Hurricane", motion: "214", buttons: kick, priority: 2 },
-  Move { name: "Super", motion: "236236", buttons: punch, priority: 3, on_release: true },
-]
-
-// Each line begins with its frame, as in "12 Fireball".
-type Outcome { matched: List<Text> = [], chosen: List<Text> = [], misses: List<Text> = [] }
-
-// Nothing is allowed on the frames that are `barred`, which include the last.
-fn outcome(
-  script: Text,
-  extra: ExtraTime = ExtraTime {},
-  list: [Move] = moves,
-  barred: (Int, Int) = (0, -1),
-) -> Outcome {
-  reader = Reader<1>.new(list, extra)
-  var state = State<1>.new(), found = Outcome {}
-  for frame, input in frames(script + " 5*300") {
-    allowed = if barred.0 <= frame <= barred.1 { some(MoveSet<1>.empty()) } else { none }
-    if reader.advance(edit state, input, allowed) is some(id) {
-      found.chosen.push("{frame} {list[id].name}")
-    }
-
-    for id, move in list {
-      if reader.has_matched(state, id) { found.matched.push("{frame} {move.name}") }
-    }
-
-    for miss in reader.near_misses(state) { found.misses.push("{frame} {reader.explain(miss)}") }
-  }
-
-  found
+import gestures { ExtraTime, Move, Reader, State }
+import ./helpers {
+  Outcome, Spell, frames, heavy, jab, kick, nothing, plain_heavy, play, punch, throw,
 }
 
+const moves: List<Move> = [
+  Move { name: "fireball", motion: "236", buttons: punch, priority: 2, on_release: true },
+  Move { name: "boom", motion: "4(45) 6", buttons: heavy, priority: 2, on_release: true },
+  Move { name: "hurricane", motion: "214", buttons: kick, priority: 2 },
+  Move { name: "super", motion: "236236", buttons: punch, priority: 3, on_release: true },
+]
+
 // One gesture matches and comes out at once, and nothing else is said.
-fn only(line: Text) -> Outcome { Outcome { matched: [line], chosen: [line] } }
+fn just(move: Text) -> Outcome { Outcome { matched: move, chosen: move } }
 
 test "letting go matches from the frame of the last step to the end of the allowance" {
-  expect outcome("5P*10 2P 3P 6") == only("12 Fireball")
-  expect outcome("5P*10 2P 3P 6P 5P*7 5") == only("20 Fireball")
+  expect play(moves, "5P*10 2P 3P 6") == just("fireball@12")
+  expect play(moves, "5P*10 2P 3P 6P 5P*7 5") == just("fireball@20")
 }
 
 test "letting go too early or too late is no match and no near miss" {
-  expect outcome("5P*10 2P 3 6") == Outcome {}
-  expect outcome("5P*10 2P 3P 6P 5P*8 5") == Outcome {}
+  expect play(moves, "5P*10 2P 3 6") == Outcome {}
+  expect play(moves, "5P*10 2P 3P 6P 5P*8 5") == Outcome {}
 }
 
 test "extra press time counts for letting go" {
-  expect outcome("5P*10 2P 3P 6P 5P*8 5", ExtraTime { press: 1 }) == only("21 Fireball")
-  expect outcome("5P*10 2P 3P 6P*254 6", ExtraTime { press: 246 }) == only("266 Fireball")
-  expect outcome("5P*10 2P 3P 6P*255 6", ExtraTime { press: 246 }) == Outcome {}
+  expect play(moves, "5P*10 2P 3P 6P 5P*8 5", ExtraTime { press: 1 }) == just("fireball@21")
+  expect play(moves, "5P*10 2P 3P 6P*254 6", ExtraTime { press: 246 }) == just("fireball@266")
+  expect play(moves, "5P*10 2P 3P 6P*255 6", ExtraTime { press: 246 }) == Outcome {}
 }
 
 test "the button may have been down for any time" {
-  expect outcome("5P*596 2P 3P 6P 5P 5") == only("600 Fireball")
-  expect outcome("5P*70000 2P 3P 6P 5P 5") == only("70004 Fireball")
+  expect play(moves, "5P*596 2P 3P 6P 5P 5") == just("fireball@600")
+  expect play(moves, "5P*70000 2P 3P 6P 5P 5") == just("fireball@70004")
 }
 
 test "the better gesture wins the button" {
-  expect outcome("5P*10 2P 3P 6P 2P 3P 6P 5") == Outcome {
-    matched: ["16 Fireball", "16 Super"],
-    chosen: ["16 Super"],
-    misses: ["16 Fireball: Super took priority"],
+  expect play(moves, "5P*10 2P 3P 6P 2P 3P 6P 5") == Outcome {
+    matched: "fireball@16 super@16",
+    chosen: "super@16",
+    misses: ["16 fireball: super took priority"],
   }
 }
 
-test "a charge can be finished by letting go" { expect outcome("4S*45 6S 5S 5") == only("47 Boom") }
+test "a charge can be finished by letting go" {
+  expect play(moves, "4H*45 6H 5H 5") == just("boom@47")
+}
 
 test "letting go does nothing for a move without the option" {
-  expect outcome("5K*10 2K 1K 4K 5K 5") == Outcome {}
+  expect play(moves, "5K*10 2K 1K 4K 5K 5") == Outcome {}
 
   // That holds when another move on its button has the option.
   on_punch = moves.map(move => Move { ..move, buttons: punch })
-  expect outcome("5P*10 2P 1P 4P 5P 5", list: on_punch) == Outcome {}
+  expect play(on_punch, "5P*10 2P 1P 4P 5P 5") == Outcome {}
 }
 
 test "a press after the motion works as it does without the option" {
-  expect outcome("5*10 2 3 6P 5P*27 5") == only("12 Fireball")
-  expect outcome("2 3 6*10 6P 6")
-    == Outcome { misses: ["12 Fireball: the press came 2 frames late"] }
+  expect play(moves, "5*10 2 3 6P 5P*27 5") == just("fireball@12")
+  expect play(moves, "2 3 6*10 6P 6")
+    == Outcome { misses: ["12 fireball: the press came 2 frames late"] }
 }
 
 test "a buffer runs from the frame of letting go" {
   (script, extra) = ("5P*10 2P 3P 6P 5P 5", ExtraTime { buffer: 6 })
-  expect outcome(script, extra, barred: (0, 19))
-    == Outcome { matched: ["14 Fireball"], chosen: ["20 Fireball"] }
-  expect outcome(script, extra, barred: (0, 20)) == Outcome {
-    matched: ["14 Fireball"],
-    misses: ["20 Fireball: it wasn't allowed", "21 Fireball: it was made 1 frame too early"],
+  expect play(moves, script, extra, [nothing(0, 19)])
+    == Outcome { matched: "fireball@14", chosen: "fireball@20" }
+  expect play(moves, script, extra, [nothing(0, 20)]) == Outcome {
+    matched: "fireball@14",
+    misses: ["20 fireball: it wasn't allowed", "21 fireball: it was made 1 frame too early"],
   }
 }
 
 test "a press that has made a move gives no other when it's let go" {
-  expect outcome("2 3 6P*2 6")
-    == Outcome { matched: ["2 Fireball", "4 Fireball"], chosen: ["2 Fireball"] }
-  expect outcome("5P*10 2P 3P 6", list: moves + [jab]) == Outcome {
-    matched: ["0 jab", "12 Fireball"],
-    chosen: ["0 jab"],
-    misses: ["12 Fireball: one of its presses had already made a move"],
+  expect play(moves, "2 3 6P*2 6")
+    == Outcome { matched: "fireball@2 fireball@4", chosen: "fireball@2" }
+  expect play(moves + [jab], "5P*10 2P 3P 6") == Outcome {
+    matched: "jab@0 fireball@12",
+    chosen: "jab@0",
+    misses: ["12 fireball: one of its presses had already made a move"],
   }
 }
 
 test "a press whose own move wasn't allowed is still there to let go" {
-  expect outcome("5P*10 2P 3P 6", list: moves + [jab], barred: (0, 5)).chosen == ["12 Fireball"]
+  expect play(moves + [jab], "5P*10 2P 3P 6", spells: [nothing(0, 5)]).chosen == "fireball@12"
 }
 
 test "letting go overtakes a lower move that's in line with the same press" {
-  found = outcome("5P 2P 3P 6", ExtraTime { chord: 8 }, moves + [jab, throw])
-  expect found.chosen == ["3 Fireball"] and found.misses == ["3 jab: Fireball took priority"]
+  found = play(moves + [jab, throw], "5P 2P 3P 6", ExtraTime { chord: 8 })
+  expect found.chosen == "fireball@3" and found.misses == ["3 jab: fireball took priority"]
 }
 
 test "it waits for a better chord, counted from the press" {
   list = moves + [Move { ..throw, priority: 9 }]
-  expect outcome("5P 2P 3P 6", ExtraTime { chord: 8 }, list).chosen == ["10 Fireball"]
-  expect outcome("5P 2P 3P 6 6K", ExtraTime { chord: 8 }, list).chosen == ["4 throw"]
-  expect outcome("5P*10 2P 3P 6", ExtraTime { chord: 8 }, list).chosen == ["12 Fireball"]
+  expect play(list, "5P 2P 3P 6", ExtraTime { chord: 8 }).chosen == "fireball@10"
+  expect play(list, "5P 2P 3P 6 6K", ExtraTime { chord: 8 }).chosen == "throw@4"
+  expect play(list, "5P*10 2P 3P 6", ExtraTime { chord: 8 }).chosen == "fireball@12"
 }
 
 test "letting go makes a kept gesture again, but not one that's in line" {
   (script, extra) = ("2 3 6P*2 6", ExtraTime { chord: 4, buffer: 6 })
-  expect outcome(script, extra, barred: (0, 9))
-    == Outcome { matched: ["2 Fireball", "4 Fireball"], chosen: ["10 Fireball"] }
+  expect play(moves, script, extra, [nothing(0, 9)])
+    == Outcome { matched: "fireball@2 fireball@4", chosen: "fireball@10" }
 
   list = moves + [Move { ..throw, priority: 9 }]
-  waited = outcome(script, extra, list)
-  expect waited.chosen == ["8 Fireball"] and waited.misses == []
-  expect outcome(script, extra, list, barred: (3, 3)).chosen == ["8 Fireball"]
-  expect outcome(script, extra, list, barred: (5, 5)).chosen == ["8 Fireball"]
+  waited = play(list, script, extra)
+  expect waited.chosen == "fireball@8" and waited.misses == []
+  expect play(list, script, extra, [nothing(3, 3)]).chosen == "fireball@8"
+  expect play(list, script, extra, [nothing(5, 5)]).chosen == "fireball@8"
 }
 
 const fireball = moves[0]
-const ex = Move { name: "EX", motion: "236", buttons: punch | kick, priority: 3 }
+const ex = Move { name: "ex", motion: "236", buttons: punch | kick, priority: 3 }
 
 test "a tap's move can still be kept, if it has to leave the line after letting go" {
-  expect outcome("2 3 6P*2 6", ExtraTime { chord: 4, buffer: 10 }, [fireball, ex], barred: (5, 5))
-    == Outcome { matched: ["2 Fireball", "4 Fireball"], chosen: ["8 Fireball"] }
+  expect play([fireball, ex], "2 3 6P*2 6", ExtraTime { chord: 4, buffer: 10 }, [nothing(5, 5)])
+    == Outcome { matched: "fireball@2 fireball@4", chosen: "fireball@8" }
 }
 
 test "letting go of a press that's in line doesn't compete with another button" {
-  list = [fireball, ex, Move { name: "Heavy", buttons: slash }]
-  expect outcome("2 3 6P*2 6S", ExtraTime { chord: 4 }, list) == Outcome {
-    matched: ["2 Fireball", "4 Fireball", "4 Heavy"],
-    chosen: ["8 Fireball", "9 Heavy"],
-  }
+  list = [fireball, ex, plain_heavy]
+  expect play(list, "2 3 6P*2 6H", ExtraTime { chord: 4 })
+    == Outcome { matched: "fireball@2 fireball@4 heavy@4", chosen: "fireball@8 heavy@9" }
 }
 
 test "a good tap is followed by no complaint" {
-  expect outcome("2 3 6P*3 5", list: [fireball], barred: each((0, -1), (3, 10)))
-    == Outcome { matched: ["2 Fireball", "5 Fireball"], chosen: ["2 Fireball"] }
-  expect outcome("2 3 6PK*3 5", list: [fireball, ex]) == Outcome {
-    matched: ["2 Fireball", "2 EX", "5 Fireball"],
-    chosen: ["2 EX"],
-    misses: ["2 Fireball: EX took priority"],
+  expect play([fireball], "2 3 6P*3 5", spells: each(List<Spell>(), [nothing(3, 10)]))
+    == Outcome { matched: "fireball@2 fireball@5", chosen: "fireball@2" }
+  expect play([fireball, ex], "2 3 6PK*3 5") == Outcome {
+    matched: "fireball@2 ex@2 fireball@5",
+    chosen: "ex@2",
+    misses: ["2 fireball: ex took priority"],
   }
 }
 
 test "a press whose gesture ended without a move has a second chance" {
-  expect outcome("2 3 6P*3 5", list: [fireball], barred: (0, 3)) == Outcome {
-    matched: ["2 Fireball", "5 Fireball"],
-    chosen: ["5 Fireball"],
-    misses: ["2 Fireball: it wasn't allowed", "4 Fireball: it was made 2 frames too early"],
+  expect play([fireball], "2 3 6P*3 5", spells: [nothing(0, 3)]) == Outcome {
+    matched: "fireball@2 fireball@5",
+    chosen: "fireball@5",
+    misses: ["2 fireball: it wasn't allowed", "4 fireball: it was made 2 frames too early"],
   }
 }
 
 test "so has one whose move leaves the line as the frame begins" {
-  found = outcome("2 3 6P*2 6", ExtraTime { chord: 4, buffer: 6 }, [fireball, ex], barred: (4, 9))
-  expect found.chosen == ["10 Fireball"] and found.misses == []
+  found = play([fireball, ex], "2 3 6P*2 6", ExtraTime { chord: 4, buffer: 6 }, [nothing(4, 9)])
+  expect found.chosen == "fireball@10" and found.misses == []
 }
 
 test "a button that was down when the state started over finishes nothing" {
@@ -193,10 +167,10 @@ test "a setting can change while the button is down" {
 
 test "the option needs a motion and exactly one button" {
   unfit = each(
-    Move { name: "Jab", buttons: punch },
-    Move { name: "Blank", motion: " ", buttons: punch },
-    Move { name: "Dash", motion: "656" },
-    Move { name: "Big Fireball", motion: "236", buttons: punch | kick },
+    Move { name: "jab", buttons: punch },
+    Move { name: "blank", motion: " ", buttons: punch },
+    Move { name: "dash", motion: "656" },
+    Move { name: "big fireball", motion: "236", buttons: punch | kick },
   )
   expect Reader<1>.new(moves + [unfit]).move_count() == 5
   expect Reader<1>.new(moves + [Move { ..unfit, on_release: true }]) fails :unfit_for_release(name)

@@ -1,12 +1,10 @@
-import gestures { Cause, ExtraTime, Fault, Frames, Move, NearMiss, Reader, State, Timing }
-import ./helpers { boom, dash, explained, fireball, frames, jab, kick, play, punch, slash, throw }
+import gestures { Cause, ExtraTime, Fault, Frames, Move, NearMiss, Reader, Timing }
+import ./helpers { basics, boom, dash, fireball, heavy, jab, kick, play, punch, state_after, throw }
 
 // The faults of the first move in the list, on the script's last frame.
 fn faults(moves: [Move], script: Text, margin: Frames = 15) -> List<(Cause, Int)> {
   reader = Reader<1>.new(moves)
-  var state = State<1>.new()
-  for input in frames(script) { _ = reader.advance(edit state, input) }
-  misses = reader.near_misses(state, margin)
+  misses = reader.near_misses(state_after(reader, script), margin)
   miss = misses.first_where(each => each.move == 0) else return []
   expect not miss.faults.is_empty()
   miss.faults.map(fault => (fault.cause, fault.frames))
@@ -75,16 +73,16 @@ test "a direction that came too late isn't called missed, though the press had t
 
 test "nor is one that the stick reached by rolling through the next" {
   (super, slow) =
-    (Move { name: "super", motion: "236236", buttons: punch }, "2*2 3*2 6*20 3*4 2*2 3*2 6P 5*30")
-  expect play([super], slow) == "" and explained([super], slow) == []
-  expect play([super], slow, ExtraTime { step: 16 }) == "super@32"
+    (Move { name: "super", motion: "236236", buttons: punch }, "2*2 3*2 6*20 3*4 2*2 3*2 6P")
+  expect play([super], slow).told() == ("", [])
+  expect play([super], slow, ExtraTime { step: 16 }).chosen == "super@32"
 }
 
 test "within the margin, such a direction is called late" {
   uppercut = Move { name: "uppercut", motion: "623", buttons: punch }
-  (script, extra) = ("6*2 3*17 2*17 3P 5*30", ExtraTime { press: 26 })
-  expect play([uppercut], script, extra) == ""
-  expect explained([uppercut], script, extra) == [
+  (script, extra) = ("6*2 3*17 2*17 3P", ExtraTime { press: 26 })
+  expect play([uppercut], script, extra).chosen == ""
+  expect play([uppercut], script, extra).misses == [
     "36 uppercut: step 2 (down) came 10 frames late, and step 3 (down-forward) came 9 frames late",
   ]
 }
@@ -94,9 +92,9 @@ test "a charge isn't stretched over directions that were made, to call one misse
 }
 
 test "a second try is judged by itself" {
-  script = "2 3 6 5*30 2 6P 5*30"
-  expect play([fireball], script) == ""
-  expect explained([fireball], script) == ["34 fireball: step 2 (down-forward) was missed"]
+  script = "2 3 6 5*30 2 6P"
+  expect play([fireball], script).chosen == ""
+  expect play([fireball], script).misses == ["34 fireball: step 2 (down-forward) was missed"]
 
   // The first may have been given up, or have been slow.
   expect faults([fireball], each("2 3 5*30 2 6P", "2 5*12 3*12 6 5*15 2 6P"))
@@ -110,9 +108,9 @@ test "a direction that came before its charge was held is still missed" {
 test "a direction that was made and forgotten isn't called missed" {
   patient = ExtraTime { step: 52 }
   (long, short) = ("2 3 " + "2 1 ".repeat(16) + "6*12 6P", "2 3 " + "2 1 ".repeat(10) + "6*12 6P")
-  expect play([fireball], each(long, short) + " 6*20", patient) == ""
-  expect explained([fireball], long, patient) == []
-  expect explained([fireball], short, patient) == ["34 fireball: the press came 4 frames late"]
+  expect play([fireball], each(long, short) + " 6*20", patient).chosen == ""
+  expect play([fireball], long, patient).misses == []
+  expect play([fireball], short, patient).misses == ["34 fireball: the press came 4 frames late"]
 }
 
 test "nor is any other, if the attempt may have begun in forgotten inputs" {
@@ -143,25 +141,25 @@ test "a chord's presses agree on whether a direction was skipped" {
 const flip = Move { name: "flip", motion: "2(40) 7/8/9", buttons: punch | kick }
 
 test "a chord's presses aren't called late, if both follow its late step" {
-  script = "2*40 8*12 9K 9 8P 5*30"
-  expect play([flip], script) == ""
-  expect explained([flip], script)
+  script = "2*40 8*12 9K 9 8P"
+  expect play([flip], script).chosen == ""
+  expect play([flip], script).misses
     == ["54 flip: step 2 (up-back or up or up-forward) came 5 frames late"]
-  expect play([flip], script, ExtraTime { step: 5 }) == "flip@54"
+  expect play([flip], script, ExtraTime { step: 5 }).chosen == "flip@54"
 }
 
 test "a chord's charge isn't called short, if its slip explains both presses" {
-  (burst, script) = (Move { ..flip, name: "burst", motion: "2(45)" }, "2*10 3*2 2*41 2K 2 2P 5*30")
-  expect play([burst], script) == ""
-  expect explained([burst], script)
+  (burst, script) = (Move { ..flip, name: "burst", motion: "2(45)" }, "2*10 3*2 2*41 2K 2 2P")
+  expect play([burst], script).chosen == ""
+  expect play([burst], script).misses
     == ["55 burst: the stick slipped off step 1 (down) for 2 frames too long"]
-  expect play([burst], script, ExtraTime { slip: 2 }) == "burst@55"
+  expect play([burst], script, ExtraTime { slip: 2 }).chosen == "burst@55"
 }
 
 test "each of a chord's presses may follow its own arrival, as it may in a match" {
   script = "2*40 8K 8*6 9*7 9P"
   expect faults([flip], script) == [(:slow_chord, 12)]
-  expect play([flip], script, ExtraTime { chord: 12 }) == "flip@54"
+  expect play([flip], script, ExtraTime { chord: 12 }).chosen == "flip@54"
 }
 
 test "a gesture that matched and lost is told why" {
@@ -174,29 +172,21 @@ test "a move that's waiting or coming out hasn't lost" {
   expect faults([jab, throw], each("5P", "5P*2", "5P*3", "5P 5 5P", "5P 5PK*2")) == []
 }
 
-const basics = [
-  jab,
-  Move { name: "kick", buttons: kick },
-  Move { name: "heavy", buttons: slash },
-  throw,
-  Move { ..dash, priority: 1 },
-]
-
 test "a chord isn't called slow for a press that has made it, or a better move" {
-  expect play(basics, "5PK 5*5 5P 5*20") == "throw@0 jab@8"
-  expect explained(basics, "5PK 5*5 5P 5*20")
+  expect play(basics, "5PK 5*5 5P").chosen == "throw@0 jab@8"
+  expect play(basics, "5PK 5*5 5P").misses
     == ["0 jab: throw took priority", "0 kick: throw took priority"]
   expect faults([throw, fireball], each("2 3 6P 6*5 6K", "2K*5 3 6P")) == []
 }
 
 test "nor for a press of its own, while it waits in line" {
-  burst = Move { name: "burst", buttons: punch | slash, priority: 2, timing: Timing { chord: 20 } }
+  burst = Move { name: "burst", buttons: punch | heavy, priority: 2, timing: Timing { chord: 20 } }
   expect faults([throw, burst], "5PK 5*5 5P") == []
 }
 
 test "a press that made a lower move still counts, as does a new press of a spent button" {
-  expect play(basics, "5P 5*5 5K 5*20") == "jab@2 kick@8"
-  expect explained(basics, "5P 5*5 5K 5*20") == ["6 throw: the presses were 4 frames too far apart"]
+  expect play(basics, "5P 5*5 5K").chosen == "jab@2 kick@8"
+  expect play(basics, "5P 5*5 5K").misses == ["6 throw: the presses were 4 frames too far apart"]
   expect faults([throw], "5PK 5 5K 5*5 5P") == [(:slow_chord, 4)]
 }
 
@@ -206,9 +196,7 @@ test "a move with one button is explained, whatever its press made" {
 
 fn explanations(script: Text) -> List<Text> {
   reader = Reader<1>.new([throw, fireball, Move { ..boom, motion: "4/7(40) 6" }])
-  var state = State<1>.new()
-  for input in frames(script) { _ = reader.advance(edit state, input) }
-  reader.near_misses(state).map(miss => reader.explain(miss))
+  reader.near_misses(state_after(reader, script)).map(miss => reader.explain(miss))
 }
 
 test explanations {

@@ -2,14 +2,8 @@
 import gestures { ExtraTime, Input, Move, Reader, State, Timing }
 import random
 import ./games { banks }
-import ./helpers { fireball, frames, jab, kick, throw }
+import ./helpers { fireball, frames, jab, kick, state_after, throw }
 import ./model
-
-fn state_after(reader: Reader<1>, script: Text) -> State<1> {
-  var state = State<1>.new()
-  for input in frames(script) { _ = reader.advance(edit state, input) }
-  state
-}
 
 test "a move that was waiting doesn't come out as another" {
   var state = state_after(Reader<1>.new([jab, throw]), "5P")
