@@ -1,105 +1,8 @@
-// The rules about allowed moves, tried on made-up games.
+// The rules about gestures that are dropped, early or set aside, tried on made-up games with sets.
 import gestures { ExtraTime, State }
 import random
 import ./games { Game, banks }
-import ./model { Loss, Press, Turn }
-
-// The player's extra time may keep changing.
-fn game_with_sets(seed: u32, has_changes: Bool) -> Game {
-  var rng = random.new(seed)
-  move_count = 1 + rng.below(14)
-  var game = games.invent(edit rng, move_count, pace: 6, length: 200)
-  game.vary_extra_time(edit rng, calm: if has_changes { 10 } else { Int.max_value() }, most: 12)
-  calm = [2, 5, 15][rng.below(3)]
-  game.vary_allowed(edit rng, calm)
-  game
-}
-
-fn any_game(seed: u32) -> Game { game_with_sets(seed, has_changes: seed % 2 == 0) }
-
-test "the reader agrees with the plain model, and the sets change no match" (seed: u32) {
-  game = any_game(seed)
-  outcome = game.play()
-  expect outcome.matched == game.moves.map(move => model.matches(move, game.inputs))
-  expect outcome.chosen == model.turns(game.moves, game.inputs).map(turn => turn.chosen?.id)
-}
-
-test "it still agrees when buffers and waits are very long" (seed: u32) {
-  var rng = random.new(seed)
-  var game = games.invent(edit rng, move_count: 4, pace: 254, length: 1200)
-  game.vary_allowed(edit rng, calm: 150)
-  expect game.play().chosen == model.turns(game.moves, game.inputs).map(turn => turn.chosen?.id)
-}
-
-test "a move only comes out when it's allowed, and with presses of its own" (seed: u32) {
-  game = any_game(seed)
-  var presses = Set<Press>(), uses = List<u8>()
-  for frame, chosen in game.play().chosen {
-    for move in game.moves {
-      presses.extend(model.latest_presses(move, game.inputs, frame))
-    }
-
-    move = game.moves[chosen else continue]
-    expect move.is_allowed(frame)
-    for button in move.buttons {
-      uses.push(button)
-      expect uses.count(used => used == button) <= presses.count(press => press.button == button)
-    }
-  }
-}
-
-test "rolling back after wrong inputs and sets gives the same moves on the same frames" (
-  seed: u32,
-) {
-  game = game_with_sets(seed, has_changes: false)
-  guessed = any_game(seed ^ 1)
-  expected = game.play().chosen
-  reader = games.reader_for(game.moves, game.moves[0].extra[0])
-  var state = State<banks>.new()
-  for frame, input in game.inputs {
-    saved = state
-    for guess in frame % 100..frame % 100 + 4 {
-      _ = reader.advance(edit state, guessed.inputs[guess], guessed.set_on(guess))
-    }
-
-    state = copy saved
-    expect reader.advance(edit state, input, game.set_on(frame)) == expected[frame]
-  }
-}
-
-test "each kept gesture that ends or loses is told so, and no other is" (seed: u32) {
-  game = any_game(seed)
-  var state = State<banks>.new(), spent = List<Press>()
-  var extra = game.moves[0].extra[0], reader = games.reader_for(game.moves, extra)
-  for frame, turn in model.turns(game.moves, game.inputs) {
-    if game.moves[0].extra[frame] != extra {
-      extra = game.moves[0].extra[frame]
-      reader = games.reader_for(game.moves, extra)
-    }
-
-    _ = reader.advance(edit state, game.inputs[frame], game.set_on(frame))
-    var refused = List<Int>(), losses = List<Loss>()
-    for miss in reader.near_misses(state) {
-      match miss.faults[0].cause {
-        :not_allowed => refused.push(miss.move)
-        :outranked_by(winner) => losses.push(Loss { loser: miss.move, winner })
-        :press_already_used => expect game.moves[miss.move].is_allowed(frame)
-        else => {}
-      }
-    }
-
-    expect refused.sorted() == turn.refused.sorted()
-    expect turn.losses.all(loss => losses.has(loss))
-
-    // An allowed one whose press was already spent never competed, and may be told of a winner too.
-    if turn.chosen is some(made) { spent.extend(made.presses) }
-    for loss in losses {
-      move = game.moves[loss.loser]
-      is_spent = model.latest_presses(move, game.inputs, frame).any(press => spent.has(press))
-      expect move.is_allowed(frame) and (turn.losses.has(loss) or is_spent)
-    }
-  }
-}
+import ./model { Turn }
 
 // How many of a move's gestures are allowed, and end on this frame without coming out. It counts
 // those that were in line, were kept or are new, less those that come out or are left in line.
@@ -115,7 +18,7 @@ fn dropped_count(game: Game, turns: [Turn], id: Int, frame: Int, has_matched: Bo
 
 test "each gesture that's dropped has a near miss of its own" (seed: u32) {
   game = games.crowded(seed)
-  reader = games.reader_for(game.moves, game.moves[0].extra[0])
+  reader = games.reader_for(game.moves, game.extra_on(0))
   turns = model.turns(game.moves, game.inputs)
   var state = State<banks>.new()
   for frame, input in game.inputs {

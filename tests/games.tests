@@ -20,6 +20,38 @@ pub fn invent(edit rng: Rng, move_count: Int, pace: Int, length: Int) -> Game {
   Game { moves, inputs }
 }
 
+// A player with no extra time, or with some that may keep changing. In the last two, the game bars
+// moves, and the player's extra time is fixed or keeps changing.
+pub type Kind = busy | extra_time | sets | sets_and_changes
+
+pub fn any_game(seed: u32, kind: Kind) -> Game {
+  has_sets = kind is :sets | :sets_and_changes
+  var rng = random.new(seed)
+  move_count = 1 + rng.below(if has_sets { 14 } else { 20 })
+  var game = invent(edit rng, move_count, pace: 6, length: 200)
+  match kind {
+    :busy => {}
+    :extra_time => game = with_extra_time(game, seed, most: 8)
+    :sets => game.vary_extra_time(edit rng, calm: Int.max_value(), most: 12)
+    :sets_and_changes => game.vary_extra_time(edit rng, calm: 10, most: 12)
+  }
+
+  if has_sets {
+    calm = [2, 5, 15][rng.below(3)]
+    game.vary_allowed(edit rng, calm)
+  }
+
+  game
+}
+
+// The player's extra time stays as it is, or else keeps changing.
+pub fn with_extra_time(take game: Game, seed: u32, most: Int) -> Game {
+  var rng = random.new(seed ^ 2)
+  calm = [2, 10, 1_000_000][rng.below(3)]
+  game.vary_extra_time(edit rng, calm, most)
+  game
+}
+
 // The player mashes, so the line is often full, and has a move that's being tried again.
 pub fn crowded(seed: u32) -> Game {
   var rng = random.new(seed), game = invent(edit rng, move_count: 8, pace: 3, length: 200)
@@ -93,6 +125,8 @@ fn spells(edit rng: Rng, length: Int, calm: Int) -> List<Bool> {
   })
 }
 
+pub fn Game.extra_on(self, frame: Int) -> ExtraTime { @moves[0].extra.get(frame) else ExtraTime {} }
+
 // When all moves are allowed, the game seldom gives a set.
 pub fn Game.set_on(self, frame: Int) -> MoveSet<banks>? {
   var set = MoveSet<banks>.all()
@@ -112,7 +146,7 @@ pub fn Game.play(self) -> Outcome {
   var state = State<banks>.new(), chosen = List<Int?>()
   var matched = List.filled(@moves.size, List<Bool>())
   for frame, input in @inputs {
-    setting = @moves[0].extra.get(frame) else ExtraTime {}
+    setting = @extra_on(frame)
     if setting != extra {
       // Half of the changes come as extra time, and half in the moves' own timing.
       extra = setting

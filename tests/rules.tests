@@ -1,28 +1,10 @@
-// The rules in NOTES.md, tried on made-up games.
+// The rules in NOTES.md, tried on made-up games. Where a rule is tried with and without sets, each
+// has a test of its own, since the choices of an `each` share one test's runs.
 import bytes
-import gestures { ExtraTime, Fault, Input, MoveSet, Reader, State }
+import gestures { ExtraTime, Fault, Frames, Input, MoveSet, Reader, State }
 import random
-import ./games { Game, banks }
+import ./games { Game, Kind, any_game, banks, with_extra_time }
 import ./model { Loss, PlainMove, Press, Turn }
-
-fn busy_game(seed: u32) -> Game {
-  var rng = random.new(seed)
-  move_count = 1 + rng.below(20)
-  games.invent(edit rng, move_count, pace: 6, length: 200)
-}
-
-// The player's extra time stays as it is, or else keeps changing.
-fn with_extra_time(take game: Game, seed: u32, most: Int) -> Game {
-  var rng = random.new(seed ^ 2)
-  calm = [2, 10, 1_000_000][rng.below(3)]
-  game.vary_extra_time(edit rng, calm, most)
-  game
-}
-
-// A game for the rules that hold whatever the player's settings are.
-fn any_game(seed: u32, has_extra_time: Bool) -> Game {
-  if has_extra_time { with_extra_time(busy_game(seed), seed, most: 8) } else { busy_game(seed) }
-}
 
 fn expect_agreement(game: Game) {
   outcome = game.play()
@@ -30,19 +12,30 @@ fn expect_agreement(game: Game) {
   expect outcome.chosen == model.turns(game.moves, game.inputs).map(turn => turn.chosen?.id)
 }
 
-test "the reader agrees with the plain model" (seed: u32) {
-  expect_agreement(any_game(seed, has_extra_time: each(false, true)))
+test "the reader agrees with the model" (seed: u32) {
+  expect_agreement(any_game(seed, each(Kind.busy, :extra_time)))
 }
 
-test "it still agrees when the counters are used in full" (seed: u32) {
+test "the reader agrees with the model, and sets change no match" (seed: u32) {
+  expect_agreement(any_game(seed, each(Kind.sets, :sets_and_changes)))
+}
+
+test "the reader agrees with the model when the counters are used in full" (seed: u32) {
   var rng = random.new(seed)
   expect_agreement(games.invent(edit rng, move_count: 3, pace: 254, length: 1500))
 }
 
-test "it still agrees when long extra time changes during play" (seed: u32) {
+test "the reader agrees with the model when long extra time changes during play" (seed: u32) {
   var rng = random.new(seed)
   game = games.invent(edit rng, move_count: 3, pace: 127, length: 800)
   expect_agreement(with_extra_time(game, seed, most: 127))
+}
+
+test "the reader agrees with the model when buffers and waits are very long" (seed: u32) {
+  var rng = random.new(seed)
+  var game = games.invent(edit rng, move_count: 4, pace: 254, length: 1200)
+  game.vary_allowed(edit rng, calm: 150)
+  expect_agreement(game)
 }
 
 fn expect_matches_kept(strict: Game, loose: Game) {
@@ -55,11 +48,12 @@ fn expect_matches_kept(strict: Game, loose: Game) {
 }
 
 test "extra time keeps every match, even if it changes during play" (seed: u32) {
-  expect_matches_kept(busy_game(seed), with_extra_time(busy_game(seed), seed, most: each(4, 248)))
+  strict = any_game(seed, :busy)
+  expect_matches_kept(strict, with_extra_time(strict, seed, most: each(4, 248)))
 }
 
 test "more time on every frame keeps every match, though the setting goes up and down" (seed: u32) {
-  strict = with_extra_time(busy_game(seed), seed, most: 20)
+  strict = with_extra_time(any_game(seed, :busy), seed, most: 20)
   var loose = copy strict
   for edit move in loose.moves {
     for edit extra in move.extra {
@@ -76,7 +70,7 @@ test "more time on every frame keeps every match, though the setting goes up and
 }
 
 test "loosening allowances keeps every match, on the same frame" (seed: u32) {
-  strict = busy_game(seed)
+  strict = any_game(seed, :busy)
   var rng = random.new(seed ^ 1), loose = copy strict
   for edit move in loose.moves {
     more = 1 + rng.below(if rng.below(4) == 0 { 248 } else { 6 })
@@ -91,7 +85,7 @@ test "loosening allowances keeps every match, on the same frame" (seed: u32) {
 
 // With every button turned over, letting go becomes a press.
 test "the option adds just the matches that a press would give in place of letting go" (seed: u32) {
-  game = any_game(seed, has_extra_time: each(false, true))
+  game = any_game(seed, each(Kind.busy, :extra_time))
   moves = game.moves.map(move => PlainMove { ..move, on_release: false })
   turned_over = game.inputs.map(input => Input { ..input, buttons: ~input.buttons })
   by_press = Game { moves, inputs: game.inputs }.play().matched
@@ -104,20 +98,29 @@ test "the option adds just the matches that a press would give in place of letti
   }
 }
 
-test "a button never gives more moves than it had presses" (seed: u32) {
-  game = any_game(seed, has_extra_time: each(false, true))
+// No button gives more moves than it has had presses, and no move comes out unless it's allowed.
+fn expect_a_press_for_each_move(game: Game) {
   var presses = Set<Press>(), uses = List<u8>()
   for frame, chosen in game.play().chosen {
     for move in game.moves {
       presses.extend(model.latest_presses(move, game.inputs, frame))
     }
 
-    move = chosen else continue
-    for button in game.moves[move].buttons {
+    move = game.moves[chosen else continue]
+    expect move.is_allowed(frame)
+    for button in move.buttons {
       uses.push(button)
       expect uses.count(used => used == button) <= presses.count(press => press.button == button)
     }
   }
+}
+
+test "a button never gives more moves than it had presses" (seed: u32) {
+  expect_a_press_for_each_move(any_game(seed, each(Kind.busy, :extra_time)))
+}
+
+test "a move only comes out when it's allowed, and with presses of its own" (seed: u32) {
+  expect_a_press_for_each_move(any_game(seed, each(Kind.sets, :sets_and_changes)))
 }
 
 // Whether a move's button is let go on this frame, when an earlier gesture has had its press.
@@ -131,7 +134,7 @@ fn lets_go_of_a_used_press(game: Game, turns: [Turn], id: Int, frame: Int) -> Bo
 }
 
 test "a match only loses to a move that's at least as good" (seed: u32) {
-  game = any_game(seed, has_extra_time: each(false, true))
+  game = any_game(seed, each(Kind.busy, :extra_time))
   outcome = game.play()
   turns = model.turns(game.moves, game.inputs)
   for id, move in game.moves {
@@ -150,42 +153,74 @@ test "a match only loses to a move that's at least as good" (seed: u32) {
   }
 }
 
-test "each gesture that's dropped is told what beat it, and no other is" (seed: u32) {
-  game = busy_game(seed)
-  reader = games.reader_for(game.moves)
+fn expect_losses_told(game: Game, margin: Frames) {
   var state = State<banks>.new(), spent = List<Press>()
+  var extra = game.extra_on(0), reader = games.reader_for(game.moves, extra)
   for frame, turn in model.turns(game.moves, game.inputs) {
-    _ = reader.advance(edit state, game.inputs[frame])
-    told = reader.near_misses(state, margin: 0).filter_map(miss => {
-      :outranked_by(winner) = miss.faults[0].cause else return none
-      some(Loss { loser: miss.move, winner })
-    })
+    if game.extra_on(frame) != extra {
+      extra = game.extra_on(frame)
+      reader = games.reader_for(game.moves, extra)
+    }
 
-    expect turn.losses.all(loss => told.has(loss))
+    _ = reader.advance(edit state, game.inputs[frame], game.set_on(frame))
+    var refused = List<Int>(), losses = List<Loss>()
+    for miss in reader.near_misses(state, margin) {
+      match miss.faults[0].cause {
+        :not_allowed => refused.push(miss.move)
+        :outranked_by(winner) => losses.push(Loss { loser: miss.move, winner })
+        :press_already_used => expect game.moves[miss.move].is_allowed(frame)
+        else => {}
+      }
+    }
 
-    // One whose press was already spent never competed, and may be told of a winner too.
+    expect refused.sorted() == turn.refused.sorted()
+    expect turn.losses.all(loss => losses.has(loss))
+
+    // An allowed one whose press was already spent never competed, and may be told of a winner too.
     if turn.chosen is some(made) { spent.extend(made.presses) }
-    for loss in told {
-      presses = model.latest_presses(game.moves[loss.loser], game.inputs, frame)
-      expect turn.losses.has(loss) or presses.any(press => spent.has(press))
+    for loss in losses {
+      move = game.moves[loss.loser]
+      is_spent = model.latest_presses(move, game.inputs, frame).any(press => spent.has(press))
+      expect move.is_allowed(frame) and (turn.losses.has(loss) or is_spent)
     }
   }
 }
 
-test "rolling back after a wrong guess gives the same moves on the same frames" (seed: u32) {
-  game = busy_game(seed)
-  guesses = busy_game(seed ^ 1).inputs
+test "each gesture that's dropped is told what beat it, and no other is" (seed: u32) {
+  expect_losses_told(any_game(seed, :busy), margin: 0)
+}
+
+test "each kept gesture that ends or loses is told so, and no other is" (seed: u32) {
+  expect_losses_told(any_game(seed, each(Kind.sets, :sets_and_changes)), margin: 15)
+}
+
+// Before each frame, it plays a few frames of the other game, and then restores the state.
+fn expect_rollback_repeats(game: Game, guessed: Game, guess_count: Int) {
   expected = game.play().chosen
-  reader = games.reader_for(game.moves)
+  reader = games.reader_for(game.moves, game.extra_on(0))
   var state = State<banks>.new(), undisturbed = State<banks>.new()
   for frame, input in game.inputs {
     saved = state
-    for guess in guesses[frame % 100..][..8] { _ = reader.advance(edit state, guess) }
+    for guess in frame % 100..frame % 100 + guess_count {
+      _ = reader.advance(edit state, guessed.inputs[guess], guessed.set_on(guess))
+    }
+
     state = copy saved
-    expect reader.advance(edit state, input) == expected[frame]
-    _ = reader.advance(edit undisturbed, input)
+    expect reader.advance(edit state, input, game.set_on(frame)) == expected[frame]
+    _ = reader.advance(edit undisturbed, input, game.set_on(frame))
     expect state == undisturbed
   }
+}
+
+test "rolling back after a wrong guess gives the same moves on the same frames" (seed: u32) {
+  expect_rollback_repeats(any_game(seed, :busy), any_game(seed ^ 1, :busy), guess_count: 8)
+}
+
+test "rolling back after wrong inputs and sets gives the same moves on the same frames" (
+  seed: u32,
+) {
+  guessed = any_game(seed ^ 1, each(Kind.sets, :sets_and_changes))
+  expect_rollback_repeats(any_game(seed, :sets), guessed, guess_count: 4)
 }
 
 // The move, as it would be if it forgave these faults.
@@ -220,7 +255,7 @@ fn training(seed: u32, most_extra: Int) -> (Game, Reader<banks>) {
   var rng = random.new(seed)
   var game = games.invent(edit rng, move_count: 3, pace: 6, length: 150)
   game.vary_extra_time(edit rng, calm: Int.max_value(), most: most_extra)
-  (game, games.reader_for(game.moves, game.moves[0].extra[0]))
+  (game, games.reader_for(game.moves, game.extra_on(0)))
 }
 
 test "a near miss would have matched with the frames that it names" (seed: u32) {
@@ -332,7 +367,7 @@ test "a failed attempt is explained in the same way, whatever happens to other g
 }
 
 test "a wobble is never a near miss of a move with no buttons" (seed: u32) {
-  game = busy_game(seed)
+  game = any_game(seed, :busy)
   reader = games.reader_for(game.moves)
   var state = State<banks>.new()
   for frame, turn in model.turns(game.moves, game.inputs) {
