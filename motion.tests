@@ -36,7 +36,7 @@ test "a direction is read from its digit" {
 expect steps("") == []
 expect steps("4(2)2(255)").map(step => step.charge) == [2, 255]
 
-test "a mistake is refused, with its position" {
+test "a mistake in a motion is refused, with its position" {
   expect steps("206") fails Unreadable { at: 1 }
   expect steps("[4]6") fails Unreadable { at: 0 }
   expect steps("2/") fails Unreadable { at: 2 }

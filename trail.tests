@@ -18,7 +18,7 @@ fn Trail.recent_runs(self) -> List<(Direction, Int, Int)> {
 
 expect Trail.new().recent_runs() == []
 
-test "it recalls where the stick was, and when each button was pressed" {
+test "a trail recalls where the stick was, and when each button was pressed" {
   var trail = Trail.new()
   trail.hold(:down, 3, pressed: 1)
   trail.hold(:up_forward, 2, pressed: 128)

@@ -13,7 +13,7 @@ test "a charge can be held for any time, and wander among its directions" {
   expect play([boom], "4*10 1*20 7*10 6P").chosen == "boom@40"
 }
 
-test "the next step is timed from letting go" {
+test "the step after a charge is timed from leaving it" {
   expect play([boom], "4*60 5*7 6P").chosen == "boom@67"
   expect play([boom], "4*60 5*8 6P").chosen == ""
 }

@@ -30,12 +30,12 @@ test "extra press time counts for letting go" {
   expect play(moves, "5P*10 2P 3P 6P*255 6", ExtraTime { press: 246 }) == Outcome {}
 }
 
-test "the button may have been down for any time" {
+test "a button that's let go may have been down for any time" {
   expect play(moves, "5P*596 2P 3P 6P 5P 5") == just("fireball@600")
   expect play(moves, "5P*70000 2P 3P 6P 5P 5") == just("fireball@70004")
 }
 
-test "the better gesture wins the button" {
+test "the better gesture wins a button that's let go" {
   expect play(moves, "5P*10 2P 3P 6P 2P 3P 6P 5") == Outcome {
     matched: "fireball@16 super@16",
     chosen: "super@16",
@@ -47,7 +47,7 @@ test "a charge can be finished by letting go" {
   expect play(moves, "4H*45 6H 5H 5") == just("boom@47")
 }
 
-test "letting go does nothing for a move without the option" {
+test "letting go does nothing for a move without on_release" {
   expect play(moves, "5K*10 2K 1K 4K 5K 5") == Outcome {}
 
   // That holds when another move on its button has the option.
@@ -55,7 +55,7 @@ test "letting go does nothing for a move without the option" {
   expect play(on_punch, "5P*10 2P 1P 4P 5P 5") == Outcome {}
 }
 
-test "a press after the motion works as it does without the option" {
+test "a press after the motion works as it does without on_release" {
   expect play(moves, "5*10 2 3 6P 5P*27 5") == just("fireball@12")
   expect play(moves, "2 3 6*10 6P 6")
     == Outcome { misses: ["12 fireball: the press came 2 frames late"] }
@@ -90,7 +90,7 @@ test "letting go overtakes a lower move that's in line with the same press" {
   expect found.chosen == "fireball@3" and found.misses == ["3 jab: fireball took priority"]
 }
 
-test "it waits for a better chord, counted from the press" {
+test "a gesture that's finished by letting go waits for a better chord, counted from its press" {
   list = moves + [Move { ..throw, priority: 9 }]
   expect play(list, "5P 2P 3P 6", ExtraTime { chord: 8 }).chosen == "fireball@10"
   expect play(list, "5P 2P 3P 6 6K", ExtraTime { chord: 8 }).chosen == "throw@4"
@@ -123,7 +123,7 @@ test "letting go of a press that's in line doesn't compete with another button" 
     == Outcome { matched: "fireball@2 fireball@4 heavy@4", chosen: "fireball@8 heavy@9" }
 }
 
-test "a good tap is followed by no complaint" {
+test "letting go after a good tap gives no near miss" {
   expect play([fireball], "2 3 6P*3 5", spells: each(List<Spell>(), [nothing(3, 10)]))
     == Outcome { matched: "fireball@2 fireball@5", chosen: "fireball@2" }
   expect play([fireball, ex], "2 3 6PK*3 5") == Outcome {
@@ -133,7 +133,7 @@ test "a good tap is followed by no complaint" {
   }
 }
 
-test "a press whose gesture ended without a move has a second chance" {
+test "letting go gives a second chance to a press whose gesture ended without a move" {
   expect play([fireball], "2 3 6P*3 5", spells: [nothing(0, 3)]) == Outcome {
     matched: "fireball@2 fireball@5",
     chosen: "fireball@5",
@@ -141,7 +141,7 @@ test "a press whose gesture ended without a move has a second chance" {
   }
 }
 
-test "so has one whose move leaves the line as the frame begins" {
+test "letting go gives a second chance to a press whose move leaves the line on that frame" {
   found = play([fireball, ex], "2 3 6P*2 6", ExtraTime { chord: 4, buffer: 6 }, [nothing(4, 9)])
   expect found.chosen == "fireball@10" and found.misses == []
 }
@@ -165,7 +165,7 @@ test "a setting can change while the button is down" {
   expect frames("2P 3P 6P*12 6").filter_map(input => relaxed.advance(edit state, input)) == [0]
 }
 
-test "the option needs a motion and exactly one button" {
+test "on_release needs a motion and exactly one button" {
   unfit = each(
     Move { name: "jab", buttons: punch },
     Move { name: "blank", motion: " ", buttons: punch },
@@ -177,7 +177,7 @@ test "the option needs a motion and exactly one button" {
     and name == unfit.name
 }
 
-test "lists that differ in the option don't continue each other's states" {
+test "lists that differ in on_release don't continue each other's states" {
   var toggled = copy moves
   id = each(0..4)
   toggled[id].on_release = not moves[id].on_release
@@ -190,7 +190,7 @@ test "lists that differ in the option don't continue each other's states" {
   expect readers[1 - first].advance(edit state, frames("6P")[0]) is none
 }
 
-test "the option takes no more room" {
+test "on_release takes no more room" {
   full = List.filled(16, moves[0])
   expect Reader<1>.new(full).move_count() == 16
   expect Reader<1>.new(full + [moves[0]]) fails :needs_banks(2)

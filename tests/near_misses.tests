@@ -47,7 +47,7 @@ test "a full charge isn't called short because its start is forgotten" {
   expect faults([boom], "4 1 ".repeat(20) + "6*10 6P") == []
 }
 
-test "nor is one that follows another step, which the wobble makes again" {
+test "a full charge isn't called short when a wobble makes the step before it again" {
   lean = Move { ..boom, motion: "5 4(40) 6", timing: Timing { slip: 2 } }
   expect faults([lean], "5 4*2 ".repeat(30) + "6*10 6P") == []
   expect faults([Move { ..boom, motion: "2 1/2/3(70) 8" }], "2*2 1*2 ".repeat(30) + "8*10 8P") == []
@@ -71,14 +71,14 @@ test "a direction that came too late isn't called missed, though the press had t
   expect faults([Move { ..boom, timing: patient }], "4*45 5*25 6P") == []
 }
 
-test "nor is one that the stick reached by rolling through the next" {
+test "a late direction isn't called missed when the stick rolled through the next one first" {
   (super, slow) =
     (Move { name: "super", motion: "236236", buttons: punch }, "2*2 3*2 6*20 3*4 2*2 3*2 6P")
   expect play([super], slow).told() == ("", [])
   expect play([super], slow, ExtraTime { step: 16 }).chosen == "super@32"
 }
 
-test "within the margin, such a direction is called late" {
+test "a direction that the stick reached by rolling through the next is called late" {
   uppercut = Move { name: "uppercut", motion: "623", buttons: punch }
   (script, extra) = ("6*2 3*17 2*17 3P", ExtraTime { press: 26 })
   expect play([uppercut], script, extra).chosen == ""
@@ -113,7 +113,7 @@ test "a direction that was made and forgotten isn't called missed" {
   expect play([fireball], short, patient).misses == ["34 fireball: the press came 4 frames late"]
 }
 
-test "nor is any other, if the attempt may have begun in forgotten inputs" {
+test "no direction is called missed if the attempt may have begun in forgotten inputs" {
   expect faults([boom], "4*3 1*3 ".repeat(20) + "4P") == []
   expect faults([Move { ..fireball, motion: "1/2 3 6" }], "1*3 2*3 ".repeat(20) + "6P") == []
   broken = "2 3 " + "4*5 2 ".repeat(20) + "4*20 6P"
@@ -179,12 +179,12 @@ test "a chord isn't called slow for a press that has made it, or a better move" 
   expect faults([throw, fireball], each("2 3 6P 6*5 6K", "2K*5 3 6P")) == []
 }
 
-test "nor for a press of its own, while it waits in line" {
+test "a chord isn't called slow for a press that's in line as that chord" {
   burst = Move { name: "burst", buttons: punch | heavy, priority: 2, timing: Timing { chord: 20 } }
   expect faults([throw, burst], "5PK 5*5 5P") == []
 }
 
-test "a press that made a lower move still counts, as does a new press of a spent button" {
+test "a chord is called slow for a press that made a lower move, or a new press of a spent button" {
   expect play(basics, "5P 5*5 5K").chosen == "jab@2 kick@8"
   expect play(basics, "5P 5*5 5K").misses == ["6 throw: the presses were 4 frames too far apart"]
   expect faults([throw], "5PK 5 5K 5*5 5P") == [(:slow_chord, 4)]

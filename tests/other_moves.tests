@@ -5,20 +5,20 @@ import ./games { banks }
 import ./helpers { fireball, frames, jab, kick, state_after, throw }
 import ./model
 
-test "a move that was waiting doesn't come out as another" {
+test "a move that was waiting doesn't come out as another when the moves change" {
   var state = state_after(Reader<1>.new([jab, throw]), "5P")
   other = Reader<1>.new(each([Move { name: "kick", buttons: kick }], [jab], List<Move>()))
   for input in frames("5P*3 5*9") { expect other.advance(edit state, input) is none }
 }
 
-test "a direction that's still held doesn't arrive again" {
+test "a direction that's still held doesn't arrive again when the moves change" {
   var state = state_after(Reader<1>.new([Move { name: "jump", motion: "8" }, jab]), "5 8*3")
   airborne = Reader<1>.new([Move { name: "double jump", motion: "8" }])
   for input in frames("8*9 5") { expect airborne.advance(edit state, input) is none }
   expect airborne.advance(edit state, frames("8")[0]) == 0
 }
 
-test "nor does a wobble from it" {
+test "a wobble from a direction that's still held is no arrival when the moves change" {
   var state = state_after(Reader<1>.new([jab]), "8*3")
   airborne = Reader<1>.new([Move { name: "double jump", motion: "7/8/9" }])
   for input in frames("9 8 7") {
@@ -31,14 +31,14 @@ test "letting go of the stick counts on the frame that the moves change" {
   expect Reader<1>.new([Move { name: "stand", motion: "5" }]).advance(edit state, Input {}) == 0
 }
 
-test "another reader finds no matches or near misses in it" {
+test "a reader finds no matches or near misses in a state from other moves" {
   state = state_after(Reader<1>.new([jab, fireball]), "2 3 6P")
   other = Reader<1>.new([fireball, Move { ..jab, name: "slap", priority: 5 }])
   expect not other.has_matched(state, each(0, 1))
   expect other.near_misses(state) == []
 }
 
-test "names and timing may differ, and nothing else" {
+test "a reader only continues a state whose moves differ in no more than names and timing" {
   state = state_after(Reader<1>.new([fireball, jab]), "2 3 6")
   renamed = Move { ..fireball, name: "boule de feu", timing: Timing { step: 1, slip: 9 } }
   expect Reader<1>.new([renamed, jab], ExtraTime { press: 4 }).can_continue(state)
@@ -60,7 +60,7 @@ test "any reader can continue a new state" {
   expect Reader<1>.new([jab]).can_continue(State<1>.new())
 }
 
-test "it goes on as a new state would, but a held button isn't a press" (seed: u32) {
+test "a state that starts over acts like a new one, but a held button isn't a press" (seed: u32) {
   var rng = random.new(seed), state = State<banks>.new(), fresh = State<banks>.new()
   before = games.invent(edit rng, move_count: 12, pace: 6, length: 60)
   after = games.invent(edit rng, move_count: 6, pace: 6, length: 60)

@@ -84,7 +84,7 @@ test "loosening allowances keeps every match, on the same frame" (seed: u32) {
 }
 
 // With every button turned over, letting go becomes a press.
-test "the option adds just the matches that a press would give in place of letting go" (seed: u32) {
+test "on_release adds just the matches that a press would give in place of letting go" (seed: u32) {
   game = any_game(seed, each(Kind.busy, :extra_time))
   moves = game.moves.map(move => PlainMove { ..move, on_release: false })
   turned_over = game.inputs.map(input => Input { ..input, buttons: ~input.buttons })

@@ -35,7 +35,7 @@ fn expect_same(
   }
 }
 
-test "the benchmark's fighters" (seed: u32) {
+test "the plain version agrees on the benchmark's fighters" (seed: u32) {
   var rng = random.new(seed), inputs = List<Input>()
   moves = if rng.below(2) == 0 { load.striker() } else { load.guard() }
   load.record(edit rng, moves, edit inputs, length: 200)
@@ -47,20 +47,20 @@ test "the benchmark's fighters" (seed: u32) {
   )
 }
 
-test "made-up games" (seed: u32) {
+test "the plain version agrees on made-up games" (seed: u32) {
   var rng = random.new(seed)
   move_count = 1 + rng.below(20)
   game = games.invent(edit rng, move_count, pace: 6, length: 100)
   expect_same([described(game)], game.inputs, any_margin(edit rng))
 }
 
-test "made-up games whose allowances and holds are very long" (seed: u32) {
+test "the plain version agrees when allowances and holds are very long" (seed: u32) {
   var rng = random.new(seed)
   game = games.invent(edit rng, move_count: 3, pace: 254, length: 1500)
   expect_same([described(game)], game.inputs, any_margin(edit rng))
 }
 
-test "the timing keeps changing during play" (seed: u32) {
+test "the plain version agrees when the timing keeps changing during play" (seed: u32) {
   var rng = random.new(seed)
   move_count = 1 + rng.below(12)
   game = games.invent(edit rng, move_count, pace: 8, length: 100)
@@ -70,7 +70,7 @@ test "the timing keeps changing during play" (seed: u32) {
   expect_same(settings, game.inputs, any_margin(edit rng))
 }
 
-test "the game bars moves, and the timing may change too" (seed: u32) {
+test "the plain version agrees when the game bars moves, and the timing may change" (seed: u32) {
   var rng = random.new(seed)
   (move_count, pace, length) = if rng.below(8) == 0 {
     (3, 254, 1200)
@@ -91,7 +91,7 @@ test "the game bars moves, and the timing may change too" (seed: u32) {
 }
 
 // With few directions, an attempt can be read in many ways, and these often tie.
-test "long motions on a stick that keeps returning" (seed: u32) {
+test "the plain version agrees on long motions, with a stick that keeps returning" (seed: u32) {
   var rng = random.new(seed), inputs = List<Input>(), input = Input {}
   pace = [2, 3, 8][rng.below(3)]
   moves = List.filled_by(4, _ => any_move(edit rng, most_steps: 9, longest: pace * 2))
@@ -104,7 +104,9 @@ test "long motions on a stick that keeps returning" (seed: u32) {
   expect_same([moves], inputs, any_margin(edit rng))
 }
 
-test "holds around the longest time that a counter or the trail can tell" (seed: u32) {
+test "the plain version agrees on the longest holds that a counter or the trail can tell" (
+  seed: u32,
+) {
   var rng = random.new(seed), inputs = List<Input>(), input = Input {}
   moves = List.filled_by(4, _ => any_move(edit rng, most_steps: 3, longest: 254))
   for _ in 0..12 {
@@ -118,7 +120,7 @@ test "holds around the longest time that a counter or the trail can tell" (seed:
 
 // Drawn games may never hit a rare tie or boundary, so this tries every short one. The stick stays
 // for one frame or for three, and then the two buttons are pressed, together or apart.
-test "every short attempt at a few kinds of move" {
+test "the plain version agrees on every short attempt at a few kinds of move" {
   timing = Timing { step: 1, press: 1, chord: 0, slip: 0 }
   motions = ["456", "454", "4(3) 6", "4/5(4)", "4 5(2) 6", "4(2) 6(2)", "4 5/6 4/6 5"]
   var moves = motions.map(motion => Move { name: motion, motion, buttons: 3, timing })
@@ -182,7 +184,7 @@ fn any_length(edit rng: Rng, longest: Int) -> Int {
   [0, 1, longest - 1, longest, rng.below(longest), rng.below(longest)][rng.below(6)]
 }
 
-test "a near miss that a caller makes up is put into the same words" {
+test "the plain version has the same words for a near miss that a caller makes up" {
   moves = [Move { name: "tête", motion: " 2 7/1/7(9)6", buttons: 1 }, Move { name: "", buttons: 2 }]
   cause =
     each(gestures.Cause.late_step(2), :short_charge(1), :long_slip(1), :outranked_by(1), :too_early)
@@ -196,7 +198,7 @@ test "a near miss that a caller makes up is put into the same words" {
 }
 
 // A reader's size in banks and its refusals are answers too.
-test "the same lists are refused, for the same reasons" (seed: u32) {
+test "the plain version refuses the same lists, for the same reasons" (seed: u32) {
   var rng = random.new(seed)
   move_count = rng.below(12)
   var moves = List.filled_by(move_count, _ => any_move(edit rng, most_steps: 9, longest: 250))
@@ -226,7 +228,7 @@ test "the same lists are refused, for the same reasons" (seed: u32) {
 }
 
 // Rows then end at the top of a bank, and a motion can have more steps than the trail has runs.
-test "moves that fill a bank" (seed: u32) {
+test "the plain version agrees on moves that fill a bank" (seed: u32) {
   var rng = random.new(seed), inputs = List<Input>()
   moves = List.filled_by(banks, _ => {
     charges = rng.below(22)

@@ -9,7 +9,7 @@ test "a wobble is neither a match nor a near miss" {
   expect play([jump("2 7/8/9")], each("2 8 9", "2 8*12 9")).told() == ("jump@1", [])
 }
 
-test "it counts if the direction that's left also belongs to the step before" {
+test "a wobble counts if the direction that's left also belongs to the step before" {
   expect play([jump("9 7/8/9")], "9 8 7").told() == ("jump@1", [])
   expect play([jump("1/4/7(3) 7/8/9")], "7*3 8 9").told() == ("jump@3", [])
   expect play([jump("7(3) 7/8/9")], "7*2 8 9").told()
