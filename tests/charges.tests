@@ -1,4 +1,4 @@
-import gestures { Move, Reader, Timing }
+import gestures { ExtraTime, Move, Reader, Timing }
 import ./helpers { boom, play }
 
 test "a charge needs all of its frames" {
@@ -24,6 +24,13 @@ test "a slip within the allowance pauses the charge, and a longer one loses it" 
   expect play([steadied], "4*20 5*3 4*19 6P").chosen == ""
   expect play([steadied], "4*20 5*4 4*39 6P").chosen == ""
   expect play([boom], "4*39 5 4*39 6P").chosen == ""
+}
+
+test "a charge survives its own move, if the stick returns within the slip allowance" {
+  (moves, script) = ([Move { ..boom, motion: "4(45) 6" }], "4*45 6P 4*10 6P")
+  expect play(moves, script, ExtraTime { slip: 1 }).told() == ("boom@45 boom@56", [])
+  expect play(moves, script).told()
+    == ("boom@45", ["56 boom: the stick slipped off step 1 (back) for 1 frame too long"])
 }
 
 test "a charge in the middle of a motion has to begin in time" {

@@ -1,5 +1,5 @@
 import gestures { ExtraTime, Reader, State }
-import ./helpers { boom, fireball, frames, jab, play, throw }
+import ./helpers { Takeover, boom, fireball, frames, jab, nothing, plain_heavy, play, throw }
 
 const moves = [jab, fireball, boom, throw]
 
@@ -63,4 +63,16 @@ test "more time doesn't cost a gesture whose setting is then turned down" {
   }
 
   expect chosen == 0
+}
+
+test "a late step is measured by the timing of the reader that has taken over" {
+  takeover = Takeover { frame: 12, moves: [fireball], extra: ExtraTime { step: 2 } }
+  expect play([fireball], "2 3*11 6P", takeover: takeover).told()
+    == ("", ["12 fireball: step 3 (forward) came 1 frame late"])
+}
+
+test "an early gesture is measured by the buffer that it had when it matched" {
+  takeover = Takeover { frame: 1, moves: [plain_heavy], extra: ExtraTime { buffer: 10 } }
+  expect play([plain_heavy], "5H", ExtraTime { buffer: 2 }, [nothing(0, 5)], takeover).told()
+    == ("", ["2 heavy: it wasn't allowed", "6 heavy: it was made 4 frames too early"])
 }

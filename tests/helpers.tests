@@ -57,6 +57,9 @@ fn Spell.set_of<banks>(self, moves: [Move]) -> MoveSet<banks> {
   MoveSet<banks>.of(ids.filter(id => @names.has(moves[id].name) == @allows_them))
 }
 
+// From this frame on, a reader of these moves takes over the state.
+pub data Takeover { frame: Int, moves: List<Move>, extra: ExtraTime = ExtraTime {} }
+
 // The gestures that match and the moves that come out have their frames, as in "jab@0 fireball@9".
 // Each near miss follows its frame, as in "9 fireball: the press came 2 frames late".
 pub data Outcome { matched: Text = "", chosen: Text = "", misses: List<Text> = [] }
@@ -70,19 +73,32 @@ pub fn play(
   script: Text,
   extra: ExtraTime = ExtraTime {},
   spells: [Spell] = [],
+  takeover: Takeover? = none,
 ) -> Outcome {
   inputs = frames(script + " 5*300")
-  outcome = play_with<2>(moves, inputs, extra, spells)
-  in_one_bank = play_with<1>(moves, inputs, extra, spells) catch :needs_banks(_) { return outcome }
+  outcome = play_with<2>(moves, inputs, extra, spells, takeover)
+  in_one_bank = play_with<1>(moves, inputs, extra, spells, takeover) catch :needs_banks(_) {
+    return outcome
+  }
+
   expect in_one_bank == outcome
   outcome
 }
 
-fn play_with<banks>(moves: [Move], inputs: [Input], extra: ExtraTime, spells: [Spell]) -> Outcome {
-  reader = Reader<banks>.new(moves, extra)
-  var state = State<banks>.new()
+fn play_with<banks>(
+  first_moves: [Move],
+  inputs: [Input],
+  extra: ExtraTime,
+  spells: [Spell],
+  takeover: Takeover?,
+) -> Outcome {
+  var moves = copy first_moves, reader = Reader<banks>.new(moves, extra), state = State<banks>.new()
   var matched = List<Text>(), chosen = List<Text>(), misses = List<Text>()
   for frame, input in inputs {
+    if takeover is some(next) and next.frame == frame {
+      (moves, reader) = (copy next.moves, Reader<banks>.new(next.moves, next.extra))
+    }
+
     allowed = spells.first_where(spell => spell.first <= frame <= spell.last)?.set_of<banks>(moves)
     if reader.advance(edit state, input, allowed) is some(id) {
       chosen.push("{moves[id].name}@{frame}")

@@ -43,6 +43,12 @@ test "the better gesture wins a button that's let go" {
   }
 }
 
+test "of two equal moves whose buttons are let go together, the first in the list wins" {
+  flame = Move { ..fireball, name: "flame", buttons: kick }
+  expect play([fireball, flame], "5PK*10 2PK 3PK 6").told()
+    == ("fireball@12", ["12 flame: fireball took priority"])
+}
+
 test "a charge can be finished by letting go" {
   expect play(moves, "4H*45 6H 5H 5") == just("boom@47")
 }

@@ -101,6 +101,18 @@ test "a second try is judged by itself" {
     == [(:missed_step(1), 0)]
 }
 
+test "any return to the first direction can begin a second try, if that's the closer reading" {
+  expect play([fireball], "2 5*15 3*15 2 6P").told()
+    == (
+      "",
+      [
+        "32 fireball: step 2 (down-forward) came 8 frames late, and step 3 (forward) came 8 frames late",
+      ],
+    )
+  expect play([fireball], "2 5*15 3*16 2 6P").told()
+    == ("", ["33 fireball: step 2 (down-forward) was missed"])
+}
+
 test "a direction that came before its charge was held is still missed" {
   expect faults([Move { ..boom, motion: "2 4(40) 6 8" }], "2 4 6 4*40 8P") == [(:missed_step(2), 0)]
 }
@@ -182,6 +194,19 @@ test "a chord isn't called slow for a press that has made it, or a better move" 
 test "a chord isn't called slow for a press that's in line as that chord" {
   burst = Move { name: "burst", buttons: punch | heavy, priority: 2, timing: Timing { chord: 20 } }
   expect faults([throw, burst], "5PK 5*5 5P") == []
+}
+
+test "a chord is called slow for a press that's only in line as a better move" {
+  big = Move {
+    ..fireball,
+    name: "big",
+    buttons: punch | heavy,
+    priority: 3,
+    timing: Timing { chord: 10 },
+  }
+
+  expect play([throw, fireball, big], "2 3 6P 6*4 6K").told()
+    == ("fireball@12", ["7 throw: the presses were 3 frames too far apart"])
 }
 
 test "a chord is called slow for a press that made a lower move, or a new press of a spent button" {

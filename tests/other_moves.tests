@@ -2,7 +2,7 @@
 import gestures { ExtraTime, Input, Move, Reader, State, Timing }
 import random
 import ./games { banks }
-import ./helpers { fireball, frames, jab, kick, state_after, throw }
+import ./helpers { Takeover, fireball, frames, jab, kick, play, state_after, throw }
 import ./model
 
 test "a move that was waiting doesn't come out as another when the moves change" {
@@ -54,6 +54,14 @@ test "a reader only continues a state whose moves differ in no more than names a
     [Move { ..fireball, on_release: true }, jab],
   )
   expect not Reader<1>.new(others).can_continue(state)
+}
+
+test "a gesture survives a change of its move's name, but not of how its motion is written" {
+  renamed = Takeover { frame: 2, moves: [Move { ..fireball, name: "flame" }] }
+  expect play([fireball], "2 3 6P", takeover: renamed).told() == ("flame@2", [])
+
+  respelled = Takeover { frame: 2, moves: [Move { ..fireball, motion: "2 3 6" }] }
+  expect play([fireball], "2 3 6P", takeover: respelled).told() == ("", [])
 }
 
 test "any reader can continue a new state" {

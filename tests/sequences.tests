@@ -23,6 +23,10 @@ test "a button that stays down is one press" {
   expect play([jab], "5P*20 5 5P").chosen == "jab@0 jab@21"
 }
 
+test "a second press in time repeats a move, without its motion being made again" {
+  expect play([fireball], "2 3 6P 6 6P").told() == ("fireball@2 fireball@4", [])
+}
+
 test "a move without buttons comes out once, when the stick arrives" {
   expect play([dash], "6 5 6*20").chosen == "dash@2"
   expect play([Move { name: "jump", motion: "8" }], "5 8*20").chosen == "jump@1"
