@@ -35,7 +35,7 @@ pub type Arbiter<banks> {
   // takes less room than whole matches.
   offered_presses: Buttons = 0,
   opponents_presses: [Buttons; 2] = [0, 0],
-  released: Match<banks>? = none,
+  came_out: Match<banks>? = none,
   offered: Rank<banks>? = none,
   opponents: [Rank<banks>?; 2] = [none, none],
 }
@@ -53,7 +53,7 @@ pub inline fn Arbiter.begin_frame<banks>(
   has_new_set: Bool,
   wait_for: pure fn(Match<banks>) -> u8,
 ) {
-  @released = none
+  @came_out = none
   @offered = none
   @opponents = [none, none]
   @unspent |= pressed
@@ -160,12 +160,12 @@ inline fn shares<banks>(place: Match<banks>?, presses: Buttons) -> Bool {
 pub inline fn Arbiter.is_due<banks>(self) -> Bool { Int(@wait) + Int(@leader is none) == 0 }
 
 // Lets the leader come out, unless it has to keep waiting.
-pub inline fn Arbiter.release<banks>(edit self) -> Rank<banks>? {
+pub inline fn Arbiter.give_move<banks>(edit self) -> Rank<banks>? {
   if @is_due() { @spend() } else { none }
 }
 
 // Lets the leader come out if its wait ends with this frame of a rest.
-pub inline fn Arbiter.release_during<banks>(edit self, rested: Rest) -> Rank<banks>? {
+pub inline fn Arbiter.give_move_during<banks>(edit self, rested: Rest) -> Rank<banks>? {
   if @wait == rested { @spend() } else { none }
 }
 
@@ -178,7 +178,7 @@ inline fn Arbiter.spend<banks>(edit self) -> Rank<banks>? {
   }
 
   @move_up()
-  @released = leader
+  @came_out = leader
   leader.rank
 }
 
@@ -219,7 +219,7 @@ pub fn Arbiter.verdict<banks>(self, rank: Rank<banks>, buttons: Buttons) -> Verd
   if @offered is some(winner) and winner < rank { return :outranked_by(winner) }
 
   // It would have been offered, if a press hadn't been spent.
-  for place in [@leader, @second, @released] {
+  for place in [@leader, @second, @came_out] {
     if place is some(winner) and winner.rank < rank and shares(place, buttons) {
       return :outranked_by(winner.rank)
     }

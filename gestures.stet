@@ -160,7 +160,7 @@ inline fn Reader.read_rest<banks>(self, edit state: State<banks>) -> MoveId? {
 
   state.rested += 1
   @rest(edit state.progress, state.previous.stick)
-  rank = try state.arbiter.release_during(state.rested)
+  rank = try state.arbiter.give_move_during(state.rested)
 
   // The next in line may already be free, which a rest wouldn't notice.
   if state.arbiter.leader is not none { state.rest_limit = 0 }
@@ -302,7 +302,7 @@ inline fn Reader.begin_frame<banks>(
   claim @turn(state, result) == @snapshot(old state).begin(@machine.buttons, change)
 
   @take_in(edit state, change, allowed: none)
-  state.arbiter.release()
+  state.arbiter.give_move()
 }
 
 // Before that, the matches that aren't allowed leave the line.
@@ -323,7 +323,7 @@ inline fn Reader.begin_with_set<banks>(
   dismissed = state.arbiter.dismiss(rank => allowed.has(@machine.layout.owners[rank]))
   state.keeper.begin_frame(dismissed)
   prove @snapshot(state) == taken.dismiss(allowed.members())
-  state.arbiter.release()
+  state.arbiter.give_move()
 }
 
 // Brings the trail and the line up to date with a frame's input, and with any set that it has.
@@ -414,7 +414,7 @@ inline fn Reader.end_frame<banks>(
       .offer(@machine.buttons, members_of(allowed), best)
   }
 
-  rank = earlier else state.arbiter.release()
+  rank = earlier else state.arbiter.give_move()
   can_rest = @machine.layout.can_rest[Int(change.stick)] & (not state.arbiter.is_due())
   state.rest_limit = if can_rest { longest_rest } else { 0 }
   @machine.layout.owners[try rank]

@@ -370,7 +370,7 @@ pub spec fn Game.best(
 }
 
 // The leader comes out, unless it has to wait or a move has already come out on this frame.
-pub spec fn Game.release(self, contest: Contest, now: Int, until: Int) -> Contest {
+pub spec fn Game.give_move(self, contest: Contest, now: Int, until: Int) -> Contest {
   leader = contest.leader else return contest
   if contest.latest is not none or @must_wait(leader, now, until) { return contest }
   Contest {
@@ -421,7 +421,7 @@ pub spec fn Game.dismiss(self, before: Contest, frame: Int) -> Contest {
 
 // How things stand when this frame's gestures compete. A leader that was already free has left.
 pub spec fn Game.opening(self, before: Contest, frame: Int) -> Contest {
-  @release(@dismiss(before, frame), frame, until: frame)
+  @give_move(@dismiss(before, frame), frame, until: frame)
 }
 
 // Only the frame's best gesture goes on.
@@ -440,7 +440,7 @@ pub spec fn Game.contest(self, frame: Int) -> Contest {
   }
 
   before = @contest(frame - 1)
-  after = @release(@offer(before, frame), frame, until: frame + 1)
+  after = @give_move(@offer(before, frame), frame, until: frame + 1)
   Contest { ..after, kept: @all_kept(before, after.given, frame) }
 }
 

@@ -54,7 +54,7 @@ pub spec fn wait_for(
   max(board.longest(presses, set, better_lanes) - 1, 0)
 }
 
-pub spec fn Turn.release(self) -> Turn {
+pub spec fn Turn.give_move(self) -> Turn {
   leader = @state.line.leader else return self
   if @chosen is not none or leader.wait > 0 { return self }
   line = Line { leader: @state.line.second, second: none }
@@ -91,7 +91,7 @@ pub spec fn Snapshot.take_presses(
 }
 
 pub spec fn Snapshot.begin(self, buttons: [Buttons], change: Change) -> Turn {
-  Turn { state: @take_presses(buttons, none, change), chosen: none }.release()
+  Turn { state: @take_presses(buttons, none, change), chosen: none }.give_move()
 }
 
 // The match in this place, if it isn't allowed.
@@ -224,7 +224,7 @@ pub spec fn Snapshot.offer(self, buttons: [Buttons], set: [Bool]?, best: Rival?)
 
 // The board has already been advanced.
 pub spec fn Turn.end(self, buttons: [Buttons], set: [Bool]?, best: Rival?) -> Turn {
-  Turn { ..self, state: @state.tick(buttons).offer(buttons, set, best) }.release()
+  Turn { ..self, state: @state.tick(buttons).offer(buttons, set, best) }.give_move()
 }
 
 pub spec fn Snapshot.change_to(self, now: Input) -> Change {
@@ -253,7 +253,7 @@ pub spec fn Snapshot.read(self, buttons: [Buttons], buffers: [Counters], change:
 }
 
 pub spec fn Snapshot.begin_with_set(self, buttons: [Buttons], set: [Bool], change: Change) -> Turn {
-  Turn { state: @take_presses(buttons, set, change).dismiss(set), chosen: none }.release()
+  Turn { state: @take_presses(buttons, set, change).dismiss(set), chosen: none }.give_move()
 }
 
 // Takes a state that has begun its frame.

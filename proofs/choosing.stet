@@ -155,7 +155,7 @@ pub spec fn stands_as(
     and is_chosen(tables, turn.chosen, contest.latest)
 }
 
-pub proof fn releases_alike(
+pub proof fn gives_alike(
   game: Game,
   tables: Tables,
   turn: Turn,
@@ -167,8 +167,8 @@ pub proof fn releases_alike(
   claim stands_as(
     game,
     tables,
-    turn.release(),
-    game.release(contest, now, counted + 1),
+    turn.give_move(),
+    game.give_move(contest, now, counted + 1),
     now,
     counted,
   )
@@ -623,7 +623,7 @@ pub proof fn ends_alike(
   ticked = Turn { ..turn, state: turn.state.tick(tables.buttons) }
   offers_alike(game, tables, ticked, set, rival, frame)
   offered = Turn { ..turn, state: ticked.state.offer(tables.buttons, set, rival) }
-  releases_alike(game, tables, offered, game.offer(before, frame), frame, frame)
+  gives_alike(game, tables, offered, game.offer(before, frame), frame, frame)
 }
 
 // Nothing is kept after a frame with no set.
@@ -672,14 +672,7 @@ pub proof fn reads_alike(game: Game, tables: Tables, state: Snapshot, frame: Int
 
   takes_presses_alike(game, tables, state, none, frame)
   taken = Turn { state: state.take_presses(tables.buttons, none, change), chosen: none }
-  releases_alike(
-    game,
-    tables,
-    taken,
-    game.dismiss(game.contest(frame - 1), frame),
-    frame,
-    frame - 1,
-  )
+  gives_alike(game, tables, taken, game.dismiss(game.contest(frame - 1), frame), frame, frame - 1)
   begun = state.begin(tables.buttons, change)
   finds_the_best(game, tables, state.board, begun.state.unspent, begun.state.line, frame)
   board_reads(game, tables, state.board, frame)

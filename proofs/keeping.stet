@@ -8,7 +8,7 @@ import ./chains { lane_is_placed }
 import ./choosing {
   Tables, are_unspent, board_reads, buffer_left, ends_alike, follows, has_contest, has_kept,
   is_best, is_chosen, is_kept_as, is_opening, is_outcome, is_ready, is_set_on, presses_renew,
-  reads_alike, releases_alike, sets_aside_alike, spends_alike, stands_as, takes_presses_alike,
+  reads_alike, gives_alike, sets_aside_alike, spends_alike, stands_as, takes_presses_alike,
 }
 import ./counting { armed_on, change_on, is_before, release_buttons }
 import ./matching { about_row, completes_as_it_matches, needs_its_buttons }
@@ -271,7 +271,7 @@ proof fn reads_a_set_alike(game: Game, tables: Tables, state: Snapshot, set: [Bo
   taken = state.take_presses(tables.buttons, set, change)
   dismisses_alike(game, tables, taken, set, frame)
   dismissed = Turn { state: taken.dismiss(set), chosen: none }
-  releases_alike(
+  gives_alike(
     game,
     tables,
     dismissed,

@@ -50,9 +50,9 @@ pub proof fn about_candidate(game: Game, id: Int, frame: Int) {
   if frame > 0 { about_candidate(game, id, frame - 1) }
 }
 
-proof fn release_is_fair(game: Game, contest: Contest, frame: Int, until: Int) {
+proof fn giving_is_fair(game: Game, contest: Contest, frame: Int, until: Int) {
   require is_fair(game, contest, frame)
-  claim is_fair(game, game.release(contest, frame, until), frame)
+  claim is_fair(game, game.give_move(contest, frame, until), frame)
 }
 
 proof fn join_is_fair(game: Game, contest: Contest, rival: Completed, frame: Int) {
@@ -88,7 +88,7 @@ pub proof fn contest_is_fair(game: Game, frame: Int) {
     join_is_fair(game, opening, best, frame)
   }
 
-  release_is_fair(game, game.offer(before, frame), frame, frame + 1)
+  giving_is_fair(game, game.offer(before, frame), frame, frame + 1)
 }
 
 pub proof fn about_best(game: Game, frame: Int) {

@@ -104,7 +104,7 @@ pub fn turns(moves: [PlainMove], inputs: [Input]) -> List<Turn> {
       }
     }
 
-    earlier = game.release(edit line, edit spent, frame, until: frame)
+    earlier = game.give_move(edit line, edit spent, frame, until: frame)
     kept.retain(made => not game.made[made.id][frame])
     refused += remove_where(edit kept, made => not game.is_intact(made, spent, frame))
       .map(made => made.id)
@@ -130,7 +130,7 @@ pub fn turns(moves: [PlainMove], inputs: [Input]) -> List<Turn> {
       losses += join(moves, edit line, best)
     }
 
-    chosen = earlier else game.release(edit line, edit spent, frame, until: frame + 1)
+    chosen = earlier else game.give_move(edit line, edit spent, frame, until: frame + 1)
     refused += remove_where(edit kept, made => not game.is_intact(made, spent, frame))
       .map(made => made.id)
     run_out = remove_where(edit kept, made => frame == game.last_frame(made))
@@ -204,7 +204,7 @@ fn Game.is_intact(self, made: Made, spent: [Press], now: Int) -> Bool {
 
 // The first in line comes out, unless a better chord that's allowed now could use one of its
 // presses on the frame `until`.
-fn Game.release(
+fn Game.give_move(
   self,
   edit line: List<Made>,
   edit spent: List<Press>,

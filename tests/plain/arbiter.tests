@@ -17,7 +17,7 @@ pub type Arbiter {
   given: List<Match> = [],
   // To explain losses by: the match that came out on the latest frame, that frame's best, the
   // winner for each of its rivals that was dropped, and those in line that the best overtook.
-  released: Match? = none,
+  came_out: Match? = none,
   best: Rank? = none,
   winners: Map<Rank, Rank> = Map(),
   overtaken: List<Match> = [],
@@ -40,7 +40,7 @@ pub fn Arbiter.note_match(edit self, rank: Rank) {
 }
 
 pub fn Arbiter.begin_frame(edit self, pressed: Buttons) {
-  @released = none
+  @came_out = none
   @best = none
   @winners = Map()
   @overtaken = []
@@ -84,11 +84,11 @@ pub fn Arbiter.offer(edit self, rival: Match) {
 }
 
 // Lets the leader come out and spends its presses, unless it has to keep waiting.
-pub fn Arbiter.release(edit self, must_wait: pure fn(Match) -> Bool) -> Rank? {
+pub fn Arbiter.give_move(edit self, must_wait: pure fn(Match) -> Bool) -> Rank? {
   if must_wait(try @line.first()) { return none }
   leader = @line.remove(0)
   @unspent &= ~leader.presses
-  @released = leader
+  @came_out = leader
   @given.push(leader)
   leader.rank
 }
@@ -107,7 +107,7 @@ pub fn Arbiter.verdict(self, rank: Rank, buttons: Buttons) -> Verdict {
   if @best is some(best) and best < rank { return :outranked_by(best) }
 
   var others = copy @line
-  if @released is some(released) { others.push(released) }
+  if @came_out is some(came_out) { others.push(came_out) }
   winner = others.first_where(other => other.rank < rank and other.presses & buttons != 0)
     else return :press_already_used
   :outranked_by(winner.rank)

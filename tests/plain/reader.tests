@@ -68,7 +68,7 @@ pub fn Reader.advance<banks>(
   state.arbiter.begin_frame(change.pressed)
 
   // A leader that's already free to go comes out first, and doesn't compete with what follows it.
-  earlier = @release_leader(edit state)
+  earlier = @give_move(edit state)
   var matches = List<Match>()
   for index in 0..banks {
     state.progress[index].advance(@machine.layouts[index], change)
@@ -98,7 +98,7 @@ pub fn Reader.advance<banks>(
     }
   }
 
-  rank = earlier else @release_leader(edit state)
+  rank = earlier else @give_move(edit state)
   state.keeper.end_using(~state.arbiter.unspent)
   state.keeper.end_frame(state.frame)
   @machine.owners[try rank]
@@ -203,8 +203,8 @@ fn ranks_in(bank_index: Size, lanes: Lanes) -> List<Rank> {
   ranks
 }
 
-inline fn Reader.release_leader<banks>(self, edit state: State<banks>) -> Rank? {
-  state.arbiter.release(leader => @is_contested(state.progress, leader, state.allowed))
+inline fn Reader.give_move<banks>(self, edit state: State<banks>) -> Rank? {
+  state.arbiter.give_move(leader => @is_contested(state.progress, leader, state.allowed))
 }
 
 // Whether an allowed chord that outranks the leader could still use one of its presses.
