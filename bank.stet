@@ -4,7 +4,7 @@
 // one more than its allowance. Each frame begins by counting down, and a lane is *live* if that
 // leaves it above zero. A live lane lets the one above it be hit.
 //
-// A bank never hears which move was chosen, so a match depends only on the inputs and the gesture's
+// A bank never hears which move was chosen, so a match depends only on the inputs and the move's
 // own timing. That's why more time can't take a match away.
 import masks
 import ./board {
@@ -31,7 +31,7 @@ pub type Layout<banks> {
   // The lanes that ask for any of a set of buttons, by the low and the high half of the set.
   by_low_buttons: ByButtons<banks> = [[0; banks]; 16],
   by_high_buttons: ByButtons<banks> = [[0; banks]; 16],
-  // The two ends of each gesture's row.
+  // The two ends of each move's row.
   first: [Lanes; banks] = [0; banks],
   last: [Lanes; banks] = [0; banks],
   // The button lanes, and the lowest of them in each row.
@@ -533,7 +533,7 @@ inline fn Layout.inside<banks>(self, bank: Size, stick: Direction) -> Lanes {
   lanes & ~@rows(bank).following(lanes, holds)
 }
 
-// The last lane of each gesture that needs any of these buttons.
+// The last lane of each move that needs any of these buttons.
 pub inline fn Layout.needing<banks>(self, bank: Size, buttons: Buttons) -> Lanes {
   require bank < banks
   claim if is_chained(@jobs) {
@@ -584,13 +584,13 @@ inline fn Layout.view<banks>(
   }
 }
 
-// What the stick hits: steps, fills that begin, and the last lanes of gestures with no buttons.
+// What the stick hits: steps, fills that begin, and the last lanes of moves with no buttons.
 type Hits { steps: Lanes, fills: Lanes, matched: Lanes }
 
 inline fn View.hits(self, has_moved: Bool) -> Hits {
   arrived = entered(@pointed, has_moved)
 
-  // A gesture's first direction can be held for any time. The others count when the stick arrives.
+  // A motion's first direction can be held for any time. The others count when the stick arrives.
   reached = (@pointed & @rows.first) | (arrived & (@live <<% 1))
   still_held = @holds & @live
   charged = ((still_held <<% 1) & ~@live) <<% 1

@@ -1,11 +1,11 @@
-// Packs gestures into banks of lanes.
+// Packs moves into banks of lanes.
 import ./bank { Layout }
 import ./board { is_chained }
 import ./counters { Counters, Lane, lane_count, value_at }
 import ./input { Buttons, Directions, button_count, direction_count }
 import ./jobs { Job, Kind }
 import ./motion { Step }
-import ./moves { Catalog, CompileError, ExtraTime, Gesture, Move, MoveId }
+import ./moves { Catalog, CompileError, ExtraTime, CheckedMove, Move, MoveId }
 import ./notation { WrittenStep, steps_of }
 import ./proofs/chains { wired_is_chained }
 import ./rules { outranks }
@@ -15,7 +15,7 @@ import ./wiring {
 
 part proofs/rows
 
-// A gesture's last lane, counted across all the banks. Gestures are packed in order of priority, so
+// A move's last lane, counted across all the banks. Moves are packed in order of priority, so
 // the lower rank wins.
 pub type Rank<banks> = u32 where it < banks * lane_count
 
@@ -32,19 +32,19 @@ pub inline fn Machine.buffer<banks>(self, rank: Rank<banks>) -> u8 {
   @buffers[rank / lane_count].values[rank % lane_count]
 }
 
-// The lanes that a gesture gets don't depend on any timing, so more time never needs more room.
+// The lanes that a move gets don't depend on any timing, so more time never needs more room.
 pub fn compile<banks>(
   moves: [Move],
   extra: ProofOnly<ExtraTime>,
   catalog: Catalog,
 ) -> Machine<banks> fails CompileError {
-  require catalog.gestures.size == moves.size
+  require catalog.moves.size == moves.size
   proved require catalog.describes(moves, extra)
   claim if succeeds {
     result.ranks.size == moves.size and result.is_for(moves, extra)
   }
 
-  widths = List.filled_by(catalog.gestures.size, move => row_width(catalog, move))
+  widths = List.filled_by(catalog.moves.size, move => row_width(catalog, move))
   prove every id, move in moves { widths[id] == width_of(move) } by {
     width_is_as_written(catalog, id, move, extra)
   }
@@ -62,8 +62,8 @@ pub fn compile<banks>(
     }
 
     prove every id in 0..move { outranks(moves, id, move) or outranks(moves, move, id) }
-    buttons[rank] = catalog.gestures[move].buttons
-    buffers[rank / lane_count].values[rank % lane_count] = catalog.gestures[move].timing.buffer
+    buttons[rank] = catalog.moves[move].buttons
+    buffers[rank / lane_count].values[rank % lane_count] = catalog.moves[move].timing.buffer
     add_row(
       edit layout,
       catalog,
@@ -125,12 +125,10 @@ fn place<banks>(moves: [Move], widths: [Size]) -> List<Rank<banks>> fails Compil
 }
 
 fn row_width(catalog: Catalog, move: MoveId) -> Size {
-  require move < catalog.gestures.size
+  require move < catalog.moves.size
 
   steps = catalog.steps(move)
-  steps.size
-    + 2 * steps.count(step => not step.is_tap())
-    + catalog.gestures[move].buttons.count_ones()
+  steps.size + 2 * steps.count(step => not step.is_tap()) + catalog.moves[move].buttons.count_ones()
 }
 
 fn add_row<banks>(
@@ -140,12 +138,12 @@ fn add_row<banks>(
   rank: Rank<banks>,
   row: ProofOnly<Row>,
 ) {
-  require move < catalog.gestures.size, move < banks * lane_count
+  require move < catalog.moves.size, move < banks * lane_count
   proved require row.id == move and row.rank == rank and row.is_from(catalog)
   proved require row.is_built(layout.jobs, layout.jobs, row.first())
   claim row.is_built(layout.jobs, old layout.jobs, rank + 1)
 
-  gesture = catalog.gestures[move]
+  checked = catalog.moves[move]
   bank = rank / lane_count
   var lane = Int(rank % lane_count) + 1 - row_width(catalog, move)
   spec base = bank * lane_count
@@ -161,7 +159,7 @@ fn add_row<banks>(
         edit layout,
         bank,
         lane,
-        step_job(gesture, move, index, step, :tap),
+        step_job(checked, move, index, step, :tap),
         row,
         proof_only(old layout.jobs),
       )
@@ -171,7 +169,7 @@ fn add_row<banks>(
         edit layout,
         bank,
         lane,
-        step_job(gesture, move, index, step, :hold),
+        step_job(checked, move, index, step, :hold),
         row,
         proof_only(old layout.jobs),
       )
@@ -179,7 +177,7 @@ fn add_row<banks>(
         edit layout,
         bank,
         lane + 1,
-        step_job(gesture, move, index, step, :fill),
+        step_job(checked, move, index, step, :fill),
         row,
         proof_only(old layout.jobs),
       )
@@ -187,7 +185,7 @@ fn add_row<banks>(
         edit layout,
         bank,
         lane + 2,
-        step_job(gesture, move, index, step, :full),
+        step_job(checked, move, index, step, :full),
         row,
         proof_only(old layout.jobs),
       )
@@ -196,17 +194,17 @@ fn add_row<banks>(
   }
 
   for index in 0..button_count {
-    invariant base + lane == rank + 1 - buttons_from(gesture.buttons, index)
+    invariant base + lane == rank + 1 - buttons_from(checked.buttons, index)
     invariant row.is_built(layout.jobs, old layout.jobs, base + lane)
     invariant ends_buttons(job_at(layout.jobs, base + lane - 1), row.move, index)
 
     proof button_is_placed(catalog, row, index, job_at(layout.jobs, base + lane - 1))
-    if (gesture.buttons >> index) & 1 == 0 { continue }
+    if (checked.buttons >> index) & 1 == 0 { continue }
     add_job(
       edit layout,
       bank,
       lane,
-      button_job(gesture, move, index),
+      button_job(checked, move, index),
       row,
       proof_only(old layout.jobs),
     )
@@ -235,15 +233,15 @@ inline fn add_job<banks>(
 
 // A counter starts at one more than its allowance. A row's last lane has no allowance unless it's
 // part of a chord, so its counter only shows that it was hit.
-inline fn step_job(gesture: Gesture, move: MoveId, index: Size, step: Step, kind: Kind) -> Job {
+inline fn step_job(checked: CheckedMove, move: MoveId, index: Size, step: Step, kind: Kind) -> Job {
   require kind is not :button, kind is :tap or not step.is_tap()
 
-  ends_motion = index == gesture.step_count() - 1
-  after_motion = if gesture.buttons == 0 { 0 } else { gesture.timing.press }
+  ends_motion = index == checked.step_count() - 1
+  after_motion = if checked.buttons == 0 { 0 } else { checked.timing.press }
   start = match kind {
-    :hold => gesture.timing.slip + 1
+    :hold => checked.timing.slip + 1
     :fill => step.charge - 1  // The frame that starts the fill is a held frame too.
-    else => 1 + if ends_motion { after_motion } else { gesture.timing.step }
+    else => 1 + if ends_motion { after_motion } else { checked.timing.step }
   }
 
   Job {
@@ -253,23 +251,23 @@ inline fn step_job(gesture: Gesture, move: MoveId, index: Size, step: Step, kind
     directions: step.directions,
     start,
     is_first: index == 0 and kind is :tap | :hold,
-    is_last: ends_motion and gesture.buttons == 0,
+    is_last: ends_motion and checked.buttons == 0,
   }
 }
 
-inline fn button_job(gesture: Gesture, move: MoveId, index: Size) -> Job {
+inline fn button_job(checked: CheckedMove, move: MoveId, index: Size) -> Job {
   require index < button_count
 
-  is_first_button = gesture.buttons & ((Buttons(1) << index) - 1) == 0
+  is_first_button = checked.buttons & ((Buttons(1) << index) - 1) == 0
   Job {
     kind: :button,
     move,
     index,
-    start: 1 + if gesture.buttons.count_ones() > 1 { gesture.timing.chord } else { 0 },
-    is_first: is_first_button and gesture.step_count() == 0,
-    is_last: gesture.buttons >> index == 1,
+    start: 1 + if checked.buttons.count_ones() > 1 { checked.timing.chord } else { 0 },
+    is_first: is_first_button and checked.step_count() == 0,
+    is_last: checked.buttons >> index == 1,
     is_first_button,
-    on_release: gesture.on_release,
+    on_release: checked.on_release,
   }
 }
 

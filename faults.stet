@@ -21,7 +21,7 @@ pub data Fault { cause: Cause, frames: Int = 0 }
 // Puts a move's faults into words. A caller may make them up, or keep them from another reader, so
 // they can name a step or a winner that isn't here.
 pub fn explain(catalog: Catalog, move: MoveId, faults: [Fault]) -> Text {
-  require move < catalog.gestures.size
+  require move < catalog.moves.size
 
   // That's room for most, so the text seldom has to grow.
   var words = ""
@@ -71,7 +71,7 @@ inline fn describe(catalog: Catalog, move: MoveId, fault: Fault, edit words: Tex
       words.add(" too far apart")
     }
     :outranked_by(winner) => {
-      words.add(if winner < catalog.gestures.size { catalog.name(winner) } else { "another move" })
+      words.add(if winner < catalog.moves.size { catalog.name(winner) } else { "another move" })
       words.add(" took priority")
     }
     :press_already_used => words.add("one of its presses had already made a move")
@@ -85,10 +85,10 @@ inline fn describe(catalog: Catalog, move: MoveId, fault: Fault, edit words: Tex
 }
 
 fn add_step(catalog: Catalog, move: MoveId, index: Size, edit words: Text) {
-  require move < catalog.gestures.size
+  require move < catalog.moves.size
 
   words.add("step {index + 1}")
-  if index >= catalog.gestures[move].step_count() { return }
+  if index >= catalog.moves[move].step_count() { return }
   words.add(" (")
   catalog.add_label(move, index, edit words)
   words.push(')')

@@ -50,9 +50,9 @@ pub type Reader<banks> {
   machine: Machine<banks>,
   fingerprint: u64,
   release_buttons: Buttons,
-} where banks > 0 and machine.ranks.size == catalog.gestures.size
-  claim every owner in @machine.layout.owners { owner == 0 or owner < @catalog.gestures.size }
-  claim every gesture in @catalog.gestures { gesture.step_count() <= lane_count }
+} where banks > 0 and machine.ranks.size == catalog.moves.size
+  claim every owner in @machine.layout.owners { owner == 0 or owner < @catalog.moves.size }
+  claim every checked in @catalog.moves { checked.step_count() <= lane_count }
 
 // One player's progress through every move.
 pub type State<banks> {
@@ -518,7 +518,7 @@ pub fn Reader.explain<banks>(self, miss: NearMiss) -> Text {
   faults.explain(@catalog, miss.move, miss.faults)
 }
 
-pub fn Reader.move_count<banks>(self) -> Size { @catalog.gestures.size }
+pub fn Reader.move_count<banks>(self) -> Size { @catalog.moves.size }
 
 // A move's kept gesture comes before anything else that's said of it.
 fn Reader.near_misses_with_set<banks>(self, state: State<banks>, margin: Frames) -> List<NearMiss> {
@@ -600,7 +600,7 @@ simd fn Reader.find_near_misses<banks>(
       } else if buttons.count_ones() > 1 and state.arbiter.has_used_a_press(rank, buttons) {
         List<Fault>()
       } else {
-        attempts.diagnose(@catalog.gestures[move], @catalog.steps(move))
+        attempts.diagnose(@catalog.moves[move], @catalog.steps(move))
       }
 
       if found.is_empty() { continue }

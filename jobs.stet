@@ -1,6 +1,6 @@
 // What each lane is for.
 //
-// A gesture has a row of neighboring lanes: its steps, lowest first, and then its buttons. A tap or
+// A move has a row of neighboring lanes: its steps, lowest first, and then its buttons. A tap or
 // a button takes one lane, and a charge takes three. Its *hold* is live until the stick has been
 // away for too long, its *fill* counts the frames that are still to be held, and the third is hit
 // once it's *full*.

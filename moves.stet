@@ -138,7 +138,7 @@ pub data Allowances {
 }
 
 // A move whose description has been read and checked. Its steps and its text are in a Catalog.
-pub data Gesture {
+pub data CheckedMove {
   buttons: Buttons,
   on_release: Bool,
   timing: Allowances,
@@ -150,24 +150,24 @@ pub data Gesture {
   motion_end: Size,
 } where steps_start <= steps_end and name_start <= motion_start <= motion_end
 
-pub inline fn Gesture.step_count(self) -> Size { @steps_end - @steps_start }
+pub inline fn CheckedMove.step_count(self) -> Size { @steps_end - @steps_start }
 
 // All of a reader's moves, in three blocks of memory.
 pub type Catalog {
-  pub readonly gestures: List<Gesture> = [],
+  pub readonly moves: List<CheckedMove> = [],
   all_steps: List<Step> = [],
   text: Text = "",
   pub readonly longest_chord: u8 = 0,
 }
-  where gestures.all(
-    gesture => gesture.steps_end <= all_steps.size and gesture.motion_end <= text.size
+  where moves.all(
+    checked => checked.steps_end <= all_steps.size and checked.motion_end <= text.size
   )
-  claim every gesture in @gestures {
-    @text.is_boundary(gesture.name_start) and @text.is_boundary(gesture.motion_start)
+  claim every checked in @moves {
+    @text.is_boundary(checked.name_start) and @text.is_boundary(checked.motion_start)
   }
-  claim every gesture in @gestures {
-    every index in gesture.steps_start..gesture.steps_end {
-      gesture.motion_start + @all_steps[index].end <= gesture.motion_end
+  claim every checked in @moves {
+    every index in checked.steps_start..checked.steps_end {
+      checked.motion_start + @all_steps[index].end <= checked.motion_end
     }
   }
 
@@ -176,11 +176,11 @@ const usual_text_size = 16
 
 pub fn Catalog.new(moves: [Move], extra: ExtraTime) -> Catalog fails CompileError {
   claim if succeeds {
-    result.gestures.size == moves.size and result.describes(moves, extra)
+    result.moves.size == moves.size and result.describes(moves, extra)
   }
 
   var catalog = Catalog {}
-  catalog.gestures.reserve_exact(moves.size)
+  catalog.moves.reserve_exact(moves.size)
   catalog.text.reserve(moves.size * usual_text_size)
   for move in moves { catalog.add(move, extra) }
 
@@ -190,11 +190,11 @@ pub fn Catalog.new(moves: [Move], extra: ExtraTime) -> Catalog fails CompileErro
 }
 
 fn Catalog.add(edit self, move: Move, extra: ExtraTime) fails CompileError {
-  claim if succeeds { @gestures.size == old @gestures.size + 1 }
+  claim if succeeds { @moves.size == old @moves.size + 1 }
   claim if succeeds {
-    (old @gestures).is_prefix_of(@gestures)
+    (old @moves).is_prefix_of(@moves)
       and (old @all_steps).is_prefix_of(@all_steps)
-      and @has_move(old @gestures.size, move, extra)
+      and @has_move(old @moves.size, move, extra)
   }
 
   steps_start = @all_steps.size
@@ -215,7 +215,7 @@ fn Catalog.add(edit self, move: Move, extra: ExtraTime) fails CompileError {
   @text.add(move.name)
   motion_start = @text.size
   @text.add(move.motion)
-  @gestures.push(Gesture {
+  @moves.push(CheckedMove {
     buttons: move.buttons,
     on_release: move.on_release,
     timing,
@@ -228,44 +228,44 @@ fn Catalog.add(edit self, move: Move, extra: ExtraTime) fails CompileError {
 }
 
 pub inline fn Catalog.steps(self, move: MoveId) -> [Step] {
-  require move < @gestures.size
+  require move < @moves.size
 
-  gesture = @gestures[move]
-  @all_steps[gesture.steps_start..gesture.steps_end]
+  checked = @moves[move]
+  @all_steps[checked.steps_start..checked.steps_end]
 }
 
 pub inline fn Catalog.name(self, move: MoveId) -> Str {
-  require move < @gestures.size
+  require move < @moves.size
 
-  gesture = @gestures[move]
-  @text[gesture.name_start..gesture.motion_start]
+  checked = @moves[move]
+  @text[checked.name_start..checked.motion_start]
 }
 
 // Adds a step's directions in words.
 pub fn Catalog.add_label(self, move: MoveId, index: Size, edit words: Text) {
-  require move < @gestures.size, index < @gestures[move].step_count()
+  require move < @moves.size, index < @moves[move].step_count()
 
-  gesture = @gestures[move]
-  written = @text.bytes[gesture.motion_start..gesture.motion_end]
-  @all_steps[gesture.steps_start + index].add_label(written, edit words)
+  checked = @moves[move]
+  written = @text.bytes[checked.motion_start..checked.motion_end]
+  @all_steps[checked.steps_start + index].add_label(written, edit words)
 }
 
-// Whether a gesture is just what the designer wrote, with the player's extra time.
+// Whether a checked move is just what the designer wrote, with the player's extra time.
 pub spec fn Catalog.has_move(self, id: Int, move: Move, extra: ExtraTime) -> Bool {
-  gesture = @gestures.get(id) else return false
+  checked = @moves.get(id) else return false
   written = steps_of(move.motion)
-  gesture.buttons == move.buttons
-    and gesture.on_release == move.on_release
-    and gesture.timing.step == move.timing.step + extra.step
-    and gesture.timing.press == move.timing.press + extra.press
-    and gesture.timing.chord == move.timing.chord + extra.chord
-    and gesture.timing.slip == move.timing.slip + extra.slip
-    and gesture.timing.buffer == move.timing.buffer + extra.buffer
-    and are_as_written(@all_steps[gesture.steps_start..gesture.steps_end], written)
+  checked.buttons == move.buttons
+    and checked.on_release == move.on_release
+    and checked.timing.step == move.timing.step + extra.step
+    and checked.timing.press == move.timing.press + extra.press
+    and checked.timing.chord == move.timing.chord + extra.chord
+    and checked.timing.slip == move.timing.slip + extra.slip
+    and checked.timing.buffer == move.timing.buffer + extra.buffer
+    and are_as_written(@all_steps[checked.steps_start..checked.steps_end], written)
     and (move.buttons != 0 or (written.size > 0 and written[written.size - 1].charge == 0))
     and (not move.on_release or (written.size > 0 and move.buttons.count_ones() == 1))
 }
 
 pub spec fn Catalog.describes(self, moves: [Move], extra: ExtraTime) -> Bool {
-  @gestures.size == moves.size and every id, move in moves { @has_move(id, move, extra) }
+  @moves.size == moves.size and every id, move in moves { @has_move(id, move, extra) }
 }

@@ -8,7 +8,7 @@ import masks
 import ./counters { lane_count }
 import ./faults { Cause, Fault }
 import ./motion { Step }
-import ./moves { Frames, Gesture, max_allowance }
+import ./moves { Frames, CheckedMove, max_allowance }
 import ./terms { Terms }
 import ./trail { Frame, Past, Press, Run, Runs, run_count }
 
@@ -53,35 +53,35 @@ pub inline fn Search.new(past: Past, margin: Frames) -> Search { Search { past, 
 
 // The gesture's trigger has to have come on the latest frame. Returns no faults unless that ended
 // an attempt whose faults are all within the margin.
-pub simd fn Search.diagnose(edit self, gesture: Gesture, steps: [Step]) -> List<Fault> {
+pub simd fn Search.diagnose(edit self, checked: CheckedMove, steps: [Step]) -> List<Fault> {
   require steps.size <= lane_count
   claim never panics
 
-  spread = -@past.earliest_press(gesture.buttons)
-  if spread > @limit(gesture.timing.chord) { return [] }
+  spread = -@past.earliest_press(checked.buttons)
+  if spread > @limit(checked.timing.chord) { return [] }
 
-  slow_chord = max(spread - gesture.timing.chord, 0)
+  slow_chord = max(spread - checked.timing.chord, 0)
   if steps.is_empty() {
     return if slow_chord > 0 { [Fault { cause: :slow_chord, frames: slow_chord }] } else { [] }
   }
 
   // A press with a direction is the commonest move, and only its latest visit matters.
   if spread == 0 and steps is [step] and step.is_tap() {
-    visits = @past.visits(step.directions) & @past.lasting_to(-@limit(gesture.timing.press))
-    if visits == 0 or gesture.buttons == 0 { return [] }
-    late = -Int(@past.lasts[latest(visits)]) - gesture.timing.press
+    visits = @past.visits(step.directions) & @past.lasting_to(-@limit(checked.timing.press))
+    if visits == 0 or checked.buttons == 0 { return [] }
+    late = -Int(@past.lasts[latest(visits)]) - checked.timing.press
     return if late > 0 { [Fault { cause: :late_press, frames: late }] } else { [] }
   }
 
   var best = List<Fault>(), least = i128(Int.max_value()), skipped: StepIndex = no_skip
-  var left = skippable_steps(gesture, steps)
+  var left = skippable_steps(checked, steps)
   loop {
     // Only the motion's own steps are skipped.
     invariant skipped < steps.size and are_steps(left, steps.size)
 
-    match @read_attempt(gesture, steps, skipped, -spread) {
+    match @read_attempt(checked, steps, skipped, -spread) {
       :read(found) => {
-        if skipped != no_skip and @may_be_cut_off(gesture, steps, -spread) { break }
+        if skipped != no_skip and @may_be_cut_off(checked, steps, -spread) { break }
         cost = found.sum(fault => i128(@cost_of(fault)))
 
         if cost < least { (best, least) = (found, cost) }
@@ -105,12 +105,12 @@ pub simd fn Search.diagnose(edit self, gesture: Gesture, steps: [Step]) -> List<
 }
 
 // What's left has to look like an attempt, or every crouching jab would be a missed fireball.
-inline fn skippable_steps(gesture: Gesture, steps: [Step]) -> u64 {
+inline fn skippable_steps(checked: CheckedMove, steps: [Step]) -> u64 {
   claim are_steps(result, steps.size)
 
   if steps.size <= 2 and steps[0].is_tap() { return 0 }
   var skippable: u64 = 0
-  for index in 1..steps.size - Int(gesture.buttons == 0) {
+  for index in 1..steps.size - Int(checked.buttons == 0) {
     invariant are_steps(skippable, steps.size)
 
     skippable |= u64(Int(steps[index].is_tap())) << index
@@ -148,21 +148,21 @@ const most_passes = 64
 // disagree.
 inline fn Search.read_attempt(
   edit self,
-  gesture: Gesture,
+  checked: CheckedMove,
   steps: [Step],
   skipped: StepIndex,
   earliest: Press,
 ) -> Attempt {
-  if @find_places(gesture, steps, skipped, earliest) is some(index) { return :no_place(index) }
+  if @find_places(checked, steps, skipped, earliest) is some(index) { return :no_place(index) }
 
   // A step can only be skipped in a try that hadn't made them all by the earliest press.
-  @starts = ~if skipped == no_skip { Runs(0) } else { @whole_tries(gesture, steps, earliest) }
+  @starts = ~if skipped == no_skip { Runs(0) } else { @whole_tries(checked, steps, earliest) }
   var best: Attempt = :unreadable
   var least = i128(Int.max_value())
   var untried = List<Terms>()
   @terms = Terms.new()
   for _ in 0..most_passes {
-    if take @read_presses(gesture, steps, skipped, earliest) is some(pass) {
+    if take @read_presses(checked, steps, skipped, earliest) is some(pass) {
       cost = pass.faults.sum(fault => i128(fault.frames))
       if pass.floor < min(cost, least) { untried.append(@terms.split(pass.faults)) }
       if cost < least {
@@ -183,23 +183,23 @@ type Pass { faults: List<Fault> = [], is_doubtful: Bool = false, floor: i128 = 0
 
 inline fn Search.read_presses(
   edit self,
-  gesture: Gesture,
+  checked: CheckedMove,
   steps: [Step],
   skipped: StepIndex,
   earliest: Press,
 ) -> Pass? {
   var pass = Pass {}, press: Press = earliest
   loop {
-    if @find_places(gesture, steps, skipped, press) is not none { return none }
-    (best, cost) = try @best_reading(gesture, steps, skipped, press)
-    @add_faults(edit pass.faults, gesture, steps, skipped, best, press)
+    if @find_places(checked, steps, skipped, press) is not none { return none }
+    (best, cost) = try @best_reading(checked, steps, skipped, press)
+    @add_faults(edit pass.faults, checked, steps, skipped, best, press)
     pass.floor = max(pass.floor, i128(@terms.granted()) + cost)
-    if @past.has_forgotten and @blames_what_is_forgotten(gesture, steps, skipped) {
+    if @past.has_forgotten and @blames_what_is_forgotten(checked, steps, skipped) {
       pass.is_doubtful = true
     }
 
     if press == 0 { break }
-    press = @past.press_after(gesture.buttons, press)
+    press = @past.press_after(checked.buttons, press)
   }
 
   if earliest < 0 { pass.faults.sort_by(fault => position(fault.cause)) }
@@ -210,14 +210,14 @@ inline fn Search.read_presses(
 // keep a place that turns out to be of no use, but never drops one that is.
 inline fn Search.find_places(
   edit self,
-  gesture: Gesture,
+  checked: CheckedMove,
   steps: [Step],
   skipped: StepIndex,
   press: Press,
 ) -> StepIndex? {
-  step_limit = @limit(gesture.timing.step)
+  step_limit = @limit(checked.timing.step)
   var open = @past.begun_by(press)
-  var horizon = if gesture.buttons == 0 { press } else { press - @limit(gesture.timing.press) }
+  var horizon = if checked.buttons == 0 { press } else { press - @limit(checked.timing.press) }
   for index in reverse 1..steps.size {
     if index == skipped { continue }
     step = steps[index]
@@ -238,7 +238,7 @@ inline fn Search.find_places(
 // cost of the closest reading. Here and below, a tie goes to the oldest.
 inline fn Search.best_reading(
   edit self,
-  gesture: Gesture,
+  checked: CheckedMove,
   steps: [Step],
   skipped: StepIndex,
   press: Press,
@@ -269,9 +269,9 @@ inline fn Search.best_reading(
       run = earliest(left)
       left &= left - 1
       reading = if not step.is_tap() {
-        @charge(gesture, index, step, from, to, run, press)
+        @charge(checked, index, step, from, to, run, press)
       } else {
-        @arrive(gesture, index, from, to, run, press)
+        @arrive(checked, index, from, to, run, press)
       }
 
       if reading is some(it) { @readings.push(it) }
@@ -285,7 +285,7 @@ inline fn Search.best_reading(
   leeway = @terms.leeway(:late_press)
   var best: Size = 0, least = Int.max_value()
   for at in from..@readings.size {
-    late = press - @readings[at].ended - gesture.timing.press
+    late = press - @readings[at].ended - checked.timing.press
     cost = Int(@readings[at].cost) + leeway.cost(late)
     if late <= leeway.most and cost < least { (best, least) = (at, cost) }
   }
@@ -305,10 +305,10 @@ inline fn Search.best_reading(
 
 // Whether an attempt whose first press is on this frame may have begun in the forgotten inputs.
 // Going back from the press, each step is put as early as its allowance and the margin let it be.
-inline fn Search.may_be_cut_off(self, gesture: Gesture, steps: [Step], press: Press) -> Bool {
+inline fn Search.may_be_cut_off(self, checked: CheckedMove, steps: [Step], press: Press) -> Bool {
   if not @past.has_forgotten { return false }
-  timing = gesture.timing
-  var horizon = if gesture.buttons == 0 { press } else { press - @limit(timing.press) }
+  timing = checked.timing
+  var horizon = if checked.buttons == 0 { press } else { press - @limit(timing.press) }
   for index, step in reverse steps {
     if horizon < @past.firsts[0] { return true }
     is_held = index == 0 or not step.is_tap()
@@ -330,7 +330,7 @@ inline fn Search.may_be_cut_off(self, gesture: Gesture, steps: [Step], press: Pr
 // long enough after all. Whether `path` finds fault with such a charge, or with the way to it.
 inline fn Search.blames_what_is_forgotten(
   self,
-  gesture: Gesture,
+  checked: CheckedMove,
   steps: [Step],
   skipped: StepIndex,
 ) -> Bool {
@@ -342,8 +342,8 @@ inline fn Search.blames_what_is_forgotten(
     if step.is_tap() or not is_blamed { continue }
 
     // Each step before it could have taken its whole allowance.
-    reach = Int(gesture.timing.slip) + index * gesture.timing.step
-    held_since = @past.held_since(step.directions, reading.began, gesture.timing.slip)
+    reach = Int(checked.timing.slip) + index * checked.timing.step
+    held_since = @past.held_since(step.directions, reading.began, checked.timing.slip)
     if held_since - @past.firsts[0] <= reach { return true }
   }
 
@@ -353,7 +353,7 @@ inline fn Search.blames_what_is_forgotten(
 // The closest reading in which the stick arrives at this run, after one of `readings[from..to]`.
 inline fn Search.arrive(
   self,
-  gesture: Gesture,
+  checked: CheckedMove,
   index: Size,
   from: Size,
   to: Size,
@@ -369,7 +369,7 @@ inline fn Search.arrive(
   }
 
   leeway = @terms.leeway(:late_step(index))
-  step_limit = min(@limit(gesture.timing.step), Int(gesture.timing.step) + leeway.most)
+  step_limit = min(@limit(checked.timing.step), Int(checked.timing.step) + leeway.most)
   var best: Size = 0, least = Int.max_value()
   for at in from..to {
     invariant best < to
@@ -377,19 +377,19 @@ inline fn Search.arrive(
       or (0 <= least <= @readings[best].cost + 255 and first - @readings[best].ended <= step_limit)
 
     taken = Int(first) - @readings[at].ended
-    cost = Int(@readings[at].cost) + leeway.cost(taken - gesture.timing.step)
+    cost = Int(@readings[at].cost) + leeway.cost(taken - checked.timing.step)
     if (taken > 0) & (taken <= step_limit) & (cost < least) { (best, least) = (at, cost) }
   }
 
   if least == Int.max_value() { return none }
-  late = u8(max(Int(first) - @readings[best].ended - gesture.timing.step, 0))
+  late = u8(max(Int(first) - @readings[best].ended - checked.timing.step, 0))
   Reading { cost: i32(least), began: first, ended: first, previous: u16(best), late }
 }
 
 // The closest reading of a charge that ends in this run. It may begin in any earlier visit.
 inline fn Search.charge(
   self,
-  gesture: Gesture,
+  checked: CheckedMove,
   index: Size,
   step: Step,
   from: Size,
@@ -398,14 +398,14 @@ inline fn Search.charge(
   press: Press,
 ) -> Reading? {
   (slipping, holding) = (@terms.leeway(:long_slip(index)), @terms.leeway(:short_charge(index)))
-  slip_limit = min(@limit(gesture.timing.slip), Int(gesture.timing.slip) + slipping.most)
+  slip_limit = min(@limit(checked.timing.slip), Int(checked.timing.slip) + slipping.most)
   ended = min(Int(@past.lasts[last]), press)
   var best: Reading? = none, run = last, held = ended - @past.firsts[last] + 1, longest_slip = 0
   var earlier = @past.visits(step.directions) & ((u32(1) << last) - 1)
   loop {
     if step.charge - held <= min(@margin, holding.most)
-        and @arrive(gesture, index, from, to, run, press) is some(arrival) {
-      slip = max(longest_slip - gesture.timing.slip, 0)
+        and @arrive(checked, index, from, to, run, press) is some(arrival) {
+      slip = max(longest_slip - checked.timing.slip, 0)
       short = max(step.charge - held, 0)
       cost = i32(Int(arrival.cost) + slipping.cost(slip) + holding.cost(short))
       if cost <= (best?.cost else cost) {
@@ -424,10 +424,10 @@ inline fn Search.charge(
 }
 
 // The runs in which a try could begin, and go on to make every step by this press, however slowly.
-inline fn Search.whole_tries(self, gesture: Gesture, steps: [Step], press: Press) -> Runs {
+inline fn Search.whole_tries(self, checked: CheckedMove, steps: [Step], press: Press) -> Runs {
   var open = @past.begun_by(press)
   for index, step in reverse steps {
-    run = @latest_beginning(gesture, step, open, press) else return 0
+    run = @latest_beginning(checked, step, open, press) else return 0
     open = (u32(1) << run) - 1
     if index == 0 { open |= u32(1) << run }
   }
@@ -439,7 +439,7 @@ inline fn Search.whole_tries(self, gesture: Gesture, steps: [Step], press: Press
 // made if its faults are within the margin.
 inline fn Search.latest_beginning(
   self,
-  gesture: Gesture,
+  checked: CheckedMove,
   step: Step,
   open: Runs,
   press: Press,
@@ -449,7 +449,7 @@ inline fn Search.latest_beginning(
     decreases left
 
     run = latest(left)
-    if Int(since) - @past.lasts[run] - 1 > @limit(gesture.timing.slip) { held = 0 }
+    if Int(since) - @past.lasts[run] - 1 > @limit(checked.timing.slip) { held = 0 }
     held += min(Int(@past.lasts[run]), press) - @past.firsts[run] + 1
     if step.charge - held <= @margin { return run }
     since = @past.firsts[run]
@@ -463,7 +463,7 @@ inline fn Search.latest_beginning(
 inline fn Search.add_faults(
   self,
   edit found: List<Fault>,
-  gesture: Gesture,
+  checked: CheckedMove,
   steps: [Step],
   skipped: StepIndex,
   best: Size,
@@ -481,7 +481,7 @@ inline fn Search.add_faults(
     keep_worst(edit found, :short_charge(index), reading.short)
   }
 
-  keep_worst(edit found, :late_press, press - @readings[best].ended - gesture.timing.press)
+  keep_worst(edit found, :late_press, press - @readings[best].ended - checked.timing.press)
 }
 
 // Faults are told in the order of the motion.

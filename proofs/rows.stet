@@ -62,21 +62,21 @@ proof fn each_step_takes_a_lane(steps: [WrittenStep], fewer: Int, more: Int) {
 }
 
 proof fn steps_are_placed(catalog: Catalog, row: Row, index: Size, below: Job) {
-  spec gesture = catalog.gestures[row.id]
+  spec checked = catalog.moves[row.id]
   spec step = catalog.steps(row.id)[index]
   spec lane = row.first() + lanes_of(steps_of(row.move.motion), index)
 
-  require row.is_from(catalog), index < gesture.step_count(), ends_steps(below, index)
+  require row.is_from(catalog), index < checked.step_count(), ends_steps(below, index)
 
   claim if step.is_tap() {
-    lane <= row.rank and row.has(step_job(gesture, row.id, index, step, :tap), below, lane)
+    lane <= row.rank and row.has(step_job(checked, row.id, index, step, :tap), below, lane)
   } else {
-    hold = step_job(gesture, row.id, index, step, :hold)
-    fill = step_job(gesture, row.id, index, step, :fill)
+    hold = step_job(checked, row.id, index, step, :hold)
+    fill = step_job(checked, row.id, index, step, :fill)
     lane + 2 <= row.rank
       and row.has(hold, below, lane)
       and row.has(fill, hold, lane + 1)
-      and row.has(step_job(gesture, row.id, index, step, :full), fill, lane + 2)
+      and row.has(step_job(checked, row.id, index, step, :full), fill, lane + 2)
   }
 
   claim lanes_of(steps_of(row.move.motion), index + 1)
@@ -97,7 +97,7 @@ proof fn button_is_placed(catalog: Catalog, row: Row, index: Size, below: Job) {
     == buttons_from(buttons, index + 1) + Int(has_bit(buttons, index))
   claim if has_bit(buttons, index) {
     row.first() <= lane <= row.rank
-      and row.has(button_job(catalog.gestures[row.id], row.id, index), below, lane)
+      and row.has(button_job(catalog.moves[row.id], row.id, index), below, lane)
   }
 
   button_bits(buttons, index)

@@ -1,6 +1,6 @@
 // The bit-parallel state machine. A bank runs 64 lanes at once, each with a bit and a counter.
 //
-// A gesture has a row of neighboring lanes: its steps, lowest first, and then its buttons. An input
+// A move has a row of neighboring lanes: its steps, lowest first, and then its buttons. An input
 // *hits* a lane when it does what that lane asks. That restarts the lane's counter at its
 // allowance, and the lane is *live* until the counter runs out. A live lane lets the one above it
 // be hit.
@@ -8,7 +8,7 @@
 // A charge takes three lanes. Its *hold* is live until the stick has been away for too long, its
 // *fill* counts the frames that are still to be held, and the third is hit once it's full.
 //
-// A bank never hears which move was chosen, so a match depends only on the inputs and the gesture's
+// A bank never hears which move was chosen, so a match depends only on the inputs and the move's
 // own timing. That's why more time can't take a match away.
 import gestures { Buttons, Direction }
 import ./counters { Counters, Lanes }
@@ -23,7 +23,7 @@ pub data Layout {
   by_buttons: [Lanes; 1 << button_count] = [0; 1 << button_count],
   // The last lanes of gestures that aren't completed by leaving each direction.
   wobbles: [Lanes; direction_count] = [0; direction_count],
-  // The two ends of each gesture's row.
+  // The two ends of each move's row.
   first: Lanes = 0,
   last: Lanes = 0,
   // The first lane of each charge.
@@ -56,7 +56,7 @@ pub inline fn Bank.advance(edit self, layout: Layout, change: Change) {
   pointed = layout.by_direction[Int(change.stick)]
   entered = if change.has_moved { pointed } else { 0 }
 
-  // A gesture's first direction can be held for any time. The others count when the stick arrives.
+  // A motion's first direction can be held for any time. The others count when the stick arrives.
   reached = (pointed & layout.first) | (entered & (@live <<% 1))
   still_held = pointed & layout.holds & @live
   fill_begun = (reached & layout.holds & ~@live) <<% 1

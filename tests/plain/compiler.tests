@@ -1,10 +1,10 @@
-// Packs gestures into banks of lanes.
+// Packs moves into banks of lanes.
 import gestures { Buttons, CompileError, Direction, MoveId }
 import ./bank { Layout, button_count }
 import ./counters { Lane, lane_count }
-import ./moves { Gesture }
+import ./moves { CheckedMove }
 
-// A gesture's last lane, counted across all the banks. Gestures are packed in order of priority, so
+// A move's last lane, counted across all the banks. Moves are packed in order of priority, so
 // the lower rank wins.
 pub type Rank = u32
 
@@ -20,16 +20,16 @@ type Role = tap(List<Direction>) | hold(List<Direction>) | fill | charged | butt
 // What a lane is for, and the value that its counter restarts at.
 type Part { role: Role, start: u8 }
 
-// The lanes that a gesture gets don't depend on any timing, so more time never needs more room.
-pub fn compile<banks>(gestures: [Gesture]) -> Machine<banks> fails CompileError {
-  rows = gestures.map(gesture => row_for(gesture))
-  var by_priority = List.filled_by(gestures.size, move => MoveId(move))
-  by_priority.sort_with((a, b) => gestures[a].priority > gestures[b].priority)
+// The lanes that a move gets don't depend on any timing, so more time never needs more room.
+pub fn compile<banks>(checked_moves: [CheckedMove]) -> Machine<banks> fails CompileError {
+  rows = checked_moves.map(checked => row_for(checked))
+  var by_priority = List.filled_by(checked_moves.size, move => MoveId(move))
+  by_priority.sort_with((a, b) => checked_moves[a].priority > checked_moves[b].priority)
 
-  var ranks = List.filled(gestures.size, Rank(0)), used: Size = 0
+  var ranks = List.filled(checked_moves.size, Rank(0)), used: Size = 0
   for move in by_priority {
     width = rows[move].size
-    if width > lane_count { fail :too_many_steps(gestures[move].name) }
+    if width > lane_count { fail :too_many_steps(checked_moves[move].name) }
 
     // Shifts and carries stop at the end of a bank, so a row can't cross it.
     if used % lane_count + width > lane_count { used = used.round_up(lane_count) }
@@ -43,12 +43,12 @@ pub fn compile<banks>(gestures: [Gesture]) -> Machine<banks> fails CompileError 
   for move, rank in ranks {
     owners[rank] = move
     add_row(edit layouts[rank / lane_count], rows[move], last: rank % lane_count)
-    if gestures[move].on_release {
+    if checked_moves[move].on_release {
       layouts[rank / lane_count].on_release |= u64(1) << (rank % lane_count)
     }
 
     for left in Direction.all {
-      if not gestures[move].wobbles_from(left) { continue }
+      if not checked_moves[move].wobbles_from(left) { continue }
       layouts[rank / lane_count].wobbles[Int(left)] |= u64(1) << (rank % lane_count)
     }
   }
@@ -56,11 +56,11 @@ pub fn compile<banks>(gestures: [Gesture]) -> Machine<banks> fails CompileError 
   Machine { layouts, owners, ranks }
 }
 
-fn row_for(gesture: Gesture) -> List<Part> {
-  timing = gesture.timing
+fn row_for(checked: CheckedMove) -> List<Part> {
+  timing = checked.timing
   var row = List<Part>()
-  for index, step in gesture.steps {
-    allowance = u8(if index + 1 < gesture.steps.size { timing.step } else { timing.press })
+  for index, step in checked.steps {
+    allowance = u8(if index + 1 < checked.steps.size { timing.step } else { timing.press })
     if step.charge is some(frames) {
       // After the longest slip, the stick is back one frame later.
       row.push(Part { role: :hold(step.directions), start: u8(timing.slip + 1) })
@@ -74,10 +74,10 @@ fn row_for(gesture: Gesture) -> List<Part> {
   }
 
   // A lone button has no partner to wait for, so its lane is never live.
-  wait = u8(if gesture.buttons.count_ones() > 1 { timing.chord } else { 0 })
+  wait = u8(if checked.buttons.count_ones() > 1 { timing.chord } else { 0 })
   for index in 0..button_count {
     button = u8(1) << index
-    if gesture.buttons & button != 0 { row.push(Part { role: :button(button), start: wait }) }
+    if checked.buttons & button != 0 { row.push(Part { role: :button(button), start: wait }) }
   }
 
   row

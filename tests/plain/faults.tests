@@ -2,12 +2,12 @@
 // gesture, it finds the one that's off by the fewest frames.
 import gestures { Cause, Fault, Frames, MoveId }
 import ./motion { Step }
-import ./moves { Gesture, max_allowance }
+import ./moves { CheckedMove, max_allowance }
 import ./trail { Run, Trail, run_count }
 
-// Puts a fault of one of the gestures into words.
-pub fn describe(fault: Fault, move: MoveId, gestures: [Gesture]) -> Text {
-  steps = gestures[move].steps
+// Puts a fault of one of the moves into words.
+pub fn describe(fault: Fault, move: MoveId, checked_moves: [CheckedMove]) -> Text {
+  steps = checked_moves[move].steps
   frames = fault.frames.with_noun("frame", "frames")
   match fault.cause {
     :late_step(index) => "{step_label(steps, index)} came {frames} late"
@@ -16,7 +16,7 @@ pub fn describe(fault: Fault, move: MoveId, gestures: [Gesture]) -> Text {
     :long_slip(index) => "the stick slipped off {step_label(steps, index)} for {frames} too long"
     :late_press => "the press came {frames} late"
     :slow_chord => "the presses were {frames} too far apart"
-    :outranked_by(winner) => "{gestures[winner].name} took priority"
+    :outranked_by(winner) => "{checked_moves[winner].name} took priority"
     :press_already_used => "one of its presses had already made a move"
     :not_allowed => "it wasn't allowed"
     :too_early => "it was made {frames} too early"
@@ -28,20 +28,20 @@ fn step_label(steps: [Step], index: Size) -> Text {
 }
 
 // Returns none unless the latest frame ended an attempt whose faults are all within the margin.
-pub fn diagnose(gesture: Gesture, recent: Trail, margin: Frames) -> List<Fault>? {
-  presses = recent.press_frames(gesture.buttons).sorted()
+pub fn diagnose(checked: CheckedMove, recent: Trail, margin: Frames) -> List<Fault>? {
+  presses = recent.press_frames(checked.buttons).sorted()
   if presses.last() is some(latest) and latest != 0 { return none }
 
   runs = recent.recent_runs()
-  var search = Search { gesture, margin, has_forgotten: runs.size == run_count }
+  var search = Search { checked, margin, has_forgotten: runs.size == run_count }
   var attempts: List<Reading?> = [search.read_attempt(runs, presses)]
 
   // A step is only missed in a try that doesn't go on to make them all.
   so_far = runs_until(runs, presses.first() else 0)
   search.whole_try =
     so_far.last_where(run => search.makes_the_rest(0, so_far, run.first - 1))?.first
-  for index in 0..gesture.steps.size {
-    if not is_recognizable_without(gesture, index) { continue }
+  for index in 0..checked.steps.size {
+    if not is_recognizable_without(checked, index) { continue }
     search.skipped = index
     attempt = search.read_attempt(runs, presses) else continue
     if search.remembers_the_start(runs, presses) { attempts.push(attempt) }
@@ -51,15 +51,15 @@ pub fn diagnose(gesture: Gesture, recent: Trail, margin: Frames) -> List<Fault>?
 }
 
 // What's left has to look like an attempt, or every crouching jab would be a missed fireball.
-fn is_recognizable_without(gesture: Gesture, index: Size) -> Bool {
-  steps = gesture.steps
-  is_trigger = gesture.buttons == 0 and index + 1 == steps.size
+fn is_recognizable_without(checked: CheckedMove, index: Size) -> Bool {
+  steps = checked.steps
+  is_trigger = checked.buttons == 0 and index + 1 == steps.size
   if index == 0 or is_trigger or steps[index].charge is not none { return false }
   steps.size > 2 or steps[0].charge is not none
 }
 
 type Search {
-  gesture: read Gesture,
+  checked: read CheckedMove,
   margin: Frames,
   has_forgotten: Bool,
   skipped: Size? = none,
@@ -84,8 +84,8 @@ fn Reading.plus(self, fault: Fault) -> Reading { Reading { ..self, faults: @faul
 // Each press has to follow the motion, so an attempt has the faults of them all. Where that's more
 // than any one of them needs, it tries again with the costliest fault granted, and with it barred.
 fn Search.read_attempt(self, runs: [Run], presses: [Int]) -> Reading? {
-  chord = try @timed(Reading {}, :slow_chord, -(presses.first() else 0), @gesture.timing.chord)
-  if @gesture.steps.is_empty() { return chord }
+  chord = try @timed(Reading {}, :slow_chord, -(presses.first() else 0), @checked.timing.chord)
+  if @checked.steps.is_empty() { return chord }
 
   var attempts = List<Reading>(), untried: List<Search> = [self]
   for _ in 0..most_passes {
@@ -114,7 +114,7 @@ fn Search.read_presses(self, runs: [Run], presses: [Int]) -> (Reading, Int)? {
   }
 
   var causes = List<Cause>()
-  for index in 0..@gesture.steps.size {
+  for index in 0..@checked.steps.size {
     causes += [:missed_step(index), :late_step(index), :long_slip(index), :short_charge(index)]
   }
 
@@ -125,9 +125,9 @@ fn Search.read_presses(self, runs: [Run], presses: [Int]) -> (Reading, Int)? {
 // Whether the attempt is all in these runs, even if each step came as early as it could have.
 fn Search.remembers_the_start(self, runs: [Run], presses: [Int]) -> Bool {
   if not @has_forgotten { return true }
-  timing = @gesture.timing
+  timing = @checked.timing
   var earliest = if presses.first() is some(press) { press - @at_most(timing.press) } else { 0 }
-  for index, step in reverse @gesture.steps {
+  for index, step in reverse @checked.steps {
     if earliest < runs[0].first { return false }
     visits = runs.filter(run => step.directions.has(run.stick))
     can_hold = index == 0 or step.charge is not none
@@ -150,7 +150,7 @@ fn Search.at_most(self, allowance: Frames) -> Frames { min(allowance + @margin, 
 // Whether the stick made the steps from this one on, in order, after a frame. They may take any
 // time.
 fn Search.makes_the_rest(self, index: Size, runs: [Run], after: Int) -> Bool {
-  step = @gesture.steps.get(index) else return true
+  step = @checked.steps.get(index) else return true
   visits = runs.filter(run => step.directions.has(run.stick) and run.first > after)
   arrival = Reading { spans: [Span { began: 0, ended: 0 }] }
   for last, visit in visits {
@@ -167,7 +167,7 @@ fn Search.makes_the_rest(self, index: Size, runs: [Run], after: Int) -> Bool {
 // Reads the whole motion, as leading up to a press on this frame.
 fn Search.best_reading(self, runs: [Run], frame: Int) -> Reading? {
   var readings = List<Reading>()
-  for index in 0..@gesture.steps.size {
+  for index in 0..@checked.steps.size {
     readings = if @skipped == index {
       readings.map(reading => reading.plus(Fault { cause: :missed_step(index) }))
     } else {
@@ -179,7 +179,7 @@ fn Search.best_reading(self, runs: [Run], frame: Int) -> Reading? {
 
   best = try @closest(readings.filter_map(reading => @finish(reading, frame)))
 
-  for index in 0..@gesture.steps.size {
+  for index in 0..@checked.steps.size {
     is_blamed = best.faults.any(fault => match fault.cause {
       :late_step(step) | :missed_step(step) | :short_charge(step) => step <= index
       :long_slip(step) => step < index
@@ -195,20 +195,20 @@ fn Search.best_reading(self, runs: [Run], frame: Int) -> Reading? {
 // A charge that reaches back to the forgotten inputs may have been begun in time there, and been
 // long enough after all.
 fn Search.is_cut_off(self, reading: Reading, index: Size, runs: [Run]) -> Bool {
-  step = @gesture.steps[index]
+  step = @checked.steps[index]
   if not @has_forgotten or step.charge is none { return false }
   var began = reading.spans[index - Int(@skipped is some(skipped) and skipped < index)].began
   for run in reverse runs {
     is_earlier_visit = step.directions.has(run.stick) and run.last < began
-    if is_earlier_visit and began - run.last - 1 <= @gesture.timing.slip { began = run.first }
+    if is_earlier_visit and began - run.last - 1 <= @checked.timing.slip { began = run.first }
   }
 
-  began - runs[0].first <= @gesture.timing.slip + index * @gesture.timing.step
+  began - runs[0].first <= @checked.timing.slip + index * @checked.timing.step
 }
 
 // Returns the closest reading that ends in each run, since later steps can't tell those apart.
 fn Search.add_step(self, readings: [Reading], index: Size, runs: [Run]) -> List<Reading> {
-  step = @gesture.steps[index]
+  step = @checked.steps[index]
   visits = runs.filter(run => step.directions.has(run.stick))
   arrivals = visits.map(visit => @arrive(readings, index, visit))
   needed = step.charge else return arrivals.filter_map(arrival => arrival)
@@ -233,7 +233,7 @@ fn Search.arrive(self, readings: [Reading], index: Size, visit: Run) -> Reading?
 
   earlier = readings.filter(reading => reading.ended() < visit.first)
   best = try @closest(earlier.filter_map(reading => {
-    @timed(reading, :late_step(index), visit.first - reading.ended(), @gesture.timing.step)
+    @timed(reading, :late_step(index), visit.first - reading.ended(), @checked.timing.step)
   }))
 
   Reading { ..best, spans: best.spans + [Span { began: visit.first, ended: visit.first }] }
@@ -249,7 +249,7 @@ fn Search.charge(self, arrival: Reading, index: Size, needed: Int, visits: [Run]
   }
 
   if needed - held > @margin { return none }
-  var reading = try @timed(arrival, :long_slip(index), longest_slip, @gesture.timing.slip)
+  var reading = try @timed(arrival, :long_slip(index), longest_slip, @checked.timing.slip)
   if held < needed {
     reading.faults.push(Fault { cause: :short_charge(index), frames: needed - held })
   }
@@ -259,8 +259,8 @@ fn Search.charge(self, arrival: Reading, index: Size, needed: Int, visits: [Run]
 }
 
 fn Search.finish(self, reading: Reading, frame: Int) -> Reading? {
-  if @gesture.buttons == 0 and reading.ended() != frame { return none }
-  @timed(reading, :late_press, frame - reading.ended(), @gesture.timing.press)
+  if @checked.buttons == 0 and reading.ended() != frame { return none }
+  @timed(reading, :late_press, frame - reading.ended(), @checked.timing.press)
 }
 
 // Adds a fault if something took more frames than its allowance. Returns none if it's beyond the

@@ -16,7 +16,7 @@ fn plus(timing: Timing, extra: ExtraTime) -> Timing? {
 }
 
 // A move whose description has been read and checked.
-pub data Gesture {
+pub data CheckedMove {
   name: Text,
   steps: List<Step>,
   buttons: Buttons,
@@ -26,12 +26,12 @@ pub data Gesture {
 }
 
 // Whether it's only a wobble to reach the last step from this direction.
-pub fn Gesture.wobbles_from(self, left: Direction) -> Bool {
+pub fn CheckedMove.wobbles_from(self, left: Direction) -> Bool {
   has_it = @steps.reversed().map(step => step.directions.has(left))
   @buttons == 0 and has_it is [true] | [true, false, ..]
 }
 
-pub fn check(move: Move, extra: ExtraTime) -> Gesture fails CompileError {
+pub fn check(move: Move, extra: ExtraTime) -> CheckedMove fails CompileError {
   steps = motion.parse(move.motion) catch Unreadable(mistake) {
     fail :unreadable_motion(move.name, mistake.at)
   }
@@ -41,7 +41,7 @@ pub fn check(move: Move, extra: ExtraTime) -> Gesture fails CompileError {
   can_release = not steps.is_empty() and move.buttons.count_ones() == 1
   if move.on_release and not can_release { fail :unfit_for_release(move.name) }
   timing = plus(move.timing, extra) else fail :allowance_too_long(move.name)
-  Gesture {
+  CheckedMove {
     name: move.name,
     steps,
     buttons: move.buttons,

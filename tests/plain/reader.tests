@@ -8,11 +8,11 @@ import ./compiler { Machine, Rank }
 import ./counters { Lanes, lane_count }
 import ./faults
 import ./keeper { Keeper }
-import ./moves { Gesture }
+import ./moves { CheckedMove }
 import ./trail { Trail }
 
 // Each bank has room for about 20 moves. If there are too few, `new` says how many it needs.
-pub type Reader<banks> { gestures: List<Gesture>, machine: Machine<banks> } where banks > 0
+pub type Reader<banks> { checked_moves: List<CheckedMove>, machine: Machine<banks> } where banks > 0
 
 // One player's progress through every move.
 pub type State<banks> {
@@ -37,8 +37,8 @@ pub fn Reader.new<banks>(move_list: [Move], extra: ExtraTime = ExtraTime {}) -> 
     fails CompileError {
   require banks > 0
 
-  gestures = move_list.map(move => moves.check(move, extra))
-  Reader { machine: compiler.compile<banks>(gestures), gestures }
+  checked_moves = move_list.map(move => moves.check(move, extra))
+  Reader { machine: compiler.compile<banks>(checked_moves), checked_moves }
 }
 
 // A player whose stick is at rest, with no button down.
@@ -77,7 +77,7 @@ pub fn Reader.advance<banks>(
 
   state.set_aside = matches
     .filter(
-      made => @gestures[@machine.owners[made.rank]].on_release
+      made => @checked_moves[@machine.owners[made.rank]].on_release
         and made.presses & change.released != 0
         and state.arbiter.covers(made)
     )
@@ -116,7 +116,7 @@ pub fn Reader.has_matched<banks>(self, state: State<banks>, move: MoveId) -> Boo
 // more than `margin` frames. This searches and allocates, so leave it out of a rollback's replay.
 pub fn Reader.near_misses<banks>(self, state: State<banks>, margin: Frames = 15) -> List<NearMiss> {
   var misses = List<NearMiss>()
-  for move in 0..@gestures.size {
+  for move in 0..@checked_moves.size {
     overtaken: List<List<Fault>> = state.arbiter.overtakers(@machine.ranks[move])
       .map(winner => [Fault { cause: :outranked_by(@machine.owners[winner]) }])
     for found in @faults_of_kept(move, state, margin)
@@ -133,19 +133,19 @@ pub fn Reader.near_misses<banks>(self, state: State<banks>, margin: Frames = 15)
 pub fn Reader.explain<banks>(self, miss: NearMiss) -> Text {
   require miss.move < @move_count()
 
-  reasons = miss.faults.map(fault => faults.describe(fault, miss.move, @gestures))
-  "{@gestures[miss.move].name}: {reasons.join(", and ")}"
+  reasons = miss.faults.map(fault => faults.describe(fault, miss.move, @checked_moves))
+  "{@checked_moves[miss.move].name}: {reasons.join(", and ")}"
 }
 
-pub fn Reader.move_count<banks>(self) -> Size { @gestures.size }
+pub fn Reader.move_count<banks>(self) -> Size { @checked_moves.size }
 
 fn Reader.faults_of<banks>(self, move: MoveId, state: State<banks>, margin: Frames) -> List<Fault> {
   rank = @machine.ranks[move]
   if state.set_aside.has(rank) { return [] }
   if not @has_matched(state, move) {
-    if @gestures[move].wobbles_from(state.before_previous.stick) { return [] }
-    if state.arbiter.is_futile(rank, @gestures[move].buttons) { return [] }
-    return faults.diagnose(@gestures[move], state.recent, margin) else []
+    if @checked_moves[move].wobbles_from(state.before_previous.stick) { return [] }
+    if state.arbiter.is_futile(rank, @checked_moves[move].buttons) { return [] }
+    return faults.diagnose(@checked_moves[move], state.recent, margin) else []
   }
 
   if @allows(state.allowed, rank) { @loss(move, state) } else { [] }
@@ -167,7 +167,8 @@ fn Reader.faults_of_kept<banks>(
   if state.keeper.woken.has(rank) { found.push(@loss(move, state)) }
   for made in state.keeper.early {
     frames = state.frame - made.last_frame
-    is_near = frames <= margin and @gestures[move].timing.buffer + frames <= moves.max_allowance
+    is_near =
+      frames <= margin and @checked_moves[move].timing.buffer + frames <= moves.max_allowance
     if made.rank == rank and is_near { found.push([Fault { cause: :too_early, frames }]) }
   }
 
@@ -175,7 +176,7 @@ fn Reader.faults_of_kept<banks>(
 }
 
 fn Reader.loss<banks>(self, move: MoveId, state: State<banks>) -> List<Fault> {
-  match state.arbiter.verdict(@machine.ranks[move], @gestures[move].buttons) {
+  match state.arbiter.verdict(@machine.ranks[move], @checked_moves[move].buttons) {
     :accepted => []
     :outranked_by(winner) => [Fault { cause: :outranked_by(@machine.owners[winner]) }]
     :press_already_used => [Fault { cause: :press_already_used }]
@@ -188,8 +189,8 @@ fn Reader.allows<banks>(self, allowed: MoveSet<banks>?, rank: Rank) -> Bool {
 
 fn Reader.matches_in<banks>(self, bank_index: Size, matched: Lanes, frame: Int) -> List<Match> {
   ranks_in(bank_index, matched).map(rank => {
-    gesture = @gestures[@machine.owners[rank]]
-    Match { rank, presses: gesture.buttons, last_frame: frame + gesture.timing.buffer }
+    checked = @checked_moves[@machine.owners[rank]]
+    Match { rank, presses: checked.buttons, last_frame: frame + checked.timing.buffer }
   })
 }
 
