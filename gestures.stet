@@ -19,8 +19,8 @@ import ./moves { Catalog }
 import ./proofs/choosing { Tables }
 import ./search { Search }
 import ./snapshot {
-  Line, Rival, Snapshot, Turn, best_of, blank, everything, first_completed, makes_anew, renews,
-  rival_at,
+  Line, Rival, Snapshot, FrameResult, best_of, blank, everything, first_completed, makes_anew,
+  renews, rival_at,
 }
 import ./sifting { Sifting }
 import ./trail { Trail }
@@ -124,9 +124,9 @@ pub inline fn Reader.advance<banks>(
 
   // Whichever path it takes, a frame does what the plain version does.
   claim if @can_trust(old state) {
-    turn = @resume(old state)
+    played = @resume(old state)
       .advance(@machine.buttons, @machine.buffers, @release_buttons, now, members_of(allowed))
-    state.fingerprint == @fingerprint and @has_played(turn, state, result)
+    state.fingerprint == @fingerprint and @has_played(played, state, result)
   }
 
   if state.fingerprint != @fingerprint { state.start_over(@fingerprint) }
@@ -257,7 +257,7 @@ simd fn Reader.read_with_set<banks>(
   allowed: MoveSet<banks>,
 ) -> MoveId? {
   spec members = allowed.members()
-  spec turn = @snapshot(old state)
+  spec played = @snapshot(old state)
     .read_with_set(@machine.buttons, @machine.buffers, members, Change {
       came_from: (old state).previous.stick,
       stick,
@@ -267,7 +267,7 @@ simd fn Reader.read_with_set<banks>(
 
   claim state.previous == Input { ..(old state).previous, stick }
     and state.armed == (old state).armed
-  claim state.fingerprint == (old state).fingerprint and @has_played(turn, state, result)
+  claim state.fingerprint == (old state).fingerprint and @has_played(played, state, result)
 
   change = Change { came_from: state.previous.stick, stick, pressed, released }
   proof unfold @snapshot(state).read_with_set(@machine.buttons, @machine.buffers, members, change)
@@ -299,7 +299,7 @@ inline fn Reader.begin_frame<banks>(
   claim state.rested == 0 and state.progress == (old state).progress
   claim state.fingerprint == (old state).fingerprint
     and state.buttons_down() == (old state).buttons_down()
-  claim @turn(state, result) == @snapshot(old state).begin(@machine.buttons, change)
+  claim @frame_result(state, result) == @snapshot(old state).begin(@machine.buttons, change)
 
   @take_in(edit state, change, allowed: none)
   state.arbiter.give_move()
@@ -315,7 +315,7 @@ inline fn Reader.begin_with_set<banks>(
   claim state.rested == 0 and state.progress == (old state).progress
   claim state.fingerprint == (old state).fingerprint
     and state.buttons_down() == (old state).buttons_down()
-  claim @turn(state, result)
+  claim @frame_result(state, result)
     == @snapshot(old state).begin_with_set(@machine.buttons, allowed.members(), change)
 
   @take_in(edit state, change, allowed)
@@ -391,13 +391,13 @@ inline fn Reader.end_frame<banks>(
 ) -> MoveId? {
   spec buffers = if allowed is none { @machine.buffers } else { (old state).keeper.clocks }
   spec best = rival_at(as_int(first_rank(matched)), buffers)
-  spec turn = @turn(old state, earlier).end(@machine.buttons, members_of(allowed), best)
+  spec played = @frame_result(old state, earlier).end(@machine.buttons, members_of(allowed), best)
   claim state.fingerprint == (old state).fingerprint
     and state.buttons_down() == (old state).buttons_down()
   claim if (old state).rested == 0 and change == (old state).latest_change() {
     if not @machine.layout.can_rest[Int(change.stick)]
         or @snapshot(old state).board.is_settled(change.stick) {
-      @has_played(turn, state, result)
+      @has_played(played, state, result)
     }
   }
 

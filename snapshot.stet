@@ -40,7 +40,7 @@ pub spec fn blank(jobs: [Job], held: Input) -> Snapshot {
 }
 
 // A frame as it's being read, and the rank that has come out on it.
-pub spec data Turn { state: Snapshot, chosen: Int? }
+pub spec data FrameResult { state: Snapshot, chosen: Int? }
 
 // Here and below, `buttons` has those of the move with each rank.
 pub spec fn wait_for(
@@ -54,12 +54,12 @@ pub spec fn wait_for(
   max(board.longest(presses, set, better_lanes) - 1, 0)
 }
 
-pub spec fn Turn.give_move(self) -> Turn {
+pub spec fn FrameResult.give_move(self) -> FrameResult {
   leader = @state.line.leader else return self
   if @chosen is not none or leader.wait > 0 { return self }
   line = Line { leader: @state.line.second, second: none }
   state = Snapshot { ..@state, unspent: @state.unspent & ~leader.presses, line }
-  Turn { state, chosen: leader.rank }
+  FrameResult { state, chosen: leader.rank }
 }
 
 // A match in line loses its hold on a button that's pressed again. That or a set changes its wait.
@@ -90,8 +90,8 @@ pub spec fn Snapshot.take_presses(
   Snapshot { ..self, change, unspent: @unspent | change.pressed, line }
 }
 
-pub spec fn Snapshot.begin(self, buttons: [Buttons], change: Change) -> Turn {
-  Turn { state: @take_presses(buttons, none, change), chosen: none }.give_move()
+pub spec fn Snapshot.begin(self, buttons: [Buttons], change: Change) -> FrameResult {
+  FrameResult { state: @take_presses(buttons, none, change), chosen: none }.give_move()
 }
 
 // The match in this place, if it isn't allowed.
@@ -223,8 +223,8 @@ pub spec fn Snapshot.offer(self, buttons: [Buttons], set: [Bool]?, best: Rival?)
 }
 
 // The board has already been advanced.
-pub spec fn Turn.end(self, buttons: [Buttons], set: [Bool]?, best: Rival?) -> Turn {
-  Turn { ..self, state: @state.tick(buttons).offer(buttons, set, best) }.give_move()
+pub spec fn FrameResult.end(self, buttons: [Buttons], set: [Bool]?, best: Rival?) -> FrameResult {
+  FrameResult { ..self, state: @state.tick(buttons).offer(buttons, set, best) }.give_move()
 }
 
 pub spec fn Snapshot.change_to(self, now: Input) -> Change {
@@ -243,17 +243,27 @@ pub spec fn rival_at(lane: Int?, buffers: [Counters]) -> Rival? {
 }
 
 // Reads a frame on which all moves are allowed, as they were on the one before.
-pub spec fn Snapshot.read(self, buttons: [Buttons], buffers: [Counters], change: Change) -> Turn {
+pub spec fn Snapshot.read(
+  self,
+  buttons: [Buttons],
+  buffers: [Counters],
+  change: Change,
+) -> FrameResult {
   opaque
 
   begun = @begin(buttons, change)
   best = first_completed(@board, change, begun.state.unspent, begun.state.line, @board.jobs.size)
-  advanced = Turn { ..begun, state: Snapshot { ..begun.state, board: @board.after(change) } }
+  advanced = FrameResult { ..begun, state: Snapshot { ..begun.state, board: @board.after(change) } }
   advanced.end(buttons, none, rival_at(best, buffers))
 }
 
-pub spec fn Snapshot.begin_with_set(self, buttons: [Buttons], set: [Bool], change: Change) -> Turn {
-  Turn { state: @take_presses(buttons, set, change).dismiss(set), chosen: none }.give_move()
+pub spec fn Snapshot.begin_with_set(
+  self,
+  buttons: [Buttons],
+  set: [Bool],
+  change: Change,
+) -> FrameResult {
+  FrameResult { state: @take_presses(buttons, set, change).dismiss(set), chosen: none }.give_move()
 }
 
 // Takes a state that has begun its frame.
@@ -280,15 +290,15 @@ pub spec fn Snapshot.read_with_set(
   buffers: [Counters],
   set: [Bool],
   change: Change,
-) -> Turn {
+) -> FrameResult {
   opaque
 
   begun = @begin_with_set(buttons, set, change)
   sifting = begun.state.sifting(buffers, set)
   sifted = Snapshot { ..begun.state, board: @board.after(change), kept: sifting.barred() }
-  ended = Turn { ..begun, state: sifted }.end(buttons, set, best_of(sifting))
+  ended = FrameResult { ..begun, state: sifted }.end(buttons, set, best_of(sifting))
   kept = still_kept(sifted.kept, @board.jobs, ended.state.unspent)
-  Turn { ..ended, state: Snapshot { ..ended.state, kept } }
+  FrameResult { ..ended, state: Snapshot { ..ended.state, kept } }
 }
 
 pub spec fn everything(count: Int) -> [Bool] {
@@ -306,7 +316,7 @@ pub spec fn Snapshot.advance(
   release_buttons: Buttons,
   now: Input,
   set: [Bool]?,
-) -> Turn {
+) -> FrameResult {
   armed = (@armed & now.buttons) | (@change_to(now).pressed & release_buttons)
   start = Snapshot { ..self, buttons_down: now.buttons, armed, had_set: set is not none }
   if set is none and not @had_set { return start.read(buttons, buffers, @change_to(now)) }

@@ -26,9 +26,9 @@ fn main() {
   }
 
   var rng = random.new(1), inputs = List<Input>(), total = 0, near_misses = 0, letters = 0
-  for turn in 0..2 * rounds {
-    if turn % 2 == 0 { load.record(edit rng, moves, edit inputs) }
-    reader = readers[turn % 2]
+  for replay in 0..2 * rounds {
+    if replay % 2 == 0 { load.record(edit rng, moves, edit inputs) }
+    reader = readers[replay % 2]
     var state = State<banks>.new(), recovered = 0
     for frame, input in inputs {
       allowed: MoveSet<banks>? = if frame < recovered {

@@ -4,7 +4,7 @@ import ../counters { Counters, value_at }
 import ../input { Buttons, button_count }
 import ../rules { Completed, Contest, Game, outranks, permits }
 import ../snapshot {
-  Line, Rival, Snapshot, Turn, Waiting, after_presses, blocks, first_completed, holds_any,
+  Line, Rival, Snapshot, FrameResult, Waiting, after_presses, blocks, first_completed, holds_any,
   makes_anew, renews, rival_at, wait_for,
 }
 import ../wiring { are_ranks, is_wired }
@@ -140,34 +140,34 @@ pub spec fn is_chosen(tables: Tables, chosen: Int?, gesture: Completed?) -> Bool
   tables.ranks.get(found.move) is some(rank) and chosen == Int(rank)
 }
 
-// Whether a turn stands as a contest does.
+// Whether a frame's result stands as a contest does.
 pub spec fn stands_as(
   game: Game,
   tables: Tables,
-  turn: Turn,
+  played: FrameResult,
   contest: Contest,
   now: Int,
   counted: Int,
 ) -> Bool {
-  are_unspent(game, turn.state.unspent, contest.given, now)
-    and is_place_of(game, tables.ranks, turn.state.line.leader, contest.leader, now, counted)
-    and is_place_of(game, tables.ranks, turn.state.line.second, contest.second, now, counted)
-    and is_chosen(tables, turn.chosen, contest.latest)
+  are_unspent(game, played.state.unspent, contest.given, now)
+    and is_place_of(game, tables.ranks, played.state.line.leader, contest.leader, now, counted)
+    and is_place_of(game, tables.ranks, played.state.line.second, contest.second, now, counted)
+    and is_chosen(tables, played.chosen, contest.latest)
 }
 
 pub proof fn gives_alike(
   game: Game,
   tables: Tables,
-  turn: Turn,
+  played: FrameResult,
   contest: Contest,
   now: Int,
   counted: Int,
 ) {
-  require stands_as(game, tables, turn, contest, now, counted)
+  require stands_as(game, tables, played, contest, now, counted)
   claim stands_as(
     game,
     tables,
-    turn.give_move(),
+    played.give_move(),
     game.give_move(contest, now, counted + 1),
     now,
     counted,
@@ -296,7 +296,7 @@ pub proof fn takes_presses_alike(
   claim stands_as(
     game,
     tables,
-    Turn { state: state.take_presses(tables.buttons, set, change), chosen: none },
+    FrameResult { state: state.take_presses(tables.buttons, set, change), chosen: none },
     before,
     frame,
     frame - 1,
@@ -484,26 +484,26 @@ proof fn meets_alike(
 proof fn joins_alike(
   game: Game,
   tables: Tables,
-  turn: Turn,
+  played: FrameResult,
   contest: Contest,
   waiting: Waiting,
   rival: Completed,
   now: Int,
 ) {
-  spec joined = Turn {
-    ..turn,
-    state: Snapshot { ..turn.state, line: turn.state.line.join(waiting) },
+  spec joined = FrameResult {
+    ..played,
+    state: Snapshot { ..played.state, line: played.state.line.join(waiting) },
   }
 
-  require tables.are_for(game), stands_as(game, tables, turn, contest, now, now)
+  require tables.are_for(game), stands_as(game, tables, played, contest, now, now)
   require is_place_of(game, tables.ranks, waiting, rival, now, now)
   require waiting.presses == game.move(rival.move).buttons
 
   claim stands_as(game, tables, joined, game.join(contest, rival), now, now)
 
   // The rival may meet either place.
-  meets_alike(game, tables, turn.state.line.leader, contest.leader, rival, now)
-  meets_alike(game, tables, turn.state.line.second, contest.second, rival, now)
+  meets_alike(game, tables, played.state.line.leader, contest.leader, rival, now)
+  meets_alike(game, tables, played.state.line.second, contest.second, rival, now)
 }
 
 // Whether a board has read this frame.
@@ -560,27 +560,27 @@ proof fn ticks_alike(
 proof fn offers_alike(
   game: Game,
   tables: Tables,
-  turn: Turn,
+  played: FrameResult,
   set: [Bool]?,
   rival: Rival?,
   frame: Int,
 ) {
   spec before = game.contest(frame - 1)
   spec opening = game.opening(before, frame)
-  spec offered = Turn { ..turn, state: turn.state.offer(tables.buttons, set, rival) }
+  spec offered = FrameResult { ..played, state: played.state.offer(tables.buttons, set, rival) }
 
-  require tables.are_for(game), frame >= 0, stands_as(game, tables, turn, opening, frame, frame)
-  require has_read(game, tables, turn.state.board, frame)
+  require tables.are_for(game), frame >= 0, stands_as(game, tables, played, opening, frame, frame)
+  require has_read(game, tables, played.state.board, frame)
   require is_set_on(game, set, frame), is_best(game, tables, rival, frame)
 
   claim stands_as(game, tables, offered, game.offer(before, frame), frame, frame)
 
   best = game.best(before, opening.given, frame, game.moves.size) else return
   (board, rank, presses) =
-    (turn.state.board, Int(tables.ranks[best.move]), game.moves[best.move].buttons)
+    (played.state.board, Int(tables.ranks[best.move]), game.moves[best.move].buttons)
   about_best(game, frame)
   latest_has_its_presses(game, best, frame)
-  spends_alike(game, turn.state.unspent, opening.given, best, frame)
+  spends_alike(game, played.state.unspent, opening.given, best, frame)
   counters_give_the_wait(
     game,
     tables,
@@ -594,35 +594,37 @@ proof fn offers_alike(
   )
   wait = wait_for(board, tables.buttons, set, rank, presses)
   waiting = Waiting { rank, presses, wait, buffer: game.buffer_end(best) - frame }
-  joins_alike(game, tables, turn, opening, waiting, best, frame)
+  joins_alike(game, tables, played, opening, waiting, best, frame)
 }
 
 pub proof fn ends_alike(
   game: Game,
   tables: Tables,
-  turn: Turn,
+  played: FrameResult,
   set: [Bool]?,
   rival: Rival?,
   frame: Int,
 ) {
   spec before = game.contest(frame - 1)
   spec opening = game.opening(before, frame)
-  spec ended = turn.end(tables.buttons, set, rival)
+  spec ended = played.end(tables.buttons, set, rival)
 
-  require tables.are_for(game), frame >= 0, stands_as(game, tables, turn, opening, frame, frame - 1)
-  require has_read(game, tables, turn.state.board, frame),
-    turn.state.change == change_on(game, frame)
+  require tables.are_for(game),
+    frame >= 0,
+    stands_as(game, tables, played, opening, frame, frame - 1)
+  require has_read(game, tables, played.state.board, frame),
+    played.state.change == change_on(game, frame)
   require is_set_on(game, set, frame), is_best(game, tables, rival, frame)
 
   claim has_contest(game, tables.ranks, ended.state.unspent, ended.state.line, frame)
   claim is_chosen(tables, ended.chosen, game.comes_out(frame))
 
   contest_is_fair(game, frame - 1)
-  ticks_alike(game, tables, turn.state, turn.state.line.leader, opening.leader, frame)
-  ticks_alike(game, tables, turn.state, turn.state.line.second, opening.second, frame)
-  ticked = Turn { ..turn, state: turn.state.tick(tables.buttons) }
+  ticks_alike(game, tables, played.state, played.state.line.leader, opening.leader, frame)
+  ticks_alike(game, tables, played.state, played.state.line.second, opening.second, frame)
+  ticked = FrameResult { ..played, state: played.state.tick(tables.buttons) }
   offers_alike(game, tables, ticked, set, rival, frame)
-  offered = Turn { ..turn, state: ticked.state.offer(tables.buttons, set, rival) }
+  offered = FrameResult { ..played, state: ticked.state.offer(tables.buttons, set, rival) }
   gives_alike(game, tables, offered, game.offer(before, frame), frame, frame)
 }
 
@@ -642,24 +644,24 @@ pub spec fn is_ready(game: Game, tables: Tables, state: Snapshot, frame: Int) ->
     and has_kept(game, tables.ranks, state.kept, frame - 1)
 }
 
-// Whether a turn is the one that such a state should lead to.
+// Whether a frame's result is the one that such a state should lead to.
 pub spec fn is_outcome(
   game: Game,
   tables: Tables,
   state: Snapshot,
-  turn: Turn,
+  played: FrameResult,
   frame: Int,
 ) -> Bool {
   change = change_on(game, frame)
-  turn.state.board == state.board.after(change)
-    and turn.state.change == change
-    and turn.state.buttons_down == state.buttons_down
-    and turn.state.armed == state.armed
-    and turn.state.had_set == state.had_set
-    and has_contest(game, tables.ranks, turn.state.unspent, turn.state.line, frame)
-    and turn.state.kept.size == state.kept.size
-    and has_kept(game, tables.ranks, turn.state.kept, frame)
-    and is_chosen(tables, turn.chosen, game.comes_out(frame))
+  played.state.board == state.board.after(change)
+    and played.state.change == change
+    and played.state.buttons_down == state.buttons_down
+    and played.state.armed == state.armed
+    and played.state.had_set == state.had_set
+    and has_contest(game, tables.ranks, played.state.unspent, played.state.line, frame)
+    and played.state.kept.size == state.kept.size
+    and has_kept(game, tables.ranks, played.state.kept, frame)
+    and is_chosen(tables, played.chosen, game.comes_out(frame))
 }
 
 pub proof fn reads_alike(game: Game, tables: Tables, state: Snapshot, frame: Int) {
@@ -671,12 +673,16 @@ pub proof fn reads_alike(game: Game, tables: Tables, state: Snapshot, frame: Int
   claim is_outcome(game, tables, state, state.read(tables.buttons, tables.buffers, change), frame)
 
   takes_presses_alike(game, tables, state, none, frame)
-  taken = Turn { state: state.take_presses(tables.buttons, none, change), chosen: none }
+  taken = FrameResult { state: state.take_presses(tables.buttons, none, change), chosen: none }
   gives_alike(game, tables, taken, game.dismiss(game.contest(frame - 1), frame), frame, frame - 1)
   begun = state.begin(tables.buttons, change)
   finds_the_best(game, tables, state.board, begun.state.unspent, begun.state.line, frame)
   board_reads(game, tables, state.board, frame)
-  advanced = Turn { ..begun, state: Snapshot { ..begun.state, board: state.board.after(change) } }
+  advanced = FrameResult {
+    ..begun,
+    state: Snapshot { ..begun.state, board: state.board.after(change) },
+  }
+
   first = first_completed(
     state.board, change, begun.state.unspent, begun.state.line, state.board.jobs.size,
   )

@@ -49,8 +49,8 @@ spec fn as_int(rank: u32?) -> Int? {
   if rank is some(found) { Int(found) } else { none }
 }
 
-spec fn Reader.turn<banks>(self, state: State<banks>, chosen: Rank<banks>?) -> Turn {
-  Turn { state: @snapshot(state), chosen: as_int(chosen) }
+spec fn Reader.frame_result<banks>(self, state: State<banks>, chosen: Rank<banks>?) -> FrameResult {
+  FrameResult { state: @snapshot(state), chosen: as_int(chosen) }
 }
 
 // A state may only rest if its charges have settled, and its leader has to wait.
@@ -65,10 +65,15 @@ internal spec fn Reader.can_trust<banks>(self, state: State<banks>) -> Bool {
 }
 
 // Whether a frame ended as this one of the plain version did.
-spec fn Reader.has_played<banks>(self, turn: Turn, state: State<banks>, move: MoveId?) -> Bool {
+spec fn Reader.has_played<banks>(
+  self,
+  played: FrameResult,
+  state: State<banks>,
+  move: MoveId?,
+) -> Bool {
   @is_sound(state)
-    and @snapshot(state) == turn.state
-    and if turn.chosen is some(rank) {
+    and @snapshot(state) == played.state
+    and if played.chosen is some(rank) {
       0 <= rank < banks * lane_count and move == Int(@machine.layout.owners[rank])
     } else {
       move is none
@@ -113,7 +118,7 @@ proof fn rest_is_quiet(state: Snapshot, buttons: [Buttons], buffers: [Counters])
   require state.line.leader is not some(_) or (state.line.leader?.wait else 0) > 0
 
   claim state.read(buttons, buffers, change)
-    == Turn { state: rested, chosen: none }.end(buttons, none, none)
+    == FrameResult { state: rested, chosen: none }.end(buttons, none, none)
   claim rested.board.is_settled(change.stick)
   claim every rank in 0..buttons.size { not renews(rested.board, buttons, change, rank) }
 

@@ -2,7 +2,7 @@
 import ../input { Buttons }
 import ../rules { Completed, Contest, Game, outranks }
 import ../sifting { Sifting, still_kept }
-import ../snapshot { Snapshot, Turn, best_of, everything }
+import ../snapshot { Snapshot, FrameResult, best_of, everything }
 import ../wiring { is_wired }
 import ./chains { lane_is_placed }
 import ./choosing {
@@ -49,7 +49,7 @@ proof fn dismisses_alike(game: Game, tables: Tables, state: Snapshot, set: [Bool
   require stands_as(
     game,
     tables,
-    Turn { state, chosen: none },
+    FrameResult { state, chosen: none },
     Contest { ..before, latest: none },
     frame,
     frame - 1,
@@ -60,7 +60,7 @@ proof fn dismisses_alike(game: Game, tables: Tables, state: Snapshot, set: [Bool
   claim stands_as(
     game,
     tables,
-    Turn { state: dismissed, chosen: none },
+    FrameResult { state: dismissed, chosen: none },
     game.dismiss(before, frame),
     frame,
     frame - 1,
@@ -270,7 +270,7 @@ proof fn reads_a_set_alike(game: Game, tables: Tables, state: Snapshot, set: [Bo
   takes_presses_alike(game, tables, state, set, frame)
   taken = state.take_presses(tables.buttons, set, change)
   dismisses_alike(game, tables, taken, set, frame)
-  dismissed = Turn { state: taken.dismiss(set), chosen: none }
+  dismissed = FrameResult { state: taken.dismiss(set), chosen: none }
   gives_alike(
     game,
     tables,
@@ -284,7 +284,7 @@ proof fn reads_a_set_alike(game: Game, tables: Tables, state: Snapshot, set: [Bo
   sifting = begun.state.sifting(tables.buffers, set)
   finds_the_best(game, tables, sifting, frame)
   board_reads(game, tables, state.board, frame)
-  sifted = Turn {
+  sifted = FrameResult {
     ..begun,
     state: Snapshot { ..begun.state, board: state.board.after(change), kept: sifting.barred() },
   }
@@ -298,7 +298,7 @@ proof fn reads_a_set_alike(game: Game, tables: Tables, state: Snapshot, set: [Bo
 
 pub proof fn frame_follows(game: Game, tables: Tables, state: Snapshot, frame: Int) {
   spec set = game.set_on(frame)
-  spec turn =
+  spec played =
     state.advance(tables.buttons, tables.buffers, release_buttons(game), game.input(frame), set)
 
   require tables.are_for(game),
@@ -307,10 +307,11 @@ pub proof fn frame_follows(game: Game, tables: Tables, state: Snapshot, frame: I
   require frame >= 0, follows(game, tables, state, frame - 1)
   require is_wired(state.board.jobs, tables.ranks, game.moves, game.extra_on(frame))
 
-  claim follows(game, tables, turn.state, frame)
-    and is_chosen(tables, turn.chosen, game.comes_out(frame))
+  claim follows(game, tables, played.state, frame)
+    and is_chosen(tables, played.chosen, game.comes_out(frame))
   claim every id, move in game.moves {
-    turn.state.board.has_completed(turn.state.change, tables.ranks[id]) == game.matches(move, frame)
+    played.state.board.has_completed(played.state.change, tables.ranks[id])
+      == game.matches(move, frame)
   }
 
   start = Snapshot {

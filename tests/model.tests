@@ -56,7 +56,7 @@ pub fn matches(move: PlainMove, inputs: [Input]) -> List<Bool> {
 pub data Made { id: Int, frame: Int, presses: List<Press> }
 pub data Loss { loser: Int, winner: Int }
 
-pub data Turn {
+pub data FrameResult {
   // The gesture that comes out on a frame, those that are dropped, and those that are left waiting.
   chosen: Made?,
   losses: List<Loss>,
@@ -70,7 +70,7 @@ pub data Turn {
   early: List<(Int, Int)>,
 }
 
-pub fn turns(moves: [PlainMove], inputs: [Input]) -> List<Turn> {
+pub fn results(moves: [PlainMove], inputs: [Input]) -> List<FrameResult> {
   matched = moves.map(move => matches(move, inputs))
   var game = Game {
     moves,
@@ -79,7 +79,7 @@ pub fn turns(moves: [PlainMove], inputs: [Input]) -> List<Turn> {
     done: moves.map(move => motion_done(move, inputs)),
   }
 
-  var results = List<Turn>(), spent = List<Press>(), line = List<Made>()
+  var results = List<FrameResult>(), spent = List<Press>(), line = List<Made>()
   var kept = List<Made>(), overdue = List<Made>()
   for frame in 0..inputs.size {
     var refused = List<Int>()
@@ -97,7 +97,7 @@ pub fn turns(moves: [PlainMove], inputs: [Input]) -> List<Turn> {
     for id, move in moves {
       if not matched[id][frame] or not lets_go(move, inputs, frame) { continue }
       press = latest_presses(move, inputs, frame)[0]
-      holders = results.filter_map(turn => turn.chosen) + line
+      holders = results.filter_map(played => played.chosen) + line
       if holders.any(made => made.presses.has(press) and not outranks(moves, id, made.id)) {
         set_aside.push(id)
         game.made[id][frame] = false
@@ -136,7 +136,7 @@ pub fn turns(moves: [PlainMove], inputs: [Input]) -> List<Turn> {
     run_out = remove_where(edit kept, made => frame == game.last_frame(made))
     refused += run_out.map(made => made.id)
     overdue += run_out
-    results.push(Turn { chosen, losses, line, set_aside, woken, refused, early })
+    results.push(FrameResult { chosen, losses, line, set_aside, woken, refused, early })
   }
 
   results

@@ -91,9 +91,9 @@ fn any_chord(edit rng: Rng) -> PlainMove {
 fn shaky_attempt(edit rng: Rng, move: PlainMove) -> List<Input> {
   var inputs = List<Input>()
   for step in move.steps {
-    for turn in 0..2 + rng.below(3) {
+    for visit in 0..2 + rng.below(3) {
       if rng.below(3) == 0 { inputs.grow_by(1 + rng.below(3), Input { stick: :up }) }
-      inputs.grow_by(1 + rng.below(3), Input { stick: step.directions[turn % 2] })
+      inputs.grow_by(1 + rng.below(3), Input { stick: step.directions[visit % 2] })
     }
   }
 

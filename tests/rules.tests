@@ -4,12 +4,12 @@ import bytes
 import gestures { ExtraTime, Fault, Frames, Input, MoveSet, Reader, State }
 import random
 import ./games { Game, Kind, any_game, banks, with_extra_time }
-import ./model { Loss, PlainMove, Press, Turn }
+import ./model { Loss, PlainMove, Press, FrameResult }
 
 fn expect_agreement(game: Game) {
   outcome = game.play()
   expect outcome.matched == game.moves.map(move => model.matches(move, game.inputs))
-  expect outcome.chosen == model.turns(game.moves, game.inputs).map(turn => turn.chosen?.id)
+  expect outcome.chosen == model.results(game.moves, game.inputs).map(played => played.chosen?.id)
 }
 
 test "the reader agrees with the model" (seed: u32) {
@@ -124,22 +124,22 @@ test "a move only comes out when it's allowed, and with presses of its own" (see
 }
 
 // Whether a move's button is let go on this frame, when an earlier gesture has had its press.
-fn lets_go_of_a_used_press(game: Game, turns: [Turn], id: Int, frame: Int) -> Bool {
+fn lets_go_of_a_used_press(game: Game, results: [FrameResult], id: Int, frame: Int) -> Bool {
   move = game.moves[id]
   if not model.lets_go(move, game.inputs, frame) { return false }
   press = model.latest_presses(move, game.inputs, frame)[0]
-  turns[..frame + 1].any(
-    turn => turn.chosen is some(made) and made.frame < frame and made.presses.has(press)
+  results[..frame + 1].any(
+    played => played.chosen is some(made) and made.frame < frame and made.presses.has(press)
   )
 }
 
 test "a match only loses to a move that's at least as good" (seed: u32) {
   game = any_game(seed, each(Kind.busy, :extra_time))
   outcome = game.play()
-  turns = model.turns(game.moves, game.inputs)
+  results = model.results(game.moves, game.inputs)
   for id, move in game.moves {
     for frame, has_matched in outcome.matched[id] {
-      if not has_matched or lets_go_of_a_used_press(game, turns, id, frame) { continue }
+      if not has_matched or lets_go_of_a_used_press(game, results, id, frame) { continue }
 
       // Such a move used one of its presses already, or else it's this frame's move or the next.
       // If two are waiting, it may be the one after that.
@@ -147,7 +147,7 @@ test "a match only loses to a move that's at least as good" (seed: u32) {
         model.latest_presses(move, game.inputs, frame).map(press => press.frame).min() else frame
       var winners = outcome.chosen[began..frame + 1].filter_map(chosen => chosen)
       later = outcome.chosen[frame + 1..].filter_map(chosen => chosen)
-      winners.extend(later.first_items(turns[frame].line.size))
+      winners.extend(later.first_items(results[frame].line.size))
       expect winners.any(winner => not model.outranks(game.moves, id, winner))
     }
   }
@@ -156,7 +156,7 @@ test "a match only loses to a move that's at least as good" (seed: u32) {
 fn expect_losses_told(game: Game, margin: Frames) {
   var state = State<banks>.new(), spent = List<Press>()
   var extra = game.extra_on(0), reader = games.reader_for(game.moves, extra)
-  for frame, turn in model.turns(game.moves, game.inputs) {
+  for frame, played in model.results(game.moves, game.inputs) {
     if game.extra_on(frame) != extra {
       extra = game.extra_on(frame)
       reader = games.reader_for(game.moves, extra)
@@ -173,15 +173,15 @@ fn expect_losses_told(game: Game, margin: Frames) {
       }
     }
 
-    expect refused.sorted() == turn.refused.sorted()
-    expect turn.losses.all(loss => losses.has(loss))
+    expect refused.sorted() == played.refused.sorted()
+    expect played.losses.all(loss => losses.has(loss))
 
     // An allowed one whose press was already spent never competed, and may be told of a winner too.
-    if turn.chosen is some(made) { spent.extend(made.presses) }
+    if played.chosen is some(made) { spent.extend(made.presses) }
     for loss in losses {
       move = game.moves[loss.loser]
       is_spent = model.latest_presses(move, game.inputs, frame).any(press => spent.has(press))
-      expect move.is_allowed(frame) and (turn.losses.has(loss) or is_spent)
+      expect move.is_allowed(frame) and (played.losses.has(loss) or is_spent)
     }
   }
 }
@@ -260,7 +260,7 @@ fn training(seed: u32, most_extra: Int) -> (Game, Reader<banks>) {
 
 test "a near miss would have matched with the frames that it names" (seed: u32) {
   (game, reader) = training(seed, most_extra: each(0, 3))
-  turns = model.turns(game.moves, game.inputs)
+  results = model.results(game.moves, game.inputs)
   var state = State<banks>.new()
   for frame, input in game.inputs {
     _ = reader.advance(edit state, input)
@@ -270,13 +270,13 @@ test "a near miss would have matched with the frames that it names" (seed: u32) 
       if miss.faults is [Fault { cause: :outranked_by(winner), .. }] {
         // A move can also lose to an earlier try at itself that's still in line.
         expect model.outranks(game.moves, winner, miss.move)
-          or (winner == miss.move and turns[frame].losses.has(Loss { loser: winner, winner }))
+          or (winner == miss.move and results[frame].losses.has(Loss { loser: winner, winner }))
         continue
       }
 
       if miss.faults == [Fault { cause: :press_already_used }] {
         expect model.matches(move, so_far)[frame]
-        expect move.buttons.size > 1 or lets_go_of_a_used_press(game, turns, miss.move, frame)
+        expect move.buttons.size > 1 or lets_go_of_a_used_press(game, results, miss.move, frame)
         continue
       }
 
@@ -293,10 +293,10 @@ test "a near miss would have matched with the frames that it names" (seed: u32) 
 
 // Whether one of a chord's presses has made that move or a better one, or waits in line as that
 // move.
-fn is_futile(game: Game, turns: [Turn], id: Int, frame: Int) -> Bool {
+fn is_futile(game: Game, results: [FrameResult], id: Int, frame: Int) -> Bool {
   presses = model.latest_presses(game.moves[id], game.inputs, frame)
-  owners = turns[..frame + 1].filter_map(turn => turn.chosen)
-    + turns[frame].line.filter(made => made.id == id)
+  owners = results[..frame + 1].filter_map(played => played.chosen)
+    + results[frame].line.filter(made => made.id == id)
   presses.size > 1 and owners.any(made => {
     not model.outranks(game.moves, id, made.id) and made.presses.any(press => presses.has(press))
   })
@@ -304,20 +304,20 @@ fn is_futile(game: Game, turns: [Turn], id: Int, frame: Int) -> Bool {
 
 test "no failed attempt is reported at a chord that couldn't have had its presses" (seed: u32) {
   (game, reader) = training(seed, most_extra: each(0, 3))
-  turns = model.turns(game.moves, game.inputs)
+  results = model.results(game.moves, game.inputs)
   var state = State<banks>.new()
   for frame, input in game.inputs {
     _ = reader.advance(edit state, input)
     for miss in reader.near_misses(state) {
       if miss.faults[0].cause is :outranked_by(_) | :press_already_used { continue }
-      expect not is_futile(game, turns, miss.move, frame)
+      expect not is_futile(game, results, miss.move, frame)
     }
   }
 }
 
 test "an attempt that the margin would have saved is always explained" (seed: u32) {
   (game, reader) = training(seed, most_extra: each(0, 3))
-  turns = model.turns(game.moves, game.inputs)
+  results = model.results(game.moves, game.inputs)
   var state = State<banks>.new()
   causes = [gestures.Cause.late_step(1), :long_slip(0), :late_press, :slow_chord]
   faults = causes.map(cause => Fault { cause, frames: 3 })
@@ -329,9 +329,9 @@ test "an attempt that the margin would have saved is always explained" (seed: u3
       if reader.has_matched(state, move) { continue }
       if model.lets_go(game.moves[move], game.inputs, frame) {
         // Only an earlier gesture that's dropped from the line can be reported then.
-        expect explained.has(move) == turns[frame].losses.any(loss => loss.loser == move)
+        expect explained.has(move) == results[frame].losses.any(loss => loss.loser == move)
       } else if saved[move][frame] {
-        expect explained.has(move) or is_futile(game, turns, move, frame)
+        expect explained.has(move) or is_futile(game, results, move, frame)
       }
     }
   }
@@ -351,7 +351,7 @@ test "a failed attempt is explained in the same way, whatever happens to other g
   seed: u32,
 ) {
   game = games.crowded(seed)
-  turns = model.turns(game.moves, game.inputs)
+  results = model.results(game.moves, game.inputs)
   for id, move in game.moves {
     (reader, alone) =
       (games.reader_for(game.moves, move.extra[0]), games.reader_for([move], move.extra[0]))
@@ -360,7 +360,7 @@ test "a failed attempt is explained in the same way, whatever happens to other g
       _ = reader.advance(edit state, input, game.set_on(frame))
       _ = alone.advance(edit lone_state, input, MoveSet<banks>.empty())
       expected = failed_attempts(alone, lone_state, 0)
-      if expected.is_empty() or is_futile(game, turns, id, frame) { continue }
+      if expected.is_empty() or is_futile(game, results, id, frame) { continue }
       expect failed_attempts(reader, state, id) == expected
     }
   }
@@ -370,13 +370,13 @@ test "a wobble is never a near miss of a move with no buttons" (seed: u32) {
   game = any_game(seed, :busy)
   reader = games.reader_for(game.moves)
   var state = State<banks>.new()
-  for frame, turn in model.turns(game.moves, game.inputs) {
+  for frame, played in model.results(game.moves, game.inputs) {
     _ = reader.advance(edit state, game.inputs[frame])
     for miss in reader.near_misses(state) {
       move = game.moves[miss.move]
 
       // An earlier gesture may be dropped from the line on any frame.
-      if not move.buttons.is_empty() or turn.losses.any(loss => loss.loser == miss.move) {
+      if not move.buttons.is_empty() or played.losses.any(loss => loss.loser == miss.move) {
         continue
       }
 
