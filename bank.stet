@@ -196,12 +196,12 @@ pub inline fn Banks.advance<banks>(
 
   pointed = layout.by_direction[Int(change.stick)]
   live = @live(pointed)
-  var restart = [Lanes(0); banks], kept = [Lanes(0); banks], matched = [Lanes(0); banks]
+  var restart = [Lanes(0); banks], uncleared = [Lanes(0); banks], matched = [Lanes(0); banks]
   for bank in 0..banks {
     invariant every done in 0..bank {
       is_read(before, change, usable, done * lane_count, Effects {
         restart: restart[done],
-        kept: kept[done],
+        uncleared: uncleared[done],
         matched: matched[done],
       })
     }
@@ -213,7 +213,8 @@ pub inline fn Banks.advance<banks>(
     proof reads_a_bank(before, change, usable, bank * lane_count, view, pressed, free)
 
     effects = view.read(change.has_moved(), pressed, free)
-    (restart[bank], kept[bank], matched[bank]) = (effects.restart, effects.kept, effects.matched)
+    (restart[bank], uncleared[bank], matched[bank]) =
+      (effects.restart, effects.uncleared, effects.matched)
   }
 
   for bank in 0..banks {
@@ -230,7 +231,7 @@ pub inline fn Banks.advance<banks>(
       pointed.thresholds[bank],
       layout.starts[bank],
     )
-    ticked = @counters[bank].minus(pointed.ticks[bank]).only(kept[bank])
+    ticked = @counters[bank].minus(pointed.ticks[bank]).only(uncleared[bank])
     @counters[bank].set(ticked.restarted(restart[bank], layout.starts[bank]))
   }
 
@@ -602,7 +603,7 @@ inline fn View.hits(self, has_moved: Bool) -> Hits {
 }
 
 // The counters that a frame restarts and that it doesn't clear, and the gestures that it completes.
-type Effects { restart: Lanes, kept: Lanes, matched: Lanes }
+type Effects { restart: Lanes, uncleared: Lanes, matched: Lanes }
 
 inline fn View.read(self, has_moved: Bool, pressed: Lanes, usable: Lanes) -> Effects {
   hits = @hits(has_moved)
@@ -611,7 +612,7 @@ inline fn View.read(self, has_moved: Bool, pressed: Lanes, usable: Lanes) -> Eff
   Effects {
     restart: hits.steps | hits.fills | presses,
     // Only a button's latest press counts, so a new one clears its lanes even where it doesn't hit.
-    kept: ~pressed,
+    uncleared: ~pressed,
     matched: hits.matched | (@rows.with_all_buttons(gathered) & @rows.with_any_button(presses)),
   }
 }

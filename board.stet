@@ -63,8 +63,8 @@ pub spec fn Board.is_hit(self, change: Change, lane: Int) -> Bool {
 }
 
 pub spec fn Board.next_count(self, change: Change, lane: Int) -> Int {
-  kept = if asks_for(@job(lane), change.pressed) { 0 } else { @ticked(change.stick, lane) }
-  if @is_hit(change, lane) { max(kept, Int(@job(lane).start)) } else { kept }
+  uncleared = if asks_for(@job(lane), change.pressed) { 0 } else { @ticked(change.stick, lane) }
+  if @is_hit(change, lane) { max(uncleared, Int(@job(lane).start)) } else { uncleared }
 }
 
 pub spec fn Board.after(self, change: Change) -> Board {

@@ -188,7 +188,7 @@ pub proof fn letting_go_matches_in_time(game: Game, move: Move, button: Int, dow
   require has_bit(game.input(up - 1).buttons, button), not has_bit(game.input(up).buttons, button)
 
   claim game.matches(move, up) == any made in 0..up + 1 {
-    game.makes(move, last, made) and up - made <= game.allowed(move, made).press
+    game.makes(move, last, made) and up - made <= game.allowances(move, made).press
   }
 
   presses_only_get_later(game, button, down, up)

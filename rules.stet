@@ -39,10 +39,10 @@ pub spec fn Game.is_let_go(self, button: Int, frame: Int) -> Bool {
     and @latest_press(button, frame) >= 0
 }
 
-pub spec data Allowed { step: Int, press: Int, chord: Int, slip: Int, buffer: Int }
+pub spec data Allowances { step: Int, press: Int, chord: Int, slip: Int, buffer: Int }
 
-pub spec fn allowed_by(move: Move, extra: ExtraTime) -> Allowed {
-  Allowed {
+pub spec fn allowances_of(move: Move, extra: ExtraTime) -> Allowances {
+  Allowances {
     step: move.timing.step + extra.step,
     press: move.timing.press + extra.press,
     chord: move.timing.chord + extra.chord,
@@ -54,8 +54,8 @@ pub spec fn allowed_by(move: Move, extra: ExtraTime) -> Allowed {
 pub spec fn Game.extra_on(self, frame: Int) -> ExtraTime { @extra.get(frame) else ExtraTime {} }
 
 // The lengths of the allowances that begin on this frame.
-pub spec fn Game.allowed(self, move: Move, frame: Int) -> Allowed {
-  allowed_by(move, @extra_on(frame))
+pub spec fn Game.allowances(self, move: Move, frame: Int) -> Allowances {
+  allowances_of(move, @extra_on(frame))
 }
 
 pub spec fn Game.is_on(self, step: WrittenStep, frame: Int) -> Bool {
@@ -72,7 +72,7 @@ pub spec fn Game.begins(self, move: Move, index: Int, frame: Int) -> Bool {
   if frame < 0 or not @is_on(step, frame) { return false }
   if index == 0 { return true }
   @has_moved(frame) and any made in 0..frame {
-    @makes(move, index - 1, made) and frame - made <= @allowed(move, made).step
+    @makes(move, index - 1, made) and frame - made <= @allowances(move, made).step
   }
 }
 
@@ -88,7 +88,7 @@ pub spec fn Game.charge(self, move: Move, index: Int, frame: Int) -> Charge? {
 
   step = steps_of(move.motion).get(index) else return none
   if frame < 0 { return none }
-  slip = @allowed(move, frame).slip
+  slip = @allowances(move, frame).slip
   before = @charge(move, index, frame - 1) else {
     return if @begins(move, index, frame) { Charge { frames: 1, slip } } else { none }
   }
@@ -116,7 +116,7 @@ pub spec fn Game.makes(self, move: Move, index: Int, frame: Int) -> Bool {
 pub spec fn Game.follows_motion(self, move: Move, press: Int) -> Bool {
   last = steps_of(move.motion).size - 1
   last < 0 or any made in 0..press + 1 {
-    @makes(move, last, made) and press - made <= @allowed(move, made).press
+    @makes(move, last, made) and press - made <= @allowances(move, made).press
   }
 }
 
@@ -124,7 +124,7 @@ pub spec fn Game.follows_motion(self, move: Move, press: Int) -> Bool {
 pub spec fn Game.deadline(self, move: Move, button: Int, frame: Int) -> Int {
   press = @latest_press(button, frame)
   if press < 0 or not @follows_motion(move, press) { return -1 }
-  if move.buttons.count_ones() > 1 { press + @allowed(move, press).chord } else { press }
+  if move.buttons.count_ones() > 1 { press + @allowances(move, press).chord } else { press }
 }
 
 // Whether the stick is on one of a step's directions that the step before doesn't have.
@@ -225,7 +225,7 @@ pub spec fn Game.is_latest(self, gesture: Completed, frame: Int) -> Bool {
 
 // The last frame of a gesture's buffer.
 pub spec fn Game.buffer_end(self, gesture: Completed) -> Int {
-  gesture.frame + @allowed(@move(gesture.move), gesture.frame).buffer
+  gesture.frame + @allowances(@move(gesture.move), gesture.frame).buffer
 }
 
 // Whether this is a gesture of the move `id` that could still be kept on this frame.

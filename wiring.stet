@@ -5,7 +5,7 @@ import ./jobs { Job }
 import ./motion { is_set_of }
 import ./moves { ExtraTime, Move }
 import ./notation { WrittenStep, steps_of }
-import ./rules { allowed_by, outranks }
+import ./rules { allowances_of, outranks }
 
 // How many lanes the first `count` steps take.
 pub spec fn lanes_of(steps: [WrittenStep], count: Int) -> Int {
@@ -51,20 +51,20 @@ pub spec fn is_part_of(job: Job, move: Move) -> Bool {
 
 // What a lane's counter starts at.
 pub spec fn start_of(job: Job, move: Move, extra: ExtraTime) -> Int {
-  allowed = allowed_by(move, extra)
+  allowances = allowances_of(move, extra)
   steps = steps_of(move.motion)
   match job.kind {
     :tap | :full => 1
       + if job.index < steps.size - 1 {
-        allowed.step
+        allowances.step
       } else if move.buttons != 0 {
-        allowed.press
+        allowances.press
       } else {
         0
       }
-    :hold => 1 + allowed.slip
+    :hold => 1 + allowances.slip
     :fill => (steps.get(job.index)?.charge else 1) - 1
-    :button => 1 + if move.buttons.count_ones() > 1 { allowed.chord } else { 0 }
+    :button => 1 + if move.buttons.count_ones() > 1 { allowances.chord } else { 0 }
     :unused => 0
   }
 }

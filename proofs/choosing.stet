@@ -26,7 +26,7 @@ pub spec fn Tables.are_for(self, game: Game) -> Bool {
 
 pub spec fn Tables.have_buffers(self, game: Game, frame: Int) -> Bool {
   every id, move in game.moves {
-    @ranks.get(id) is some(rank) and value_at(@buffers, rank) == game.allowed(move, frame).buffer
+    @ranks.get(id) is some(rank) and value_at(@buffers, rank) == game.allowances(move, frame).buffer
   }
 }
 

@@ -52,8 +52,8 @@ pub proof fn sees_it_let_go(game: Game, id: Int, frame: Int) {
 
 // The allowance for whatever follows a step.
 spec fn allowance(game: Game, move: Move, index: Int, frame: Int) -> Int {
-  if index < steps_of(move.motion).size - 1 { return game.allowed(move, frame).step }
-  if move.buttons != 0 { game.allowed(move, frame).press } else { 0 }
+  if index < steps_of(move.motion).size - 1 { return game.allowances(move, frame).step }
+  if move.buttons != 0 { game.allowances(move, frame).press } else { 0 }
 }
 
 // For how many frames a step still counts, including this one.

@@ -13,7 +13,7 @@ pub spec fn is_looser(loose: Game, eased: Move, strict: Game, move: Move) -> Boo
     and eased.buttons == move.buttons
     and (eased.on_release or not move.on_release)
     and every frame in 0..strict.inputs.size {
-      (more, less) = (loose.allowed(eased, frame), strict.allowed(move, frame))
+      (more, less) = (loose.allowances(eased, frame), strict.allowances(move, frame))
       more.step >= less.step
         and more.press >= less.press
         and more.chord >= less.chord

@@ -130,7 +130,7 @@ spec fn is_read(
 ) -> Bool {
   every lane in 0..lane_count {
     has_bit(effects.restart, lane) == board.is_hit(change, base + lane)
-      and has_bit(effects.kept, lane) != asks_for(board.job(base + lane), change.pressed)
+      and has_bit(effects.uncleared, lane) != asks_for(board.job(base + lane), change.pressed)
       and has_bit(effects.matched, lane) == board.completes_by_hit(change, usable, base + lane)
   }
 }
