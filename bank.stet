@@ -11,7 +11,9 @@ import ./board {
   Board, asks_for, could_use, is_chained, is_inside, lowest_button, may_follow, needs,
 }
 import ./counters { Counters, Lane, Lanes, lane_count }
-import ./input { Button, Buttons, Direction, Directions, button_count, direction_count }
+import ./input {
+  Button, Buttons, Direction, Directions, all_buttons, button_count, direction_count,
+}
 import ./jobs { Job }
 import ./move_set { MoveSet, members_of }
 import ./rules { permits }

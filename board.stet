@@ -1,7 +1,7 @@
 // The plain version of bank.stet, for proofs: one lane at a time, with one way to read a frame.
 import ./bank { Change }
 import ./counters { lane_count }
-import ./input { Buttons, Direction, direction_count }
+import ./input { Buttons, Direction, all_buttons, direction_count }
 import ./jobs { Job }
 import ./rules { permits }
 import ./wiring { job_at }
@@ -124,7 +124,7 @@ pub spec fn Board.has_completed(self, change: Change, lane: Int) -> Bool {
 pub spec fn Board.has_completed_by_hit(self, change: Change, lane: Int) -> Bool {
   @job(lane).is_last
     and if @job(lane).kind is :button {
-      @has_chord(change.pressed, 255, lane)
+      @has_chord(change.pressed, all_buttons, lane)
     } else {
       @is_fresh(change, lane) and @is_on(change.stick, lane) and @count(lane) > 0
     }

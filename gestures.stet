@@ -12,7 +12,7 @@ import ./board { Board, asks_for, is_chained }
 import ./compiler { Machine, Rank }
 import ./counters { Counters, Lanes, lane_count }
 import ./faults
-import ./input { Rest, longest_rest }
+import ./input { Rest, all_buttons, longest_rest }
 import ./keeper { Keeper }
 import ./move_set { members_of }
 import ./moves { Catalog }
@@ -274,7 +274,7 @@ simd fn Reader.read_with_set<banks>(
   proof settles(@snapshot(state).board, change)
   earlier = @begin_with_set(edit state, change, allowed)
   spec sifting = @snapshot(state).sifting(@machine.buffers, members)
-  matched = state.progress.advance(@machine.layout, change, usable: 255)
+  matched = state.progress.advance(@machine.layout, change, usable: all_buttons)
   rivals = state.keeper.sift(
     @machine,
     @new_gestures(state.arbiter, matched, released),

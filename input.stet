@@ -21,6 +21,7 @@ pub type Directions = u16
 
 // A set of buttons, with one bit for each. The game chooses what the bits mean.
 pub type Buttons = u8
+pub const all_buttons: Buttons = 0xff
 
 // One button's bit in such a set.
 pub type Button = Int where 0 <= it < button_count

@@ -14,8 +14,11 @@ import ./move_set { MoveSet }
 import ./sifting { Sifting, if_lasting, still_kept }
 import ./snapshot
 
+// An overdue gesture's clock counts down from here, which tells how long ago its buffer ran out.
+const overdue_start = 255
+
 pub type Keeper<banks> {
-  // For how many more frames a kept gesture's buffer lasts. An overdue one's starts again at 255.
+  // For how many more frames a kept gesture's buffer lasts, or an overdue one's clock.
   pub readonly clocks: [Counters; banks] = [Counters {}; banks],
   kept: [Lanes; banks] = [0; banks],
   overdue: [Lanes; banks] = [0; banks],
@@ -57,7 +60,7 @@ inline fn Keeper.take_back<banks>(edit self, dismissed: Match<banks>?, place: Si
 
   // The lane may already have a later match of the same move.
   if waiting.buffer == hopeless or counters.includes(@kept[bank], lane) { return }
-  @clocks[bank].values[lane] = u8(255 + waiting.buffer)
+  @clocks[bank].values[lane] = u8(overdue_start + waiting.buffer)
   @overdue[bank] |= u64(1) << lane
 }
 
@@ -143,7 +146,9 @@ pub inline fn Keeper.end_frame<banks>(edit self, layout: Layout<banks>, unspent:
     @kept[bank] &= ~ended
     @refused[bank] |= ended
     @overdue[bank] |= ended & ~spent
-    @clocks[bank].set(@clocks[bank].restarted(ended, Counters { values: [255; lane_count] }))
+    @clocks[bank].set(@clocks[bank].restarted(ended, Counters {
+      values: [overdue_start; lane_count],
+    }))
   }
 }
 
@@ -170,7 +175,7 @@ pub inline fn Keeper.each_fate<banks>(self, visit: fn(Rank<banks>, Fate)) {
       fate: Fate = if counters.includes(@refused[bank], lane) {
         :refused
       } else if counters.includes(@overdue[bank], lane) {
-        :early_by(255 - @clocks[bank].values[lane])
+        :early_by(overdue_start - @clocks[bank].values[lane])
       } else {
         :competed
       }

@@ -2,7 +2,7 @@
 import ./bank { Change }
 import ./board { Board, needs }
 import ./counters { Counters, value_at }
-import ./input { Buttons }
+import ./input { Buttons, all_buttons }
 import ./jobs { Job }
 import ./rules { permits }
 import ./snapshot { Line, makes_anew }
@@ -20,7 +20,7 @@ pub spec data Sifting {
 }
 
 pub spec fn Sifting.is_new(self, lane: Int) -> Bool {
-  makes_anew(@board, @change, 255, @line, lane)
+  makes_anew(@board, @change, all_buttons, @line, lane)
 }
 
 // What's left of the buffer of this lane's gesture, if it has a new one or one that's still kept.

@@ -1,5 +1,5 @@
 // Why the plain frame keeps the gestures that the rules do, and so follows them with any sets.
-import ../input { Buttons }
+import ../input { Buttons, all_buttons }
 import ../rules { Completed, Contest, Game, outranks }
 import ../sifting { Sifting, still_kept }
 import ../snapshot { Snapshot, FrameResult, best_of, everything }
@@ -144,7 +144,7 @@ proof fn sifts_alike(game: Game, tables: Tables, sifting: Sifting, id: Int, fram
 
   (jobs, extra) = (sifting.board.jobs, game.extra_on(frame))
   about_row(jobs, tables.ranks, game.moves, extra, id)
-  completes_as_it_matches(game, sifting.board, tables.ranks, frame, id, 255)
+  completes_as_it_matches(game, sifting.board, tables.ranks, frame, id, all_buttons)
   needs_its_buttons(jobs, tables.ranks, game.moves, extra, id, sifting.change.pressed)
   needs_its_buttons(jobs, tables.ranks, game.moves, extra, id, ~sifting.unspent)
   prove is_kept_as(game, sifting.kept.get(rank) else none, held(game, id, frame), frame - 1)

@@ -1,6 +1,6 @@
 // Why a row completes just when the rules say that its gesture matches.
 import ../board { Board, asks_for, is_inside, lowest_button, needs }
-import ../input { Buttons, button_count }
+import ../input { Buttons, all_buttons, button_count }
 import ../jobs { Job }
 import ../moves { ExtraTime, Move }
 import ../notation { steps_of }
@@ -212,10 +212,10 @@ pub proof fn completes_as_it_matches(
   about_row(board.jobs, ranks, game.moves, game.extra_on(frame), id)
   board_keeps_count(game, board, ranks, frame)
   let_go_as_it_matches(game, board.after(change), ranks, frame, id, usable)
-  let_go_as_it_matches(game, board.after(change), ranks, frame, id, 255)
+  let_go_as_it_matches(game, board.after(change), ranks, frame, id, all_buttons)
   if move.buttons != 0 {
     chord_as_it_matches(game, board.after(change), ranks, frame, id, usable)
-    chord_as_it_matches(game, board.after(change), ranks, frame, id, 255)
+    chord_as_it_matches(game, board.after(change), ranks, frame, id, all_buttons)
     return
   }
 

@@ -271,7 +271,7 @@ proof fn finds_the_matches(
     has_bit(completed & triggered, lane) == board.has_completed_by_hit(change, base + lane)
   }
 
-  finds_chords(rows, board, base, change.pressed, 255, counted & rows.buttons, pressed)
+  finds_chords(rows, board, base, change.pressed, all_buttons, counted & rows.buttons, pressed)
   finds_any_button(rows, board.jobs, base, pressed)
   prove every lane in 0..lane_count {
     has_bit(entered(pointed, change.has_moved()), lane)
