@@ -4,7 +4,7 @@
 // to two wait in a line. The first is the *leader*, and leaves once no such chord is possible.
 import ./compiler { Rank }
 import ./input { Button, Buttons, Rest, button_count }
-import ./snapshot { Line, Waiting }
+import ./proofs/lane_spec/snapshot { Line, Waiting }
 
 // The frames that are left of a buffer, or minus those since it ran out. It stops at `hopeless`,
 // which no longer buffer could make up for.
@@ -237,7 +237,7 @@ pub inline fn Arbiter.has_used_a_press<banks>(self, rank: Rank<banks>, buttons: 
     or [@leader, @second].any(place => place?.rank == rank and shares(place, buttons))
 }
 
-// The line as the plain version has it, after some frames of rest.
+// The line as the lane spec has it, after some frames of rest.
 pub spec fn Arbiter.line<banks>(self, rested: Int) -> Line {
   Line { leader: in_line(@leader, @wait, rested), second: in_line(@second, @second_wait, rested) }
 }

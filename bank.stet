@@ -7,7 +7,7 @@
 // A bank never hears which move was chosen, so a match depends only on the inputs and the move's
 // own timing. That's why more time can't take a match away.
 import masks
-import ./board {
+import ./proofs/lane_spec/board {
   Board, asks_for, could_use, is_chained, is_inside, lowest_button, may_follow, needs,
 }
 import ./counters { Counters, Lane, Lanes, lane_count }
@@ -17,7 +17,7 @@ import ./input {
 import ./jobs { Job }
 import ./move_set { MoveSet, members_of }
 import ./rules { permits }
-import ./wiring { job_at }
+import ./proofs/lane_spec/wiring { job_at }
 
 part proofs/carries, proofs/layout, proofs/paths
 
@@ -673,7 +673,7 @@ inline fn Rows.with_any_button(self, lanes: Lanes) -> Lanes {
   (((lanes & @carriers()) +% @carriers()) | lanes) & @last
 }
 
-// The jobs and counters, as the plain version has them.
+// The jobs and counters, as the lane spec has them.
 pub spec fn Banks.board<banks>(self, layout: Layout<banks>) -> Board {
   opaque
 

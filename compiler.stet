@@ -1,6 +1,6 @@
 // Packs moves into banks of lanes.
 import ./bank { Layout }
-import ./board { is_chained }
+import ./proofs/lane_spec/board { is_chained }
 import ./counters { Counters, Lane, lane_count, value_at }
 import ./input { Buttons, Directions, button_count, direction_count }
 import ./jobs { Job, Kind }
@@ -9,7 +9,7 @@ import ./moves { Catalog, CompileError, ExtraTime, CheckedMove, Move, MoveId }
 import ./notation { WrittenStep, steps_of }
 import ./proofs/chains { wired_is_chained }
 import ./rules { outranks }
-import ./wiring {
+import ./proofs/lane_spec/wiring {
   are_ranks, buttons_from, has_rows, is_in_row, is_placed, is_wired, job_at, lanes_of, width_of,
 }
 

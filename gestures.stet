@@ -8,7 +8,7 @@ pub module
 import masks
 import ./arbiter { Arbiter, Match }
 import ./bank { Banks, Change }
-import ./board { Board, asks_for, is_chained }
+import ./proofs/lane_spec/board { Board, asks_for, is_chained }
 import ./compiler { Machine, Rank }
 import ./counters { Counters, Lanes, lane_count }
 import ./faults
@@ -18,11 +18,11 @@ import ./move_set { members_of }
 import ./moves { Catalog }
 import ./proofs/choosing { Tables }
 import ./search { Search }
-import ./snapshot {
+import ./proofs/lane_spec/snapshot {
   Line, Rival, Snapshot, FrameResult, best_of, blank, everything, first_completed, makes_anew,
   renews, rival_at,
 }
-import ./sifting { Sifting }
+import ./proofs/lane_spec/sifting { Sifting }
 import ./trail { Trail }
 
 part proofs/frames
@@ -122,7 +122,7 @@ pub inline fn Reader.advance<banks>(
   claim terminates
   claim state.held() == now
 
-  // Whichever path it takes, a frame does what the plain version does.
+  // Whichever path it takes, a frame does what the lane spec does.
   claim if @can_trust(old state) {
     played = @resume(old state)
       .advance(@machine.buttons, @machine.buffers, @release_buttons, now, members_of(allowed))

@@ -6,13 +6,13 @@
 import masks
 import ./arbiter { Match, hopeless }
 import ./bank { Change, Layout }
-import ./board { Board, is_chained, needs }
+import ./proofs/lane_spec/board { Board, is_chained, needs }
 import ./compiler { Machine, Rank }
 import ./counters { Counters, Lanes, lane_count }
 import ./input { Buttons }
 import ./move_set { MoveSet }
-import ./sifting { Sifting, if_lasting, still_kept }
-import ./snapshot
+import ./proofs/lane_spec/sifting { Sifting, if_lasting, still_kept }
+import ./proofs/lane_spec/snapshot
 
 // An overdue gesture's clock counts down from here, which tells how long ago its buffer ran out.
 const overdue_start = 255
@@ -73,28 +73,28 @@ pub inline fn Keeper.sift<banks>(
   pressed: Buttons,
   unspent: Buttons,
   set: MoveSet<banks>,
-  plain: ProofOnly<Sifting>,
+  sifting: ProofOnly<Sifting>,
 ) -> [Lanes; banks] {
-  proved require plain.board.jobs == machine.layout.jobs and plain.buffers == machine.buffers
-  proved require plain.change.pressed == pressed and plain.unspent == unspent
-  proved require plain.set == set.members() and plain.kept == @lanes()
+  proved require sifting.board.jobs == machine.layout.jobs and sifting.buffers == machine.buffers
+  proved require sifting.change.pressed == pressed and sifting.unspent == unspent
+  proved require sifting.set == set.members() and sifting.kept == @lanes()
   proved require every bank in 0..banks {
     every lane in 0..lane_count {
       at = bank * lane_count + lane
-      needs(plain.board.jobs, ~unspent, at) or has_bit(matched[bank], lane) == plain.is_new(at)
+      needs(sifting.board.jobs, ~unspent, at) or has_bit(matched[bank], lane) == sifting.is_new(at)
     }
   }
 
-  claim @lanes() == plain.barred()
+  claim @lanes() == sifting.barred()
   claim every bank in 0..banks {
-    is_sifted(plain, bank * lane_count, @clocks[bank], @kept[bank], result[bank])
+    is_sifted(sifting, bank * lane_count, @clocks[bank], @kept[bank], result[bank])
   }
 
   layout = machine.layout
   var rivals = [Lanes(0); banks]
   for bank in 0..banks {
     invariant every done in 0..bank {
-      is_sifted(plain, done * lane_count, @clocks[done], @kept[done], rivals[done])
+      is_sifted(sifting, done * lane_count, @clocks[done], @kept[done], rivals[done])
     }
 
     invariant every left in bank..banks {
@@ -185,7 +185,7 @@ pub inline fn Keeper.each_fate<banks>(self, visit: fn(Rank<banks>, Fate)) {
   }
 }
 
-// What's left of each kept gesture's buffer, as the plain version has it.
+// What's left of each kept gesture's buffer, as the lane spec has it.
 pub spec fn Keeper.lanes<banks>(self) -> [Int?] { kept_in(@clocks, @kept) }
 
 spec fn kept_in(clocks: [Counters], kept: [Lanes]) -> [Int?] {
@@ -209,17 +209,17 @@ spec fn taken_back<banks>(kept: [Int?], place: Match<banks>?) -> [Int?] {
   snapshot.take_back(kept, arbiter.in_line(place, 0, 0))
 }
 
-// Whether a bank has the gestures that the plain version keeps, and those that compete there.
+// Whether a bank has the gestures that the lane spec keeps, and those that compete there.
 pub spec fn is_sifted(
-  plain: Sifting,
+  sifting: Sifting,
   base: Int,
   clocks: Counters,
   kept: Lanes,
   rivals: Lanes,
 ) -> Bool {
   every lane in 0..lane_count {
-    left_in(clocks, kept, lane) == plain.if_barred(base + lane)
-      and has_bit(rivals, lane) == plain.competes(base + lane)
-      and (not has_bit(rivals, lane) or plain.gesture(base + lane) == Int(clocks.values[lane]))
+    left_in(clocks, kept, lane) == sifting.if_barred(base + lane)
+      and has_bit(rivals, lane) == sifting.competes(base + lane)
+      and (not has_bit(rivals, lane) or sifting.gesture(base + lane) == Int(clocks.values[lane]))
   }
 }

@@ -1,13 +1,13 @@
-// Why the plain frame chooses the move that the rules do.
-import ../board { Board, asks_for, could_use }
+// Why the lane spec chooses the move that the rules do.
+import ./lane_spec/board { Board, asks_for, could_use }
 import ../counters { Counters, value_at }
 import ../input { Buttons, button_count }
 import ../rules { Completed, Contest, Game, outranks, permits }
-import ../snapshot {
+import ./lane_spec/snapshot {
   Line, Rival, Snapshot, FrameResult, Waiting, after_presses, blocks, first_completed, holds_any,
   makes_anew, renews, rival_at, wait_for,
 }
-import ../wiring { are_ranks, is_wired }
+import ./lane_spec/wiring { are_ranks, is_wired }
 import ../moves { ExtraTime }
 import ./chains { lane_is_placed, row_is_placed }
 import ./counting { all_agree, armed_on, board_keeps_count, change_on, is_before, sees_it_let_go }
@@ -424,7 +424,7 @@ proof fn competes_as_it_completes(
   }
 }
 
-// Whether the plain version has the best gesture that the rules do.
+// Whether the lane spec has the best gesture that the rules do.
 pub spec fn is_best(game: Game, tables: Tables, rival: Rival?, frame: Int) -> Bool {
   before = game.contest(frame - 1)
   best = game.best(before, game.opening(before, frame).given, frame, game.moves.size)

@@ -1,4 +1,4 @@
-// What a reader's state means in the plain version, and why its shortcuts are safe.
+// What a reader's state means in the lane spec, and why its shortcuts are safe.
 part of gestures
 
 // The input on the latest frame.
@@ -64,7 +64,7 @@ internal spec fn Reader.can_trust<banks>(self, state: State<banks>) -> Bool {
   state.fingerprint != @fingerprint or @is_sound(state)
 }
 
-// Whether a frame ended as this one of the plain version did.
+// Whether a frame ended as this one of the lane spec did.
 spec fn Reader.has_played<banks>(
   self,
   played: FrameResult,
@@ -161,19 +161,19 @@ proof fn finds_the_first(
   }
 }
 
-proof fn finds_the_best(first: Int?, rivals: [Lanes], plain: Sifting) {
+proof fn finds_the_best(first: Int?, rivals: [Lanes], sifting: Sifting) {
   spec count = rivals.size * lane_count
 
   require is_lowest(first, rivals)
   require every bank in 0..rivals.size {
     every lane in 0..lane_count {
-      has_bit(rivals[bank], lane) == plain.competes(bank * lane_count + lane)
+      has_bit(rivals[bank], lane) == sifting.competes(bank * lane_count + lane)
     }
   }
 
-  claim first == plain.first(count)
+  claim first == sifting.first(count)
 
   prove every lane in 0..count {
-    has_bit(rivals[lane / lane_count], lane % lane_count) == plain.competes(lane)
+    has_bit(rivals[lane / lane_count], lane % lane_count) == sifting.competes(lane)
   }
 }

@@ -1,9 +1,9 @@
-// Why the plain frame keeps the gestures that the rules do, and so follows them with any sets.
+// Why the lane spec keeps the gestures that the rules do, and so follows them with any sets.
 import ../input { Buttons, all_buttons }
 import ../rules { Completed, Contest, Game, outranks }
-import ../sifting { Sifting, still_kept }
-import ../snapshot { Snapshot, FrameResult, best_of, everything }
-import ../wiring { is_wired }
+import ./lane_spec/sifting { Sifting, still_kept }
+import ./lane_spec/snapshot { Snapshot, FrameResult, best_of, everything }
+import ./lane_spec/wiring { is_wired }
 import ./chains { lane_is_placed }
 import ./choosing {
   Tables, are_unspent, board_reads, buffer_left, ends_alike, follows, has_contest, has_kept,
@@ -114,7 +114,7 @@ proof fn candidate_is_held(game: Game, id: Int, frame: Int) {
   lasts_unless_renewed(game, before.second, id, frame)
 }
 
-// Whether the plain version sifts this frame's gestures.
+// Whether the lane spec sifts this frame's gestures.
 spec fn is_sifting(game: Game, tables: Tables, sifting: Sifting, frame: Int) -> Bool {
   tables.are_for(game)
     and tables.have_buffers(game, frame)

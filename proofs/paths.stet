@@ -1,4 +1,4 @@
-// Why each of the three paths through a frame does to a bank what the plain version does to its
+// Why each of the three paths through a frame does to a bank what the lane spec does to its
 // lanes. A bank's lowest lane is `base`.
 part of bank
 

@@ -1,5 +1,5 @@
 #!/bin/sh
-# Checks that optimized builds read frames with sets, and buttons that are let go, as a plain build
+# Checks that optimized builds read frames with sets, and buttons that are let go, as a dev build
 # does, with and without AVX-512.
 set -eu
 

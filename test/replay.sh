@@ -1,6 +1,6 @@
 #!/bin/sh
 # Runs the whole benchmark through optimized builds, with and without AVX-512, since other tests run
-# vector code a lane at a time. The totals are the ones that the plain version gives.
+# vector code a lane at a time. The totals are the ones that tests/plain/ gives.
 set -eu
 
 expected='12614700 frames read, move numbers adding up to 13937442

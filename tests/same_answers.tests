@@ -1,4 +1,4 @@
-// The package against its plain version, on every answer that a caller can get.
+// The package against its plain version in tests/plain/, on every answer that a caller can get.
 import gestures { Direction, ExtraTime, Frames, Input, Move, MoveSet, Reader, State, Timing }
 import random { Rng }
 import /bench/load

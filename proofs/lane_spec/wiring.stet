@@ -1,11 +1,11 @@
-// What it means for lanes' jobs to be those of a list of moves. This is only for proofs.
-import ./counters { lane_count }
-import ./input { Buttons, button_count }
-import ./jobs { Job }
-import ./motion { is_set_of }
-import ./moves { ExtraTime, Move }
-import ./notation { WrittenStep, steps_of }
-import ./rules { allowances_of, outranks }
+// What it means for lanes' jobs to be those of a list of moves.
+import ../../counters { lane_count }
+import ../../input { Buttons, button_count }
+import ../../jobs { Job }
+import ../../motion { is_set_of }
+import ../../moves { ExtraTime, Move }
+import ../../notation { WrittenStep, steps_of }
+import ../../rules { allowances_of, outranks }
 
 // How many lanes the first `count` steps take.
 pub spec fn lanes_of(steps: [WrittenStep], count: Int) -> Int {

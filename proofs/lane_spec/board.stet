@@ -1,9 +1,12 @@
-// The plain version of bank.stet, for proofs: one lane at a time, with one way to read a frame.
-import ./bank { Change }
-import ./counters { lane_count }
-import ./input { Buttons, Direction, all_buttons, direction_count }
-import ./jobs { Job }
-import ./rules { permits }
+// The files in this folder are the *lane spec*, which never runs. It says what a frame does one
+// lane at a time. The code is proved to follow it, and it's proved to follow rules.stet.
+//
+// This is its account of bank.stet, with only one way to read a frame.
+import ../../bank { Change }
+import ../../counters { lane_count }
+import ../../input { Buttons, Direction, all_buttons, direction_count }
+import ../../jobs { Job }
+import ../../rules { permits }
 import ./wiring { job_at }
 
 // Each lane's job and counter, across all the banks.
