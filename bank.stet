@@ -7,17 +7,17 @@
 // A bank never hears which move was chosen, so a match depends only on the inputs and the move's
 // own timing. That's why more time can't take a match away.
 import masks
-import ./proofs/lane_spec/board {
-  Board, asks_for, could_use, is_chained, is_inside, lowest_button, may_follow, needs,
-}
 import ./counters { Counters, Lane, Lanes, lane_count }
 import ./input {
   Button, Buttons, Direction, Directions, all_buttons, button_count, direction_count,
 }
 import ./jobs { Job }
 import ./move_set { MoveSet, members_of }
-import ./rules { permits }
+import ./proofs/lane_spec/board {
+  Board, asks_for, could_use, is_chained, is_inside, lowest_button, may_follow, needs,
+}
 import ./proofs/lane_spec/wiring { job_at }
+import ./rules { permits }
 
 part proofs/carries, proofs/layout, proofs/paths
 

@@ -1,17 +1,17 @@
 // Packs moves into banks of lanes.
 import ./bank { Layout }
-import ./proofs/lane_spec/board { is_chained }
 import ./counters { Counters, Lane, lane_count, value_at }
 import ./input { Buttons, Directions, button_count, direction_count }
 import ./jobs { Job, Kind }
 import ./motion { Step }
-import ./moves { Catalog, CompileError, ExtraTime, CheckedMove, Move, MoveId }
+import ./moves { Catalog, CheckedMove, CompileError, ExtraTime, Move, MoveId }
 import ./notation { WrittenStep, steps_of }
 import ./proofs/chains { wired_is_chained }
-import ./rules { outranks }
+import ./proofs/lane_spec/board { is_chained }
 import ./proofs/lane_spec/wiring {
   are_ranks, buttons_from, has_rows, is_in_row, is_placed, is_wired, job_at, lanes_of, width_of,
 }
+import ./rules { outranks }
 
 part proofs/rows
 

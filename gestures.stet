@@ -8,7 +8,6 @@ pub module
 import masks
 import ./arbiter { Arbiter, Match }
 import ./bank { Banks, Change }
-import ./proofs/lane_spec/board { Board, asks_for, is_chained }
 import ./compiler { Machine, Rank }
 import ./counters { Counters, Lanes, lane_count }
 import ./faults
@@ -17,12 +16,13 @@ import ./keeper { Keeper }
 import ./move_set { members_of }
 import ./moves { Catalog }
 import ./proofs/choosing { Tables }
-import ./search { Search }
+import ./proofs/lane_spec/board { Board, asks_for, is_chained }
+import ./proofs/lane_spec/sifting { Sifting }
 import ./proofs/lane_spec/snapshot {
-  Line, Rival, Snapshot, FrameResult, best_of, blank, everything, first_completed, makes_anew,
+  FrameResult, Line, Rival, Snapshot, best_of, blank, everything, first_completed, makes_anew,
   renews, rival_at,
 }
-import ./proofs/lane_spec/sifting { Sifting }
+import ./search { Search }
 import ./trail { Trail }
 
 part proofs/frames
@@ -107,6 +107,14 @@ pub fn State.new<banks>() -> State<banks> { State { progress: Banks<banks> {} } 
 // Whether the state is new, or was last advanced by a reader of the same moves.
 pub fn Reader.can_continue<banks>(self, state: State<banks>) -> Bool {
   state.fingerprint == @fingerprint or state == State<banks>.new()
+}
+
+// The input on the latest frame.
+pub spec fn State.held<banks>(self) -> Input { @previous }
+
+// Whether a state is new, or else was last advanced with moves that hash differently.
+internal spec fn State.is_new_to<banks>(self, move_list: [Move]) -> Bool {
+  self == State<banks>.new() or @fingerprint != moves.fingerprint(move_list)
 }
 
 // Reads one frame, and returns the move that comes out on it, if any. With no set, all moves are

@@ -6,11 +6,11 @@
 import masks
 import ./arbiter { Match, hopeless }
 import ./bank { Change, Layout }
-import ./proofs/lane_spec/board { Board, is_chained, needs }
 import ./compiler { Machine, Rank }
 import ./counters { Counters, Lanes, lane_count }
 import ./input { Buttons }
 import ./move_set { MoveSet }
+import ./proofs/lane_spec/board { Board, is_chained, needs }
 import ./proofs/lane_spec/sifting { Sifting, if_lasting, still_kept }
 import ./proofs/lane_spec/snapshot
 

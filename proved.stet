@@ -1,22 +1,22 @@
-// Rules about whole runs of frames. This file is only here for its proofs.
+// What's promised about whole games. `play` says that a reader gives the answers of rules.stet, and
+// the rest say what follows from that. Their other terms are defined in glossary.stet. Only the
+// `require` and `claim` lines are promises, and whatever is imported from proofs/ is a reason.
 import ./gestures { CompileError, ExtraTime, Input, Move, MoveId, MoveSet, Reader, State }
+import ./glossary {
+  allowed_since, better_chords, chord_count, chords_are_within, comes_out_by, competes,
+  follows_another, has_its_turn, has_lost_a_press, is_beaten, is_dismissed, is_in_line, is_looser,
+  is_made, is_next, is_within_two, leads, longest_wait,
+}
 import ./input { button_count }
 import ./move_set { members_of }
 import ./notation { steps_of }
 import ./proofs/choosing { follows }
 import ./proofs/keeping { frame_follows }
-import ./proofs/loosening { is_looser, matches_as_often }
+import ./proofs/loosening { matches_as_often }
 import ./proofs/presses { contest_is_fair, presses_only_get_later, stays_given }
-import ./proofs/priority {
-  allowed_since, better_chords, chord_count, chords_are_within, comes_out_by, follows_another,
-  is_beaten, is_dismissed, is_next, is_within_two, leads, line_is_recent, longest_wait,
-  stays_unless_beaten, turn_is_answered, waits_briefly,
-}
+import ./proofs/priority { line_is_recent, stays_unless_beaten, turn_is_answered, waits_briefly }
 import ./proofs/settings { blank_follows, can_take_over }
-import ./proofs/turns {
-  competes, has_its_turn, has_lost_a_press, has_no_new_gesture, is_in_line, is_made, takes_its_turn,
-  waits_for_its_turn,
-}
+import ./proofs/turns { has_no_new_gesture, takes_its_turn, waits_for_its_turn }
 import ./rules { Completed, Game, outranks }
 
 // What a reader says about one frame: the move that comes out, and whether each move matched.

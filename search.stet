@@ -8,7 +8,7 @@ import masks
 import ./counters { lane_count }
 import ./faults { Cause, Fault }
 import ./motion { Step }
-import ./moves { Frames, CheckedMove, max_allowance }
+import ./moves { CheckedMove, Frames, max_allowance }
 import ./terms { Terms }
 import ./trail { Frame, Past, Press, Run, Runs, run_count }
 

@@ -1,8 +1,8 @@
 // Why the compiler's rows are whole, as a bank needs them to be.
-import ./lane_spec/board { has_one_below, is_chained, may_follow }
 import ../counters { lane_count }
 import ../jobs { Job }
 import ../moves { ExtraTime, Move }
+import ./lane_spec/board { has_one_below, is_chained, may_follow }
 import ./lane_spec/wiring { is_in_row, is_placed, is_wired, job_at }
 
 // All that the wiring says about one lane.

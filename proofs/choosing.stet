@@ -1,16 +1,16 @@
 // Why the lane spec chooses the move that the rules do.
-import ./lane_spec/board { Board, asks_for, could_use }
 import ../counters { Counters, value_at }
 import ../input { Buttons, button_count }
+import ../moves { ExtraTime }
 import ../rules { Completed, Contest, Game, outranks, permits }
+import ./chains { lane_is_placed, row_is_placed }
+import ./counting { all_agree, armed_on, board_keeps_count, change_on, is_before, sees_it_let_go }
+import ./lane_spec/board { Board, asks_for, could_use }
 import ./lane_spec/snapshot {
-  Line, Rival, Snapshot, FrameResult, Waiting, after_presses, blocks, first_completed, holds_any,
+  FrameResult, Line, Rival, Snapshot, Waiting, after_presses, blocks, first_completed, holds_any,
   makes_anew, renews, rival_at, wait_for,
 }
 import ./lane_spec/wiring { are_ranks, is_wired }
-import ../moves { ExtraTime }
-import ./chains { lane_is_placed, row_is_placed }
-import ./counting { all_agree, armed_on, board_keeps_count, change_on, is_before, sees_it_let_go }
 import ./matching { about_row, are_among, button_lane, completes_as_it_matches }
 import ./presses {
   about_best, about_candidate, contest_is_fair, latest_has_its_presses, opening_is_fair,

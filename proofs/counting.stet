@@ -1,15 +1,15 @@
 // Why each lane's counter always says what the rules do about the game so far.
 import ../bank { Change }
-import ./lane_spec/board { Board, lowest_button }
 import ../input { Buttons, button_count }
 import ../jobs { Job }
 import ../moves { Move, buttons_on_release }
 import ../notation { WrittenStep, steps_of }
 import ../rules { Game }
+import ./chains { lane_is_placed, row_is_placed }
+import ./lane_spec/board { Board, lowest_button }
 import ./lane_spec/wiring {
   comes_after, is_in_row, is_part_of, is_placed, is_wired, job_at, start_of,
 }
-import ./chains { lane_is_placed, row_is_placed }
 
 pub spec fn release_buttons(game: Game) -> Buttons {
   buttons_on_release(game.moves, game.moves.size)

@@ -1,9 +1,6 @@
 // What a reader's state means in the lane spec, and why its shortcuts are safe.
 part of gestures
 
-// The input on the latest frame.
-pub spec fn State.held<banks>(self) -> Input { @previous }
-
 // The buttons that are down, and those of them that are armed.
 spec fn State.buttons_down<banks>(self) -> (Buttons, Buttons) { (@previous.buttons, @armed) }
 
@@ -11,11 +8,6 @@ internal spec fn Reader.is_for<banks>(self, move_list: [Move], extra: ExtraTime)
   @fingerprint == moves.fingerprint(move_list)
     and @release_buttons == moves.buttons_on_release(move_list, move_list.size)
     and @machine.is_for(move_list, extra)
-}
-
-// Whether a state is new, or else was last advanced with moves that hash differently.
-internal spec fn State.is_new_to<banks>(self, move_list: [Move]) -> Bool {
-  self == State<banks>.new() or @fingerprint != moves.fingerprint(move_list)
 }
 
 internal spec fn Reader.tables<banks>(self) -> Tables {

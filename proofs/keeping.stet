@@ -1,16 +1,16 @@
 // Why the lane spec keeps the gestures that the rules do, and so follows them with any sets.
 import ../input { Buttons, all_buttons }
 import ../rules { Completed, Contest, Game, outranks }
-import ./lane_spec/sifting { Sifting, still_kept }
-import ./lane_spec/snapshot { Snapshot, FrameResult, best_of, everything }
-import ./lane_spec/wiring { is_wired }
 import ./chains { lane_is_placed }
 import ./choosing {
-  Tables, are_unspent, board_reads, buffer_left, ends_alike, follows, has_contest, has_kept,
-  is_best, is_chosen, is_kept_as, is_opening, is_outcome, is_ready, is_set_on, presses_renew,
-  reads_alike, gives_alike, sets_aside_alike, spends_alike, stands_as, takes_presses_alike,
+  Tables, are_unspent, board_reads, buffer_left, ends_alike, follows, gives_alike, has_contest,
+  has_kept, is_best, is_chosen, is_kept_as, is_opening, is_outcome, is_ready, is_set_on,
+  presses_renew, reads_alike, sets_aside_alike, spends_alike, stands_as, takes_presses_alike,
 }
 import ./counting { armed_on, change_on, is_before, release_buttons }
+import ./lane_spec/sifting { Sifting, still_kept }
+import ./lane_spec/snapshot { FrameResult, Snapshot, best_of, everything }
+import ./lane_spec/wiring { is_wired }
 import ./matching { about_row, completes_as_it_matches, needs_its_buttons }
 import ./presses { about_candidate, contest_is_fair }
 

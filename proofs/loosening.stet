@@ -1,25 +1,9 @@
 // Why more time never takes a match away. This is about the rules alone.
+import ../glossary { is_looser }
 import ../input { button_count }
 import ../moves { Move }
 import ../notation { steps_of }
 import ../rules { Game }
-
-// The inputs and the gesture are the same, and no allowance is shorter on any frame. It may have
-// gained `on_release`.
-pub spec fn is_looser(loose: Game, eased: Move, strict: Game, move: Move) -> Bool {
-  loose.held == strict.held
-    and loose.inputs == strict.inputs
-    and eased.motion == move.motion
-    and eased.buttons == move.buttons
-    and (eased.on_release or not move.on_release)
-    and every frame in 0..strict.inputs.size {
-      (more, less) = (loose.allowances(eased, frame), strict.allowances(move, frame))
-      more.step >= less.step
-        and more.press >= less.press
-        and more.chord >= less.chord
-        and more.slip >= less.slip
-    }
-}
 
 proof fn begins_as_often(
   loose: Game,

@@ -1,17 +1,17 @@
 // Why a row completes just when the rules say that its gesture matches.
-import ./lane_spec/board { Board, asks_for, is_inside, lowest_button, needs }
 import ../input { Buttons, all_buttons, button_count }
 import ../jobs { Job }
 import ../moves { ExtraTime, Move }
 import ../notation { steps_of }
 import ../rules { Game }
-import ./lane_spec/wiring {
-  are_ranks, buttons_from, is_in_row, is_placed, is_wired, job_at, width_of,
-}
 import ./chains { lane_is_placed, row_is_placed }
 import ./counting {
   all_agree, board_keeps_count, change_on, hit_as_it_is_made, is_before, sees_it_let_go, time_left,
   time_left_is_right,
+}
+import ./lane_spec/board { Board, asks_for, is_inside, lowest_button, needs }
+import ./lane_spec/wiring {
+  are_ranks, buttons_from, is_in_row, is_placed, is_wired, job_at, width_of,
 }
 
 pub spec fn button_lane(rank: Int, buttons: Buttons, button: Int) -> Int {

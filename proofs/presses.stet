@@ -1,4 +1,5 @@
 // Why a press gives at most one move. This is about the rules alone.
+import ../glossary { was_completed }
 import ../input { button_count }
 import ../rules { Completed, Contest, Game }
 
@@ -10,13 +11,6 @@ pub proof fn presses_only_get_later(game: Game, button: Int, early: Int, late: I
     or game.latest_press(button, late) == game.latest_press(button, early)
 
   if early < late { presses_only_get_later(game, button, early, late - 1) }
-}
-
-// Whether a gesture matched by this frame, and wasn't set aside.
-pub spec fn was_completed(game: Game, gesture: Completed, frame: Int) -> Bool {
-  0 <= gesture.move < game.moves.size
-    and 0 <= gesture.frame <= frame
-    and game.makes_anew(game.contest(gesture.frame - 1), gesture.move, gesture.frame)
 }
 
 // All of a contest's gestures were really made, and each one in line has presses of its own.

@@ -1,9 +1,15 @@
 // Why a gesture only loses to a better one, and isn't kept waiting for ever. This is about the
 // rules alone.
+import ../glossary {
+  Defeat, allowed_since, better_among, better_chords, chord_count, chords_are_within, comes_out_by,
+  competes, follows_another, has_its_turn, has_lost_a_press, is_answered, is_beaten, is_chord,
+  is_dismissed, is_in_line, is_next, is_within_two, leads, longest_wait, loses_its_leader, may_beat,
+  was_completed,
+}
 import ../input { button_count }
 import ../rules { Completed, Contest, Game, outranks }
-import ./presses { about_best, contest_is_fair, was_completed }
-import ./turns { competes, has_its_turn, has_lost_a_press, is_in_line, takes_its_turn }
+import ./presses { about_best, contest_is_fair }
+import ./turns { takes_its_turn }
 
 proof fn only_loses_to_better(game: Game, gesture: Completed, frame: Int) {
   require has_its_turn(game, gesture, frame)
@@ -14,33 +20,6 @@ proof fn only_loses_to_better(game: Game, gesture: Completed, frame: Int) {
 
   takes_its_turn(game, gesture, frame)
   contest_is_fair(game, frame - 1)
-}
-
-// Whether this is a gesture that's at least as good as `id`.
-pub spec fn leads(game: Game, gesture: Completed?, id: Int) -> Bool {
-  gesture is some(found)
-    and 0 <= found.move < game.moves.size
-    and not outranks(game.moves, id, found.move)
-}
-
-pub spec fn chords_are_within(game: Game, longest: Int) -> Bool {
-  longest >= 0 and every move in game.moves {
-    move.timing.chord <= longest
-      and every extra in game.extra { move.timing.chord + extra.chord <= longest }
-  }
-}
-
-spec fn is_chord(game: Game, id: Int) -> Bool { game.move(id).buttons.count_ones() > 1 }
-
-pub spec fn chord_count(game: Game) -> Int {
-  range_list(0, game.moves.size).count(id => is_chord(game, id))
-}
-
-// How many chords outrank this move.
-pub spec fn better_chords(game: Game, id: Int) -> Int { better_among(game, id, game.moves.size) }
-
-spec fn better_among(game: Game, id: Int, count: Int) -> Int {
-  range_list(0, count).count(other => is_chord(game, other) and outranks(game.moves, other, id))
 }
 
 proof fn better_has_fewer(game: Game, id: Int, other: Int, count: Int) {
@@ -119,37 +98,6 @@ proof fn keeps_its_time(game: Game, leader: Completed, frame: Int, longest: Int)
   }
 }
 
-// On this frame, a gesture that's at least as good as `id` comes out, or has to leave the line.
-pub spec fn is_answered(game: Game, id: Int, frame: Int) -> Bool {
-  before = game.contest(frame - 1)
-  leads(game, game.comes_out(frame), id)
-    or (leads(game, before.leader, id) and game.bars(before.leader, frame))
-    or (leads(game, before.second, id) and game.bars(before.second, frame))
-}
-
-// That happens by the frame `limit`, and no other move comes out first.
-pub spec fn is_next(game: Game, id: Int, frame: Int, limit: Int) -> Bool {
-  any out in frame + 1..limit + 1 {
-    is_answered(game, id, out)
-      and every between in frame + 1..out { game.comes_out(between) is none }
-  }
-}
-
-// Whether the first in line isn't allowed on this frame, and so has to leave.
-pub spec fn loses_its_leader(game: Game, frame: Int) -> Bool {
-  game.bars(game.contest(frame - 1).leader, frame)
-}
-
-// The same, except that one other move may come out or leave the line by the frame `limit`. It's
-// then answered at most `delay` frames later.
-pub spec fn is_within_two(game: Game, id: Int, frame: Int, limit: Int, delay: Int) -> Bool {
-  any out in frame + 1..limit + 1 {
-    is_passed = game.comes_out(out) is not none or loses_its_leader(game, out)
-    (is_answered(game, id, out) or (is_passed and is_next(game, id, out, out + delay)))
-      and every between in frame + 1..out { game.comes_out(between) is none }
-  }
-}
-
 proof fn leader_comes_out(game: Game, id: Int, frame: Int, limit: Int, longest: Int) {
   require chords_are_within(game, longest), leads(game, game.contest(frame).leader, id)
   require game.contest(frame).leader is some(first)
@@ -225,23 +173,6 @@ pub proof fn turn_is_answered(game: Game, gesture: Completed, frame: Int, longes
   }
 }
 
-// The most frames from a gesture's turn to its move.
-pub spec fn longest_wait(game: Game, longest: Int) -> Int {
-  max(chord_count(game) * longest, 1) + 1
-}
-
-// The frame on which a gesture matched, or else the later one since which its move has been
-// allowed.
-pub spec fn allowed_since(game: Game, gesture: Completed, frame: Int) -> Int {
-  opaque
-
-  decreases max(frame - gesture.frame, 0)
-  claim min(gesture.frame, frame) <= result <= frame
-
-  if frame <= gesture.frame or not game.allows(gesture.move, frame - 1) { return frame }
-  allowed_since(game, gesture, frame - 1)
-}
-
 // Whether a gesture's turn came within its buffer, and at most `most` frames before this one.
 pub spec fn is_recent(game: Game, gesture: Completed, frame: Int, most: Int) -> Bool {
   frame - most <= allowed_since(game, gesture, frame) <= game.buffer_end(gesture)
@@ -298,11 +229,6 @@ pub proof fn line_is_recent(game: Game, frame: Int, longest: Int) {
   }
 }
 
-// Whether the move that comes out on this frame may have been second in line until just now.
-pub spec fn follows_another(game: Game, frame: Int) -> Bool {
-  game.comes_out(frame - 1) is not none or loses_its_leader(game, frame)
-}
-
 pub proof fn waits_briefly(game: Game, frame: Int, longest: Int) {
   require chords_are_within(game, longest)
   claim if game.comes_out(frame) is some(gesture) {
@@ -327,47 +253,9 @@ pub proof fn waits_briefly(game: Game, frame: Int, longest: Int) {
   }
 }
 
-// Whether a gesture was second in line when this frame's gestures came to compete.
-spec fn was_second(game: Game, gesture: Completed, frame: Int) -> Bool {
-  game.opening(game.contest(frame - 1), frame).second == gesture
-}
-
-spec data Defeat { winner: Completed, frame: Int }
-
-// The winner is another gesture that was really made, and is at least as good. It shares one of the
-// loser's presses, or else the two competed on the same frame, or met in a contest for second
-// place.
-spec fn may_beat(game: Game, defeat: Defeat, loser: Completed) -> Bool {
-  Defeat { winner, frame } = defeat
-  winner != loser
-    and was_completed(game, winner, frame)
-    and not outranks(game.moves, loser.move, winner.move)
-    and (game.share_a_press(winner, loser)
-      or (competes(game, loser, frame)
-        and (competes(game, winner, frame) or was_second(game, winner, frame)))
-      or (competes(game, winner, frame) and was_second(game, loser, frame)))
-}
-
-pub spec fn is_beaten(game: Game, gesture: Completed) -> Bool {
-  opaque
-
-  any defeat: Defeat { may_beat(game, defeat, gesture) }
-}
-
 proof fn beats(game: Game, winner: Completed?, loser: Completed, frame: Int) {
   claim if winner is some(found) and may_beat(game, Defeat { winner: found, frame }, loser) {
     is_beaten(game, loser)
-  }
-}
-
-pub spec fn comes_out_by(game: Game, gesture: Completed, limit: Int) -> Bool {
-  any out in 0..limit + 1 { game.comes_out(out) == gesture }
-}
-
-// After the frame `turn` and by `limit`, a gesture has to leave the line because it isn't allowed.
-pub spec fn is_dismissed(game: Game, gesture: Completed, turn: Int, limit: Int) -> Bool {
-  any frame in turn + 1..limit + 1 {
-    is_in_line(game, gesture, frame - 1) and not game.allows(gesture.move, frame)
   }
 }
 

@@ -1,14 +1,14 @@
 // Why a game can begin with any reader, and go on with another whose timing differs.
-import ./lane_spec/board { Board }
 import ../input { Direction, direction_count }
 import ../jobs { Job }
 import ../moves { ExtraTime, Move }
 import ../rules { Game }
-import ./lane_spec/snapshot { blank }
-import ./lane_spec/wiring { is_wired, job_at }
 import ./chains { lane_is_placed, row_is_placed }
 import ./choosing { Tables, follows, has_contest, has_kept }
 import ./counting { agrees, all_agree, change_on, time_left }
+import ./lane_spec/board { Board }
+import ./lane_spec/snapshot { blank }
+import ./lane_spec/wiring { is_wired, job_at }
 
 pub proof fn blank_follows(game: Game, tables: Tables, jobs: [Job], extra: ExtraTime) {
   spec state = blank(jobs, game.held)

@@ -1,39 +1,13 @@
 // Why a gesture competes when its turn comes, unless it has lost a press. This is about the rules
 // alone.
+import ../glossary {
+  awaits_its_turn, competes, has_its_turn, has_lost_a_press, is_in_line, is_made, loses_a_press,
+  was_completed,
+}
 import ../input { button_count }
 import ../rules { Completed, Game, outranks }
 import ./presses {
-  about_candidate, contest_is_fair, latest_has_its_presses, presses_only_get_later, was_completed,
-}
-
-pub spec fn is_in_line(game: Game, gesture: Completed, frame: Int) -> Bool {
-  game.contest(frame).leader == gesture or game.contest(frame).second == gesture
-}
-
-// Whether a move matches on this frame, and that isn't set aside.
-pub spec fn is_made(game: Game, id: Int, frame: Int) -> Bool {
-  game.makes_anew(game.contest(frame - 1), id, frame)
-}
-
-// A gesture was made or had to leave the line, either on this frame or on an earlier one. Its move
-// wasn't allowed from then until this frame, and hasn't been made again.
-pub spec fn awaits_its_turn(game: Game, gesture: Completed, frame: Int) -> Bool {
-  decreases max(frame - gesture.frame, 0)
-
-  if frame <= gesture.frame { return frame == gesture.frame }
-
-  if is_made(game, gesture.move, frame) { return false }
-  (is_in_line(game, gesture, frame - 1) and not game.allows(gesture.move, frame))
-    or (awaits_its_turn(game, gesture, frame - 1) and not game.allows(gesture.move, frame - 1))
-}
-
-// This is then the first frame on which its move is allowed. It's within its buffer, and the move
-// hasn't had a button pressed. So an allowed match has its turn at once, unless it's set aside.
-pub spec fn has_its_turn(game: Game, gesture: Completed, frame: Int) -> Bool {
-  was_completed(game, gesture, frame)
-    and awaits_its_turn(game, gesture, frame)
-    and game.allows(gesture.move, frame)
-    and game.lasts(gesture, gesture.move, frame)
+  about_candidate, contest_is_fair, latest_has_its_presses, presses_only_get_later,
 }
 
 pub proof fn waits_for_its_turn(game: Game, gesture: Completed, turn: Int) {
@@ -48,36 +22,6 @@ pub proof fn waits_for_its_turn(game: Game, gesture: Completed, turn: Int) {
   claim awaits_its_turn(game, gesture, turn) and game.is_latest(gesture, turn)
 
   if gesture.frame < turn { waits_for_its_turn(game, gesture, turn - 1) }
-}
-
-pub spec fn competes(game: Game, gesture: Completed, frame: Int) -> Bool {
-  before = game.contest(frame - 1)
-  game.contender(before, game.opening(before, frame).given, gesture.move, frame) == gesture
-}
-
-// One of a gesture's presses makes a move on this frame. That move is at least as good, or else the
-// gesture's own isn't allowed, or was still kept as the frame began, or the move left the line
-// before the gesture was finished by letting go.
-pub spec fn loses_a_press(game: Game, gesture: Completed, frame: Int) -> Bool {
-  game.comes_out(frame) is some(winner)
-    and game.share_a_press(winner, gesture)
-    and (not outranks(game.moves, gesture.move, winner.move)
-      or not game.allows(gesture.move, frame)
-      or (gesture.frame < frame and not game.allows(gesture.move, frame - 1))
-      or is_before_letting_go(game, gesture, frame))
-}
-
-// Whether a move that comes out on this frame does so before the player finishes a gesture by
-// letting go. One that's free as a frame begins leaves before that frame's gestures compete.
-spec fn is_before_letting_go(game: Game, gesture: Completed, frame: Int) -> Bool {
-  game.lets_go(game.move(gesture.move), gesture.frame)
-    and (frame < gesture.frame
-      or (frame == gesture.frame
-        and game.opening(game.contest(frame - 1), frame).latest is not none))
-}
-
-pub spec fn has_lost_a_press(game: Game, gesture: Completed, frame: Int) -> Bool {
-  any earlier in 0..frame + 1 { loses_a_press(game, gesture, earlier) }
 }
 
 // A move waits for a better gesture that's allowed, and that a press will finish with one of its

@@ -1,10 +1,10 @@
 // The lane spec of keeper.stet: one lane at a time, and without near misses.
 import ../../bank { Change }
-import ./board { Board, needs }
 import ../../counters { Counters, value_at }
 import ../../input { Buttons, all_buttons }
 import ../../jobs { Job }
 import ../../rules { permits }
+import ./board { Board, needs }
 import ./snapshot { Line, makes_anew }
 
 // A frame whose gestures are about to compete. The board hasn't read it yet, and `kept` has what

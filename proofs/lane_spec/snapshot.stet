@@ -1,10 +1,10 @@
 // The lane spec of a reader's frame. It has no shortcut for a rest or a stick move.
 import ../../bank { Change }
-import ./board { Board, asks_for }
 import ../../counters { Counters }
 import ../../input { Buttons, Input }
 import ../../jobs { Job }
 import ../../rules { permits }
+import ./board { Board, asks_for }
 import ./sifting { Sifting, still_kept }
 
 // A match in line, its presses that are still their buttons' latest, its frames to wait, and those
