@@ -14,7 +14,10 @@ import ./proofs/choosing { follows }
 import ./proofs/keeping { frame_follows }
 import ./proofs/loosening { matches_as_often }
 import ./proofs/presses { contest_is_fair, presses_only_get_later, stays_given }
-import ./proofs/priority { line_is_recent, stays_unless_beaten, turn_is_answered, waits_briefly }
+import ./proofs/priority {
+  leader_is_next, line_is_recent, only_loses_to_better, second_comes_out, stays_unless_beaten,
+  waits_briefly,
+}
 import ./proofs/settings { blank_follows, can_take_over }
 import ./proofs/turns { has_no_new_gesture, takes_its_turn, waits_for_its_turn }
 import ./rules { Completed, Game, outranks }
@@ -280,7 +283,14 @@ pub proof fn the_highest_priority_wins(game: Game, gesture: Completed, turn: Int
     or (game.contest(turn).second is not none
       and is_within_two(game, id, turn, turn + 1 + chord_count(game) * longest, delay))
 
-  turn_is_answered(game, gesture, turn, longest)
+  only_loses_to_better(game, gesture, turn)
+  contest_is_fair(game, turn)
+  leader = game.contest(turn).leader else return
+  if leads(game, leader, id) {
+    leader_is_next(game, id, turn, longest)
+  } else if leads(game, game.contest(turn).second, id) {
+    second_comes_out(game, id, turn, turn + 1 + chord_count(game) * longest, longest)
+  }
 }
 
 // A gesture that has its turn gives its own move, unless it has lost a press, has to leave the

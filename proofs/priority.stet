@@ -11,7 +11,7 @@ import ../rules { Completed, Contest, Game, outranks }
 import ./presses { about_best, contest_is_fair }
 import ./turns { takes_its_turn }
 
-proof fn only_loses_to_better(game: Game, gesture: Completed, frame: Int) {
+pub proof fn only_loses_to_better(game: Game, gesture: Completed, frame: Int) {
   require has_its_turn(game, gesture, frame)
   claim has_lost_a_press(game, gesture, frame)
     or leads(game, game.contest(frame).leader, gesture.move)
@@ -114,7 +114,7 @@ proof fn leader_comes_out(game: Game, id: Int, frame: Int, limit: Int, longest: 
   leader_comes_out(game, id, frame + 1, limit, longest)
 }
 
-proof fn leader_is_next(game: Game, id: Int, frame: Int, longest: Int) {
+pub proof fn leader_is_next(game: Game, id: Int, frame: Int, longest: Int) {
   require chords_are_within(game, longest), 0 <= id < game.moves.size
   require leads(game, game.contest(frame).leader, id)
   claim is_next(game, id, frame, frame + 1 + better_chords(game, id) * longest)
@@ -125,7 +125,7 @@ proof fn leader_is_next(game: Game, id: Int, frame: Int, longest: Int) {
   leader_comes_out(game, id, frame, frame + 1 + better_chords(game, id) * longest, longest)
 }
 
-proof fn second_comes_out(game: Game, id: Int, frame: Int, limit: Int, longest: Int) {
+pub proof fn second_comes_out(game: Game, id: Int, frame: Int, limit: Int, longest: Int) {
   require chords_are_within(game, longest), 0 <= id < game.moves.size
   require leads(game, game.contest(frame).second, id)
   require game.contest(frame).leader is some(first)
@@ -147,29 +147,6 @@ proof fn second_comes_out(game: Game, id: Int, frame: Int, limit: Int, longest: 
     second_comes_out(game, id, frame + 1, limit, longest)
   } else {
     leader_comes_out(game, id, frame + 1, limit, longest)
-  }
-}
-
-// A gesture that has its turn gives its move, or loses to one that's at least as good.
-pub proof fn turn_is_answered(game: Game, gesture: Completed, frame: Int, longest: Int) {
-  spec id = gesture.move
-  spec delay = 1 + better_chords(game, id) * longest
-  spec limit = frame + 1 + chord_count(game) * longest
-
-  require has_its_turn(game, gesture, frame), chords_are_within(game, longest)
-
-  claim has_lost_a_press(game, gesture, frame)
-    or leads(game, game.comes_out(frame), id)
-    or is_next(game, id, frame, frame + delay)
-    or (game.contest(frame).second is not none and is_within_two(game, id, frame, limit, delay))
-
-  only_loses_to_better(game, gesture, frame)
-  contest_is_fair(game, frame)
-  leader = game.contest(frame).leader else return
-  if leads(game, leader, id) {
-    leader_is_next(game, id, frame, longest)
-  } else if leads(game, game.contest(frame).second, id) {
-    second_comes_out(game, id, frame, limit, longest)
   }
 }
 
