@@ -2,6 +2,15 @@
 // the arbiter says which move comes out.
 part of gestures
 
+// Whether the game gave a set of allowed moves on a frame. The first frame without one still
+// involves the keeper, since whatever is kept has its turn then. The keeper skips the frames after
+// that, so what it remembers is out of date on those.
+table SetUse | involves_keeper: Bool {
+  no_set     | false
+  with_set   | true
+  after_set  | true
+}
+
 // Takes the cheapest of four paths that will do for this frame.
 inline fn Reader.read_frame<banks>(
   self,
@@ -20,8 +29,8 @@ inline fn Reader.read_frame<banks>(
   released = state.armed & ~now.buttons
   state.previous.buttons = now.buttons
   state.armed = (state.armed & now.buttons) | (pressed & @release_buttons)
-  if allowed is not none or state.had_set {
-    state.had_set = allowed is not none
+  if allowed is not none or state.set_use is :with_set {
+    state.set_use = if allowed is none { :after_set } else { :with_set }
     prove MoveSet<banks>.all().members() == everything(banks * lane_count)
     set = allowed else MoveSet<banks>.all()
     return @read_with_set(edit state, now.stick, pressed, released, set)
@@ -80,6 +89,7 @@ simd fn Reader.read_any<banks>(
   pressed: Buttons,
   released: Buttons,
 ) -> MoveId? {
+  proved require state.set_use is not :with_set
   claim state.previous.stick == stick
   claim @has_read(
     old state,
@@ -108,6 +118,7 @@ simd fn Reader.read_any<banks>(
 // Reads a frame on which the stick moved, and nothing was pressed or let go.
 simd fn Reader.read_stick<banks>(self, edit state: State<banks>, stick: Direction) -> MoveId? {
   require stick != state.previous.stick
+  proved require state.set_use is not :with_set
   claim state.previous.stick == stick
   claim @has_read(
     old state,
@@ -181,11 +192,13 @@ inline fn Reader.begin_frame<banks>(
   edit state: State<banks>,
   change: Change,
 ) -> Rank<banks>? {
+  proved require state.set_use is not :with_set
   claim state.rested == 0 and state.progress == (old state).progress
   claim state.fingerprint == (old state).fingerprint
     and state.buttons_down() == (old state).buttons_down()
   claim @frame_result(state, result) == @snapshot(old state).begin(@machine.buttons, change)
 
+  state.set_use = :no_set
   @take_in(edit state, change, allowed: none)
   state.arbiter.give_move()
 }
@@ -224,7 +237,6 @@ inline fn Reader.take_in<banks>(
   claim @snapshot(state)
     == @snapshot(old state).take_presses(@machine.buttons, members_of(allowed), change)
 
-  state.keeper_is_current = allowed is not none
   state.came_from = change.came_from
   state.released = change.released
   state.previous.stick = change.stick

@@ -73,11 +73,8 @@ pub type State<banks> {
   // afterward. A frame that would pass the limit is read in full, as a game's first has to be.
   rested: Rest = 0,
   rest_limit: Rest = 0,
-  // Whether the game gave a set of allowed moves on the latest frame.
-  had_set: Bool = false,
-  // Whether the keeper saw the latest frame that was read in full. It skips those that can't
-  // concern it.
-  keeper_is_current: Bool = false,
+  // Whether the latest frame that was read in full had a set, or came right after one.
+  set_use: SetUse = :no_set,
   // That of the reader that read the latest frame. With other moves, the lanes mean other things.
   fingerprint: u64 = 0,
 }
@@ -166,7 +163,7 @@ pub fn Reader.near_misses<banks>(self, state: State<banks>, margin: Frames = 15)
 
   // Most frames are a rest, on which no attempt or kept gesture ends.
   if state.rested > 0 or state.fingerprint != @fingerprint { return [] }
-  if state.keeper_is_current { return @near_misses_with_set(state, margin) }
+  if state.set_use.involves_keeper { return @near_misses_with_set(state, margin) }
   @find_near_misses(state, margin)
 }
 

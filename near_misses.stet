@@ -41,7 +41,7 @@ simd fn Reader.find_near_misses<banks>(
   }
 
   // With no trigger, a gesture only competes if it was kept, or is finished by letting go.
-  if any == 0 and change.released == 0 and not state.keeper_is_current { return [] }
+  if any == 0 and change.released == 0 and not state.set_use.involves_keeper { return [] }
 
   // With no moves, the owner of an unused lane wouldn't be a move either.
   if @move_count() == 0 { return [] }
@@ -76,7 +76,7 @@ simd fn Reader.find_near_misses<banks>(
       if not counters.includes(tried, lane) { continue }
       found = if counters.includes(made, lane) {
         // A match that wasn't allowed went to the keeper instead.
-        if state.keeper_is_current and state.keeper.has_taken(rank) { continue }
+        if state.set_use.involves_keeper and state.keeper.has_taken(rank) { continue }
         @loss(state.arbiter, rank)
       } else if buttons.count_ones() > 1 and state.arbiter.has_used_a_press(rank, buttons) {
         List<Fault>()

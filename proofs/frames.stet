@@ -25,7 +25,7 @@ internal spec fn Reader.snapshot<banks>(self, state: State<banks>) -> Snapshot {
     unspent: state.arbiter.unspent,
     line: state.arbiter.line(state.rested),
     kept: state.keeper.lanes(),
-    had_set: state.had_set,
+    had_set: state.set_use is :with_set,
   }
 }
 
