@@ -30,14 +30,6 @@ pub type Arbiter<banks> {
   // second's. Frames of rest aren't taken off until they're over.
   pub readonly wait: u8 = 0,
   pub readonly second_wait: u8 = 0,
-  // What has happened since `begin_frame`, to explain losses by: the match that came out, the one
-  // that was offered, and those in line that it competed with. Their presses are kept apart, which
-  // takes less room than whole matches.
-  offered_presses: Buttons = 0,
-  opponents_presses: [Buttons; 2] = [0, 0],
-  came_out: Match<banks>? = none,
-  offered: Rank<banks>? = none,
-  opponents: [Rank<banks>?; 2] = [none, none],
 }
 
 Arbiter is Equal
@@ -53,9 +45,6 @@ pub inline fn Arbiter.begin_frame<banks>(
   has_new_set: Bool,
   wait_for: pure fn(Match<banks>) -> u8,
 ) {
-  @came_out = none
-  @offered = none
-  @opponents = [none, none]
   @unspent |= pressed
   @wait = @wait.saturating_sub(rested)
   if edit @leader is some(leader) {
@@ -110,49 +99,56 @@ inline fn Match.use_buffer<banks>(edit self, frames: u8) {
 
 pub inline fn Arbiter.can_spend<banks>(self, presses: Buttons) -> Bool { presses & ~@unspent == 0 }
 
-// A match competes with those in line that share one of its presses, or else for second place. If
-// it outranks them all, it takes the earliest one's place.
+// If a match outranks all of its opponents, it takes the earliest one's place.
 pub inline fn Arbiter.offer<banks>(edit self, rival: Match<banks>, wait: u8) {
   claim @line(0) == (old self).line(0)
     .join(Waiting { rank: rival.rank, presses: rival.presses, wait, buffer: max(rival.buffer, 0) })
 
-  (@offered, @offered_presses) = (rival.rank, rival.presses)
   if @leader is none {
     (@leader, @wait) = (rival, wait)
     return
   }
 
-  contests_first = shares(@leader, rival.presses)
-  contests_second = not contests_first or shares(@second, rival.presses)
-  @opponents = [
-    if contests_first { @leader?.rank } else { none },
-    if contests_second { @second?.rank } else { none },
-  ]
-  @opponents_presses = [@leader?.presses else 0, @second?.presses else 0]
-  if @blocker() is not none { return }
-
-  if contests_first {
-    (@leader, @wait) = (rival, wait)
-    if contests_second { @second = none }
-  } else {
+  opponents = @standing().opponents(rival.presses)
+  if blocker(opponents, rival.rank) is not none { return }
+  if opponents[0] is none {
     (@second, @second_wait) = (rival, wait)
+  } else {
+    (@leader, @wait) = (rival, wait)
+    if opponents[1] is not none { @second = none }
   }
 }
 
-// The first of the opponents that the offered match didn't outrank.
-inline fn Arbiter.blocker<banks>(self) -> Rank<banks>? {
-  offered = try @offered
-  if @opponents[0] is some(rank) and rank <= offered { return rank }
-  if @opponents[1] is some(rank) and rank <= offered { return rank }
+// All that a new gesture has to reckon with: the rank and the presses in each place in line, and
+// the presses that are unspent. That takes less room than whole matches.
+pub data Standing<banks> {
+  ranks: [Rank<banks>?; 2] = [none, none],
+  presses: [Buttons; 2] = [0, 0],
+  unspent: Buttons = 0,
+}
+
+pub inline fn Arbiter.standing<banks>(self) -> Standing<banks> {
+  Standing {
+    ranks: [@leader?.rank, @second?.rank],
+    presses: [@leader?.presses else 0, @second?.presses else 0],
+    unspent: @unspent,
+  }
+}
+
+// A match competes with those in line that share one of its presses, or else for second place.
+pub inline fn Standing.opponents<banks>(self, presses: Buttons) -> [Rank<banks>?; 2] {
+  if @presses[0] & presses == 0 { return [none, @ranks[1]] }
+  [@ranks[0], if @presses[1] & presses != 0 { @ranks[1] } else { none }]
+}
+
+// The first of a match's opponents that it doesn't outrank.
+pub inline fn blocker<banks>(opponents: [Rank<banks>?; 2], rival: Rank<banks>) -> Rank<banks>? {
+  if opponents[0] is some(rank) and rank <= rival { return rank }
+  if opponents[1] is some(rank) and rank <= rival { return rank }
   none
 }
 
-// The matches that lost their places in line on the latest frame.
-pub inline fn Arbiter.overtaken<banks>(self) -> [Rank<banks>?; 2] {
-  if @blocker() is none { @opponents } else { [none, none] }
-}
-
-inline fn shares<banks>(place: Match<banks>?, presses: Buttons) -> Bool {
+pub inline fn shares<banks>(place: Match<banks>?, presses: Buttons) -> Bool {
   place is some(other) and other.presses & presses != 0
 }
 
@@ -160,16 +156,16 @@ inline fn shares<banks>(place: Match<banks>?, presses: Buttons) -> Bool {
 pub inline fn Arbiter.is_due<banks>(self) -> Bool { Int(@wait) + Int(@leader is none) == 0 }
 
 // Lets the leader come out, unless it has to keep waiting.
-pub inline fn Arbiter.give_move<banks>(edit self) -> Rank<banks>? {
+pub inline fn Arbiter.give_move<banks>(edit self) -> Match<banks>? {
   if @is_due() { @spend() } else { none }
 }
 
 // Lets the leader come out if its wait ends with this frame of a rest.
-pub inline fn Arbiter.give_move_during<banks>(edit self, rested: Rest) -> Rank<banks>? {
+pub inline fn Arbiter.give_move_during<banks>(edit self, rested: Rest) -> Match<banks>? {
   if @wait == rested { @spend() } else { none }
 }
 
-inline fn Arbiter.spend<banks>(edit self) -> Rank<banks>? {
+inline fn Arbiter.spend<banks>(edit self) -> Match<banks>? {
   leader = try @leader
   @unspent &= ~leader.presses
   for button in 0..button_count {
@@ -178,8 +174,7 @@ inline fn Arbiter.spend<banks>(edit self) -> Rank<banks>? {
   }
 
   @move_up()
-  @came_out = leader
-  leader.rank
+  leader
 }
 
 inline fn Arbiter.move_up<banks>(edit self) {
@@ -187,45 +182,18 @@ inline fn Arbiter.move_up<banks>(edit self) {
   @second = none
 }
 
-// The rank of the move that a button's latest press has made, or is in line as.
-pub inline fn Arbiter.holder<banks>(self, button: Button) -> Size? {
-  claim if has_bit(@unspent, button) { result == @line(0).holder(button) }
+// The rank of the move that a button's latest press had made, or was in line as, at some point in
+// the latest frame.
+pub inline fn Arbiter.holder<banks>(self, standing: Standing<banks>, button: Button) -> Size? {
+  claim if standing == @standing() and has_bit(@unspent, button) {
+    result == @line(0).holder(button)
+  }
 
   press = u8(1) << button
-  if @unspent & press == 0 { return Int(@spent_on[button]) }
-  if @leader is some(leader) and leader.presses & press != 0 { return Int(leader.rank) }
-  if @second is some(second) and second.presses & press != 0 { return Int(second.rank) }
+  if standing.unspent & press == 0 { return Int(@spent_on[button]) }
+  if standing.presses[0] & press != 0 { return Int(try standing.ranks[0]) }
+  if standing.presses[1] & press != 0 { return Int(try standing.ranks[1]) }
   none
-}
-
-// The same, as it was when the latest frame's gestures came to compete.
-pub inline fn Arbiter.holder_before_offer<banks>(self, button: Button) -> Size? {
-  press = u8(1) << button
-  for place, opponent in @opponents {
-    if opponent is some(rank) and @opponents_presses[place] & press != 0 { return Int(rank) }
-  }
-
-  if @offered is not none and @offered_presses & press != 0 { none } else { @holder(button) }
-}
-
-pub type Verdict<banks> = accepted | outranked_by(Rank<banks>) | press_already_used
-
-// What became of a move with these buttons that matched or was overtaken on the latest frame.
-pub fn Arbiter.verdict<banks>(self, rank: Rank<banks>, buttons: Buttons) -> Verdict<banks> {
-  if @offered == rank {
-    return if @blocker() is some(winner) { :outranked_by(winner) } else { :accepted }
-  }
-
-  if @offered is some(winner) and winner < rank { return :outranked_by(winner) }
-
-  // It would have been offered, if a press hadn't been spent.
-  for place in [@leader, @second, @came_out] {
-    if place is some(winner) and winner.rank < rank and shares(place, buttons) {
-      return :outranked_by(winner.rank)
-    }
-  }
-
-  :press_already_used
 }
 
 // Whether one of these buttons' presses has made this move or a better one, or is in line as this

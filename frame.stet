@@ -54,11 +54,11 @@ inline fn Reader.read_rest<banks>(self, edit state: State<banks>) -> MoveId? {
 
   state.rested += 1
   @rest(edit state.progress, state.previous.stick)
-  rank = try state.arbiter.give_move_during(state.rested)
+  leader = try state.arbiter.give_move_during(state.rested)
 
   // The next in line may already be free, which a rest wouldn't notice.
   if state.arbiter.leader is not none { state.rest_limit = 0 }
-  @machine.layout.owners[rank]
+  @machine.layout.owners[leader.rank]
 }
 
 // Forgets all but what the player is holding, which mustn't count as a press or an arrival again.
@@ -200,7 +200,7 @@ inline fn Reader.begin_frame<banks>(
 
   state.set_use = :no_set
   @take_in(edit state, change, allowed: none)
-  state.arbiter.give_move()
+  state.give_move()
 }
 
 // Before that, the matches that aren't allowed leave the line.
@@ -221,7 +221,7 @@ inline fn Reader.begin_with_set<banks>(
   dismissed = state.arbiter.dismiss(rank => allowed.has(@machine.layout.owners[rank]))
   state.keeper.begin_frame(dismissed)
   prove @snapshot(state) == taken.dismiss(allowed.members())
-  state.arbiter.give_move()
+  state.give_move()
 }
 
 // Brings the trail and the line up to date with a frame's input, and with any set that it has.
@@ -247,7 +247,14 @@ inline fn Reader.take_in<banks>(
     allowed is not none,
     waiting => @wait_for(state.progress, waiting, allowed),
   )
+  state.recap.begin_frame()
   state.rested = 0
+}
+
+inline fn State.give_move<banks>(edit self) -> Rank<banks>? {
+  leader = try @arbiter.give_move()
+  @recap.came_out = leader
+  leader.rank
 }
 
 // A frame's matches, without those that are set aside.
@@ -271,7 +278,7 @@ inline fn Reader.new_gestures<banks>(
   }
 
   if released == 0 { return matched }
-  aside = @machine.layout.set_aside(released, button => judge.holder(button))
+  aside = @machine.layout.set_aside(released, button => judge.holder(judge.standing(), button))
   var made = matched
   for bank in 0..banks { made[bank] &= ~aside[bank] }
   made
@@ -298,10 +305,12 @@ inline fn Reader.end_frame<banks>(
     }
   }
 
+  if change.released != 0 { state.recap.standing = state.arbiter.standing() }
   state.arbiter.tick(rank => @renews(state.progress, change, rank))
   if first_rank(matched) is some(rank) and state.arbiter.can_spend(@machine.buttons[rank]) {
     buffer = if allowed is none { @machine.buffer(rank) } else { state.keeper.buffer(rank) }
     rival = Match<banks> { rank, presses: @machine.buttons[rank], buffer }
+    (state.recap.standing, state.recap.offered) = (state.arbiter.standing(), rank)
     state.arbiter.offer(rival, @wait_for(state.progress, rival, allowed))
   }
 
@@ -311,7 +320,7 @@ inline fn Reader.end_frame<banks>(
       .offer(@machine.buttons, members_of(allowed), best)
   }
 
-  rank = earlier else state.arbiter.give_move()
+  rank = earlier else state.give_move()
   can_rest = @machine.layout.can_rest[Int(change.stick)] & (not state.arbiter.is_due())
   state.rest_limit = if can_rest { longest_rest } else { 0 }
   @machine.layout.owners[try rank]

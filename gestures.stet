@@ -24,6 +24,7 @@ import ./proofs/lane_spec/snapshot {
   FrameResult, Line, Rival, Snapshot, best_of, blank, everything, first_completed, makes_anew,
   renews, rival_at,
 }
+import ./recap { Recap }
 import ./search { Search }
 import ./trail { Trail }
 
@@ -61,6 +62,7 @@ pub type State<banks> {
   progress: Banks<banks>,
   keeper: Keeper<banks> = Keeper<banks>.new(),
   arbiter: Arbiter<banks> = Arbiter<banks>.new(),
+  recap: Recap<banks> = Recap<banks> {},
   recent: Trail = Trail.new(),
   previous: Input = Input {},
   // The buttons that are down and could finish a move by being let go. Letting go of any other is

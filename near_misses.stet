@@ -10,7 +10,7 @@ fn Reader.near_misses_with_set<banks>(self, state: State<banks>, margin: Frames)
 
     found = match fate {
       :refused => [Fault { cause: :not_allowed }]
-      :competed => @loss(state.arbiter, rank)
+      :competed => @loss(state, rank)
       :early_by(frames) => {
         buffer = @machine.buffer(rank)
         if Int(buffer) + frames > search.limit(buffer, margin) { return }
@@ -48,14 +48,11 @@ simd fn Reader.find_near_misses<banks>(
 
   // No attempt is near if it needs a button that's too long unpressed for any chord.
   stale = ~state.recent.pressed_within(u8(search.limit(@catalog.longest_chord, margin)))
-  aside =
-    @machine.layout.set_aside(change.released, button => state.arbiter.holder_before_offer(button))
-  var overtaken = [Lanes(0); banks]
-  for place in state.arbiter.overtaken() {
-    rank = place else continue
-    overtaken[rank / lane_count] |= u64(1) << (rank % lane_count)
-  }
-
+  aside = @machine.layout.set_aside(
+    change.released,
+    button => state.arbiter.holder(state.recap.standing, button),
+  )
+  overtaken = state.recap.overtaken(@machine)
   var misses = List<NearMiss>(), attempts = Search.new(state.recent.past(), margin)
   for bank in 0..banks {
     made = state.progress.matched(@machine.layout, bank, change) & ~aside[bank]
@@ -70,14 +67,14 @@ simd fn Reader.find_near_misses<banks>(
 
       // A move may lose its place in line on the frame that it's tried again.
       if counters.includes(overtaken[bank], lane) {
-        misses.push(NearMiss { move, faults: @loss(state.arbiter, rank) })
+        misses.push(NearMiss { move, faults: @loss(state, rank) })
       }
 
       if not counters.includes(tried, lane) { continue }
       found = if counters.includes(made, lane) {
         // A match that wasn't allowed went to the keeper instead.
         if state.set_use.involves_keeper and state.keeper.has_taken(rank) { continue }
-        @loss(state.arbiter, rank)
+        @loss(state, rank)
       } else if buttons.count_ones() > 1 and state.arbiter.has_used_a_press(rank, buttons) {
         List<Fault>()
       } else {
@@ -94,8 +91,8 @@ simd fn Reader.find_near_misses<banks>(
 }
 
 // Why a gesture that matched didn't come out, unless it did or still may.
-inline fn Reader.loss<banks>(self, judge: Arbiter<banks>, rank: Rank<banks>) -> List<Fault> {
-  match judge.verdict(rank, @machine.buttons[rank]) {
+inline fn Reader.loss<banks>(self, state: State<banks>, rank: Rank<banks>) -> List<Fault> {
+  match state.recap.verdict(@machine, state.arbiter, rank) {
     :accepted => []
     :outranked_by(winner) => [Fault { cause: :outranked_by(@machine.layout.owners[winner]) }]
     :press_already_used => [Fault { cause: :press_already_used }]
