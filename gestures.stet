@@ -14,7 +14,7 @@ import ./compiler { Machine, Rank }
 import ./counters { Counters, Lanes, lane_count }
 import ./faults
 import ./input { Rest, all_buttons, longest_rest }
-import ./keeper { Keeper }
+import ./keeper { Fate, Keeper }
 import ./move_set { members_of }
 import ./moves { Catalog }
 import ./proofs/choosing { Tables }
@@ -165,7 +165,6 @@ pub fn Reader.near_misses<banks>(self, state: State<banks>, margin: Frames = 15)
 
   // Most frames are a rest, on which no attempt or kept gesture ends.
   if state.rested > 0 or state.fingerprint != @fingerprint { return [] }
-  if state.set_use.involves_keeper { return @near_misses_with_set(state, margin) }
   @find_near_misses(state, margin)
 }
 

@@ -3,7 +3,6 @@
 //
 // One whose buffer has run out is *overdue*. It never competes, and is only remembered to say how
 // early it was, until its move is allowed or it would have ended anyway.
-import masks
 import ./arbiter { Match, hopeless }
 import ./bank { Change, Layout }
 import ./compiler { Machine, Rank }
@@ -152,36 +151,42 @@ pub inline fn Keeper.end_frame<banks>(edit self, layout: Layout<banks>, unspent:
   }
 }
 
-// Whether a gesture that matched on the latest frame was kept, even if it then ended.
-pub fn Keeper.has_taken<banks>(self, rank: Rank<banks>) -> Bool {
-  bank = rank / lane_count
-  counters.includes(@kept[bank] | @refused[bank], rank % lane_count)
+// Of a bank's matches on the latest frame, these were kept, even if they then ended.
+pub inline fn Keeper.taken<banks>(self, bank: Size) -> Lanes {
+  require bank < banks
+
+  @kept[bank] | @refused[bank]
 }
 
+// What became of a gesture that stopped being kept or overdue on the latest frame, or that ended as
+// it left the line.
 pub type Fate = refused | competed | early_by(u8)
 
-// Visits each gesture that stopped being kept or overdue on the latest frame, and has a fate to
-// tell.
-pub inline fn Keeper.each_fate<banks>(self, visit: fn(Rank<banks>, Fate)) {
+// The lanes of a bank that have any such gesture.
+pub inline fn Keeper.with_fates<banks>(self, bank: Size) -> Lanes {
+  require bank < banks
+
+  var lanes = @refused[bank] | @woken[bank]
   for place in @turned_away {
-    if place is some(rank) { visit(rank, :refused) }
+    if place is some(rank) and rank / lane_count == bank { lanes |= u64(1) << (rank % lane_count) }
   }
 
-  for bank in 0..banks {
-    var left = @refused[bank] | @woken[bank]
-    while left != 0 {
-      lane = masks.first_set_bit(left)
-      left = masks.clear_first_set_bit(left)
-      fate: Fate = if counters.includes(@refused[bank], lane) {
-        :refused
-      } else if counters.includes(@overdue[bank], lane) {
-        :early_by(overdue_start - @clocks[bank].values[lane])
-      } else {
-        :competed
-      }
+  lanes
+}
 
-      visit(Rank<banks>(bank * lane_count + lane), fate)
-    }
+// A move can have several, since its gestures may have been both in line and kept.
+pub inline fn Keeper.each_fate<banks>(self, rank: Rank<banks>, visit: fn(Fate)) {
+  for place in @turned_away {
+    if place == rank { visit(:refused) }
+  }
+
+  (bank, lane) = (rank / lane_count, rank % lane_count)
+  if counters.includes(@refused[bank], lane) {
+    visit(:refused)
+  } else if counters.includes(@woken[bank] & @overdue[bank], lane) {
+    visit(:early_by(overdue_start - @clocks[bank].values[lane]))
+  } else if counters.includes(@woken[bank], lane) {
+    visit(:competed)
   }
 }
 
