@@ -1,5 +1,5 @@
 // What can go wrong with an attempt at a move, as data and in words.
-import ./moves { Catalog, MoveId }
+import ./moves { Catalog, Frames, MoveId, max_allowance }
 
 // Each Size is a step's position in the motion, from 0.
 pub type Cause =
@@ -17,6 +17,12 @@ pub type Cause =
 
 // What went wrong, and by how many frames if it was the timing.
 pub data Fault { cause: Cause, frames: Int = 0 }
+
+// The most frames that an attempt may take where it has this allowance. Anything slower is beyond
+// the margin, or beyond what any setting could allow.
+pub inline fn near_limit(allowance: u8, margin: Frames) -> Frames {
+  min(Int(allowance) + margin, max_allowance)
+}
 
 // Puts a move's faults into words. A caller may make them up, or keep them from another reader, so
 // they can name a step or a winner that isn't here.

@@ -28,13 +28,13 @@ simd fn Reader.find_near_misses<banks>(
   if not @may_have_endings(state) or @move_count() == 0 { return [] }
 
   // No attempt is near if it needs a button that's too long unpressed for any chord.
-  stale = ~state.recent.pressed_within(u8(search.limit(@catalog.longest_chord, margin)))
+  stale = ~state.recent.pressed_within(u8(faults.near_limit(@catalog.longest_chord, margin)))
   aside = @machine.layout.set_aside(
     state.released,
     button => state.arbiter.holder(state.recap.standing, button),
   )
   overtaken = state.recap.overtaken(@machine)
-  var misses = List<NearMiss>(), attempts = Search.new(state.recent.past(), margin)
+  var misses = List<NearMiss>(), search = Search.new(state.recent.past(), margin)
   for bank in 0..banks {
     endings = @endings(state, bank, stale, aside[bank], overtaken[bank])
     var left = endings.any()
@@ -56,7 +56,7 @@ simd fn Reader.find_near_misses<banks>(
 
       if counters.includes(endings.made, lane) { @report(edit misses, rank, @loss(state, rank)) }
       if counters.includes(endings.failed, lane) {
-        @report(edit misses, rank, @failure(state, rank, edit attempts))
+        @report(edit misses, rank, @failure(state, rank, edit search))
       }
     }
   }
@@ -121,7 +121,7 @@ inline fn Reader.faults_of_fate<banks>(
     :competed => @loss(state, rank)
     :early_by(frames) => {
       buffer = @machine.buffer(rank)
-      if Int(buffer) + frames > search.limit(buffer, margin) { return [] }
+      if Int(buffer) + frames > faults.near_limit(buffer, margin) { return [] }
       [Fault { cause: :too_early, frames }]
     }
   }
@@ -141,11 +141,11 @@ inline fn Reader.failure<banks>(
   self,
   state: State<banks>,
   rank: Rank<banks>,
-  edit attempts: Search,
+  edit search: Search,
 ) -> List<Fault> {
   require @move_count() > 0
 
   (move, buttons) = (@machine.layout.owners[rank], @machine.buttons[rank])
   if buttons.count_ones() > 1 and state.arbiter.has_used_a_press(rank, buttons) { return [] }
-  attempts.diagnose(@catalog.moves[move], @catalog.steps(move))
+  search.diagnose(@catalog.moves[move], @catalog.steps(move))
 }

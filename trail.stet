@@ -41,6 +41,18 @@ type Length<runs> = i16 where 0 <= it <= runs * longest_length
 pub type Run = Int where 0 <= it < run_count
 pub type Runs = u32
 
+pub inline fn oldest_run(runs: Runs) -> Run {
+  require runs != 0
+
+  runs.trailing_zeros()
+}
+
+pub inline fn newest_run(runs: Runs) -> Run {
+  require runs != 0
+
+  run_count - 1 - runs.leading_zeros()
+}
+
 // A trail, laid out to be searched. A run that hasn't happened has no direction and no frames.
 pub data Past {
   // Each has the bit of its run's direction.
@@ -162,18 +174,18 @@ pub inline fn Past.held_since(self, directions: Directions, began: Frame, slip: 
 }
 
 // The earliest of these buttons' latest presses, or 0 if there are no buttons.
-pub inline fn Past.earliest_press(self, buttons: Buttons) -> Press { @press_after(buttons, -256) }
+pub inline fn Past.first_press(self, buttons: Buttons) -> Press { @press_after(buttons, -256) }
 
 // The earliest of these buttons' latest presses that came after a frame, or else 0.
 pub inline fn Past.press_after(self, buttons: Buttons, frame: Int) -> Press {
   claim result == 0 or result > frame
 
-  var earliest: Press = 0, left = buttons
+  var first: Press = 0, left = buttons
   while left != 0 {
     press = Int(@presses[left.trailing_zeros()])
-    earliest = min(earliest, if press > frame { press } else { 0 })
+    first = min(first, if press > frame { press } else { 0 })
     left &= left - 1
   }
 
-  earliest
+  first
 }
