@@ -127,9 +127,10 @@ inline fn Goal.arrive(self, index: Size, run: Run, earlier: [Reading], from: Siz
   step_limit = min(@attempt.limit(allowance), Int(allowance) + leeway.most)
   var best: Size = 0, least = Int.max_value()
   for at in from..earlier.size {
-    invariant best < earlier.size
     invariant least == Int.max_value()
-      or (0 <= least <= earlier[best].cost + 255 and first - earlier[best].ended <= step_limit)
+      or (best < earlier.size
+        and 0 <= least <= earlier[best].cost + 255
+        and first - earlier[best].ended <= step_limit)
 
     taken = Int(first) - earlier[at].ended
     cost = Int(earlier[at].cost) + leeway.cost(taken - allowance)
