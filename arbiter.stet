@@ -128,6 +128,8 @@ pub data Standing<banks> {
 }
 
 pub inline fn Arbiter.standing<banks>(self) -> Standing<banks> {
+  // The line is usually empty, and this is quicker.
+  if @leader is none and @second is none { return Standing<banks> { unspent: @unspent } }
   Standing {
     ranks: [@leader?.rank, @second?.rank],
     presses: [@leader?.presses else 0, @second?.presses else 0],
