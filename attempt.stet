@@ -34,17 +34,22 @@ inline fn Attempt.horizon(self, press: Press) -> Int {
 
 // What's left has to look like an attempt, or every crouching jab would be a missed fireball.
 pub inline fn Attempt.skippable_steps(self) -> u64 {
-  claim not has_bit(result, 0)
+  claim are_later_steps(result, @steps.size)
 
   if @steps.size <= 2 and @steps[0].is_tap() { return 0 }
   var skippable: u64 = 0
   for index in 1..@steps.size - Int(@buttons == 0) {
-    invariant not has_bit(skippable, 0)
+    invariant are_later_steps(skippable, @steps.size)
 
     skippable |= u64(Int(@steps[index].is_tap())) << index
   }
 
   skippable
+}
+
+// Whether a set only has steps of a motion that's this long, and not its first.
+pub spec fn are_later_steps(set: u64, count: Int) -> Bool {
+  not has_bit(set, 0) and every index in count..lane_count { not has_bit(set, index) }
 }
 
 // Fills in `places` for a press on this frame, or else returns the last step that has none. It may

@@ -4,7 +4,7 @@
 // Most moves weren't attempted at all. So a search first sees where each step could have ended
 // (attempt.stet). Only if every step has a place does it count frames (readings.stet).
 import masks
-import ./attempt { Attempt, Places }
+import ./attempt { Attempt, Places, are_later_steps }
 import ./counters { lane_count }
 import ./faults { Cause, Fault, near_limit }
 import ./motion { Step }
@@ -82,7 +82,8 @@ inline fn faults_of_motion(
   // A missed step counts as worse than any one mistimed input.
   skip_cost = whole.margin + 1
   while skippable != 0 and least > skip_cost {
-    invariant not has_bit(skippable, 0)
+    // Only the motion's own steps are skipped.
+    invariant are_later_steps(skippable, whole.steps.size)
 
     attempt = Attempt { ..whole, skipped: masks.first_set_bit(skippable) }
     skippable = masks.clear_first_set_bit(skippable)
