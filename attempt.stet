@@ -39,8 +39,6 @@ pub inline fn Attempt.skippable_steps(self) -> u64 {
   if @steps.size <= 2 and @steps[0].is_tap() { return 0 }
   var skippable: u64 = 0
   for index in 1..@steps.size - Int(@buttons == 0) {
-    invariant are_later_steps(skippable, @steps.size)
-
     skippable |= u64(Int(@steps[index].is_tap())) << index
   }
 

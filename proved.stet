@@ -230,8 +230,8 @@ pub proof fn letting_go_costs_a_tap_nothing(game: Game, holder: Completed, id: I
   claim if before.kept_for(id) is some(kept) { game.candidate(before, id, frame) == kept }
 
   contest_is_fair(game, frame - 1)
-  prove game.sets_aside(before, id, frame) by { unfold game.sets_aside(before, id, frame) }
-  prove not game.renews(id, frame) by { unfold game.renews(id, frame) }
+  prove game.sets_aside(before, id, frame)
+  prove not game.renews(id, frame)
 
   has_no_new_gesture(game, id, frame)
 }

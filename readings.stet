@@ -56,7 +56,6 @@ pub inline fn Goal.read_steps(self, places: Places, edit readings: List<Reading>
 
     // Each step adds a bounded cost, so the total fits its type.
     invariant readings.all(reading => reading.cost <= index * worst_step)
-    invariant readings.all(reading => reading.previous < readings.size)
 
     if @attempt.skipped == index { continue }
     to = readings.size
@@ -64,6 +63,8 @@ pub inline fn Goal.read_steps(self, places: Places, edit readings: List<Reading>
     while left != 0 {
       invariant to <= readings.size and readings.size + left.count_ones() <= to + run_count
       invariant every at in 0..to { readings[at].cost <= index * worst_step }
+
+      // This step's readings cost at most one step more than the earlier ones.
       invariant readings.all(reading => reading.cost <= (index + 1) * worst_step)
 
       // The path back never leaves the list.

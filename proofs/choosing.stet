@@ -415,7 +415,6 @@ proof fn competes_as_it_completes(
     }
 
   completes_as_it_matches(game, board, tables.ranks, frame, id, unspent)
-  keeps_nothing(game, frame - 1)
   about_candidate(game, id, frame)
   if not game.matches(game.moves[id], frame) { return }
   spends_alike(game, unspent, given, gesture, frame)

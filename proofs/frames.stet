@@ -164,8 +164,4 @@ proof fn finds_the_best(first: Int?, rivals: [Lanes], sifting: Sifting) {
   }
 
   claim first == sifting.first(count)
-
-  prove every lane in 0..count {
-    has_bit(rivals[lane / lane_count], lane % lane_count) == sifting.competes(lane)
-  }
 }

@@ -109,8 +109,10 @@ proof fn candidate_is_held(game: Game, id: Int, frame: Int) {
     about_candidate(game, id, frame - 1)
   }
 
-  // Either place in line may have been taken back.
+  // The first in line may have been taken back.
   lasts_unless_renewed(game, before.leader, id, frame)
+
+  // So may the second.
   lasts_unless_renewed(game, before.second, id, frame)
 }
 
