@@ -37,9 +37,9 @@ pub simd fn Search.diagnose(edit self, checked: CheckedMove, steps: [Step]) -> L
 
   var found = List<Fault>()
   if not steps.is_empty() {
-    attempt = Attempt { past: @past, margin: @margin, steps, buttons, timing, first_press }
+    var attempt = Attempt { past: @past, margin: @margin, steps, buttons, timing, first_press }
     if is_one_tap(attempt) { return faults_of_one_tap(attempt) }
-    found = faults_of_motion(attempt, edit @places, edit @readings) else return []
+    found = faults_of_motion(edit attempt, edit @places, edit @readings) else return []
   }
 
   slow_by = spread - timing.chord
@@ -67,29 +67,29 @@ inline fn faults_of_one_tap(attempt: Attempt) -> List<Fault> {
 // The faults of the closest reading, whether that has the whole motion or skips a step. A tie goes
 // to the whole motion, and then to the earlier step.
 inline fn faults_of_motion(
-  whole: Attempt,
+  edit attempt: Attempt,
   edit places: Places,
   edit readings: List<Reading>,
 ) -> List<Fault>? {
-  var best: List<Fault>? = none, least = i128(Int.max_value()), skippable = whole.skippable_steps()
-  if whole.find_places(whole.first_press, edit places) is some(placeless) {
+  var best: List<Fault>? = none, least = i128(Int.max_value()), skippable = attempt.skippable_steps()
+  if attempt.find_places(attempt.first_press, edit places) is some(placeless) {
     // Skipping a step doesn't make room for those that come after it.
     skippable &= ~u64(0) <<% placeless
-  } else if take closest_faults(whole, places, edit readings) is some(found) {
+  } else if take closest_faults(attempt, places, edit readings) is some(found) {
     (least, best) = (total_frames(found), found)
   }
 
   // A missed step counts as worse than any one mistimed input.
-  skip_cost = whole.margin + 1
+  skip_cost = attempt.margin + 1
   while skippable != 0 and least > skip_cost {
     // Only the motion's own steps are skipped.
-    invariant are_later_steps(skippable, whole.steps.size)
+    invariant are_later_steps(skippable, attempt.steps.size)
 
-    attempt = Attempt { ..whole, skipped: masks.first_set_bit(skippable) }
+    attempt.skipped = masks.first_set_bit(skippable)
     skippable = masks.clear_first_set_bit(skippable)
     if attempt.find_places(attempt.first_press, edit places) is not none { continue }
     found = closest_faults(attempt, places, edit readings) else continue
-    if whole.may_be_cut_off() { break }
+    if attempt.may_be_cut_off() { break }
     cost = total_frames(found) + skip_cost
     if cost < least { (least, best) = (cost, found) }
   }
