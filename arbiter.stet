@@ -99,8 +99,15 @@ inline fn Match.use_buffer<banks>(edit self, frames: u8) {
 
 pub inline fn Arbiter.can_spend<banks>(self, presses: Buttons) -> Bool { presses & ~@unspent == 0 }
 
-// If a match outranks all of its opponents, it takes the earliest one's place.
-pub inline fn Arbiter.offer<banks>(edit self, rival: Match<banks>, wait: u8) {
+// If a match outranks all of its opponents, it takes the earliest one's place. The caller passes
+// the standing, which is quicker than working it out twice.
+pub inline fn Arbiter.offer<banks>(
+  edit self,
+  rival: Match<banks>,
+  wait: u8,
+  standing: Standing<banks>,
+) {
+  proved require standing == @standing()
   claim @line(0) == (old self).line(0)
     .join(Waiting { rank: rival.rank, presses: rival.presses, wait, buffer: max(rival.buffer, 0) })
 
@@ -109,7 +116,7 @@ pub inline fn Arbiter.offer<banks>(edit self, rival: Match<banks>, wait: u8) {
     return
   }
 
-  opponents = @standing().opponents(rival.presses)
+  opponents = standing.opponents(rival.presses)
   if blocker(opponents, rival.rank) is not none { return }
   if opponents[0] is none {
     (@second, @second_wait) = (rival, wait)

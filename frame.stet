@@ -6,8 +6,8 @@ part of gestures
 // involves the keeper, since whatever is kept has its turn then. The keeper skips the frames after
 // that, so what it remembers is out of date on those.
 table SetUse | involves_keeper: Bool {
-  no_set     | false
   with_set   | true
+  no_set     | false
   after_set  | true
 }
 
@@ -310,8 +310,9 @@ inline fn Reader.end_frame<banks>(
   if first_rank(matched) is some(rank) and state.arbiter.can_spend(@machine.buttons[rank]) {
     buffer = if allowed is none { @machine.buffer(rank) } else { state.keeper.buffer(rank) }
     rival = Match<banks> { rank, presses: @machine.buttons[rank], buffer }
-    (state.recap.standing, state.recap.offered) = (state.arbiter.standing(), rank)
-    state.arbiter.offer(rival, @wait_for(state.progress, rival, allowed))
+    standing = state.arbiter.standing()
+    (state.recap.standing, state.recap.offered) = (standing, rank)
+    state.arbiter.offer(rival, @wait_for(state.progress, rival, allowed), standing)
   }
 
   prove if state.rested == 0 and change == state.latest_change() {

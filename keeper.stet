@@ -140,6 +140,7 @@ pub inline fn Keeper.end_frame<banks>(edit self, layout: Layout<banks>, unspent:
       }
     }
 
+    if @kept[bank] == 0 { continue }
     (running, spent) = (@clocks[bank].running(), layout.needing(bank, ~unspent))
     ended = @kept[bank] & (~running | spent)
     @kept[bank] &= ~ended

@@ -71,7 +71,9 @@ inline fn faults_of_motion(
   edit places: Places,
   edit readings: List<Reading>,
 ) -> List<Fault>? {
-  var best: List<Fault>? = none, least = i128(Int.max_value()), skippable = attempt.skippable_steps()
+  var best: List<Fault>? = none
+  var least = i128(Int.max_value())
+  var skippable = attempt.skippable_steps()
   if attempt.find_places(attempt.first_press, edit places) is some(placeless) {
     // Skipping a step doesn't make room for those that come after it.
     skippable &= ~u64(0) <<% placeless
