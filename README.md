@@ -108,12 +108,12 @@ Readers whose moves differ only in names and timing can take over each other's s
 ## Size and speed
 The number in `Reader<1>` counts *banks*. A bank has 64 small counters, called *lanes*, which all advance together. A step or a button takes one lane, a charge takes three, and a move has to fit in one bank. `Reader.new` tells you if it needs more banks. An allowance can be at most 254 frames, including extra time, and a charge at most 255.
 
-A state takes 160 bytes for each bank, and 208 more. A reader of 60 moves takes about 15 KB, and a few microseconds to make. These are the best times of seven runs of bench/main.stet, on a shared server with AVX2. With AVX-512, a frame takes up to a third less.
+A state takes 160 bytes for each bank, and 208 more. A reader of 60 moves takes about 15 KB, and a few microseconds to make. These are the best times of repeated runs of bench/main.stet, on a shared server with AVX2. With AVX-512, a frame takes up to a third less.
 
 | Moves | Banks | State | A frame | A frame with a set | A rollback of 8 frames | A frame with near misses |
 |-|-|-|-|-|-|-|
-| 30 | 2 | 528 bytes | 12 ns | 40 ns | 0.13 µs | 40 ns |
-| 300 | 19 | 3,248 bytes | 40 ns | 250 ns | 0.55 µs | 270 ns |
+| 30 | 2 | 528 bytes | 10 ns | 33 ns | 0.11 µs | 35 ns |
+| 300 | 19 | 3,248 bytes | 36 ns | 175 ns | 0.50 µs | 240 ns |
 
 A frame on which nothing changes takes a shortcut, unless it has a set or follows one that did. So give no set when all moves are allowed. The shortcut is also off while the stick is on a charge that isn't a first step, which makes those frames about three times slower. Letting go with `on_release` costs about as much as a press. A two-player round of 99 seconds, with rollbacks, takes about 0.5 ms (bench/replay.stet).
 
